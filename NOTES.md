@@ -1,0 +1,46 @@
+# Notes
+
+## Open questions
+The brief doesn't settle these. Each has the answer that the app gives today.
+
+- **Does a questioned session count as used?** Yes, until the trainer removes it. The page also shows the refund without it.
+- **Who ends a question?** Only the side that gives way: the client by confirming the session, or the trainer by removing it. So if a client goes silent, the trainer has to give up that session to close the pack.
+- **Can a pack be closed before its client has checked every session?** Yes, since only a question blocks that. The trainer is warned first, and the client can't question those sessions afterward.
+- **Which prices are in force on the day that they change?** The new ones, for any purchase that's recorded after the change. A pack that was recorded earlier that day keeps the old ones.
+
+## Rules that always hold
+
+### Who may see and do what
+- A visitor can only sign in, join or reset a password.
+- A client sees today's prices and their own packs, and nothing about anyone else's.
+- Only a pack's client can confirm or question its sessions, or ask to stop.
+- A trainer sees every client and every pack.
+- Only a trainer can set prices, record a purchase, record or remove a session, or close a pack.
+- Nobody is the trainer of their own pack.
+
+### Money
+- My refund is what I paid, less the cheapest mix of packs and singles that covers the sessions I've used.
+- My refund is never below zero, and never more than I paid.
+- My refund uses the prices that were in force on the day I bought the pack.
+- Nobody can change whose a pack is, its size, its prices or what was paid for it.
+- A larger pack always costs less per session.
+- Prices that have been published are never rewritten.
+
+### Sessions and closing
+- I'm never charged for more sessions than my pack holds.
+- A pack can't be closed while one of its sessions is being questioned.
+- A pack is closed with exactly the refund that was due, and never changes again.
+- Nobody can rewrite a session, or what was said about it.
+- A pack can't be deleted while it has a session that counts.
+
+## Other rules
+- The cheapest mix may cover more sessions than were used, as when a 5-pack costs less than four singles. Each pack is refunded by itself.
+- A price list has a single session and up to seven packs, of up to 100 sessions. A larger pack has to cost more in total, which catches a dropped zero.
+- New prices can be dated in the past, but not before the last prices or the last purchase. To bring in old records, enter them oldest first.
+- A trainer can record that less than the list price was paid, but not more. Used sessions are still priced from the list.
+- Nothing can be dated in the future, and a session can't be dated before its pack was bought. The server has no time zone, so it takes any date that has begun somewhere on Earth.
+- There's one currency, which can't be changed while there are any packs.
+- A client can question a session that they've confirmed, for as long as the pack is open.
+- Each side can write up to 20 messages about one session.
+- A removed session stays on the page, struck out, and can't be brought back.
+- Asking to stop only tells the trainer. The refund is settled when she closes the pack, and she pays it outside the app.
