@@ -1,0 +1,17 @@
+// Amounts of money, which are exact to the cent.
+
+pub type Money = Decimal(2)
+
+pub type Price = Money where 0 < it <= 1_000_000, "Enter a price from 0.01 to 1,000,000."
+
+// Each of these has two decimal places, as Money does.
+pub table Currency | code: Str | title: Str {
+  usd              | "USD"     | "US dollars"
+  eur              | "EUR"     | "Euros"
+  gbp              | "GBP"     | "Pounds sterling"
+  cad              | "CAD"     | "Canadian dollars"
+  aud              | "AUD"     | "Australian dollars"
+  nzd              | "NZD"     | "New Zealand dollars"
+  chf              | "CHF"     | "Swiss francs"
+  inr              | "INR"     | "Indian rupees"
+}

@@ -1,0 +1,40 @@
+// What the trainer sells, and which of her prices were in force on a given day.
+import json { Json }
+import time
+import ./money { Price }
+
+pub const max_pack_size = 100
+pub const max_offers = 8
+
+pub type PackSize = Int where 1 <= it <= max_pack_size, "A pack holds up to 100 sessions."
+
+// A pack that's for sale. A single session is an offer of one.
+pub data Offer { sessions: PackSize, price: Price }
+
+// The offers go from the single session up to the largest pack.
+pub data PriceList { starts: time.Date, offers: List<Offer> }
+  where 1 <= offers.size <= max_offers and offers[0].sessions == 1 and first_misfit(offers) is none
+
+// Prices are no secret, so the page is sent them as they're saved.
+pub PriceList is Json
+
+// Finds the first offer that isn't a bulk discount on the one before it, and returns them both.
+pub fn first_misfit(offers: [Offer]) -> (Offer, Offer)? {
+  for i in 1..offers.size {
+    if not is_bulk_discount(offers[i - 1], offers[i]) { return (offers[i - 1], offers[i]) }
+  }
+
+  none
+}
+
+// The prices per session are compared by multiplying across, so that nothing is rounded.
+fn is_bulk_discount(smaller: Offer, larger: Offer) -> Bool {
+  smaller.sessions < larger.sessions
+    and smaller.price < larger.price
+    and larger.price * smaller.sessions < smaller.price * larger.sessions
+}
+
+// `history` is in the order that the lists were published.
+pub fn in_force(history: [PriceList], day: time.Date) -> PriceList? {
+  history.last_where(prices => prices.starts <= day)
+}
