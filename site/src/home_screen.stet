@@ -1,10 +1,9 @@
 // The first screen.
 import ../../src/prices
-import ./layout { Layout }
+import ./layout { Shell }
 
-view HomeScreen() at "/" in Layout {
+view HomeScreen() at "/" in Shell {
   live current = await Server.prices.current()
 
   if @current.prices is none { <p class="empty">"There are no prices yet."</p> }
-  <button on.click={Server.sign_out("/")}>"Sign out"</button>
 }
