@@ -1,7 +1,7 @@
 // What the trainer sells, and which of her prices were in force on a given day.
 import json { Json }
 import time
-import ./money { Price }
+import ./money { Money, Price }
 
 pub const max_pack_size = 100
 pub const max_offers = 8
@@ -11,12 +11,24 @@ pub type PackSize = Int where 1 <= it <= max_pack_size, "A pack holds up to 100 
 // A pack that's for sale. A single session is an offer of one.
 pub data Offer { sessions: PackSize, price: Price }
 
+pub fn Offer.name(self) -> Text {
+  if @sessions == 1 { "single session" } else { "{@sessions}-pack" }
+}
+
+// This is rounded, so it's only for showing. No refund uses it.
+pub fn Offer.per_session(self) -> Money { @price.div(@sessions, :half_up) }
+
 // The offers go from the single session up to the largest pack.
 pub data PriceList { starts: time.Date, offers: List<Offer> }
   where 1 <= offers.size <= max_offers and offers[0].sessions == 1 and first_misfit(offers) is none
 
 // Prices are no secret, so the page is sent them as they're saved.
 pub PriceList is Json
+
+// How much less an offer costs than as many singles.
+pub fn PriceList.saving(self, offer: Offer) -> Money {
+  @offers[0].price * offer.sessions - offer.price
+}
 
 // Finds the first offer that isn't a bulk discount on the one before it, and returns them both.
 pub fn first_misfit(offers: [Offer]) -> (Offer, Offer)? {

@@ -41,7 +41,7 @@ fn set_up_users(name: Str) -> Customer {
   Customer {
     people: [user],
     staff: [copy tess, helper],  // They may see every client's data.
-    staff_only: ["/_calls/people/*"],
+    staff_only: ["/_calls/people/*", "/_calls/prices/history", "/_calls/prices/publish"],
     refused: [(signed_out, "/_calls/account/me")],
     leavers: [(leaver, tess.new_call(Server.people.set_disabled(leaver_id, true)))],
   }

@@ -1,5 +1,6 @@
 // Scenes run the real main on a simulated network, disk and clock.
-import server/scenarios
+import calls { ExportCall }
+import server/scenarios { TestClient }
 import ./account { joined }  // so that stet eval has it
 
 // Starts the server and runs a scene. Put any settings that the server needs here, as in "LIMIT=5".
@@ -13,4 +14,10 @@ pub fn play(scene: fn()) {
   ]
 
   scenarios.run(main, settings: settings, scene)
+}
+
+// Sends a call that should be refused, and returns what the person is told.
+pub fn refusal<T: Owned>(sender: TestClient, call: ExportCall<T>) -> Text {
+  _ = sender.send(call) catch error { return error.message }
+  "It wasn't refused."
 }

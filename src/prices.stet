@@ -1,13 +1,64 @@
-// The trainer's prices.
-import server/backend { User }
+// The trainer's prices. A change adds a list, and leaves the earlier ones as they were.
+import calls { Seen }
+import time
+import server/backend { Now, Staff, User }
 import ../share/money { Currency }
-import ../share/price_list { PriceList }
+import ../share/price_list { Offer, PriceList, max_offers }
 import ./access
+import ./dates
 import ./state { State }
 
 // `prices` is none until the trainer has published some.
 pub data CurrentPrices { prices: PriceList?, currency: Currency }
 
+// The lists are oldest first.
+pub data PriceHistory { lists: List<PriceList>, currency: Currency }
+
 export query current(user: User, db: State) -> CurrentPrices {
   CurrentPrices { prices: access.current_prices(db, user), currency: db.currency }
+}
+
+export query history(_: Staff, db: State) -> PriceHistory {
+  PriceHistory { lists: db.price_history(), currency: db.currency }
+}
+
+// `list_count` is how many lists the trainer knew of, so that she can't replace one unseen.
+export mutation publish(
+  _: Staff,
+  edit db: State,
+  now: Now,
+  list_count: Seen<Int>,
+  offers: List<Offer>,
+  starts: time.Date,
+  currency: Currency,
+) {
+  list_count.check_unchanged(db.price_lists.size())
+  by_size = offers.sorted_by(offer => offer.sessions)
+  check_offers(by_size)
+  dates.check_not_future(starts, now, "starts")
+  check_keeps_history(db, starts)
+
+  db.currency = currency
+  db.price_lists.insert(db.price_lists.size(), PriceList { starts, offers: by_size })
+}
+
+fn check_offers(by_size: [Offer]) {
+  if by_size.first()?.sessions != 1 { fail calls.invalid("Give a price for a single session.") }
+  if by_size.size > max_offers {
+    fail calls.invalid("You can sell up to {max_offers - 1} packs.")
+  }
+
+  (smaller, larger) = price_list.first_misfit(by_size) else return
+  if smaller.sessions == larger.sessions {
+    fail calls.invalid("There are two prices for the {larger.name()}.")
+  }
+
+  need = if larger.price <= smaller.price { "more in total" } else { "less per session" }
+  fail calls.invalid("The {larger.name()} has to cost {need} than the {smaller.name()}.")
+}
+
+fn check_keeps_history(db: State, starts: time.Date) {
+  if db.price_history().any(earlier => starts < earlier.starts) {
+    fail calls.invalid("New prices can't start before your current ones did.", field: "starts")
+  }
 }

@@ -6,6 +6,8 @@ import ./layout { Lobby }
 import ./account_screen
 import ./home_screen
 import ./people_screen
+import ./price_editor
+import ./prices_screen
 import ./reset_screens
 import ./sign_in { SignInForm }
 

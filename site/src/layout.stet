@@ -52,6 +52,10 @@ pub view Shell(children: view()) in Layout {
             "People"
           </a>
         }
+        <a href="/prices" aria-current={if is_in("prices") { "page" }}>
+          <Icon name={icons.tags}/>
+          "Prices"
+        </a>
       </nav>
       <div class="row">
         <a class="person" href="/account" aria-label="Your account">

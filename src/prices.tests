@@ -1,0 +1,85 @@
+import test_tabs { css }
+import server/scenarios { TestClient }
+import ../share/price_list { day, offer, usual_offers }
+import ./account { joined, signed_in }
+import ./main { play, refusal }
+
+pub fn publishing(trainer: TestClient, offers: List<Offer>, starts: Str) -> calls.ExportCall<()> {
+  list_count: Int = trainer.send(Server.prices.history()).lists.size
+  Server.prices.publish(Seen.of(list_count), offers, day(starts), :usd)
+}
+
+// Signs Tess in, and has her publish the usual prices as of New Year's Day.
+pub fn trainer_with_prices() -> TestClient {
+  tess = signed_in("tess")
+  tess.send(publishing(tess, usual_offers(), "2027-01-01"))
+  tess
+}
+
+test "a trainer publishes her first prices, and a client sees them" with scenarios, test_tabs {
+  play(() => {
+    tab = signed_in("tess").open_tab("/prices")
+    expect tab.is_visible("There are no prices yet.")
+    tab.click("Set prices")
+    tab.type("Single session", "62.50")
+    tab.type("Currency", "Euros")
+    tab.click("Add a pack")
+    tab.type("Sessions in pack 1", "6")
+    tab.type("Price of pack 1", "375")
+    tab.click("Publish prices")
+    expect tab.is_visible("The 6-pack has to cost less per session than the single session.")
+    tab.type("Price of pack 1", "340")
+    expect tab.is_visible("€56.67 each")
+    tab.click("Publish prices")
+
+    anns = joined("ann").open_tab("/prices")
+    expect anns.texts(css(".offers li > *")) == [
+      "1 session", "€62.50", "Pay as you go", "6 sessions", "€340", "€56.67 a session", "Save €35",
+    ]
+    expect not anns.is_visible("Set prices")
+  })
+}
+
+test "new prices start from the current ones, which move to the history" with scenarios, test_tabs {
+  play(() => {
+    tab = trainer_with_prices().open_tab("/prices/new")
+    tab.type("Single session", "70")
+    tab.click("Remove pack 2")
+    tab.click("Publish prices")
+    expect tab.is_visible("In force since Mar 1, 2027")
+    expect tab.texts(css(".offers .figure")) == ["$70", "$270", "$840"]
+    expect tab.texts(css(".earlier-prices small"))
+      == ["1 for $60 · 5 for $270 · 10 for $480 · 20 for $840"]
+  })
+}
+
+test "prices that make no sense are refused, with the reason" with scenarios {
+  play(() => {
+    (tess, single) = (trainer_with_prices(), offer(1, 60))
+    cases: List<(List<Offer>, Text)> = [
+      ([], "Give a price for a single session."),
+      ([offer(5, 270)], "Give a price for a single session."),
+      ([offer(5, 270), single, offer(5, 260)], "There are two prices for the 5-pack."),
+      ([single, offer(10, 48)], "The 10-pack has to cost more in total than the single session."),
+      (List.filled(9, single), "You can sell up to 7 packs."),
+    ]
+
+    for (offers, reason) in cases {
+      expect refusal(tess, publishing(tess, offers, "2027-03-01")) == reason
+    }
+
+    expect refusal(tess, publishing(tess, [single], "2027-03-02")) == "That day hasn't come yet."
+    expect refusal(tess, publishing(tess, [single], "2026-12-31"))
+      == "New prices can't start before your current ones did."
+  })
+}
+
+test "prices can't be set by a client, or from a screen that's out of date" with scenarios {
+  play(() => {
+    tess = trainer_with_prices()
+    change = publishing(tess, [offer(1, 5)], "2027-03-01")
+    expect joined("ann").send(change) fails e and e.kind is :forbidden
+    tess.send(publishing(tess, [offer(1, 70)], "2027-03-01"))
+    expect tess.send(change) fails e and e.code == "changed_elsewhere"
+  })
+}
