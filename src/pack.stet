@@ -1,0 +1,62 @@
+// A pack that a client has bought, and what can happen to it. access.stet says who may do each.
+import calls
+import time
+import ../share/money { Amount, Money }
+import ../share/price_list { PackSize, PriceList }
+import ../share/refund
+import ./session { Note, Session }
+
+// `prices` is a copy of the list that was in force on `day`.
+pub data Purchase { day: time.Date, size: PackSize, paid: Amount, prices: PriceList }
+
+pub data Closing { at: Moment, refund: Money }
+
+// A session is known by its position, so one that's removed stays in the list.
+pub data Pack {
+  purchase: Purchase,
+  sessions: List<Session> = [],
+  is_stop_requested: Bool = false,
+  closing: Closing? = none,
+} where sessions.count(it => it.status != :removed) <= purchase.size
+
+pub fn Pack.used(self) -> Int { @sessions.count(it => it.status != :removed) }
+pub fn Pack.questioned(self) -> Int { @sessions.count(it => it.status == :questioned) }
+pub fn Pack.unconfirmed(self) -> Int { @sessions.count(it => it.status == :unconfirmed) }
+
+// What the client would get back today, or did get when the pack was closed.
+pub fn Pack.refund(self) -> Money {
+  @closing?.refund else refund.due(@purchase.prices, @purchase.paid, @used())
+}
+
+pub fn Pack.check_open(self) {
+  if @closing is not none {
+    fail calls.invalid("This pack has been closed, so it can't change.")
+  }
+}
+
+pub fn Pack.record(edit self, day: time.Date, note: Note) {
+  claim succeeds == (old @closing is none and old @used() < @purchase.size and day >= @purchase.day)
+  claim if succeeds { @used() == old @used() + 1 }
+
+  @check_open()
+  if @used() >= @purchase.size { fail calls.invalid("This pack has no sessions left.") }
+  if day < @purchase.day {
+    fail calls.invalid("That's before the pack was bought.", field: "day")
+  }
+
+  // allow(slow-guard): It counts one pack's sessions.
+  self = Pack { ..self, sessions: @sessions + [Session { day, note }] }
+}
+
+pub fn Pack.close(edit self, at: Moment) {
+  // The rules would all hold if no pack could ever be closed, so this says exactly when one can.
+  claim succeeds
+    == (old @closing is none and every it in old @sessions { it.status != :questioned })
+
+  @check_open()
+  if @sessions.any(it => it.status == :questioned) {
+    fail calls.invalid("This pack can't be closed while one of its sessions is being questioned.")
+  }
+
+  @closing = Closing { at, refund: @refund() }
+}

@@ -1,0 +1,35 @@
+import ../share/price_list { day, usual_prices }
+import ./session { Status }
+
+// A 5-pack that was bought for 270, with a session in each of these states.
+pub fn five_pack(statuses: [Status]) -> Pack {
+  Pack {
+    purchase: Purchase { day: day("2027-02-01"), size: 5, paid: 270, prices: usual_prices() },
+    sessions: statuses.map(status => Session { day: day("2027-02-02"), note: "", status }),
+  }
+}
+
+test "every session counts toward the refund, unless it's been removed" {
+  pack = five_pack([:unconfirmed, :confirmed, :questioned, :removed])
+  expect pack.used() == 3 and pack.refund() == 90
+}
+
+test "a full pack takes no more sessions, but a removed one frees its place" {
+  var pack = five_pack([:confirmed, :confirmed, :removed, :questioned, :unconfirmed])
+  pack.record(day("2027-02-09"), "")
+  expect pack.record(day("2027-02-10"), "") fails e
+    and e.message == "This pack has no sessions left."
+}
+
+test "a session can be on the day of the purchase, but not before it" {
+  var pack = five_pack([])
+  pack.record(day("2027-02-01"), "")
+  expect pack.record(day("2027-01-31"), "") fails _
+}
+
+test "closing fixes the refund, and happens once" {
+  var pack = five_pack([:confirmed, :unconfirmed, :removed])
+  pack.close(Moment.epoch())
+  expect pack.closing == Closing { at: Moment.epoch(), refund: 150 }
+  expect pack.close(Moment.epoch()) fails _
+}

@@ -1,0 +1,59 @@
+// One session of a pack, and what its client and the trainer have said about it.
+import calls
+import time
+import ./roles { Role }
+
+pub type Note = Text where it.char_count() <= 120, "Keep the note to 120 characters."
+
+pub type MessageText = Text
+  where not it.is_blank() and it.char_count() <= 500, "Write a message of up to 500 characters."
+
+pub data Message { author: Role, text: MessageText, at: Moment }
+
+pub type Status = unconfirmed | confirmed | questioned | removed
+
+pub data Session {
+  day: time.Date,
+  note: Note,
+  status: Status = :unconfirmed,
+  messages: List<Message> = [],
+}
+
+// Each side has its own allowance, so that neither can silence the other by using it up.
+const max_messages_each = 20
+
+pub fn Session.confirm(edit self) {
+  @check_not_removed()
+  @status = :confirmed
+}
+
+pub fn Session.question(edit self, text: MessageText, at: Moment) {
+  @check_not_removed()
+  @add_message(Message { author: :client, text, at })
+  @status = :questioned
+}
+
+// An answer leaves the question open, since the trainer can't overrule her client.
+pub fn Session.answer(edit self, text: MessageText, at: Moment) {
+  if @status is not :questioned { fail calls.invalid("This session isn't being questioned.") }
+  @add_message(Message { author: :trainer, text, at })
+}
+
+pub fn Session.remove(edit self) {
+  @check_not_removed()
+  @status = :removed
+}
+
+fn Session.check_not_removed(self) {
+  if @status is :removed {
+    fail calls.invalid("This session has been removed, so it doesn't count.")
+  }
+}
+
+fn Session.add_message(edit self, take message: Message) {
+  if @messages.count(earlier => earlier.author == message.author) >= max_messages_each {
+    fail calls.invalid("You can't write more than {max_messages_each} messages about one session.")
+  }
+
+  @messages.push(message)
+}

@@ -1,0 +1,28 @@
+import ../share/price_list { day }
+
+const at = Moment.epoch()
+
+fn with_status(status: Status) -> Session { Session { day: day("2027-02-02"), note: "", status } }
+
+test "a question stays open until the client confirms, whatever the trainer answers" {
+  var disputed = with_status(each(:unconfirmed, :confirmed))
+  disputed.question("I was away.", at)
+  disputed.answer("You weren't.", at)
+  expect disputed.status is :questioned
+  disputed.confirm()
+  expect disputed.status is :confirmed and disputed.messages.size == 2
+  expect disputed.answer("Thanks.", at) fails _
+}
+
+test "a removed session can't be brought back" {
+  var removed = with_status(:removed)
+  expect removed.confirm() fails _
+  expect removed.question("Why?", at) fails _
+}
+
+test "a trainer who has used up her messages hasn't used up her client's" {
+  var disputed = with_status(:questioned)
+  for _ in 0..20 { disputed.answer("Please confirm.", at) }
+  expect disputed.answer("Please confirm.", at) fails _
+  disputed.question("No.", at)
+}
