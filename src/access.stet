@@ -1,7 +1,10 @@
-// Who may see and do what. Queries and mutations get their rows from these functions, and don't
-// test the user themselves.
+// Who may see and do what. Packs are private rows, so queries and mutations can only get them from
+// these functions.
+import calls
 import server/backend { User }
+import server/private_rows { Private }
 import ../share/price_list { PriceList }
+import ./pack { Pack }
 import ./roles { Role }
 import ./state { State }
 
@@ -9,3 +12,56 @@ pub fn is_trainer(user: User) -> Bool { user.role >= Role.trainer.rank() }
 
 // Everyone who is signed in may see today's prices.
 pub fn current_prices(db: State, _user: User) -> PriceList? { db.price_history().last() }
+
+// A pack that the user may see. `side` is their part in it, and a trainer who has a pack of her own
+// is only its client.
+pub data Opened { id: Text, client_id: Text, side: Role, pack: Pack }
+
+pub fn Opened.save(self, edit db: State) { db.packs.put(@id, Private(@client_id, @pack)) }
+
+pub fn open(db: State, user: User, id: Str) -> Opened? {
+  claim (result is not none)
+    == (db.packs.row(id) is some(row)
+      and (row.owner == user.id or user.role >= Role.trainer.rank()))
+
+  stored = try db.packs.get(id)
+  is_own = stored.owner == user.id
+  if not is_own and not is_trainer(user) { return none }
+
+  pack = try stored.read(private_rows.read_as(stored.owner))
+  Opened { id, client_id: stored.owner, side: if is_own { :client } else { :trainer }, pack }
+}
+
+// Someone else's pack gets the same answer as one that doesn't exist.
+pub fn to_read(db: State, user: User, id: Str) -> Opened {
+  open(db, user, id) else fail calls.not_found("That pack can't be found.")
+}
+
+// Returns a pack for a change that only `side` may make.
+pub fn to_change(db: State, user: User, id: Str, side: Role) -> Opened {
+  opened = to_read(db, user, id)
+  if opened.side != side {
+    fail calls.forbidden("Only this pack's {side.name} can do that.")
+  }
+
+  opened.pack.check_open()
+  opened
+}
+
+pub fn visible_packs(db: State, user: User) -> List<Opened> {
+  if not is_trainer(user) { return packs_of(db, user, user.id) }
+  db.packs.all().keys().filter_map(id => open(db, user, id))
+}
+
+pub fn packs_of(db: State, user: User, client_id: Str) -> List<Opened> {
+  db.packs.all_with_key(it => it.client, client_id).keys().filter_map(id => open(db, user, id))
+}
+
+pub fn check_may_sell(db: State, user: User, client_id: Str) {
+  if not is_trainer(user) {
+    fail calls.forbidden("Only a trainer can record a purchase.")
+  }
+
+  if client_id == user.id { fail calls.forbidden("You can't sell a pack to yourself.") }
+  if not db.names.has(client_id) { fail calls.invalid("That client no longer has an account.") }
+}

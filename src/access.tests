@@ -1,9 +1,12 @@
 import server/access_test { Customer }
 import server/scenarios { anonymous }
 import server/two_worlds
+import ../share/price_list { usual_offers }
 import ./account { joined, signed_in }
 import ./main { play }
-import ./people { invited }
+import ./people { id_of, invited }
+import ./prices { publishing }
+import ./sales { selling }
 
 // This fails if a client can see or change what's another's, or use what's only for trainers. It
 // finds each export by itself.
@@ -38,10 +41,15 @@ fn set_up_users(name: Str) -> Customer {
   expect signed_out.post("/_calls/sign_out", "").status() == 204
   ((helper, _), (leaver, leaver_id)) =
     (invited("helper-{name}", :trainer), invited("left-{name}", :trainer))
+  tess.send(publishing(tess, usual_offers(), "2027-02-01"))
+  _ = tess.send(selling(id_of(tess, name), 5, 270))
   Customer {
     people: [user],
     staff: [copy tess, helper],  // They may see every client's data.
-    staff_only: ["/_calls/people/*", "/_calls/prices/history", "/_calls/prices/publish"],
+    staff_only: [
+      "/_calls/people/*", "/_calls/prices/history", "/_calls/prices/publish", "/_calls/sales/*",
+      "/_calls/packs/of_client",
+    ],
     refused: [(signed_out, "/_calls/account/me")],
     leavers: [(leaver, tess.new_call(Server.people.set_disabled(leaver_id, true)))],
   }

@@ -20,6 +20,7 @@ pub data Pack {
 } where sessions.count(it => it.status != :removed) <= purchase.size
 
 pub fn Pack.used(self) -> Int { @sessions.count(it => it.status != :removed) }
+pub fn Pack.left(self) -> Int { @purchase.size - @used() }
 pub fn Pack.questioned(self) -> Int { @sessions.count(it => it.status == :questioned) }
 pub fn Pack.unconfirmed(self) -> Int { @sessions.count(it => it.status == :unconfirmed) }
 

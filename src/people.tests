@@ -9,7 +9,7 @@ import ./roles { Role }
 // Returns someone whom Tess has invited, and their account's id.
 pub fn invited(name: Str, role: Role = :client) -> (TestClient, Text) {
   (tess, since) = (signed_in("tess"), checkpoint())
-  tess.send(Server.people.invite(name, "{name}@example.com"))
+  tess.send(Server.people.invite(name, "{name.lower_ascii()}@example.com"))
   anonymous().send(Server.reset.set_password(mailed_code(name, since), "a-password"))
   id = id_of(tess, name)
   if role is :trainer { tess.send(Server.people.set_role(id, role)) }
@@ -18,7 +18,8 @@ pub fn invited(name: Str, role: Role = :client) -> (TestClient, Text) {
 
 pub fn id_of(trainer: TestClient, name: Str) -> Text {
   everyone = trainer.send(Server.people.list())
-  copy (everyone.first_where(it => it.email == "{name}@example.com") else panic("not listed")).id
+  copy (everyone.first_where(it => it.email == "{name.lower_ascii()}@example.com")
+    else panic("not listed")).id
 }
 
 test "a trainer invites someone, promotes them, demotes them, and disables them"

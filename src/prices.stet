@@ -24,7 +24,7 @@ export query history(_: Staff, db: State) -> PriceHistory {
 
 // `list_count` is how many lists the trainer knew of, so that she can't replace one unseen.
 export mutation publish(
-  _: Staff,
+  staff: Staff,
   edit db: State,
   now: Now,
   list_count: Seen<Int>,
@@ -36,7 +36,7 @@ export mutation publish(
   by_size = offers.sorted_by(offer => offer.sessions)
   check_offers(by_size)
   dates.check_not_future(starts, now, "starts")
-  check_keeps_history(db, starts)
+  check_keeps_history(db, User.of_staff(staff), starts, currency)
 
   db.currency = currency
   db.price_lists.insert(db.price_lists.size(), PriceList { starts, offers: by_size })
@@ -57,8 +57,16 @@ fn check_offers(by_size: [Offer]) {
   fail calls.invalid("The {larger.name()} has to cost {need} than the {smaller.name()}.")
 }
 
-fn check_keeps_history(db: State, starts: time.Date) {
+fn check_keeps_history(db: State, user: User, starts: time.Date, currency: Currency) {
   if db.price_history().any(earlier => starts < earlier.starts) {
     fail calls.invalid("New prices can't start before your current ones did.", field: "starts")
+  }
+
+  if access.visible_packs(db, user).any(sold => starts < sold.pack.purchase.day) {
+    fail calls.invalid("New prices can't start before your latest sale.", field: "starts")
+  }
+
+  if currency != db.currency and db.packs.size() > 0 {
+    fail calls.invalid("The currency can't change now that you've sold a pack.", field: "currency")
   }
 }

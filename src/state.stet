@@ -1,15 +1,26 @@
 // What the server saves, and the rules that it follows. Rows are held in memory, and each change is
 // synced to a log on disk before the reply is sent.
 import server/members
+import server/private_rows { Private }
 import server/saved_state
 import server/store
 import ../share/money { Currency }
 import ../share/price_list { PriceList }
+import ./pack { Pack }
 import ./roles { Role }
 
 // A form shows the message that follows each `where`.
 pub type UserName = Text
   where not it.is_blank() and it.char_count() <= 100, "Enter a name of up to 100 characters."
+
+// A pack's owner is its client.
+pub type PackRow = Private<Pack>
+
+pub data PackIndexes { client: store.Index<Text> }
+
+pub PackIndexes is store.Indexes<Text, PackRow> {
+  fn add_keys(edit self, _id: Text, row: PackRow) { @client.add(row.owner) }
+}
 
 pub type State {
   // By user id. Show these to others, and not email addresses.
@@ -18,6 +29,8 @@ pub type State {
   // Numbered from 0, in the order that they were published.
   pub price_lists: store.Table<Int, PriceList> = store.Table(),
   pub currency: Currency = :usd,
+
+  pub packs: store.Table<Text, PackRow, store.InMemory, PackIndexes> = store.Table(),  // by id
 }
 
 pub State is store.Tables
@@ -45,7 +58,7 @@ pub State is saved_state.Stored {
   // nothing is saved. To add a rule, copy one of these, and test it in state.tests.
   fn rules(before: State, after: State, edit tx: saved_state.Tx) {
     // A new table won't compile until it's listed here. Give it a rule, or write `name: _`.
-    State { names, price_lists, currency: _ } = after
+    State { names, price_lists, currency: _, packs: _ } = after
 
     only_own_name = names.all_changes(before.names, (member_id, _, _) => member_id == tx.user_id)
     tx.guard_rule(

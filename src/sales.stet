@@ -1,0 +1,50 @@
+// Recording a purchase, and deleting one that was a mistake.
+import calls { Seen }
+import time
+import server/backend { Tx, User }
+import server/private_rows { Private }
+import ../share/money { Amount }
+import ../share/price_list { Offer, PackSize }
+import ./access
+import ./dates
+import ./pack { Pack, Purchase }
+import ./state { State }
+
+pub data Sale { client_id: Text, day: time.Date, size: PackSize, paid: Amount }
+
+// `offers` is what the trainer was shown for that day. This returns the new pack's id.
+export mutation sell(
+  user: User,
+  edit db: State,
+  edit tx: Tx,
+  offers: Seen<List<Offer>>,
+  sale: Sale,
+) -> Text {
+  Sale { client_id, day, size, paid } = sale
+  access.check_may_sell(db, user, client_id)
+  dates.check_not_future(day, tx.now, "day")
+  prices = price_list.in_force(db.price_history(), day)
+    else fail calls.invalid("You had no prices on that day.", field: "day")
+  offers.check_unchanged(
+    prices.offers,
+    message: "The prices have changed. Check them and try again.",
+  )
+
+  offer = prices.offers.first_where(it => it.sessions == size)
+    else fail calls.invalid("That pack wasn't for sale on that day.", field: "size")
+  if paid > offer.price {
+    fail calls.invalid("That's more than the pack's price.", field: "paid")
+  }
+
+  id = tx.new_id()
+  db.packs.insert(id, Private(client_id, Pack { purchase: Purchase { day, size, paid, prices } }))
+  id
+}
+
+export mutation delete(user: User, edit db: State, id: Text) {
+  if access.to_change(db, user, id, :trainer).pack.used() > 0 {
+    fail calls.invalid("This pack has been used, so close it instead.")
+  }
+
+  db.packs.remove(id)
+}

@@ -1,0 +1,79 @@
+import calls { ExportCall }
+import server/scenarios { TestClient }
+import ../share/price_list { day, offer, usual_offers }
+import ./main { play, refusal }
+import ./packs { Summary }
+import ./people { id_of, invited }
+import ./prices { publishing, trainer_with_prices }
+
+// Tess has sold Ann a 10-pack, for 480 on February 1.
+pub data Gym { tess: TestClient, ann: TestClient, ann_id: Text, pack_id: Text }
+
+pub fn open_gym() -> Gym {
+  (tess, (ann, ann_id)) = (trainer_with_prices(), invited("Ann"))
+  pack_id = tess.send(selling(ann_id, 10, 480))
+  Gym { tess, ann, ann_id, pack_id }
+}
+
+pub fn Gym.summary(self) -> Summary { @ann.send(Server.packs.detail(@pack_id)).summary }
+
+pub fn selling(
+  client_id: Str,
+  size: PackSize,
+  paid: Amount,
+  bought: Str = "2027-02-01",
+  offers: List<Offer> = usual_offers(),
+) -> ExportCall<Text> {
+  Server.sales.sell(Seen.of(offers), Sale { client_id, day: day(bought), size, paid })
+}
+
+test "a pack has the prices of the day that it was bought, however late it's recorded"
+    with scenarios {
+  play(() => {
+    Gym { tess, ann, ann_id, pack_id } = open_gym()
+    dearer: List<Offer> = [offer(1, 80), offer(10, 700)]
+    tess.send(publishing(tess, dearer, "2027-02-15"))
+    late = tess.send(selling(ann_id, 5, 270, bought: "2027-02-14"))
+    expect refusal(tess, selling(ann_id, 10, 480, bought: "2027-02-15"))
+      == "The prices have changed. Check them and try again."
+    newest = tess.send(selling(ann_id, 10, 700, bought: "2027-02-15", offers: dearer))
+
+    expect [pack_id, late, newest].map(id => ann.send(Server.packs.detail(id)).prices.offers)
+      == [usual_offers(), usual_offers(), dearer]
+  })
+}
+
+test "a purchase that can't be right is refused, with the reason" with scenarios {
+  play(() => {
+    Gym { tess, ann, ann_id, .. } = open_gym()
+    expect refusal(tess, selling(ann_id, 7, 300)) == "That pack wasn't for sale on that day."
+    expect refusal(tess, selling(ann_id, 5, 270.01)) == "That's more than the pack's price."
+    expect refusal(tess, selling(ann_id, 5, 270, "2026-12-31")) == "You had no prices on that day."
+    expect refusal(tess, selling(ann_id, 5, 270, "2027-03-02")) == "That day hasn't come yet."
+    expect refusal(tess, selling("nobody", 5, 270)) == "That client no longer has an account."
+    expect refusal(tess, selling(id_of(tess, "tess"), 5, 0)) == "You can't sell a pack to yourself."
+    expect refusal(ann, selling(ann_id, 5, 0)) == "Only a trainer can record a purchase."
+  })
+}
+
+test "prices can't be backdated past a purchase, and its currency stays" with scenarios {
+  play(() => {
+    tess = open_gym().tess
+    expect refusal(tess, publishing(tess, usual_offers(), "2027-01-31"))
+      == "New prices can't start before your latest sale."
+    in_euros = Server.prices.publish(Seen.of(1), usual_offers(), day("2027-03-01"), :eur)
+    expect refusal(tess, in_euros) == "The currency can't change now that you've sold a pack."
+  })
+}
+
+test "an invitation can't be withdrawn until its client's packs are deleted" with scenarios {
+  play(() => {
+    tess = trainer_with_prices()
+    tess.send(Server.people.invite("Bo", "bo@example.com"))
+    bo_id = id_of(tess, "bo")
+    pack_id = tess.send(selling(bo_id, 5, 270))
+    expect refusal(tess, Server.people.withdraw(bo_id)).starts_with("They have a pack")
+    tess.send(Server.sales.delete(pack_id))
+    tess.send(Server.people.withdraw(bo_id))
+  })
+}
