@@ -6,7 +6,8 @@ import ./account { joined, signed_in }
 import ./main { play }
 import ./people { id_of, invited }
 import ./prices { publishing }
-import ./sales { selling }
+import ./sales { Gym, selling }
+import ./sessions { newest, recording }
 
 // This fails if a client can see or change what's another's, or use what's only for trainers. It
 // finds each export by itself.
@@ -34,6 +35,17 @@ test "only a trainer can tell what a client's email address is" with scenarios {
   })
 }
 
+const only_for_trainers: List<Text> = [
+  "/_calls/packs/of_client",
+  "/_calls/people/*",
+  "/_calls/prices/history",
+  "/_calls/prices/publish",
+  "/_calls/sales/*",
+  "/_calls/sessions/answer",
+  "/_calls/sessions/record",
+  "/_calls/sessions/remove",
+]
+
 // This is called for each of two users, on one server. If the test can't make an export work, it
 // prints a line to add here, and a release waits for that.
 fn set_up_users(name: Str) -> Customer {
@@ -42,14 +54,14 @@ fn set_up_users(name: Str) -> Customer {
   ((helper, _), (leaver, leaver_id)) =
     (invited("helper-{name}", :trainer), invited("left-{name}", :trainer))
   tess.send(publishing(tess, usual_offers(), "2027-02-01"))
-  _ = tess.send(selling(id_of(tess, name), 5, 270))
+  client_id = id_of(tess, name)
+  gym = Gym { tess, ann: user, ann_id: client_id, pack_id: tess.send(selling(client_id, 5, 270)) }
+  tess.send(recording(gym, note: "Squats with {name}"))
+  user.send(Server.sessions.question(newest(gym), "{name} was away."))
   Customer {
     people: [user],
     staff: [copy tess, helper],  // They may see every client's data.
-    staff_only: [
-      "/_calls/people/*", "/_calls/prices/history", "/_calls/prices/publish", "/_calls/sales/*",
-      "/_calls/packs/of_client",
-    ],
+    staff_only: only_for_trainers,
     refused: [(signed_out, "/_calls/account/me")],
     leavers: [(leaver, tess.new_call(Server.people.set_disabled(leaver_id, true)))],
   }

@@ -49,6 +49,14 @@ pub fn Pack.record(edit self, day: time.Date, note: Note) {
   self = Pack { ..self, sessions: @sessions + [Session { day, note }] }
 }
 
+pub fn Pack.set_session(edit self, position: Int, take changed: Session) {
+  var sessions = @sessions
+  sessions[position] = changed
+
+  // allow(slow-guard): It counts one pack's sessions.
+  self = Pack { ..self, sessions }
+}
+
 pub fn Pack.close(edit self, at: Moment) {
   // The rules would all hold if no pack could ever be closed, so this says exactly when one can.
   claim succeeds

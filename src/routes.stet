@@ -8,6 +8,7 @@ import ./people
 import ./prices
 import ./reset
 import ./sales
+import ./sessions
 import ./state { database }
 
 // To keep one user from filling the server, add `calls_per_tenant` (`stet doc OVERLOAD`).
@@ -25,6 +26,7 @@ pub fn add(edit router: backend.Router) {
   prices.add_routes(edit router)
   reset.add_routes(edit router)
   sales.add_routes(edit router)
+  sessions.add_routes(edit router)
   backend.add_sign_out(edit router, database)
   router.background(() => account_mail.send_codes(database))
   router.background(() => account_mail.send_links(database))

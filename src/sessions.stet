@@ -1,0 +1,112 @@
+// A trainer records sessions, and their client confirms or questions them.
+import calls { Seen }
+import time
+import server/backend { Tx, User }
+import ./access
+import ./dates
+import ./roles { Role }
+import ./session { MessageText, Note, Session, Status }
+import ./state { State }
+
+pub data ShownMessage { author: Role, text: Text, at: Moment }
+
+// The page sends this back with each decision, which is refused if the session has changed since.
+// Every question adds a message, so a late Confirm can't undo a newer question.
+pub data ShownSession {
+  pack_id: Text,
+  key position: Int,
+  day: time.Date,
+  note: Text,
+  status: Status,
+  messages: List<ShownMessage>,
+}
+
+// Gives the newest first.
+export query list(user: User, db: State, pack_id: Text) -> List<ShownSession> {
+  var sessions = List<ShownSession>()
+  for position, saved in access.to_read(db, user, pack_id).pack.sessions {
+    sessions.push(shown(pack_id, position, saved))
+  }
+
+  sessions.sorted_by(it => it.day).reversed()
+}
+
+// `recorded` is how many sessions the trainer knew of. It keeps her from recording one on her
+// laptop that she has already recorded on her phone.
+export mutation record(
+  user: User,
+  edit db: State,
+  edit tx: Tx,
+  pack_id: Text,
+  recorded: Seen<Int>,
+  day: time.Date,
+  note: Note,
+) {
+  var opened = access.to_change(db, user, pack_id, :trainer)
+  recorded.check_unchanged(
+    opened.pack.sessions.size,
+    message: "A session has just been added to this pack. Check that it isn't this one.",
+  )
+  dates.check_not_future(day, tx.now, "day")
+  opened.pack.record(day, note)
+  opened.save(edit db)
+}
+
+export mutation confirm(user: User, edit db: State, seen: Seen<ShownSession>) {
+  change(edit db, user, :client, seen, (edit it) => it.confirm())
+}
+
+export mutation question(
+  user: User,
+  edit db: State,
+  edit tx: Tx,
+  seen: Seen<ShownSession>,
+  text: MessageText,
+) {
+  change(edit db, user, :client, seen, (edit it) => it.question(text, tx.now))
+}
+
+export mutation answer(
+  user: User,
+  edit db: State,
+  edit tx: Tx,
+  seen: Seen<ShownSession>,
+  text: MessageText,
+) {
+  change(edit db, user, :trainer, seen, (edit it) => it.answer(text, tx.now))
+}
+
+export mutation remove(user: User, edit db: State, seen: Seen<ShownSession>) {
+  change(edit db, user, :trainer, seen, (edit it) => it.remove())
+}
+
+fn change(
+  edit db: State,
+  user: User,
+  side: Role,
+  seen: Seen<ShownSession>,
+  make_edit: fn(edit Session) fails calls.CallError,
+) {
+  ShownSession { pack_id, position, .. } = seen.value
+  var opened = access.to_change(db, user, pack_id, side)
+  var edited = opened.pack.sessions.get(position) else fail calls.not_found()
+  seen.check_unchanged(shown(pack_id, position, edited))
+  make_edit(edit edited)
+  opened.pack.set_session(position, edited)
+  opened.save(edit db)
+}
+
+fn shown(pack_id: Str, position: Int, saved: Session) -> ShownSession {
+  ShownSession {
+    pack_id,
+    position,
+    day: saved.day,
+    note: saved.note,
+    status: saved.status,
+    messages: saved.messages.map(it => ShownMessage {
+      author: it.author,
+      text: it.text,
+      at: it.at,
+    }),
+  }
+}

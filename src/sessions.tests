@@ -1,0 +1,106 @@
+import calls { ExportCall }
+import server/scenarios
+import ../share/price_list { day }
+import ./main { play, refusal }
+import ./people { invited }
+import ./sales { Gym, open_gym }
+import ./packs
+
+pub fn recording(gym: Gym, date: Str = "2027-02-10", note: Note = "") -> ExportCall<()> {
+  Server.sessions.record(gym.pack_id, Seen.of(gym.summary().recorded), day(date), note)
+}
+
+// Records a session on each day from February 1.
+pub fn train(gym: Gym, count: Int) {
+  for number in 1..=count {
+    gym.tess.send(recording(gym, "2027-02-{number.zero_pad(2)}"))
+  }
+}
+
+pub fn newest(gym: Gym) -> Seen<ShownSession> {
+  Seen.of(gym.ann.send(Server.sessions.list(gym.pack_id))[0])
+}
+
+test "a questioned session counts until the trainer removes it" with scenarios {
+  play(() => {
+    gym = open_gym()
+    train(gym, 5)
+    gym.ann.send(Server.sessions.question(newest(gym), "I was away."))
+    expect gym.summary().left == 5 and gym.summary().refund == 210
+    gym.tess.send(Server.sessions.remove(newest(gym)))
+    expect gym.summary().left == 6 and gym.summary().refund == 240
+    expect gym.summary().last_session == day("2027-02-04")
+  })
+}
+
+test "each side can only do its own part, even a client who has become a trainer" with scenarios {
+  play(() => {
+    gym = open_gym()
+    train(gym, 1)
+    gym.ann.send(Server.sessions.question(newest(gym), "I was away."))
+    gym.tess.send(Server.people.set_role(gym.ann_id, each(:client, :trainer)))
+
+    seen = newest(gym)
+    for call in [Server.sessions.confirm(seen), Server.sessions.question(seen, "Why?")] {
+      expect refusal(gym.tess, call) == "Only this pack's client can do that."
+    }
+
+    for call in [
+      recording(gym),
+      Server.sessions.remove(seen),
+      Server.sessions.answer(seen, "No."),
+    ] {
+      expect refusal(gym.ann, call) == "Only this pack's trainer can do that."
+    }
+  })
+}
+
+test "another client can't read or change a pack, or tell that it exists" with scenarios {
+  play(() => {
+    (gym, (bo, _)) = (open_gym(), invited("Bo"))
+    train(gym, 1)
+    missing = refusal(bo, Server.packs.detail("no-such-pack"))
+    expect missing == "That pack can't be found."
+    expect refusal(bo, Server.packs.detail(gym.pack_id)) == missing
+    expect refusal(bo, Server.sessions.list(gym.pack_id)) == missing
+    expect refusal(bo, Server.sessions.confirm(newest(gym))) == missing
+    expect bo.send(Server.packs.list()).is_empty()
+    expect bo.send(Server.packs.of_client(gym.ann_id)) fails e and e.kind is :forbidden
+  })
+}
+
+test "a session isn't recorded twice from two screens, or before it happens" with scenarios {
+  play(() => {
+    gym = open_gym()
+    from_laptop = recording(gym)
+    gym.tess.send(recording(gym))
+    expect refusal(gym.tess, from_laptop).starts_with("A session has just been added")
+    expect refusal(gym.tess, recording(gym, "2027-03-02")) == "That day hasn't come yet."
+    expect gym.summary().used == 1
+  })
+}
+
+test "a Confirm that arrives late doesn't undo a newer question" with scenarios {
+  play(() => {
+    gym = open_gym()
+    train(gym, 1)
+    gym.ann.send(Server.sessions.question(newest(gym), "Was I there?"))
+    confirming = Server.sessions.confirm(newest(gym))
+    gym.ann.send(confirming)
+    gym.ann.send(Server.sessions.question(newest(gym), "No, I wasn't."))
+    expect gym.ann.send(confirming) fails e and e.code == "changed_elsewhere"
+  })
+}
+
+test "a pack can only be deleted by a trainer, and while no session counts" with scenarios {
+  play(() => {
+    gym = open_gym()
+    train(gym, 1)
+    deleting = Server.sales.delete(gym.pack_id)
+    expect refusal(gym.tess, deleting) == "This pack has been used, so close it instead."
+    gym.tess.send(Server.sessions.remove(newest(gym)))
+    expect refusal(gym.ann, deleting) == "Only this pack's trainer can do that."
+    gym.tess.send(deleting)
+    expect gym.ann.send(Server.packs.list()).is_empty()
+  })
+}
