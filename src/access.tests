@@ -44,6 +44,7 @@ const only_for_trainers: List<Text> = [
   "/_calls/sessions/answer",
   "/_calls/sessions/record",
   "/_calls/sessions/remove",
+  "/_calls/stopping/close",
 ]
 
 // This is called for each of two users, on one server. If the test can't make an export work, it

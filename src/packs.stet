@@ -77,7 +77,7 @@ fn newest_first(db: State, packs: [Opened]) -> List<Summary> {
   packs.map(opened => summarize(db, opened)).sorted_by(it => it.bought).reversed()
 }
 
-fn summarize(db: State, opened: Opened) -> Summary {
+pub fn summarize(db: State, opened: Opened) -> Summary {
   Opened { id, client_id, pack, .. } = opened
   Summary {
     id,

@@ -104,3 +104,13 @@ test "a pack can only be deleted by a trainer, and while no session counts" with
     expect gym.ann.send(Server.packs.list()).is_empty()
   })
 }
+
+test "a session is recorded once, even if the server crashes or its disk fails" with scenarios {
+  play(() => {
+    gym = open_gym()
+    (same_sender, call) = (gym.tess.with_header("idempotency-key", "first"), recording(gym))
+    _ = simulate(() => same_sender.post_call(call))
+    same_sender.send(call)
+    expect gym.summary().used == 1
+  })
+}

@@ -1,0 +1,23 @@
+// A client asks to stop, and the trainer closes the pack with its refund.
+import calls { Seen }
+import server/backend { Tx, User }
+import ./access
+import ./packs { Summary }
+import ./state { State }
+
+export mutation set_requested(user: User, edit db: State, pack_id: Text, is_requested: Bool) {
+  var opened = access.to_change(db, user, pack_id, :client)
+  opened.pack.is_stop_requested = is_requested
+  opened.save(edit db)
+}
+
+// `seen` has the refund that the trainer agreed to. It's only compared, and never saved.
+export mutation close(user: User, edit db: State, edit tx: Tx, seen: Seen<Summary>) {
+  var opened = access.to_change(db, user, seen.value.id, :trainer)
+  as_it_was = packs.summarize(db, opened)
+
+  // This goes first, so that if a question has just come in, she's told about that.
+  opened.pack.close(tx.now)
+  seen.check_unchanged(as_it_was, message: "This pack has just changed. Check it and try again.")
+  opened.save(edit db)
+}

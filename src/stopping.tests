@@ -1,0 +1,96 @@
+import calls { ExportCall }
+import tasks
+import server/scenarios { kill, start }
+import ./main { play, refusal }
+import ./sales { Gym, open_gym }
+import ./sessions { newest, recording, train }
+
+pub fn closing(gym: Gym) -> ExportCall<()> { Server.stopping.close(Seen.of(gym.summary())) }
+
+test "a pack closes once its question is settled, either way" with scenarios {
+  play(() => {
+    gym = open_gym()
+    train(gym, 3)
+    before_the_question = closing(gym)
+    gym.ann.send(Server.sessions.question(newest(gym), "I was away."))
+    gym.tess.send(Server.sessions.answer(newest(gym), "You weren't."))
+    for call in [before_the_question, closing(gym)] {
+      expect refusal(gym.tess, call)
+        == "This pack can't be closed while one of its sessions is being questioned."
+    }
+
+    was_there = each(true, false)
+    if was_there {
+      gym.ann.send(Server.sessions.confirm(newest(gym)))
+    } else {
+      gym.tess.send(Server.sessions.remove(newest(gym)))
+    }
+
+    gym.tess.send(closing(gym))
+    expect gym.summary().stage is :closed
+    expect gym.summary().refund == if was_there { 300 } else { 360 }
+  })
+}
+
+test "a closed pack takes no changes, even after a restart" with scenarios {
+  play(() => {
+    gym = open_gym()
+    train(gym, 1)
+    gym.tess.send(closing(gym))
+    kill()
+    start([])
+
+    (seen, is_closed) = (newest(gym), "This pack has been closed, so it can't change.")
+    for call in [
+      recording(gym),
+      closing(gym),
+      Server.sessions.remove(seen),
+      Server.sales.delete(gym.pack_id),
+    ] {
+      expect refusal(gym.tess, call) == is_closed
+    }
+
+    for call in [
+      Server.sessions.confirm(seen),
+      Server.sessions.question(seen, "Why?"),
+      Server.stopping.set_requested(gym.pack_id, true),
+    ] {
+      expect refusal(gym.ann, call) == is_closed
+    }
+
+    expect gym.summary().refund == 420
+  })
+}
+
+test "only the client asks to stop, and only the trainer closes" with scenarios {
+  play(() => {
+    gym = open_gym()
+    expect refusal(gym.ann, closing(gym)) == "Only this pack's trainer can do that."
+    expect refusal(gym.tess, Server.stopping.set_requested(gym.pack_id, true))
+      == "Only this pack's client can do that."
+  })
+}
+
+test "a pack isn't closed with a made-up refund, or unaware of a change of mind" with scenarios {
+  play(() => {
+    gym = open_gym()
+    forged = Server.stopping.close(Seen.of(Summary { ..gym.summary(), refund: 1 }))
+    expect refusal(gym.tess, forged).starts_with("This pack has just changed.")
+
+    gym.ann.send(Server.stopping.set_requested(gym.pack_id, true))
+    as_asked = closing(gym)
+    gym.ann.send(Server.stopping.set_requested(gym.pack_id, false))
+    expect refusal(gym.tess, as_asked).starts_with("This pack has just changed.")
+  })
+}
+
+test "of a question and a closing that race, exactly one is saved" with scenarios {
+  play(() => {
+    gym = open_gym()
+    train(gym, 1)
+    racers = [(gym.tess, closing(gym)), (gym.ann, Server.sessions.question(newest(gym), "Wait!"))]
+    replies = simulate(only: [], () => tasks.map_index(2, i => racers[i].0.post_call(racers[i].1)))
+    expect replies.count(reply => reply.status() == 200) == 1
+    expect (gym.summary().stage is :closed) == (gym.summary().questioned == 0)
+  })
+}
