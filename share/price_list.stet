@@ -48,5 +48,12 @@ fn is_bulk_discount(smaller: Offer, larger: Offer) -> Bool {
 
 // `history` is in the order that the lists were published.
 pub fn in_force(history: [PriceList], day: time.Date) -> PriceList? {
+  claim (result is none) == every prices in history { prices.starts > day }
+  claim if result is some(found) {
+    found.starts <= day and any i in 0..history.size {
+      history[i] == found and every later in i + 1..history.size { history[later].starts > day }
+    }
+  }
+
   history.last_where(prices => prices.starts <= day)
 }

@@ -37,7 +37,8 @@ pub fn Pack.check_open(self) {
 
 pub fn Pack.record(edit self, day: time.Date, note: Note) {
   claim succeeds == (old @closing is none and old @used() < @purchase.size and day >= @purchase.day)
-  claim if succeeds { @used() == old @used() + 1 }
+  claim if succeeds { @sessions == old @sessions + [Session { day, note }] }
+  claim identical(self, Pack { ..old self, sessions: @sessions })
 
   @check_open()
   if @used() >= @purchase.size { fail calls.invalid("This pack has no sessions left.") }
@@ -47,14 +48,6 @@ pub fn Pack.record(edit self, day: time.Date, note: Note) {
 
   // allow(slow-guard): It counts one pack's sessions.
   self = Pack { ..self, sessions: @sessions + [Session { day, note }] }
-}
-
-pub fn Pack.set_session(edit self, position: Int, take changed: Session) {
-  var sessions = @sessions
-  sessions[position] = changed
-
-  // allow(slow-guard): It counts one pack's sessions.
-  self = Pack { ..self, sessions }
 }
 
 pub fn Pack.close(edit self, at: Moment) {

@@ -4,6 +4,7 @@ import time
 import server/backend { Tx, User }
 import ./access
 import ./dates
+import ./pack_rules
 import ./roles { Role }
 import ./session { MessageText, Note, Session, Status }
 import ./state { State }
@@ -53,7 +54,9 @@ export mutation record(
 }
 
 export mutation confirm(user: User, edit db: State, seen: Seen<ShownSession>) {
-  change(edit db, user, :client, seen, (edit it) => it.confirm())
+  var opened = to_decide(db, user, :client, seen)
+  opened.pack.sessions[seen.value.position].confirm()
+  opened.save(edit db)
 }
 
 export mutation question(
@@ -63,7 +66,9 @@ export mutation question(
   seen: Seen<ShownSession>,
   text: MessageText,
 ) {
-  change(edit db, user, :client, seen, (edit it) => it.question(text, tx.now))
+  var opened = to_decide(db, user, :client, seen)
+  opened.pack.sessions[seen.value.position].question(text, tx.now)
+  opened.save(edit db)
 }
 
 export mutation answer(
@@ -73,27 +78,26 @@ export mutation answer(
   seen: Seen<ShownSession>,
   text: MessageText,
 ) {
-  change(edit db, user, :trainer, seen, (edit it) => it.answer(text, tx.now))
+  var opened = to_decide(db, user, :trainer, seen)
+  opened.pack.sessions[seen.value.position].answer(text, tx.now)
+  opened.save(edit db)
 }
 
 export mutation remove(user: User, edit db: State, seen: Seen<ShownSession>) {
-  change(edit db, user, :trainer, seen, (edit it) => it.remove())
+  var opened = to_decide(db, user, :trainer, seen)
+  spec was = opened.pack
+  opened.pack.sessions[seen.value.position].remove()
+  prove pack_rules.is_part_of(:trainer, was, opened.pack)
+  opened.save(edit db)
 }
 
-fn change(
-  edit db: State,
-  user: User,
-  side: Role,
-  seen: Seen<ShownSession>,
-  make_edit: fn(edit Session) fails calls.CallError,
-) {
+// Returns the session's pack, if the user is on that side of it and has seen the session as it is.
+fn to_decide(db: State, user: User, side: Role, seen: Seen<ShownSession>) -> access.Opened {
   ShownSession { pack_id, position, .. } = seen.value
-  var opened = access.to_change(db, user, pack_id, side)
-  var edited = opened.pack.sessions.get(position) else fail calls.not_found()
-  seen.check_unchanged(shown(pack_id, position, edited))
-  make_edit(edit edited)
-  opened.pack.set_session(position, edited)
-  opened.save(edit db)
+  opened = access.to_change(db, user, pack_id, side)
+  saved = opened.pack.sessions.get(position) else fail calls.not_found()
+  seen.check_unchanged(shown(pack_id, position, saved))
+  opened
 }
 
 fn shown(pack_id: Str, position: Int, saved: Session) -> ShownSession {

@@ -7,6 +7,7 @@ import server/store
 import ../share/money { Currency }
 import ../share/price_list { PriceList }
 import ./pack { Pack }
+import ./pack_rules
 import ./roles { Role }
 
 // A form shows the message that follows each `where`.
@@ -54,19 +55,108 @@ pub State is saved_state.Stored {
   keeps_jobs = true
   staff_role = Role.trainer.rank()  // The lowest rank for an export that takes `Staff`.
 
-  // This runs after every change, whichever mutation, job or sign-up made it. If a rule is broken,
-  // nothing is saved. To add a rule, copy one of these, and test it in state.tests.
+  // This runs after every change, and nothing is saved if a rule is broken. Each `proved require`
+  // also shows that no mutation can break its rule, including any that's added later.
   fn rules(before: State, after: State, edit tx: saved_state.Tx) {
-    // A new table won't compile until it's listed here. Give it a rule, or write `name: _`.
-    State { names, price_lists, currency: _, packs: _ } = after
+    // A new table won't compile until it's listed here.
+    State { names, price_lists, currency, packs } = after
+    (user_id, is_trainer) = (tx.user_id, tx.role >= Role.trainer.rank())
 
-    only_own_name = names.all_changes(before.names, (member_id, _, _) => member_id == tx.user_id)
-    tx.guard_rule(
-      "only a trainer can set someone else's name",
-      only_own_name or tx.role >= Role.trainer.rank(),
+    only_own_name = names.all_changes(before.names, (member_id, _, _) => member_id == user_id)
+    tx.guard_rule("only a trainer can set someone else's name", only_own_name or is_trainer)
+
+    kept_prices = tx.keeps_rule(
+      "only a trainer publishes prices, and nobody rewrites them",
+      price_lists.all_changes(before.price_lists, (_, was, _) => is_trainer and was is none),
     )
+    proved require kept_prices
 
-    prices_stay = price_lists.all_old_rows(before.price_lists, _ => false)
-    tx.guard_rule("published prices are never rewritten", prices_stay)
+    kept_currency = tx.keeps_rule(
+      "only a trainer changes the currency, and not while there are packs",
+      currency == before.currency or (is_trainer and packs.size() == 0),
+    )
+    proved require kept_currency
+
+    kept_sales = tx.keeps_rule(
+      "only a trainer adds or deletes a pack, which is unused and isn't her own",
+      packs.all_changes(before.packs, (_, was, now) => match (was, now) {
+        (none, some(row)) =>
+          is_trainer and row.owner != user_id and pack_rules.is_untouched(inside(row))
+        (some(row), none) =>
+          is_trainer and row.owner != user_id and pack_rules.may_be_deleted(inside(row))
+        else => true
+      }),
+    )
+    proved require kept_sales
+
+    history = before.price_history()
+    kept_day_prices = tx.keeps_rule(
+      "a new pack has the prices that were in force on the day it was bought",
+      packs.all_new_values(
+        before.packs,
+        row => inside(row).purchase,
+        purchase => {
+          price_list.in_force(history, purchase.day) == purchase.prices
+        },
+      ),
+    )
+    proved require kept_day_prices
+
+    kept_purchase = tx.keeps_rule(
+      "nobody changes whose a pack is, or its purchase",
+      all_edits(before, after, (was, now) => {
+        now.owner == was.owner and inside(now).purchase == inside(was).purchase
+      }),
+    )
+    proved require kept_purchase
+
+    kept_history = tx.keeps_rule(
+      "nobody rewrites a session, or what was said about it",
+      all_edits(before, after, (was, now) => pack_rules.keeps_history(inside(was), inside(now))),
+    )
+    proved require kept_history
+
+    kept_sides = tx.keeps_rule(
+      "only its client and a trainer change a pack, and each only their own part",
+      all_edits(before, after, (was, now) => {
+        if was.owner == user_id {
+          return pack_rules.is_part_of(:client, inside(was), inside(now))
+        }
+
+        is_trainer and pack_rules.is_part_of(:trainer, inside(was), inside(now))
+      }),
+    )
+    proved require kept_sides
+
+    kept_questions = tx.keeps_rule(
+      "a pack isn't closed while one of its sessions is being questioned",
+      all_edits(before, after, (_, now) => pack_rules.is_open_or_unquestioned(inside(now))),
+    )
+    proved require kept_questions
+
+    kept_refund = tx.keeps_rule(
+      "a pack is closed with exactly the refund that's due",
+      all_edits(before, after, (_, now) => pack_rules.is_open_or_refunded(inside(now))),
+    )
+    proved require kept_refund
+
+    kept_closed = tx.keeps_rule(
+      "a closed pack never changes",
+      packs.all_old_rows(before.packs, was => inside(was).closing is none),
+    )
+    proved require kept_closed
   }
+}
+
+// Tests each pack that a change has edited, as it was and as it is now.
+fn all_edits(before: State, after: State, rule: fn(PackRow, PackRow) -> Bool) -> Bool {
+  after.packs.all_changes(before.packs, (_, old_row, new_row) => match (old_row, new_row) {
+    (some(was), some(now)) => rule(was, now)
+    else => true
+  })
+}
+
+// This is only for the rules. Everything else goes through access.stet.
+fn inside(row: PackRow) -> Pack {
+  row.read(private_rows.read_as(row.owner)) else panic("its owner can read it")
 }

@@ -1,25 +1,102 @@
 // These tests break each rule in `State.rules` on purpose. The mutations never do, so nothing else
-// would notice if a rule were weakened or removed. The same works for a rule that you add.
+// would notice if a rule were weakened or removed.
+import ../share/money { Money }
 import ../share/price_list { usual_prices }
+import ./pack { Closing, five_pack }
+import ./session { Message }
 
-// Returns whether the rules let `user_id` make this edit, starting from a State that has one
-// price list.
-fn is_allowed(user_id: Str, role: Int = 0, make_edit: fn(edit State)) -> Bool {
+// Returns the name of the rule that an edit breaks, or "". It starts from the usual prices and a
+// pack of Ann's. Tess is the only trainer.
+fn broken_by(user_id: Str, anns: Pack, make_edit: fn(edit State)) -> Text {
   var before = State {}
   before.price_lists.insert(0, usual_prices())
-  var after = copy before, tx = saved_state.fake_tx(user_id, Moment.epoch(), role)
+  before.packs.insert("1", Private("ann", anns))
+  role: Role = if user_id == "tess" { :trainer } else { :client }
+  var after = copy before, tx = saved_state.fake_tx(user_id, Moment.epoch(), role.rank())
   make_edit(edit after)
   saved_state.run_rules(before, after, edit tx)
-  tx.broken_rule is none  // It's an Error, whose text() is the rule's message, or else its name.
+  if tx.broken_rule is some(rule) { "{rule.text()}" } else { "" }
+}
+
+fn is_allowed(user_id: Str, make_edit: fn(edit State)) -> Bool {
+  broken_by(user_id, five_pack([]), make_edit) == ""
+}
+
+fn may_change(user_id: Str, was: Pack, now: Pack) -> Bool {
+  broken_by(user_id, was, db => db.packs.put("1", Private("ann", now))) == ""
+}
+
+fn closed(pack: Pack, refund: Money) -> Pack {
+  Pack { ..pack, closing: Closing { at: Moment.epoch(), refund } }
 }
 
 test "only a trainer can set someone else's name" {
-  expect is_allowed("ann", current => current.names.put("ann", "Ann"))
-  expect not is_allowed("bo", current => current.names.put("ann", "Ann"))
-  expect is_allowed("bo", Role.trainer.rank(), current => current.names.put("ann", "Ann"))
+  expect is_allowed(each("ann", "tess"), db => db.names.put("ann", "Ann"))
+  expect not is_allowed("bo", db => db.names.put("ann", "Ann"))
 }
 
-test "published prices are never rewritten" {
-  expect not is_allowed("ann", current => current.price_lists.remove(0))
-  expect not is_allowed("ann", current => current.price_lists.put(0, usual_prices("2026-01-01")))
+test "only a trainer publishes prices, and nobody rewrites them or their currency" {
+  newer = usual_prices("2027-03-01")
+  expect is_allowed("tess", db => db.price_lists.put(1, newer))
+  expect not is_allowed("ann", db => db.price_lists.put(1, newer))
+  expect not is_allowed("tess", db => db.price_lists.put(0, newer))
+  expect not is_allowed("tess", db => db.price_lists.remove(0))
+  expect not is_allowed("tess", db => { db.currency = :eur })
+}
+
+test "only a trainer adds a pack, which is unused, isn't hers and has that day's prices" {
+  expect is_allowed("tess", db => db.packs.put("2", Private("bo", five_pack([]))))
+  expect not is_allowed(each("ann", "bo"), db => db.packs.put("2", Private("bo", five_pack([]))))
+  expect not is_allowed("tess", db => db.packs.put("2", Private("tess", five_pack([]))))
+  expect not is_allowed("tess", db => db.packs.put("2", Private("bo", five_pack([:confirmed]))))
+
+  var mispriced = five_pack([])
+  mispriced.purchase.prices = usual_prices("2026-01-01")
+  expect not is_allowed("tess", db => db.packs.put("2", Private("bo", mispriced)))
+}
+
+test "only a trainer deletes a pack, which is open and unused" {
+  expect is_allowed("tess", db => db.packs.remove("1"))
+  expect not is_allowed(each("ann", "bo"), db => db.packs.remove("1"))
+  kept = each(five_pack([:questioned]), closed(five_pack([]), 270))
+  expect broken_by("tess", kept, db => db.packs.remove("1")) != ""
+}
+
+test "nobody changes whose a pack is, or what was paid" {
+  expect not is_allowed("tess", db => db.packs.put("1", Private("bo", five_pack([]))))
+  var cheaper = five_pack([])
+  cheaper.purchase.paid = 100
+  expect not may_change(each("tess", "ann"), five_pack([]), cheaper)
+}
+
+test "nobody rewrites a session, or puts words in the other's mouth" {
+  var asked = five_pack([:questioned])
+  asked.sessions[0].messages.push(Message { author: :client, text: "Why?", at: Moment.epoch() })
+  expect may_change("ann", five_pack([:questioned]), asked)
+  expect not may_change("tess", five_pack([:questioned]), asked)
+  expect not may_change(each("tess", "ann"), asked, each(five_pack([:questioned]), five_pack([])))
+
+  var renamed = copy asked
+  renamed.sessions[0].note = "Something else"
+  expect not may_change("tess", asked, renamed)
+  expect not may_change("ann", five_pack([:removed]), five_pack([:confirmed]))
+}
+
+test "each side changes only its own part" {
+  (user_id, was) = (each("ann", "bo", "tess"), five_pack([:questioned]))
+  expect may_change(user_id, was, five_pack([:confirmed])) == (user_id == "ann")
+  expect may_change(user_id, was, Pack { ..was, is_stop_requested: true }) == (user_id == "ann")
+  expect may_change(user_id, was, five_pack([:removed])) == (user_id == "tess")
+  expect may_change(user_id, was, five_pack([:questioned, :unconfirmed])) == (user_id == "tess")
+  expect may_change(user_id, five_pack([]), closed(five_pack([]), 270)) == (user_id == "tess")
+  expect not may_change(user_id, was, five_pack([:unconfirmed]))
+  expect not may_change(user_id, was, five_pack([:questioned, :confirmed]))
+}
+
+test "a pack is closed with no question open and the right refund, and then never changes" {
+  (settled, disputed) = (five_pack([:confirmed]), five_pack([:questioned]))
+  expect may_change("tess", settled, closed(settled, 210))
+  expect not may_change("tess", disputed, closed(disputed, 210))
+  expect not may_change("tess", settled, closed(settled, each(209.99, 210.01)))
+  expect not may_change("tess", closed(settled, 210), settled)
 }

@@ -1,0 +1,65 @@
+// How a saved pack may change. State.rules applies these to every write. They don't use Pack's
+// methods, so that a mistake in one of those isn't in its rule too.
+import ../share/refund
+import ./pack { Pack }
+import ./roles { Role }
+import ./session { Session, Status }
+
+pub fn is_untouched(pack: Pack) -> Bool {
+  pack.sessions.is_empty() and not pack.is_stop_requested and pack.closing is none
+}
+
+pub fn may_be_deleted(pack: Pack) -> Bool {
+  pack.closing is none and pack.sessions.all(it => it.status == :removed)
+}
+
+pub fn is_open_or_unquestioned(pack: Pack) -> Bool {
+  pack.closing is none or pack.sessions.all(it => it.status != :questioned)
+}
+
+pub fn is_open_or_refunded(pack: Pack) -> Bool {
+  closing = pack.closing else return true
+  used = pack.sessions.count(it => it.status != :removed)
+  closing.refund == refund.due(pack.purchase.prices, pack.purchase.paid, used)
+}
+
+// Sessions and messages are only ever added at the end.
+pub fn keeps_history(was: Pack, now: Pack) -> Bool {
+  was.sessions.size <= now.sessions.size
+    and every i in 0..was.sessions.size { continues(was.sessions[i], now.sessions[i]) }
+}
+
+fn continues(was: Session, now: Session) -> Bool {
+  now.day == was.day
+    and now.note == was.note
+    and (was.status != :removed or now.status == :removed)
+    and was.messages.size <= now.messages.size
+    and every i in 0..was.messages.size { now.messages[i] == was.messages[i] }
+}
+
+// Whether all that has changed is for `side` to change.
+pub fn is_part_of(side: Role, was: Pack, now: Pack) -> Bool {
+  leaves_the_rest = match side {
+    :client => now.sessions.size == was.sessions.size and now.closing == was.closing
+    :trainer => now.is_stop_requested == was.is_stop_requested
+  }
+
+  leaves_the_rest and every i in 0..now.sessions.size {
+    if i < was.sessions.size {
+      is_step_by(side, was.sessions[i], now.sessions[i])
+    } else {
+      now.sessions[i].status == :unconfirmed and now.sessions[i].messages.is_empty()
+    }
+  }
+}
+
+fn is_step_by(side: Role, was: Session, now: Session) -> Bool {
+  (now.status == was.status or may_set(side, now.status))
+    and every i in was.messages.size..now.messages.size { now.messages[i].author == side }
+}
+
+table may_set(side: Role, status: Status) -> Bool {
+  :client  | :confirmed or :questioned => true
+  :trainer | :removed                  => true
+  _        | _                         => false
+}
