@@ -33,3 +33,30 @@ fieldset[name=code] { display: contents }
 .pair { display: grid; grid-template-columns: 1fr 1fr; gap: 1rem; align-items: start }
 .pack-row { display: grid; grid-template-columns: 1fr 1.2fr 5.5rem auto; gap: 0.75rem; align-items: start }
 .pack-row > :is(output, button) { margin-top: 1.6rem; line-height: 2.25rem; white-space: nowrap }
+
+/* A pack's two figures, drawn as a gym's punch card. Its colors are the same in dark mode. */
+.standing { display: grid; gap: 1.25rem; padding: clamp(1rem, 3vw, 1.75rem); border-radius: 1rem; background: linear-gradient(120deg, #1e1b4b, #4338ca); color: #e0e7ff; print-color-adjust: exact }
+.standing.closed { background: linear-gradient(120deg, #1e293b, #475569) }
+.standing dl { display: flex; flex-wrap: wrap; gap: 1rem clamp(1.5rem, 6vw, 4.5rem); margin: 0 }
+.standing dt { color: inherit; font-weight: 500 }
+.standing dd { margin: 0 }
+.standing strong { color: #fff; font-size: clamp(2.25rem, 6vw, 3.5rem); font-weight: 700; letter-spacing: -0.03em; line-height: 1.1 }
+.standing dl > :last-child strong { color: #d9f99d }
+.punch-card { display: flex; flex-wrap: wrap; gap: clamp(0.25rem, 0.8vw, 0.5rem) }
+.punch-card span { display: grid; place-content: center; width: clamp(1.5rem, 4vw, 2.25rem); aspect-ratio: 1; border: 1.5px dashed #ffffff70; border-radius: 50%; font-size: 0.8rem; font-weight: 600; line-height: 1 }
+.punch-card .punched { border: 0; background: #d9f99d; color: #1a2e05 }
+.punch-card .doubted { border: 0; background: #fda4af; color: #4c0519 }
+:is(h1, h2) > .stage { margin-inline-start: 0.6rem; vertical-align: middle; letter-spacing: 0 }
+
+/* A pack's screen */
+.pack-columns { display: grid; grid-template-columns: minmax(0, 1fr); gap: 1.5rem; align-items: start }
+.pack-columns > .stack { gap: 1.5rem }
+@media (min-width: 56rem) { .pack-columns { grid-template-columns: minmax(0, 4fr) minmax(0, 3fr) } }
+.receipt { display: grid; grid-template-columns: 1fr; gap: 0.5rem; margin: 0 }
+.receipt > div { display: flex; justify-content: space-between; gap: 1rem }
+.receipt dt { color: inherit }
+.receipt dd { margin: 0; white-space: nowrap; font-variant-numeric: tabular-nums }
+.receipt .total { padding-top: 0.6rem; border-top: 1.5px dashed var(--border) }
+.receipt .total > * { font-size: 1.15rem; font-weight: 700 }
+.locked-prices { display: flex; flex-wrap: wrap; gap: 0.4rem }
+.locked-prices small { width: 100% }

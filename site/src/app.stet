@@ -5,6 +5,7 @@ import site
 import ./layout { Lobby }
 import ./account_screen
 import ./home_screen
+import ./pack_screen
 import ./people_screen
 import ./price_editor
 import ./prices_screen

@@ -42,7 +42,7 @@ pub view Shell(children: view()) in Layout {
     <header>
       <Brand/>
       <nav>
-        <a href="/" aria-current={if is_in("") { "page" }}>
+        <a href="/" aria-current={if is_in("") or is_in("packs") { "page" }}>
           <Icon name={icons.ticket}/>
           if @me.is_trainer { "Packs" } else { "My packs" }
         </a>

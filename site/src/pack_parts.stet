@@ -1,0 +1,105 @@
+// The pieces that show a pack at a glance.
+import locale
+import ../../src/packs { Stage, Summary }
+import ./formats { cash }
+
+pub fn title_of(pack: Summary) -> Text {
+  if pack.size == 1 { "Single session" } else { "{pack.size}-session pack" }
+}
+
+table look_of(stage: Stage) -> (Str, Literal) {
+  :questioned  => ("Questioned", "danger")
+  :stopping    => ("Asked to stop", "warning")
+  :used_up     => ("Used up", "primary")
+  :running_low => ("Running low", "primary")
+  :active      => ("Active", "success")
+  :closed      => ("Closed", "")
+}
+
+pub view StageBadge(stage: Stage) {
+  (label, tone) = look_of(stage)
+
+  <span class="badge stage {tone}">{label}</span>
+}
+
+// The two numbers that a client comes for.
+pub view Standing(pack: Summary) {
+  live is_closed = pack.stage is :closed
+
+  <div class="standing" class.closed={@is_closed}>
+    <dl>
+      <div>
+        <dt>
+          if @is_closed { "Sessions used" } else { "Sessions left" }
+        </dt>
+        <dd>
+          <strong>
+            {if @is_closed { Int(pack.used) } else { pack.left }}
+          </strong>
+          " of {pack.size}"
+        </dd>
+      </div>
+      <div>
+        <dt>
+          if @is_closed { "Final refund" } else { "Refund for stopping today" }
+        </dt>
+        <dd><strong>{cash(pack.refund, pack.currency)}</strong></dd>
+      </div>
+    </dl>
+    <PunchCard pack={pack}/>
+  </div>
+}
+
+// The figures say the same, so a screen reader skips this.
+view PunchCard(pack: Summary) {
+  <div class="punch-card" aria-hidden="true">
+    for i in 0..pack.size {
+      if i < pack.used - pack.questioned {
+        <span class="punched">"✓"</span>
+      } else if i < pack.used {
+        <span class="doubted">"?"</span>
+      } else {
+        <span>{i + 1}</span>
+      }
+    }
+  </div>
+}
+
+// One person's packs, with the open ones first. `extra` is drawn in each open one.
+pub view PackList(packs: List<Summary>, extra: view(Summary)) {
+  live closed = packs.filter(pack => pack.stage is :closed)
+
+  for pack in packs if pack.stage is not :closed {
+    <article class="card stack pack-card">
+      <div class="row">
+        <hgroup>
+          <h2>{title_of(pack)} <StageBadge stage={pack.stage}/></h2>
+          <p>{purchase_line(pack)}</p>
+        </hgroup>
+        <a class="button end" href="/packs/{pack.id}">"Sessions and refund"</a>
+      </div>
+      <Standing pack={pack}/>
+      extra(pack)
+    </article>
+  }
+  if not @closed.is_empty() {
+    <section>
+      <h2>"Closed packs"</h2>
+      <ul class="list closed-packs">
+        for pack in @closed {
+          <li>
+            <div>
+              <a href="/packs/{pack.id}">{title_of(pack)}</a>
+              <small>"{purchase_line(pack)} · {pack.used} used"</small>
+            </div>
+            <span>"{cash(pack.refund, pack.currency)} refund"</span>
+          </li>
+        }
+      </ul>
+    </section>
+  }
+}
+
+pub fn purchase_line(pack: Summary) -> Text {
+  "Bought {locale.date(pack.bought)} for {cash(pack.paid, pack.currency)}"
+}
