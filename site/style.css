@@ -60,3 +60,8 @@ fieldset[name=code] { display: contents }
 .receipt .total > * { font-size: 1.15rem; font-weight: 700 }
 .locked-prices { display: flex; flex-wrap: wrap; gap: 0.4rem }
 .locked-prices small { width: 100% }
+
+/* Recording a purchase */
+.choices { display: grid; gap: 0.4rem }
+.choices > label { width: auto; margin: 0; padding: 0.6rem 0.8rem; border: 1px solid var(--border); border-radius: var(--radius) }
+.choices > label:has(:checked) { border-color: var(--primary); background: var(--tint) }

@@ -1,8 +1,9 @@
 import calls { ExportCall }
-import server/scenarios { TestClient }
+import test_tabs { BrowserTab, css }
+import server/scenarios { TestClient, becomes_true }
 import ../share/price_list { day, offer, usual_offers }
 import ./main { play, refusal }
-import ./packs { Summary }
+import ./packs { Summary, figures }
 import ./people { id_of, invited }
 import ./prices { publishing, trainer_with_prices }
 
@@ -75,5 +76,44 @@ test "an invitation can't be withdrawn until its client's packs are deleted" wit
     expect refusal(tess, Server.people.withdraw(bo_id)).starts_with("They have a pack")
     tess.send(Server.sales.delete(pack_id))
     tess.send(Server.people.withdraw(bo_id))
+  })
+}
+
+// ## Through the page
+
+fn open_sale_form(tess: TestClient) -> BrowserTab {
+  tab = tess.open_tab("/people")
+  tab.click("Ann")
+  tab.click("Record a purchase")
+  tab
+}
+
+test "a trainer records an earlier purchase, at its full price or less" with scenarios, test_tabs {
+  play(() => {
+    (tess, _) = (trainer_with_prices(), invited("Ann"))
+    tess.send(publishing(tess, [offer(1, 80), offer(10, 700)], "2027-02-15"))
+    tab = open_sale_form(tess)
+    expect tab.texts(css(".choices label")) == ["1 session for $80", "10 sessions for $700"]
+    tab.type("Bought on", "2027-02-14")
+    tab.click("10 sessions for $480")
+    (typed, shown) = each(("", "$480"), ("450.25", "$450.25"))
+    tab.type("Amount paid", typed)
+    tab.click("Record purchase")
+    expect figures(tab) == ["10 of 10", shown]
+    expect tab.has_text(css("main"), "Ann · Bought Feb 14, 2027 for {shown}")
+  })
+}
+
+test "a price that changes while the form is open isn't charged unseen" with scenarios, test_tabs {
+  play(() => {
+    (tess, _) = (trainer_with_prices(), invited("Ann"))
+    tab = open_sale_form(tess)
+    tab.click("10 sessions for $480")
+    tess.send(publishing(tess, [offer(1, 80), offer(10, 700)], "2027-03-01"))
+    expect becomes_true(15s, () => tab.is_visible("10 sessions for $700"))
+    tab.click("Record purchase")
+    expect tess.send(Server.packs.list()).is_empty()
+    tab.click("Record purchase")
+    expect figures(tab) == ["10 of 10", "$700"]
   })
 }

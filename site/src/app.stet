@@ -4,6 +4,7 @@ import calls { CallError }
 import site
 import ./layout { Lobby }
 import ./account_screen
+import ./client_screen
 import ./home_screen
 import ./pack_screen
 import ./people_screen

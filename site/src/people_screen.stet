@@ -22,7 +22,10 @@ view PeopleScreen() at "/people" in Shell {
 
   <title>"People"</title>
   <header>
-    <h1>"People"</h1>
+    <hgroup>
+      <h1>"People"</h1>
+      <p>"Choose a client to see their packs or record a purchase."</p>
+    </hgroup>
     <button class="primary" on.click={@is_inviting = true}>
       <Icon name={icons.user_plus}/>
       "Invite a client"
@@ -32,7 +35,9 @@ view PeopleScreen() at "/people" in Shell {
   <data_table.Table table={@table} label="People">
     view cell(person, field) {
       match field {
-        "name" => <span class="person"><Avatar name={person.name}/>{person.name}</span>
+        "name" => <a class="person row-link" href="/people/{person.id}">
+          <Avatar name={person.name} aria-hidden="true"/>{person.name}
+        </a>
         "role" => <AccountBadge person={person}/>
         "actions" => if person.may_change { <PersonMenu person={person}/> }
         else => "{person.email}"

@@ -1,0 +1,51 @@
+// The form in which a trainer records a purchase. It offers what was for sale on the chosen day.
+import calls
+import router
+import time
+import ../../share/money { Amount }
+import ../../share/price_list { Offer }
+import ../../src/prices { PriceHistory }
+import ../../src/sales { Sale }
+import ./formats { cash, session_count }
+import ./layout { Field, FormDialog }
+
+pub view SaleDialog(client_id: Text, history: PriceHistory, on.close) {
+  var today = formats.today()
+  var chosen_day: time.Date? = formats.today()
+  live offers = offers_on(history, @chosen_day)
+  live decision = calls.deciding_on(@offers)
+
+  fn sell(size: Int, paid: Amount?) {
+    day = @chosen_day else fail calls.invalid("Enter the day.")
+    offer = @offers.first_where(it => it.sessions == size) else fail calls.invalid("Choose a pack.")
+    sale = Sale { client_id, day, size: offer.sessions, paid: paid else offer.price }
+    id = await Server.sales.sell(@decision.seen, sale)
+    router.push("/packs/{id}")
+  }
+
+  <FormDialog title="Record a purchase" on.close={on.close()}>
+    <form on.submit={await sell(form)}>
+      <Field label="Bought on" type="date" max="{@today}" value={edit @chosen_day} required/>
+      <fieldset name="size" class="choices">
+        <legend>"Pack"</legend>
+        if @offers.is_empty() { <p class="muted">"You had no prices on that day."</p> }
+        for offer in @offers key offer.sessions {
+          <label>
+            <input type="radio" name="size" value="{offer.sessions}" required/>
+            "{session_count(offer.sessions)} for {cash(offer.price, history.currency)}"
+          </label>
+        }
+      </fieldset>
+      <Field label="Amount paid" name="paid" inputmode="decimal" placeholder="The full price"/>
+      <footer>
+        <button type="button" on.click={on.close()}>"Cancel"</button>
+        <button class="primary">"Record purchase"</button>
+      </footer>
+    </form>
+  </FormDialog>
+}
+
+fn offers_on(history: PriceHistory, chosen_day: time.Date?) -> List<Offer> {
+  day = chosen_day else return []
+  price_list.in_force(history.lists, day)?.offers else []
+}
