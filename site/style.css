@@ -65,3 +65,15 @@ fieldset[name=code] { display: contents }
 .choices { display: grid; gap: 0.4rem }
 .choices > label { width: auto; margin: 0; padding: 0.6rem 0.8rem; border: 1px solid var(--border); border-radius: var(--radius) }
 .choices > label:has(:checked) { border-color: var(--primary); background: var(--tint) }
+
+/* Sessions */
+.sessions { margin: 0; padding: 0; list-style: none }
+.session { display: grid; grid-template-columns: minmax(0, 1fr) auto; gap: 0.6rem; align-items: center; margin: 0; padding-block: 0.8rem; border-top: 1px solid var(--border); overflow-wrap: anywhere }
+.session:last-child { padding-bottom: 0 }
+.session > :is(.message, form) { grid-column: 1 / -1 }
+.session-heading { display: flex; flex-wrap: wrap; gap: 0.1rem 0.75rem }
+.session-heading > .status { width: 100% }
+.session.removed .session-heading p { color: var(--muted-foreground); text-decoration: line-through }
+.session-buttons { gap: 0.35rem }
+.message { justify-self: start; max-width: 88%; padding: 0.5rem 0.8rem; border-radius: 0.8rem; background: var(--muted); white-space: pre-line }
+.message.own { justify-self: end; background: var(--tint) }

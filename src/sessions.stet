@@ -6,8 +6,10 @@ import ./access
 import ./dates
 import ./pack_rules
 import ./roles { Role }
-import ./session { MessageText, Note, Session, Status }
+import ./session { MessageText, Note, Session }
 import ./state { State }
+
+pub type Status = session.Status
 
 pub data ShownMessage { author: Role, text: Text, at: Moment }
 

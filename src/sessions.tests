@@ -1,10 +1,11 @@
 import calls { ExportCall }
-import server/scenarios
+import test_tabs { css }
+import server/scenarios { becomes_true, wait }
 import ../share/price_list { day }
 import ./main { play, refusal }
 import ./people { invited }
 import ./sales { Gym, open_gym }
-import ./packs
+import ./packs { figures }
 
 pub fn recording(gym: Gym, date: Str = "2027-02-10", note: Note = "") -> ExportCall<()> {
   Server.sessions.record(gym.pack_id, Seen.of(gym.summary().recorded), day(date), note)
@@ -112,5 +113,65 @@ test "a session is recorded once, even if the server crashes or its disk fails" 
     _ = simulate(() => same_sender.post_call(call))
     same_sender.send(call)
     expect gym.summary().used == 1
+  })
+}
+
+// ## Through the page
+
+test "a session is recorded, questioned, answered and confirmed, on two open screens"
+    with scenarios, test_tabs {
+  play(() => {
+    gym = open_gym()
+    (tess, ann) = (gym.tess.open_tab("/packs/{gym.pack_id}"), gym.ann.open_tab("/"))
+    tess.click("Record a session")
+    tess.type("Note (optional)", "Deadlifts")
+    tess.click("Record session")
+    expect becomes_true(15s, () => ann.is_visible("Deadlifts"))
+    expect ann.is_visible("Mon, Mar 1, 2027") and figures(ann) == ["9 of 10", "$420"]
+
+    ann.click("Question Mar 1")
+    ann.type("What doesn't look right?", "Wasn't that the free trial?")
+    ann.click("Send")
+    expect becomes_true(15s, () => tess.is_visible("Wasn't that the free trial?"))
+    tess.click("Reply about Mar 1")
+    tess.type("Your reply", "That was last week.")
+    tess.click("Send")
+    expect becomes_true(15s, () => ann.is_visible("That was last week."))
+    expect ann.texts(css(".message b")) == ["You", "Your trainer"]
+    expect tess.texts(css(".message b")) == ["Ann", "You"]
+
+    ann.click("Confirm Mar 1")
+    expect not ann.is_visible("For you to check")
+    expect becomes_true(15s, () => tess.is_visible("Confirmed"))
+  })
+}
+
+test "sessions are listed by their day, and a removed one stays in the list"
+    with scenarios, test_tabs {
+  play(() => {
+    gym = open_gym()
+    for date in ["2027-02-10", "2027-02-20", "2027-02-05"] { gym.tess.send(recording(gym, date)) }
+    tab = gym.tess.open_tab("/packs/{gym.pack_id}")
+    tab.click("Remove Feb 20")
+    tab.click("Remove session")
+    expect tab.texts(css(".session strong"))
+      == ["Sat, Feb 20, 2027", "Wed, Feb 10, 2027", "Fri, Feb 5, 2027"]
+    expect tab.texts(css(".session .status"))
+      == ["Removed, not charged", "Not confirmed yet", "Not confirmed yet"]
+    expect figures(tab) == ["8 of 10", "$360"]
+  })
+}
+
+test "a session is recorded once, whatever the network does" with scenarios, test_tabs {
+  play(() => {
+    gym = open_gym()
+    tab = gym.tess.open_tab("/packs/{gym.pack_id}")
+    tab.click("Record a session")
+    tab.set_network(each(:lost_request(1), :lost_reply(1), :repeat(5s)))
+    tab.click("Record session")
+    wait(45s)
+    expect gym.summary().used == 1 and not tab.is_visible("Record session")
+    tab.click("Record a session")
+    expect tab.has_text(css("dialog"), "9 sessions left. You've already recorded one today.")
   })
 }

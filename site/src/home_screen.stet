@@ -1,7 +1,9 @@
 // The first screen, which for a client has their own packs.
 import ../../src/packs { Summary }
+import ../../src/sessions
 import ./layout { Shell }
 import ./pack_parts { PackList }
+import ./session_list { SessionList }
 
 view HomeScreen() at "/" in Shell {
   live visible = await Server.packs.list()
@@ -18,5 +20,19 @@ view MyPacks(mine: List<Summary>) {
       <a class="button" href="/prices">"See the prices"</a>
     </div>
   }
-  <PackList packs={mine}/>
+  <PackList packs={mine}>
+    view extra(pack) {
+      if pack.unconfirmed + pack.questioned > 0 { <SessionsToCheck pack={pack}/> }
+    }
+  </PackList>
+}
+
+view SessionsToCheck(pack: Summary) {
+  live loaded = Server.sessions.list(pack.id)
+
+  recorded = @loaded else return
+  unsettled = recorded.filter(session => session.status is :unconfirmed | :questioned)
+
+  <h3>"For you to check"</h3>
+  <SessionList sessions={unsettled} pack={pack} side={:client}/>
 }

@@ -1,12 +1,18 @@
 // One pack. Its client and the trainer see the same figures, with different buttons.
+import icons { Icon }
 import ../../src/packs
+import ../../src/sessions
 import ./layout { Shell }
 import ./pack_parts { StageBadge, Standing, purchase_line, title_of }
 import ./receipt { Receipt }
+import ./session_dialog { SessionDialog }
+import ./session_list { SessionList }
 
 view PackScreen(id: Text) at "/packs/{id}" in Shell {
   live detail = await Server.packs.detail(id)
+  live recorded = await Server.sessions.list(id)
   live pack = @detail.summary
+  var is_recording = false
 
   <title>{title_of(@pack)}</title>
   <header>
@@ -20,11 +26,25 @@ view PackScreen(id: Text) at "/packs/{id}" in Shell {
         {purchase_line(@pack)}
       </p>
     </hgroup>
+    if @detail.side is :trainer and @pack.stage is not :closed and @pack.left > 0 {
+      <button class="primary" on.click={@is_recording = true}>
+        <Icon name={icons.plus}/>
+        "Record a session"
+      </button>
+    }
   </header>
   <Standing pack={@pack}/>
   <div class="pack-columns">
+    <section class="card stack">
+      <h2>"Sessions"</h2>
+      if @recorded.is_empty() { <p class="empty">"No sessions have been recorded."</p> }
+      <SessionList sessions={@recorded} pack={@pack} side={@detail.side}/>
+    </section>
     <div class="stack">
       <Receipt pack={@pack} prices={@detail.prices}/>
     </div>
   </div>
+  if @is_recording {
+    <SessionDialog pack={@pack} on.close={@is_recording = false}/>
+  }
 }

@@ -1,0 +1,141 @@
+// A pack's sessions, each with its messages and what the reader can do about it.
+import calls
+import locale
+import widgets/dialog
+import widgets/relative_time { RelativeTime }
+import ../../src/packs { Summary }
+import ../../src/roles { Role }
+import ../../src/sessions { ShownMessage, ShownSession, Status }
+
+table look_of(status: Status) -> (Str, Literal) {
+  :unconfirmed => ("Not confirmed yet", "warning")
+  :confirmed   => ("Confirmed", "success")
+  :questioned  => ("Questioned", "danger")
+  :removed     => ("Removed, not charged", "")
+}
+
+// `side` is the reader's part in the pack.
+pub view SessionList(sessions: List<ShownSession>, pack: Summary, side: Role) {
+  <ul class="sessions">
+    for session in sessions {
+      <SessionRow session={session} pack={pack} side={side}/>
+    }
+  </ul>
+}
+
+view SessionRow(session: ShownSession, pack: Summary, side: Role) {
+  live decision = calls.deciding_on(session)
+  live date = locale.date(session.day, :month_and_day)
+  live may_change = pack.stage is not :closed and session.status is not :removed
+  var is_writing = false
+
+  fn remove() {
+    detail = "{pack.client} gets the session back. This can't be undone."
+    if await dialog.confirm(
+      "Remove the session on {@date}?",
+      detail,
+      accept: "Remove session",
+      is_destructive: true,
+    ) {
+      await Server.sessions.remove(@decision.seen)
+    }
+  }
+
+  <li class="session {session.status.name}" tabindex="-1">
+    <SessionHeading session={session}/>
+    if @may_change and not @is_writing {
+      <SessionButtons
+        status={session.status}
+        date={@date}
+        side={side}
+        on.write={@is_writing = true}
+        on.confirm={await Server.sessions.confirm(calls.Seen.of(session))}
+        on.remove={await remove()}
+      />
+    }
+    for i, message in session.messages key i {
+      <MessageBubble message={message} client={pack.client} side={side}/>
+    }
+    if @may_change and @is_writing {
+      <MessageForm session={session} side={side} on.close={@is_writing = false}/>
+    }
+  </li>
+}
+
+view SessionHeading(session: ShownSession) {
+  (label, tone) = look_of(session.status)
+
+  <div class="session-heading">
+    <p>
+      <strong>
+        {locale.weekday_name(session.day.weekday(), short: true)} ", " {locale.date(session.day)}
+      </strong>
+    </p>
+    if not session.note.is_blank() { <p>{session.note}</p> }
+    <small class="status {tone}">{label}</small>
+  </div>
+}
+
+view SessionButtons(status: Status, date: Str, side: Role, on.write, on.confirm, on.remove) {
+  <div class="row session-buttons">
+    if status is :questioned {
+      <button class="small" aria-label="Reply about {date}" on.click={on.write()}>"Reply"</button>
+    } else if side is :client {
+      <button class="small ghost" aria-label="Question {date}" on.click={on.write()}>
+        "Question"
+      </button>
+    }
+    if side is :trainer {
+      <button class="small ghost" aria-label="Remove {date}" on.click={await on.remove()}>
+        "Remove"
+      </button>
+    } else if status is not :confirmed {
+      <button
+        class="small"
+        class.primary={status is :unconfirmed}
+        aria-label="Confirm {date}"
+        on.click={await on.confirm()}
+      >
+        "Confirm"
+      </button>
+    }
+  </div>
+}
+
+view MessageBubble(message: ShownMessage, client: Str, side: Role) {
+  author = if message.author == side {
+    "You"
+  } else if side is :client {
+    "Your trainer"
+  } else {
+    client
+  }
+
+  <div class="message" class.own={message.author == side}>
+    <small class="muted">
+      <b>{author}</b> " · " <RelativeTime at={message.at} is_past={true}/>
+    </small>
+    <p>{message.text}</p>
+  </div>
+}
+
+view MessageForm(session: ShownSession, side: Role, on.close) {
+  <form
+    on.submit={
+      match side {
+        :client => await Server.sessions.question(calls.Seen.of(session), form)
+        :trainer => await Server.sessions.answer(calls.Seen.of(session), form)
+      }
+      await on.close()
+    }
+  >
+    <label>
+      if session.status is :questioned { "Your reply" } else { "What doesn't look right?" }
+      <textarea name="text" required autofocus></textarea>
+    </label>
+    <footer>
+      <button type="button" class="small" on.click={on.close()}>"Cancel"</button>
+      <button class="small primary">"Send"</button>
+    </footer>
+  </form>
+}
