@@ -117,3 +117,13 @@ test "a price that changes while the form is open isn't charged unseen" with sce
     expect figures(tab) == ["10 of 10", "$700"]
   })
 }
+
+test "a trainer deletes a pack that she recorded by mistake" with scenarios, test_tabs {
+  play(() => {
+    gym = open_gym()
+    tab = gym.tess.open_tab("/packs/{gym.pack_id}")
+    tab.click("Delete")
+    tab.click("Delete pack")
+    expect tab.is_visible("Ann hasn't bought a pack yet.")
+  })
+}

@@ -1,7 +1,9 @@
 import calls { ExportCall }
 import tasks
-import server/scenarios { kill, start }
+import test_tabs { css }
+import server/scenarios { becomes_true, kill, start }
 import ./main { play, refusal }
+import ./packs { figures }
 import ./sales { Gym, open_gym }
 import ./sessions { newest, recording, train }
 
@@ -92,5 +94,48 @@ test "of a question and a closing that race, exactly one is saved" with scenario
     replies = simulate(only: [], () => tasks.map_index(2, i => racers[i].0.post_call(racers[i].1)))
     expect replies.count(reply => reply.status() == 200) == 1
     expect (gym.summary().stage is :closed) == (gym.summary().questioned == 0)
+  })
+}
+
+// ## Through the page
+
+test "a client asks to stop, and the trainer closes the pack" with scenarios, test_tabs {
+  play(() => {
+    gym = open_gym()
+    train(gym, 6)
+    ann = gym.ann.open_tab("/packs/{gym.pack_id}")
+    for label in ["Ask to stop", "Tell my trainer", "Keep training"] { ann.click(label) }
+    expect gym.summary().stage is :active
+    for label in ["Ask to stop", "Tell my trainer"] { ann.click(label) }
+
+    tess = gym.tess.open_tab("/packs/{gym.pack_id}")
+    expect tess.is_visible("Ann has asked to stop.")
+    tess.click("Close pack")
+    expect tess.is_visible("Close this pack and refund $150?")
+    expect tess.has_text(css("dialog"), "Ann hasn't confirmed 6 sessions")
+    tess.click("Close and refund")
+
+    expect becomes_true(15s, () => ann.is_visible("Closed on Mar 1, 2027, with a refund of $150."))
+    expect figures(ann) == ["6 of 10", "$150"] and ann.is_visible("Sessions used")
+    expect ann.count(css("main button")) == 0 and tess.count(css("main button")) == 0
+  })
+}
+
+test "a question that comes while the trainer is closing the pack keeps it open"
+    with scenarios, test_tabs {
+  play(() => {
+    gym = open_gym()
+    train(gym, 1)
+    tab = gym.tess.open_tab("/packs/{gym.pack_id}")
+    tab.click("Close pack")
+    tab.set_network(:late_request(2s))
+    tab.click("Close and refund")
+    gym.ann.send(Server.sessions.question(newest(gym), "Wait!"))
+    expect becomes_true(
+      15s,
+      () => tab.has_text(css("body"), "one of its sessions is being questioned"),
+    )
+    expect becomes_true(15s, () => tab.is_disabled("Close pack"))
+    expect gym.summary().stage is :questioned
   })
 }

@@ -1,18 +1,16 @@
 // One pack. Its client and the trainer see the same figures, with different buttons.
-import icons { Icon }
 import ../../src/packs
 import ../../src/sessions
 import ./layout { Shell }
+import ./pack_actions { ClientActions, StoppingNotice, TrainerActions }
 import ./pack_parts { StageBadge, Standing, purchase_line, title_of }
 import ./receipt { Receipt }
-import ./session_dialog { SessionDialog }
 import ./session_list { SessionList }
 
 view PackScreen(id: Text) at "/packs/{id}" in Shell {
   live detail = await Server.packs.detail(id)
   live recorded = await Server.sessions.list(id)
   live pack = @detail.summary
-  var is_recording = false
 
   <title>{title_of(@pack)}</title>
   <header>
@@ -26,13 +24,14 @@ view PackScreen(id: Text) at "/packs/{id}" in Shell {
         {purchase_line(@pack)}
       </p>
     </hgroup>
-    if @detail.side is :trainer and @pack.stage is not :closed and @pack.left > 0 {
-      <button class="primary" on.click={@is_recording = true}>
-        <Icon name={icons.plus}/>
-        "Record a session"
-      </button>
+    if @pack.stage is not :closed {
+      match @detail.side {
+        :trainer => <TrainerActions pack={@pack}/>
+        :client => <ClientActions pack={@pack} is_stop_requested={@detail.is_stop_requested}/>
+      }
     }
   </header>
+  <StoppingNotice detail={@detail}/>
   <Standing pack={@pack}/>
   <div class="pack-columns">
     <section class="card stack">
@@ -44,7 +43,4 @@ view PackScreen(id: Text) at "/packs/{id}" in Shell {
       <Receipt pack={@pack} prices={@detail.prices}/>
     </div>
   </div>
-  if @is_recording {
-    <SessionDialog pack={@pack} on.close={@is_recording = false}/>
-  }
 }

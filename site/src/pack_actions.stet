@@ -1,0 +1,102 @@
+// What each side can do with an open pack, and the notice that says where stopping has got to.
+import calls
+import icons { Icon }
+import locale
+import router
+import widgets/dialog
+import ../../src/packs { Detail, Summary }
+import ../../src/sales
+import ../../src/stopping
+import ./formats { cash, session_count }
+import ./session_dialog { SessionDialog }
+
+pub view TrainerActions(pack: Summary) {
+  live decision = calls.deciding_on(pack)
+  var is_recording = false
+
+  fn close() {
+    question = "Close this pack and refund {cash(pack.refund, pack.currency)}?"
+    if await dialog.confirm(question, closing_warning(pack), accept: "Close and refund") {
+      await Server.stopping.close(@decision.seen)
+    }
+  }
+
+  fn delete() {
+    detail = "This is for a purchase that was recorded by mistake. It can't be undone."
+    if await dialog.confirm(
+      "Delete this pack?",
+      detail,
+      accept: "Delete pack",
+      is_destructive: true,
+    ) {
+      await Server.sales.delete(pack.id)
+      router.replace("/people/{pack.client_id}")
+    }
+  }
+
+  <div class="row">
+    if pack.used == 0 {
+      <button class="ghost" on.click={await delete()}>"Delete"</button>
+    }
+    <button disabled={pack.questioned > 0} on.click={await close()}>"Close pack"</button>
+    if pack.left > 0 {
+      <button class="primary" on.click={@is_recording = true}>
+        <Icon name={icons.plus}/>
+        "Record a session"
+      </button>
+    }
+  </div>
+  if @is_recording {
+    <SessionDialog pack={pack} on.close={@is_recording = false}/>
+  }
+}
+
+fn closing_warning(pack: Summary) -> Text {
+  warning = "You pay the refund yourself, and the pack can't be reopened."
+  if pack.unconfirmed == 0 { return warning }
+  unchecked = "{pack.client} hasn't confirmed {session_count(pack.unconfirmed)}"
+  "{unchecked}, and can't question any afterward. {warning}"
+}
+
+pub view ClientActions(pack: Summary, is_stop_requested: Bool) {
+  fn ask_to_stop() {
+    refund = cash(pack.refund, pack.currency)
+    detail =
+      "As things stand, you'd get {refund} back. It's final once your trainer closes the pack."
+    if await dialog.confirm("Ask to stop this pack?", detail, accept: "Tell my trainer") {
+      await Server.stopping.set_requested(pack.id, true)
+    }
+  }
+
+  if is_stop_requested {
+    <button on.click={await Server.stopping.set_requested(pack.id, false)}>"Keep training"</button>
+  } else if pack.left > 0 {
+    <button on.click={await ask_to_stop()}>"Ask to stop"</button>
+  }
+}
+
+pub view StoppingNotice(detail: Detail) {
+  pack = detail.summary
+
+  if detail.closed_at is some(at) {
+    <p class="alert notice">
+      "Closed on {locale.moment_date(at)}, with a refund of {cash(pack.refund, pack.currency)}."
+    </p>
+  } else if detail.is_stop_requested {
+    <p class="alert warning notice">
+      match detail.side {
+        :client => "You've asked to stop. Your trainer will close the pack and pay your refund."
+        :trainer => "{pack.client} has asked to stop."
+      }
+    </p>
+  }
+  if pack.questioned > 0 {
+    <p class="alert notice">
+      "This pack can't be closed while a session is questioned. "
+      match detail.side {
+        :client => "That ends when you confirm it, or your trainer removes it."
+        :trainer => "That ends when {pack.client} confirms it, or you remove it."
+      }
+    </p>
+  }
+}
