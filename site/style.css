@@ -77,3 +77,13 @@ fieldset[name=code] { display: contents }
 .session-buttons { gap: 0.35rem }
 .message { justify-self: start; max-width: 88%; padding: 0.5rem 0.8rem; border-radius: 0.8rem; background: var(--muted); white-space: pre-line }
 .message.own { justify-self: end; background: var(--tint) }
+
+/* The refund after each session */
+.chart { display: flex; height: 7.5rem; margin-block: 0.75rem 1rem }
+.chart > div { position: relative; display: flex; flex: 1; align-items: end; justify-content: center; min-width: 0 }
+.chart .bar { position: relative; width: 80%; min-height: 2px; border-radius: 4px 4px 0 0; background: color-mix(in oklab, var(--primary) 35%, var(--card)); print-color-adjust: exact }
+.chart .past .bar { background: var(--border) }
+.chart .shown .bar { background: var(--primary-text) }
+.chart .today .bar { background: #84cc16 }
+.chart .today .bar::before { content: "Today"; position: absolute; bottom: 100%; left: 0; font-size: 0.7rem; font-weight: 600; white-space: nowrap }
+.chart small { position: absolute; top: 100%; color: var(--muted-foreground); white-space: nowrap }

@@ -74,3 +74,21 @@ test "a client's page has their open and closed packs, and nobody else's"
     expect bos.is_visible("That pack can't be found.")
   })
 }
+
+test "the chart has the refund after each session, and its slider reads any of them"
+    with scenarios, test_tabs {
+  play(() => {
+    gym = open_gym()
+    train(gym, 4)
+    tab = gym.ann.open_tab("/packs/{gym.pack_id}")
+    for used, percent in [100, 87, 75, 62, 50, 43, 31, 18, 6, 0, 0] {
+      style = tab.attribute(css(".chart > :nth-child({used + 1}) .bar"), "style") else ""
+      expect style.contains("height: {percent}%")
+    }
+
+    expect tab.texts(css(".chart .today")) == ["4"]
+    expect tab.texts(css(".what-if")) == ["Stopping after 5 sessions refunds $210."]
+    tab.type("Sessions used", "8")
+    expect tab.texts(css(".what-if")) == ["Stopping after 8 sessions refunds $30."]
+  })
+}

@@ -5,6 +5,7 @@ import ./layout { Shell }
 import ./pack_actions { ClientActions, StoppingNotice, TrainerActions }
 import ./pack_parts { StageBadge, Standing, purchase_line, title_of }
 import ./receipt { Receipt }
+import ./refund_chart { RefundChart }
 import ./session_list { SessionList }
 
 view PackScreen(id: Text) at "/packs/{id}" in Shell {
@@ -41,6 +42,7 @@ view PackScreen(id: Text) at "/packs/{id}" in Shell {
     </section>
     <div class="stack">
       <Receipt pack={@pack} prices={@detail.prices}/>
+      if @pack.stage is not :closed { <RefundChart pack={@pack} prices={@detail.prices}/> }
     </div>
   </div>
 }
