@@ -15,11 +15,12 @@ import ./state { State }
 // What matters most about a pack just now, from the most urgent down.
 pub type Stage = questioned | stopping | used_up | running_low | active | closed
 
-// `recorded` also counts the sessions that have been removed.
+// `side` is the reader's part in the pack. `recorded` also counts the sessions that were removed.
 pub data Summary {
   key id: Text,
   client_id: Text,
   client: Text,
+  side: Role,
   stage: Stage,
   bought: time.Date,
   last_session: time.Date?,
@@ -36,14 +37,7 @@ pub data Summary {
 
 pub Summary is fields.Fields
 
-// `side` is the reader's part in the pack.
-pub data Detail {
-  summary: Summary,
-  side: Role,
-  prices: PriceList,
-  is_stop_requested: Bool,
-  closed_at: Moment?,
-}
+pub data Detail { summary: Summary, prices: PriceList, is_stop_requested: Bool, closed_at: Moment? }
 
 pub data ClientPacks { name: Text, packs: List<Summary> }
 
@@ -66,7 +60,6 @@ export query detail(user: User, db: State, id: Text) -> Detail {
   opened = access.to_read(db, user, id)
   Detail {
     summary: summarize(db, opened),
-    side: opened.side,
     prices: opened.pack.purchase.prices,
     is_stop_requested: opened.pack.is_stop_requested,
     closed_at: opened.pack.closing?.at,
@@ -78,11 +71,12 @@ fn newest_first(db: State, packs: [Opened]) -> List<Summary> {
 }
 
 pub fn summarize(db: State, opened: Opened) -> Summary {
-  Opened { id, client_id, pack, .. } = opened
+  Opened { id, client_id, side, pack } = opened
   Summary {
     id,
     client_id,
     client: account.name_of(db, client_id),
+    side,
     stage: stage_of(pack),
     bought: pack.purchase.day,
     last_session: pack.sessions.filter(it => it.status != :removed).map(it => it.day).max(),

@@ -3,10 +3,11 @@
 import test_tabs { BrowserTab, css }
 import server/scenarios
 import ../share/price_list { offer }
+import ./account { signed_in }
 import ./main { play }
 import ./people { invited }
 import ./prices { publishing }
-import ./sales { open_gym, selling }
+import ./sales { Gym, open_gym, selling }
 import ./sessions { newest, train }
 import ./stopping { closing }
 
@@ -90,5 +91,63 @@ test "the chart has the refund after each session, and its slider reads any of t
     expect tab.texts(css(".what-if")) == ["Stopping after 5 sessions refunds $210."]
     tab.type("Sessions used", "8")
     expect tab.texts(css(".what-if")) == ["Stopping after 8 sessions refunds $30."]
+  })
+}
+
+// ## The trainer's first screen
+
+// Invites another client, sells them a 5-pack and records some of its sessions.
+fn with_client(gym: Gym, name: Str, used: Int) -> Gym {
+  (client, id) = invited(name)
+  theirs = Gym {
+    tess: gym.tess,
+    ann: client,
+    ann_id: id,
+    pack_id: gym.tess.send(selling(id, 5, 270)),
+  }
+
+  train(theirs, used)
+  theirs
+}
+
+test "the trainer's totals, reminders and table have just the open packs"
+    with scenarios, test_tabs {
+  play(() => {
+    gym = open_gym()
+    (bo, cy) = (with_client(gym, "Bo", 1), with_client(gym, "Cy", 2))
+    bo.ann.send(Server.stopping.set_requested(bo.pack_id, true))
+    cy.ann.send(Server.sessions.question(newest(cy), "I was away."))
+    _ = (with_client(gym, "Di", 3), with_client(gym, "Ed", 5))
+    gym.tess.send(closing(with_client(gym, "Flo", 1)))
+
+    tab = gym.tess.open_tab("/")
+    expect figures(tab) == ["5", "19", "$930"]
+    expect tab.texts(css(".to-do p")) == [
+      "Cy is questioning 1 session.",
+      "Bo has asked to stop, for a refund of $210.",
+      "Ed has no sessions left, so the pack can be closed.",
+      "Di has 2 sessions left.",
+    ]
+    expect column(tab, 2) == ["Active", "Asked to stop", "Questioned", "Running low", "Used up"]
+    expect column(tab, 3)
+      == ["None yet", "Feb 1, 2027", "Feb 2, 2027", "Feb 3, 2027", "Feb 5, 2027"]
+    expect column(tab, 4) == ["10 of 10", "4 of 5", "3 of 5", "2 of 5", "0 of 5"]
+    expect not tab.is_visible("Record a session with Ed")
+
+    tab.click("Record a session with Di")
+    tab.click("Record session")
+    expect column(tab, 5) == ["$480", "$210", "$150", "$30", "$0"]
+  })
+}
+
+fn column(tab: BrowserTab, number: Int) -> List<Text> {
+  tab.texts(css("tbody tr > :nth-child({number})"))
+}
+
+test "a new trainer is shown where to begin" with scenarios, test_tabs {
+  play(() => {
+    tab = signed_in("tess").open_tab("/")
+    tab.click("Set your prices")
+    expect tab.is_visible("Publish prices")
   })
 }

@@ -16,7 +16,7 @@ pub fn open_gym() -> Gym {
   Gym { tess, ann, ann_id, pack_id }
 }
 
-pub fn Gym.summary(self) -> Summary { @ann.send(Server.packs.detail(@pack_id)).summary }
+pub fn Gym.summary(self) -> Summary { @tess.send(Server.packs.detail(@pack_id)).summary }
 
 pub fn selling(
   client_id: Str,

@@ -1,14 +1,23 @@
 // The first screen, which for a client has their own packs.
+import ../../src/account
 import ../../src/packs { Summary }
+import ../../src/prices
 import ../../src/sessions
+import ./dashboard { Dashboard }
 import ./layout { Shell }
 import ./pack_parts { PackList }
 import ./session_list { SessionList }
 
 view HomeScreen() at "/" in Shell {
+  live me = await Server.account.me()
   live visible = await Server.packs.list()
+  live current = await Server.prices.current()
 
-  <MyPacks mine={@visible}/>
+  if @me.is_trainer {
+    <Dashboard packs={@visible} current={@current}/>
+  } else {
+    <MyPacks mine={@visible}/>
+  }
 }
 
 view MyPacks(mine: List<Summary>) {
@@ -34,5 +43,5 @@ view SessionsToCheck(pack: Summary) {
   unsettled = recorded.filter(session => session.status is :unconfirmed | :questioned)
 
   <h3>"For you to check"</h3>
-  <SessionList sessions={unsettled} pack={pack} side={:client}/>
+  <SessionList sessions={unsettled} pack={pack}/>
 }

@@ -84,7 +84,7 @@ pub view StoppingNotice(detail: Detail) {
     </p>
   } else if detail.is_stop_requested {
     <p class="alert warning notice">
-      match detail.side {
+      match pack.side {
         :client => "You've asked to stop. Your trainer will close the pack and pay your refund."
         :trainer => "{pack.client} has asked to stop."
       }
@@ -93,7 +93,7 @@ pub view StoppingNotice(detail: Detail) {
   if pack.questioned > 0 {
     <p class="alert notice">
       "This pack can't be closed while a session is questioned. "
-      match detail.side {
+      match pack.side {
         :client => "That ends when you confirm it, or your trainer removes it."
         :trainer => "That ends when {pack.client} confirms it, or you remove it."
       }

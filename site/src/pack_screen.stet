@@ -18,7 +18,7 @@ view PackScreen(id: Text) at "/packs/{id}" in Shell {
     <hgroup>
       <h1>{title_of(@pack)} <StageBadge stage={@pack.stage}/></h1>
       <p>
-        if @detail.side is :trainer {
+        if @pack.side is :trainer {
           <a href="/people/{@pack.client_id}">{@pack.client}</a>
           " · "
         }
@@ -26,7 +26,7 @@ view PackScreen(id: Text) at "/packs/{id}" in Shell {
       </p>
     </hgroup>
     if @pack.stage is not :closed {
-      match @detail.side {
+      match @pack.side {
         :trainer => <TrainerActions pack={@pack}/>
         :client => <ClientActions pack={@pack} is_stop_requested={@detail.is_stop_requested}/>
       }
@@ -38,7 +38,7 @@ view PackScreen(id: Text) at "/packs/{id}" in Shell {
     <section class="card stack">
       <h2>"Sessions"</h2>
       if @recorded.is_empty() { <p class="empty">"No sessions have been recorded."</p> }
-      <SessionList sessions={@recorded} pack={@pack} side={@detail.side}/>
+      <SessionList sessions={@recorded} pack={@pack}/>
     </section>
     <div class="stack">
       <Receipt pack={@pack} prices={@detail.prices}/>

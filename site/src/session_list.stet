@@ -14,16 +14,15 @@ table look_of(status: Status) -> (Str, Literal) {
   :removed     => ("Removed, not charged", "")
 }
 
-// `side` is the reader's part in the pack.
-pub view SessionList(sessions: List<ShownSession>, pack: Summary, side: Role) {
+pub view SessionList(sessions: List<ShownSession>, pack: Summary) {
   <ul class="sessions">
     for session in sessions {
-      <SessionRow session={session} pack={pack} side={side}/>
+      <SessionRow session={session} pack={pack}/>
     }
   </ul>
 }
 
-view SessionRow(session: ShownSession, pack: Summary, side: Role) {
+view SessionRow(session: ShownSession, pack: Summary) {
   live decision = calls.deciding_on(session)
   live date = locale.date(session.day, :month_and_day)
   live may_change = pack.stage is not :closed and session.status is not :removed
@@ -47,17 +46,17 @@ view SessionRow(session: ShownSession, pack: Summary, side: Role) {
       <SessionButtons
         status={session.status}
         date={@date}
-        side={side}
+        side={pack.side}
         on.write={@is_writing = true}
         on.confirm={await Server.sessions.confirm(calls.Seen.of(session))}
         on.remove={await remove()}
       />
     }
     for i, message in session.messages key i {
-      <MessageBubble message={message} client={pack.client} side={side}/>
+      <MessageBubble message={message} client={pack.client} side={pack.side}/>
     }
     if @may_change and @is_writing {
-      <MessageForm session={session} side={side} on.close={@is_writing = false}/>
+      <MessageForm session={session} side={pack.side} on.close={@is_writing = false}/>
     }
   </li>
 }

@@ -1,0 +1,140 @@
+// The trainer's first screen: what she owes, who needs her, and every open pack.
+import avatar { Avatar }
+import icons { Icon }
+import locale
+import extra/data_table { column }
+import ../../share/money { Currency }
+import ../../src/packs { Summary }
+import ../../src/prices { CurrentPrices }
+import ./formats { cash, session_count }
+import ./pack_parts { StageBadge }
+import ./session_dialog { SessionDialog }
+
+pub view Dashboard(packs: List<Summary>, current: CurrentPrices) {
+  live open = packs.filter(pack => pack.stage is not :closed)
+
+  <title>"Packs"</title>
+  <header>
+    <h1>"Packs"</h1>
+    if not packs.is_empty() {
+      <a class="button primary" href="/people">"Record a purchase"</a>
+    }
+  </header>
+  if packs.is_empty() {
+    <FirstSteps has_prices={current.prices is not none}/>
+  } else {
+    <Totals open={@open} currency={current.currency}/>
+    <ToDo open={@open}/>
+    <OpenPacks open={@open}/>
+  }
+}
+
+view FirstSteps(has_prices: Bool) {
+  <section class="card stack">
+    <h2>"Get started"</h2>
+    <ol class="steps">
+      <li class.done={has_prices}>
+        <strong><a href="/prices/new">"Set your prices"</a></strong>
+        "Give a price for one session, and for each pack that you sell."
+      </li>
+      <li>
+        <strong><a href="/people">"Invite a client"</a></strong>
+        "Or send them this page's address, and they can join by themselves."
+      </li>
+      <li>
+        <strong>"Record their purchase"</strong>
+        "From then on, you both see the same sessions and the same refund."
+      </li>
+    </ol>
+  </section>
+}
+
+view Totals(open: List<Summary>, currency: Currency) {
+  <div class="standing totals">
+    <dl>
+      <div><dt>"Open packs"</dt><dd><strong>{open.size}</strong></dd></div>
+      <div><dt>"Sessions you owe"</dt><dd><strong>{open.sum(pack => pack.left)}</strong></dd></div>
+      <div>
+        <dt>"Refunds if everyone stopped today"</dt>
+        <dd><strong>{cash(open.sum(pack => pack.refund), currency)}</strong></dd>
+      </div>
+    </dl>
+  </div>
+}
+
+view ToDo(open: List<Summary>) {
+  live waiting = open.filter(pack => news_of(pack) is not none).sorted_by(pack => Int(pack.stage))
+
+  if @waiting.is_empty() { return }
+  <div class="stack">
+    <h2>"Needs your attention"</h2>
+    <ul class="to-do">
+      for pack in @waiting {
+        <li>
+          <a class="card person {pack.stage.name}" href="/packs/{pack.id}">
+            <Avatar name={pack.client} aria-hidden="true"/>
+            <p><strong>{pack.client}</strong> " {news_of(pack) else ""}"</p>
+          </a>
+        </li>
+      }
+    </ul>
+  </div>
+}
+
+fn news_of(pack: Summary) -> Text? {
+  match pack.stage {
+    :questioned => "is questioning {session_count(pack.questioned)}."
+    :stopping => "has asked to stop, for a refund of {cash(pack.refund, pack.currency)}."
+    :used_up => "has no sessions left, so the pack can be closed."
+    :running_low => "has {session_count(pack.left)} left."
+    :active | :closed => none
+  }
+}
+
+view OpenPacks(open: List<Summary>) {
+  live columns = [
+    column("client", "Client"),
+    column("stage", "Status", cell_class: "card-top"),
+    column("last_session", "Last session"),
+    column("left", "Sessions left"),
+    column("refund", "Refund today"),
+    data_table.actions_column("Actions", width: 130),
+  ]
+  live table = data_table.table(open, pack => pack.id, @columns, default_sort: "client")
+  var recording_id: Text? = none
+
+  <div class="stack">
+    <div class="row">
+      <h2>"Open packs"</h2>
+      <div class="end"><data_table.Search table={@table}/></div>
+    </div>
+    <data_table.Table table={@table} label="Open packs" empty="Every pack has been closed.">
+      view cell(pack, field) {
+        <PackCell pack={pack} field={field} on.record={@recording_id = pack.id}/>
+      }
+    </data_table.Table>
+    if @table.page_count > 1 { <data_table.Footer table={@table}/> }
+  </div>
+  if open.first_where(pack => pack.id == @recording_id) is some(pack) {
+    <SessionDialog pack={pack} on.close={@recording_id = none}/>
+  }
+}
+
+view PackCell(pack: Summary, field: Str, on.record) {
+  match field {
+    "client" => <a class="person row-link" href="/packs/{pack.id}">
+      <Avatar name={pack.client} aria-hidden="true"/>
+      {pack.client}
+    </a>
+    "stage" => <StageBadge stage={pack.stage}/>
+    "last_session" => "{pack.last_session.map(day => locale.date(day)) else "None yet"}"
+    "left" => "{pack.left} of {pack.size}"
+    "refund" => "{cash(pack.refund, pack.currency)}"
+    else => if pack.side is :trainer and pack.left > 0 {
+      <button class="small" aria-label="Record a session with {pack.client}" on.click={on.record()}>
+        <Icon name={icons.plus}/>
+        "Session"
+      </button>
+    }
+  }
+}
