@@ -79,11 +79,11 @@ pub view StoppingNotice(detail: Detail) {
   pack = detail.summary
 
   if detail.closed_at is some(at) {
-    <p class="alert notice">
+    <p class="alert">
       "Closed on {locale.moment_date(at)}, with a refund of {cash(pack.refund, pack.currency)}."
     </p>
   } else if detail.is_stop_requested {
-    <p class="alert warning notice">
+    <p class="alert warning">
       match pack.side {
         :client => "You've asked to stop. Your trainer will close the pack and pay your refund."
         :trainer => "{pack.client} has asked to stop."
@@ -91,7 +91,7 @@ pub view StoppingNotice(detail: Detail) {
     </p>
   }
   if pack.questioned > 0 {
-    <p class="alert notice">
+    <p class="alert">
       "This pack can't be closed while a session is questioned. "
       match pack.side {
         :client => "That ends when you confirm it, or your trainer removes it."

@@ -70,13 +70,13 @@ pub view PackList(packs: List<Summary>, extra: view(Summary)) {
   live closed = packs.filter(pack => pack.stage is :closed)
 
   for pack in packs if pack.stage is not :closed {
-    <article class="card stack pack-card">
-      <div class="row">
+    <article class="card stack">
+      <div class="row spread">
         <hgroup>
           <h2>{title_of(pack)} <StageBadge stage={pack.stage}/></h2>
           <p>{purchase_line(pack)}</p>
         </hgroup>
-        <a class="button end" href="/packs/{pack.id}">"Sessions and refund"</a>
+        <a class="button" href="/packs/{pack.id}">"Sessions and refund"</a>
       </div>
       <Standing pack={pack}/>
       extra(pack)

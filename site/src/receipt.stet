@@ -29,7 +29,7 @@ pub view Receipt(pack: Summary, prices: PriceList) {
       }
       <div class="total"><dt>"Refund"</dt><dd>{cash(pack.refund, @currency)}</dd></div>
     </dl>
-    <p class="muted receipt-note">{explain(pack.used, @mix.sum(offer => Int(offer.sessions)))}</p>
+    <p class="muted">{explain(pack.used, @mix.sum(offer => Int(offer.sessions)))}</p>
     if pack.questioned > 0 { <QuestionNote pack={pack} prices={prices}/> }
     <div class="locked-prices">
       <small class="muted">"Prices locked in on {locale.date(pack.bought)}"</small>
