@@ -36,7 +36,7 @@ The brief doesn't settle these. Each has the answer that the app gives today.
 ## Other rules
 - The cheapest mix may cover more sessions than were used, as when a 5-pack costs less than four singles. Each pack is refunded by itself.
 - A price list has a single session and up to seven packs, of up to 100 sessions. A larger pack has to cost more in total, which catches a dropped zero.
-- New prices can be dated in the past, but not before the last prices or the last purchase. To bring in old records, enter them oldest first.
+- Prices last until the next ones start. They can be dated in the past, to bring in old packs, unless they'd replace prices at which a pack was sold on a later day.
 - A trainer can record that less than the list price was paid, but not more. Used sessions are still priced from the list.
 - Nothing can be dated in the future, and a session can't be dated before its pack was bought. The server has no time zone, so it takes any date that has begun somewhere on Earth.
 - There's one currency, which can't be changed while there are any packs.

@@ -46,7 +46,7 @@ fn is_bulk_discount(smaller: Offer, larger: Offer) -> Bool {
     and larger.price * smaller.sessions < smaller.price * larger.sessions
 }
 
-// `history` is in the order that the lists were published.
+// `history` is in the order that the lists start.
 pub fn in_force(history: [PriceList], day: time.Date) -> PriceList? {
   claim (result is none) == every prices in history { prices.starts > day }
   claim if result is some(found) {

@@ -58,12 +58,9 @@ fn check_offers(by_size: [Offer]) {
 }
 
 fn check_keeps_history(db: State, user: User, starts: time.Date, currency: Currency) {
-  if db.price_history().any(earlier => starts < earlier.starts) {
-    fail calls.invalid("New prices can't start before your current ones did.", field: "starts")
-  }
-
-  if access.visible_packs(db, user).any(sold => starts < sold.pack.purchase.day) {
-    fail calls.invalid("New prices can't start before your latest sale.", field: "starts")
+  purchases = access.visible_packs(db, user).map(sold => sold.pack.purchase)
+  if purchases.any(purchase => purchase.prices.starts <= starts < purchase.day) {
+    fail calls.invalid("You've sold a pack at other prices since that day.", field: "starts")
   }
 
   if currency != db.currency and db.packs.size() > 0 {

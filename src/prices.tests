@@ -69,8 +69,6 @@ test "prices that make no sense are refused, with the reason" with scenarios {
     }
 
     expect refusal(tess, publishing(tess, [single], "2027-03-02")) == "That day hasn't come yet."
-    expect refusal(tess, publishing(tess, [single], "2026-12-31"))
-      == "New prices can't start before your current ones did."
   })
 }
 

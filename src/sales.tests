@@ -61,7 +61,7 @@ test "prices can't be backdated past a purchase, and its currency stays" with sc
   play(() => {
     tess = open_gym().tess
     expect refusal(tess, publishing(tess, usual_offers(), "2027-01-31"))
-      == "New prices can't start before your latest sale."
+      == "You've sold a pack at other prices since that day."
     in_euros = Server.prices.publish(Seen.of(1), usual_offers(), day("2027-03-01"), :eur)
     expect refusal(tess, in_euros) == "The currency can't change now that you've sold a pack."
   })
@@ -76,6 +76,19 @@ test "an invitation can't be withdrawn until its client's packs are deleted" wit
     expect refusal(tess, Server.people.withdraw(bo_id)).starts_with("They have a pack")
     tess.send(Server.sales.delete(pack_id))
     tess.send(Server.people.withdraw(bo_id))
+  })
+}
+
+test "older prices can be added later, to bring in a pack that was bought under them"
+    with scenarios {
+  play(() => {
+    Gym { tess, ann, ann_id, .. } = open_gym()
+    older: List<Offer> = [offer(1, 50), offer(10, 400)]
+    tess.send(publishing(tess, older, "2026-06-01"))
+    id = tess.send(selling(ann_id, 10, 400, bought: "2026-12-31", offers: older))
+    expect ann.send(Server.packs.detail(id)).prices.offers == older
+    expect ann.send(Server.prices.current()).prices?.offers == usual_offers()
+    _ = tess.send(selling(ann_id, 10, 480, bought: "2027-01-01"))
   })
 }
 

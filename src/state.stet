@@ -36,7 +36,10 @@ pub type State {
 
 pub State is store.Tables
 
-pub fn State.price_history(self) -> List<PriceList> { @price_lists.all().values() }
+// The sort is stable, so of two lists that start on one day, the newer comes last.
+pub fn State.price_history(self) -> List<PriceList> {
+  @price_lists.all().values().sorted_by(prices => prices.starts)
+}
 
 pub const database = saved_state.Database<State>.new()
 

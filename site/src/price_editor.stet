@@ -46,7 +46,13 @@ view PriceEditor() at "/prices/new" in Shell {
       </label>
     </div>
     <PackRows draft={edit @draft} currency={@draft.currency.value() else @history.currency}/>
-    <Field label="In force from" type="date" max="{@today}" value={edit @draft.starts} required/>
+    <label>
+      "In force from"
+      <input type="date" max="{@today}" value={edit @draft.starts} required/>
+      <small>
+        "To bring in a pack that you sold earlier, first add the prices that you had then."
+      </small>
+    </label>
     <footer>
       <button type="button" on.click={router.push("/prices")}>"Cancel"</button>
       <button class="primary">"Publish prices"</button>
