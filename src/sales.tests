@@ -140,3 +140,17 @@ test "a trainer deletes a pack that she recorded by mistake" with scenarios, tes
     expect tab.is_visible("Ann hasn't bought a pack yet.")
   })
 }
+
+test "a trainer records a purchase from her first screen, by picking the client"
+    with scenarios, test_tabs {
+  play(() => {
+    (tess, _, (bo, _)) = (trainer_with_prices(), invited("Ann"), invited("Bo"))
+    tab = tess.open_tab("/")
+    tab.click("Record a purchase")
+    tab.type("Client", "bo")
+    tab.click("Bo (bo@example.com)")
+    tab.click("5 sessions for $270")
+    tab.click("Record purchase")
+    expect figures(bo.open_tab("/")) == ["5 of 5", "$270"]
+  })
+}

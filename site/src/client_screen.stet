@@ -28,6 +28,8 @@ view ClientScreen(id: Text) at "/people/{id}" in Shell {
   }
   <PackList packs={@client.packs}/>
   if @is_selling {
-    <SaleDialog client_id={id} history={@history} on.close={@is_selling = false}/>
+    <SaleDialog history={@history} on.close={@is_selling = false}>
+      <input type="hidden" name="client_id" value={id}/>
+    </SaleDialog>
   }
 }

@@ -8,6 +8,7 @@ import ../../src/packs { Summary }
 import ../../src/prices { CurrentPrices }
 import ./formats { cash, session_count }
 import ./pack_parts { StageBadge }
+import ./sale_dialog { ClientPicker, SaleDialog }
 import ./session_dialog { SessionDialog }
 
 pub view Dashboard(packs: List<Summary>, current: CurrentPrices) {
@@ -16,9 +17,7 @@ pub view Dashboard(packs: List<Summary>, current: CurrentPrices) {
   <title>"Packs"</title>
   <header>
     <h1>"Packs"</h1>
-    if not packs.is_empty() {
-      <a class="button primary" href="/people">"Record a purchase"</a>
-    }
+    if current.prices is not none { <SaleButton/> }
   </header>
   if packs.is_empty() {
     <FirstSteps has_prices={current.prices is not none}/>
@@ -26,6 +25,19 @@ pub view Dashboard(packs: List<Summary>, current: CurrentPrices) {
     <Totals open={@open} currency={current.currency}/>
     <ToDo open={@open}/>
     <OpenPacks open={@open}/>
+  }
+}
+
+view SaleButton() {
+  live loaded = Server.prices.history()
+  var is_selling = false
+
+  <button class="primary" on.click={@is_selling = true}>
+    <Icon name={icons.plus}/>
+    "Record a purchase"
+  </button>
+  if @is_selling and @loaded is some(history) {
+    <SaleDialog history={history} on.close={@is_selling = false}><ClientPicker/></SaleDialog>
   }
 }
 
