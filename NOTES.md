@@ -44,3 +44,4 @@ The brief doesn't settle these. Each has the answer that the app gives today.
 - Each side can write up to 20 messages about one session.
 - A removed session stays on the page, struck out, and can't be brought back.
 - Asking to stop only tells the trainer. The refund is settled when she closes the pack, and she pays it outside the app.
+- A client is mailed when a session is recorded, a question is answered or their pack is closed. Trainers are mailed about each question and each request to stop.

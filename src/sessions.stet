@@ -4,6 +4,7 @@ import time
 import server/backend { Tx, User }
 import ./access
 import ./dates
+import ./pack_mail
 import ./pack_rules
 import ./roles { Role }
 import ./session { MessageText, Note, Session }
@@ -53,6 +54,7 @@ export mutation record(
   dates.check_not_future(day, tx.now, "day")
   opened.pack.record(day, note)
   opened.save(edit db)
+  pack_mail.tell(edit tx, :recorded, opened.id, opened.client_id)
 }
 
 export mutation confirm(user: User, edit db: State, seen: Seen<ShownSession>) {
@@ -71,6 +73,7 @@ export mutation question(
   var opened = to_decide(db, user, :client, seen)
   opened.pack.sessions[seen.value.position].question(text, tx.now)
   opened.save(edit db)
+  pack_mail.tell(edit tx, :questioned, opened.id, opened.client_id)
 }
 
 export mutation answer(
@@ -83,6 +86,7 @@ export mutation answer(
   var opened = to_decide(db, user, :trainer, seen)
   opened.pack.sessions[seen.value.position].answer(text, tx.now)
   opened.save(edit db)
+  pack_mail.tell(edit tx, :answered, opened.id, opened.client_id)
 }
 
 export mutation remove(user: User, edit db: State, seen: Seen<ShownSession>) {

@@ -2,13 +2,24 @@
 import calls { Seen }
 import server/backend { Tx, User }
 import ./access
+import ./pack_mail
 import ./packs { Summary }
 import ./state { State }
 
-export mutation set_requested(user: User, edit db: State, pack_id: Text, is_requested: Bool) {
+export mutation set_requested(
+  user: User,
+  edit db: State,
+  edit tx: Tx,
+  pack_id: Text,
+  is_requested: Bool,
+) {
   var opened = access.to_change(db, user, pack_id, :client)
+  if opened.pack.is_stop_requested == is_requested { return }
   opened.pack.is_stop_requested = is_requested
   opened.save(edit db)
+  if is_requested {
+    pack_mail.tell(edit tx, :stopping, opened.id, opened.client_id)
+  }
 }
 
 // `seen` has the refund that the trainer agreed to. It's only compared, and never saved.
@@ -20,4 +31,5 @@ export mutation close(user: User, edit db: State, edit tx: Tx, seen: Seen<Summar
   opened.pack.close(tx.now)
   seen.check_unchanged(as_it_was, message: "This pack has just changed. Check it and try again.")
   opened.save(edit db)
+  pack_mail.tell(edit tx, :closed, opened.id, opened.client_id)
 }

@@ -1,0 +1,67 @@
+// Tells one side of a pack what the other has done. A mail has only a sentence and a link, so no
+// amount or message is left in someone's inbox.
+import error
+import json { Json }
+import smtp
+import server/backend { Tx }
+import server/jobs
+import server/mail
+import ./mail_settings
+import ./roles { Role }
+import ./state { database }
+
+pub table News | to: Role | subject: Str {
+  recorded     | :client  | "You have a session to confirm"
+  answered     | :client  | "Your trainer has answered your question"
+  closed       | :client  | "Your pack has been closed"
+  questioned   | :trainer | "A client has a question about a session"
+  stopping     | :trainer | "A client has asked to stop"
+}
+
+data Letter { member_id: Text, pack_id: Text, subject: Text }
+
+Letter is Json { is_saved = true }
+
+data Letters {}
+
+Letters is jobs.Queue {
+  name = "letters"
+  Value = Letter
+}
+
+// The mail is queued in the same change as the news, so a crash can't lose it.
+pub fn tell(edit tx: Tx, news: News, pack_id: Str, client_id: Str) {
+  recipients: List<Text> = match news.to {
+    :client => [client_id]
+    :trainer =>
+      tx.members.list().items.filter(it => it.role >= Role.trainer.rank()).map(it => it.id)
+  }
+
+  for member_id in recipients {
+    Letters {}.add(edit tx, member_id, Letter { member_id, pack_id, subject: news.subject })
+  }
+}
+
+// Sends the queued mail until the server stops. One that fails is tried again later.
+pub fn send_letters() { Letters {}.run_calls(database, :one_peer, job => send(job)) }
+
+fn send(job: jobs.Job<Letter>) {
+  Letter { member_id, pack_id, subject } = job.value
+  member = database.members().get(member_id) else return
+  if member.disabled { return }
+
+  address = smtp.Address.parse_international(member.name)
+    else fail jobs.give_up(error.other("that address can't be mailed"))
+  mailer = mail_settings.mailer()
+  link: Href = "{mail_settings.site_url()}/packs/{pack_id}"
+  message = smtp.Mail {
+    sender: smtp.Mailbox { name: "Session Packs", address: mailer.sender },
+    to: [smtp.Mailbox { name: "", address }],
+    subject,
+    text: "{subject}.\n\n{link}\n",
+  }
+
+  with mail.Transport = mailer.relay {
+    jobs.require_sent(mail.try_send(job.idempotency_key, message))
+  }
+}

@@ -1,0 +1,38 @@
+import server/scenarios { Checkpoint, checkpoint, wait }
+import ./main { play }
+import ./people { invited }
+import ./sales { open_gym }
+import ./sessions { newest, train }
+import ./stopping { closing }
+
+fn mail_to(name: Str, since: Checkpoint) -> List<Text> {
+  since.outgoing_calls("MAIL {name}@example.com").map(call => Text(call.body.trim())).sorted()
+}
+
+test "each side is mailed what the other does, and nobody else is" with scenarios {
+  play(() => {
+    (gym, _) = (open_gym(), invited("Bo"))
+    since = checkpoint()
+    train(gym, 1)
+    gym.ann.send(Server.sessions.question(newest(gym), "I was away."))
+    expect gym.tess.send(closing(gym)) fails _
+    gym.tess.send(Server.sessions.answer(newest(gym), "You weren't."))
+    gym.ann.send(Server.sessions.confirm(newest(gym)))
+    for _ in 0..2 {
+      gym.ann.send(Server.stopping.set_requested(gym.pack_id, true))
+    }
+
+    gym.tess.send(closing(gym))
+    wait(1m)
+
+    link = ".\n\nhttps://app.example/packs/{gym.pack_id}"
+    expect mail_to("ann", since) == [
+      "You have a session to confirm{link}",
+      "Your pack has been closed{link}",
+      "Your trainer has answered your question{link}",
+    ]
+    expect mail_to("tess", since)
+      == ["A client has a question about a session{link}", "A client has asked to stop{link}"]
+    expect mail_to("bo", since).is_empty()
+  })
+}
