@@ -32,6 +32,13 @@ pub fn PriceList.saving(self, offer: Offer) -> Money {
 
 // Finds the first offer that isn't a bulk discount on the one before it, and returns them both.
 pub fn first_misfit(offers: [Offer]) -> (Offer, Offer)? {
+  claim if result is none {
+    every i in 1..offers.size {
+      offers[i].price.units * offers[i - 1].sessions
+        < offers[i - 1].price.units * offers[i].sessions
+    }
+  }
+
   for i in 1..offers.size {
     if not is_bulk_discount(offers[i - 1], offers[i]) { return (offers[i - 1], offers[i]) }
   }

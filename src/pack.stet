@@ -4,6 +4,7 @@ import time
 import ../share/money { Amount, Money }
 import ../share/price_list { PackSize, PriceList }
 import ../share/refund
+import ./pack_rules
 import ./session { Note, Session }
 
 // `prices` is a copy of the list that was in force on `day`.
@@ -54,6 +55,8 @@ pub fn Pack.close(edit self, at: Moment) {
   // The rules would all hold if no pack could ever be closed, so this says exactly when one can.
   claim succeeds
     == (old @closing is none and every it in old @sessions { it.status != :questioned })
+  claim pack_rules.is_part_of(:trainer, old self, self)
+  claim if succeeds { @closing is not none }
 
   @check_open()
   if @sessions.any(it => it.status == :questioned) {

@@ -119,14 +119,17 @@ pub State is saved_state.Stored {
     )
     proved require kept_history
 
-    kept_sides = tx.keeps_rule(
-      "only its client and a trainer change a pack, and each only their own part",
-      all_edits(before, after, (was, now) => {
-        if was.owner == user_id {
-          return pack_rules.is_part_of(:client, inside(was), inside(now))
-        }
+    kept_strangers = tx.keeps_rule(
+      "only its client or a trainer changes a pack",
+      packs.all_old_rows(before.packs, was => was.owner == user_id or is_trainer),
+    )
+    proved require kept_strangers
 
-        is_trainer and pack_rules.is_part_of(:trainer, inside(was), inside(now))
+    kept_sides = tx.keeps_rule(
+      "each side of a pack changes only its own part",
+      all_edits(before, after, (was, now) => {
+        side: Role = if was.owner == user_id { :client } else { :trainer }
+        pack_rules.is_part_of(side, inside(was), inside(now))
       }),
     )
     proved require kept_sides

@@ -28,6 +28,11 @@ view SessionRow(session: ShownSession, pack: Summary) {
   live may_change = pack.stage is not :closed and session.status is not :removed
   var is_writing = false
 
+  fn confirm() {
+    // allow(unchecked-edit): What's being confirmed is the day and the note, which never change.
+    await Server.sessions.confirm(calls.Seen.of(session))
+  }
+
   fn remove() {
     detail = "{pack.client} gets the session back. This can't be undone."
     if await dialog.confirm(
@@ -48,7 +53,7 @@ view SessionRow(session: ShownSession, pack: Summary) {
         date={@date}
         side={pack.side}
         on.write={@is_writing = true}
-        on.confirm={await Server.sessions.confirm(calls.Seen.of(session))}
+        on.confirm={await confirm()}
         on.remove={await remove()}
       />
     }
@@ -122,7 +127,9 @@ view MessageForm(session: ShownSession, side: Role, on.close) {
   <form
     on.submit={
       match side {
+        // allow(unchecked-edit): A conversation is meant to move on as they watch.
         :client => await Server.sessions.question(calls.Seen.of(session), form)
+        // allow(unchecked-edit): The same goes for the trainer.
         :trainer => await Server.sessions.answer(calls.Seen.of(session), form)
       }
       await on.close()
