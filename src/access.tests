@@ -1,4 +1,5 @@
 import server/access_test { Customer }
+import server/request_search
 import server/scenarios { anonymous }
 import server/two_worlds
 import ../share/price_list { usual_offers }
@@ -6,8 +7,9 @@ import ./account { joined, signed_in }
 import ./main { play }
 import ./people { id_of, invited }
 import ./prices { publishing }
-import ./sales { Gym, selling }
+import ./sales { Gym, open_gym, selling }
 import ./sessions { newest, recording }
+import ./stopping { closing }
 
 // This fails if a client can see or change what's another's, or use what's only for trainers. It
 // finds each export by itself.
@@ -35,6 +37,24 @@ test "only a trainer can tell what a client's email address is" with scenarios {
   })
 }
 
+test "nothing that Bo reads or does tells him about Ann's pack" with scenarios {
+  set_time_limit(5m)
+  two_worlds.run(play, worlds => {
+    (gym, (bo, bo_id)) = (open_gym(), invited("Bo"))
+    _ = gym.tess.send(selling(bo_id, 5, 270))
+    _ = worlds.secretly(owner: gym.ann, outsiders: [bo, anonymous()], () => {
+      _ = gym.tess.send(selling(gym.ann_id, 20, 777))
+      gym.tess.send(recording(gym, note: "Knee rehab"))
+      gym.ann.post_call(Server.sessions.question(newest(gym), "I was in hospital."))
+    })
+  })
+}
+
+test "no request breaks a rule or crashes" (seed: request_search.Seed) with scenarios {
+  set_time_limit(5m)
+  request_search.run(play, seed, set_up_users)
+}
+
 const only_for_trainers: List<Text> = [
   "/_calls/packs/of_client",
   "/_calls/people/*",
@@ -56,9 +76,17 @@ fn set_up_users(name: Str) -> Customer {
     (invited("helper-{name}", :trainer), invited("left-{name}", :trainer))
   tess.send(publishing(tess, usual_offers(), "2027-02-01"))
   client_id = id_of(tess, name)
-  gym = Gym { tess, ann: user, ann_id: client_id, pack_id: tess.send(selling(client_id, 5, 270)) }
-  tess.send(recording(gym, note: "Squats with {name}"))
-  user.send(Server.sessions.question(newest(gym), "{name} was away."))
+  for is_finished in [true, false] {
+    gym = Gym { tess, ann: user, ann_id: client_id, pack_id: tess.send(selling(client_id, 5, 270)) }
+    tess.send(recording(gym, note: "Squats with {name}"))
+    user.send(Server.sessions.question(newest(gym), "{name} was away."))
+    if is_finished {
+      user.send(Server.sessions.confirm(newest(gym)))
+      tess.send(Server.sessions.remove(newest(gym)))
+      tess.send(closing(gym))
+    }
+  }
+
   Customer {
     people: [user],
     staff: [copy tess, helper],  // They may see every client's data.

@@ -2,13 +2,13 @@
 // single, 270 for five, 480 for ten and 840 for twenty.
 import test_tabs { BrowserTab, css }
 import server/scenarios
-import ../share/price_list { offer }
+import ../share/price_list { Offer, offer }
 import ./account { signed_in }
 import ./main { play }
 import ./people { invited }
 import ./prices { publishing }
 import ./sales { Gym, open_gym, selling }
-import ./sessions { newest, train }
+import ./sessions { newest, recording, train }
 import ./stopping { closing }
 
 pub fn figures(tab: BrowserTab) -> List<Text> { tab.texts(css(".standing dd")) }
@@ -91,6 +91,19 @@ test "the chart has the refund after each session, and its slider reads any of t
     expect tab.texts(css(".what-if")) == ["Stopping after 5 sessions refunds $210."]
     tab.type("Sessions used", "8")
     expect tab.texts(css(".what-if")) == ["Stopping after 8 sessions refunds $30."]
+  })
+}
+
+test "the largest pack at the highest price is shown correctly" with scenarios, test_tabs {
+  play(() => {
+    var gym = open_gym()
+    offers: List<Offer> = [offer(1, 10_101.02), offer(100, 1_000_000)]
+    gym.tess.send(publishing(gym.tess, offers, "2027-02-01"))
+    gym.pack_id = gym.tess.send(selling(gym.ann_id, 100, 1_000_000, offers: offers))
+    for _ in 0..98 { gym.tess.send(recording(gym)) }
+    tab = gym.ann.open_tab("/packs/{gym.pack_id}")
+    expect figures(tab) == ["2 of 100", "$10,100.04"]
+    expect tab.texts(css(".what-if")) == ["Stopping after 99 sessions refunds $0."]
   })
 }
 
