@@ -157,7 +157,7 @@ test "sessions are listed by their day, and a removed one stays in the list"
     expect tab.texts(css(".session strong"))
       == ["Sat, Feb 20, 2027", "Wed, Feb 10, 2027", "Fri, Feb 5, 2027"]
     expect tab.texts(css(".session .status"))
-      == ["Removed, not charged", "Not confirmed yet", "Not confirmed yet"]
+      == ["Removed, not charged", "Not confirmed", "Not confirmed"]
     expect figures(tab) == ["8 of 10", "$360"]
   })
 }

@@ -8,7 +8,7 @@ import ../../src/roles { Role }
 import ../../src/sessions { ShownMessage, ShownSession, Status }
 
 table look_of(status: Status) -> (Str, Literal) {
-  :unconfirmed => ("Not confirmed yet", "warning")
+  :unconfirmed => ("Not confirmed", "warning")
   :confirmed   => ("Confirmed", "success")
   :questioned  => ("Questioned", "danger")
   :removed     => ("Removed, not charged", "")
