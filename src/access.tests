@@ -80,6 +80,7 @@ fn set_up_users(name: Str) -> Customer {
     gym = Gym { tess, ann: user, ann_id: client_id, pack_id: tess.send(selling(client_id, 5, 270)) }
     tess.send(recording(gym, note: "Squats with {name}"))
     user.send(Server.sessions.question(newest(gym), "{name} was away."))
+    tess.send(Server.sessions.answer(newest(gym), "{name} was there."))
     if is_finished {
       user.send(Server.sessions.confirm(newest(gym)))
       tess.send(Server.sessions.remove(newest(gym)))

@@ -107,7 +107,7 @@ test "the largest pack at the highest price is shown correctly" with scenarios, 
   })
 }
 
-// ## The trainer's first screen
+// ## The trainer's screens
 
 // Invites another client, sells them a 5-pack and records some of its sessions.
 fn with_client(gym: Gym, name: Str, used: Int) -> Gym {
@@ -155,6 +155,18 @@ test "the trainer's totals, reminders and table have just the open packs"
 
 fn column(tab: BrowserTab, number: Int) -> List<Text> {
   tab.texts(css("tbody tr > :nth-child({number})"))
+}
+
+test "a client's screen shows the trainer just that client's packs, newest first"
+    with scenarios, test_tabs {
+  play(() => {
+    gym = open_gym()
+    _ = with_client(gym, "Bo", 1)
+    _ = gym.tess.send(selling(gym.ann_id, 20, 840, bought: "2027-02-20"))
+    _ = gym.tess.send(selling(gym.ann_id, 1, 60, bought: "2027-01-10"))
+    expect figures(gym.tess.open_tab("/people/{gym.ann_id}"))
+      == ["20 of 20", "$840", "10 of 10", "$480", "1 of 1", "$60"]
+  })
 }
 
 test "a new trainer is shown where to begin" with scenarios, test_tabs {

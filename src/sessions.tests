@@ -146,6 +146,18 @@ test "a session is recorded, questioned, answered and confirmed, on two open scr
   })
 }
 
+test "a client's first screen asks only about the sessions that aren't settled"
+    with scenarios, test_tabs {
+  play(() => {
+    gym = open_gym()
+    train(gym, 3)
+    gym.tess.send(Server.sessions.remove(newest(gym)))
+    tab = gym.ann.open_tab("/")
+    tab.click("Confirm Feb 1")
+    expect tab.texts(css(".session strong")) == ["Tue, Feb 2, 2027"]
+  })
+}
+
 test "sessions are listed by their day, and a removed one stays in the list"
     with scenarios, test_tabs {
   play(() => {
