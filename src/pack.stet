@@ -5,7 +5,7 @@ import ../share/money { Amount, Money }
 import ../share/price_list { PackSize, PriceList }
 import ../share/refund
 import ./pack_rules
-import ./session { Note, Session }
+import ./session { Decision, Note, Session }
 
 // `prices` is a copy of the list that was in force on `day`.
 pub data Purchase { day: time.Date, size: PackSize, paid: Amount, prices: PriceList }
@@ -49,6 +49,14 @@ pub fn Pack.record(edit self, day: time.Date, note: Note) {
 
   // allow(slow-guard): It counts one pack's sessions.
   self = Pack { ..self, sessions: @sessions + [Session { day, note }] }
+}
+
+pub fn Pack.decide(edit self, position: Int, decision: Decision, at: Moment) {
+  claim if succeeds { pack_rules.is_part_of(decision.side(), old self, self) }
+  claim if succeeds { pack_rules.keeps_history(old self, self) }
+  claim identical(self, Pack { ..old self, sessions: @sessions })
+
+  @sessions[position].apply(decision, at)
 }
 
 pub fn Pack.close(edit self, at: Moment) {

@@ -53,9 +53,10 @@ pub fn is_part_of(side: Role, was: Pack, now: Pack) -> Bool {
   }
 }
 
+// Messages are only ever added, so if the other side has as many as before, none was forged.
 fn is_step_by(side: Role, was: Session, now: Session) -> Bool {
   (now.status == was.status or may_set(side, now.status))
-    and every i in was.messages.size..now.messages.size { now.messages[i].author == side }
+    and now.messages.count(it => it.author != side) == was.messages.count(it => it.author != side)
 }
 
 table may_set(side: Role, status: Status) -> Bool {

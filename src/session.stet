@@ -22,24 +22,41 @@ pub data Session {
 // Each side has its own allowance, so that neither can silence the other by using it up.
 const max_messages_each = 20
 
-pub fn Session.confirm(edit self) {
+pub type Decision = confirm | question(MessageText) | answer(MessageText) | remove
+
+// Whose decision it is.
+pub table Decision.side(self) -> Role {
+  :confirm or :question(_) => :client
+  :answer(_) or :remove    => :trainer
+}
+
+pub fn Session.apply(edit self, decision: Decision, at: Moment) {
+  match decision {
+    :confirm => @confirm()
+    :question(text) => @question(text, at)
+    :answer(text) => @answer(text, at)
+    :remove => @remove()
+  }
+}
+
+fn Session.confirm(edit self) {
   @check_not_removed()
   @status = :confirmed
 }
 
-pub fn Session.question(edit self, text: MessageText, at: Moment) {
+fn Session.question(edit self, text: MessageText, at: Moment) {
   @check_not_removed()
   @add_message(Message { author: :client, text, at })
   @status = :questioned
 }
 
 // An answer leaves the question open, since the trainer can't overrule her client.
-pub fn Session.answer(edit self, text: MessageText, at: Moment) {
+fn Session.answer(edit self, text: MessageText, at: Moment) {
   if @status is not :questioned { fail calls.invalid("This session isn't being questioned.") }
   @add_message(Message { author: :trainer, text, at })
 }
 
-pub fn Session.remove(edit self) {
+fn Session.remove(edit self) {
   @check_not_removed()
   @status = :removed
 }

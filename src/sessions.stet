@@ -5,9 +5,8 @@ import server/backend { Tx, User }
 import ./access
 import ./dates
 import ./pack_mail
-import ./pack_rules
 import ./roles { Role }
-import ./session { MessageText, Note, Session }
+import ./session { Decision, MessageText, Note, Session }
 import ./state { State }
 
 pub type Status = session.Status
@@ -57,10 +56,8 @@ export mutation record(
   pack_mail.tell(edit tx, :recorded, opened.id, opened.client_id)
 }
 
-export mutation confirm(user: User, edit db: State, seen: Seen<ShownSession>) {
-  var opened = to_decide(db, user, :client, seen)
-  opened.pack.sessions[seen.value.position].confirm()
-  opened.save(edit db)
+export mutation confirm(user: User, edit db: State, edit tx: Tx, seen: Seen<ShownSession>) {
+  decide(edit db, edit tx, user, seen, :confirm)
 }
 
 export mutation question(
@@ -70,10 +67,7 @@ export mutation question(
   seen: Seen<ShownSession>,
   text: MessageText,
 ) {
-  var opened = to_decide(db, user, :client, seen)
-  opened.pack.sessions[seen.value.position].question(text, tx.now)
-  opened.save(edit db)
-  pack_mail.tell(edit tx, :questioned, opened.id, opened.client_id)
+  decide(edit db, edit tx, user, seen, :question(text))
 }
 
 export mutation answer(
@@ -83,27 +77,27 @@ export mutation answer(
   seen: Seen<ShownSession>,
   text: MessageText,
 ) {
-  var opened = to_decide(db, user, :trainer, seen)
-  opened.pack.sessions[seen.value.position].answer(text, tx.now)
-  opened.save(edit db)
-  pack_mail.tell(edit tx, :answered, opened.id, opened.client_id)
+  decide(edit db, edit tx, user, seen, :answer(text))
 }
 
-export mutation remove(user: User, edit db: State, seen: Seen<ShownSession>) {
-  var opened = to_decide(db, user, :trainer, seen)
-  spec was = opened.pack
-  opened.pack.sessions[seen.value.position].remove()
-  prove pack_rules.is_part_of(:trainer, was, opened.pack)
-  opened.save(edit db)
+export mutation remove(user: User, edit db: State, edit tx: Tx, seen: Seen<ShownSession>) {
+  decide(edit db, edit tx, user, seen, :remove)
 }
 
-// Returns the session's pack, if the user is on that side of it and has seen the session as it is.
-fn to_decide(db: State, user: User, side: Role, seen: Seen<ShownSession>) -> access.Opened {
+fn decide(edit db: State, edit tx: Tx, user: User, seen: Seen<ShownSession>, decision: Decision) {
   ShownSession { pack_id, position, .. } = seen.value
-  opened = access.to_change(db, user, pack_id, side)
+  var opened = access.to_change(db, user, pack_id, decision.side())
   saved = opened.pack.sessions.get(position) else fail calls.not_found()
   seen.check_unchanged(shown(pack_id, position, saved))
-  opened
+  opened.pack.decide(position, decision, tx.now)
+  opened.save(edit db)
+  if news_of(decision) is some(news) { pack_mail.tell(edit tx, news, opened.id, opened.client_id) }
+}
+
+table news_of(decision: Decision) -> pack_mail.News? {
+  :question(_) => :questioned
+  :answer(_)   => :answered
+  else         => none
 }
 
 fn shown(pack_id: Str, position: Int, saved: Session) -> ShownSession {
