@@ -66,6 +66,7 @@ fieldset[name=code] { display: contents }
 .locked-prices small { width: 100% }
 
 /* Recording a purchase */
+.form-dialog [role=combobox] { width: 100% }
 .choices { display: grid; gap: 0.4rem }
 .choices > label { width: auto; margin: 0; padding: 0.6rem 0.8rem; border: 1px solid var(--border); border-radius: var(--radius) }
 .choices > label:has(:checked) { border-color: var(--primary); background: var(--tint) }
