@@ -30,12 +30,42 @@ pub fn PriceList.saving(self, offer: Offer) -> Money {
   @offers[0].price * offer.sessions - offer.price
 }
 
+// The larger pack has more sessions, and costs more in total but less per session.
+spec fn steps_up(smaller: Offer, larger: Offer) -> Bool {
+  larger.sessions > smaller.sessions
+    and larger.price.units > smaller.price.units
+    and larger.price.units * smaller.sessions < smaller.price.units * larger.sessions
+}
+
+pub spec fn all_step_up(offers: [Offer]) -> Bool {
+  every i in 1..offers.size { steps_up(offers[i - 1], offers[i]) }
+}
+
+// Nobody pays more per session for buying more, whichever two packs they compare.
+pub proof fn larger_packs_cost_less_per_session(prices: PriceList, a: Size, b: Size) {
+  require a < prices.offers.size and b < prices.offers.size
+  claim if prices.offers[a].sessions < prices.offers[b].sessions {
+    steps_up(prices.offers[a], prices.offers[b])
+  }
+
+  claim if prices.offers[a].sessions == prices.offers[b].sessions { a == b }
+
+  if a != b { steps_add_up(prices.offers, min(a, b), max(a, b)) }
+}
+
+proof fn steps_add_up(offers: [Offer], from: Int, to: Int) {
+  require all_step_up(offers) and 0 <= from < to < offers.size
+  claim steps_up(offers[from], offers[to])
+
+  if from < to - 1 { steps_add_up(offers, from, to - 1) }
+}
+
 // Finds the first offer that isn't a bulk discount on the one before it, and returns them both.
 pub fn first_misfit(offers: [Offer]) -> (Offer, Offer)? {
-  claim if result is none {
-    every i in 1..offers.size {
-      offers[i].price.units * offers[i - 1].sessions
-        < offers[i - 1].price.units * offers[i].sessions
+  claim (result is none) == all_step_up(offers)
+  claim if result is some((smaller, larger)) {
+    not steps_up(smaller, larger) and any i in 1..offers.size {
+      offers[i - 1] == smaller and offers[i] == larger and all_step_up(offers[..i])
     }
   }
 

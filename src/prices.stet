@@ -43,6 +43,10 @@ export mutation publish(
 }
 
 fn check_offers(by_size: [Offer]) {
+  // A list is accepted just if it has a single session, and up to seven packs that step up from it.
+  claim succeeds
+    == (1 <= by_size.size <= 8 and by_size[0].sessions == 1 and price_list.all_step_up(by_size))
+
   if by_size.first()?.sessions != 1 { fail calls.invalid("Give a price for a single session.") }
   if by_size.size > max_offers {
     fail calls.invalid("You can sell up to {max_offers - 1} packs.")

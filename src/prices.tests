@@ -1,5 +1,6 @@
 import test_tabs { css }
 import server/scenarios { TestClient }
+import ../share/money { Money }
 import ../share/price_list { day, offer, usual_offers }
 import ./account { joined, signed_in }
 import ./main { play, refusal }
@@ -69,6 +70,18 @@ test "prices that make no sense are refused, with the reason" with scenarios {
     }
 
     expect refusal(tess, publishing(tess, [single], "2027-03-02")) == "That day hasn't come yet."
+  })
+}
+
+test "the longest list is accepted in any order, and saved from the smallest up" with scenarios {
+  play(() => {
+    tess = signed_in("tess")
+    sizes: [Int] = [20, 1, 100, 3, 2, 50, 10, 5]
+    offers = sizes.map(size => offer(size, Money.units(size * (6_000 - size))))
+    tess.send(publishing(tess, offers, "2027-03-01"))
+    saved = tess.send(Server.prices.history()).lists[0].offers
+    expect saved.map(it => Int(it.sessions)) == [1, 2, 3, 5, 10, 20, 50, 100]
+    expect saved.all(it => offers.has(it))
   })
 }
 
