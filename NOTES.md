@@ -5,6 +5,7 @@ The brief doesn't settle these. Each has the answer that the app gives today.
 
 - **Does a questioned session count as used?** Yes, until the trainer removes it. The page also shows the refund without it.
 - **Who ends a question?** Only the side that gives way: the client by confirming the session, or the trainer by removing it. So if a client goes silent, the trainer has to give up that session to close the pack.
+- **Can a client always question a session?** Not once they've written 20 messages about it, since a question is a message. An open question stays open, but if they then confirm, they can't reopen it, and the pack can be closed.
 - **Can a pack be closed before its client has checked every session?** Yes, since only a question blocks that. The trainer is warned first, and the client can't question those sessions afterward.
 - **Which prices are in force on the day that they change?** The new ones, for any purchase that's recorded after the change. A pack that was recorded earlier that day keeps the old ones.
 
@@ -40,7 +41,7 @@ The brief doesn't settle these. Each has the answer that the app gives today.
 - A trainer can record that less than the list price was paid, but not more. Used sessions are still priced from the list.
 - Nothing can be dated in the future, and a session can't be dated before its pack was bought. The server has no time zone, so it takes any date that has begun somewhere on Earth.
 - There's one currency, which can't be changed while there are any packs.
-- A client can question a session that they've confirmed, for as long as the pack is open.
+- A client can question a session that they've confirmed, for as long as the pack is open and they have a message left.
 - Each side can write up to 20 messages about one session.
 - A removed session stays on the page, struck out, and can't be brought back.
 - Asking to stop only tells the trainer. The refund is settled when she closes the pack, and she pays it outside the app.

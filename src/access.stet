@@ -23,6 +23,12 @@ pub fn open(db: State, user: User, id: Str) -> Opened? {
   claim (result is not none)
     == (db.packs.row(id) is some(row)
       and (row.owner == user.id or user.role >= Role.trainer.rank()))
+  claim if result is some(opened) {
+    opened.id == id
+      and db.packs.row(id)?.owner == opened.client_id
+      and identical(db.pack(id), some(opened.pack))
+      and (opened.side == :client) == (opened.client_id == user.id)
+  }
 
   stored = try db.packs.get(id)
   is_own = stored.owner == user.id

@@ -52,11 +52,25 @@ pub fn Pack.record(edit self, day: time.Date, note: Note) {
 }
 
 pub fn Pack.decide(edit self, position: Int, decision: Decision, at: Moment) {
+  proved require 0 <= position < @sessions.size
+
+  // A decision is taken whenever it's allowed, and takes hold on that session and no other.
+  claim succeeds == (old @sessions)[position].allows(decision)
+  claim if succeeds {
+    @sessions[position].follows((old @sessions)[position], decision, at)
+  }
+
+  claim if succeeds { differ_only_at(old @sessions, @sessions, position) } else { self == old self }
+
   claim if succeeds { pack_rules.is_part_of(decision.side(), old self, self) }
   claim if succeeds { pack_rules.keeps_history(old self, self) }
   claim identical(self, Pack { ..old self, sessions: @sessions })
 
   @sessions[position].apply(decision, at)
+}
+
+spec fn differ_only_at(was: [Session], now: [Session], position: Int) -> Bool {
+  now.size == was.size and every i in 0..was.size { i == position or now[i] == was[i] }
 }
 
 pub fn Pack.close(edit self, at: Moment) {

@@ -30,6 +30,27 @@ pub table Decision.side(self) -> Role {
   :answer(_) or :remove    => :trainer
 }
 
+// When a decision has to be taken. The limit is written out, so that it doesn't follow the code's.
+pub spec fn Session.allows(self, decision: Decision) -> Bool {
+  match decision {
+    :confirm | :remove => @status != :removed
+    :question(_) => @status != :removed and @messages.count(it => it.author == :client) < 20
+    :answer(_) => @status == :questioned and @messages.count(it => it.author == :trainer) < 20
+  }
+}
+
+// Whether this session is what `decision` has to make of `was`.
+pub spec fn Session.follows(self, was: Session, decision: Decision, at: Moment) -> Bool {
+  @day == was.day and @note == was.note and match decision {
+    :confirm => @status == :confirmed and @messages == was.messages
+    :remove => @status == :removed and @messages == was.messages
+    :question(text) =>
+      @status == :questioned and @messages == was.messages + [Message { author: :client, text, at }]
+    :answer(text) => @status == :questioned
+      and @messages == was.messages + [Message { author: :trainer, text, at }]
+  }
+}
+
 pub fn Session.apply(edit self, decision: Decision, at: Moment) {
   match decision {
     :confirm => @confirm()

@@ -26,3 +26,13 @@ test "a trainer who has used up her messages hasn't used up her client's" {
   expect disputed.answer("Please confirm.", at) fails _
   disputed.question("No.", at)
 }
+
+test "a client's question outlasts their messages, but can't be reopened once they confirm" {
+  var disputed = with_status(:unconfirmed)
+  for _ in 0..20 { disputed.question("I was away.", at) }
+  expect disputed.question("I was away.", at) fails _
+  expect disputed.status is :questioned
+  disputed.confirm()
+  expect disputed.question("No, I was away.", at) fails e
+    and e.message == "You can't write more than 20 messages about one session."
+}

@@ -5,6 +5,7 @@ import server/backend { Tx, User }
 import ./access
 import ./dates
 import ./pack_mail
+import ./pack_rules
 import ./roles { Role }
 import ./session { Decision, MessageText, Note, Session }
 import ./state { State }
@@ -67,7 +68,34 @@ export mutation question(
   seen: Seen<ShownSession>,
   text: MessageText,
 ) {
+  // The rule against closing a pack only protects a client whose question is saved.
+  claim if may_question(old db, user, seen) { succeeds }
+  claim if succeeds { is_now_questioned(old db, db, seen.value) }
+
   decide(edit db, edit tx, user, seen, :question(text))
+}
+
+// A client can question any session that counts in their open pack, from a screen that's up to
+// date, unless they've used up their messages about it.
+spec fn may_question(db: State, user: User, seen: Seen<ShownSession>) -> Bool {
+  ShownSession { pack_id, position, .. } = seen.value
+  pack = db.pack(pack_id) else return false
+  saved = pack.sessions.get(position) else return false
+  db.packs.row(pack_id)?.owner == user.id
+    and pack.closing is none
+    and saved.status != :removed
+    and saved.messages.count(it => it.author == :client) < 20
+    and identical(seen, Seen.of(shown(pack_id, position, saved)))
+}
+
+// That session is saved as questioned, and no other session or pack has changed.
+spec fn is_now_questioned(before: State, after: State, picked: ShownSession) -> Bool {
+  ShownSession { pack_id, position, .. } = picked
+  was = before.pack(pack_id) else return false
+  now = after.pack(pack_id) else return false
+  now.sessions.get(position)?.status == :questioned
+    and after.packs.differs_only_at(before.packs, pack_id)
+    and every i: Int { i == position or now.sessions.get(i) == was.sessions.get(i) }
 }
 
 export mutation answer(
@@ -85,6 +113,10 @@ export mutation remove(user: User, edit db: State, edit tx: Tx, seen: Seen<Shown
 }
 
 fn decide(edit db: State, edit tx: Tx, user: User, seen: Seen<ShownSession>, decision: Decision) {
+  // This is all that the proofs of State.rules need to know about the four mutations above.
+  claim identical(db, State { ..old db, packs: db.packs })
+  claim if succeeds { is_fair_edit(old db, db, user, seen.value.pack_id) }
+
   ShownSession { pack_id, position, .. } = seen.value
   var opened = access.to_change(db, user, pack_id, decision.side())
   saved = opened.pack.sessions.get(position) else fail calls.not_found()
@@ -92,6 +124,20 @@ fn decide(edit db: State, edit tx: Tx, user: User, seen: Seen<ShownSession>, dec
   opened.pack.decide(position, decision, tx.now)
   opened.save(edit db)
   if news_of(decision) is some(news) { pack_mail.tell(edit tx, news, opened.id, opened.client_id) }
+}
+
+spec fn is_fair_edit(before: State, after: State, user: User, pack_id: Text) -> Bool {
+  owner = before.packs.row(pack_id)?.owner else return false
+  was = before.pack(pack_id) else return false
+  now = after.pack(pack_id) else return false
+  after.packs.differs_only_at(before.packs, pack_id)
+    and after.packs.row(pack_id)?.owner == owner
+    and (owner == user.id or access.is_trainer(user))
+    and identical(now.purchase, was.purchase)
+    and was.closing is none
+    and now.closing is none
+    and pack_rules.keeps_history(was, now)
+    and pack_rules.is_part_of(if owner == user.id { :client } else { :trainer }, was, now)
 }
 
 table news_of(decision: Decision) -> pack_mail.News? {

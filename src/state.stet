@@ -41,6 +41,9 @@ pub fn State.price_history(self) -> List<PriceList> {
   @price_lists.all().values().sorted_by(prices => prices.starts)
 }
 
+// How a claim reads a saved pack. No code can call this.
+pub spec fn State.pack(self, id: Str) -> Pack? { inside(try @packs.row(id)) }
+
 pub const database = saved_state.Database<State>.new()
 
 // Users sign in with an email address that they've shown is theirs. Their session is in a cookie.
@@ -162,7 +165,7 @@ fn all_edits(before: State, after: State, rule: fn(PackRow, PackRow) -> Bool) ->
   })
 }
 
-// This is only for the rules. Everything else goes through access.stet.
+// This is only for rules and claims. Everything else goes through access.stet.
 fn inside(row: PackRow) -> Pack {
   row.read(private_rows.read_as(row.owner)) else panic("its owner can read it")
 }

@@ -34,6 +34,24 @@ test "a pack closes once its question is settled, either way" with scenarios {
   })
 }
 
+test "a question marks the session that was picked, and the pack waits for every question"
+    with scenarios {
+  play(() => {
+    gym = open_gym()
+    for date in ["2027-02-10", "2027-02-20", "2027-02-05"] { gym.tess.send(recording(gym, date)) }
+    gym.ann.send(Server.sessions.confirm(newest(gym)))
+    listing = Server.sessions.list(gym.pack_id)
+    for row in [0, 2] {
+      gym.ann.send(Server.sessions.question(Seen.of(gym.ann.send(listing)[row]), "I was away."))
+    }
+
+    expect gym.ann.send(listing).map(it => it.status) == [:questioned, :unconfirmed, :questioned]
+    gym.tess.send(Server.sessions.remove(newest(gym)))
+    expect refusal(gym.tess, closing(gym))
+      == "This pack can't be closed while one of its sessions is being questioned."
+  })
+}
+
 test "a closed pack takes no changes, even after a restart" with scenarios {
   play(() => {
     gym = open_gym()
