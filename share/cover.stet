@@ -7,7 +7,21 @@ import ./price_list { Offer, PriceList, max_pack_size }
 
 pub type SessionCount = Int where 0 <= it <= max_pack_size
 
-pub fn cost(mix: [Offer]) -> Money { Money.units(mix.sum(offer => offer.price.units)) }
+// No cheapest mix costs more than 100 sessions do at the highest price.
+pub type Cost = Money where 0 <= it <= 100_000_000
+
+pub fn cost(mix: [Offer]) -> Cost {
+  claim result.units == cents(mix)
+
+  var total: Cost = 0
+  for at, offer in mix {
+    invariant total.units <= at * 100_000_000
+
+    total = Cost.of(total + offer.price) else panic("a mix has at most 100 offers")
+  }
+
+  total
+}
 
 // The claims add up a mix for themselves, so that they don't rely on `cost`.
 pub spec fn cents(mix: [Offer]) -> Int { mix.sum(offer => offer.price.units) }
@@ -19,7 +33,8 @@ pub spec fn covers(mix: [Offer], prices: PriceList, sessions: Int) -> Bool {
 }
 
 pub fn cheapest(prices: PriceList, sessions: SessionCount) -> List<Offer> {
-  claim covers(result, prices, sessions)
+  claim never panics
+  claim covers(result, prices, sessions) and result.size <= sessions
   claim every other: List<Offer> {
     if covers(other, prices, sessions) { cents(result) <= cents(other) }
   }
@@ -28,7 +43,7 @@ pub fn cheapest(prices: PriceList, sessions: SessionCount) -> List<Offer> {
   var best: List<List<Offer>> = [[]]
   for needed in 1..=sessions {
     invariant best.size == needed and best[0].is_empty()
-    invariant every n in 0..needed { covers(best[n], prices, n) }
+    invariant every n in 0..needed { covers(best[n], prices, n) and best[n].size <= n }
     invariant every n in 1..needed { has_no_shortcut(best, prices, n) }
 
     last = prices.offers.min_by(offer => offer.price + cost(best[max(0, needed - offer.sessions)]))

@@ -4,6 +4,8 @@ import ./money { Amount, Money }
 import ./price_list { Offer, PriceList }
 
 pub fn due(prices: PriceList, paid: Amount, used: SessionCount) -> Money {
+  claim never panics
+
   // The refund is what some covering mix leaves, and no other would leave more.
   claim any mix: List<Offer> {
     covers(mix, prices, used) and result.units == max(0, paid.units - cents(mix))

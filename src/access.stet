@@ -7,6 +7,7 @@ import ../share/price_list { PriceList }
 import ./pack { Pack }
 import ./roles { Role }
 import ./state { State }
+import ./pack_rules
 
 pub fn is_trainer(user: User) -> Bool { user.role >= Role.trainer.rank() }
 
@@ -52,6 +53,24 @@ pub fn to_change(db: State, user: User, id: Str, side: Role) -> Opened {
 
   opened.pack.check_open()
   opened
+}
+
+// All that the proofs of State.rules need to know about an edit to one pack. If they get lost in a
+// long mutation, have it claim this.
+pub spec fn is_fair_edit(before: State, after: State, user: User, pack_id: Text) -> Bool {
+  owner = before.packs.row(pack_id)?.owner else return false
+  was = before.pack(pack_id) else return false
+  now = after.pack(pack_id) else return false
+  identical(after, State { ..before, packs: after.packs })
+    and after.packs.differs_only_at(before.packs, pack_id)
+    and after.packs.row(pack_id)?.owner == owner
+    and (owner == user.id or is_trainer(user))
+    and identical(now.purchase, was.purchase)
+    and was.closing is none
+    and pack_rules.is_open_or_unquestioned(now)
+    and pack_rules.is_open_or_refunded(now)
+    and pack_rules.keeps_history(was, now)
+    and pack_rules.is_part_of(if owner == user.id { :client } else { :trainer }, was, now)
 }
 
 pub fn visible_packs(db: State, user: User) -> List<Opened> {

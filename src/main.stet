@@ -1,6 +1,10 @@
 // Starts the server, which embeds the built page. Its settings are HOST, PORT, HOSTS, DATA,
 // STET_BEHIND_PROXY, ADMIN_EMAIL, ADMIN_PASSWORD and those in mail_settings.stet.
 
+// This proves each `where` wherever the server makes or edits a value. So no mutation, even one
+// that's added later, can put more sessions in a pack than it holds.
+must only panic explicitly
+
 import cores
 import settings
 import system

@@ -1,6 +1,7 @@
 // A pack that a client has bought, and what can happen to it. access.stet says who may do each.
 import calls
 import time
+import ../share/cover { SessionCount }
 import ../share/money { Amount, Money }
 import ../share/price_list { PackSize, PriceList }
 import ../share/refund
@@ -20,7 +21,10 @@ pub data Pack {
   closing: Closing? = none,
 } where sessions.count(it => it.status != :removed) <= purchase.size
 
-pub fn Pack.used(self) -> Int { @sessions.count(it => it.status != :removed) }
+// A pack that has just been sold.
+pub fn Pack.new(purchase: Purchase) -> Pack { Pack { purchase } }
+
+pub fn Pack.used(self) -> SessionCount { @sessions.count(it => it.status != :removed) }
 pub fn Pack.left(self) -> Int { @purchase.size - @used() }
 pub fn Pack.questioned(self) -> Int { @sessions.count(it => it.status == :questioned) }
 pub fn Pack.unconfirmed(self) -> Int { @sessions.count(it => it.status == :unconfirmed) }
@@ -78,7 +82,11 @@ pub fn Pack.close(edit self, at: Moment) {
   claim succeeds
     == (old @closing is none and every it in old @sessions { it.status != :questioned })
   claim pack_rules.is_part_of(:trainer, old self, self)
-  claim if succeeds { @closing is not none }
+  claim if succeeds {
+    @closing is not none and pack_rules.is_open_or_refunded(self)
+  }
+
+  claim identical(self, Pack { ..old self, closing: @closing })
 
   @check_open()
   if @sessions.any(it => it.status == :questioned) {

@@ -37,7 +37,7 @@ export mutation sell(
   }
 
   id = tx.new_id()
-  db.packs.insert(id, Private(client_id, Pack { purchase: Purchase { day, size, paid, prices } }))
+  db.packs.insert(id, Private(client_id, Pack(Purchase { day, size, paid, prices })))
   id
 }
 

@@ -5,7 +5,6 @@ import server/backend { Tx, User }
 import ./access
 import ./dates
 import ./pack_mail
-import ./pack_rules
 import ./roles { Role }
 import ./session { Decision, MessageText, Note, Session }
 import ./state { State }
@@ -113,9 +112,7 @@ export mutation remove(user: User, edit db: State, edit tx: Tx, seen: Seen<Shown
 }
 
 fn decide(edit db: State, edit tx: Tx, user: User, seen: Seen<ShownSession>, decision: Decision) {
-  // This is all that the proofs of State.rules need to know about the four mutations above.
-  claim identical(db, State { ..old db, packs: db.packs })
-  claim if succeeds { is_fair_edit(old db, db, user, seen.value.pack_id) }
+  claim if succeeds { access.is_fair_edit(old db, db, user, seen.value.pack_id) }
 
   ShownSession { pack_id, position, .. } = seen.value
   var opened = access.to_change(db, user, pack_id, decision.side())
@@ -124,20 +121,6 @@ fn decide(edit db: State, edit tx: Tx, user: User, seen: Seen<ShownSession>, dec
   opened.pack.decide(position, decision, tx.now)
   opened.save(edit db)
   if news_of(decision) is some(news) { pack_mail.tell(edit tx, news, opened.id, opened.client_id) }
-}
-
-spec fn is_fair_edit(before: State, after: State, user: User, pack_id: Text) -> Bool {
-  owner = before.packs.row(pack_id)?.owner else return false
-  was = before.pack(pack_id) else return false
-  now = after.pack(pack_id) else return false
-  after.packs.differs_only_at(before.packs, pack_id)
-    and after.packs.row(pack_id)?.owner == owner
-    and (owner == user.id or access.is_trainer(user))
-    and identical(now.purchase, was.purchase)
-    and was.closing is none
-    and now.closing is none
-    and pack_rules.keeps_history(was, now)
-    and pack_rules.is_part_of(if owner == user.id { :client } else { :trainer }, was, now)
 }
 
 table news_of(decision: Decision) -> pack_mail.News? {

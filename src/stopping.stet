@@ -24,6 +24,8 @@ export mutation set_requested(
 
 // `seen` has the refund that the trainer agreed to. It's only compared, and never saved.
 export mutation close(user: User, edit db: State, edit tx: Tx, seen: Seen<Summary>) {
+  claim if succeeds { access.is_fair_edit(old db, db, user, seen.value.id) }
+
   var opened = access.to_change(db, user, seen.value.id, :trainer)
   as_it_was = packs.summarize(db, opened)
 

@@ -103,6 +103,7 @@ fn news_of(pack: Summary) -> Text? {
   }
 }
 
+// allow(may-not-terminate): It's about data_table's callbacks, and ours only reads an id.
 view OpenPacks(open: List<Summary>) {
   live columns = [
     column("client", "Client"),
