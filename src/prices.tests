@@ -85,6 +85,18 @@ test "the longest list is accepted in any order, and saved from the smallest up"
   })
 }
 
+test "the history is in date order, and a correction replaces that day's list" with scenarios {
+  play(() => {
+    tess = signed_in("tess")
+    tess.send(publishing(tess, [offer(1, 600)], "2027-02-01"))
+    tess.send(publishing(tess, [offer(1, 60)], "2027-02-01"))
+    tess.send(publishing(tess, [offer(1, 50)], "2027-01-01"))
+    expect tess.send(Server.prices.history()).lists.map(it => it.offers[0])
+      == [offer(1, 50), offer(1, 600), offer(1, 60)]
+    expect joined("ann").send(Server.prices.current()).prices?.offers == [offer(1, 60)]
+  })
+}
+
 test "prices can't be set by a client, or from a screen that's out of date" with scenarios {
   play(() => {
     tess = trainer_with_prices()

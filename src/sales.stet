@@ -23,8 +23,7 @@ export mutation sell(
   Sale { client_id, day, size, paid } = sale
   access.check_may_sell(db, user, client_id)
   dates.check_not_future(day, tx.now, "day")
-  prices = price_list.in_force(db.price_history(), day)
-    else fail calls.invalid("You had no prices on that day.", field: "day")
+  prices = db.prices_on(day) else fail calls.invalid("You had no prices on that day.", field: "day")
   offers.check_unchanged(
     prices.offers,
     message: "The prices have changed. Check them and try again.",

@@ -1,5 +1,6 @@
 // What the server saves, and the rules that it follows. Rows are held in memory, and each change is
 // synced to a log on disk before the reply is sent.
+import time
 import server/members
 import server/private_rows { Private }
 import server/saved_state
@@ -8,6 +9,7 @@ import ../share/money { Currency }
 import ../share/price_list { PriceList }
 import ./pack { Pack }
 import ./pack_rules
+import ./price_rules { Numbered }
 import ./roles { Role }
 
 // A form shows the message that follows each `where`.
@@ -36,9 +38,24 @@ pub type State {
 
 pub State is store.Tables
 
-// The sort is stable, so of two lists that start on one day, the newer comes last.
-pub fn State.price_history(self) -> List<PriceList> {
-  @price_lists.all().values().sorted_by(prices => prices.starts)
+// Of two lists that start on one day, the newer comes last.
+pub fn State.price_history(self) -> List<PriceList> { @numbered_history().map(it => it.1) }
+
+fn State.numbered_history(self) -> List<Numbered> {
+  claim is_permutation(result, @price_lists.entries())
+  claim every j in 0..result.size {
+    every i in 0..j { not price_rules.is_newer(result[i], result[j]) }
+  }
+
+  @price_lists.all().to_list().sorted_by(((number, prices)) => (prices.starts, number))
+}
+
+pub fn State.prices_on(self, day: time.Date) -> PriceList? {
+  spec published = @price_lists.entries()
+  claim (result is none) == every (_, prices) in published { prices.starts > day }
+  claim if result is some(prices) { price_rules.is_in_force(published, day, prices) }
+
+  price_list.in_force(@price_history(), day)
 }
 
 // How a claim reads a saved pack. No code can call this.
@@ -77,6 +94,14 @@ pub State is saved_state.Stored {
     )
     proved require kept_prices
 
+    kept_numbers = tx.keeps_rule(
+      "price lists are numbered in the order that they're published",
+      price_lists.all_changes(before.price_lists, (number, was, _) => {
+        was is not none or before.price_lists.size() <= number < price_lists.size()
+      }),
+    )
+    proved require kept_numbers
+
     kept_currency = tx.keeps_rule(
       "only a trainer changes the currency, and not while there are packs",
       currency == before.currency or (is_trainer and packs.size() == 0),
@@ -95,15 +120,13 @@ pub State is saved_state.Stored {
     )
     proved require kept_sales
 
-    history = before.price_history()
+    published = before.price_lists.all().to_list()
     kept_day_prices = tx.keeps_rule(
       "a new pack has the prices that were in force on the day it was bought",
       packs.all_new_values(
         before.packs,
         row => inside(row).purchase,
-        purchase => {
-          price_list.in_force(history, purchase.day) == purchase.prices
-        },
+        purchase => price_rules.is_in_force(published, purchase.day, purchase.prices),
       ),
     )
     proved require kept_day_prices

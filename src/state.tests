@@ -1,8 +1,8 @@
 // These tests break each rule in `State.rules` on purpose. The mutations never do, so nothing else
 // would notice if a rule were weakened or removed.
 import ../share/money { Money }
-import ../share/price_list { usual_prices }
-import ./pack { Closing, five_pack }
+import ../share/price_list { day, offer, usual_prices }
+import ./pack { Closing, Purchase, five_pack }
 import ./session { Message }
 
 // Returns the name of the rule that an edit breaks, or "". It starts from the usual prices and a
@@ -11,6 +11,10 @@ fn broken_by(user_id: Str, anns: Pack, make_edit: fn(edit State)) -> Text {
   var before = State {}
   before.price_lists.insert(0, usual_prices())
   before.packs.insert("1", Private("ann", anns))
+  broken_in(before, user_id, make_edit)
+}
+
+fn broken_in(before: State, user_id: Str, make_edit: fn(edit State)) -> Text {
   role: Role = if user_id == "tess" { :trainer } else { :client }
   var after = copy before, tx = saved_state.fake_tx(user_id, Moment.epoch(), role.rank())
   make_edit(edit after)
@@ -44,6 +48,14 @@ test "only a trainer publishes prices, and nobody rewrites them or their currenc
   expect not is_allowed("tess", db => { db.currency = :eur })
 }
 
+test "a new price list takes the next number" {
+  expect broken_by(
+    "tess",
+    five_pack([]),
+    db => db.price_lists.put(each(-1, 2), usual_prices("2027-03-01")),
+  ) == "price lists are numbered in the order that they're published"
+}
+
 test "only a trainer adds a pack, which is unused, isn't hers and has that day's prices" {
   expect is_allowed("tess", db => db.packs.put("2", Private("bo", five_pack([]))))
   expect not is_allowed(each("ann", "bo"), db => db.packs.put("2", Private("bo", five_pack([]))))
@@ -53,6 +65,23 @@ test "only a trainer adds a pack, which is unused, isn't hers and has that day's
   var mispriced = five_pack([])
   mispriced.purchase.prices = usual_prices("2026-01-01")
   expect not is_allowed("tess", db => db.packs.put("2", Private("bo", mispriced)))
+}
+
+test "a pack gets one list and can have no other, whatever order they were published in" {
+  var before = State {}
+  for number, starts in ["2027-02-01", "2027-03-01", "2027-02-01", "2027-01-01"] {
+    single = offer(1, Money.units(6_000 + number))
+    before.price_lists.insert(number, PriceList { starts: day(starts), offers: [single] })
+  }
+
+  (bought, in_force) =
+    each(("2027-01-31", 3), ("2027-02-01", 2), ("2027-02-28", 2), ("2999-01-01", 1))
+  expect before.prices_on(day(bought)) == before.price_lists.get(in_force)
+  for (number, prices) in before.price_lists.all().to_list() {
+    sold = Pack(Purchase { day: day(bought), size: 1, paid: 60, prices })
+    expect (broken_in(before, "tess", db => db.packs.put("1", Private("ann", sold))) == "")
+      == (number == in_force)
+  }
 }
 
 test "only a trainer deletes a pack, which is open and unused" {
