@@ -74,6 +74,13 @@ pub spec fn is_fair_edit(before: State, after: State, user: User, pack_id: Text)
 }
 
 pub fn visible_packs(db: State, user: User) -> List<Opened> {
+  claim every opened in result { identical(open(db, user, opened.id), some(opened)) }
+  claim every id: Text {
+    if open(db, user, id) is not none {
+      any opened in result { opened.id == id }
+    }
+  }
+
   if not is_trainer(user) { return packs_of(db, user, user.id) }
   db.packs.all().keys().filter_map(id => open(db, user, id))
 }

@@ -62,6 +62,14 @@ fn check_offers(by_size: [Offer]) {
 }
 
 fn check_keeps_history(db: State, user: User, starts: time.Date, currency: Currency) {
+  claim succeeds
+    == (access.is_trainer(user)
+      and db.keeps_sold_prices(starts)
+      and (currency == db.currency or db.packs.size() == 0))
+
+  // Anyone else would be checked against only their own packs.
+  if not access.is_trainer(user) { fail calls.forbidden("Only a trainer can set prices.") }
+
   purchases = access.visible_packs(db, user).map(sold => sold.pack.purchase)
   if purchases.any(purchase => purchase.prices.starts <= starts < purchase.day) {
     fail calls.invalid("You've sold a pack at other prices since that day.", field: "starts")

@@ -131,6 +131,16 @@ pub State is saved_state.Stored {
     )
     proved require kept_day_prices
 
+    kept_sold_prices = tx.keeps_rule(
+      "prices aren't backdated past a pack that's been sold",
+      price_lists.all_new_values(
+        before.price_lists,
+        prices => prices.starts,
+        starts => after.keeps_sold_prices(starts),
+      ),
+    )
+    proved require kept_sold_prices
+
     kept_purchase = tx.keeps_rule(
       "nobody changes whose a pack is, or its purchase",
       all_edits(before, after, (was, now) => {
@@ -178,6 +188,17 @@ pub State is saved_state.Stored {
     )
     proved require kept_closed
   }
+}
+
+// This reads every pack, but only when prices are published.
+pub fn State.keeps_sold_prices(self, starts: time.Date) -> Bool {
+  claim result == every id: Text {
+    if @packs.row(id) is some(row) {
+      not price_rules.is_backdated_past(starts, inside(row).purchase)
+    }
+  }
+
+  @packs.all().values().all(row => not price_rules.is_backdated_past(starts, inside(row).purchase))
 }
 
 // Tests each pack that a change has edited, as it was and as it is now.

@@ -84,6 +84,29 @@ test "a pack gets one list and can have no other, whatever order they were publi
   }
 }
 
+test "prices can't start between a pack's own and the day before it was bought" {
+  pack = each(five_pack([]), closed(five_pack([]), 270))
+  for starts in ["2026-12-31", "2027-02-01", "2027-02-02"] {
+    expect broken_by("tess", pack, db => db.price_lists.put(1, usual_prices(starts))) == ""
+  }
+
+  for starts in ["2027-01-01", "2027-01-31"] {
+    expect broken_by("tess", pack, db => db.price_lists.put(1, usual_prices(starts)))
+      == "prices aren't backdated past a pack that's been sold"
+  }
+}
+
+test "prices can't be backdated past a pack in the change that sells it" {
+  var before = State {}
+  before.price_lists.insert(0, usual_prices())
+  broken = broken_in(before, "tess", db => {
+    db.packs.put("1", Private("ann", five_pack([])))
+    db.price_lists.put(1, usual_prices("2027-01-15"))
+  })
+
+  expect broken == "prices aren't backdated past a pack that's been sold"
+}
+
 test "only a trainer deletes a pack, which is open and unused" {
   expect is_allowed("tess", db => db.packs.remove("1"))
   expect not is_allowed(each("ann", "bo"), db => db.packs.remove("1"))
