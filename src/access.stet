@@ -20,10 +20,12 @@ pub data Opened { id: Text, client_id: Text, side: Role, pack: Pack }
 
 pub fn Opened.save(self, edit db: State) { db.packs.put(@id, Private(@client_id, @pack)) }
 
+pub spec fn may_see(db: State, user: User, id: Str) -> Bool {
+  db.packs.row(id) is some(row) and (row.owner == user.id or user.role >= Role.trainer.rank())
+}
+
 pub fn open(db: State, user: User, id: Str) -> Opened? {
-  claim (result is not none)
-    == (db.packs.row(id) is some(row)
-      and (row.owner == user.id or user.role >= Role.trainer.rank()))
+  claim (result is not none) == may_see(db, user, id)
   claim if result is some(opened) {
     opened.id == id
       and db.packs.row(id)?.owner == opened.client_id
@@ -46,6 +48,10 @@ pub fn to_read(db: State, user: User, id: Str) -> Opened {
 
 // Returns a pack for a change that only `side` may make.
 pub fn to_change(db: State, user: User, id: Str, side: Role) -> Opened {
+  claim succeeds
+    == (open(db, user, id) is some(opened) and opened.side == side and opened.pack.closing is none)
+  claim if succeeds { identical(open(db, user, id), some(result)) }
+
   opened = to_read(db, user, id)
   if opened.side != side {
     fail calls.forbidden("Only this pack's {side.name} can do that.")
@@ -74,9 +80,9 @@ pub spec fn is_fair_edit(before: State, after: State, user: User, pack_id: Text)
 }
 
 pub fn visible_packs(db: State, user: User) -> List<Opened> {
-  claim every opened in result { identical(open(db, user, opened.id), some(opened)) }
+  claim are_opened_in_order(db, user, result)
   claim every id: Text {
-    if open(db, user, id) is not none {
+    if may_see(db, user, id) {
       any opened in result { opened.id == id }
     }
   }
@@ -86,7 +92,22 @@ pub fn visible_packs(db: State, user: User) -> List<Opened> {
 }
 
 pub fn packs_of(db: State, user: User, client_id: Str) -> List<Opened> {
+  claim are_opened_in_order(db, user, result)
+  claim every opened in result { opened.client_id == client_id }
+  claim every id: Text {
+    if may_see(db, user, id) and db.packs.row(id)?.owner == client_id {
+      any opened in result { opened.id == id }
+    }
+  }
+
   db.packs.all_with_key(it => it.client, client_id).keys().filter_map(id => open(db, user, id))
+}
+
+spec fn are_opened_in_order(db: State, user: User, packs: [Opened]) -> Bool {
+  (every opened in packs { identical(open(db, user, opened.id), some(opened)) })
+    and every j in 0..packs.size {
+      every i in 0..j { packs[i].id < packs[j].id }
+    }
 }
 
 pub fn check_may_sell(db: State, user: User, client_id: Str) {

@@ -43,6 +43,7 @@ pub fn Pack.check_open(self) {
 pub fn Pack.record(edit self, day: time.Date, note: Note) {
   claim succeeds == (old @closing is none and old @used() < @purchase.size and day >= @purchase.day)
   claim if succeeds { @sessions == old @sessions + [Session { day, note }] }
+  claim pack_rules.is_part_of(:trainer, old self, self) and pack_rules.keeps_history(old self, self)
   claim identical(self, Pack { ..old self, sessions: @sessions })
 
   @check_open()

@@ -6,9 +6,10 @@ import server/backend { Staff, User }
 import ../share/cover { SessionCount }
 import ../share/money { Amount, Currency, Money }
 import ../share/price_list { PackSize, PriceList }
+import ../share/refund
 import ./access { Opened }
 import ./account
-import ./pack { Pack }
+import ./pack { Pack, Purchase }
 import ./roles { Role }
 import ./state { State }
 
@@ -44,12 +45,54 @@ pub data ClientPacks { name: Text, packs: List<Summary> }
 // This is about a week's notice, in which to offer the next pack.
 const few_sessions = 2
 
+// Whether these are the figures for `pack`. This doesn't use Pack's methods, which work them out.
+spec fn Summary.is_true_of(self, pack: Pack) -> Bool {
+  Purchase { day, size, paid, prices } = pack.purchase
+  (@bought, @size, @paid) == (day, size, paid)
+    and @used == pack.sessions.count(it => it.status != :removed)
+    and @left == size - @used
+    and @questioned == pack.sessions.count(it => it.status == :questioned)
+    and @unconfirmed == pack.sessions.count(it => it.status == :unconfirmed)
+    and (@stage == :closed) == (pack.closing is not none)
+    and @refund == (pack.closing?.refund else refund.due(prices, paid, @used))
+}
+
+// Whether this describes the pack that's saved under its id.
+spec fn Summary.is_true_in(self, db: State) -> Bool {
+  db.pack(@id) is some(pack)
+    and @is_true_of(pack)
+    and db.packs.row(@id)?.owner == @client_id
+    and @currency == db.currency
+}
+
+spec fn are_true_and_distinct(summaries: [Summary], db: State) -> Bool {
+  summaries.all(it => it.is_true_in(db)) and are_distinct(summaries)
+}
+
+spec fn are_distinct(summaries: [Summary]) -> Bool {
+  every j in 0..summaries.size {
+    every i in 0..j { summaries[i].id != summaries[j].id }
+  }
+}
+
 // A client gets their own packs, and a trainer gets everyone's.
 export query list(user: User, db: State) -> List<Summary> {
+  claim succeeds and are_true_and_distinct(result, db)
+  claim succeeds and every id: Text {
+    result.any(it => it.id == id) == access.may_see(db, user, id)
+  }
+
   newest_first(db, access.visible_packs(db, user))
 }
 
 export query of_client(staff: Staff, db: State, client_id: Text) -> ClientPacks {
+  claim if succeeds { are_true_and_distinct(result.packs, db) }
+  claim if succeeds and staff.role >= Role.trainer.rank() {
+    every id: Text {
+      result.packs.any(it => it.id == id) == (db.packs.row(id)?.owner == client_id)
+    }
+  }
+
   ClientPacks {
     name: db.names.get(client_id) else fail calls.not_found("That client can't be found."),
     packs: newest_first(db, access.packs_of(db, User.of_staff(staff), client_id)),
@@ -57,6 +100,10 @@ export query of_client(staff: Staff, db: State, client_id: Text) -> ClientPacks 
 }
 
 export query detail(user: User, db: State, id: Text) -> Detail {
+  claim succeeds == access.may_see(db, user, id)
+  claim if succeeds { result.summary.id == id and result.summary.is_true_in(db) }
+  claim if succeeds { db.pack(id)?.purchase.prices == result.prices }
+
   opened = access.to_read(db, user, id)
   Detail {
     summary: summarize(db, opened),
@@ -67,10 +114,35 @@ export query detail(user: User, db: State, id: Text) -> Detail {
 }
 
 fn newest_first(db: State, packs: [Opened]) -> List<Summary> {
-  packs.map(opened => summarize(db, opened)).sorted_by(it => it.bought).reversed()
+  proved require every j in 0..packs.size {
+    every i in 0..j { packs[i].id != packs[j].id }
+  }
+
+  claim every summary in result {
+    any opened in packs { identical(summary, summarize(db, opened)) }
+  }
+
+  claim every opened in packs {
+    any summary in result { summary.id == opened.id }
+  }
+
+  claim are_distinct(result)
+
+  summaries = packs.map(opened => summarize(db, opened))
+  prove are_distinct(summaries)
+  oldest_first = summaries.sorted_by(it => it.bought)
+  prove are_distinct(oldest_first)
+  oldest_first.reversed()
 }
 
 pub fn summarize(db: State, opened: Opened) -> Summary {
+  claim result.is_true_of(opened.pack)
+  claim (result.id, result.client_id, result.currency) == (opened.id, opened.client_id, db.currency)
+
+  // Nobody is shown a charge for more sessions than they bought, or a refund that can't be right.
+  claim result.used <= result.size and 0 <= result.left <= result.size
+  claim result.stage == :closed or 0 <= result.refund <= result.paid
+
   Opened { id, client_id, side, pack } = opened
   Summary {
     id,

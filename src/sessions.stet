@@ -45,6 +45,8 @@ export mutation record(
   day: time.Date,
   note: Note,
 ) {
+  claim if succeeds { access.is_fair_edit(old db, db, user, pack_id) }
+
   var opened = access.to_change(db, user, pack_id, :trainer)
   recorded.check_unchanged(
     opened.pack.sessions.size,

@@ -13,6 +13,8 @@ export mutation set_requested(
   pack_id: Text,
   is_requested: Bool,
 ) {
+  claim if succeeds { access.is_fair_edit(old db, db, user, pack_id) }
+
   var opened = access.to_change(db, user, pack_id, :client)
   if opened.pack.is_stop_requested == is_requested { return }
   opened.pack.is_stop_requested = is_requested
