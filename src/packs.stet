@@ -82,7 +82,7 @@ export query list(user: User, db: State) -> List<Summary> {
     result.any(it => it.id == id) == access.may_see(db, user, id)
   }
 
-  newest_first(db, access.visible_packs(db, user))
+  newest_first(summarize_each(db, access.visible_packs(db, user)))
 }
 
 export query of_client(staff: Staff, db: State, client_id: Text) -> ClientPacks {
@@ -95,7 +95,7 @@ export query of_client(staff: Staff, db: State, client_id: Text) -> ClientPacks 
 
   ClientPacks {
     name: db.names.get(client_id) else fail calls.not_found("That client can't be found."),
-    packs: newest_first(db, access.packs_of(db, User.of_staff(staff), client_id)),
+    packs: newest_first(summarize_each(db, access.packs_of(db, User.of_staff(staff), client_id))),
   }
 }
 
@@ -113,26 +113,20 @@ export query detail(user: User, db: State, id: Text) -> Detail {
   }
 }
 
-fn newest_first(db: State, packs: [Opened]) -> List<Summary> {
-  proved require every j in 0..packs.size {
-    every i in 0..j { packs[i].id != packs[j].id }
+fn newest_first(take summaries: List<Summary>) -> List<Summary> {
+  claim is_permutation(result, summaries)
+  claim if are_distinct(summaries) { are_distinct(result) }
+
+  summaries.sorted_by(it => it.bought).reversed()
+}
+
+pub fn summarize_each(db: State, packs: [Opened]) -> List<Summary> {
+  claim result.size == packs.size
+  claim every i in 0..packs.size {
+    summarize(db, packs[i]) returns _ and identical(result[i], summarize(db, packs[i]))
   }
 
-  claim every summary in result {
-    any opened in packs { identical(summary, summarize(db, opened)) }
-  }
-
-  claim every opened in packs {
-    any summary in result { summary.id == opened.id }
-  }
-
-  claim are_distinct(result)
-
-  summaries = packs.map(opened => summarize(db, opened))
-  prove are_distinct(summaries)
-  oldest_first = summaries.sorted_by(it => it.bought)
-  prove are_distinct(oldest_first)
-  oldest_first.reversed()
+  packs.map(opened => summarize(db, opened))
 }
 
 pub fn summarize(db: State, opened: Opened) -> Summary {

@@ -24,13 +24,13 @@ pub data ShownSession {
   messages: List<ShownMessage>,
 }
 
-// Gives the newest first.
 export query list(user: User, db: State, pack_id: Text) -> List<ShownSession> {
-  var sessions = List<ShownSession>()
-  for position, saved in access.to_read(db, user, pack_id).pack.sessions {
-    sessions.push(shown(pack_id, position, saved))
-  }
+  newest_first(pack_id, access.to_read(db, user, pack_id).pack.sessions)
+}
 
+fn newest_first(pack_id: Str, recorded: [Session]) -> List<ShownSession> {
+  var sessions = List<ShownSession>()
+  for position, saved in recorded { sessions.push(shown(pack_id, position, saved)) }
   sessions.sorted_by(it => it.day).reversed()
 }
 

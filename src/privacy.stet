@@ -1,0 +1,95 @@
+// Proves that a client learns nothing about anyone else from a reply or a refusal. Each proof makes
+// one call on two servers, which differ only in what that client may not see. Nothing calls these.
+import server/backend { User }
+import ./access
+import ./account
+import ./packs
+import ./prices
+import ./roles { Role }
+import ./sessions
+import ./state { State }
+
+// Other people's names and packs may differ in any way, or be missing. This doesn't use
+// access.stet, or a mistake there would change the rule along with the code.
+pub spec fn differ_only_in_secrets(a: State, b: State, client: User) -> Bool {
+  State { names, price_lists, currency, packs: _ } = a  // A new table has to be listed here.
+  client.role < Role.trainer.rank()
+    and identical(price_lists, b.price_lists)
+    and currency == b.currency
+    and identical(names.row(client.id), b.names.row(client.id))
+    and every id: Text {
+      if a.packs.row(id)?.owner == client.id or b.packs.row(id)?.owner == client.id {
+        identical(a.packs.row(id), b.packs.row(id))
+      }
+    }
+}
+
+// Every query that a client may call, with its arguments. Add a case for each new one.
+pub type Query = me | current_prices | pack_list | pack_detail(Text) | session_list(Text)
+
+pub fn queries_keep_secrets(a: State, b: State, client: User, query: Query) -> ProofOnly<Bool>
+    fails nothing {
+  proved require differ_only_in_secrets(a, b, client)
+  claim result
+
+  proof opens_alike(a, b, client)
+  match query {
+    :me => reads_alike(a, b, db => account.me(client, db))
+    :current_prices => reads_alike(a, b, db => prices.current(client, db))
+    :pack_list => lists_alike(a, b, client)
+    :pack_detail(id) => reads_alike(a, b, db => packs.detail(client, db, id))
+    :session_list(id) => reads_alike(a, b, db => sessions.list(client, db, id))
+  }
+}
+
+type Outcome<T, E> = replied(T) | refused(E)
+
+fn outcome<T, E>(call: fn() -> T fails E) -> Outcome<T, E> {
+  :replied(call() catch refusal { return :refused(refusal) })
+}
+
+inline fn reads_alike<T, E>(a: State, b: State, ask: fn(State) -> T fails E) -> ProofOnly<Bool> {
+  (first, second) = (outcome(() => ask(a)), outcome(() => ask(b)))
+  proof_only(identical(first, second))
+}
+
+// The prover can't see that two tables' indexes give the same rows, so this leads it there.
+fn lists_alike(a: State, b: State, client: User) -> ProofOnly<Bool> {
+  proved require differ_only_in_secrets(a, b, client)
+  claim result
+
+  (in_a, in_b) = (access.visible_packs(a, client), access.visible_packs(b, client))
+  proof opens_alike(a, b, client)
+  prove every one in in_a {
+    any other in in_b { identical(one, other) }
+  }
+
+  prove every one in in_b {
+    any other in in_a { identical(one, other) }
+  }
+
+  proof same_members_sorted(in_a, in_b, (one, other) => one.id < other.id)
+
+  (from_a, from_b) = (packs.summarize_each(a, in_a), packs.summarize_each(b, in_b))
+  prove every i in 0..in_a.size { identical(from_a[i], from_b[i]) } by {
+    summarizes_alike(a, b, in_a[i])
+  }
+
+  prove identical(from_a, from_b)
+  reads_alike(a, b, db => packs.list(client, db))
+}
+
+proof fn opens_alike(a: State, b: State, client: User) {
+  require differ_only_in_secrets(a, b, client)
+  claim every id: Text {
+    identical(access.open(a, client, id), access.open(b, client, id))
+  }
+}
+
+proof fn summarizes_alike(a: State, b: State, opened: access.Opened) {
+  require a.currency == b.currency
+    and identical(a.names.row(opened.client_id), b.names.row(opened.client_id))
+  claim if packs.summarize(a, opened) returns first {
+    if packs.summarize(b, opened) returns second { identical(first, second) }
+  }
+}
