@@ -1,13 +1,19 @@
 // Proves that a client learns nothing about anyone else from a reply or a refusal. Each proof makes
 // one call on two servers, which differ only in what that client may not see. Nothing calls these.
-import server/backend { User }
+import calls { Edit, Seen }
+import time
+import server/backend { Tx, User }
+import ../share/price_list { Offer }
 import ./access
-import ./account
-import ./packs
+import ./account { UserName }
+import ./packs { Summary }
 import ./prices
 import ./roles { Role }
-import ./sessions
+import ./sales { Sale }
+import ./session { MessageText, Note }
+import ./sessions { ShownSession }
 import ./state { State }
+import ./stopping
 
 // Other people's names and packs may differ in any way, or be missing. This doesn't use
 // access.stet, or a mistake there would change the rule along with the code.
@@ -42,6 +48,68 @@ pub fn queries_keep_secrets(a: State, b: State, client: User, query: Query) -> P
   }
 }
 
+// Every mutation that takes the State and any User. One that takes `Staff` never runs for a client.
+pub type Mutation =
+  | rename(Edit<UserName>)
+  | sell(Seen<List<Offer>>, Sale)
+  | delete(Text)
+  | record(Text, Seen<Int>, time.Date, Note)
+  | confirm(Seen<ShownSession>)
+  | question(Seen<ShownSession>, MessageText)
+  | answer(Seen<ShownSession>, MessageText)
+  | remove(Seen<ShownSession>)
+  | set_requested(Text, Bool)
+  | close(Seen<Summary>)
+
+// One server's data, during a change.
+pub data Draft { db: State, tx: Tx }
+
+// The two servers also look the same afterward, so no series of calls can tell them apart.
+pub fn mutations_keep_secrets(
+  edit a: Draft,
+  edit b: Draft,
+  client: User,
+  mutation: Mutation,
+) -> ProofOnly<Bool> fails nothing {
+  proved require differ_only_in_secrets(a.db, b.db, client) and a.tx.now == b.tx.now
+  claim result
+  claim differ_only_in_secrets(a.db, b.db, client)
+
+  proof opens_alike(a.db, b.db, client)
+  match mutation {
+    :rename(name) => writes_alike(edit a, edit b, it => account.rename(client, edit it.db, name))
+    :sell(offers, sale) =>
+      writes_alike(edit a, edit b, it => sales.sell(client, edit it.db, edit it.tx, offers, sale))
+    :delete(id) => writes_alike(edit a, edit b, it => sales.delete(client, edit it.db, id))
+    :record(id, seen, day, note) => writes_alike(
+      edit a,
+      edit b,
+      it => sessions.record(client, edit it.db, edit it.tx, id, seen, day, note),
+    )
+    :confirm(seen) =>
+      writes_alike(edit a, edit b, it => sessions.confirm(client, edit it.db, edit it.tx, seen))
+    :question(seen, text) => writes_alike(
+      edit a,
+      edit b,
+      it => sessions.question(client, edit it.db, edit it.tx, seen, text),
+    )
+    :answer(seen, text) => writes_alike(
+      edit a,
+      edit b,
+      it => sessions.answer(client, edit it.db, edit it.tx, seen, text),
+    )
+    :remove(seen) =>
+      writes_alike(edit a, edit b, it => sessions.remove(client, edit it.db, edit it.tx, seen))
+    :set_requested(id, is_on) => writes_alike(
+      edit a,
+      edit b,
+      it => stopping.set_requested(client, edit it.db, edit it.tx, id, is_on),
+    )
+    :close(seen) =>
+      writes_alike(edit a, edit b, it => stopping.close(client, edit it.db, edit it.tx, seen))
+  }
+}
+
 type Outcome<T, E> = replied(T) | refused(E)
 
 fn outcome<T, E>(call: fn() -> T fails E) -> Outcome<T, E> {
@@ -50,6 +118,15 @@ fn outcome<T, E>(call: fn() -> T fails E) -> Outcome<T, E> {
 
 inline fn reads_alike<T, E>(a: State, b: State, ask: fn(State) -> T fails E) -> ProofOnly<Bool> {
   (first, second) = (outcome(() => ask(a)), outcome(() => ask(b)))
+  proof_only(identical(first, second))
+}
+
+inline fn writes_alike<T, E>(
+  edit a: Draft,
+  edit b: Draft,
+  send: fn(edit Draft) -> T fails E,
+) -> ProofOnly<Bool> {
+  (first, second) = (outcome(() => send(edit a)), outcome(() => send(edit b)))
   proof_only(identical(first, second))
 }
 
