@@ -1,21 +1,22 @@
+import calls { Seen }
 import server/access_test { Customer }
 import server/request_search
-import server/scenarios { anonymous }
+import server/scenarios { TestClient, anonymous }
 import server/two_worlds
 import ../share/price_list { usual_offers }
 import ./account { joined, signed_in }
 import ./main { play }
 import ./people { id_of, invited }
-import ./prices { publishing }
+import ./prices { publishing, trainer_with_prices }
 import ./sales { Gym, open_gym, selling }
-import ./sessions { newest, recording }
+import ./sessions { ShownSession, newest, recording }
 import ./stopping { closing }
 
 // This fails if a client can see or change what's another's, or use what's only for trainers. It
 // finds each export by itself.
 test "each route keeps users apart" with scenarios {
   set_time_limit(5m)
-  access_test.run(play, set_up_users, [
+  access_test.run(play_with_prices, set_up_users, [
     :shared("/_calls/account/join"),
     :shared("/_calls/reset/*"),
     :shared("/_calls/prices/current"),
@@ -52,7 +53,7 @@ test "nothing that Bo reads or does tells him about Ann's pack" with scenarios {
 
 test "no request breaks a rule or crashes" (seed: request_search.Seed) with scenarios {
   set_time_limit(5m)
-  request_search.run(play, seed, set_up_users)
+  request_search.run(play_with_prices, seed, set_up_users)
 }
 
 const only_for_trainers: List<Text> = [
@@ -74,19 +75,16 @@ fn set_up_users(name: Str) -> Customer {
   expect signed_out.post("/_calls/sign_out", "").status() == 204
   ((helper, _), (leaver, leaver_id)) =
     (invited("helper-{name}", :trainer), invited("left-{name}", :trainer))
-  tess.send(publishing(tess, usual_offers(), "2027-02-01"))
-  client_id = id_of(tess, name)
-  for is_finished in [true, false] {
-    gym = Gym { tess, ann: user, ann_id: client_id, pack_id: tess.send(selling(client_id, 5, 270)) }
-    tess.send(recording(gym, note: "Squats with {name}"))
-    user.send(Server.sessions.question(newest(gym), "{name} was away."))
-    tess.send(Server.sessions.answer(newest(gym), "{name} was there."))
-    if is_finished {
-      user.send(Server.sessions.confirm(newest(gym)))
-      tess.send(Server.sessions.remove(newest(gym)))
-      tess.send(closing(gym))
-    }
-  }
+  mistake = tess.send(selling(id_of(tess, name), 1, 60))
+  (disputed, finished) = (with_question(tess, user, name), with_question(tess, user, name))
+
+  // Each of these works only once, so it goes last. If you change the set-up, check that the test
+  // doesn't then list a route as "not tested".
+  tess.send(Server.sessions.answer(as_tess_sees(disputed), "{name} was there."))
+  tess.send(Server.sessions.remove(as_tess_sees(finished)))
+  tess.send(closing(finished))
+  tess.send(Server.sales.delete(mistake))
+  tess.send(publishing(tess, usual_offers(), "2027-03-01"))
 
   Customer {
     people: [user],
@@ -95,4 +93,25 @@ fn set_up_users(name: Str) -> Customer {
     refused: [(signed_out, "/_calls/account/me")],
     leavers: [(leaver, tess.new_call(Server.people.set_disabled(leaver_id, true)))],
   }
+}
+
+// Sells a client a pack, and has them question its first session.
+fn with_question(tess: TestClient, client: TestClient, name: Str) -> Gym {
+  id = id_of(tess, name)
+  gym = Gym { tess, ann: client, ann_id: id, pack_id: tess.send(selling(id, 5, 270)) }
+  tess.send(recording(gym, note: "Squats with {name}"))
+  client.send(Server.sessions.confirm(newest(gym)))
+  client.send(Server.sessions.question(newest(gym), "{name} was away."))
+  gym
+}
+
+fn as_tess_sees(gym: Gym) -> Seen<ShownSession> {
+  Seen.of(gym.tess.send(Server.sessions.list(gym.pack_id))[0])
+}
+
+fn play_with_prices(scene: fn()) {
+  play(() => {
+    _ = trainer_with_prices()
+    scene()
+  })
 }

@@ -6,6 +6,7 @@ import ./main { play, refusal }
 import ./people { invited }
 import ./sales { Gym, open_gym }
 import ./packs { figures }
+import ./stopping
 
 pub fn recording(gym: Gym, date: Str = "2027-02-10", note: Note = "") -> ExportCall<()> {
   Server.sessions.record(gym.pack_id, Seen.of(gym.summary().recorded), day(date), note)
@@ -64,7 +65,22 @@ test "another client can't read or change a pack, or tell that it exists" with s
     expect missing == "That pack can't be found."
     expect refusal(bo, Server.packs.detail(gym.pack_id)) == missing
     expect refusal(bo, Server.sessions.list(gym.pack_id)) == missing
-    expect refusal(bo, Server.sessions.confirm(newest(gym))) == missing
+    gym.ann.send(Server.sessions.question(newest(gym), "I was away."))
+    (seen, before) = (newest(gym), gym.summary())
+    for call in [
+      recording(gym),
+      Server.sessions.confirm(seen),
+      Server.sessions.question(seen, "Why?"),
+      Server.sessions.answer(seen, "No."),
+      Server.sessions.remove(seen),
+      Server.stopping.set_requested(gym.pack_id, true),
+      Server.stopping.close(Seen.of(before)),
+      Server.sales.delete(gym.pack_id),
+    ] {
+      expect refusal(bo, call) == missing
+    }
+
+    expect gym.summary() == before and newest(gym).value == seen.value
     expect bo.send(Server.packs.list()).is_empty()
     expect bo.send(Server.packs.of_client(gym.ann_id)) fails e and e.kind is :forbidden
   })
