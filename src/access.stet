@@ -5,9 +5,9 @@ import server/backend { User }
 import server/private_rows { Private }
 import ../share/price_list { PriceList }
 import ./pack { Pack }
+import ./pack_rules
 import ./roles { Role }
 import ./state { State }
-import ./pack_rules
 
 pub fn is_trainer(user: User) -> Bool { user.role >= Role.trainer.rank() }
 

@@ -20,6 +20,14 @@ export mutation sell(
   offers: Seen<List<Offer>>,
   sale: Sale,
 ) -> Text {
+  // Every refund starts from what's saved here.
+  claim if succeeds {
+    db.packs.row(result)?.owner == sale.client_id
+      and db.pack(result)?.purchase is some(saved)
+      and (saved.day, saved.size, saved.paid) == (sale.day, sale.size, sale.paid)
+      and saved.prices.offers.any(it => it.sessions == saved.size and saved.paid <= it.price)
+  }
+
   Sale { client_id, day, size, paid } = sale
   access.check_may_sell(db, user, client_id)
   dates.check_not_future(day, tx.now, "day")

@@ -25,10 +25,27 @@ pub data ShownSession {
 }
 
 export query list(user: User, db: State, pack_id: Text) -> List<ShownSession> {
+  // No session is left out, since a client couldn't then question it.
+  claim succeeds == access.may_see(db, user, pack_id)
+  claim if succeeds {
+    db.pack(pack_id) is some(pack) and shows_each(result, pack_id, pack.sessions)
+  }
+
   newest_first(pack_id, access.to_read(db, user, pack_id).pack.sessions)
 }
 
+spec fn shows_each(listed: [ShownSession], pack_id: Str, recorded: [Session]) -> Bool {
+  listed.size == recorded.size and every position, saved in recorded {
+    any it in listed {
+      it.pack_id == pack_id
+        and (it.position, it.day, it.status) == (position, saved.day, saved.status)
+    }
+  }
+}
+
 fn newest_first(pack_id: Str, recorded: [Session]) -> List<ShownSession> {
+  claim shows_each(result, pack_id, recorded)
+
   var sessions = List<ShownSession>()
   for position, saved in recorded { sessions.push(shown(pack_id, position, saved)) }
   sessions.sorted_by(it => it.day).reversed()
