@@ -7,7 +7,7 @@ The brief doesn't settle these. Each has the answer that the app gives today.
 - **Who ends a question?** Only the side that gives way: the client by confirming the session, or the trainer by removing it. So if a client goes silent, the trainer has to give up that session to close the pack.
 - **Can a client always question a session?** Not once they've written 20 messages about it, since a question is a message. An open question stays open, but if they then confirm, they can't reopen it, and the pack can be closed.
 - **Can a pack be closed before its client has checked every session?** Yes, since only a question blocks that. The trainer is warned first, and the client can't question those sessions afterward.
-- **Which prices are in force on the day that they change?** The new ones, for any purchase that's recorded after the change. A pack that was recorded earlier that day keeps the old ones.
+- **Which prices are in force on the day that they change?** The new ones, for any purchase that's recorded after the change. A pack that was bought that day and recorded earlier keeps the old ones, even if the new ones are backdated to that day weeks later.
 
 ## Rules that always hold
 
@@ -26,6 +26,7 @@ The brief doesn't settle these. Each has the answer that the app gives today.
 - Nobody can change whose a pack is, its size, its prices or what was paid for it.
 - A larger pack always costs less per session.
 - Prices that have been published are never rewritten.
+- Prices are never backdated to replace those at which a pack was sold on a later day.
 
 ### Sessions and closing
 - I'm never charged for more sessions than my pack holds.
@@ -37,7 +38,7 @@ The brief doesn't settle these. Each has the answer that the app gives today.
 ## Other rules
 - The cheapest mix may cover more sessions than were used, as when a 5-pack costs less than four singles. Each pack is refunded by itself.
 - A price list has a single session and up to seven packs, of up to 100 sessions. A larger pack has to cost more in total, which catches a dropped zero.
-- Prices last until the next ones start. They can be dated in the past, to bring in old packs, unless they'd replace prices at which a pack was sold on a later day.
+- Prices last until the next ones start. They can be dated in the past, to bring in old packs. Of two lists that start on one day, the one that was published later is in force.
 - A trainer can record that less than the list price was paid, but not more. Used sessions are still priced from the list.
 - Nothing can be dated in the future, and a session can't be dated before its pack was bought. The server has no time zone, so it takes any date that has begun somewhere on Earth.
 - There's one currency, which can't be changed while there are any packs.

@@ -16,28 +16,47 @@ Open http://127.0.0.1:8081, and sign in with those as the trainer. Clients join 
 NOTES.md has the rules in plain words, and the questions that the brief left open.
 
 - share/ works out prices and refunds, for both the server and the page. Start at refund.stet.
-- src/ is the server. state.stet has the data and the rules for every write, and access.stet says who may see and do what.
+- src/ is the server. state.stet has the data and the rules for every write, access.stet says who may see and do what, and privacy.stet proves that no reply gives more away.
 - site/ is the page, which starts in site/src/app.stet.
 
 ## What's proved
 For any prices, amount paid and number of sessions:
 - The refund is the amount paid, less the cheapest mix of packs and singles that covers the sessions, or else zero. No other mix is cheaper.
 - It's never below zero or above what was paid, and another session never raises it. Nobody is charged more than for as many singles.
-- In a price list, each pack costs less per session than the next smaller one. The test for that is proved, and it's checked whenever a list is made.
+- Of any two packs in a price list, the larger costs more in total and less per session. The check on a new list passes exactly those that do, if they have a single session and up to seven packs.
 
 For every change that the server can save:
+- A pack never has more sessions that count than its size.
 - A pack isn't closed while one of its sessions is being questioned. It's closed with exactly that refund, and then never changes.
-- A new pack has the last price list to have started by the day it was bought. Putting the lists in date order is only tested.
+- A new pack has the last price list to have started by the day it was bought. If several started together, it has the last of those to be published.
+- No new prices would have replaced a sold pack's before the day it was bought. They may start on that day, and the pack keeps its own.
 - Nobody changes whose a pack is, its size, its prices or what was paid. Nobody rewrites published prices, a session's day or note, or a message.
 - Only a pack's client confirms or questions its sessions, or asks to stop. Only a trainer sets prices, records or removes a session, or adds, closes or deletes a pack, and never her own. She can only delete one that's open and has no session that counts.
 
-A query can only look inside a pack through one function, which opens it just for its client or a trainer. All these proofs trust Stet's store, and its sign-in.
+For today's queries and mutations:
+- A sale is saved with the client, day, size and amount that were sent.
+- Each pack that's sent has the saved pack's sessions used, left, unconfirmed and questioned. Its refund is the one above, or once it's closed, the one that it was closed with.
+- A client's list has each of their packs once, and no others. A trainer's has everyone's. A pack's list of sessions has them all.
+- A client's question is accepted if the pack is open, the session counts, their screen is up to date, and they've written fewer than 20 messages about it. That session is then questioned, and no other changes.
+- A client gets the same reply or refusal whatever other people's names and packs are, and whether or not they have any. That's for the five queries and ten mutations in src/privacy.stet, where a new one has to be added by hand.
+
+### Where the proofs stop
+- They trust Stet's store, its sign-in, its refusing a client any route that's for `Staff`, and its carrying a reply to the page. The store can still refuse a change, as when the disk is full.
+- They're about calls that return. No index, sum or limit in the server's own code can panic, and nor can working out a refund. `account.me` panics on purpose if an account has no name.
+- They cover this build's changes, and not rows that another build saved. The rules for changes are also checked on every write.
+- The privacy proof leaves out timing, mail, when a page is told to refresh, and the routes for joining, signing in and passwords. It doesn't stop a trainer from writing about one client in another's pack. A query that it doesn't list can still only look inside a pack through one function, which opens it just for its client or a trainer.
+
+## What's only checked at run time
+- That only a trainer can set someone else's name.
 
 ## What's only tested
-- That a client can't learn of another's packs indirectly, as from a count or a refusal.
-- That queries send the right figures, and all that the page shows: its totals, receipt, chart and lists.
-- That a pack never holds more sessions than its size, which its type also checks on every change.
-- The limits on dates and amounts, out-of-date screens, races, lost replies, crashes, accounts and mail.
+- All that the page shows: its figures, totals, receipt, chart and lists.
+- The rest of each reply, such as the order of packs and sessions, an open pack's stage, notes, messages and today's prices.
+- That the mutations other than a question accept a valid request, and that those other than a question or a sale save what was sent.
+- That every route, even a new one, keeps clients apart. The generated test has a client try the trainer's routes on their own pack, and a scene in src/sessions.tests has them try someone else's.
+- The limits on dates, out-of-date screens, races, lost replies, crashes, accounts and mail.
+
+The search for a request that breaks a rule doesn't manage to publish prices, withdraw an invitation or reset a password. Each of those has scenes of its own.
 
 ## Stet's parts
 The page uses the starter's look, data_table, dialog, toasts, menus, combobox, relative_time, avatar and icons. A pack's sessions aren't a data_table, since each can hold a conversation and a form. Nor are the receipt, closed packs and earlier prices, which are a few lines in a fixed order. There's no part for charts, so the bars are drawn with CSS.

@@ -13,7 +13,8 @@ import ./sessions { ShownSession, newest, recording }
 import ./stopping { closing }
 
 // This fails if a client can see or change what's another's, or use what's only for trainers. It
-// finds each export by itself.
+// finds each export by itself. A client only tries a trainer's routes on their own pack here, so
+// sessions.tests has them try someone else's.
 test "each route keeps users apart" with scenarios {
   set_time_limit(5m)
   access_test.run(play_with_prices, set_up_users, [

@@ -30,7 +30,7 @@ pub spec fn differ_only_in_secrets(a: State, b: State, client: User) -> Bool {
     }
 }
 
-// Every query that a client may call, with its arguments. Add a case for each new one.
+// Every query that takes the State and any User, with its arguments. Add a case for each new one.
 pub type Query = me | current_prices | pack_list | pack_detail(Text) | session_list(Text)
 
 pub fn queries_keep_secrets(a: State, b: State, client: User, query: Query) -> ProofOnly<Bool>
