@@ -56,7 +56,7 @@ For today's queries and mutations:
 - That every route, even a new one, keeps clients apart. The generated test has a client try the trainer's routes on their own pack, and a scene in src/sessions.tests has them try someone else's.
 - The limits on dates, out-of-date screens, races, lost replies, crashes, accounts and mail.
 
-The search for a request that breaks a rule doesn't manage to publish prices, withdraw an invitation or reset a password. Each of those has scenes of its own.
+The search for a request that breaks a rule doesn't manage to withdraw an invitation or reset a password. Each has a scene of its own.
 
 ## Stet's parts
 The page uses the starter's look, data_table, dialog, toasts, menus, combobox, relative_time, avatar and icons. A pack's sessions aren't a data_table, since each can hold a conversation and a form. Nor are the receipt, closed packs and earlier prices, which are a few lines in a fixed order. There's no part for charts, so the bars are drawn with CSS.
