@@ -36,3 +36,16 @@ test "each side is mailed what the other does, and nobody else is" with scenario
     expect mail_to("bo", since).is_empty()
   })
 }
+
+test "a client who keeps changing their mind can't flood the trainer" with scenarios {
+  play(() => {
+    (gym, since) = (open_gym(), checkpoint())
+    for _ in 0..30 {
+      gym.ann.send(Server.stopping.set_requested(gym.pack_id, true))
+      gym.ann.send(Server.stopping.set_requested(gym.pack_id, false))
+    }
+
+    wait(1m)
+    expect mail_to("tess", since).size == 10
+  })
+}
