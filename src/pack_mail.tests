@@ -3,6 +3,7 @@ import ./main { play }
 import ./people { invited }
 import ./sales { open_gym }
 import ./sessions { newest, train }
+import ./steps { Step }
 import ./stopping { closing }
 
 fn mail_to(name: Str, since: Checkpoint) -> List<Text> {
@@ -47,5 +48,30 @@ test "a client who keeps changing their mind can't flood the trainer" with scena
 
     wait(1m)
     expect mail_to("tess", since).size == 10
+  })
+}
+
+test "whatever a client repeats, the trainer gets its first ten mails each day" (steps: [Step; 4])
+    with scenarios {
+  set_time_limit(5m)
+  play(() => {
+    gym = open_gym()
+    train(gym, 1)
+    for _ in 0..2 {
+      since = checkpoint()
+      var questions = 0, stops = 0, is_stopping = false
+      for turn in 0..12 * steps.size {
+        step = steps[turn % steps.size]
+        if not step.is_accepted(gym) { continue }
+        if step is :question { questions += 1 }
+        if step is :ask_to_stop and not is_stopping { stops += 1 }
+        if step is :ask_to_stop | :keep_training { is_stopping = step is :ask_to_stop }
+      }
+
+      wait(24h)
+      mails = mail_to("tess", since)
+      expect mails.count(it => it.contains("a question")) == min(questions, 10)
+      expect mails.count(it => not it.contains("a question")) == min(stops, 10)
+    }
   })
 }
