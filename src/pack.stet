@@ -5,6 +5,7 @@ import ../share/cover { SessionCount }
 import ../share/money { Amount, Money }
 import ../share/price_list { PackSize, PriceList }
 import ../share/refund
+import ./pack_mail { Alert }
 import ./pack_rules
 import ./session { Decision, Note, Session }
 
@@ -19,6 +20,7 @@ pub data Pack {
   sessions: List<Session> = [],
   is_stop_requested: Bool = false,
   closing: Closing? = none,
+  recent_alerts: List<Alert> = [],
 } where sessions.count(it => it.status != :removed) <= purchase.size
 
 // A pack that has just been sold.

@@ -6,7 +6,9 @@ import smtp
 import server/backend { Tx }
 import server/jobs
 import server/mail
+import ./access { Opened }
 import ./mail_settings
+import ./pack { Pack }
 import ./roles { Role }
 import ./state { database }
 
@@ -17,6 +19,12 @@ pub table News | to: Role | subject: Str {
   questioned   | :trainer | "A client has a question about a session"
   stopping     | :trainer | "A client has asked to stop"
 }
+
+// A mail that the trainers were sent about a pack.
+pub data Alert { news: News, at: Moment }
+
+// A client can take a request back and make it again, as often as they like.
+const max_daily_alerts = 10
 
 data Letter { member_id: Text, pack_id: Text, subject: Text }
 
@@ -29,8 +37,25 @@ Letters is jobs.Queue {
   Value = Letter
 }
 
-// The mail is queued in the same change as the news, so a crash can't lose it.
-pub fn tell(edit tx: Tx, news: News, pack_id: Str, client_id: Str) {
+// The mail is queued in the same change as the news, so a crash can't lose it. The pack counts its
+// alerts, so save it after this.
+pub fn tell(edit tx: Tx, news: News, edit opened: Opened) {
+  claim identical(opened, Opened {
+    ..old opened,
+    pack: Pack { ..old opened.pack, recent_alerts: opened.pack.recent_alerts },
+  })
+
+  if news.to is :trainer {
+    edit alerts = opened.pack.recent_alerts
+    alerts.retain(it => tx.now - it.at < 24h)
+    if alerts.count(it => it.news == news) >= max_daily_alerts { return }
+    alerts.push(Alert { news, at: tx.now })
+  }
+
+  queue_letters(edit tx, news, opened.id, opened.client_id)
+}
+
+fn queue_letters(edit tx: Tx, news: News, pack_id: Str, client_id: Str) {
   recipients: List<Text> = match news.to {
     :client => [client_id]
     :trainer =>

@@ -71,8 +71,8 @@ export mutation record(
   )
   dates.check_not_future(day, tx.now, "day")
   opened.pack.record(day, note)
+  pack_mail.tell(edit tx, :recorded, edit opened)
   opened.save(edit db)
-  pack_mail.tell(edit tx, :recorded, opened.id, opened.client_id)
 }
 
 export mutation confirm(user: User, edit db: State, edit tx: Tx, seen: Seen<ShownSession>) {
@@ -138,8 +138,8 @@ fn decide(edit db: State, edit tx: Tx, user: User, seen: Seen<ShownSession>, dec
   saved = opened.pack.sessions.get(position) else fail calls.not_found()
   seen.check_unchanged(shown(pack_id, position, saved))
   opened.pack.decide(position, decision, tx.now)
+  if news_of(decision) is some(news) { pack_mail.tell(edit tx, news, edit opened) }
   opened.save(edit db)
-  if news_of(decision) is some(news) { pack_mail.tell(edit tx, news, opened.id, opened.client_id) }
 }
 
 table news_of(decision: Decision) -> pack_mail.News? {

@@ -18,10 +18,8 @@ export mutation set_requested(
   var opened = access.to_change(db, user, pack_id, :client)
   if opened.pack.is_stop_requested == is_requested { return }
   opened.pack.is_stop_requested = is_requested
+  if is_requested { pack_mail.tell(edit tx, :stopping, edit opened) }
   opened.save(edit db)
-  if is_requested {
-    pack_mail.tell(edit tx, :stopping, opened.id, opened.client_id)
-  }
 }
 
 // `seen` has the refund that the trainer agreed to. It's only compared, and never saved.
@@ -34,6 +32,6 @@ export mutation close(user: User, edit db: State, edit tx: Tx, seen: Seen<Summar
   // This goes first, so that if a question has just come in, she's told about that.
   opened.pack.close(tx.now)
   seen.check_unchanged(as_it_was, message: "This pack has just changed. Check it and try again.")
+  pack_mail.tell(edit tx, :closed, edit opened)
   opened.save(edit db)
-  pack_mail.tell(edit tx, :closed, opened.id, opened.client_id)
 }
