@@ -203,3 +203,24 @@ test "a session is recorded once, whatever the network does" with scenarios, tes
     expect tab.has_text(css("dialog"), "9 sessions left. You've already recorded one today.")
   })
 }
+
+test "a client who confirms by mistake after a long dispute can question the session again"
+    with scenarios, test_tabs {
+  play(() => {
+    gym = open_gym()
+    train(gym, 1)
+    for _ in 0..20 {
+      gym.ann.send(Server.sessions.question(newest(gym), "I was away."))
+    }
+
+    tab = gym.ann.open_tab("/packs/{gym.pack_id}")
+    tab.click("Confirm Feb 1")
+    tab.click("Question Feb 1")
+    if tab.is_visible("Send") {
+      tab.type("What doesn't look right?", "I didn't mean to confirm.")
+      tab.click("Send")
+    }
+
+    expect gym.summary().questioned == 1
+  })
+}
