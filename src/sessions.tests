@@ -6,7 +6,8 @@ import ./main { play, refusal }
 import ./people { invited }
 import ./sales { Gym, open_gym }
 import ./packs { figures }
-import ./stopping
+import ./steps { Step }
+import ./stopping { closing }
 
 pub fn recording(gym: Gym, date: Str = "2027-02-10", note: Note = "") -> ExportCall<()> {
   Server.sessions.record(gym.pack_id, Seen.of(gym.summary().recorded), day(date), note)
@@ -222,5 +223,28 @@ test "a client who confirms by mistake after a long dispute can question the ses
     }
 
     expect gym.summary().questioned == 1
+  })
+}
+
+test "whatever has gone before, a client can question a session and keep the pack open" (
+  steps: [Step; 3],
+) with scenarios, test_tabs {
+  set_time_limit(5m)
+  play(() => {
+    gym = open_gym()
+    train(gym, 1)
+    for turn in 0..21 * steps.size { _ = steps[turn % steps.size].is_accepted(gym) }
+    if newest(gym).value.status is :removed { gym.tess.send(recording(gym)) }
+    gym.ann.send(Server.sessions.confirm(newest(gym)))
+
+    tab = gym.ann.open_tab("/packs/{gym.pack_id}")
+    tab.click(css(".session:first-child button", text: "Question"))
+    if newest(gym).value.messages.count(it => it.author is :client) < 20 {
+      tab.type("What doesn't look right?", "I didn't mean to confirm.")
+      tab.click("Send")
+    }
+
+    expect newest(gym).value.status == :questioned
+    expect refusal(gym.tess, closing(gym)).starts_with("This pack can't be closed while")
   })
 }
