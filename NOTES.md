@@ -5,7 +5,6 @@ The brief doesn't settle these. Each has the answer that the app gives today.
 
 - **Does a questioned session count as used?** Yes, until the trainer removes it. The page also shows the refund without it.
 - **Who ends a question?** Only the side that gives way: the client by confirming the session, or the trainer by removing it. So if a client goes silent, the trainer has to give up that session to close the pack.
-- **Can a client always question a session?** Not once they've written 20 messages about it, since a question is a message. An open question stays open, but if they then confirm, they can't reopen it, and the pack can be closed.
 - **Can a pack be closed before its client has checked every session?** Yes, since only a question blocks that. The trainer is warned first, and the client can't question those sessions afterward.
 - **Which prices are in force on the day that they change?** The new ones, for any purchase that's recorded after the change. A pack that was bought that day and recorded earlier keeps the old ones, even if the new ones are backdated to that day weeks later.
 
@@ -30,6 +29,7 @@ The brief doesn't settle these. Each has the answer that the app gives today.
 
 ### Sessions and closing
 - I'm never charged for more sessions than my pack holds.
+- While my pack is open, I can question any session that counts, even one that I've confirmed.
 - A pack can't be closed while one of its sessions is being questioned.
 - A pack is closed with exactly the refund that was due, and never changes again.
 - Nobody can rewrite a session, or what was said about it.
@@ -42,8 +42,7 @@ The brief doesn't settle these. Each has the answer that the app gives today.
 - A trainer can record that less than the list price was paid, but not more. Used sessions are still priced from the list.
 - Nothing can be dated in the future, and a session can't be dated before its pack was bought. The server has no time zone, so it takes any date that has begun somewhere on Earth.
 - There's one currency, which can't be changed while there are any packs.
-- A client can question a session that they've confirmed, for as long as the pack is open and they have a message left.
-- Each side can write up to 20 messages about one session.
+- Each side can write up to 20 messages about one session. After that, a client's question goes without one.
 - A removed session stays on the page, struck out, and can't be brought back.
 - Asking to stop only tells the trainer. The refund is settled when she closes the pack, and she pays it outside the app.
 - A client is mailed when a session is recorded, a question is answered or their pack is closed. Trainers are mailed about each question and each request to stop, up to ten of each for one pack in 24 hours. Any more are still saved and shown.

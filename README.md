@@ -37,7 +37,7 @@ For today's queries and mutations:
 - A sale is saved with the client, day, size and amount that were sent.
 - Each pack that's sent has the saved pack's sessions used, left, unconfirmed and questioned. Its refund is the one above, or once it's closed, the one that it was closed with.
 - A client's list has each of their packs once, and no others. A trainer's has everyone's. A pack's list of sessions has them all.
-- A client's question is accepted if the pack is open, the session counts, their screen is up to date, and they've written fewer than 20 messages about it. That session is then questioned, and no other changes.
+- A client's question is accepted if the pack is open, the session counts and their screen is up to date. Once they've written 20 messages about it, the question has to come without one. That session is then questioned, and no other changes.
 - A client gets the same reply or refusal whatever other people's names and packs are, and whether or not they have any. That's for the five queries and ten mutations in src/privacy.stet, where a new one has to be added by hand.
 
 ### Where the proofs stop

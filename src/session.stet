@@ -1,6 +1,7 @@
 // One session of a pack, and what its client and the trainer have said about it.
 import calls
 import time
+import ../share/messages { max_messages_each }
 import ./roles { Role }
 
 pub type Note = Text where it.char_count() <= 120, "Keep the note to 120 characters."
@@ -17,12 +18,11 @@ pub data Session {
   note: Note,
   status: Status = :unconfirmed,
   messages: List<Message> = [],
+  times_questioned: Int = 0,
 }
 
-// Each side has its own allowance, so that neither can silence the other by using it up.
-const max_messages_each = 20
-
-pub type Decision = confirm | question(MessageText) | answer(MessageText) | remove
+// A question needs no message, so a client who has none left can still ask one.
+pub type Decision = confirm | question(MessageText?) | answer(MessageText) | remove
 
 // Whose decision it is.
 pub table Decision.side(self) -> Role {
@@ -34,7 +34,8 @@ pub table Decision.side(self) -> Role {
 pub spec fn Session.allows(self, decision: Decision) -> Bool {
   match decision {
     :confirm | :remove => @status != :removed
-    :question(_) => @status != :removed and @messages.count(it => it.author == :client) < 20
+    :question(text) =>
+      @status != :removed and (text is none or @messages.count(it => it.author == :client) < 20)
     :answer(_) => @status == :questioned and @messages.count(it => it.author == :trainer) < 20
   }
 }
@@ -44,7 +45,8 @@ pub spec fn Session.follows(self, was: Session, decision: Decision, at: Moment) 
   @day == was.day and @note == was.note and match decision {
     :confirm => @status == :confirmed and @messages == was.messages
     :remove => @status == :removed and @messages == was.messages
-    :question(text) =>
+    :question(none) => @status == :questioned and @messages == was.messages
+    :question(some(text)) =>
       @status == :questioned and @messages == was.messages + [Message { author: :client, text, at }]
     :answer(text) => @status == :questioned
       and @messages == was.messages + [Message { author: :trainer, text, at }]
@@ -65,10 +67,11 @@ fn Session.confirm(edit self) {
   @status = :confirmed
 }
 
-fn Session.question(edit self, text: MessageText, at: Moment) {
+fn Session.question(edit self, reason: MessageText?, at: Moment) {
   @check_not_removed()
-  @add_message(Message { author: :client, text, at })
+  if reason is some(text) { @add_message(Message { author: :client, text, at }) }
   @status = :questioned
+  @times_questioned += 1
 }
 
 // An answer leaves the question open, since the trainer can't overrule her client.

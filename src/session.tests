@@ -27,7 +27,7 @@ test "a trainer who has used up her messages hasn't used up her client's" {
   disputed.question("No.", at)
 }
 
-test "a client's question outlasts their messages, but can't be reopened once they confirm" {
+test "a client's question outlasts their messages, and can be reopened without one" {
   var disputed = with_status(:unconfirmed)
   for _ in 0..20 { disputed.question("I was away.", at) }
   expect disputed.question("I was away.", at) fails _
@@ -35,4 +35,6 @@ test "a client's question outlasts their messages, but can't be reopened once th
   disputed.confirm()
   expect disputed.question("No, I was away.", at) fails e
     and e.message == "You can't write more than 20 messages about one session."
+  disputed.question(none, at)
+  expect disputed.status is :questioned and disputed.messages.size == 20
 }

@@ -6,15 +6,16 @@ import ./access
 import ./dates
 import ./pack_mail
 import ./roles { Role }
-import ./session { Decision, MessageText, Note, Session }
+import ./session { Decision, Note, Session }
 import ./state { State }
 
+pub type MessageText = session.MessageText
 pub type Status = session.Status
 
 pub data ShownMessage { author: Role, text: Text, at: Moment }
 
 // The page sends this back with each decision, which is refused if the session has changed since.
-// Every question adds a message, so a late Confirm can't undo a newer question.
+// `times_questioned` keeps a late Confirm from undoing a newer question.
 pub data ShownSession {
   pack_id: Text,
   key position: Int,
@@ -22,6 +23,7 @@ pub data ShownSession {
   note: Text,
   status: Status,
   messages: List<ShownMessage>,
+  times_questioned: Int,
 }
 
 export query list(user: User, db: State, pack_id: Text) -> List<ShownSession> {
@@ -84,25 +86,25 @@ export mutation question(
   edit db: State,
   edit tx: Tx,
   seen: Seen<ShownSession>,
-  text: MessageText,
+  text: MessageText?,
 ) {
   // The rule against closing a pack only protects a client whose question is saved.
-  claim if may_question(old db, user, seen) { succeeds }
+  claim if may_question(old db, user, seen, text) { succeeds }
   claim if succeeds { is_now_questioned(old db, db, seen.value) }
 
   decide(edit db, edit tx, user, seen, :question(text))
 }
 
 // A client can question any session that counts in their open pack, from a screen that's up to
-// date, unless they've used up their messages about it.
-spec fn may_question(db: State, user: User, seen: Seen<ShownSession>) -> Bool {
+// date. Only its message can be one too many.
+spec fn may_question(db: State, user: User, seen: Seen<ShownSession>, text: MessageText?) -> Bool {
   ShownSession { pack_id, position, .. } = seen.value
   pack = db.pack(pack_id) else return false
   saved = pack.sessions.get(position) else return false
   db.packs.row(pack_id)?.owner == user.id
     and pack.closing is none
     and saved.status != :removed
-    and saved.messages.count(it => it.author == :client) < 20
+    and (text is none or saved.messages.count(it => it.author == :client) < 20)
     and identical(seen, Seen.of(shown(pack_id, position, saved)))
 }
 
@@ -160,5 +162,6 @@ fn shown(pack_id: Str, position: Int, saved: Session) -> ShownSession {
       text: it.text,
       at: it.at,
     }),
+    times_questioned: saved.times_questioned,
   }
 }

@@ -105,7 +105,7 @@ test "a Confirm that arrives late doesn't undo a newer question" with scenarios 
     gym.ann.send(Server.sessions.question(newest(gym), "Was I there?"))
     confirming = Server.sessions.confirm(newest(gym))
     gym.ann.send(confirming)
-    gym.ann.send(Server.sessions.question(newest(gym), "No, I wasn't."))
+    gym.ann.send(Server.sessions.question(newest(gym), each(some("No, I wasn't."), none)))
     expect gym.ann.send(confirming) fails e and e.code == "changed_elsewhere"
   })
 }
@@ -217,11 +217,6 @@ test "a client who confirms by mistake after a long dispute can question the ses
     tab = gym.ann.open_tab("/packs/{gym.pack_id}")
     tab.click("Confirm Feb 1")
     tab.click("Question Feb 1")
-    if tab.is_visible("Send") {
-      tab.type("What doesn't look right?", "I didn't mean to confirm.")
-      tab.click("Send")
-    }
-
     expect gym.summary().questioned == 1
   })
 }

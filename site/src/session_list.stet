@@ -3,9 +3,10 @@ import calls
 import locale
 import widgets/dialog
 import widgets/relative_time { RelativeTime }
+import ../../share/messages { max_messages_each }
 import ../../src/packs { Summary }
 import ../../src/roles { Role }
-import ../../src/sessions { ShownMessage, ShownSession, Status }
+import ../../src/sessions { MessageText, ShownMessage, ShownSession, Status }
 
 table look_of(status: Status) -> (Str, Literal) {
   :unconfirmed => ("Not confirmed", "warning")
@@ -33,6 +34,15 @@ view SessionRow(session: ShownSession, pack: Summary) {
     await Server.sessions.confirm(calls.Seen.of(session))
   }
 
+  fn question() {
+    if session.messages.count(it => it.author is :client) < max_messages_each {
+      @is_writing = true
+    } else {
+      // allow(unchecked-edit): The same goes for what's being questioned.
+      await Server.sessions.question(calls.Seen.of(session), none)
+    }
+  }
+
   fn remove() {
     detail = "{pack.client} gets the session back. This can't be undone."
     if await dialog.confirm(
@@ -52,7 +62,8 @@ view SessionRow(session: ShownSession, pack: Summary) {
         status={session.status}
         date={@date}
         side={pack.side}
-        on.write={@is_writing = true}
+        on.reply={@is_writing = true}
+        on.question={await question()}
         on.confirm={await confirm()}
         on.remove={await remove()}
       />
@@ -80,12 +91,20 @@ view SessionHeading(session: ShownSession) {
   </div>
 }
 
-view SessionButtons(status: Status, date: Str, side: Role, on.write, on.confirm, on.remove) {
+view SessionButtons(
+  status: Status,
+  date: Str,
+  side: Role,
+  on.reply,
+  on.question,
+  on.confirm,
+  on.remove,
+) {
   <div class="row session-buttons">
     if status is :questioned {
-      <button class="small" aria-label="Reply about {date}" on.click={on.write()}>"Reply"</button>
+      <button class="small" aria-label="Reply about {date}" on.click={on.reply()}>"Reply"</button>
     } else if side is :client {
-      <button class="small ghost" aria-label="Question {date}" on.click={on.write()}>
+      <button class="small ghost" aria-label="Question {date}" on.click={await on.question()}>
         "Question"
       </button>
     }
@@ -124,17 +143,18 @@ view MessageBubble(message: ShownMessage, client: Str, side: Role) {
 }
 
 view MessageForm(session: ShownSession, side: Role, on.close) {
-  <form
-    on.submit={
-      match side {
-        // allow(unchecked-edit): A conversation is meant to move on as they watch.
-        :client => await Server.sessions.question(calls.Seen.of(session), form)
-        // allow(unchecked-edit): The same goes for the trainer.
-        :trainer => await Server.sessions.answer(calls.Seen.of(session), form)
-      }
-      await on.close()
+  fn send(text: MessageText) {
+    match side {
+      // allow(unchecked-edit): A conversation is meant to move on as they watch.
+      :client => await Server.sessions.question(calls.Seen.of(session), text)
+      // allow(unchecked-edit): The same goes for the trainer.
+      :trainer => await Server.sessions.answer(calls.Seen.of(session), text)
     }
-  >
+
+    await on.close()
+  }
+
+  <form on.submit={await send(form)}>
     <label>
       if session.status is :questioned { "Your reply" } else { "What doesn't look right?" }
       <textarea name="text" required autofocus></textarea>
