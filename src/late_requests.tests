@@ -2,8 +2,11 @@
 import test_tabs
 import server/scenarios { wait }
 import ./main { play }
-import ./sales { open_gym }
-import ./steps { Step }
+import ./packs { Detail }
+import ./sales { Gym, deleting, open_gym }
+import ./sessions { ShownSession }
+import ./steps { Request, Step }
+import ./stopping { closing }
 
 test "a pack isn't deleted unaware that its client has just asked for their money back"
     with scenarios, test_tabs {
@@ -28,5 +31,51 @@ test "a Keep training that arrives late doesn't undo a newer request to stop"
     expect Step.keep_training.is_accepted(gym) and Step.ask_to_stop.is_accepted(gym)
     wait(1m)
     expect gym.summary().stage == :stopping
+  })
+}
+
+data Screen { detail: Detail, sessions: List<ShownSession> }
+
+fn screen_of(gym: Gym) -> Screen {
+  Screen {
+    detail: gym.ann.send(Server.packs.detail(gym.pack_id)),
+    sessions: gym.ann.send(Server.sessions.list(gym.pack_id)),
+  }
+}
+
+// Whether the thing that a step decides on has changed.
+fn has_changed(step: Step, was: Screen, now: Screen) -> Bool {
+  match step {
+    :record => was.sessions.size != now.sessions.size
+    :question | :answer | :confirm | :remove => not now.sessions.has(was.sessions[0])
+    :ask_to_stop | :keep_training => was.detail.is_stop_requested != now.detail.is_stop_requested
+  }
+}
+
+// Before each step, this holds back every request that could be sent. One that's been overtaken is
+// sent after each later step, so also when its subject has been changed back.
+test "no request that's been overtaken changes a pack" (steps: [Step; 10]) with scenarios {
+  set_time_limit(5m)
+  play(() => {
+    gym = open_gym()
+    var held = List<(Step, Screen, Request)>(), overtaken = List<Request>()
+    for step in steps {
+      (was, endings) = (screen_of(gym), [closing(gym), deleting(gym)])
+      for other in Step.all {
+        if other.request(gym) is some(request) { held.push((other, was, request)) }
+      }
+
+      if not step.is_accepted(gym) { continue }
+      now = screen_of(gym)
+      overtaken += held.filter(it => has_changed(it.0, it.1, now)).map(it => it.2)
+      held.retain(it => not has_changed(it.0, it.1, now))
+      for request in overtaken {
+        if request.send() { expect screen_of(gym) == now }
+      }
+
+      if now.detail.summary != was.detail.summary {
+        for call in endings { expect not Request { sender: gym.tess, call }.send() }
+      }
+    }
   })
 }

@@ -18,6 +18,8 @@ pub fn open_gym() -> Gym {
 
 pub fn Gym.summary(self) -> Summary { @tess.send(Server.packs.detail(@pack_id)).summary }
 
+pub fn deleting(gym: Gym) -> ExportCall<()> { Server.sales.delete(gym.pack_id) }
+
 pub fn selling(
   client_id: Str,
   size: PackSize,
