@@ -44,5 +44,6 @@ The brief doesn't settle these. Each has the answer that the app gives today.
 - There's one currency, which can't be changed while there are any packs.
 - Each side can write up to 20 messages about one session. After that, a client's question goes without one.
 - A removed session stays on the page, struck out, and can't be brought back.
+- A late or out-of-date request never undoes a newer question or request to stop, or deletes a pack whose figures or status have changed.
 - Asking to stop only tells the trainer. The refund is settled when she closes the pack, and she pays it outside the app.
 - A client is mailed when a session is recorded, a question is answered or their pack is closed. Trainers are mailed about each question and each request to stop, up to ten of each for one pack in 24 hours. Any more are still saved and shown.

@@ -11,6 +11,7 @@ import ./prices { publishing, trainer_with_prices }
 import ./sales { Gym, open_gym, selling }
 import ./sessions { ShownSession, newest, recording }
 import ./stopping { closing }
+import ./packs
 
 // This fails if a client can see or change what's another's, or use what's only for trainers. It
 // finds each export by itself. A client only tries a trainer's routes on their own pack here, so
@@ -76,7 +77,7 @@ fn set_up_users(name: Str) -> Customer {
   expect signed_out.post("/_calls/sign_out", "").status() == 204
   ((helper, _), (leaver, leaver_id)) =
     (invited("helper-{name}", :trainer), invited("left-{name}", :trainer))
-  mistake = tess.send(selling(id_of(tess, name), 1, 60))
+  mistake = tess.send(Server.packs.detail(tess.send(selling(id_of(tess, name), 1, 60)))).summary
   (disputed, finished) = (with_question(tess, user, name), with_question(tess, user, name))
 
   // Each of these works only once, so it goes last. If you change the set-up, check that the test
@@ -84,7 +85,7 @@ fn set_up_users(name: Str) -> Customer {
   tess.send(Server.sessions.answer(as_tess_sees(disputed), "{name} was there."))
   tess.send(Server.sessions.remove(as_tess_sees(finished)))
   tess.send(closing(finished))
-  tess.send(Server.sales.delete(mistake))
+  tess.send(Server.sales.delete(Seen.of(mistake)))
   tess.send(publishing(tess, usual_offers(), "2027-03-01"))
 
   Customer {

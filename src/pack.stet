@@ -19,6 +19,7 @@ pub data Pack {
   purchase: Purchase,
   sessions: List<Session> = [],
   is_stop_requested: Bool = false,
+  stop_changes: Int = 0,  // how often that request has been made or taken back
   closing: Closing? = none,
   recent_alerts: List<Alert> = [],
 } where sessions.count(it => it.status != :removed) <= purchase.size

@@ -4,7 +4,7 @@ import ./people { invited }
 import ./sales { open_gym }
 import ./sessions { newest, train }
 import ./steps { Step }
-import ./stopping { closing }
+import ./stopping { closing, requesting_stop }
 
 fn mail_to(name: Str, since: Checkpoint) -> List<Text> {
   since.outgoing_calls("MAIL {name}@example.com").map(call => Text(call.body.trim())).sorted()
@@ -19,9 +19,7 @@ test "each side is mailed what the other does, and nobody else is" with scenario
     expect gym.tess.send(closing(gym)) fails _
     gym.tess.send(Server.sessions.answer(newest(gym), "You weren't."))
     gym.ann.send(Server.sessions.confirm(newest(gym)))
-    for _ in 0..2 {
-      gym.ann.send(Server.stopping.set_requested(gym.pack_id, true))
-    }
+    for _ in 0..2 { gym.ann.send(requesting_stop(gym, true)) }
 
     gym.tess.send(closing(gym))
     wait(1m)
@@ -42,8 +40,8 @@ test "a client who keeps changing their mind can't flood the trainer" with scena
   play(() => {
     (gym, since) = (open_gym(), checkpoint())
     for _ in 0..30 {
-      gym.ann.send(Server.stopping.set_requested(gym.pack_id, true))
-      gym.ann.send(Server.stopping.set_requested(gym.pack_id, false))
+      gym.ann.send(requesting_stop(gym, true))
+      gym.ann.send(requesting_stop(gym, false))
     }
 
     wait(1m)

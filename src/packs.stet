@@ -38,9 +38,17 @@ pub data Summary {
 
 pub Summary is fields.Fields
 
-pub data Detail { summary: Summary, prices: PriceList, is_stop_requested: Bool, closed_at: Moment? }
+pub data Detail {
+  summary: Summary,
+  prices: PriceList,
+  is_stop_requested: Bool,
+  stop_changes: Int,
+  closed_at: Moment?,
+}
 
 pub data ClientPacks { name: Text, packs: List<Summary> }
+
+pub const just_changed = "This pack has just changed. Check it and try again."
 
 // This is about a week's notice, in which to offer the next pack.
 const few_sessions = 2
@@ -109,6 +117,7 @@ export query detail(user: User, db: State, id: Text) -> Detail {
     summary: summarize(db, opened),
     prices: opened.pack.purchase.prices,
     is_stop_requested: opened.pack.is_stop_requested,
+    stop_changes: opened.pack.stop_changes,
     closed_at: opened.pack.closing?.at,
   }
 }

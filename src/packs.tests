@@ -9,7 +9,7 @@ import ./people { invited }
 import ./prices { publishing }
 import ./sales { Gym, open_gym, selling }
 import ./sessions { newest, recording, train }
-import ./stopping { closing }
+import ./stopping { closing, requesting_stop }
 
 pub fn figures(tab: BrowserTab) -> List<Text> { tab.texts(css(".standing dd")) }
 
@@ -128,7 +128,7 @@ test "the trainer's totals, reminders and table have just the open packs"
   play(() => {
     gym = open_gym()
     (bo, cy) = (with_client(gym, "Bo", 1), with_client(gym, "Cy", 2))
-    bo.ann.send(Server.stopping.set_requested(bo.pack_id, true))
+    bo.ann.send(requesting_stop(bo, true))
     cy.ann.send(Server.sessions.question(newest(cy), "I was away."))
     _ = (with_client(gym, "Di", 3), with_client(gym, "Ed", 5))
     gym.tess.send(closing(with_client(gym, "Flo", 1)))

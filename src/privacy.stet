@@ -52,13 +52,13 @@ pub fn queries_keep_secrets(a: State, b: State, client: User, query: Query) -> P
 pub type Mutation =
   | rename(Edit<UserName>)
   | sell(Seen<List<Offer>>, Sale)
-  | delete(Text)
+  | delete(Seen<Summary>)
   | record(Text, Seen<Int>, time.Date, Note)
   | confirm(Seen<ShownSession>)
   | question(Seen<ShownSession>, MessageText)
   | answer(Seen<ShownSession>, MessageText)
   | remove(Seen<ShownSession>)
-  | set_requested(Text, Bool)
+  | set_requested(Text, Seen<Int>, Bool)
   | close(Seen<Summary>)
 
 // One server's data, during a change.
@@ -80,7 +80,7 @@ pub fn mutations_keep_secrets(
     :rename(name) => writes_alike(edit a, edit b, it => account.rename(client, edit it.db, name))
     :sell(offers, sale) =>
       writes_alike(edit a, edit b, it => sales.sell(client, edit it.db, edit it.tx, offers, sale))
-    :delete(id) => writes_alike(edit a, edit b, it => sales.delete(client, edit it.db, id))
+    :delete(seen) => writes_alike(edit a, edit b, it => sales.delete(client, edit it.db, seen))
     :record(id, seen, day, note) => writes_alike(
       edit a,
       edit b,
@@ -100,10 +100,10 @@ pub fn mutations_keep_secrets(
     )
     :remove(seen) =>
       writes_alike(edit a, edit b, it => sessions.remove(client, edit it.db, edit it.tx, seen))
-    :set_requested(id, is_on) => writes_alike(
+    :set_requested(id, seen, is_on) => writes_alike(
       edit a,
       edit b,
-      it => stopping.set_requested(client, edit it.db, edit it.tx, id, is_on),
+      it => stopping.set_requested(client, edit it.db, edit it.tx, id, seen, is_on),
     )
     :close(seen) =>
       writes_alike(edit a, edit b, it => stopping.close(client, edit it.db, edit it.tx, seen))

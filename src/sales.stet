@@ -8,6 +8,7 @@ import ../share/price_list { Offer, PackSize }
 import ./access
 import ./dates
 import ./pack { Pack, Purchase }
+import ./packs { Summary }
 import ./state { State }
 
 pub data Sale { client_id: Text, day: time.Date, size: PackSize, paid: Amount }
@@ -48,10 +49,12 @@ export mutation sell(
   id
 }
 
-export mutation delete(user: User, edit db: State, id: Text) {
-  if access.to_change(db, user, id, :trainer).pack.used() > 0 {
+export mutation delete(user: User, edit db: State, seen: Seen<Summary>) {
+  opened = access.to_change(db, user, seen.value.id, :trainer)
+  if opened.pack.used() > 0 {
     fail calls.invalid("This pack has been used, so close it instead.")
   }
 
-  db.packs.remove(id)
+  seen.check_unchanged(packs.summarize(db, opened), message: packs.just_changed)
+  db.packs.remove(opened.id)
 }

@@ -18,7 +18,7 @@ pub fn open_gym() -> Gym {
 
 pub fn Gym.summary(self) -> Summary { @tess.send(Server.packs.detail(@pack_id)).summary }
 
-pub fn deleting(gym: Gym) -> ExportCall<()> { Server.sales.delete(gym.pack_id) }
+pub fn deleting(gym: Gym) -> ExportCall<()> { Server.sales.delete(Seen.of(gym.summary())) }
 
 pub fn selling(
   client_id: Str,
@@ -76,7 +76,7 @@ test "an invitation can't be withdrawn until its client's packs are deleted" wit
     bo_id = id_of(tess, "bo")
     pack_id = tess.send(selling(bo_id, 5, 270))
     expect refusal(tess, Server.people.withdraw(bo_id)).starts_with("They have a pack")
-    tess.send(Server.sales.delete(pack_id))
+    tess.send(Server.sales.delete(Seen.of(tess.send(Server.packs.detail(pack_id)).summary)))
     tess.send(Server.people.withdraw(bo_id))
   })
 }

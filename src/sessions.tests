@@ -4,10 +4,10 @@ import server/scenarios { becomes_true, wait }
 import ../share/price_list { day }
 import ./main { play, refusal }
 import ./people { invited }
-import ./sales { Gym, open_gym }
+import ./sales { Gym, deleting, open_gym }
 import ./packs { figures }
 import ./steps { Step }
-import ./stopping { closing }
+import ./stopping { closing, requesting_stop }
 
 pub fn recording(gym: Gym, date: Str = "2027-02-10", note: Note = "") -> ExportCall<()> {
   Server.sessions.record(gym.pack_id, Seen.of(gym.summary().recorded), day(date), note)
@@ -74,9 +74,9 @@ test "another client can't read or change a pack, or tell that it exists" with s
       Server.sessions.question(seen, "Why?"),
       Server.sessions.answer(seen, "No."),
       Server.sessions.remove(seen),
-      Server.stopping.set_requested(gym.pack_id, true),
+      requesting_stop(gym, true),
       Server.stopping.close(Seen.of(before)),
-      Server.sales.delete(gym.pack_id),
+      deleting(gym),
     ] {
       expect refusal(bo, call) == missing
     }
@@ -114,11 +114,10 @@ test "a pack can only be deleted by a trainer, and while no session counts" with
   play(() => {
     gym = open_gym()
     train(gym, 1)
-    deleting = Server.sales.delete(gym.pack_id)
-    expect refusal(gym.tess, deleting) == "This pack has been used, so close it instead."
+    expect refusal(gym.tess, deleting(gym)) == "This pack has been used, so close it instead."
     gym.tess.send(Server.sessions.remove(newest(gym)))
-    expect refusal(gym.ann, deleting) == "Only this pack's trainer can do that."
-    gym.tess.send(deleting)
+    expect refusal(gym.ann, deleting(gym)) == "Only this pack's trainer can do that."
+    gym.tess.send(deleting(gym))
     expect gym.ann.send(Server.packs.list()).is_empty()
   })
 }

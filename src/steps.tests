@@ -3,7 +3,7 @@ import calls { ExportCall, Seen }
 import server/scenarios { TestClient }
 import ./sales { Gym }
 import ./sessions { recording }
-import ./stopping { closing }
+import ./stopping { closing, requesting_stop }
 
 pub type Step = record | question | answer | confirm | remove | ask_to_stop | keep_training
 
@@ -26,8 +26,8 @@ pub fn Step.request(self, gym: Gym) -> Request? {
     :answer => (tess, Server.sessions.answer(try seen, "You weren't."))
     :confirm => (ann, Server.sessions.confirm(try seen))
     :remove => (tess, Server.sessions.remove(try seen))
-    :ask_to_stop => (ann, Server.stopping.set_requested(pack_id, true))
-    :keep_training => (ann, Server.stopping.set_requested(pack_id, false))
+    :ask_to_stop => (ann, requesting_stop(gym, true))
+    :keep_training => (ann, requesting_stop(gym, false))
   }
 
   Request { sender, call }

@@ -6,18 +6,22 @@ import ./pack_mail
 import ./packs { Summary }
 import ./state { State }
 
+// `stop_changes` is how many the client knew of, so that a late request can't undo a newer one.
 export mutation set_requested(
   user: User,
   edit db: State,
   edit tx: Tx,
   pack_id: Text,
+  stop_changes: Seen<Int>,
   is_requested: Bool,
 ) {
   claim if succeeds { access.is_fair_edit(old db, db, user, pack_id) }
 
   var opened = access.to_change(db, user, pack_id, :client)
   if opened.pack.is_stop_requested == is_requested { return }
+  stop_changes.check_unchanged(opened.pack.stop_changes, message: packs.just_changed)
   opened.pack.is_stop_requested = is_requested
+  opened.pack.stop_changes += 1
   if is_requested { pack_mail.tell(edit tx, :stopping, edit opened) }
   opened.save(edit db)
 }
@@ -31,7 +35,7 @@ export mutation close(user: User, edit db: State, edit tx: Tx, seen: Seen<Summar
 
   // This goes first, so that if a question has just come in, she's told about that.
   opened.pack.close(tx.now)
-  seen.check_unchanged(as_it_was, message: "This pack has just changed. Check it and try again.")
+  seen.check_unchanged(as_it_was, message: packs.just_changed)
   pack_mail.tell(edit tx, :closed, edit opened)
   opened.save(edit db)
 }

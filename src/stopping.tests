@@ -4,10 +4,15 @@ import test_tabs { css }
 import server/scenarios { becomes_true, kill, start }
 import ./main { play, refusal }
 import ./packs { figures }
-import ./sales { Gym, open_gym }
+import ./sales { Gym, deleting, open_gym }
 import ./sessions { newest, recording, train }
 
 pub fn closing(gym: Gym) -> ExportCall<()> { Server.stopping.close(Seen.of(gym.summary())) }
+
+pub fn requesting_stop(gym: Gym, is_requested: Bool) -> ExportCall<()> {
+  seen = Seen.of(gym.ann.send(Server.packs.detail(gym.pack_id)).stop_changes)
+  Server.stopping.set_requested(gym.pack_id, seen, is_requested)
+}
 
 test "a pack closes once its question is settled, either way" with scenarios {
   play(() => {
@@ -61,19 +66,14 @@ test "a closed pack takes no changes, even after a restart" with scenarios {
     start([])
 
     (seen, is_closed) = (newest(gym), "This pack has been closed, so it can't change.")
-    for call in [
-      recording(gym),
-      closing(gym),
-      Server.sessions.remove(seen),
-      Server.sales.delete(gym.pack_id),
-    ] {
+    for call in [recording(gym), closing(gym), Server.sessions.remove(seen), deleting(gym)] {
       expect refusal(gym.tess, call) == is_closed
     }
 
     for call in [
       Server.sessions.confirm(seen),
       Server.sessions.question(seen, "Why?"),
-      Server.stopping.set_requested(gym.pack_id, true),
+      requesting_stop(gym, true),
     ] {
       expect refusal(gym.ann, call) == is_closed
     }
@@ -86,8 +86,7 @@ test "only the client asks to stop, and only the trainer closes" with scenarios 
   play(() => {
     gym = open_gym()
     expect refusal(gym.ann, closing(gym)) == "Only this pack's trainer can do that."
-    expect refusal(gym.tess, Server.stopping.set_requested(gym.pack_id, true))
-      == "Only this pack's client can do that."
+    expect refusal(gym.tess, requesting_stop(gym, true)) == "Only this pack's client can do that."
   })
 }
 
@@ -97,9 +96,9 @@ test "a pack isn't closed with a made-up refund, or unaware of a change of mind"
     forged = Server.stopping.close(Seen.of(Summary { ..gym.summary(), refund: 1 }))
     expect refusal(gym.tess, forged).starts_with("This pack has just changed.")
 
-    gym.ann.send(Server.stopping.set_requested(gym.pack_id, true))
+    gym.ann.send(requesting_stop(gym, true))
     as_asked = closing(gym)
-    gym.ann.send(Server.stopping.set_requested(gym.pack_id, false))
+    gym.ann.send(requesting_stop(gym, false))
     expect refusal(gym.tess, as_asked).starts_with("This pack has just changed.")
   })
 }

@@ -29,7 +29,7 @@ pub view TrainerActions(pack: Summary) {
       accept: "Delete pack",
       is_destructive: true,
     ) {
-      await Server.sales.delete(pack.id)
+      await Server.sales.delete(@decision.seen)
       router.replace("/people/{pack.client_id}")
     }
   }
@@ -58,18 +58,23 @@ fn closing_warning(pack: Summary) -> Text {
   "{unchecked}, and can't question any afterward. {warning}"
 }
 
-pub view ClientActions(pack: Summary, is_stop_requested: Bool) {
+pub view ClientActions(pack: Summary, is_stop_requested: Bool, stop_changes: Int) {
+  fn set_requested(is_requested: Bool) {
+    // allow(unchecked-edit): Only the client changes this, and the button says what it will do.
+    await Server.stopping.set_requested(pack.id, calls.Seen.of(stop_changes), is_requested)
+  }
+
   fn ask_to_stop() {
     refund = cash(pack.refund, pack.currency)
     detail =
       "As things stand, you'd get {refund} back. It's final once your trainer closes the pack."
     if await dialog.confirm("Ask to stop this pack?", detail, accept: "Tell my trainer") {
-      await Server.stopping.set_requested(pack.id, true)
+      await set_requested(true)
     }
   }
 
   if is_stop_requested {
-    <button on.click={await Server.stopping.set_requested(pack.id, false)}>"Keep training"</button>
+    <button on.click={await set_requested(false)}>"Keep training"</button>
   } else if pack.left > 0 {
     <button on.click={await ask_to_stop()}>"Ask to stop"</button>
   }

@@ -28,7 +28,11 @@ view PackScreen(id: Text) at "/packs/{id}" in Shell {
     if @pack.stage is not :closed {
       match @pack.side {
         :trainer => <TrainerActions pack={@pack}/>
-        :client => <ClientActions pack={@pack} is_stop_requested={@detail.is_stop_requested}/>
+        :client => <ClientActions
+          pack={@pack}
+          is_stop_requested={@detail.is_stop_requested}
+          stop_changes={@detail.stop_changes}
+        />
       }
     }
   </header>
