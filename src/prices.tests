@@ -4,6 +4,8 @@ import ../share/money { Money }
 import ../share/price_list { day, offer, usual_offers }
 import ./account { joined, signed_in }
 import ./main { play, refusal }
+import ./people { invited }
+import ./sales { selling }
 
 pub fn publishing(trainer: TestClient, offers: List<Offer>, starts: Str) -> calls.ExportCall<()> {
   list_count: Int = trainer.send(Server.prices.history()).lists.size
@@ -104,5 +106,13 @@ test "prices can't be set by a client, or from a screen that's out of date" with
     expect joined("ann").send(change) fails e and e.kind is :forbidden
     tess.send(publishing(tess, [offer(1, 70)], "2027-03-01"))
     expect tess.send(change) fails e and e.code == "changed_elsewhere"
+  })
+}
+
+test "prices that were published in dollars aren't sold in rupees" with scenarios {
+  play(() => {
+    (tess, (_, ann_id)) = (trainer_with_prices(), invited("Ann"))
+    tess.send(Server.prices.publish(Seen.of(1), [offer(1, 5_000)], day("2027-03-01"), :inr))
+    expect refusal(tess, selling(ann_id, 10, 480, "2027-02-01")) == "You had no prices on that day."
   })
 }
