@@ -38,20 +38,23 @@ pub type State {
 
 pub State is store.Tables
 
+// The lists that are shown, and at which a pack can be sold.
+fn State.lists_in_use(self) -> List<Numbered> { @price_lists.all().to_list() }
+
 // Of two lists that start on one day, the newer comes last.
 pub fn State.price_history(self) -> List<PriceList> { @numbered_history().map(it => it.1) }
 
 fn State.numbered_history(self) -> List<Numbered> {
-  claim is_permutation(result, @price_lists.entries())
+  claim is_permutation(result, @lists_in_use())
   claim every j in 0..result.size {
     every i in 0..j { not price_rules.is_newer(result[i], result[j]) }
   }
 
-  @price_lists.all().to_list().sorted_by(((number, prices)) => (prices.starts, number))
+  @lists_in_use().sorted_by(((number, prices)) => (prices.starts, number))
 }
 
 pub fn State.prices_on(self, day: time.Date) -> PriceList? {
-  spec published = @price_lists.entries()
+  spec published = @lists_in_use()
   claim (result is none) == every (_, prices) in published { prices.starts > day }
   claim if result is some(prices) { price_rules.is_in_force(published, day, prices) }
 
@@ -108,6 +111,15 @@ pub State is saved_state.Stored {
     )
     proved require kept_currency
 
+    kept_list_currency = tx.keeps_rule(
+      "prices are only used in the currency that they were published in",
+      after.lists_in_use().all(((number, _)) => {
+        not before.price_lists.has(number)
+          or (currency == before.currency and before.lists_in_use().any(it => it.0 == number))
+      }),
+    )
+    proved require kept_list_currency
+
     kept_sales = tx.keeps_rule(
       "only a trainer adds or deletes a pack, which is unused and isn't her own",
       packs.all_changes(before.packs, (_, was, now) => match (was, now) {
@@ -120,7 +132,7 @@ pub State is saved_state.Stored {
     )
     proved require kept_sales
 
-    published = before.price_lists.all().to_list()
+    published = before.lists_in_use()
     kept_day_prices = tx.keeps_rule(
       "a new pack has the prices that were in force on the day it was bought",
       packs.all_new_values(
