@@ -24,7 +24,7 @@ The brief doesn't settle these. Each has the answer that the app gives today.
 - My refund uses the prices that were in force on the day I bought the pack.
 - Nobody can change whose a pack is, its size, its prices or what was paid for it.
 - A larger pack always costs less per session.
-- Prices that have been published are never rewritten.
+- Prices that have been published are never rewritten, or used in another currency.
 - Prices are never backdated to replace those at which a pack was sold on a later day.
 
 ### Sessions and closing
@@ -41,7 +41,7 @@ The brief doesn't settle these. Each has the answer that the app gives today.
 - Prices last until the next ones start. They can be dated in the past, to bring in old packs. Of two lists that start on one day, the one that was published later is in force.
 - A trainer can record that less than the list price was paid, but not more. Used sessions are still priced from the list.
 - Nothing can be dated in the future, and a session can't be dated before its pack was bought. The server has no time zone, so it takes any date that has begun somewhere on Earth.
-- There's one currency, which can't be changed while there are any packs.
+- There's one currency, which can't be changed while there are any packs. Changing it retires all the earlier prices, which are then neither shown nor sold.
 - Each side can write up to 20 messages about one session. After that, a client's question goes without one.
 - A removed session stays on the page, struck out, and can't be brought back.
 - A late or out-of-date request never undoes a newer question or request to stop, or deletes a pack whose figures or status have changed.

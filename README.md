@@ -28,7 +28,7 @@ For any prices, amount paid and number of sessions:
 For every change that the server can save:
 - A pack never has more sessions that count than its size.
 - A pack isn't closed while one of its sessions is being questioned. It's closed with exactly that refund, and then never changes.
-- A new pack has the last price list to have started by the day it was bought. If several started together, it has the last of those to be published.
+- A new pack has the last price list to have started by the day it was bought, of those published since the currency last changed. If several started together, it has the last of those to be published.
 - No new prices would have replaced a sold pack's before the day it was bought. They may start on that day, and the pack keeps its own.
 - Nobody changes whose a pack is, its size, its prices or what was paid. Nobody rewrites published prices, a session's day or note, or a message.
 - Only a pack's client confirms or questions its sessions, or asks to stop. Only a trainer sets prices, records or removes a session, or adds, closes or deletes a pack, and never her own. She can only delete one that's open and has no session that counts.

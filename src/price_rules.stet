@@ -20,6 +20,21 @@ pub fn is_newer(a: Numbered, b: Numbered) -> Bool {
   a.1.starts > b.1.starts or (a.1.starts == b.1.starts and a.0 > b.0)
 }
 
+// The last list to have started, in a sorted history, is the one that's in force.
+pub proof fn sorting_finds_them(
+  published: [Numbered],
+  sorted: [Numbered],
+  history: [PriceList],
+  day: time.Date,
+) {
+  require is_permutation(sorted, published) and history.size == sorted.size
+  require every j in 0..sorted.size {
+    identical(history[j], sorted[j].1) and every i in 0..j { not is_newer(sorted[i], sorted[j]) }
+  }
+
+  claim if price_list.in_force(history, day) is some(prices) { is_in_force(published, day, prices) }
+}
+
 // Whether a new list that starts then would have replaced a purchase's prices before its day.
 pub fn is_backdated_past(starts: time.Date, purchase: Purchase) -> Bool {
   starts >= purchase.prices.starts and starts < purchase.day

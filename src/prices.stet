@@ -11,15 +11,19 @@ import ./state { State }
 // `prices` is none until the trainer has published some.
 pub data CurrentPrices { prices: PriceList?, currency: Currency }
 
-// The lists are oldest first.
-pub data PriceHistory { lists: List<PriceList>, currency: Currency }
+// The lists are oldest first. `list_count` also counts those that were retired.
+pub data PriceHistory { lists: List<PriceList>, list_count: Int, currency: Currency }
 
 export query current(user: User, db: State) -> CurrentPrices {
   CurrentPrices { prices: access.current_prices(db, user), currency: db.currency }
 }
 
 export query history(_: Staff, db: State) -> PriceHistory {
-  PriceHistory { lists: db.price_history(), currency: db.currency }
+  PriceHistory {
+    lists: db.price_history(),
+    list_count: db.price_lists.size(),
+    currency: db.currency,
+  }
 }
 
 // `list_count` is how many lists the trainer knew of, so that she can't replace one unseen.
@@ -38,6 +42,7 @@ export mutation publish(
   dates.check_not_future(starts, now, "starts")
   check_keeps_history(db, User.of_staff(staff), starts, currency)
 
+  if currency != db.currency { db.retired_lists = db.price_lists.size() }
   db.currency = currency
   db.price_lists.insert(db.price_lists.size(), PriceList { starts, offers: by_size })
 }

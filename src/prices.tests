@@ -8,7 +8,7 @@ import ./people { invited }
 import ./sales { selling }
 
 pub fn publishing(trainer: TestClient, offers: List<Offer>, starts: Str) -> calls.ExportCall<()> {
-  list_count: Int = trainer.send(Server.prices.history()).lists.size
+  list_count = trainer.send(Server.prices.history()).list_count
   Server.prices.publish(Seen.of(list_count), offers, day(starts), :usd)
 }
 
@@ -114,5 +114,26 @@ test "prices that were published in dollars aren't sold in rupees" with scenario
     (tess, (_, ann_id)) = (trainer_with_prices(), invited("Ann"))
     tess.send(Server.prices.publish(Seen.of(1), [offer(1, 5_000)], day("2027-03-01"), :inr))
     expect refusal(tess, selling(ann_id, 10, 480, "2027-02-01")) == "You had no prices on that day."
+  })
+}
+
+test "a trainer corrects her currency, and is told what that replaces" with scenarios, test_tabs {
+  play(() => {
+    tess = trainer_with_prices()
+    (tab, in_dollars) =
+      (tess.open_tab("/prices/new"), publishing(tess, [offer(1, 5)], "2027-03-01"))
+    expect tab.count(css(".alert")) == 0
+    tab.type("Currency", "Euros")
+    expect tab.is_visible("This replaces all of your prices in US dollars, whatever their dates.")
+    tab.click("Publish prices")
+    expect tab.texts(css(".offers .figure")) == ["€60", "€270", "€480", "€840"]
+    expect not tab.is_visible("Earlier prices")
+    expect tess.send(in_dollars) fails e and e.code == "changed_elsewhere"
+
+    tab.click("Set prices")
+    tab.type("Single session", "70")
+    tab.click("Publish prices")
+    expect tab.texts(css(".earlier-prices small"))
+      == ["1 for €60 · 5 for €270 · 10 for €480 · 20 for €840"]
   })
 }

@@ -32,6 +32,7 @@ pub type State {
   // Numbered from 0, in the order that they were published.
   pub price_lists: store.Table<Int, PriceList> = store.Table(),
   pub currency: Currency = :usd,
+  pub retired_lists: Int = 0,  // how many were published before the currency last changed
 
   pub packs: store.Table<Text, PackRow, store.InMemory, PackIndexes> = store.Table(),  // by id
 }
@@ -39,7 +40,9 @@ pub type State {
 pub State is store.Tables
 
 // The lists that are shown, and at which a pack can be sold.
-fn State.lists_in_use(self) -> List<Numbered> { @price_lists.all().to_list() }
+fn State.lists_in_use(self) -> List<Numbered> {
+  @price_lists.all().to_list().filter(((number, _)) => number >= @retired_lists)
+}
 
 // Of two lists that start on one day, the newer comes last.
 pub fn State.price_history(self) -> List<PriceList> { @numbered_history().map(it => it.1) }
@@ -58,6 +61,7 @@ pub fn State.prices_on(self, day: time.Date) -> PriceList? {
   claim (result is none) == every (_, prices) in published { prices.starts > day }
   claim if result is some(prices) { price_rules.is_in_force(published, day, prices) }
 
+  proof price_rules.sorting_finds_them(published, @numbered_history(), @price_history(), day)
   price_list.in_force(@price_history(), day)
 }
 
@@ -85,7 +89,7 @@ pub State is saved_state.Stored {
   // also shows that no mutation can break its rule, including any that's added later.
   fn rules(before: State, after: State, edit tx: saved_state.Tx) {
     // A new table won't compile until it's listed here.
-    State { names, price_lists, currency, packs } = after
+    State { names, price_lists, currency, retired_lists, packs } = after
     (user_id, is_trainer) = (tx.user_id, tx.role >= Role.trainer.rank())
 
     only_own_name = names.all_changes(before.names, (member_id, _, _) => member_id == user_id)
@@ -111,12 +115,16 @@ pub State is saved_state.Stored {
     )
     proved require kept_currency
 
+    kept_lists = tx.keeps_rule(
+      "only a change of currency alters which prices are retired",
+      retired_lists == before.retired_lists or currency != before.currency,
+    )
+    proved require kept_lists
+
     kept_list_currency = tx.keeps_rule(
       "prices are only used in the currency that they were published in",
-      after.lists_in_use().all(((number, _)) => {
-        not before.price_lists.has(number)
-          or (currency == before.currency and before.lists_in_use().any(it => it.0 == number))
-      }),
+      currency == before.currency
+        or after.lists_in_use().all(((number, _)) => number >= before.price_lists.size()),
     )
     proved require kept_list_currency
 

@@ -48,6 +48,18 @@ test "only a trainer publishes prices, and nobody rewrites them or their currenc
   expect not is_allowed("tess", db => { db.currency = :eur })
 }
 
+test "a change of currency retires the earlier prices for good, and nothing else does" {
+  var before = State { retired_lists: 1 }
+  for number in 0..2 { before.price_lists.insert(number, usual_prices()) }
+  (currency, retired_lists) = (each(Currency.usd, Currency.eur), each(0..=2))
+  broken = broken_in(before, "tess", db => {
+    db.currency = currency
+    db.retired_lists = retired_lists
+  })
+
+  expect (broken == "") == (retired_lists == if currency is :usd { 1 } else { 2 })
+}
+
 test "a new price list takes the next number" {
   expect broken_by(
     "tess",

@@ -17,7 +17,7 @@ data PriceForm { single: Price, packs: List<PackRow>, starts: time.Date, currenc
 
 view PriceEditor() at "/prices/new" in Shell {
   live history = await Server.prices.history()
-  live decision = calls.deciding_on(Int(@history.lists.size))
+  live decision = calls.deciding_on(@history.list_count)
   var today = formats.today()
   var draft = Draft<PriceForm>.blank().preset((edit new) => {
     new.starts.set(@today)
@@ -45,6 +45,11 @@ view PriceEditor() at "/prices/new" in Shell {
         </select>
       </label>
     </div>
+    if not @history.lists.is_empty() and @draft.currency.value() != @history.currency {
+      <p class="alert warning">
+        "This replaces all of your prices in {@history.currency.title}, whatever their dates."
+      </p>
+    }
     <PackRows draft={edit @draft} currency={@draft.currency.value() else @history.currency}/>
     <label>
       "In force from"
