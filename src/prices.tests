@@ -1,5 +1,5 @@
 import test_tabs { css }
-import server/scenarios { TestClient }
+import server/scenarios { TestClient, wait }
 import ../share/money { Money }
 import ../share/price_list { day, offer, usual_offers }
 import ./account { joined, signed_in }
@@ -135,5 +135,16 @@ test "a trainer corrects her currency, and is told what that replaces" with scen
     tab.click("Publish prices")
     expect tab.texts(css(".earlier-prices small"))
       == ["1 for €60 · 5 for €270 · 10 for €480 · 20 for €840"]
+  })
+}
+
+test "prices that were left half typed overnight can start the next day" with scenarios, test_tabs {
+  play(() => {
+    tab = trainer_with_prices().open_tab("/prices/new")
+    tab.type("Single session", "70")
+    wait(24h)
+    tab.type(css("input[type=date]"), "2027-03-02")
+    tab.click("Publish prices")
+    expect tab.is_visible("In force since Mar 2, 2027") and tab.is_visible("$70")
   })
 }
