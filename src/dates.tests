@@ -13,15 +13,14 @@ test "a day is accepted from the moment that it begins in the earliest time zone
 
 test "each form takes the new day after midnight, and keeps the one that it had"
     with scenarios, test_tabs {
-  set_time_limit(5m)
   play(() => {
     tess = open_gym().tess
+    wait(14h + 50m)  // A scene starts just after 09:00 on March 1.
     tabs = [tess.open_tab("/"), tess.open_tab("/"), tess.open_tab("/prices/new")]
     tabs[0].click("Record a purchase")
     tabs[1].click("Record a session with Ann")
 
-    // A scene starts just after 09:00 on March 1.
-    for (delay, today) in [(14h + 55m, "2027-03-01"), (7m, "2027-03-02")] {
+    for (delay, today) in [(5m, "2027-03-01"), (7m, "2027-03-02")] {
       wait(delay)
       for tab in tabs {
         expect tab.attribute(css("input[type=date]"), "max") == today

@@ -140,9 +140,10 @@ test "a trainer corrects her currency, and is told what that replaces" with scen
 
 test "prices that were left half typed overnight can start the next day" with scenarios, test_tabs {
   play(() => {
+    wait(14h)
     tab = trainer_with_prices().open_tab("/prices/new")
     tab.type("Single session", "70")
-    wait(24h)
+    wait(2h)
     tab.type(css("input[type=date]"), "2027-03-02")
     tab.click("Publish prices")
     expect tab.is_visible("In force since Mar 2, 2027") and tab.is_visible("$70")

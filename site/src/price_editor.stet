@@ -7,6 +7,7 @@ import time
 import ../../share/money { Currency, Price }
 import ../../share/price_list { Offer, PriceList, max_offers, max_pack_size }
 import ../../src/prices
+import ./calendar_day { calendar_day }
 import ./formats { cash }
 import ./layout { Field, Shell }
 
@@ -18,9 +19,10 @@ data PriceForm { single: Price, packs: List<PackRow>, starts: time.Date, currenc
 view PriceEditor() at "/prices/new" in Shell {
   live history = await Server.prices.history()
   live decision = calls.deciding_on(@history.list_count)
-  var today = formats.today()
+  live calendar = calendar_day()
+  var opened_on = @calendar.today
   var draft = Draft<PriceForm>.blank().preset((edit new) => {
-    new.starts.set(@today)
+    new.starts.set(@opened_on)
     new.currency.set(@history.currency)
     if @history.lists.last() is some(current) { start_from(edit new, current) }
   })
@@ -53,7 +55,7 @@ view PriceEditor() at "/prices/new" in Shell {
     <PackRows draft={edit @draft} currency={@draft.currency.value() else @history.currency}/>
     <label>
       "In force from"
-      <input type="date" max="{@today}" value={edit @draft.starts} required/>
+      <input type="date" max="{@calendar.today}" value={edit @draft.starts} required/>
       <small>
         "To bring in a pack that you sold earlier, first add the prices that you had then."
       </small>

@@ -9,13 +9,14 @@ import ../../share/price_list { Offer }
 import ../../src/people
 import ../../src/prices { PriceHistory }
 import ../../src/sales { Sale }
+import ./calendar_day { calendar_day }
 import ./formats { cash, session_count }
 import ./layout { Field, FormDialog }
 
 // `children` has the field `client_id`, which says who the pack is for.
 pub view SaleDialog(history: PriceHistory, on.close, children: view()) {
-  var today = formats.today()
-  var chosen_day: time.Date? = formats.today()
+  live calendar = calendar_day()
+  var chosen_day: time.Date? = @calendar.today
   live offers = offers_on(history, @chosen_day)
   live decision = calls.deciding_on(@offers)
 
@@ -30,7 +31,13 @@ pub view SaleDialog(history: PriceHistory, on.close, children: view()) {
   <FormDialog title="Record a purchase" on.close={on.close()}>
     <form on.submit={await sell(form)}>
       children()
-      <Field label="Bought on" type="date" max="{@today}" value={edit @chosen_day} required/>
+      <Field
+        label="Bought on"
+        type="date"
+        max="{@calendar.today}"
+        value={edit @chosen_day}
+        required
+      />
       <fieldset name="size" class="choices">
         <legend>"Pack"</legend>
         if @offers.is_empty() { <p class="muted">"You had no prices on that day."</p> }

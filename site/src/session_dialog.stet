@@ -4,12 +4,14 @@ import locale
 import widgets/toasts
 import ../../src/packs { Summary }
 import ../../src/sessions
+import ./calendar_day { calendar_day }
 import ./formats { session_count }
 import ./layout { Field, FormDialog }
 
 pub view SessionDialog(pack: Summary, on.close) {
   live decision = calls.deciding_on(pack.recorded)
-  var today = formats.today()
+  live calendar = calendar_day()
+  var opened_on = @calendar.today
 
   <FormDialog title="Record a session with {pack.client}" on.close={on.close()}>
     <form
@@ -23,14 +25,21 @@ pub view SessionDialog(pack: Summary, on.close) {
       <p class="muted">
         "This pack has {session_count(pack.left)} left."
         if pack.last_session is some(last) {
-          if last == @today {
+          if last == @calendar.today {
             <strong class="warning">" You've already recorded one today."</strong>
           } else {
             " The last was on {locale.date(last, :month_and_day)}."
           }
         }
       </p>
-      <Field label="Day" name="day" type="date" value="{@today}" max="{@today}" required/>
+      <Field
+        label="Day"
+        name="day"
+        type="date"
+        value="{@opened_on}"
+        max="{@calendar.today}"
+        required
+      />
       <Field
         label="Note (optional)"
         name="note"
