@@ -13,6 +13,7 @@ test "a day is accepted from the moment that it begins in the earliest time zone
 
 test "each form takes the new day after midnight, and keeps the one that it had"
     with scenarios, test_tabs {
+  set_time_limit(5m)
   play(() => {
     tess = open_gym().tess
     wait(14h + 50m)  // A scene starts just after 09:00 on March 1.

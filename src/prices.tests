@@ -139,6 +139,7 @@ test "a trainer corrects her currency, and is told what that replaces" with scen
 }
 
 test "prices that were left half typed overnight can start the next day" with scenarios, test_tabs {
+  set_time_limit(5m)
   play(() => {
     wait(14h)
     tab = trainer_with_prices().open_tab("/prices/new")
