@@ -30,14 +30,17 @@ For every change that the server can save:
 - A pack isn't closed while one of its sessions is being questioned. It's closed with exactly that refund, and then never changes.
 - A new pack has the last price list to have started by the day it was bought, of those published since the currency last changed. If several started together, it has the last of those to be published.
 - No new prices would have replaced a sold pack's before the day it was bought. They may start on that day, and the pack keeps its own.
+- The currency only changes while there are no packs, and no earlier prices are left in use.
 - Nobody changes whose a pack is, its size, its prices or what was paid. Nobody rewrites published prices, a session's day or note, or a message.
 - Only a pack's client confirms or questions its sessions, or asks to stop. Only a trainer sets prices, records or removes a session, or adds, closes or deletes a pack, and never her own. She can only delete one that's open and has no session that counts.
 
 For today's queries and mutations:
-- A sale is saved with the client, day, size and amount that were sent.
+- A sale is saved with the client, day, size and amount that were sent, and a price list with its offers, day and currency.
+- Recording a session adds just that one, with its day and note. Confirming, questioning, answering or removing one does so to the session that was picked, and no other changes.
+- A pack is only closed if its refund is the one that the trainer's page sent.
 - Each pack that's sent has the saved pack's sessions used, left, unconfirmed and questioned. Its refund is the one above, or once it's closed, the one that it was closed with.
 - A client's list has each of their packs once, and no others. A trainer's has everyone's. A pack's list of sessions has them all.
-- A client's question is accepted if the pack is open, the session counts and their screen is up to date. Once they've written 20 messages about it, the question has to come without one. That session is then questioned, and no other changes.
+- A client's question is accepted if the pack is open, the session counts and their screen is up to date. Once they've written 20 messages about it, the question has to come without one.
 - A client gets the same reply or refusal whatever other people's names and packs are, and whether or not they have any. That's for the five queries and ten mutations in src/privacy.stet, where a new one has to be added by hand.
 
 ### Where the proofs stop
@@ -52,7 +55,8 @@ For today's queries and mutations:
 ## What's only tested
 - All that the page shows: its figures, totals, receipt, chart and lists.
 - The rest of each reply, such as the order of packs and sessions, an open pack's stage, notes, messages and today's prices.
-- That the mutations other than a question accept a valid request, and that those other than a question or a sale save what was sent.
+- That the mutations other than a question accept a valid request, and that deleting a pack, asking to stop and the changes to accounts do what was asked.
+- Leaving out just the prices that a change of currency has retired. The proof about a new pack's prices shares that filter with the code.
 - That every route, even a new one, keeps clients apart. The generated test has a client try the trainer's routes on their own pack, and a scene in src/sessions.tests has them try someone else's.
 - The limits on dates, out-of-date screens, races, lost replies, crashes, accounts and mail.
 

@@ -36,6 +36,13 @@ export mutation publish(
   starts: time.Date,
   currency: Currency,
 ) {
+  claim if succeeds {
+    db.price_lists.row(list_count.value) is some(saved)
+      and saved.starts == starts
+      and is_permutation(saved.offers, offers)
+      and db.currency == currency
+  }
+
   list_count.check_unchanged(db.price_lists.size())
   by_size = offers.sorted_by(offer => offer.sessions)
   check_offers(by_size)

@@ -65,6 +65,11 @@ export mutation record(
   note: Note,
 ) {
   claim if succeeds { access.is_fair_edit(old db, db, user, pack_id) }
+  claim if succeeds {
+    (old db).pack(pack_id) is some(was)
+      and db.pack(pack_id) is some(now)
+      and now.sessions == was.sessions + [Session { day, note }]
+  }
 
   var opened = access.to_change(db, user, pack_id, :trainer)
   recorded.check_unchanged(
@@ -78,6 +83,8 @@ export mutation record(
 }
 
 export mutation confirm(user: User, edit db: State, edit tx: Tx, seen: Seen<ShownSession>) {
+  claim if succeeds { is_decided(old db, db, seen.value, :confirm, old tx.now) }
+
   decide(edit db, edit tx, user, seen, :confirm)
 }
 
@@ -90,7 +97,9 @@ export mutation question(
 ) {
   // The rule against closing a pack only protects a client whose question is saved.
   claim if may_question(old db, user, seen, text) { succeeds }
-  claim if succeeds { is_now_questioned(old db, db, seen.value) }
+  claim if succeeds {
+    is_decided(old db, db, seen.value, :question(text), old tx.now)
+  }
 
   decide(edit db, edit tx, user, seen, :question(text))
 }
@@ -108,16 +117,6 @@ spec fn may_question(db: State, user: User, seen: Seen<ShownSession>, text: Mess
     and identical(seen, Seen.of(shown(pack_id, position, saved)))
 }
 
-// That session is saved as questioned, and no other session or pack has changed.
-spec fn is_now_questioned(before: State, after: State, picked: ShownSession) -> Bool {
-  ShownSession { pack_id, position, .. } = picked
-  was = before.pack(pack_id) else return false
-  now = after.pack(pack_id) else return false
-  now.sessions.get(position)?.status == :questioned
-    and after.packs.differs_only_at(before.packs, pack_id)
-    and every i: Int { i == position or now.sessions.get(i) == was.sessions.get(i) }
-}
-
 export mutation answer(
   user: User,
   edit db: State,
@@ -125,15 +124,40 @@ export mutation answer(
   seen: Seen<ShownSession>,
   text: MessageText,
 ) {
+  claim if succeeds {
+    is_decided(old db, db, seen.value, :answer(text), old tx.now)
+  }
+
   decide(edit db, edit tx, user, seen, :answer(text))
 }
 
 export mutation remove(user: User, edit db: State, edit tx: Tx, seen: Seen<ShownSession>) {
+  claim if succeeds { is_decided(old db, db, seen.value, :remove, old tx.now) }
+
   decide(edit db, edit tx, user, seen, :remove)
+}
+
+// The decision is saved on the session that was picked, and no other session or pack has changed.
+spec fn is_decided(
+  before: State,
+  after: State,
+  picked: ShownSession,
+  decision: Decision,
+  at: Moment,
+) -> Bool {
+  ShownSession { pack_id, position, .. } = picked
+  was = before.pack(pack_id) else return false
+  now = after.pack(pack_id) else return false
+  was.sessions.get(position) is some(undecided)
+    and now.sessions.get(position) is some(decided)
+    and decided.follows(undecided, decision, at)
+    and after.packs.differs_only_at(before.packs, pack_id)
+    and every i: Int { i == position or now.sessions.get(i) == was.sessions.get(i) }
 }
 
 fn decide(edit db: State, edit tx: Tx, user: User, seen: Seen<ShownSession>, decision: Decision) {
   claim if succeeds { access.is_fair_edit(old db, db, user, seen.value.pack_id) }
+  claim if succeeds { is_decided(old db, db, seen.value, decision, old tx.now) }
 
   ShownSession { pack_id, position, .. } = seen.value
   var opened = access.to_change(db, user, pack_id, decision.side())

@@ -29,6 +29,7 @@ export mutation set_requested(
 // `seen` has the refund that the trainer agreed to. It's only compared, and never saved.
 export mutation close(user: User, edit db: State, edit tx: Tx, seen: Seen<Summary>) {
   claim if succeeds { access.is_fair_edit(old db, db, user, seen.value.id) }
+  claim if succeeds { db.pack(seen.value.id)?.closing?.refund == seen.value.refund }
 
   var opened = access.to_change(db, user, seen.value.id, :trainer)
   as_it_was = packs.summarize(db, opened)
