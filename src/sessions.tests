@@ -242,3 +242,18 @@ test "whatever has gone before, a client can question a session and keep the pac
     expect refusal(gym.tess, closing(gym)).starts_with("This pack can't be closed while")
   })
 }
+
+test "a trainer's reply is still called one if the client confirms while she types"
+    with scenarios, test_tabs {
+  play(() => {
+    gym = open_gym()
+    train(gym, 1)
+    gym.ann.send(Server.sessions.question(newest(gym), "I was away."))
+    tab = gym.tess.open_tab("/packs/{gym.pack_id}")
+    tab.click("Reply about Feb 1")
+    tab.type("Your reply", "You weren't.")
+    gym.ann.send(Server.sessions.confirm(newest(gym)))
+    expect becomes_true(15s, () => tab.is_visible("Confirmed"))
+    expect tab.value("Your reply") == "You weren't."
+  })
+}
