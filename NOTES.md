@@ -3,10 +3,14 @@
 ## Open questions
 The brief doesn't settle these. Each has the answer that the app gives today.
 
+- **Can a pack be closed before its client has checked every session?** Yes, since only a question blocks that. The trainer is warned first. But after a client asks to stop, she can record sessions until the refund is zero and close the pack at once, and they can't question any. Closing could instead wait until each session is confirmed, or a few days old.
+- **Which prices are in force on the day that they change?** The new ones, for any purchase that's recorded after the change. A pack that was bought that day and recorded earlier keeps the old ones, so two like packs from one day can have different refunds. New prices could instead start the next day.
+- **Can prices be backdated over ones that clients were shown?** Yes, unless a pack has been recorded at those since. So a purchase that's recorded late can get prices that its client never saw. Backdating could instead be kept for days before the first list.
+- **Can a trainer delete a pack without its client knowing?** Yes, once she has removed its sessions, even if they'd asked to stop. What was paid and said goes with it, and nobody is mailed. It could instead stay on their page, marked as void.
+- **Can a disabled client's pack be used?** Yes. A trainer can sell them one, record sessions and close it, while they can't sign in to question any. Sales and sessions could instead be refused.
+- **How are people with one name or role told apart?** Often they aren't. A client can take anyone's name, and only People and the client picker show an address. Every trainer sees any trainer's messages as "You".
 - **Does a questioned session count as used?** Yes, until the trainer removes it. The page also shows the refund without it.
 - **Who ends a question?** Only the side that gives way: the client by confirming the session, or the trainer by removing it. So if a client goes silent, the trainer has to give up that session to close the pack.
-- **Can a pack be closed before its client has checked every session?** Yes, since only a question blocks that. The trainer is warned first, and the client can't question those sessions afterward.
-- **Which prices are in force on the day that they change?** The new ones, for any purchase that's recorded after the change. A pack that was bought that day and recorded earlier keeps the old ones, even if the new ones are backdated to that day weeks later.
 
 ## Rules that always hold
 
@@ -33,14 +37,14 @@ The brief doesn't settle these. Each has the answer that the app gives today.
 - A pack can't be closed while one of its sessions is being questioned.
 - A pack is closed with exactly the refund that was due, and never changes again.
 - Nobody can rewrite a session, or what was said about it.
-- A pack can't be deleted while it has a session that counts.
+- A pack can't be deleted while it has a session that counts. Only deleting it erases a session or a message.
 
 ## Other rules
 - The cheapest mix may cover more sessions than were used, as when a 5-pack costs less than four singles. Each pack is refunded by itself.
 - A price list has a single session and up to seven packs, of up to 100 sessions. A larger pack has to cost more in total, which catches a dropped zero.
 - Prices last until the next ones start. They can be dated in the past, to bring in old packs. Of two lists that start on one day, the one that was published later is in force.
 - A trainer can record that less than the list price was paid, but not more. Used sessions are still priced from the list.
-- Nothing can be dated in the future, and a session can't be dated before its pack was bought. The server has no time zone, so it takes any date that has begun somewhere on Earth.
+- Nothing can be dated in the future, and a session can't be dated before its pack was bought. The server has no time zone, so it takes any date that has begun somewhere on Earth, and shows everyone the list that starts last as today's prices.
 - There's one currency, which can't be changed while there are any packs. Changing it retires all the earlier prices, which are then neither shown nor sold.
 - Each side can write up to 20 messages about one session. After that, a client's question goes without one.
 - A removed session stays on the page, struck out, and can't be brought back.

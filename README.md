@@ -45,7 +45,7 @@ For today's queries and mutations:
 
 ### Where the proofs stop
 - They trust Stet's store, its sign-in, its refusing a client any route that's for `Staff`, and its carrying a reply to the page. The store can still refuse a change, as when the disk is full.
-- They're about calls that return. No index, sum or limit in the server's own code can panic, and nor can working out a refund. `account.me` panics on purpose if an account has no name.
+- They're about calls that return. No index, sum or limit in the server's own code can panic, and nor can working out a refund. That isn't proved of the page. `account.me` panics on purpose if an account has no name.
 - They cover this build's changes, and not rows that another build saved. The rules for changes are also checked on every write.
 - The privacy proof leaves out timing, mail, when a page is told to refresh, and the routes for joining, signing in and passwords. It doesn't stop a trainer from writing about one client in another's pack. A query that it doesn't list can still only look inside a pack through one function, which opens it just for its client or a trainer.
 
@@ -58,7 +58,7 @@ For today's queries and mutations:
 - That the mutations other than a question accept a valid request, and that deleting a pack, asking to stop and the changes to accounts do what was asked.
 - Leaving out just the prices that a change of currency has retired. The proof about a new pack's prices shares that filter with the code.
 - That every route, even a new one, keeps clients apart. The generated test has a client try the trainer's routes on their own pack, and a scene in src/sessions.tests has them try someone else's.
-- The limits on dates, out-of-date screens, races, lost replies, crashes, accounts and mail.
+- The limits on dates, out-of-date screens, late requests, races, lost replies, crashes, accounts, and mail with its daily limit.
 
 The search for a request that breaks a rule doesn't manage to withdraw an invitation or reset a password. Each has a scene of its own.
 
