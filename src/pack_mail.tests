@@ -55,9 +55,10 @@ test "whatever a client repeats, the trainer gets its first ten mails each day" 
   play(() => {
     gym = open_gym()
     train(gym, 1)
+    var is_stopping = false
     for _ in 0..2 {
       since = checkpoint()
-      var questions = 0, stops = 0, is_stopping = false
+      var questions = 0, stops = 0
       for turn in 0..12 * steps.size {
         step = steps[turn % steps.size]
         if not step.is_accepted(gym) { continue }
