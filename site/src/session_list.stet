@@ -156,7 +156,11 @@ view MessageForm(session: ShownSession, side: Role, on.close) {
 
   <form on.submit={await send(form)}>
     <label>
-      if side is :trainer or session.status is :questioned { "Your reply" } else { "What doesn't look right?" }
+      if side is :trainer or session.status is :questioned {
+        "Your reply"
+      } else {
+        "What doesn't look right?"
+      }
       <textarea name="text" required autofocus></textarea>
     </label>
     <footer>
