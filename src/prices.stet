@@ -11,8 +11,8 @@ import ./state { State }
 // `prices` is none until the trainer has published some.
 pub data CurrentPrices { prices: PriceList?, currency: Currency }
 
-// The lists are oldest first. `list_count` also counts those that were retired.
-pub data PriceHistory { lists: List<PriceList>, list_count: Int, currency: Currency }
+// The lists are oldest first. `published` also counts those that were retired.
+pub data PriceHistory { lists: List<PriceList>, published: Int, currency: Currency }
 
 export query current(user: User, db: State) -> CurrentPrices {
   CurrentPrices { prices: access.current_prices(db, user), currency: db.currency }
@@ -21,7 +21,7 @@ export query current(user: User, db: State) -> CurrentPrices {
 export query history(_: Staff, db: State) -> PriceHistory {
   PriceHistory {
     lists: db.price_history(),
-    list_count: db.price_lists.size(),
+    published: db.price_lists.size(),
     currency: db.currency,
   }
 }

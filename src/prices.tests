@@ -8,7 +8,7 @@ import ./people { invited }
 import ./sales { selling }
 
 pub fn publishing(trainer: TestClient, offers: List<Offer>, starts: Str) -> calls.ExportCall<()> {
-  list_count = trainer.send(Server.prices.history()).list_count
+  list_count = trainer.send(Server.prices.history()).published
   Server.prices.publish(Seen.of(list_count), offers, day(starts), :usd)
 }
 

@@ -18,7 +18,7 @@ data PriceForm { single: Price, packs: List<PackRow>, starts: time.Date, currenc
 
 view PriceEditor() at "/prices/new" in Shell {
   live history = await Server.prices.history()
-  live decision = calls.deciding_on(@history.list_count)
+  live decision = calls.deciding_on(@history.published)
   live calendar = calendar_day()
   var opened_on = @calendar.today
   var draft = Draft<PriceForm>.blank().preset((edit new) => {
