@@ -12,10 +12,10 @@ pub fn publishing(trainer: TestClient, offers: List<Offer>, starts: Str) -> call
   Server.prices.publish(Seen.of(list_count), offers, day(starts), :usd)
 }
 
-// Signs Tess in, and has her publish the usual prices as of New Year's Day.
-pub fn trainer_with_prices() -> TestClient {
+// Signs Tess in, and has her publish the usual prices.
+pub fn trainer_with_prices(starts: Str = "2027-01-01") -> TestClient {
   tess = signed_in("tess")
-  tess.send(publishing(tess, usual_offers(), "2027-01-01"))
+  tess.send(publishing(tess, usual_offers(), starts))
   tess
 }
 

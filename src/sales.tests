@@ -16,6 +16,13 @@ pub fn open_gym() -> Gym {
   Gym { tess, ann, ann_id, pack_id }
 }
 
+// The same, but the prices have been in force for a month, and she bought it 20 days ago.
+pub fn open_newer_gym() -> Gym {
+  (tess, (ann, ann_id)) = (trainer_with_prices("2027-02-01"), invited("Ann"))
+  pack_id = tess.send(selling(ann_id, 10, 480, bought: "2027-02-09"))
+  Gym { tess, ann, ann_id, pack_id }
+}
+
 pub fn Gym.summary(self) -> Summary { @tess.send(Server.packs.detail(@pack_id)).summary }
 
 pub fn deleting(gym: Gym) -> ExportCall<()> { Server.sales.delete(Seen.of(gym.summary())) }
