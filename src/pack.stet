@@ -43,9 +43,12 @@ pub fn Pack.check_open(self) {
   }
 }
 
-pub fn Pack.record(edit self, day: time.Date, note: Note) {
+pub fn Pack.record(edit self, day: time.Date, note: Note, at: Moment) {
   claim succeeds == (old @closing is none and old @used() < @purchase.size and day >= @purchase.day)
-  claim if succeeds { @sessions == old @sessions + [Session { day, note }] }
+  claim if succeeds {
+    @sessions == old @sessions + [Session { day, note, recorded_at: at }]
+  }
+
   claim pack_rules.is_part_of(:trainer, old self, self) and pack_rules.keeps_history(old self, self)
   claim identical(self, Pack { ..old self, sessions: @sessions })
 
@@ -56,7 +59,7 @@ pub fn Pack.record(edit self, day: time.Date, note: Note) {
   }
 
   // allow(slow-guard): It counts one pack's sessions.
-  self = Pack { ..self, sessions: @sessions + [Session { day, note }] }
+  self = Pack { ..self, sessions: @sessions + [Session { day, note, recorded_at: at }] }
 }
 
 pub fn Pack.decide(edit self, position: Int, decision: Decision, at: Moment) {

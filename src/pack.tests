@@ -1,11 +1,17 @@
 import ../share/price_list { day, usual_prices }
 import ./session { Status }
 
-// A 5-pack that was bought for 270, with a session in each of these states.
+// A 5-pack that was bought for 270, with a session in each of these states. They were recorded at
+// the epoch.
 pub fn five_pack(statuses: [Status]) -> Pack {
   Pack {
     purchase: Purchase { day: day("2027-02-01"), size: 5, paid: 270, prices: usual_prices() },
-    sessions: statuses.map(status => Session { day: day("2027-02-02"), note: "", status }),
+    sessions: statuses.map(status => Session {
+      day: day("2027-02-02"),
+      note: "",
+      status,
+      recorded_at: Moment.epoch(),
+    }),
   }
 }
 
@@ -16,15 +22,15 @@ test "every session counts toward the refund, unless it's been removed" {
 
 test "a full pack takes no more sessions, but a removed one frees its place" {
   var pack = five_pack([:confirmed, :confirmed, :removed, :questioned, :unconfirmed])
-  pack.record(day("2027-02-09"), "")
-  expect pack.record(day("2027-02-10"), "") fails e
+  pack.record(day("2027-02-09"), "", Moment.epoch())
+  expect pack.record(day("2027-02-10"), "", Moment.epoch()) fails e
     and e.message == "This pack has no sessions left."
 }
 
 test "a session can be on the day of the purchase, but not before it" {
   var pack = five_pack([])
-  pack.record(day("2027-02-01"), "")
-  expect pack.record(day("2027-01-31"), "") fails _
+  pack.record(day("2027-02-01"), "", Moment.epoch())
+  expect pack.record(day("2027-01-31"), "", Moment.epoch()) fails _
 }
 
 test "closing fixes the refund, and happens once" {

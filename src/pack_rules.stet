@@ -17,6 +17,16 @@ pub fn is_open_or_unquestioned(pack: Pack) -> Bool {
   pack.closing is none or pack.sessions.all(it => it.status != :questioned)
 }
 
+// The hours are written out, so that they don't follow the code's.
+pub fn is_open_or_checked(pack: Pack, at: Moment) -> Bool {
+  pack.closing is none
+    or pack.sessions.all(it => it.status != :unconfirmed or is_72_hours_past(it.recorded_at, at))
+}
+
+fn is_72_hours_past(start: Moment?, at: Moment) -> Bool {
+  if start is some(moment) { moment + 72h <= at } else { true }
+}
+
 pub fn is_open_or_refunded(pack: Pack) -> Bool {
   closing = pack.closing else return true
   used = pack.sessions.count(it => it.status != :removed)
@@ -29,9 +39,14 @@ pub fn keeps_history(was: Pack, now: Pack) -> Bool {
     and every i in 0..was.sessions.size { continues(was.sessions[i], now.sessions[i]) }
 }
 
+pub fn times_new_sessions(was: Pack, now: Pack, at: Moment) -> Bool {
+  every i in was.sessions.size..now.sessions.size { now.sessions[i].recorded_at == at }
+}
+
 fn continues(was: Session, now: Session) -> Bool {
   now.day == was.day
     and now.note == was.note
+    and now.recorded_at == was.recorded_at
     and (was.status != :removed or now.status == :removed)
     and was.messages.size <= now.messages.size
     and every i in 0..was.messages.size { now.messages[i] == was.messages[i] }

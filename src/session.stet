@@ -19,6 +19,7 @@ pub data Session {
   status: Status = :unconfirmed,
   messages: List<Message> = [],
   times_questioned: Int = 0,
+  recorded_at: Moment? = none,  // Earlier builds didn't save this.
 }
 
 // A question needs no message, so a client who has none left can still ask one.

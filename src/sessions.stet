@@ -68,7 +68,7 @@ export mutation record(
   claim if succeeds {
     (old db).pack(pack_id) is some(was)
       and db.pack(pack_id) is some(now)
-      and now.sessions == was.sessions + [Session { day, note }]
+      and now.sessions == was.sessions + [Session { day, note, recorded_at: old tx.now }]
   }
 
   var opened = access.to_change(db, user, pack_id, :trainer)
@@ -77,7 +77,7 @@ export mutation record(
     message: "A session has just been added to this pack. Check that it isn't this one.",
   )
   dates.check_not_future(day, tx.now, "day")
-  opened.pack.record(day, note)
+  opened.pack.record(day, note, tx.now)
   pack_mail.tell(edit tx, :recorded, edit opened)
   opened.save(edit db)
 }

@@ -90,7 +90,7 @@ pub State is saved_state.Stored {
   fn rules(before: State, after: State, edit tx: saved_state.Tx) {
     // A new table won't compile until it's listed here.
     State { names, price_lists, currency, retired_lists, packs } = after
-    (user_id, is_trainer) = (tx.user_id, tx.role >= Role.trainer.rank())
+    (user_id, is_trainer, at) = (tx.user_id, tx.role >= Role.trainer.rank(), tx.now)
 
     only_own_name = names.all_changes(before.names, (member_id, _, _) => member_id == user_id)
     tx.guard_rule("only a trainer can set someone else's name", only_own_name or is_trainer)
@@ -195,6 +195,22 @@ pub State is saved_state.Stored {
       all_edits(before, after, (_, now) => pack_rules.is_open_or_unquestioned(inside(now))),
     )
     proved require kept_questions
+
+    kept_times = tx.keeps_rule(
+      "a new session has the time at which it was recorded",
+      all_edits(
+        before,
+        after,
+        (was, now) => pack_rules.times_new_sessions(inside(was), inside(now), at),
+      ),
+    )
+    proved require kept_times
+
+    kept_wait = tx.keeps_rule(
+      "a pack isn't closed until each session is confirmed, or its client has had 72 hours",
+      all_edits(before, after, (_, now) => pack_rules.is_open_or_checked(inside(now), at)),
+    )
+    proved require kept_wait
 
     kept_refund = tx.keeps_rule(
       "a pack is closed with exactly the refund that's due",

@@ -164,3 +164,22 @@ test "a pack is closed with no question open and the right refund, and then neve
   expect not may_change("tess", settled, closed(settled, each(209.99, 210.01)))
   expect not may_change("tess", closed(settled, 210), settled)
 }
+
+test "a session is saved with the time that it was recorded, which never changes" {
+  var mistimed = five_pack([:unconfirmed])
+  mistimed.sessions[0].recorded_at =
+    each(none, some(Moment.epoch() - 1s), some(Moment.epoch() + 1s))
+  expect not may_change("tess", each(five_pack([]), five_pack([:unconfirmed])), mistimed)
+}
+
+test "a pack isn't closed with an unconfirmed session that's under 72 hours old" {
+  var pack = five_pack([:confirmed, :unconfirmed, :removed])
+  (age, may_close) = each<(Duration?, Bool)>(
+    (some(-1h), false),
+    (some(72h - 1ms), false),
+    (some(72h), true),
+    (none, true),
+  )
+  pack.sessions[1].recorded_at = age.map(it => Moment.epoch() - it)
+  expect may_change("tess", pack, closed(pack, 150)) == may_close
+}
