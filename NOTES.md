@@ -3,7 +3,6 @@
 ## Open questions
 The brief doesn't settle these. Each has the answer that the app gives today.
 
-- **Can a pack be closed before its client has checked every session?** Yes, since only a question blocks that. The trainer is warned first. But after a client asks to stop, she can record sessions until the refund is zero and close the pack at once, and they can't question any. Closing could instead wait until each session is confirmed, or a few days old.
 - **Which prices are in force on the day that they change?** The new ones, for any purchase that's recorded after the change. A pack that was bought that day and recorded earlier keeps the old ones, so two like packs from one day can have different refunds. New prices could instead start the next day.
 - **Can prices be backdated over ones that clients were shown?** Yes, unless a pack has been recorded at those since. So a purchase that's recorded late can get prices that its client never saw. Backdating could instead be kept for days before the first list.
 - **Can a trainer delete a pack without its client knowing?** Yes, once she has removed its sessions, even if they'd asked to stop. What was paid and said goes with it, and nobody is mailed. It could instead stay on their page, marked as void.
@@ -35,6 +34,7 @@ The brief doesn't settle these. Each has the answer that the app gives today.
 - I'm never charged for more sessions than my pack holds.
 - While my pack is open, I can question any session that counts, even one that I've confirmed.
 - A pack can't be closed while one of its sessions is being questioned.
+- My pack is never closed with a session that I've neither confirmed nor had 72 hours to question.
 - A pack is closed with exactly the refund that was due, and never changes again.
 - Nobody can rewrite a session, or what was said about it.
 - A pack can't be deleted while it has a session that counts. Only deleting it erases a session or a message.
@@ -49,5 +49,6 @@ The brief doesn't settle these. Each has the answer that the app gives today.
 - Each side can write up to 20 messages about one session. After that, a client's question goes without one.
 - A removed session stays on the page, struck out, and can't be brought back.
 - A late or out-of-date request never undoes a newer question or request to stop, or deletes a pack whose figures or status have changed.
+- A session's 72 hours run from when it was recorded, whatever its date, and whether or not the client has asked to stop. One that was saved before the app kept that time counts as old enough.
 - Asking to stop only tells the trainer. The refund is settled when she closes the pack, and she pays it outside the app.
 - A client is mailed when a session is recorded, a question is answered or their pack is closed. Trainers are mailed about each question and each request to stop, up to ten of each for one pack in 24 hours. Any more are still saved and shown.

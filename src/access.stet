@@ -63,7 +63,13 @@ pub fn to_change(db: State, user: User, id: Str, side: Role) -> Opened {
 
 // All that the proofs of State.rules need to know about an edit to one pack. If they get lost in a
 // long mutation, have it claim this.
-pub spec fn is_fair_edit(before: State, after: State, user: User, pack_id: Text) -> Bool {
+pub spec fn is_fair_edit(
+  before: State,
+  after: State,
+  user: User,
+  pack_id: Text,
+  at: Moment,
+) -> Bool {
   owner = before.packs.row(pack_id)?.owner else return false
   was = before.pack(pack_id) else return false
   now = after.pack(pack_id) else return false
@@ -74,7 +80,9 @@ pub spec fn is_fair_edit(before: State, after: State, user: User, pack_id: Text)
     and identical(now.purchase, was.purchase)
     and was.closing is none
     and pack_rules.is_open_or_unquestioned(now)
+    and pack_rules.is_open_or_checked(now, at)
     and pack_rules.is_open_or_refunded(now)
+    and pack_rules.times_new_sessions(was, now, at)
     and pack_rules.keeps_history(was, now)
     and pack_rules.is_part_of(if owner == user.id { :client } else { :trainer }, was, now)
 }

@@ -73,6 +73,8 @@ test "no request that's been overtaken changes a pack" (steps: [Step; 10]) with 
         if request.send() { expect screen_of(gym) == now }
       }
 
+      // The wait mustn't be what refuses a Close that's out of date.
+      if step is :record { wait(72h, jumps: 4) }
       if now.detail.summary != was.detail.summary {
         for call in endings { expect not Request { sender: gym.tess, call }.send() }
       }

@@ -7,7 +7,7 @@ import ../share/price_list { PackSize, PriceList }
 import ../share/refund
 import ./pack_mail { Alert }
 import ./pack_rules
-import ./session { Decision, Note, Session }
+import ./session { Decision, Note, Session, hours_to_check }
 
 // `prices` is a copy of the list that was in force on `day`.
 pub data Purchase { day: time.Date, size: PackSize, paid: Amount, prices: PriceList }
@@ -31,6 +31,9 @@ pub fn Pack.used(self) -> SessionCount { @sessions.count(it => it.status != :rem
 pub fn Pack.left(self) -> Int { @purchase.size - @used() }
 pub fn Pack.questioned(self) -> Int { @sessions.count(it => it.status == :questioned) }
 pub fn Pack.unconfirmed(self) -> Int { @sessions.count(it => it.status == :unconfirmed) }
+
+// A time for each session that holds up closing, or did until then.
+pub fn Pack.wait_ends(self) -> List<Moment> { @sessions.filter_map(it => it.wait_end()) }
 
 // What the client would get back today, or did get when the pack was closed.
 pub fn Pack.refund(self) -> Money {
@@ -87,7 +90,11 @@ spec fn differ_only_at(was: [Session], now: [Session], position: Int) -> Bool {
 pub fn Pack.close(edit self, at: Moment) {
   // The rules would all hold if no pack could ever be closed, so this says exactly when one can.
   claim succeeds
-    == (old @closing is none and every it in old @sessions { it.status != :questioned })
+    == (old @closing is none and every it in old @sessions {
+      it.status != :questioned
+        and (it.status != :unconfirmed or if it.recorded_at is some(start) { start + 72h <= at })
+    })
+
   claim pack_rules.is_part_of(:trainer, old self, self)
   claim if succeeds {
     @closing is not none and pack_rules.is_open_or_refunded(self)
@@ -98,6 +105,14 @@ pub fn Pack.close(edit self, at: Moment) {
   @check_open()
   if @sessions.any(it => it.status == :questioned) {
     fail calls.invalid("This pack can't be closed while one of its sessions is being questioned.")
+  }
+
+  waiting = @wait_ends().count(end => end > at)
+  if waiting > 0 {
+    sessions = waiting.with_noun("session", "sessions")
+    fail calls.invalid(
+      "This pack can't be closed yet. Its client has {hours_to_check} hours to check {sessions}."
+    )
   }
 
   @closing = Closing { at, refund: @refund() }

@@ -35,7 +35,15 @@ test "a session can be on the day of the purchase, but not before it" {
 
 test "closing fixes the refund, and happens once" {
   var pack = five_pack([:confirmed, :unconfirmed, :removed])
+  at = Moment.epoch() + 72h
+  expect pack.close(at - 1ms) fails _
+  pack.close(at)
+  expect pack.closing == Closing { at, refund: 150 }
+  expect pack.close(at) fails _
+}
+
+test "a session that an earlier build saved is old enough" {
+  var pack = five_pack([:unconfirmed])
+  pack.sessions[0].recorded_at = none
   pack.close(Moment.epoch())
-  expect pack.closing == Closing { at: Moment.epoch(), refund: 150 }
-  expect pack.close(Moment.epoch()) fails _
 }

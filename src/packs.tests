@@ -1,14 +1,14 @@
 // These read back what the page shows of a pack. The answers were worked out by hand, from 60 for a
 // single, 270 for five, 480 for ten and 840 for twenty.
 import test_tabs { BrowserTab, css }
-import server/scenarios
+import server/scenarios { wait }
 import ../share/price_list { Offer, offer }
 import ./account { signed_in }
 import ./main { play }
 import ./people { invited }
 import ./prices { publishing }
 import ./sales { Gym, open_gym, selling }
-import ./sessions { newest, recording, train }
+import ./sessions { confirm_each, newest, recording, train }
 import ./stopping { closing, requesting_stop }
 
 pub fn figures(tab: BrowserTab) -> List<Text> { tab.texts(css(".standing dd")) }
@@ -63,6 +63,7 @@ test "a client's page has their open and closed packs, and nobody else's"
   play(() => {
     (gym, (bo, _)) = (open_gym(), invited("Bo"))
     train(gym, 2)
+    confirm_each(gym)
     gym.tess.send(closing(gym))
     _ = gym.tess.send(selling(gym.ann_id, 5, 270))
     tab = gym.ann.open_tab("/")
@@ -131,7 +132,9 @@ test "the trainer's totals, reminders and table have just the open packs"
     bo.ann.send(requesting_stop(bo, true))
     cy.ann.send(Server.sessions.question(newest(cy), "I was away."))
     _ = (with_client(gym, "Di", 3), with_client(gym, "Ed", 5))
-    gym.tess.send(closing(with_client(gym, "Flo", 1)))
+    flo = with_client(gym, "Flo", 1)
+    wait(72h)
+    gym.tess.send(closing(flo))
 
     tab = gym.tess.open_tab("/")
     expect figures(tab) == ["5", "19", "$930"]

@@ -22,6 +22,15 @@ pub data Session {
   recorded_at: Moment? = none,  // Earlier builds didn't save this.
 }
 
+// How long a session that hasn't been confirmed keeps its pack open.
+pub const hours_to_check = 72
+
+// When this session stops holding up its pack, or none if it doesn't have to be waited for.
+pub fn Session.wait_end(self) -> Moment? {
+  if @status is not :unconfirmed { return none }
+  (try @recorded_at) + 1h * hours_to_check
+}
+
 // A question needs no message, so a client who has none left can still ask one.
 pub type Decision = confirm | question(MessageText?) | answer(MessageText) | remove
 

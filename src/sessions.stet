@@ -64,7 +64,7 @@ export mutation record(
   day: time.Date,
   note: Note,
 ) {
-  claim if succeeds { access.is_fair_edit(old db, db, user, pack_id) }
+  claim if succeeds { access.is_fair_edit(old db, db, user, pack_id, old tx.now) }
   claim if succeeds {
     (old db).pack(pack_id) is some(was)
       and db.pack(pack_id) is some(now)
@@ -156,7 +156,10 @@ spec fn is_decided(
 }
 
 fn decide(edit db: State, edit tx: Tx, user: User, seen: Seen<ShownSession>, decision: Decision) {
-  claim if succeeds { access.is_fair_edit(old db, db, user, seen.value.pack_id) }
+  claim if succeeds {
+    access.is_fair_edit(old db, db, user, seen.value.pack_id, old tx.now)
+  }
+
   claim if succeeds { is_decided(old db, db, seen.value, decision, old tx.now) }
 
   ShownSession { pack_id, position, .. } = seen.value

@@ -20,6 +20,17 @@ pub fn train(gym: Gym, count: Int) {
   }
 }
 
+pub fn with_status(gym: Gym, status: Status) -> List<ShownSession> {
+  gym.ann.send(Server.sessions.list(gym.pack_id)).filter(it => it.status == status)
+}
+
+// Has the client confirm each session that has this status.
+pub fn confirm_each(gym: Gym, status: Status = :unconfirmed) {
+  for session in with_status(gym, status) {
+    gym.ann.send(Server.sessions.confirm(Seen.of(session)))
+  }
+}
+
 pub fn newest(gym: Gym) -> Seen<ShownSession> {
   Seen.of(gym.ann.send(Server.sessions.list(gym.pack_id))[0])
 }

@@ -15,7 +15,7 @@ export mutation set_requested(
   stop_changes: Seen<Int>,
   is_requested: Bool,
 ) {
-  claim if succeeds { access.is_fair_edit(old db, db, user, pack_id) }
+  claim if succeeds { access.is_fair_edit(old db, db, user, pack_id, old tx.now) }
 
   var opened = access.to_change(db, user, pack_id, :client)
   if opened.pack.is_stop_requested == is_requested { return }
@@ -28,7 +28,10 @@ export mutation set_requested(
 
 // `seen` has the refund that the trainer agreed to. It's only compared, and never saved.
 export mutation close(user: User, edit db: State, edit tx: Tx, seen: Seen<Summary>) {
-  claim if succeeds { access.is_fair_edit(old db, db, user, seen.value.id) }
+  claim if succeeds {
+    access.is_fair_edit(old db, db, user, seen.value.id, old tx.now)
+  }
+
   claim if succeeds { db.pack(seen.value.id)?.closing?.refund == seen.value.refund }
 
   var opened = access.to_change(db, user, seen.value.id, :trainer)

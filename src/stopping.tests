@@ -1,11 +1,11 @@
 import calls { ExportCall }
 import tasks
 import test_tabs { css }
-import server/scenarios { becomes_true, kill, start }
+import server/scenarios { becomes_true, kill, start, wait }
 import ./main { play, refusal }
 import ./packs { figures }
 import ./sales { Gym, deleting, open_gym }
-import ./sessions { newest, recording, train }
+import ./sessions { confirm_each, newest, recording, train }
 
 pub fn closing(gym: Gym) -> ExportCall<()> { Server.stopping.close(Seen.of(gym.summary())) }
 
@@ -18,6 +18,7 @@ test "a pack closes once its question is settled, either way" with scenarios {
   play(() => {
     gym = open_gym()
     train(gym, 3)
+    wait(72h)
     before_the_question = closing(gym)
     gym.ann.send(Server.sessions.question(newest(gym), "I was away."))
     gym.tess.send(Server.sessions.answer(newest(gym), "You weren't."))
@@ -61,6 +62,7 @@ test "a closed pack takes no changes, even after a restart" with scenarios {
   play(() => {
     gym = open_gym()
     train(gym, 1)
+    confirm_each(gym)
     gym.tess.send(closing(gym))
     kill()
     start([])
@@ -107,6 +109,7 @@ test "of a question and a closing that race, exactly one is saved" with scenario
   play(() => {
     gym = open_gym()
     train(gym, 1)
+    confirm_each(gym)
     racers = [(gym.tess, closing(gym)), (gym.ann, Server.sessions.question(newest(gym), "Wait!"))]
     replies = simulate(only: [], () => tasks.map_index(2, i => racers[i].0.post_call(racers[i].1)))
     expect replies.count(reply => reply.status() == 200) == 1
@@ -120,6 +123,7 @@ test "a client asks to stop, and the trainer closes the pack" with scenarios, te
   play(() => {
     gym = open_gym()
     train(gym, 6)
+    wait(72h)
     ann = gym.ann.open_tab("/packs/{gym.pack_id}")
     for label in ["Ask to stop", "Tell my trainer", "Keep training"] { ann.click(label) }
     expect gym.summary().stage is :active
@@ -132,7 +136,7 @@ test "a client asks to stop, and the trainer closes the pack" with scenarios, te
     expect tess.has_text(css("dialog"), "Ann hasn't confirmed 6 sessions")
     tess.click("Close and refund")
 
-    expect becomes_true(15s, () => ann.is_visible("Closed on Mar 1, 2027, with a refund of $150."))
+    expect becomes_true(15s, () => ann.is_visible("Closed on Mar 4, 2027, with a refund of $150."))
     expect figures(ann) == ["6 of 10", "$150"] and ann.is_visible("Sessions used")
     expect not ann.is_visible("Refund after each session")
     expect ann.count(css("main button")) == 0 and tess.count(css("main button")) == 0
@@ -144,6 +148,7 @@ test "a question that comes while the trainer is closing the pack keeps it open"
   play(() => {
     gym = open_gym()
     train(gym, 1)
+    wait(72h)
     tab = gym.tess.open_tab("/packs/{gym.pack_id}")
     tab.click("Close pack")
     tab.set_network(:late_request(2s))

@@ -3,37 +3,88 @@ import calls { Seen }
 import server/scenarios { kill, start, wait }
 import ./main { play, refusal }
 import ./sales { Gym, open_newer_gym }
-import ./sessions { ShownSession, newest, recording }
+import ./sessions { confirm_each, newest, recording, with_status }
 import ./steps { Request, Step }
 import ./stopping { closing, requesting_stop }
 
-fn unconfirmed(gym: Gym) -> List<ShownSession> {
-  gym.ann.send(Server.sessions.list(gym.pack_id)).filter(it => it.status is :unconfirmed)
-}
+fn is_closed(gym: Gym) -> Bool { Request { sender: gym.tess, call: closing(gym) }.send() }
 
 test "sessions that are recorded after a request to stop can be questioned" with scenarios {
   play(() => {
     gym = open_newer_gym()
-    for _ in 0..3 {
-      gym.tess.send(recording(gym))
-      gym.ann.send(Server.sessions.confirm(newest(gym)))
-    }
-
+    for _ in 0..3 { gym.tess.send(recording(gym)) }
+    confirm_each(gym)
     gym.ann.send(requesting_stop(gym, true))
     for _ in 0..6 { gym.tess.send(recording(gym, "2027-02-19")) }
     expect refusal(gym.tess, closing(gym))
       == "This pack can't be closed yet. Its client has 72 hours to check 6 sessions."
 
-    for session in unconfirmed(gym) {
+    for session in with_status(gym, :unconfirmed) {
       gym.ann.send(Server.sessions.question(Seen.of(session), "I wasn't there."))
     }
 
-    for session in gym.ann.send(Server.sessions.list(gym.pack_id)) {
-      if session.status is :questioned { gym.tess.send(Server.sessions.remove(Seen.of(session))) }
+    for session in with_status(gym, :questioned) {
+      gym.tess.send(Server.sessions.remove(Seen.of(session)))
     }
 
     gym.tess.send(closing(gym))
     expect gym.summary().stage is :closed and gym.summary().refund == 300
+  })
+}
+
+// Records a session on Monday at 10:00, and another on Tuesday at 10:00.
+fn gym_on_tuesday() -> Gym {
+  gym = open_newer_gym()
+  wait(1h)
+  gym.tess.send(recording(gym, "2027-03-01"))
+  wait(24h)
+  gym.tess.send(recording(gym, "2027-03-02"))
+  gym
+}
+
+test "the wait ends 72 hours after the last session was recorded, even after a restart"
+    with scenarios {
+  play(() => {
+    gym = gym_on_tuesday()
+    wait(24h)
+    kill()
+    start([])
+    wait(47h + 59m)
+    expect refusal(gym.tess, closing(gym))
+      == "This pack can't be closed yet. Its client has 72 hours to check 1 session."
+    wait(1m)
+    expect is_closed(gym) and gym.summary().refund == 360
+  })
+}
+
+test "a session that's confirmed isn't waited for" with scenarios {
+  play(() => {
+    gym = gym_on_tuesday()
+    gym.ann.send(Server.sessions.confirm(newest(gym)))
+    confirms_both = each(true, false)
+    if confirms_both {
+      confirm_each(gym)
+    } else {
+      wait(47h + 59m)
+      expect not is_closed(gym)
+      wait(1m)
+    }
+
+    expect is_closed(gym) and gym.summary().refund == 360
+  })
+}
+
+test "a question blocks closing however old it is, and however late it came" with scenarios {
+  play(() => {
+    gym = open_newer_gym()
+    gym.tess.send(recording(gym))
+    wait(80h)
+    gym.ann.send(Server.sessions.question(newest(gym), "I was away."))
+    expect not is_closed(gym)
+    wait(168h)
+    expect not is_closed(gym)
+    confirm_each(gym, :questioned)
+    expect is_closed(gym) and gym.summary().refund == 420
   })
 }
 
@@ -61,10 +112,8 @@ fn Model.pass(edit self, hours: Int) {
 }
 
 fn Model.hours_to_wait(self, gym: Gym) -> Int {
-  unconfirmed(gym).map(it => @hours_left[it.position]).max() else 0
+  with_status(gym, :unconfirmed).map(it => @hours_left[it.position]).max() else 0
 }
-
-fn is_closed(gym: Gym) -> Bool { Request { sender: gym.tess, call: closing(gym) }.send() }
 
 test "whatever has gone before, a pack can be closed just when its client's time is up" (
   events: [Event; 10],
@@ -78,10 +127,7 @@ test "whatever has gone before, a pack can be closed just when its client's time
       if model.hours_to_wait(gym) > 0 or gym.summary().questioned > 0 { expect not is_closed(gym) }
     }
 
-    for session in gym.ann.send(Server.sessions.list(gym.pack_id)) {
-      if session.status is :questioned { gym.ann.send(Server.sessions.confirm(Seen.of(session))) }
-    }
-
+    confirm_each(gym, :questioned)
     if model.hours_to_wait(gym) > 0 {
       model.pass(model.hours_to_wait(gym) - 1)
       expect not is_closed(gym)
