@@ -33,7 +33,10 @@ pub fn Pack.questioned(self) -> Int { @sessions.count(it => it.status == :questi
 pub fn Pack.unconfirmed(self) -> Int { @sessions.count(it => it.status == :unconfirmed) }
 
 // A time for each session that holds up closing, or did until then.
-pub fn Pack.wait_ends(self) -> List<Moment> { @sessions.filter_map(it => it.wait_end()) }
+pub fn Pack.wait_ends(self) -> List<Moment> {
+  if @closing is not none { return [] }
+  @sessions.filter_map(it => it.wait_end())
+}
 
 // What the client would get back today, or did get when the pack was closed.
 pub fn Pack.refund(self) -> Money {

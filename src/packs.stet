@@ -17,6 +17,7 @@ import ./state { State }
 pub type Stage = questioned | stopping | used_up | running_low | active | closed
 
 // `side` is the reader's part in the pack. `recorded` also counts the sessions that were removed.
+// `wait_ends` has the end of each unconfirmed session's 72 hours, even if that's past.
 pub data Summary {
   key id: Text,
   client_id: Text,
@@ -31,6 +32,7 @@ pub data Summary {
   recorded: Int,
   unconfirmed: Int,
   questioned: Int,
+  wait_ends: List<Moment>,
   paid: Amount,
   refund: Money,
   currency: Currency,
@@ -161,6 +163,7 @@ pub fn summarize(db: State, opened: Opened) -> Summary {
     recorded: pack.sessions.size,
     unconfirmed: pack.unconfirmed(),
     questioned: pack.questioned(),
+    wait_ends: pack.wait_ends(),
     paid: pack.purchase.paid,
     refund: pack.refund(),
     currency: db.currency,

@@ -1,5 +1,6 @@
 // A pack isn't closed until its client has had a chance to check each session.
 import calls { Seen }
+import test_tabs { BrowserTab, css }
 import server/scenarios { kill, start, wait }
 import ./main { play, refusal }
 import ./sales { Gym, open_newer_gym }
@@ -9,7 +10,10 @@ import ./stopping { closing, requesting_stop }
 
 fn is_closed(gym: Gym) -> Bool { Request { sender: gym.tess, call: closing(gym) }.send() }
 
-test "sessions that are recorded after a request to stop can be questioned" with scenarios {
+fn notices(tab: BrowserTab) -> List<Text> { tab.texts(css(".wait")) }
+
+test "sessions that are recorded after a request to stop can be questioned"
+    with scenarios, test_tabs {
   play(() => {
     gym = open_newer_gym()
     for _ in 0..3 { gym.tess.send(recording(gym)) }
@@ -18,6 +22,13 @@ test "sessions that are recorded after a request to stop can be questioned" with
     for _ in 0..6 { gym.tess.send(recording(gym, "2027-02-19")) }
     expect refusal(gym.tess, closing(gym))
       == "This pack can't be closed yet. Its client has 72 hours to check 6 sessions."
+    held = "6 sessions hold up closing until Mar 4, 2027, 9:00 AM."
+    expect notices(gym.tess.open_tab("/packs/{gym.pack_id}"))
+      == ["{held} That ends sooner if Ann confirms them."]
+    for address in ["/", "/packs/{gym.pack_id}"] {
+      expect notices(gym.ann.open_tab(address))
+        == ["{held} That gives you time to question them, and ends sooner if you confirm them."]
+    }
 
     for session in with_status(gym, :unconfirmed) {
       gym.ann.send(Server.sessions.question(Seen.of(session), "I wasn't there."))
@@ -85,6 +96,46 @@ test "a question blocks closing however old it is, and however late it came" wit
     expect not is_closed(gym)
     confirm_each(gym, :questioned)
     expect is_closed(gym) and gym.summary().refund == 420
+  })
+}
+
+test "a page that's left open counts the sessions down, and then offers to close the pack"
+    with scenarios, test_tabs {
+  set_time_limit(5m)
+  play(() => {
+    gym = gym_on_tuesday()
+    wait(47h + 59m)
+    tab = gym.tess.open_tab("/packs/{gym.pack_id}")
+    until = "up closing until Mar 5, 2027, 10:00 AM. That ends sooner if Ann confirms"
+    expect notices(tab) == ["2 sessions hold {until} them."]
+    wait(1m)
+    expect notices(tab) == ["1 session holds {until} it."]
+    wait(23h + 59m)
+    expect tab.is_disabled("Close pack")
+    wait(1m)
+    expect notices(tab).is_empty()
+    for label in ["Close pack", "Close and refund"] { tab.click(label) }
+    expect gym.summary().stage is :closed
+  })
+}
+
+test "the trainer isn't told that a pack can be closed while it waits" with scenarios, test_tabs {
+  play(() => {
+    gym = open_newer_gym()
+    for _ in 0..10 { gym.tess.send(recording(gym)) }
+    gym.ann.send(Server.sessions.confirm(newest(gym)))
+    tab = gym.tess.open_tab("/")
+    held = "9 sessions hold up closing until Mar 4, 2027, 9:00 AM."
+    expect tab.texts(css(".to-do p")) == ["Ann has no sessions left. {held}"]
+
+    gym.ann.send(requesting_stop(gym, true))
+    wait(5s)
+    expect tab.texts(css(".to-do p")) == ["Ann has asked to stop, for a refund of $0. {held}"]
+
+    gym.ann.send(requesting_stop(gym, false))
+    confirm_each(gym)
+    wait(5s)
+    expect tab.texts(css(".to-do p")) == ["Ann has no sessions left, so the pack can be closed."]
   })
 }
 

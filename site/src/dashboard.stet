@@ -6,6 +6,7 @@ import extra/data_table { column }
 import ../../share/money { Currency }
 import ../../src/packs { Summary }
 import ../../src/prices { CurrentPrices }
+import ./closing_wait { Wait, closing_wait }
 import ./formats { cash, session_count }
 import ./pack_parts { StageBadge }
 import ./sale_dialog { ClientPicker, SaleDialog }
@@ -75,28 +76,35 @@ view Totals(open: List<Summary>, currency: Currency) {
 }
 
 view ToDo(open: List<Summary>) {
-  live waiting = open.filter(pack => news_of(pack) is not none).sorted_by(pack => Int(pack.stage))
+  live waiting =
+    open.filter(pack => news_of(pack, none) is not none).sorted_by(pack => Int(pack.stage))
 
   if @waiting.is_empty() { return }
   <div class="stack">
     <h2>"Needs your attention"</h2>
     <ul class="to-do">
-      for pack in @waiting {
-        <li>
-          <a class="card person {pack.stage.name}" href="/packs/{pack.id}">
-            <Avatar name={pack.client} aria-hidden="true"/>
-            <p><strong>{pack.client}</strong> " {news_of(pack) else ""}"</p>
-          </a>
-        </li>
-      }
+      for pack in @waiting { <Reminder pack={pack}/> }
     </ul>
   </div>
 }
 
-fn news_of(pack: Summary) -> Text? {
+view Reminder(pack: Summary) {
+  live closing = closing_wait(pack)
+
+  <li>
+    <a class="card person {pack.stage.name}" href="/packs/{pack.id}">
+      <Avatar name={pack.client} aria-hidden="true"/>
+      <p><strong>{pack.client}</strong> " {news_of(pack, @closing.wait) else ""}"</p>
+    </a>
+  </li>
+}
+
+fn news_of(pack: Summary, wait: Wait?) -> Text? {
+  delay = wait.map(it => " {it.describe()}") else ""
   match pack.stage {
     :questioned => "is questioning {session_count(pack.questioned)}."
-    :stopping => "has asked to stop, for a refund of {cash(pack.refund, pack.currency)}."
+    :stopping => "has asked to stop, for a refund of {cash(pack.refund, pack.currency)}.{delay}"
+    :used_up if wait is not none => "has no sessions left.{delay}"
     :used_up => "has no sessions left, so the pack can be closed."
     :running_low => "has {session_count(pack.left)} left."
     :active | :closed => none

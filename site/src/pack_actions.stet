@@ -7,11 +7,13 @@ import widgets/dialog
 import ../../src/packs { Detail, Summary }
 import ../../src/sales
 import ../../src/stopping
+import ./closing_wait { closing_wait }
 import ./formats { cash, session_count }
 import ./session_dialog { SessionDialog }
 
 pub view TrainerActions(pack: Summary) {
   live decision = calls.deciding_on(pack)
+  live closing = closing_wait(pack)
   var is_recording = false
 
   fn close() {
@@ -38,7 +40,9 @@ pub view TrainerActions(pack: Summary) {
     if pack.used == 0 {
       <button class="ghost" on.click={await delete()}>"Delete"</button>
     }
-    <button disabled={pack.questioned > 0} on.click={await close()}>"Close pack"</button>
+    <button disabled={pack.questioned > 0 or @closing.wait is not none} on.click={await close()}>
+      "Close pack"
+    </button>
     if pack.left > 0 {
       <button class="primary" on.click={@is_recording = true}>
         <Icon name={icons.plus}/>

@@ -1,6 +1,7 @@
 // The pieces that show a pack at a glance.
 import locale
 import ../../src/packs { Stage, Summary }
+import ./closing_wait { WaitNotice }
 import ./formats { cash }
 
 pub fn title_of(pack: Summary) -> Text {
@@ -79,6 +80,7 @@ pub view PackList(packs: List<Summary>, extra: view(Summary)) {
         <a class="button" href="/packs/{pack.id}">"Sessions and refund"</a>
       </div>
       <Standing pack={pack}/>
+      <WaitNotice pack={pack}/>
       extra(pack)
     </article>
   }

@@ -1,6 +1,7 @@
 // One pack. Its client and the trainer see the same figures, with different buttons.
 import ../../src/packs
 import ../../src/sessions
+import ./closing_wait { WaitNotice }
 import ./layout { Shell }
 import ./pack_actions { ClientActions, StoppingNotice, TrainerActions }
 import ./pack_parts { StageBadge, Standing, purchase_line, title_of }
@@ -37,6 +38,7 @@ view PackScreen(id: Text) at "/packs/{id}" in Shell {
     }
   </header>
   <StoppingNotice detail={@detail}/>
+  <WaitNotice pack={@pack}/>
   <Standing pack={@pack}/>
   <div class="pack-columns">
     <section class="card stack">
