@@ -6,7 +6,7 @@ import ./sessions { newest, train }
 import ./steps { Step }
 import ./stopping { closing, requesting_stop }
 
-fn mail_to(name: Str, since: Checkpoint) -> List<Text> {
+pub fn mail_to(name: Str, since: Checkpoint) -> List<Text> {
   since.outgoing_calls("MAIL {name}@example.com").map(call => Text(call.body.trim())).sorted()
 }
 
