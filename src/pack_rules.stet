@@ -9,10 +9,6 @@ pub fn is_untouched(pack: Pack) -> Bool {
   pack.sessions.is_empty() and not pack.is_stop_requested and pack.closing is none
 }
 
-pub fn may_be_deleted(pack: Pack) -> Bool {
-  pack.closing is none and pack.sessions.all(it => it.status == :removed)
-}
-
 pub fn is_open_or_unquestioned(pack: Pack) -> Bool {
   pack.closing is none or pack.sessions.all(it => it.status != :questioned)
 }

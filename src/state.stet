@@ -128,13 +128,17 @@ pub State is saved_state.Stored {
     )
     proved require kept_list_currency
 
+    kept_packs = tx.keeps_rule(
+      "no pack is ever erased",
+      packs.all_changes(before.packs, (_, _, now) => now is not none),
+    )
+    proved require kept_packs
+
     kept_sales = tx.keeps_rule(
-      "only a trainer adds or deletes a pack, which is unused and isn't her own",
+      "only a trainer adds a pack, which is unused and isn't her own",
       packs.all_changes(before.packs, (_, was, now) => match (was, now) {
         (none, some(row)) =>
           is_trainer and row.owner != user_id and pack_rules.is_untouched(inside(row))
-        (some(row), none) =>
-          is_trainer and row.owner != user_id and pack_rules.may_be_deleted(inside(row))
         else => true
       }),
     )

@@ -119,11 +119,11 @@ test "prices can't be backdated past a pack in the change that sells it" {
   expect broken == "prices aren't backdated past a pack that's been sold"
 }
 
-test "only a trainer deletes a pack, which is open and unused" {
-  expect is_allowed("tess", db => db.packs.remove("1"))
-  expect not is_allowed(each("ann", "bo"), db => db.packs.remove("1"))
-  kept = each(five_pack([:questioned]), closed(five_pack([]), 270))
-  expect broken_by("tess", kept, db => db.packs.remove("1")) != ""
+test "nobody erases a pack" {
+  kept =
+    each(five_pack([]), five_pack([:removed]), five_pack([:questioned]), closed(five_pack([]), 270))
+  expect broken_by(each("tess", "ann", "bo"), kept, db => db.packs.remove("1"))
+    == "no pack is ever erased"
 }
 
 test "nobody changes whose a pack is, or what was paid" {
