@@ -5,7 +5,6 @@ The brief doesn't settle these. Each has the answer that the app gives today.
 
 - **Which prices are in force on the day that they change?** The new ones, for any purchase that's recorded after the change. A pack that was bought that day and recorded earlier keeps the old ones, so two like packs from one day can have different refunds. New prices could instead start the next day.
 - **Can prices be backdated over ones that clients were shown?** Yes, unless a pack has been recorded at those since. So a purchase that's recorded late can get prices that its client never saw. Backdating could instead be kept for days before the first list.
-- **Can a trainer delete a pack without its client knowing?** Yes, once she has removed its sessions, even if they'd asked to stop. What was paid and said goes with it, and nobody is mailed. It could instead stay on their page, marked as void.
 - **Can a disabled client's pack be used?** Yes. A trainer can sell them one, record sessions and close it, while they can't sign in to question any. Sales and sessions could instead be refused.
 - **How are people with one name or role told apart?** Often they aren't. A client can take anyone's name, and only People and the client picker show an address. Every trainer sees any trainer's messages as "You".
 - **Does a questioned session count as used?** Yes, until the trainer removes it. The page also shows the refund without it.
@@ -18,7 +17,7 @@ The brief doesn't settle these. Each has the answer that the app gives today.
 - A client sees today's prices and their own packs, and nothing about anyone else's.
 - Only a pack's client can confirm or question its sessions, or ask to stop.
 - A trainer sees every client and every pack.
-- Only a trainer can set prices, record a purchase, record or remove a session, or close a pack.
+- Only a trainer can set prices, record a purchase, record or remove a session, or close or void a pack.
 - Nobody is the trainer of their own pack.
 
 ### Money
@@ -37,7 +36,8 @@ The brief doesn't settle these. Each has the answer that the app gives today.
 - My pack is never closed with a session that I've neither confirmed nor had 72 hours to question.
 - A pack is closed with exactly the refund that was due, and never changes again.
 - Nobody can rewrite a session, or what was said about it.
-- A pack can't be deleted while it has a session that counts. Only deleting it erases a session or a message.
+- No pack of mine is ever erased, nor what I paid or said.
+- A pack can only be voided while it's open and has no session that counts. It then offers no sessions and no refund, and never changes again.
 
 ## Other rules
 - The cheapest mix may cover more sessions than were used, as when a 5-pack costs less than four singles. Each pack is refunded by itself.
@@ -48,7 +48,9 @@ The brief doesn't settle these. Each has the answer that the app gives today.
 - There's one currency, which can't be changed while there are any packs. Changing it retires all the earlier prices, which are then neither shown nor sold.
 - Each side can write up to 20 messages about one session. After that, a client's question goes without one.
 - A removed session stays on the page, struck out, and can't be brought back.
-- A late or out-of-date request never undoes a newer question or request to stop, or deletes a pack whose figures or status have changed.
+- A void pack stays on both sides' pages, marked, with when it was voided, what was paid, and its sessions and messages. It adds to no total, and needs nobody's attention.
+- An invitation can't be withdrawn from someone who has a pack, even a void one. The trainer is told to disable them.
+- A late or out-of-date request never undoes a newer question or request to stop, or voids a pack whose figures or status have changed.
 - A session's 72 hours run from when it was recorded, whatever its date, and whether or not the client has asked to stop. One that was saved before the app kept that time counts as old enough.
 - Asking to stop only tells the trainer. The refund is settled when she closes the pack, and she pays it outside the app.
-- A client is mailed when a session is recorded, a question is answered or their pack is closed. Trainers are mailed about each question and each request to stop, up to ten of each for one pack in 24 hours. Any more are still saved and shown.
+- A client is mailed when a session is recorded, a question is answered or their pack is closed or voided. No mail has an amount. Trainers are mailed about each question and each request to stop, up to ten of each for one pack in 24 hours. Any more are still saved and shown.

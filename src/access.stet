@@ -49,7 +49,9 @@ pub fn to_read(db: State, user: User, id: Str) -> Opened {
 // Returns a pack for a change that only `side` may make.
 pub fn to_change(db: State, user: User, id: Str, side: Role) -> Opened {
   claim succeeds
-    == (open(db, user, id) is some(opened) and opened.side == side and opened.pack.closing is none)
+    == (open(db, user, id) is some(opened)
+      and opened.side == side
+      and pack_rules.is_open(opened.pack))
   claim if succeeds { identical(open(db, user, id), some(result)) }
 
   opened = to_read(db, user, id)
@@ -78,7 +80,8 @@ pub spec fn is_fair_edit(
     and after.packs.row(pack_id)?.owner == owner
     and (owner == user.id or is_trainer(user))
     and identical(now.purchase, was.purchase)
-    and was.closing is none
+    and pack_rules.is_open(was)
+    and pack_rules.is_fair_if_void(now, at, before.currency)
     and pack_rules.is_open_or_unquestioned(now)
     and pack_rules.is_open_or_checked(now, at)
     and pack_rules.is_open_or_refunded(now)

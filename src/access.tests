@@ -85,7 +85,7 @@ fn set_up_users(name: Str) -> Customer {
   tess.send(Server.sessions.answer(as_tess_sees(disputed), "{name} was there."))
   tess.send(Server.sessions.remove(as_tess_sees(finished)))
   tess.send(closing(finished))
-  tess.send(Server.sales.delete(Seen.of(mistake)))
+  tess.send(Server.sales.void(Seen.of(mistake)))
   tess.send(publishing(tess, usual_offers(), "2027-03-01"))
 
   Customer {

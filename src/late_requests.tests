@@ -3,19 +3,19 @@ import test_tabs
 import server/scenarios { wait }
 import ./main { play }
 import ./packs { Detail }
-import ./sales { Gym, deleting, open_gym }
+import ./sales { Gym, voiding, open_gym }
 import ./sessions { ShownSession }
 import ./steps { Request, Step }
 import ./stopping { closing }
 
-test "a pack isn't deleted unaware that its client has just asked for their money back"
+test "a pack isn't voided unaware that its client has just asked for their money back"
     with scenarios, test_tabs {
   play(() => {
     gym = open_gym()
     tab = gym.tess.open_tab("/packs/{gym.pack_id}")
-    tab.click("Delete")
+    tab.click("Void")
     expect Step.ask_to_stop.is_accepted(gym)
-    tab.click("Delete pack")
+    tab.click("Void pack")
     expect gym.ann.open_tab("/").is_visible("Asked to stop")
   })
 }
@@ -60,7 +60,7 @@ test "no request that's been overtaken changes a pack" (steps: [Step; 10]) with 
     gym = open_gym()
     var held = List<(Step, Screen, Request)>(), overtaken = List<Request>()
     for step in steps {
-      (was, endings) = (screen_of(gym), [closing(gym), deleting(gym)])
+      (was, endings) = (screen_of(gym), [closing(gym), voiding(gym)])
       for other in Step.all {
         if other.request(gym) is some(request) { held.push((other, was, request)) }
       }

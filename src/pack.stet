@@ -2,7 +2,7 @@
 import calls
 import time
 import ../share/cover { SessionCount }
-import ../share/money { Amount, Money }
+import ../share/money { Amount, Currency, Money }
 import ../share/price_list { PackSize, PriceList }
 import ../share/refund
 import ./pack_mail { Alert }
@@ -14,6 +14,9 @@ pub data Purchase { day: time.Date, size: PackSize, paid: Amount, prices: PriceL
 
 pub data Closing { at: Moment, refund: Money }
 
+// The trainer's currency can change once her packs are all void, so each keeps its own.
+pub data Voiding { at: Moment, currency: Currency }
+
 // A session is known by its position, so one that's removed stays in the list.
 pub data Pack {
   purchase: Purchase,
@@ -22,13 +25,18 @@ pub data Pack {
   stop_changes: Int = 0,  // how often that request has been made or taken back
   closing: Closing? = none,
   recent_alerts: List<Alert> = [],
+  voiding: Voiding? = none,
 } where sessions.count(it => it.status != :removed) <= purchase.size
 
 // A pack that has just been sold.
 pub fn Pack.new(purchase: Purchase) -> Pack { Pack { purchase } }
 
 pub fn Pack.used(self) -> SessionCount { @sessions.count(it => it.status != :removed) }
-pub fn Pack.left(self) -> Int { @purchase.size - @used() }
+
+pub fn Pack.left(self) -> Int {
+  if @voiding is none { @purchase.size - @used() } else { 0 }
+}
+
 pub fn Pack.questioned(self) -> Int { @sessions.count(it => it.status == :questioned) }
 pub fn Pack.unconfirmed(self) -> Int { @sessions.count(it => it.status == :unconfirmed) }
 
@@ -40,6 +48,7 @@ pub fn Pack.wait_ends(self) -> List<Moment> {
 
 // What the client would get back today, or did get when the pack was closed.
 pub fn Pack.refund(self) -> Money {
+  if @voiding is not none { return 0 }
   @closing?.refund else refund.due(@purchase.prices, @purchase.paid, @used())
 }
 
@@ -47,10 +56,13 @@ pub fn Pack.check_open(self) {
   if @closing is not none {
     fail calls.invalid("This pack has been closed, so it can't change.")
   }
+
+  if @voiding is not none { fail calls.invalid("This pack is void, so it can't change.") }
 }
 
 pub fn Pack.record(edit self, day: time.Date, note: Note, at: Moment) {
-  claim succeeds == (old @closing is none and old @used() < @purchase.size and day >= @purchase.day)
+  claim succeeds
+    == (pack_rules.is_open(old self) and old @used() < @purchase.size and day >= @purchase.day)
   claim if succeeds {
     @sessions == old @sessions + [Session { day, note, recorded_at: at }]
   }
@@ -93,7 +105,7 @@ spec fn differ_only_at(was: [Session], now: [Session], position: Int) -> Bool {
 pub fn Pack.close(edit self, at: Moment) {
   // The rules would all hold if no pack could ever be closed, so this says exactly when one can.
   claim succeeds
-    == (old @closing is none and every it in old @sessions {
+    == (pack_rules.is_open(old self) and every it in old @sessions {
       it.status != :questioned
         and (it.status != :unconfirmed or if it.recorded_at is some(start) { start + 72h <= at })
     })
@@ -119,4 +131,17 @@ pub fn Pack.close(edit self, at: Moment) {
   }
 
   @closing = Closing { at, refund: @refund() }
+}
+
+pub fn Pack.void(edit self, voiding: Voiding) {
+  claim succeeds
+    == (pack_rules.is_open(old self) and every it in old @sessions { it.status == :removed })
+  claim if succeeds { identical(self, Pack { ..old self, voiding }) }
+
+  @check_open()
+  if @used() > 0 {
+    fail calls.invalid("This pack has been used, so close it instead.")
+  }
+
+  @voiding = voiding
 }

@@ -16,6 +16,7 @@ pub table News | to: Role | subject: Str {
   recorded     | :client  | "You have a session to confirm"
   answered     | :client  | "Your trainer has answered your question"
   closed       | :client  | "Your pack has been closed"
+  voided       | :client  | "Your pack has been voided"
   questioned   | :trainer | "A client has a question about a session"
   stopping     | :trainer | "A client has asked to stop"
 }

@@ -1,12 +1,22 @@
 // How a saved pack may change. State.rules applies these to every write. They don't use Pack's
 // methods, so that a mistake in one of those isn't in its rule too.
+import ../share/money { Currency }
 import ../share/refund
-import ./pack { Pack }
+import ./pack { Pack, Voiding }
 import ./roles { Role }
 import ./session { Session, Status }
 
+pub fn is_open(pack: Pack) -> Bool { pack.closing is none and pack.voiding is none }
+
 pub fn is_untouched(pack: Pack) -> Bool {
-  pack.sessions.is_empty() and not pack.is_stop_requested and pack.closing is none
+  pack.sessions.is_empty() and not pack.is_stop_requested and is_open(pack)
+}
+
+pub fn is_fair_if_void(pack: Pack, at: Moment, currency: Currency) -> Bool {
+  voiding = pack.voiding else return true
+  voiding == Voiding { at, currency }
+    and pack.closing is none
+    and pack.sessions.all(it => it.status == :removed)
 }
 
 pub fn is_open_or_unquestioned(pack: Pack) -> Bool {
@@ -51,7 +61,9 @@ fn continues(was: Session, now: Session) -> Bool {
 // Whether all that has changed is for `side` to change.
 pub fn is_part_of(side: Role, was: Pack, now: Pack) -> Bool {
   leaves_the_rest = match side {
-    :client => now.sessions.size == was.sessions.size and now.closing == was.closing
+    :client => now.sessions.size == was.sessions.size
+      and now.closing == was.closing
+      and now.voiding == was.voiding
     :trainer => now.is_stop_requested == was.is_stop_requested
   }
 

@@ -14,7 +14,7 @@ import ./roles { Role }
 import ./state { State }
 
 // What matters most about a pack just now, from the most urgent down.
-pub type Stage = questioned | stopping | used_up | running_low | active | closed
+pub type Stage = questioned | stopping | used_up | running_low | active | closed | void
 
 // `side` is the reader's part in the pack. `recorded` also counts the sessions that were removed.
 // `wait_ends` has the end of each unconfirmed session's 72 hours, even if that's past.
@@ -36,6 +36,7 @@ pub data Summary {
   paid: Amount,
   refund: Money,
   currency: Currency,
+  voided_at: Moment?,
 }
 
 pub Summary is fields.Fields
@@ -60,11 +61,17 @@ spec fn Summary.is_true_of(self, pack: Pack) -> Bool {
   Purchase { day, size, paid, prices } = pack.purchase
   (@bought, @size, @paid) == (day, size, paid)
     and @used == pack.sessions.count(it => it.status != :removed)
-    and @left == size - @used
     and @questioned == pack.sessions.count(it => it.status == :questioned)
     and @unconfirmed == pack.sessions.count(it => it.status == :unconfirmed)
-    and (@stage == :closed) == (pack.closing is not none)
-    and @refund == (pack.closing?.refund else refund.due(prices, paid, @used))
+    and @voided_at == pack.voiding?.at
+    and (@stage == :void) == (pack.voiding is not none)
+    and if pack.voiding is not none {
+      @left == 0 and @refund == 0
+    } else {
+      @left == size - @used
+        and (@stage == :closed) == (pack.closing is not none)
+        and @refund == (pack.closing?.refund else refund.due(prices, paid, @used))
+    }
 }
 
 // Whether this describes the pack that's saved under its id.
@@ -72,7 +79,7 @@ spec fn Summary.is_true_in(self, db: State) -> Bool {
   db.pack(@id) is some(pack)
     and @is_true_of(pack)
     and db.packs.row(@id)?.owner == @client_id
-    and @currency == db.currency
+    and @currency == (pack.voiding?.currency else db.currency)
 }
 
 spec fn are_true_and_distinct(summaries: [Summary], db: State) -> Bool {
@@ -142,7 +149,8 @@ pub fn summarize_each(db: State, packs: [Opened]) -> List<Summary> {
 
 pub fn summarize(db: State, opened: Opened) -> Summary {
   claim result.is_true_of(opened.pack)
-  claim (result.id, result.client_id, result.currency) == (opened.id, opened.client_id, db.currency)
+  claim (result.id, result.client_id) == (opened.id, opened.client_id)
+  claim result.currency == (opened.pack.voiding?.currency else db.currency)
 
   // Nobody is shown a charge for more sessions than they bought, or a refund that can't be right.
   claim result.used <= result.size and 0 <= result.left <= result.size
@@ -166,11 +174,13 @@ pub fn summarize(db: State, opened: Opened) -> Summary {
     wait_ends: pack.wait_ends(),
     paid: pack.purchase.paid,
     refund: pack.refund(),
-    currency: db.currency,
+    currency: pack.voiding?.currency else db.currency,
+    voided_at: pack.voiding?.at,
   }
 }
 
 fn stage_of(pack: Pack) -> Stage {
+  if pack.voiding is not none { return :void }
   if pack.closing is not none { return :closed }
   if pack.questioned() > 0 { return :questioned }
   if pack.is_stop_requested { return :stopping }

@@ -71,7 +71,7 @@ Invitation is backend.Change {
 // Removes someone who hasn't accepted, which ends their link and frees their address.
 export mutation withdraw(staff: Staff, edit db: State, edit tx: Tx, id: Text) {
   if db.packs.count_by(it => it.client, id) > 0 {
-    fail calls.invalid("They have a pack. Delete that first, or disable their account instead.")
+    fail calls.invalid("They have a pack on record, so disable their account instead.")
   }
 
   members.withdraw_invitation(edit tx, id, members.as_staff(staff), database)

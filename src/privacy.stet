@@ -54,7 +54,7 @@ pub fn queries_keep_secrets(a: State, b: State, client: User, query: Query) -> P
 pub type Mutation =
   | rename(Edit<UserName>)
   | sell(Seen<List<Offer>>, Sale)
-  | delete(Seen<Summary>)
+  | void(Seen<Summary>)
   | record(Text, Seen<Int>, time.Date, Note)
   | confirm(Seen<ShownSession>)
   | question(Seen<ShownSession>, MessageText)
@@ -82,7 +82,8 @@ pub fn mutations_keep_secrets(
     :rename(name) => writes_alike(edit a, edit b, it => account.rename(client, edit it.db, name))
     :sell(offers, sale) =>
       writes_alike(edit a, edit b, it => sales.sell(client, edit it.db, edit it.tx, offers, sale))
-    :delete(seen) => writes_alike(edit a, edit b, it => sales.delete(client, edit it.db, seen))
+    :void(seen) =>
+      writes_alike(edit a, edit b, it => sales.void(client, edit it.db, edit it.tx, seen))
     :record(id, seen, day, note) => writes_alike(
       edit a,
       edit b,

@@ -1,4 +1,4 @@
-// Recording a purchase, and deleting one that was a mistake.
+// Recording a purchase, and voiding one that was a mistake.
 import calls { Seen }
 import time
 import server/backend { Tx, User }
@@ -7,7 +7,8 @@ import ../share/money { Amount }
 import ../share/price_list { Offer, PackSize }
 import ./access
 import ./dates
-import ./pack { Pack, Purchase }
+import ./pack { Pack, Purchase, Voiding }
+import ./pack_mail
 import ./packs { Summary }
 import ./state { State }
 
@@ -49,12 +50,17 @@ export mutation sell(
   id
 }
 
-export mutation delete(user: User, edit db: State, seen: Seen<Summary>) {
-  opened = access.to_change(db, user, seen.value.id, :trainer)
-  if opened.pack.used() > 0 {
-    fail calls.invalid("This pack has been used, so close it instead.")
+export mutation void(user: User, edit db: State, edit tx: Tx, seen: Seen<Summary>) {
+  claim if succeeds {
+    access.is_fair_edit(old db, db, user, seen.value.id, old tx.now)
   }
 
-  seen.check_unchanged(packs.summarize(db, opened), message: packs.just_changed)
-  db.packs.remove(opened.id)
+  claim if succeeds { db.pack(seen.value.id)?.voiding is not none }
+
+  var opened = access.to_change(db, user, seen.value.id, :trainer)
+  as_it_was = packs.summarize(db, opened)
+  opened.pack.void(Voiding { at: tx.now, currency: db.currency })
+  seen.check_unchanged(as_it_was, message: packs.just_changed)
+  pack_mail.tell(edit tx, :voided, edit opened)
+  opened.save(edit db)
 }

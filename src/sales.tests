@@ -25,7 +25,7 @@ pub fn open_newer_gym() -> Gym {
 
 pub fn Gym.summary(self) -> Summary { @tess.send(Server.packs.detail(@pack_id)).summary }
 
-pub fn deleting(gym: Gym) -> ExportCall<()> { Server.sales.delete(Seen.of(gym.summary())) }
+pub fn voiding(gym: Gym) -> ExportCall<()> { Server.sales.void(Seen.of(gym.summary())) }
 
 pub fn selling(
   client_id: Str,
@@ -76,15 +76,21 @@ test "prices can't be backdated past a purchase, and its currency stays" with sc
   })
 }
 
-test "an invitation can't be withdrawn until its client's packs are deleted" with scenarios {
+test "an invitation can't be withdrawn from someone who has a pack, even a void one"
+    with scenarios {
   play(() => {
     tess = trainer_with_prices()
     tess.send(Server.people.invite("Bo", "bo@example.com"))
     bo_id = id_of(tess, "bo")
     pack_id = tess.send(selling(bo_id, 5, 270))
-    expect refusal(tess, Server.people.withdraw(bo_id)).starts_with("They have a pack")
-    tess.send(Server.sales.delete(Seen.of(tess.send(Server.packs.detail(pack_id)).summary)))
-    tess.send(Server.people.withdraw(bo_id))
+    has_pack = "They have a pack on record, so disable their account instead."
+    expect refusal(tess, Server.people.withdraw(bo_id)) == has_pack
+    tess.send(Server.sales.void(Seen.of(tess.send(Server.packs.detail(pack_id)).summary)))
+    expect refusal(tess, Server.people.withdraw(bo_id)) == has_pack
+
+    tess.send(Server.people.invite("Cy", "cy@example.com"))
+    tess.send(Server.people.withdraw(id_of(tess, "cy")))
+    expect not tess.send(Server.people.list()).any(it => it.name == "Cy")
   })
 }
 
@@ -140,13 +146,13 @@ test "a price that changes while the form is open isn't charged unseen" with sce
   })
 }
 
-test "a trainer deletes a pack that she recorded by mistake" with scenarios, test_tabs {
+test "a trainer voids a pack that she recorded by mistake" with scenarios, test_tabs {
   play(() => {
     gym = open_gym()
     tab = gym.tess.open_tab("/packs/{gym.pack_id}")
-    tab.click("Delete")
-    tab.click("Delete pack")
-    expect tab.is_visible("Ann hasn't bought a pack yet.")
+    tab.click("Void")
+    tab.click("Void pack")
+    expect tab.texts(css("h1 .badge")) == ["Void"]
   })
 }
 

@@ -112,6 +112,7 @@ spec fn may_question(db: State, user: User, seen: Seen<ShownSession>, text: Mess
   saved = pack.sessions.get(position) else return false
   db.packs.row(pack_id)?.owner == user.id
     and pack.closing is none
+    and pack.voiding is none
     and saved.status != :removed
     and (text is none or saved.messages.count(it => it.author == :client) < 20)
     and identical(seen, Seen.of(shown(pack_id, position, saved)))

@@ -4,7 +4,7 @@ import server/scenarios { becomes_true, wait }
 import ../share/price_list { day }
 import ./main { play, refusal }
 import ./people { invited }
-import ./sales { Gym, deleting, open_gym }
+import ./sales { Gym, voiding, open_gym }
 import ./packs { figures }
 import ./steps { Step }
 import ./stopping { closing, requesting_stop }
@@ -87,7 +87,7 @@ test "another client can't read or change a pack, or tell that it exists" with s
       Server.sessions.remove(seen),
       requesting_stop(gym, true),
       Server.stopping.close(Seen.of(before)),
-      deleting(gym),
+      voiding(gym),
     ] {
       expect refusal(bo, call) == missing
     }
@@ -121,15 +121,15 @@ test "a Confirm that arrives late doesn't undo a newer question" with scenarios 
   })
 }
 
-test "a pack can only be deleted by a trainer, and while no session counts" with scenarios {
+test "a pack can only be voided by a trainer, and while no session counts" with scenarios {
   play(() => {
     gym = open_gym()
     train(gym, 1)
-    expect refusal(gym.tess, deleting(gym)) == "This pack has been used, so close it instead."
+    expect refusal(gym.tess, voiding(gym)) == "This pack has been used, so close it instead."
     gym.tess.send(Server.sessions.remove(newest(gym)))
-    expect refusal(gym.ann, deleting(gym)) == "Only this pack's trainer can do that."
-    gym.tess.send(deleting(gym))
-    expect gym.ann.send(Server.packs.list()).is_empty()
+    expect refusal(gym.ann, voiding(gym)) == "Only this pack's trainer can do that."
+    gym.tess.send(voiding(gym))
+    expect gym.ann.send(Server.packs.list()).map(it => it.stage) == [:void]
   })
 }
 

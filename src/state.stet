@@ -222,9 +222,19 @@ pub State is saved_state.Stored {
     )
     proved require kept_refund
 
+    kept_voiding = tx.keeps_rule(
+      "only an unused pack is voided, and it keeps that time and its currency",
+      all_edits(
+        before,
+        after,
+        (_, now) => pack_rules.is_fair_if_void(inside(now), at, before.currency),
+      ),
+    )
+    proved require kept_voiding
+
     kept_closed = tx.keeps_rule(
-      "a closed pack never changes",
-      packs.all_old_rows(before.packs, was => inside(was).closing is none),
+      "a pack that's closed or void never changes",
+      packs.all_old_rows(before.packs, was => pack_rules.is_open(inside(was))),
     )
     proved require kept_closed
   }

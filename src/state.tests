@@ -2,7 +2,7 @@
 // would notice if a rule were weakened or removed.
 import ../share/money { Money }
 import ../share/price_list { day, offer, usual_prices }
-import ./pack { Closing, Purchase, five_pack }
+import ./pack { Closing, Purchase, Voiding, five_pack }
 import ./session { Message }
 
 // Returns the name of the rule that an edit breaks, or "". It starts from the usual prices and a
@@ -32,6 +32,10 @@ fn may_change(user_id: Str, was: Pack, now: Pack) -> Bool {
 
 fn closed(pack: Pack, refund: Money) -> Pack {
   Pack { ..pack, closing: Closing { at: Moment.epoch(), refund } }
+}
+
+fn voided(pack: Pack, at: Moment = Moment.epoch(), currency: Currency = :usd) -> Pack {
+  Pack { ..pack, voiding: Voiding { at, currency } }
 }
 
 test "only a trainer can set someone else's name" {
@@ -182,4 +186,17 @@ test "a pack isn't closed with an unconfirmed session that's under 72 hours old"
   )
   pack.sessions[1].recorded_at = age.map(it => Moment.epoch() - it)
   expect may_change("tess", pack, closed(pack, 150)) == may_close
+}
+
+test "only a trainer voids a pack, which is open and unused, and then never changes" {
+  (unused, used) = (five_pack([:removed]), five_pack([:removed, :confirmed]))
+  expect may_change("tess", unused, voided(unused))
+  expect not may_change(each("ann", "bo"), unused, voided(unused))
+  expect not may_change("tess", used, voided(used))
+  expect not may_change("tess", unused, voided(closed(unused, 270)))
+  expect not may_change("tess", unused, voided(unused, at: Moment.epoch() - 1s))
+  expect not may_change("tess", unused, voided(unused, currency: :eur))
+  expect not may_change("tess", voided(unused), unused)
+  expect not may_change("ann", voided(unused), Pack { ..voided(unused), is_stop_requested: true })
+  expect not is_allowed("tess", db => db.packs.put("2", Private("bo", voided(five_pack([])))))
 }

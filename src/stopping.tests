@@ -4,7 +4,7 @@ import test_tabs { css }
 import server/scenarios { becomes_true, kill, start, wait }
 import ./main { play, refusal }
 import ./packs { figures }
-import ./sales { Gym, deleting, open_gym }
+import ./sales { Gym, voiding, open_gym }
 import ./sessions { confirm_each, newest, recording, train }
 
 pub fn closing(gym: Gym) -> ExportCall<()> { Server.stopping.close(Seen.of(gym.summary())) }
@@ -68,7 +68,7 @@ test "a closed pack takes no changes, even after a restart" with scenarios {
     start([])
 
     (seen, is_closed) = (newest(gym), "This pack has been closed, so it can't change.")
-    for call in [recording(gym), closing(gym), Server.sessions.remove(seen), deleting(gym)] {
+    for call in [recording(gym), closing(gym), Server.sessions.remove(seen), voiding(gym)] {
       expect refusal(gym.tess, call) == is_closed
     }
 

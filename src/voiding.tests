@@ -1,11 +1,14 @@
 // A pack that was recorded by mistake stays on record.
-import server/scenarios { checkpoint, wait }
-import ./main { play }
+import test_tabs { css }
+import server/scenarios { checkpoint, kill, start, wait }
+import ./main { play, refusal }
 import ./pack_mail { mail_to }
-import ./sales { Gym, deleting, open_newer_gym }
+import ./sales { Gym, voiding, open_newer_gym, selling }
+import ./people { invited }
+import ./stopping { closing, requesting_stop }
 import ./steps { Step }
-import ./packs
-import ./sessions
+import ./packs { figures }
+import ./sessions { newest, recording }
 
 // Ann has questioned her only session and asked to stop, and Tess has removed the session.
 fn gym_after_dispute() -> Gym {
@@ -15,14 +18,76 @@ fn gym_after_dispute() -> Gym {
   gym
 }
 
-test "a client keeps what they paid and said, and is mailed, when their pack is taken back"
+test "a client keeps what they paid and said, and is mailed, when their pack is voided"
     with scenarios {
   play(() => {
     (gym, since) = (gym_after_dispute(), checkpoint())
-    gym.tess.send(deleting(gym))
+    gym.tess.send(voiding(gym))
     wait(1m)
     expect gym.ann.send(Server.packs.list()).map(it => it.paid) == [480]
     expect gym.ann.send(Server.sessions.list(gym.pack_id))[0].messages[0].text == "I was away."
-    expect mail_to("ann", since).size == 1
+    expect mail_to("ann", since)
+      == ["Your pack has been voided.\n\nhttps://app.example/packs/{gym.pack_id}"]
+  })
+}
+
+test "a void pack takes no changes, even after a restart, and is still private" with scenarios {
+  play(() => {
+    (gym, (bo, _)) = (gym_after_dispute(), invited("Bo"))
+    gym.tess.send(voiding(gym))
+    kill()
+    start([])
+
+    is_void = "This pack is void, so it can't change."
+    for call in [recording(gym), closing(gym), voiding(gym)] {
+      expect refusal(gym.tess, call) == is_void
+    }
+
+    for call in [requesting_stop(gym, false), Server.sessions.question(newest(gym), "Why?")] {
+      expect refusal(gym.ann, call) == is_void
+    }
+
+    expect refusal(bo, Server.packs.detail(gym.pack_id)) == "That pack can't be found."
+    expect refusal(bo, Server.sessions.list(gym.pack_id)) == "That pack can't be found."
+    expect bo.send(Server.packs.list()).is_empty()
+  })
+}
+
+test "both sides see a void pack, with nothing on offer and nothing to do"
+    with scenarios, test_tabs {
+  play(() => {
+    gym = gym_after_dispute()
+    wait(24h)
+    gym.tess.send(voiding(gym))
+    for tab in [gym.ann.open_tab("/"), gym.tess.open_tab("/people/{gym.ann_id}")] {
+      expect figures(tab).is_empty() and not tab.is_visible("Closed packs")
+      expect tab.texts(css(".void-packs :is(small, span)"))
+        == ["Bought Feb 9, 2027 for $480", "Voided on Mar 2, 2027"]
+
+      tab.click("10-session pack")
+      expect tab.texts(css("h1 .badge")) == ["Void"]
+      expect tab.has_text(css("main"), "Bought Feb 9, 2027 for $480")
+      expect tab.texts(css(".alert"))
+        == ["Voided on Mar 2, 2027. This pack offers no sessions and no refund."]
+      expect tab.is_visible("Removed, not charged") and tab.is_visible("I was away.")
+      expect figures(tab).is_empty() and tab.count(css("main :is(button, .receipt, .chart)")) == 0
+    }
+
+    expect gym.ann.open_tab("/").is_visible("See the prices")
+  })
+}
+
+test "the trainer's totals, reminders and table leave out a void pack" with scenarios, test_tabs {
+  play(() => {
+    gym = gym_after_dispute()
+    gym.tess.send(voiding(gym))
+    tab = gym.tess.open_tab("/")
+    expect figures(tab) == ["0", "0", "$0"] and tab.is_visible("Every pack is closed or void.")
+
+    _ = gym.tess.send(selling(gym.ann_id, 5, 270))
+    tab.reload()
+    expect figures(tab) == ["1", "5", "$270"]
+    expect tab.texts(css("tbody .stage")) == ["Active"]
+      and not tab.is_visible("Needs your attention")
   })
 }

@@ -8,12 +8,12 @@ import ../../src/packs { Summary }
 import ../../src/prices { CurrentPrices }
 import ./closing_wait { Wait, closing_wait }
 import ./formats { cash, session_count }
-import ./pack_parts { StageBadge }
+import ./pack_parts { StageBadge, is_open }
 import ./sale_dialog { ClientPicker, SaleDialog }
 import ./session_dialog { SessionDialog }
 
 pub view Dashboard(packs: List<Summary>, current: CurrentPrices) {
-  live open = packs.filter(pack => pack.stage is not :closed)
+  live open = packs.filter(is_open)
 
   <title>"Packs"</title>
   <header>
@@ -107,7 +107,7 @@ fn news_of(pack: Summary, wait: Wait?) -> Text? {
     :used_up if wait is not none => "has no sessions left.{delay}"
     :used_up => "has no sessions left, so the pack can be closed."
     :running_low => "has {session_count(pack.left)} left."
-    :active | :closed => none
+    :active | :closed | :void => none
   }
 }
 
@@ -129,7 +129,7 @@ view OpenPacks(open: List<Summary>) {
       <h2>"Open packs"</h2>
       <div class="end"><data_table.Search table={@table}/></div>
     </div>
-    <data_table.Table table={@table} label="Open packs" empty="Every pack has been closed.">
+    <data_table.Table table={@table} label="Open packs" empty="Every pack is closed or void.">
       view cell(pack, field) {
         <PackCell pack={pack} field={field} on.record={@recording_id = pack.id}/>
       }

@@ -5,7 +5,7 @@ import ../../src/prices
 import ../../src/sessions
 import ./dashboard { Dashboard }
 import ./layout { Shell }
-import ./pack_parts { PackList }
+import ./pack_parts { PackList, is_open }
 import ./session_list { SessionList }
 
 view HomeScreen() at "/" in Shell {
@@ -23,7 +23,7 @@ view HomeScreen() at "/" in Shell {
 view MyPacks(mine: List<Summary>) {
   <title>"My packs"</title>
   <h1>"My packs"</h1>
-  if mine.all(pack => pack.stage is :closed) {
+  if not mine.any(is_open) {
     <div class="empty">
       <p>"You have no open pack. When your trainer records a purchase, it will show here."</p>
       <a class="button" href="/prices">"See the prices"</a>

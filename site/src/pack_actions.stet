@@ -1,8 +1,7 @@
-// What each side can do with an open pack, and the notice that says where stopping has got to.
+// What each side can do with an open pack, and the notice that says how far it is from its end.
 import calls
 import icons { Icon }
 import locale
-import router
 import widgets/dialog
 import ../../src/packs { Detail, Summary }
 import ../../src/sales
@@ -23,22 +22,16 @@ pub view TrainerActions(pack: Summary) {
     }
   }
 
-  fn delete() {
-    detail = "This is for a purchase that was recorded by mistake. It can't be undone."
-    if await dialog.confirm(
-      "Delete this pack?",
-      detail,
-      accept: "Delete pack",
-      is_destructive: true,
-    ) {
-      await Server.sales.delete(@decision.seen)
-      router.replace("/people/{pack.client_id}")
+  fn void() {
+    detail = "This is for a purchase that was recorded by mistake. {pack.client} will be told, and will still see it, marked as void. It can't be undone."
+    if await dialog.confirm("Void this pack?", detail, accept: "Void pack", is_destructive: true) {
+      await Server.sales.void(@decision.seen)
     }
   }
 
   <div class="row">
     if pack.used == 0 {
-      <button class="ghost" on.click={await delete()}>"Delete"</button>
+      <button class="ghost" on.click={await void()}>"Void"</button>
     }
     <button disabled={pack.questioned > 0 or @closing.wait is not none} on.click={await close()}>
       "Close pack"
@@ -87,7 +80,11 @@ pub view ClientActions(pack: Summary, is_stop_requested: Bool, stop_changes: Int
 pub view StoppingNotice(detail: Detail) {
   pack = detail.summary
 
-  if detail.closed_at is some(at) {
+  if pack.voided_at is some(at) {
+    <p class="alert">
+      "Voided on {locale.moment_date(at)}. This pack offers no sessions and no refund."
+    </p>
+  } else if detail.closed_at is some(at) {
     <p class="alert">
       "Closed on {locale.moment_date(at)}, with a refund of {cash(pack.refund, pack.currency)}."
     </p>

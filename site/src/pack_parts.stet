@@ -4,6 +4,8 @@ import ../../src/packs { Stage, Summary }
 import ./closing_wait { WaitNotice }
 import ./formats { cash }
 
+pub fn is_open(pack: Summary) -> Bool { pack.stage is not :closed | :void }
+
 pub fn title_of(pack: Summary) -> Text {
   if pack.size == 1 { "Single session" } else { "{pack.size}-session pack" }
 }
@@ -15,6 +17,7 @@ table look_of(stage: Stage) -> (Str, Literal) {
   :running_low => ("Running low", "primary")
   :active      => ("Active", "success")
   :closed      => ("Closed", "")
+  :void        => ("Void", "")
 }
 
 pub view StageBadge(stage: Stage) {
@@ -70,7 +73,7 @@ view PunchCard(pack: Summary) {
 pub view PackList(packs: List<Summary>, extra: view(Summary)) {
   live closed = packs.filter(pack => pack.stage is :closed)
 
-  for pack in packs if pack.stage is not :closed {
+  for pack in packs if is_open(pack) {
     <article class="card stack">
       <div class="row spread">
         <hgroup>
@@ -100,6 +103,26 @@ pub view PackList(packs: List<Summary>, extra: view(Summary)) {
       </ul>
     </section>
   }
+  <VoidPacks packs={packs}/>
+}
+
+view VoidPacks(packs: List<Summary>) {
+  if packs.all(pack => pack.voided_at is none) { return }
+  <section>
+    <h2>"Void packs"</h2>
+    <ul class="list void-packs">
+      for pack in packs {
+        at = pack.voided_at else continue
+        <li>
+          <div>
+            <a href="/packs/{pack.id}">{title_of(pack)}</a>
+            <small>{purchase_line(pack)}</small>
+          </div>
+          <span>"Voided on {locale.moment_date(at)}"</span>
+        </li>
+      }
+    </ul>
+  </section>
 }
 
 pub fn purchase_line(pack: Summary) -> Text {

@@ -1,10 +1,10 @@
 // One pack. Its client and the trainer see the same figures, with different buttons.
-import ../../src/packs
-import ../../src/sessions
+import ../../src/packs { Summary }
+import ../../src/sessions { ShownSession }
 import ./closing_wait { WaitNotice }
 import ./layout { Shell }
 import ./pack_actions { ClientActions, StoppingNotice, TrainerActions }
-import ./pack_parts { StageBadge, Standing, purchase_line, title_of }
+import ./pack_parts { StageBadge, Standing, is_open, purchase_line, title_of }
 import ./receipt { Receipt }
 import ./refund_chart { RefundChart }
 import ./session_list { SessionList }
@@ -26,7 +26,7 @@ view PackScreen(id: Text) at "/packs/{id}" in Shell {
         {purchase_line(@pack)}
       </p>
     </hgroup>
-    if @pack.stage is not :closed {
+    if is_open(@pack) {
       match @pack.side {
         :trainer => <TrainerActions pack={@pack}/>
         :client => <ClientActions
@@ -39,16 +39,24 @@ view PackScreen(id: Text) at "/packs/{id}" in Shell {
   </header>
   <StoppingNotice detail={@detail}/>
   <WaitNotice pack={@pack}/>
-  <Standing pack={@pack}/>
-  <div class="pack-columns">
-    <section class="card stack">
-      <h2>"Sessions"</h2>
-      if @recorded.is_empty() { <p class="empty">"No sessions have been recorded."</p> }
-      <SessionList sessions={@recorded} pack={@pack}/>
-    </section>
-    <div class="stack">
-      <Receipt pack={@pack} prices={@detail.prices}/>
-      if @pack.stage is not :closed { <RefundChart pack={@pack} prices={@detail.prices}/> }
+  if @pack.stage is :void {
+    <Sessions recorded={@recorded} pack={@pack}/>
+  } else {
+    <Standing pack={@pack}/>
+    <div class="pack-columns">
+      <Sessions recorded={@recorded} pack={@pack}/>
+      <div class="stack">
+        <Receipt pack={@pack} prices={@detail.prices}/>
+        if is_open(@pack) { <RefundChart pack={@pack} prices={@detail.prices}/> }
+      </div>
     </div>
-  </div>
+  }
+}
+
+view Sessions(recorded: List<ShownSession>, pack: Summary) {
+  <section class="card stack">
+    <h2>"Sessions"</h2>
+    if recorded.is_empty() { <p class="empty">"No sessions have been recorded."</p> }
+    <SessionList sessions={recorded} pack={pack}/>
+  </section>
 }

@@ -7,6 +7,7 @@ import ../../share/messages { max_messages_each }
 import ../../src/packs { Summary }
 import ../../src/roles { Role }
 import ../../src/sessions { MessageText, ShownMessage, ShownSession, Status }
+import ./pack_parts { is_open }
 
 table look_of(status: Status) -> (Str, Literal) {
   :unconfirmed => ("Not confirmed", "warning")
@@ -26,7 +27,7 @@ pub view SessionList(sessions: List<ShownSession>, pack: Summary) {
 view SessionRow(session: ShownSession, pack: Summary) {
   live decision = calls.deciding_on(session)
   live date = locale.date(session.day, :month_and_day)
-  live may_change = pack.stage is not :closed and session.status is not :removed
+  live may_change = is_open(pack) and session.status is not :removed
   var is_writing = false
 
   fn confirm() {
