@@ -27,7 +27,7 @@ The brief doesn't settle these. Each has the answer that the app gives today.
 - Nobody can change whose a pack is, its size, its prices or what was paid for it.
 - A larger pack always costs less per session.
 - Prices that have been published are never rewritten, or used in another currency.
-- Prices are never backdated to replace those at which a pack was sold on a later day.
+- Prices are never backdated to replace those at which a pack was sold on a later day, unless it's void.
 
 ### Sessions and closing
 - I'm never charged for more sessions than my pack holds.
@@ -45,10 +45,10 @@ The brief doesn't settle these. Each has the answer that the app gives today.
 - Prices last until the next ones start. They can be dated in the past, to bring in old packs. Of two lists that start on one day, the one that was published later is in force.
 - A trainer can record that less than the list price was paid, but not more. Used sessions are still priced from the list.
 - Nothing can be dated in the future, and a session can't be dated before its pack was bought. The server has no time zone, so it takes any date that has begun somewhere on Earth, and shows everyone the list that starts last as today's prices.
-- There's one currency, which can't be changed while there are any packs. Changing it retires all the earlier prices, which are then neither shown nor sold.
+- There's one currency, which can't be changed while there's a pack that isn't void. Changing it retires all the earlier prices, which are then neither shown nor sold.
 - Each side can write up to 20 messages about one session. After that, a client's question goes without one.
 - A removed session stays on the page, struck out, and can't be brought back.
-- A void pack stays on both sides' pages, marked, with when it was voided, what was paid, and its sessions and messages. It adds to no total, and needs nobody's attention.
+- A void pack stays on both sides' pages, marked, with when it was voided, what was paid, and its sessions and messages. It adds to no total, and needs nobody's attention. It holds up no change of prices or currency, and goes on showing its own currency.
 - An invitation can't be withdrawn from someone who has a pack, even a void one. The trainer is told to disable them.
 - A late or out-of-date request never undoes a newer question or request to stop, or voids a pack whose figures or status have changed.
 - A session's 72 hours run from when it was recorded, whatever its date, and whether or not the client has asked to stop. One that was saved before the app kept that time counts as old enough.

@@ -136,6 +136,7 @@ pub fn Pack.close(edit self, at: Moment) {
 pub fn Pack.void(edit self, voiding: Voiding) {
   claim succeeds
     == (pack_rules.is_open(old self) and every it in old @sessions { it.status == :removed })
+  claim pack_rules.is_part_of(:trainer, old self, self)
   claim if succeeds { identical(self, Pack { ..old self, voiding }) }
 
   @check_open()

@@ -77,17 +77,18 @@ fn check_keeps_history(db: State, user: User, starts: time.Date, currency: Curre
   claim succeeds
     == (access.is_trainer(user)
       and db.keeps_sold_prices(starts)
-      and (currency == db.currency or db.packs.size() == 0))
+      and (currency == db.currency or db.has_only_void_packs()))
 
   // Anyone else would be checked against only their own packs.
   if not access.is_trainer(user) { fail calls.forbidden("Only a trainer can set prices.") }
 
-  purchases = access.visible_packs(db, user).map(sold => sold.pack.purchase)
+  purchases =
+    access.visible_packs(db, user).filter(it => it.pack.voiding is none).map(it => it.pack.purchase)
   if purchases.any(purchase => purchase.prices.starts <= starts < purchase.day) {
     fail calls.invalid("You've sold a pack at other prices since that day.", field: "starts")
   }
 
-  if currency != db.currency and db.packs.size() > 0 {
+  if currency != db.currency and not purchases.is_empty() {
     fail calls.invalid("The currency can't change now that you've sold a pack.", field: "currency")
   }
 }

@@ -110,8 +110,8 @@ pub State is saved_state.Stored {
     proved require kept_numbers
 
     kept_currency = tx.keeps_rule(
-      "only a trainer changes the currency, and not while there are packs",
-      currency == before.currency or (is_trainer and packs.size() == 0),
+      "only a trainer changes the currency, and not while there's a pack that isn't void",
+      currency == before.currency or (is_trainer and after.has_only_void_packs()),
     )
     proved require kept_currency
 
@@ -240,15 +240,29 @@ pub State is saved_state.Stored {
   }
 }
 
-// This reads every pack, but only when prices are published.
+// These two read every pack, but only when prices are published.
 pub fn State.keeps_sold_prices(self, starts: time.Date) -> Bool {
   claim result == every id: Text {
     if @packs.row(id) is some(row) {
-      not price_rules.is_backdated_past(starts, inside(row).purchase)
+      inside(row).voiding is not none
+        or not price_rules.is_backdated_past(starts, inside(row).purchase)
     }
   }
 
-  @packs.all().values().all(row => not price_rules.is_backdated_past(starts, inside(row).purchase))
+  @packs.all()
+    .values()
+    .all(
+      row => inside(row).voiding is not none
+        or not price_rules.is_backdated_past(starts, inside(row).purchase)
+    )
+}
+
+pub fn State.has_only_void_packs(self) -> Bool {
+  claim result == every id: Text {
+    if @packs.row(id) is some(row) { inside(row).voiding is not none }
+  }
+
+  @packs.all().values().all(row => inside(row).voiding is not none)
 }
 
 // Tests each pack that a change has edited, as it was and as it is now.

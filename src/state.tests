@@ -200,3 +200,18 @@ test "only a trainer voids a pack, which is open and unused, and then never chan
   expect not may_change("ann", voided(unused), Pack { ..voided(unused), is_stop_requested: true })
   expect not is_allowed("tess", db => db.packs.put("2", Private("bo", voided(five_pack([])))))
 }
+
+test "a void pack holds up no change of prices or currency, but any other pack does" {
+  var before = State {}
+  before.price_lists.insert(0, usual_prices())
+  before.packs.insert("1", Private("ann", voided(five_pack([]))))
+  other = each(voided(five_pack([])), five_pack([]), closed(five_pack([]), 270))
+  before.packs.insert("2", Private("bo", other))
+  backdating = broken_in(before, "tess", db => db.price_lists.put(1, usual_prices("2027-01-15")))
+  converting = broken_in(before, "tess", db => {
+    db.currency = :eur
+    db.retired_lists = 1
+  })
+
+  expect (each(backdating, converting) == "") == (other.voiding is not none)
+}

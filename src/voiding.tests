@@ -1,6 +1,8 @@
 // A pack that was recorded by mistake stays on record.
+import calls { Seen }
 import test_tabs { css }
 import server/scenarios { checkpoint, kill, start, wait }
+import ../share/price_list { day, usual_offers }
 import ./main { play, refusal }
 import ./pack_mail { mail_to }
 import ./sales { Gym, voiding, open_newer_gym, selling }
@@ -9,6 +11,7 @@ import ./stopping { closing, requesting_stop }
 import ./steps { Step }
 import ./packs { figures }
 import ./sessions { newest, recording }
+import ./prices
 
 // Ann has questioned her only session and asked to stop, and Tess has removed the session.
 fn gym_after_dispute() -> Gym {
@@ -89,5 +92,21 @@ test "the trainer's totals, reminders and table leave out a void pack" with scen
     expect figures(tab) == ["1", "5", "$270"]
     expect tab.texts(css("tbody .stage")) == ["Active"]
       and not tab.is_visible("Needs your attention")
+  })
+}
+
+test "a void pack holds up no prices, and goes on showing its own currency"
+    with scenarios, test_tabs {
+  play(() => {
+    gym = open_newer_gym()
+    gym.tess.send(voiding(gym))
+    gym.tess.send(Server.prices.publish(Seen.of(1), usual_offers(), day("2027-02-04"), :eur))
+    _ = gym.tess.send(selling(gym.ann_id, 5, 270, bought: "2027-02-09"))
+
+    tab = gym.ann.open_tab("/")
+    expect figures(tab) == ["5 of 5", "€270"] and tab.is_visible("Bought Feb 9, 2027 for $480")
+    tab.click("10-session pack")
+    expect tab.is_visible("Bought Feb 9, 2027 for $480")
+    expect figures(gym.tess.open_tab("/")) == ["1", "5", "€270"]
   })
 }
