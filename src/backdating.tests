@@ -1,11 +1,16 @@
 // New prices never reach a day on which a pack was bought.
+import calls { Seen }
 import server/scenarios
+import ../share/money { Money }
 import ../share/price_list { Offer, offer }
+import ./account { signed_in }
 import ./main { play }
+import ./packs
 import ./people { invited }
 import ./prices { publishing }
 import ./sales { Gym, open_newer_gym, selling }
 import ./sessions { recording }
+import ./steps { Request }
 
 fn dearer() -> List<Offer> { [offer(1, 200), offer(10, 480)] }
 
@@ -25,6 +30,52 @@ test "two like packs from one day get the same refund" with scenarios {
     for gym in [copy ann, with_bo(ann)] {
       for _ in 0..2 { gym.tess.send(recording(gym)) }
       expect gym.summary().refund == 360
+    }
+  })
+}
+
+type Day = first | second | third | fourth
+type Change = publish(Day) | sell(Day) | void_oldest
+
+fn Day.text(self) -> Text { "2027-02-0{Int(self) + 1}" }
+
+// A plain model of the calendar, which has each day's prices and the day that they started.
+data Posted { starts: Int, offers: List<Offer> }
+
+test "a list is refused just if it would change a day with a pack, so that day's packs all agree" (
+  changes: [Change; 16],
+) with scenarios {
+  set_time_limit(5m)
+  play(() => {
+    (tess, (_, ann_id)) = (signed_in("tess"), invited("Ann"))
+    var calendar = List.filled<Posted?>(4, none), sold = List<(Int, Text)>()
+    for turn, change in changes {
+      match change {
+        :publish(start) => {
+          posted = Posted { starts: Int(start), offers: [offer(1, Money.units(6_000 + turn))] }
+          var after = copy calendar
+          for i in posted.starts..4 {
+            if (after[i]?.starts else 0) <= posted.starts { after[i] = posted }
+          }
+
+          is_accepted =
+            Request { sender: tess, call: publishing(tess, posted.offers, start.text()) }.send()
+          expect is_accepted == sold.all(((i, _)) => after[i] == calendar[i])
+          if is_accepted { calendar = after }
+        }
+        :sell(bought) => if calendar[Int(bought)] is some(posted) {
+          sold.push((Int(bought), tess.send(selling(ann_id, 1, 60, bought.text(), posted.offers))))
+        }
+        :void_oldest => if not sold.is_empty() {
+          tess.send(
+            Server.sales.void(Seen.of(tess.send(Server.packs.detail(sold.remove(0).1)).summary))
+          )
+        }
+      }
+    }
+
+    for (i, id) in sold {
+      expect tess.send(Server.packs.detail(id)).prices.offers == calendar[i]?.offers
     }
   })
 }

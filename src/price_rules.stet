@@ -2,7 +2,6 @@
 // lists or call `in_force`, so that a mistake in one of those isn't in its rule too.
 import time
 import ../share/price_list { PriceList }
-import ./pack { Purchase }
 
 // A list, after the number that it was published under.
 pub type Numbered = (Int, PriceList)
@@ -35,22 +34,23 @@ pub proof fn sorting_finds_them(
   claim if price_list.in_force(history, day) is some(prices) { is_in_force(published, day, prices) }
 }
 
-// Whether a new list that starts then would have replaced a purchase's prices before its day.
-pub fn is_backdated_past(starts: time.Date, purchase: Purchase) -> Bool {
-  starts >= purchase.prices.starts and starts < purchase.day
+// Whether a new list that starts then would be in force on `day`.
+pub fn would_reach(published: [Numbered], starts: time.Date, day: time.Date) -> Bool {
+  starts <= day and published.all(other => other.1.starts <= starts or other.1.starts > day)
 }
 
-// The rule against backdating refuses just the lists that would leave a pack with prices that
-// weren't in force when it was bought. It allows one that starts that very day (see NOTES.md).
-pub proof fn sold_prices_stay_in_force(
+// A list that reaches a day takes it over, and any other leaves that day's prices as they were.
+pub proof fn other_days_keep_their_prices(
   before: [Numbered],
   after: [Numbered],
   added: Numbered,
-  purchase: Purchase,
+  day: time.Date,
+  prices: PriceList,
 ) {
   require after == before + [added] and before.all(earlier => earlier.0 < added.0)
-  require is_in_force(before, purchase.day, purchase.prices)
-  require added.1.starts != purchase.day and added.1 != purchase.prices
-  claim is_in_force(after, purchase.day, purchase.prices)
-    != is_backdated_past(added.1.starts, purchase)
+  claim if would_reach(before, added.1.starts, day) {
+    is_in_force(after, day, prices) == (prices == added.1)
+  } else {
+    is_in_force(after, day, prices) == is_in_force(before, day, prices)
+  }
 }

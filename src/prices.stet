@@ -76,7 +76,7 @@ fn check_offers(by_size: [Offer]) {
 fn check_keeps_history(db: State, user: User, starts: time.Date, currency: Currency) {
   claim succeeds
     == (access.is_trainer(user)
-      and db.keeps_sold_prices(starts)
+      and db.keeps_sold_prices(db.lists_in_use(), starts)
       and (currency == db.currency or db.has_only_void_packs()))
 
   // Anyone else would be checked against only their own packs.

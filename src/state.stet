@@ -40,7 +40,7 @@ pub type State {
 pub State is store.Tables
 
 // The lists that are shown, and at which a pack can be sold.
-fn State.lists_in_use(self) -> List<Numbered> {
+pub fn State.lists_in_use(self) -> List<Numbered> {
   @price_lists.all().to_list().filter(((number, _)) => number >= @retired_lists)
 }
 
@@ -156,11 +156,11 @@ pub State is saved_state.Stored {
     proved require kept_day_prices
 
     kept_sold_prices = tx.keeps_rule(
-      "prices aren't backdated past a pack that's been sold",
+      "new prices don't reach the day that a pack was bought, unless it's void",
       price_lists.all_new_values(
         before.price_lists,
         prices => prices.starts,
-        starts => after.keeps_sold_prices(starts),
+        starts => after.keeps_sold_prices(published, starts),
       ),
     )
     proved require kept_sold_prices
@@ -241,11 +241,11 @@ pub State is saved_state.Stored {
 }
 
 // These two read every pack, but only when prices are published.
-pub fn State.keeps_sold_prices(self, starts: time.Date) -> Bool {
+pub fn State.keeps_sold_prices(self, published: [Numbered], starts: time.Date) -> Bool {
   claim result == every id: Text {
     if @packs.row(id) is some(row) {
       inside(row).voiding is not none
-        or not price_rules.is_backdated_past(starts, inside(row).purchase)
+        or not price_rules.would_reach(published, starts, inside(row).purchase.day)
     }
   }
 
@@ -253,7 +253,7 @@ pub fn State.keeps_sold_prices(self, starts: time.Date) -> Bool {
     .values()
     .all(
       row => inside(row).voiding is not none
-        or not price_rules.is_backdated_past(starts, inside(row).purchase)
+        or not price_rules.would_reach(published, starts, inside(row).purchase.day)
     )
 }
 

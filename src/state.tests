@@ -100,15 +100,15 @@ test "a pack gets one list and can have no other, whatever order they were publi
   }
 }
 
-test "prices can't start between a pack's own and the day before it was bought" {
+test "prices can't start between a pack's own and the day that it was bought" {
   pack = each(five_pack([]), closed(five_pack([]), 270))
-  for starts in ["2026-12-31", "2027-02-01", "2027-02-02"] {
+  for starts in ["2026-12-31", "2027-02-02"] {
     expect broken_by("tess", pack, db => db.price_lists.put(1, usual_prices(starts))) == ""
   }
 
-  for starts in ["2027-01-01", "2027-01-31"] {
+  for starts in ["2027-01-01", "2027-01-31", "2027-02-01"] {
     expect broken_by("tess", pack, db => db.price_lists.put(1, usual_prices(starts)))
-      == "prices aren't backdated past a pack that's been sold"
+      == "new prices don't reach the day that a pack was bought, unless it's void"
   }
 }
 
@@ -120,7 +120,7 @@ test "prices can't be backdated past a pack in the change that sells it" {
     db.price_lists.put(1, usual_prices("2027-01-15"))
   })
 
-  expect broken == "prices aren't backdated past a pack that's been sold"
+  expect broken == "new prices don't reach the day that a pack was bought, unless it's void"
 }
 
 test "nobody erases a pack" {
