@@ -3,8 +3,6 @@
 ## Open questions
 The brief doesn't settle these. Each has the answer that the app gives today.
 
-- **Which prices are in force on the day that they change?** The new ones, for any purchase that's recorded after the change. A pack that was bought that day and recorded earlier keeps the old ones, so two like packs from one day can have different refunds. New prices could instead start the next day.
-- **Can prices be backdated over ones that clients were shown?** Yes, unless a pack has been recorded at those since. So a purchase that's recorded late can get prices that its client never saw. Backdating could instead be kept for days before the first list.
 - **Can a disabled client's pack be used?** Yes. A trainer can sell them one, record sessions and close it, while they can't sign in to question any. Sales and sessions could instead be refused.
 - **How are people with one name or role told apart?** Often they aren't. A client can take anyone's name, and only People and the client picker show an address. Every trainer sees any trainer's messages as "You".
 - **Does a questioned session count as used?** Yes, until the trainer removes it. The page also shows the refund without it.
@@ -27,7 +25,8 @@ The brief doesn't settle these. Each has the answer that the app gives today.
 - Nobody can change whose a pack is, its size, its prices or what was paid for it.
 - A larger pack always costs less per session.
 - Prices that have been published are never rewritten, or used in another currency.
-- Prices are never backdated to replace those at which a pack was sold on a later day, unless it's void.
+- New prices are never put in force on the day that a recorded pack was bought, unless that pack is void.
+- A new pack has the same prices as the others bought that day, leaving aside void ones and those that were saved before that rule. Those keep their prices.
 
 ### Sessions and closing
 - I'm never charged for more sessions than my pack holds.
@@ -42,7 +41,8 @@ The brief doesn't settle these. Each has the answer that the app gives today.
 ## Other rules
 - The cheapest mix may cover more sessions than were used, as when a 5-pack costs less than four singles. Each pack is refunded by itself.
 - A price list has a single session and up to seven packs, of up to 100 sessions. A larger pack has to cost more in total, which catches a dropped zero.
-- Prices last until the next ones start. They can be dated in the past, to bring in old packs. Of two lists that start on one day, the one that was published later is in force.
+- Prices last until the next ones start. They can be backdated over days with no recorded purchase, since a trainer may change them at the gym first, or bring in old packs. Of two lists that start on one day, the one that was published later is in force.
+- When a purchase is in the way of new prices, the trainer is told its day, and that they can start after it. If several are, she's told the last.
 - A trainer can record that less than the list price was paid, but not more. Used sessions are still priced from the list.
 - Nothing can be dated in the future, and a session can't be dated before its pack was bought. The server has no time zone, so it takes any date that has begun somewhere on Earth, and shows everyone the list that starts last as today's prices.
 - There's one currency, which can't be changed while there's a pack that isn't void. Changing it retires all the earlier prices, which are then neither shown nor sold.

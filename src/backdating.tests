@@ -1,10 +1,11 @@
 // New prices never reach a day on which a pack was bought.
 import calls { Seen }
-import server/scenarios
+import test_tabs { css }
+import server/scenarios { wait }
 import ../share/money { Money }
-import ../share/price_list { Offer, offer }
+import ../share/price_list { Offer, offer, usual_offers }
 import ./account { signed_in }
-import ./main { play }
+import ./main { play, refusal }
 import ./packs
 import ./people { invited }
 import ./prices { publishing }
@@ -13,6 +14,10 @@ import ./sessions { recording }
 import ./steps { Request }
 
 fn dearer() -> List<Offer> { [offer(1, 200), offer(10, 480)] }
+
+pub fn in_the_way(day: Str) -> Text {
+  "These prices would be in force on {day}, 2027, when a pack was bought. They can start after that day."
+}
 
 // Records Bo's 10-pack, at whatever prices the trainer is shown for Ann's day.
 fn with_bo(gym: Gym) -> Gym {
@@ -26,11 +31,45 @@ fn with_bo(gym: Gym) -> Gym {
 test "two like packs from one day get the same refund" with scenarios {
   play(() => {
     ann = open_newer_gym()
-    _ = ann.tess.post_call(publishing(ann.tess, dearer(), "2027-02-09"))
+    tess = ann.tess
+    for starts in ["2027-02-09", "2027-02-04"] {
+      expect refusal(tess, publishing(tess, dearer(), starts)) == in_the_way("Feb 9")
+    }
+
+    for starts in ["2027-02-10", "2026-12-31"] { tess.send(publishing(tess, dearer(), starts)) }
     for gym in [copy ann, with_bo(ann)] {
       for _ in 0..2 { gym.tess.send(recording(gym)) }
       expect gym.summary().refund == 360
     }
+  })
+}
+
+test "once a pack has been sold today, new prices have to wait for tomorrow" with scenarios {
+  play(() => {
+    Gym { tess, ann_id, .. } = open_newer_gym()
+    _ = tess.send(selling(ann_id, 5, 270, bought: "2027-03-01"))
+    expect refusal(tess, publishing(tess, dearer(), "2027-03-01")) == in_the_way("Mar 1")
+    wait(24h)
+    tess.send(publishing(tess, dearer(), "2027-03-02"))
+  })
+}
+
+test "the form names the last day that's in the way, after which the prices can start"
+    with scenarios, test_tabs {
+  play(() => {
+    Gym { tess, ann_id, .. } = open_newer_gym()
+    tess.send(publishing(tess, usual_offers(), "2027-02-25"))
+    for bought in ["2027-02-20", "2027-02-25", "2027-02-15"] {
+      _ = tess.send(selling(ann_id, 5, 270, bought))
+    }
+
+    tab = tess.open_tab("/prices/new")
+    tab.type(css("input[type=date]"), "2027-02-05")
+    tab.click("Publish prices")
+    expect tab.is_visible(in_the_way("Feb 20"))
+    tab.type(css("input[type=date]"), "2027-02-21")
+    tab.click("Publish prices")
+    expect tab.address() == "/prices"
   })
 }
 

@@ -20,7 +20,7 @@ test "a client sees what's left and how the refund adds up, whatever prices do l
   play(() => {
     gym = open_gym()
     train(gym, 7)
-    gym.tess.send(publishing(gym.tess, [offer(1, 90), offer(5, 400)], "2027-02-01"))
+    gym.tess.send(publishing(gym.tess, [offer(1, 90), offer(5, 400)], "2027-02-02"))
     tab = gym.ann.open_tab("/")
     expect figures(tab) == ["3 of 10", "$90"]
     tab.click("Sessions and refund")
@@ -99,8 +99,8 @@ test "the largest pack at the highest price is shown correctly" with scenarios, 
   play(() => {
     var gym = open_gym()
     offers: List<Offer> = [offer(1, 10_101.02), offer(100, 1_000_000)]
-    gym.tess.send(publishing(gym.tess, offers, "2027-02-01"))
-    gym.pack_id = gym.tess.send(selling(gym.ann_id, 100, 1_000_000, offers: offers))
+    gym.tess.send(publishing(gym.tess, offers, "2027-02-02"))
+    gym.pack_id = gym.tess.send(selling(gym.ann_id, 100, 1_000_000, "2027-02-02", offers))
     for _ in 0..98 { gym.tess.send(recording(gym)) }
     tab = gym.ann.open_tab("/packs/{gym.pack_id}")
     expect figures(tab) == ["2 of 100", "$10,100.04"]

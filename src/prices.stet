@@ -1,6 +1,7 @@
 // The trainer's prices. A change adds a list, and leaves the earlier ones as they were.
 import calls { Seen }
 import time
+import zone
 import server/backend { Now, Staff, User }
 import ../share/money { Currency }
 import ../share/price_list { Offer, PriceList, max_offers }
@@ -82,13 +83,20 @@ fn check_keeps_history(db: State, user: User, starts: time.Date, currency: Curre
   // Anyone else would be checked against only their own packs.
   if not access.is_trainer(user) { fail calls.forbidden("Only a trainer can set prices.") }
 
-  purchases =
-    access.visible_packs(db, user).filter(it => it.pack.voiding is none).map(it => it.pack.purchase)
-  if purchases.any(purchase => purchase.prices.starts <= starts < purchase.day) {
-    fail calls.invalid("You've sold a pack at other prices since that day.", field: "starts")
-  }
-
-  if currency != db.currency and not purchases.is_empty() {
+  sale_days = access.visible_packs(db, user)
+    .filter(it => it.pack.voiding is none)
+    .map(it => it.pack.purchase.day)
+  if currency != db.currency and not sale_days.is_empty() {
     fail calls.invalid("The currency can't change now that you've sold a pack.", field: "currency")
   }
+
+  // These prices would last until the next ones start.
+  ends = db.lists_in_use().map(it => it.1.starts).filter(it => it > starts).min()
+  last = sale_days.filter(day => starts <= day and not (ends is some(end) and end <= day)).max()
+    else return
+  shown = zone.format("%b %-d, %Y", last.start_of_day())
+  fail calls.invalid(
+    "These prices would be in force on {shown}, when a pack was bought. They can start after that day.",
+    field: "starts",
+  )
 }

@@ -2,6 +2,7 @@ import calls { ExportCall }
 import test_tabs { BrowserTab, css }
 import server/scenarios { TestClient, becomes_true }
 import ../share/price_list { day, offer, usual_offers }
+import ./backdating { in_the_way }
 import ./main { play, refusal }
 import ./packs { Summary, figures }
 import ./people { id_of, invited }
@@ -69,8 +70,7 @@ test "a purchase that can't be right is refused, with the reason" with scenarios
 test "prices can't be backdated past a purchase, and its currency stays" with scenarios {
   play(() => {
     tess = open_gym().tess
-    expect refusal(tess, publishing(tess, usual_offers(), "2027-01-31"))
-      == "You've sold a pack at other prices since that day."
+    expect refusal(tess, publishing(tess, usual_offers(), "2027-01-31")) == in_the_way("Feb 1")
     in_euros = Server.prices.publish(Seen.of(1), usual_offers(), day("2027-03-01"), :eur)
     expect refusal(tess, in_euros) == "The currency can't change now that you've sold a pack."
   })
