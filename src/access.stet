@@ -83,7 +83,7 @@ pub spec fn is_fair_edit(
     and pack_rules.is_open(was)
     and pack_rules.is_fair_if_void(now, at, before.currency)
     and pack_rules.is_open_or_unquestioned(now)
-    and pack_rules.is_open_or_checked(now, at)
+    and pack_rules.is_open_or_checked(now, before.enabled_at.row(owner), at)
     and pack_rules.is_open_or_refunded(now)
     and pack_rules.times_new_sessions(was, now, at)
     and pack_rules.keeps_history(was, now)

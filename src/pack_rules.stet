@@ -24,13 +24,20 @@ pub fn is_open_or_unquestioned(pack: Pack) -> Bool {
 }
 
 // The hours are written out, so that they don't follow the code's.
-pub fn is_open_or_checked(pack: Pack, at: Moment) -> Bool {
-  pack.closing is none
-    or pack.sessions.all(it => it.status != :unconfirmed or is_72_hours_past(it.recorded_at, at))
+pub fn is_open_or_checked(pack: Pack, enabled_at: Moment?, at: Moment) -> Bool {
+  pack.closing is none or pack.sessions.all(it => {
+    it.status != :unconfirmed or (is_72_hours_past(it.recorded_at, at) and is_72_hours_past(enabled_at, at))
+  })
 }
 
 fn is_72_hours_past(start: Moment?, at: Moment) -> Bool {
   if start is some(moment) { moment + 72h <= at } else { true }
+}
+
+// Whether a change may be made while the pack's client can't sign in.
+pub fn spares_disabled(was: Pack, now: Pack) -> Bool {
+  now.sessions.size == was.sessions.size
+    and (now.closing is none or now.sessions.all(it => it.status != :unconfirmed))
 }
 
 pub fn is_open_or_refunded(pack: Pack) -> Bool {

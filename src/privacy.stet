@@ -15,16 +15,17 @@ import ./sessions { ShownSession }
 import ./state { State }
 import ./stopping
 
-// Other people's names and packs may differ in any way, or be missing. This doesn't use
+// Other people's names, accounts and packs may differ in any way, or be missing. This doesn't use
 // access.stet, or a mistake there would change the rule along with the code.
 pub spec fn differ_only_in_secrets(a: State, b: State, client: User) -> Bool {
   // A new table has to be listed here.
-  State { names, price_lists, currency, retired_lists, packs: _ } = a
+  State { names, enabled_at, price_lists, currency, retired_lists, packs: _ } = a
   client.role < Role.trainer.rank()
     and identical(price_lists, b.price_lists)
     and currency == b.currency
     and retired_lists == b.retired_lists
     and identical(names.row(client.id), b.names.row(client.id))
+    and identical(enabled_at.row(client.id), b.enabled_at.row(client.id))
     and every id: Text {
       if a.packs.row(id)?.owner == client.id or b.packs.row(id)?.owner == client.id {
         identical(a.packs.row(id), b.packs.row(id))

@@ -21,7 +21,7 @@ pub fn train(gym: Gym, count: Int) {
 }
 
 pub fn with_status(gym: Gym, status: Status) -> List<ShownSession> {
-  gym.ann.send(Server.sessions.list(gym.pack_id)).filter(it => it.status == status)
+  gym.tess.send(Server.sessions.list(gym.pack_id)).filter(it => it.status == status)
 }
 
 // Has the client confirm each session that has this status.

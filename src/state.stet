@@ -29,6 +29,9 @@ pub type State {
   // By user id. Show these to others, and not email addresses.
   pub names: store.Table<Text, UserName> = store.Table(),
 
+  // By user id, when an account that had been disabled was last enabled.
+  pub enabled_at: store.Table<Text, Moment> = store.Table(),
+
   // Numbered from 0, in the order that they were published.
   pub price_lists: store.Table<Int, PriceList> = store.Table(),
   pub currency: Currency = :usd,
@@ -89,11 +92,19 @@ pub State is saved_state.Stored {
   // also shows that no mutation can break its rule, including any that's added later.
   fn rules(before: State, after: State, edit tx: saved_state.Tx) {
     // A new table won't compile until it's listed here.
-    State { names, price_lists, currency, retired_lists, packs } = after
+    State { names, enabled_at, price_lists, currency, retired_lists, packs } = after
     (user_id, is_trainer, at) = (tx.user_id, tx.role >= Role.trainer.rank(), tx.now)
 
     only_own_name = names.all_changes(before.names, (member_id, _, _) => member_id == user_id)
     tx.guard_rule("only a trainer can set someone else's name", only_own_name or is_trainer)
+
+    kept_enabling = tx.keeps_rule(
+      "only a trainer restarts a client's 72 hours, and that isn't undone while they have a pack",
+      enabled_at.all_changes(before.enabled_at, (id, _, now) => {
+        is_trainer and (now == at or (now is none and packs.count_by(it => it.client, id) == 0))
+      }),
+    )
+    proved require kept_enabling
 
     kept_prices = tx.keeps_rule(
       "only a trainer publishes prices, and nobody rewrites them",
@@ -212,9 +223,25 @@ pub State is saved_state.Stored {
 
     kept_wait = tx.keeps_rule(
       "a pack isn't closed until each session is confirmed, or its client has had 72 hours",
-      all_edits(before, after, (_, now) => pack_rules.is_open_or_checked(inside(now), at)),
+      all_edits(
+        before,
+        after,
+        (_, now) => pack_rules.is_open_or_checked(inside(now), enabled_at.get(now.owner), at),
+      ),
     )
     proved require kept_wait
+
+    spares_disabled = packs.all_changes(before.packs, (_, was, now) => {
+      row = now else return true
+      tx.members.get(row.owner)?.disabled != true
+        or (was is some(earlier) and pack_rules.spares_disabled(inside(earlier), inside(row)))
+    })
+
+    kept_disabled = tx.keeps_rule(
+      "a disabled client gets no new pack or session, and isn't held to one that's unconfirmed",
+      spares_disabled,
+    )
+    proved require kept_disabled
 
     kept_refund = tx.keeps_rule(
       "a pack is closed with exactly the refund that's due",

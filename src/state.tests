@@ -3,7 +3,7 @@
 import ../share/money { Money }
 import ../share/price_list { day, offer, usual_prices }
 import ./pack { Closing, Purchase, Voiding, five_pack }
-import ./session { Message }
+import ./session { Message, Status }
 
 // Returns the name of the rule that an edit breaks, or "". It starts from the usual prices and a
 // pack of Ann's. Tess is the only trainer.
@@ -214,4 +214,54 @@ test "a void pack holds up no change of prices or currency, but any other pack d
   })
 
   expect (each(backdating, converting) == "") == (other.voiding is not none)
+}
+
+test "enabling a client gives them 72 hours for an unconfirmed session, however old" {
+  var pack = five_pack([each(Status.unconfirmed, Status.confirmed)]), before = State {}
+  pack.sessions[0].recorded_at = each(none, some(Moment.epoch() - 1000h))
+  age = each(72h - 1ms, 72h)
+  before.packs.insert("1", Private("ann", pack))
+  before.enabled_at.insert("ann", Moment.epoch() - age)
+  broken = broken_in(before, "tess", db => db.packs.put("1", Private("ann", closed(pack, 210))))
+  expect (broken == "") == (age == 72h or pack.sessions[0].status is :confirmed)
+}
+
+test "only a trainer restarts a client's hours, from now, and she can't take that back" {
+  expect is_allowed("tess", db => db.enabled_at.put("ann", Moment.epoch()))
+  expect not is_allowed("ann", db => db.enabled_at.put("ann", Moment.epoch()))
+  expect not is_allowed("tess", db => db.enabled_at.put("ann", Moment.epoch() - 1s))
+
+  var before = State {}
+  before.packs.insert("1", Private("ann", five_pack([])))
+  id = each("ann", "bo")
+  before.enabled_at.insert(id, Moment.epoch())
+  expect (broken_in(before, "tess", db => db.enabled_at.remove(id)) == "") == (id == "bo")
+}
+
+test "a disabled client gets no new pack or session, and isn't held to an unconfirmed one" {
+  var tx = saved_state.fake_tx("tess", Moment.epoch() + 100h, Role.trainer.rank())
+  id = members.add_account(edit tx, "bo@example.com", members.no_password(), database)
+    .to_member().id
+  is_disabled = each(true, false)
+  if is_disabled {
+    members.disable(edit tx, id, members.allowed_by_app(), database)
+  }
+
+  var before = State {}, longer = five_pack([:unconfirmed, :unconfirmed])
+  longer.sessions[1].recorded_at = tx.now
+  before.price_lists.insert(0, usual_prices())
+  before.packs.insert("1", Private(id, five_pack([:unconfirmed])))
+  before.packs.insert("2", Private(id, five_pack([:confirmed])))
+  (pack_id, pack, is_harmless) = each(
+    ("3", five_pack([]), false),
+    ("1", longer, false),
+    ("1", closed(five_pack([:unconfirmed]), 210), false),
+    ("1", five_pack([:removed]), true),
+    ("2", closed(five_pack([:confirmed]), 210), true),
+  )
+
+  var after = copy before
+  after.packs.put(pack_id, Private(id, pack))
+  saved_state.run_rules(before, after, edit tx)
+  expect (tx.broken_rule is none) == (is_harmless or not is_disabled)
 }

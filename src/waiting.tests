@@ -2,6 +2,8 @@
 import calls { Seen }
 import test_tabs { BrowserTab, css }
 import server/scenarios { kill, start, wait }
+import ./account { signed_in }
+import ./disabling { set_disabled }
 import ./main { play, refusal }
 import ./sales { Gym, open_newer_gym }
 import ./sessions { confirm_each, newest, recording, with_status }
@@ -139,21 +141,31 @@ test "the trainer isn't told that a pack can be closed while it waits" with scen
   })
 }
 
-type Event = step(Step) | record | pass_an_hour | pass_a_day | restart
+type Event = step(Step) | record | pass_an_hour | pass_a_day | restart | disable_for_a_day | enable
 
 // A plain model of the rule, which has the hours that are left for each session.
 data Model { hours_left: List<Int> = [] }
 
-fn Model.play(edit self, event: Event, gym: Gym) {
+fn Model.play(edit self, event: Event, edit gym: Gym) {
   match event {
     :step(step) => if step.is_accepted(gym) and step is :record { @hours_left.push(72) }
-    :record => @play(:step(:record), gym)
+    :record => @play(:step(:record), edit gym)
     :pass_an_hour => @pass(1)
     :pass_a_day => @pass(24)
     :restart => {
       kill()
       start([])
     }
+    :disable_for_a_day => {
+      set_disabled(gym, true)
+      @pass(24)
+      expect not Request { sender: gym.tess, call: recording(gym) }.send()
+      if gym.summary().unconfirmed > 0 { expect not is_closed(gym) }
+      set_disabled(gym, false)
+      gym.ann = signed_in("ann")
+      @hours_left.fill(72)
+    }
+    :enable => set_disabled(gym, false)  // She's enabled already, so this changes nothing.
   }
 }
 
@@ -171,10 +183,9 @@ test "whatever has gone before, a pack can be closed just when its client's time
 ) with scenarios {
   set_time_limit(5m)
   play(() => {
-    gym = open_newer_gym()
-    var model = Model {}
+    var gym = open_newer_gym(), model = Model {}
     for event in events {
-      model.play(event, gym)
+      model.play(event, edit gym)
       if model.hours_to_wait(gym) > 0 or gym.summary().questioned > 0 { expect not is_closed(gym) }
     }
 
