@@ -3,7 +3,6 @@
 ## Open questions
 The brief doesn't settle these. Each has the answer that the app gives today.
 
-- **Can a disabled client's pack be used?** Yes. A trainer can sell them one, record sessions and close it, while they can't sign in to question any. Sales and sessions could instead be refused.
 - **How are people with one name or role told apart?** Often they aren't. A client can take anyone's name, and only People and the client picker show an address. Every trainer sees any trainer's messages as "You".
 - **Does a questioned session count as used?** Yes, until the trainer removes it. The page also shows the refund without it.
 - **Who ends a question?** Only the side that gives way: the client by confirming the session, or the trainer by removing it. So if a client goes silent, the trainer has to give up that session to close the pack.
@@ -33,6 +32,7 @@ The brief doesn't settle these. Each has the answer that the app gives today.
 - While my pack is open, I can question any session that counts, even one that I've confirmed.
 - A pack can't be closed while one of its sessions is being questioned.
 - My pack is never closed with a session that I've neither confirmed nor had 72 hours to question.
+- While my account is disabled, I'm not sold a pack or charged a session, and no pack of mine is closed with a session that I haven't confirmed.
 - A pack is closed with exactly the refund that was due, and never changes again.
 - Nobody can rewrite a session, or what was said about it.
 - No pack of mine is ever erased, nor what I paid or said.
@@ -52,5 +52,6 @@ The brief doesn't settle these. Each has the answer that the app gives today.
 - An invitation can't be withdrawn from someone who has a pack, even a void one. The trainer is told to disable them.
 - A late or out-of-date request never undoes a newer question or request to stop, or voids a pack whose figures or status have changed.
 - A session's 72 hours run from when it was recorded, whatever its date, and whether or not the client has asked to stop. One that was saved before the app kept that time counts as old enough.
+- Enabling a disabled client starts the 72 hours afresh for their unconfirmed sessions, however old. Someone who is invited and hasn't yet accepted is treated like any enabled client.
 - Asking to stop only tells the trainer. The refund is settled when she closes the pack, and she pays it outside the app.
 - A client is mailed when a session is recorded, a question is answered or their pack is closed or voided. No mail has an amount. Trainers are mailed about each question and each request to stop, up to ten of each for one pack in 24 hours. Any more are still saved and shown.

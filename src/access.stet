@@ -1,7 +1,7 @@
 // Who may see and do what. Packs are private rows, so queries and mutations can only get them from
 // these functions.
 import calls
-import server/backend { User }
+import server/backend { Tx, User }
 import server/private_rows { Private }
 import ../share/price_list { PriceList }
 import ./pack { Pack }
@@ -65,13 +65,7 @@ pub fn to_change(db: State, user: User, id: Str, side: Role) -> Opened {
 
 // All that the proofs of State.rules need to know about an edit to one pack. If they get lost in a
 // long mutation, have it claim this.
-pub spec fn is_fair_edit(
-  before: State,
-  after: State,
-  user: User,
-  pack_id: Text,
-  at: Moment,
-) -> Bool {
+pub spec fn is_fair_edit(before: State, after: State, user: User, pack_id: Text, tx: Tx) -> Bool {
   owner = before.packs.row(pack_id)?.owner else return false
   was = before.pack(pack_id) else return false
   now = after.pack(pack_id) else return false
@@ -81,11 +75,12 @@ pub spec fn is_fair_edit(
     and (owner == user.id or is_trainer(user))
     and identical(now.purchase, was.purchase)
     and pack_rules.is_open(was)
-    and pack_rules.is_fair_if_void(now, at, before.currency)
+    and pack_rules.is_fair_if_void(now, tx.now, before.currency)
     and pack_rules.is_open_or_unquestioned(now)
-    and pack_rules.is_open_or_checked(now, before.enabled_at.row(owner), at)
+    and pack_rules.is_open_or_checked(now, before.enabled_at.row(owner), tx.now)
     and pack_rules.is_open_or_refunded(now)
-    and pack_rules.times_new_sessions(was, now, at)
+    and (tx.members.get(owner)?.disabled != true or pack_rules.spares_disabled(was, now))
+    and pack_rules.times_new_sessions(was, now, tx.now)
     and pack_rules.keeps_history(was, now)
     and pack_rules.is_part_of(if owner == user.id { :client } else { :trainer }, was, now)
 }

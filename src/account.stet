@@ -1,6 +1,6 @@
 // Joining, signing in, and a user's own account.
-import calls { Edit }
-import server/backend { Password, Session, User }
+import calls { CallError, Edit }
+import server/backend { Password, Session, Tx, User }
 import ../share/joining { anyone_may_join }
 import ./access
 import ./account_mail
@@ -9,6 +9,14 @@ import ./state { database, State }
 pub type UserName = state.UserName
 
 pub fn name_of(db: State, user_id: Str) -> Text { db.names.get(user_id) else "" }
+
+// Someone who has been invited isn't disabled, even before they accept.
+pub fn is_disabled(tx: Tx, user_id: Str) -> Bool { tx.members.get(user_id)?.disabled == true }
+
+// What a trainer is told, in place of charging someone who can't object.
+pub fn disabled(harm: Str) -> CallError {
+  calls.invalid("This client's account is disabled, so they {harm}. Enable it first.")
+}
 
 pub data Me { name: UserName, is_trainer: Bool }
 

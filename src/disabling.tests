@@ -1,9 +1,11 @@
 // A client who can't sign in can't object, so they aren't charged.
-import server/scenarios { wait }
+import tasks
+import server/scenarios { anonymous, wait }
 import ./main { play, refusal }
-import ./people
+import ./people { id_of }
 import ./sales { Gym, open_newer_gym, selling }
-import ./sessions { recording }
+import ./sessions { confirm_each, recording }
+import ./prices { trainer_with_prices }
 import ./stopping { closing }
 
 pub fn set_disabled(gym: Gym, is_disabled: Bool) {
@@ -35,5 +37,42 @@ test "a disabled client isn't charged, and has 72 hours once they're enabled" wi
     wait(1h)
     gym.tess.send(closing(gym))
     expect gym.summary().refund == 420
+  })
+}
+
+test "a disabled client's pack closes at once if they'd confirmed each session" with scenarios {
+  play(() => {
+    gym = open_newer_gym()
+    gym.tess.send(recording(gym))
+    confirm_each(gym)
+    set_disabled(gym, true)
+    gym.tess.send(closing(gym))
+    expect gym.summary().stage is :closed and gym.summary().refund == 420
+  })
+}
+
+test "someone who hasn't accepted their invitation is treated like any client" with scenarios {
+  play(() => {
+    tess = trainer_with_prices()
+    tess.send(Server.people.invite("Bo", "bo@example.com"))
+    bo_id = id_of(tess, "bo")
+    gym = Gym { tess, ann: anonymous(), ann_id: bo_id, pack_id: tess.send(selling(bo_id, 10, 480)) }
+    tess.send(recording(gym))
+    wait(71h)
+    expect refusal(tess, closing(gym)).starts_with("This pack can't be closed yet.")
+    wait(1h)
+    tess.send(closing(gym))
+  })
+}
+
+test "an Enable that races a Close never lets an old session through unchecked" with scenarios {
+  play(() => {
+    gym = open_newer_gym()
+    gym.tess.send(recording(gym))
+    set_disabled(gym, true)
+    wait(100h)
+    racers = [closing(gym), Server.people.set_disabled(gym.ann_id, false)]
+    replies = simulate(only: [], () => tasks.map_index(2, i => gym.tess.post_call(racers[i])))
+    expect replies.map(it => it.status()) == [400, 200]
   })
 }

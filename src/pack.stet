@@ -5,6 +5,7 @@ import ../share/cover { SessionCount }
 import ../share/money { Amount, Currency, Money }
 import ../share/price_list { PackSize, PriceList }
 import ../share/refund
+import ./account
 import ./pack_mail { Alert }
 import ./pack_rules
 import ./session { Decision, Note, Session, hours_to_check }
@@ -41,9 +42,9 @@ pub fn Pack.questioned(self) -> Int { @sessions.count(it => it.status == :questi
 pub fn Pack.unconfirmed(self) -> Int { @sessions.count(it => it.status == :unconfirmed) }
 
 // A time for each session that holds up closing, or did until then.
-pub fn Pack.wait_ends(self) -> List<Moment> {
+pub fn Pack.wait_ends(self, enabled_at: Moment?) -> List<Moment> {
   if @closing is not none { return [] }
-  @sessions.filter_map(it => it.wait_end())
+  @sessions.filter_map(it => it.wait_end(enabled_at))
 }
 
 // What the client would get back today, or did get when the pack was closed.
@@ -102,12 +103,17 @@ spec fn differ_only_at(was: [Session], now: [Session], position: Int) -> Bool {
   now.size == was.size and every i in 0..was.size { i == position or now[i] == was[i] }
 }
 
-pub fn Pack.close(edit self, at: Moment) {
+// `is_disabled` and `enabled_at` are about its client's account.
+pub fn Pack.close(edit self, at: Moment, is_disabled: Bool, enabled_at: Moment?) {
   // The rules would all hold if no pack could ever be closed, so this says exactly when one can.
   claim succeeds
     == (pack_rules.is_open(old self) and every it in old @sessions {
       it.status != :questioned
-        and (it.status != :unconfirmed or if it.recorded_at is some(start) { start + 72h <= at })
+        and if it.status == :unconfirmed {
+          not is_disabled
+            and (if it.recorded_at is some(start) { start + 72h <= at })
+            and (if enabled_at is some(start) { start + 72h <= at })
+        }
     })
 
   claim pack_rules.is_part_of(:trainer, old self, self)
@@ -122,7 +128,9 @@ pub fn Pack.close(edit self, at: Moment) {
     fail calls.invalid("This pack can't be closed while one of its sessions is being questioned.")
   }
 
-  waiting = @wait_ends().count(end => end > at)
+  if is_disabled and @unconfirmed() > 0 { fail account.disabled("can't check their sessions") }
+
+  waiting = @wait_ends(enabled_at).count(end => end > at)
   if waiting > 0 {
     sessions = waiting.with_noun("session", "sessions")
     fail calls.invalid(

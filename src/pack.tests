@@ -36,14 +36,17 @@ test "a session can be on the day of the purchase, but not before it" {
 test "closing fixes the refund, and happens once" {
   var pack = five_pack([:confirmed, :unconfirmed, :removed])
   at = Moment.epoch() + 72h
-  expect pack.close(at - 1ms) fails _
-  pack.close(at)
+  expect pack.close(at - 1ms, false, none) fails _
+  pack.close(at, false, none)
   expect pack.closing == Closing { at, refund: 150 }
-  expect pack.close(at) fails _
+  expect pack.close(at, false, none) fails _
 }
 
-test "a session that an earlier build saved is old enough" {
+test "a session that an earlier build saved is old enough, until its client is enabled" {
   var pack = five_pack([:unconfirmed])
   pack.sessions[0].recorded_at = none
-  pack.close(Moment.epoch())
+  at = Moment.epoch()
+  expect pack.close(at, true, none) fails _
+  expect pack.close(at, false, at - 71h) fails _
+  pack.close(at, false, each(none, some(at - 72h)))
 }

@@ -26,7 +26,8 @@ pub fn is_open_or_unquestioned(pack: Pack) -> Bool {
 // The hours are written out, so that they don't follow the code's.
 pub fn is_open_or_checked(pack: Pack, enabled_at: Moment?, at: Moment) -> Bool {
   pack.closing is none or pack.sessions.all(it => {
-    it.status != :unconfirmed or (is_72_hours_past(it.recorded_at, at) and is_72_hours_past(enabled_at, at))
+    it.status != :unconfirmed
+      or (is_72_hours_past(it.recorded_at, at) and is_72_hours_past(enabled_at, at))
   })
 }
 

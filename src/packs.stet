@@ -171,7 +171,7 @@ pub fn summarize(db: State, opened: Opened) -> Summary {
     recorded: pack.sessions.size,
     unconfirmed: pack.unconfirmed(),
     questioned: pack.questioned(),
-    wait_ends: pack.wait_ends(),
+    wait_ends: pack.wait_ends(db.enabled_at.get(client_id)),
     paid: pack.purchase.paid,
     refund: pack.refund(),
     currency: pack.voiding?.currency else db.currency,

@@ -76,6 +76,7 @@ export mutation withdraw(staff: Staff, edit db: State, edit tx: Tx, id: Text) {
 
   members.withdraw_invitation(edit tx, id, members.as_staff(staff), database)
   db.names.remove(id)
+  db.enabled_at.remove(id)
 }
 
 export mutation set_role(staff: Staff, edit _db: State, edit tx: Tx, id: Text, role: Role) {
@@ -85,14 +86,23 @@ export mutation set_role(staff: Staff, edit _db: State, edit tx: Tx, id: Text, r
 // For someone who has left. They're signed out and can't sign in, and their rows stay.
 export mutation set_disabled(
   staff: Staff,
-  edit _db: State,
+  edit db: State,
   edit tx: Tx,
   id: Text,
   is_disabled: Bool,
 ) {
+  // Enabling starts a client's 72 hours afresh, but not if they were enabled already.
+  claim fails
+    or if not is_disabled and (old tx).members.get(id)?.disabled == true {
+      db.enabled_at.row(id) == some(old tx.now)
+    } else {
+      db.enabled_at.row(id) == (old db).enabled_at.row(id)
+    }
+
   if is_disabled {
     members.disable(edit tx, id, members.as_staff(staff), database)
   } else {
+    if account.is_disabled(tx, id) { db.enabled_at.put(id, tx.now) }
     members.enable(edit tx, id, members.as_staff(staff), database)
   }
 }

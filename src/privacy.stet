@@ -170,6 +170,7 @@ proof fn opens_alike(a: State, b: State, client: User) {
 proof fn summarizes_alike(a: State, b: State, opened: access.Opened) {
   require a.currency == b.currency
     and identical(a.names.row(opened.client_id), b.names.row(opened.client_id))
+    and identical(a.enabled_at.row(opened.client_id), b.enabled_at.row(opened.client_id))
   claim if packs.summarize(a, opened) returns first {
     if packs.summarize(b, opened) returns second { identical(first, second) }
   }

@@ -6,6 +6,7 @@ import server/private_rows { Private }
 import ../share/money { Amount }
 import ../share/price_list { Offer, PackSize }
 import ./access
+import ./account
 import ./dates
 import ./pack { Pack, Purchase, Voiding }
 import ./pack_mail
@@ -32,6 +33,7 @@ export mutation sell(
 
   Sale { client_id, day, size, paid } = sale
   access.check_may_sell(db, user, client_id)
+  if account.is_disabled(tx, client_id) { fail account.disabled("couldn't see a purchase") }
   dates.check_not_future(day, tx.now, "day")
   prices = db.prices_on(day) else fail calls.invalid("You had no prices on that day.", field: "day")
   offers.check_unchanged(
@@ -51,9 +53,7 @@ export mutation sell(
 }
 
 export mutation void(user: User, edit db: State, edit tx: Tx, seen: Seen<Summary>) {
-  claim if succeeds {
-    access.is_fair_edit(old db, db, user, seen.value.id, old tx.now)
-  }
+  claim if succeeds { access.is_fair_edit(old db, db, user, seen.value.id, old tx) }
 
   claim if succeeds { db.pack(seen.value.id)?.voiding is not none }
 

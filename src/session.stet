@@ -25,10 +25,17 @@ pub data Session {
 // How long a session that hasn't been confirmed keeps its pack open.
 pub const hours_to_check = 72
 
-// When this session stops holding up its pack, or none if it doesn't have to be waited for.
-pub fn Session.wait_end(self) -> Moment? {
+// When this session stops holding up its pack, or none if it doesn't have to be waited for. Its
+// hours start afresh when its client's account is enabled.
+pub fn Session.wait_end(self, enabled_at: Moment?) -> Moment? {
   if @status is not :unconfirmed { return none }
-  (try @recorded_at) + 1h * hours_to_check
+  start = match (@recorded_at, enabled_at) {
+    (some(recorded), some(enabled)) => max(recorded, enabled)
+    (some(known), none) | (none, some(known)) => known
+    (none, none) => return none
+  }
+
+  start + 1h * hours_to_check
 }
 
 // A question needs no message, so a client who has none left can still ask one.

@@ -3,6 +3,7 @@ import calls { Seen }
 import time
 import server/backend { Tx, User }
 import ./access
+import ./account
 import ./dates
 import ./pack_mail
 import ./roles { Role }
@@ -64,7 +65,7 @@ export mutation record(
   day: time.Date,
   note: Note,
 ) {
-  claim if succeeds { access.is_fair_edit(old db, db, user, pack_id, old tx.now) }
+  claim if succeeds { access.is_fair_edit(old db, db, user, pack_id, old tx) }
   claim if succeeds {
     (old db).pack(pack_id) is some(was)
       and db.pack(pack_id) is some(now)
@@ -72,6 +73,10 @@ export mutation record(
   }
 
   var opened = access.to_change(db, user, pack_id, :trainer)
+  if account.is_disabled(tx, opened.client_id) {
+    fail account.disabled("couldn't question a session")
+  }
+
   recorded.check_unchanged(
     opened.pack.sessions.size,
     message: "A session has just been added to this pack. Check that it isn't this one.",
@@ -158,7 +163,7 @@ spec fn is_decided(
 
 fn decide(edit db: State, edit tx: Tx, user: User, seen: Seen<ShownSession>, decision: Decision) {
   claim if succeeds {
-    access.is_fair_edit(old db, db, user, seen.value.pack_id, old tx.now)
+    access.is_fair_edit(old db, db, user, seen.value.pack_id, old tx)
   }
 
   claim if succeeds { is_decided(old db, db, seen.value, decision, old tx.now) }

@@ -2,6 +2,7 @@
 import calls { Seen }
 import server/backend { Tx, User }
 import ./access
+import ./account
 import ./pack_mail
 import ./packs { Summary }
 import ./state { State }
@@ -15,7 +16,7 @@ export mutation set_requested(
   stop_changes: Seen<Int>,
   is_requested: Bool,
 ) {
-  claim if succeeds { access.is_fair_edit(old db, db, user, pack_id, old tx.now) }
+  claim if succeeds { access.is_fair_edit(old db, db, user, pack_id, old tx) }
 
   var opened = access.to_change(db, user, pack_id, :client)
   if opened.pack.is_stop_requested == is_requested { return }
@@ -28,17 +29,16 @@ export mutation set_requested(
 
 // `seen` has the refund that the trainer agreed to. It's only compared, and never saved.
 export mutation close(user: User, edit db: State, edit tx: Tx, seen: Seen<Summary>) {
-  claim if succeeds {
-    access.is_fair_edit(old db, db, user, seen.value.id, old tx.now)
-  }
+  claim if succeeds { access.is_fair_edit(old db, db, user, seen.value.id, old tx) }
 
   claim if succeeds { db.pack(seen.value.id)?.closing?.refund == seen.value.refund }
 
   var opened = access.to_change(db, user, seen.value.id, :trainer)
+  is_disabled = account.is_disabled(tx, opened.client_id)
   as_it_was = packs.summarize(db, opened)
 
   // This goes first, so that if a question has just come in, she's told about that.
-  opened.pack.close(tx.now)
+  opened.pack.close(tx.now, is_disabled, db.enabled_at.get(opened.client_id))
   seen.check_unchanged(as_it_was, message: packs.just_changed)
   pack_mail.tell(edit tx, :closed, edit opened)
   opened.save(edit db)
