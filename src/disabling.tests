@@ -1,6 +1,8 @@
 // A client who can't sign in can't object, so they aren't charged.
 import tasks
+import test_tabs { css }
 import server/scenarios { anonymous, wait }
+import ./account { signed_in }
 import ./main { play, refusal }
 import ./people { id_of }
 import ./sales { Gym, open_newer_gym, selling }
@@ -74,5 +76,38 @@ test "an Enable that races a Close never lets an old session through unchecked" 
     racers = [closing(gym), Server.people.set_disabled(gym.ann_id, false)]
     replies = simulate(only: [], () => tasks.map_index(2, i => gym.tess.post_call(racers[i])))
     expect replies.map(it => it.status()) == [400, 200]
+  })
+}
+
+test "the trainer is shown no end to a disabled client's wait, and then the new one"
+    with scenarios, test_tabs {
+  set_time_limit(5m)
+  play(() => {
+    gym = open_newer_gym()
+    for _ in 0..10 { gym.tess.send(recording(gym)) }
+    wait(100h)
+    (tab, home) = (gym.tess.open_tab("/packs/{gym.pack_id}"), gym.tess.open_tab("/"))
+    expect tab.count(css(".wait")) == 0 and not tab.is_disabled("Close pack")
+
+    set_disabled(gym, true)
+    wait(5s)
+    held = "10 sessions hold up closing until 72 hours after the client's account is enabled."
+    expect tab.texts(css(".wait")) == ["{held} Ann can't check them while it's disabled."]
+    expect tab.is_disabled("Close pack")
+    expect home.texts(css(".to-do p")) == ["Ann has no sessions left. {held}"]
+
+    set_disabled(gym, false)
+    wait(5s)
+    for page in [tab, signed_in("ann").open_tab("/")] {
+      expect page.has_text(css(".wait"), "10 sessions hold up closing until Mar 8, 2027, 1:00 PM.")
+    }
+
+    wait(72h)
+    gym.tess.send(closing(gym))
+    for is_disabled in [true, false] {
+      set_disabled(gym, is_disabled)
+      wait(5s)
+      expect tab.is_visible("Closed") and tab.count(css(".wait")) == 0
+    }
   })
 }

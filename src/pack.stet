@@ -1,6 +1,7 @@
 // A pack that a client has bought, and what can happen to it. access.stet says who may do each.
 import calls
 import time
+import ../share/checking { hours_to_check }
 import ../share/cover { SessionCount }
 import ../share/money { Amount, Currency, Money }
 import ../share/price_list { PackSize, PriceList }
@@ -8,7 +9,7 @@ import ../share/refund
 import ./account
 import ./pack_mail { Alert }
 import ./pack_rules
-import ./session { Decision, Note, Session, hours_to_check }
+import ./session { Decision, Note, Session }
 
 // `prices` is a copy of the list that was in force on `day`.
 pub data Purchase { day: time.Date, size: PackSize, paid: Amount, prices: PriceList }
@@ -43,7 +44,6 @@ pub fn Pack.unconfirmed(self) -> Int { @sessions.count(it => it.status == :uncon
 
 // A time for each session that holds up closing, or did until then.
 pub fn Pack.wait_ends(self, enabled_at: Moment?) -> List<Moment> {
-  if @closing is not none { return [] }
   @sessions.filter_map(it => it.wait_end(enabled_at))
 }
 

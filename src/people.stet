@@ -51,6 +51,11 @@ export query list(staff: Staff) -> List<Person> {
   })
 }
 
+// A query that reads packs can't read accounts too, so the trainer's page puts the two together.
+export query disabled_ids(_: Staff) -> List<Text> {
+  database.members().list().items.filter(member => member.disabled).map(member => member.id)
+}
+
 // Adds a client, and mails them a link. Until they've used it, inviting them again sends a new one.
 // Checking the mail settings needs a port, which a transaction can't use. So this returns `After`,
 // and Invitation's `save` is the transaction.

@@ -51,6 +51,7 @@ test "a client can't invite anyone, give a role or disable an account" with scen
   play(() => {
     ((ann, ann_id), (_, bo_id)) = (invited("ann"), invited("bo"))
     expect ann.send(Server.people.invite("cy", "cy@example.com")) fails e and e.kind is :forbidden
+    expect ann.send(Server.people.disabled_ids()) fails e and e.kind is :forbidden
     expect ann.send(Server.people.set_role(ann_id, :trainer)) fails e and e.kind is :forbidden
     expect ann.send(Server.people.set_disabled(bo_id, true)) fails e and e.kind is :forbidden
   })

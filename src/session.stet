@@ -1,6 +1,7 @@
 // One session of a pack, and what its client and the trainer have said about it.
 import calls
 import time
+import ../share/checking { hours_to_check }
 import ../share/messages { max_messages_each }
 import ./roles { Role }
 
@@ -21,9 +22,6 @@ pub data Session {
   times_questioned: Int = 0,
   recorded_at: Moment? = none,  // Earlier builds didn't save this.
 }
-
-// How long a session that hasn't been confirmed keeps its pack open.
-pub const hours_to_check = 72
 
 // When this session stops holding up its pack, or none if it doesn't have to be waited for. Its
 // hours start afresh when its client's account is enabled.

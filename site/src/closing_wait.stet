@@ -1,12 +1,15 @@
 // How long a pack has to stay open, so that its client can check its sessions.
 import locale
+import ../../share/checking { hours_to_check }
 import ../../src/packs { Summary }
+import ../../src/people
 import ./formats { session_count }
 
-pub data Wait { sessions: Int, ends: Moment }
+// There's no end while the client's account is disabled.
+pub data Wait { sessions: Int, ends: Moment? }
 
 // This goes by the reader's clock, so that the server needn't keep sending every pack again.
-pub helper closing_wait(pack: Summary) {
+helper timed_wait(pack: Summary) {
   var now = Clock.now()
   live ends = pack.wait_ends.filter(end => end > @now)
   pub live wait: Wait? = @ends.max().map(last => Wait { sessions: @ends.size, ends: last })
@@ -23,22 +26,57 @@ pub helper closing_wait(pack: Summary) {
   }
 }
 
+// What keeps a trainer from closing an open pack, apart from a question.
+pub helper closing_wait(pack: Summary) {
+  live timed = timed_wait(pack)
+  live disabled_ids = Server.people.disabled_ids()
+  pub live wait: Wait? = if pack.unconfirmed > 0 and @disabled_ids?.has(pack.client_id) == true {
+    Wait { sessions: pack.unconfirmed, ends: none }
+  } else {
+    @timed.wait
+  }
+}
+
 pub fn Wait.describe(self) -> Text {
-  verb = if @sessions == 1 { "holds" } else { "hold" }
-  "{session_count(@sessions)} {verb} up closing until {locale.date_time(@ends)}."
+  held = "{session_count(@sessions)} {if @sessions == 1 { "holds" } else { "hold" }} up closing"
+  ends =
+    @ends else return "{held} until {hours_to_check} hours after the client's account is enabled."
+  "{held} until {locale.date_time(ends)}."
+}
+
+fn Wait.pronoun(self) -> Text {
+  if @sessions == 1 { "it" } else { "them" }
 }
 
 pub view WaitNotice(pack: Summary) {
+  match pack.side {
+    :client => <ClientNotice pack={pack}/>
+    :trainer => <TrainerNotice pack={pack}/>
+  }
+}
+
+view ClientNotice(pack: Summary) {
+  live timed = timed_wait(pack)
+
+  wait = @timed.wait else return
+  them = wait.pronoun()
+
+  <p class="alert wait">
+    "{wait.describe()} That gives you time to question {them}, and ends sooner if you confirm {them}."
+  </p>
+}
+
+view TrainerNotice(pack: Summary) {
   live closing = closing_wait(pack)
 
   wait = @closing.wait else return
-  them = if wait.sessions == 1 { "it" } else { "them" }
 
   <p class="alert wait">
     "{wait.describe()} "
-    match pack.side {
-      :client => "That gives you time to question {them}, and ends sooner if you confirm {them}."
-      :trainer => "That ends sooner if {pack.client} confirms {them}."
+    if wait.ends is none {
+      "{pack.client} can't check {wait.pronoun()} while it's disabled."
+    } else {
+      "That ends sooner if {pack.client} confirms {wait.pronoun()}."
     }
   </p>
 }

@@ -38,7 +38,7 @@ view PackScreen(id: Text) at "/packs/{id}" in Shell {
     }
   </header>
   <StoppingNotice detail={@detail}/>
-  <WaitNotice pack={@pack}/>
+  if is_open(@pack) { <WaitNotice pack={@pack}/> }
   if @pack.stage is :void {
     <Sessions recorded={@recorded} pack={@pack}/>
   } else {
