@@ -144,7 +144,11 @@ pub fn Pack.close(edit self, at: Moment, is_disabled: Bool, enabled_at: Moment?)
 pub fn Pack.void(edit self, voiding: Voiding) {
   claim succeeds
     == (pack_rules.is_open(old self) and every it in old @sessions { it.status == :removed })
-  claim pack_rules.is_part_of(:trainer, old self, self)
+  claim pack_rules.is_part_of(:trainer, old self, self) and pack_rules.keeps_history(old self, self)
+  claim if succeeds {
+    pack_rules.is_fair_if_void(self, voiding.at, voiding.currency)
+  }
+
   claim if succeeds { identical(self, Pack { ..old self, voiding }) }
 
   @check_open()

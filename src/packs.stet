@@ -79,6 +79,7 @@ spec fn Summary.is_true_in(self, db: State) -> Bool {
   db.pack(@id) is some(pack)
     and @is_true_of(pack)
     and db.packs.row(@id)?.owner == @client_id
+    and @wait_ends == pack.wait_ends(db.enabled_at.row(@client_id))
     and @currency == (pack.voiding?.currency else db.currency)
 }
 
@@ -149,6 +150,7 @@ pub fn summarize_each(db: State, packs: [Opened]) -> List<Summary> {
 
 pub fn summarize(db: State, opened: Opened) -> Summary {
   claim result.is_true_of(opened.pack)
+  claim result.wait_ends == opened.pack.wait_ends(db.enabled_at.row(opened.client_id))
   claim (result.id, result.client_id) == (opened.id, opened.client_id)
   claim result.currency == (opened.pack.voiding?.currency else db.currency)
 

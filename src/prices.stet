@@ -7,6 +7,7 @@ import ../share/money { Currency }
 import ../share/price_list { Offer, PriceList, max_offers }
 import ./access
 import ./dates
+import ./price_rules { Numbered }
 import ./state { State }
 
 // `prices` is none until the trainer has published some.
@@ -90,13 +91,25 @@ fn check_keeps_history(db: State, user: User, starts: time.Date, currency: Curre
     fail calls.invalid("The currency can't change now that you've sold a pack.", field: "currency")
   }
 
-  // These prices would last until the next ones start.
-  ends = db.lists_in_use().map(it => it.1.starts).filter(it => it > starts).min()
-  last = sale_days.filter(day => starts <= day and not (ends is some(end) and end <= day)).max()
-    else return
+  last = last_in_the_way(db.lists_in_use(), starts, sale_days) else return
   shown = zone.format("%b %-d, %Y", last.start_of_day())
   fail calls.invalid(
     "These prices would be in force on {shown}, when a pack was bought. They can start after that day.",
     field: "starts",
   )
+}
+
+// The last of `days` on which prices that start then would be in force.
+fn last_in_the_way(published: [Numbered], starts: time.Date, days: [time.Date]) -> time.Date? {
+  claim (result is none)
+    == every day in days { not price_rules.would_reach(published, starts, day) }
+  claim if result is some(last) {
+    days.has(last) and price_rules.would_reach(published, starts, last) and every day in days {
+      day <= last or not price_rules.would_reach(published, starts, day)
+    }
+  }
+
+  // They would last until the next ones start.
+  ends = published.map(it => it.1.starts).filter(it => it > starts).min()
+  days.filter(day => starts <= day and not (ends is some(end) and end <= day)).max()
 }

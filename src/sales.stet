@@ -54,7 +54,6 @@ export mutation sell(
 
 export mutation void(user: User, edit db: State, edit tx: Tx, seen: Seen<Summary>) {
   claim if succeeds { access.is_fair_edit(old db, db, user, seen.value.id, old tx) }
-
   claim if succeeds { db.pack(seen.value.id)?.voiding is not none }
 
   var opened = access.to_change(db, user, seen.value.id, :trainer)
@@ -63,4 +62,5 @@ export mutation void(user: User, edit db: State, edit tx: Tx, seen: Seen<Summary
   seen.check_unchanged(as_it_was, message: packs.just_changed)
   pack_mail.tell(edit tx, :voided, edit opened)
   opened.save(edit db)
+  prove identical(db.pack(seen.value.id), some(opened.pack))
 }

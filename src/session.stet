@@ -26,6 +26,13 @@ pub data Session {
 // When this session stops holding up its pack, or none if it doesn't have to be waited for. Its
 // hours start afresh when its client's account is enabled.
 pub fn Session.wait_end(self, enabled_at: Moment?) -> Moment? {
+  claim every at: Moment {
+    (result is some(end) and at < end)
+      == (@status == :unconfirmed
+        and ((@recorded_at is some(recorded) and at < recorded + 72h)
+          or (enabled_at is some(enabled) and at < enabled + 72h)))
+  }
+
   if @status is not :unconfirmed { return none }
   start = match (@recorded_at, enabled_at) {
     (some(recorded), some(enabled)) => max(recorded, enabled)
