@@ -9,10 +9,16 @@ import ./formats { session_count }
 pub data Wait { sessions: Int, ends: Moment? }
 
 // This goes by the reader's clock, so that the server needn't keep sending every pack again.
-helper timed_wait(pack: Summary) {
+// Only a trainer has `disabled_ids`.
+pub helper closing_wait(pack: Summary, disabled_ids: List<Text>?) {
   var now = Clock.now()
   live ends = pack.wait_ends.filter(end => end > @now)
-  pub live wait: Wait? = @ends.max().map(last => Wait { sessions: @ends.size, ends: last })
+
+  pub live wait: Wait? = if pack.unconfirmed > 0 and disabled_ids?.has(pack.client_id) == true {
+    Wait { sessions: pack.unconfirmed, ends: none }
+  } else {
+    @ends.max().map(last => Wait { sessions: @ends.size, ends: last })
+  }
 
   // A timer stands still while a laptop sleeps, so this looks at least once a minute.
   task follow_clock {
@@ -23,17 +29,6 @@ helper timed_wait(pack: Summary) {
       next = @ends.min() else return
       await sleep(min(next - @now, 1m))
     }
-  }
-}
-
-// What keeps a trainer from closing an open pack, apart from a question.
-pub helper closing_wait(pack: Summary) {
-  live timed = timed_wait(pack)
-  live disabled_ids = Server.people.disabled_ids()
-  pub live wait: Wait? = if pack.unconfirmed > 0 and @disabled_ids?.has(pack.client_id) == true {
-    Wait { sessions: pack.unconfirmed, ends: none }
-  } else {
-    @timed.wait
   }
 }
 
@@ -56,9 +51,9 @@ pub view WaitNotice(pack: Summary) {
 }
 
 view ClientNotice(pack: Summary) {
-  live timed = timed_wait(pack)
+  live closing = closing_wait(pack, none)
 
-  wait = @timed.wait else return
+  wait = @closing.wait else return
   them = wait.pronoun()
 
   <p class="alert wait">
@@ -67,7 +62,8 @@ view ClientNotice(pack: Summary) {
 }
 
 view TrainerNotice(pack: Summary) {
-  live closing = closing_wait(pack)
+  live disabled_ids = Server.people.disabled_ids()
+  live closing = closing_wait(pack, @disabled_ids)
 
   wait = @closing.wait else return
 

@@ -5,6 +5,7 @@ import locale
 import extra/data_table { column }
 import ../../share/money { Currency }
 import ../../src/packs { Summary }
+import ../../src/people
 import ../../src/prices { CurrentPrices }
 import ./closing_wait { Wait, closing_wait }
 import ./formats { cash, session_count }
@@ -89,7 +90,8 @@ view ToDo(open: List<Summary>) {
 }
 
 view Reminder(pack: Summary) {
-  live closing = closing_wait(pack)
+  live disabled_ids = Server.people.disabled_ids()
+  live closing = closing_wait(pack, @disabled_ids)
 
   <li>
     <a class="card person {pack.stage.name}" href="/packs/{pack.id}">

@@ -4,6 +4,7 @@ import icons { Icon }
 import locale
 import widgets/dialog
 import ../../src/packs { Detail, Summary }
+import ../../src/people
 import ../../src/sales
 import ../../src/stopping
 import ./closing_wait { closing_wait }
@@ -12,7 +13,8 @@ import ./session_dialog { SessionDialog }
 
 pub view TrainerActions(pack: Summary) {
   live decision = calls.deciding_on(pack)
-  live closing = closing_wait(pack)
+  live disabled_ids = Server.people.disabled_ids()
+  live closing = closing_wait(pack, @disabled_ids)
   var is_recording = false
 
   fn close() {
