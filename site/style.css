@@ -9,6 +9,7 @@
 .columns { align-items: start }
 .spread { justify-content: space-between }
 .alert { max-width: none }
+.card > .wait { margin-block: 0 }
 main > section:not(.card) { border-top: 0 }
 
 /* Signing in */

@@ -94,7 +94,7 @@ test "the trainer is shown no end to a disabled client's wait, and then the new 
     held = "10 sessions hold up closing until 72 hours after the client's account is enabled."
     expect tab.texts(css(".wait")) == ["{held} Ann can't check them while it's disabled."]
     expect tab.is_disabled("Close pack")
-    expect home.texts(css(".to-do p")) == ["Ann has no sessions left. {held}"]
+    expect home.texts(css(".to-do p")) == ["Ann has no sessions left.", held]
 
     set_disabled(gym, false)
     wait(5s)

@@ -128,11 +128,11 @@ test "the trainer isn't told that a pack can be closed while it waits" with scen
     gym.ann.send(Server.sessions.confirm(newest(gym)))
     tab = gym.tess.open_tab("/")
     held = "9 sessions hold up closing until Mar 4, 2027, 9:00 AM."
-    expect tab.texts(css(".to-do p")) == ["Ann has no sessions left. {held}"]
+    expect tab.texts(css(".to-do p")) == ["Ann has no sessions left.", held]
 
     gym.ann.send(requesting_stop(gym, true))
     wait(5s)
-    expect tab.texts(css(".to-do p")) == ["Ann has asked to stop, for a refund of $0. {held}"]
+    expect tab.texts(css(".to-do p")) == ["Ann has asked to stop, for a refund of $0.", held]
 
     gym.ann.send(requesting_stop(gym, false))
     confirm_each(gym)

@@ -57,7 +57,8 @@ view ClientNotice(pack: Summary) {
   them = wait.pronoun()
 
   <p class="alert wait">
-    "{wait.describe()} That gives you time to question {them}, and ends sooner if you confirm {them}."
+    "{wait.describe()} "
+    "That gives you time to question {them}, and ends sooner if you confirm {them}."
   </p>
 }
 

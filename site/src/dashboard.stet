@@ -7,7 +7,7 @@ import ../../share/money { Currency }
 import ../../src/packs { Summary }
 import ../../src/people
 import ../../src/prices { CurrentPrices }
-import ./closing_wait { Wait, closing_wait }
+import ./closing_wait { closing_wait }
 import ./formats { cash, session_count }
 import ./pack_parts { StageBadge, is_open }
 import ./sale_dialog { ClientPicker, SaleDialog }
@@ -77,8 +77,7 @@ view Totals(open: List<Summary>, currency: Currency) {
 }
 
 view ToDo(open: List<Summary>) {
-  live waiting =
-    open.filter(pack => news_of(pack, none) is not none).sorted_by(pack => Int(pack.stage))
+  live waiting = open.filter(pack => news_of(pack) is not none).sorted_by(pack => Int(pack.stage))
 
   if @waiting.is_empty() { return }
   <div class="stack">
@@ -96,17 +95,19 @@ view Reminder(pack: Summary) {
   <li>
     <a class="card person {pack.stage.name}" href="/packs/{pack.id}">
       <Avatar name={pack.client} aria-hidden="true"/>
-      <p><strong>{pack.client}</strong> " {news_of(pack, @closing.wait) else ""}"</p>
+      <div>
+        <p><strong>{pack.client}</strong> " {news_of(pack, @closing.wait is not none) else ""}"</p>
+        if @closing.wait is some(wait) { <p class="muted">{wait.describe()}</p> }
+      </div>
     </a>
   </li>
 }
 
-fn news_of(pack: Summary, wait: Wait?) -> Text? {
-  delay = wait.map(it => " {it.describe()}") else ""
+fn news_of(pack: Summary, is_held_up: Bool = false) -> Text? {
   match pack.stage {
     :questioned => "is questioning {session_count(pack.questioned)}."
-    :stopping => "has asked to stop, for a refund of {cash(pack.refund, pack.currency)}.{delay}"
-    :used_up if wait is not none => "has no sessions left.{delay}"
+    :stopping => "has asked to stop, for a refund of {cash(pack.refund, pack.currency)}."
+    :used_up if is_held_up => "has no sessions left."
     :used_up => "has no sessions left, so the pack can be closed."
     :running_low => "has {session_count(pack.left)} left."
     :active | :closed | :void => none

@@ -1,4 +1,4 @@
-// What each side can do with an open pack, and the notice that says how far it is from its end.
+// What each side can do with an open pack, and the notice that says where stopping has got to.
 import calls
 import icons { Icon }
 import locale
@@ -25,7 +25,8 @@ pub view TrainerActions(pack: Summary) {
   }
 
   fn void() {
-    detail = "This is for a purchase that was recorded by mistake. {pack.client} will be told, and will still see it, marked as void. It can't be undone."
+    detail = "This is for a purchase that was recorded by mistake. It can't be undone. "
+      + "{pack.client} will still see the pack, marked as void, with no refund."
     if await dialog.confirm("Void this pack?", detail, accept: "Void pack", is_destructive: true) {
       await Server.sales.void(@decision.seen)
     }
