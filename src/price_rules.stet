@@ -2,6 +2,7 @@
 // lists or call `in_force`, so that a mistake in one of those isn't in its rule too.
 import time
 import ../share/price_list { PriceList }
+import ./pack { Pack }
 
 // A list, after the number that it was published under.
 pub type Numbered = (Int, PriceList)
@@ -37,6 +38,10 @@ pub proof fn sorting_finds_them(
 // Whether a new list that starts then would be in force on `day`.
 pub fn would_reach(published: [Numbered], starts: time.Date, day: time.Date) -> Bool {
   starts <= day and published.all(other => other.1.starts <= starts or other.1.starts > day)
+}
+
+pub fn spares(published: [Numbered], starts: time.Date, pack: Pack) -> Bool {
+  pack.voiding is not none or not would_reach(published, starts, pack.purchase.day)
 }
 
 // A list that reaches a day takes it over, and any other leaves that day's prices as they were.

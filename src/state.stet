@@ -270,18 +270,10 @@ pub State is saved_state.Stored {
 // These two read every pack, but only when prices are published.
 pub fn State.keeps_sold_prices(self, published: [Numbered], starts: time.Date) -> Bool {
   claim result == every id: Text {
-    if @packs.row(id) is some(row) {
-      inside(row).voiding is not none
-        or not price_rules.would_reach(published, starts, inside(row).purchase.day)
-    }
+    if @packs.row(id) is some(row) { price_rules.spares(published, starts, inside(row)) }
   }
 
-  @packs.all()
-    .values()
-    .all(
-      row => inside(row).voiding is not none
-        or not price_rules.would_reach(published, starts, inside(row).purchase.day)
-    )
+  @packs.all().values().all(row => price_rules.spares(published, starts, inside(row)))
 }
 
 pub fn State.has_only_void_packs(self) -> Bool {

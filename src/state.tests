@@ -112,6 +112,16 @@ test "prices can't start between a pack's own and the day that it was bought" {
   }
 }
 
+test "a pack whose day an earlier build repriced holds up just the lists that reach that day" {
+  var before = State {}
+  before.price_lists.insert(0, usual_prices())
+  before.price_lists.insert(1, usual_prices("2027-02-01"))
+  before.packs.insert("1", Private("ann", five_pack([])))
+  starts = each("2027-01-31", "2027-02-01", "2027-02-02")
+  broken = broken_in(before, "tess", db => db.price_lists.put(2, usual_prices(starts)))
+  expect (broken == "") == (starts != "2027-02-01")
+}
+
 test "prices can't be backdated past a pack in the change that sells it" {
   var before = State {}
   before.price_lists.insert(0, usual_prices())
