@@ -1,11 +1,10 @@
 # Notes
 
 ## Open questions
-The brief doesn't settle these. Each has the answer that the app gives today.
+Each has the answer that the app gives today.
 
-- **How are people with one name or role told apart?** Often they aren't. A client can take anyone's name, and only People and the client picker show an address. Every trainer sees any trainer's messages as "You".
-- **Does a questioned session count as used?** Yes, until the trainer removes it. The page also shows the refund without it.
-- **Who ends a question?** Only the side that gives way: the client by confirming the session, or the trainer by removing it. So if a client goes silent, the trainer has to give up that session to close the pack.
+- **Can a pack be voided after its client has asked to stop?** Yes, once its sessions are removed, and it then offers no refund. The client sees that and is mailed, but can't object in the app. Such a pack could instead have to be closed, which refunds all that was paid.
+- **Can a disabled client's pack be voided?** Yes. Like any mail to a disabled account, that one isn't sent, so they only find out if they're enabled and look. Voiding could instead wait until they're enabled.
 
 ## Rules that always hold
 
@@ -46,12 +45,16 @@ The brief doesn't settle these. Each has the answer that the app gives today.
 - A trainer can record that less than the list price was paid, but not more. Used sessions are still priced from the list.
 - Nothing can be dated in the future, and a session can't be dated before its pack was bought. The server has no time zone, so it takes any date that has begun somewhere on Earth, and shows everyone the list that starts last as today's prices.
 - There's one currency, which can't be changed while there's a pack that isn't void. Changing it retires all the earlier prices, which are then neither shown nor sold.
+- A questioned session counts until it's removed, and the page also shows the refund without it.
+- Only the side that gives way ends a question: the client by confirming the session, or the trainer by removing it. Until then it blocks closing, however old it is.
+- Names needn't be unique, and only People and the client picker show an address. Trainers speak as one, so each sees any trainer's messages as "You".
 - Each side can write up to 20 messages about one session. After that, a client's question goes without one.
 - A removed session stays on the page, struck out, and can't be brought back.
 - A void pack stays on both sides' pages, marked, with when it was voided, what was paid, and its sessions and messages. It adds to no total, and needs nobody's attention. It holds up no change of prices or currency, and goes on showing its own currency.
 - An invitation can't be withdrawn from someone who has a pack, even a void one. The trainer is told to disable them.
 - A late or out-of-date request never undoes a newer question or request to stop, or voids a pack whose figures or status have changed.
 - A session's 72 hours run from when it was recorded, whatever its date, and whether or not the client has asked to stop. One that was saved before the app kept that time counts as old enough.
+- While a pack waits, both sides see how many sessions hold it up, and when the wait ends. The page goes by the device's clock, and the server's decides.
 - Enabling a disabled client starts the 72 hours afresh for their unconfirmed sessions, however old. Someone who is invited and hasn't yet accepted is treated like any enabled client.
 - Asking to stop only tells the trainer. The refund is settled when she closes the pack, and she pays it outside the app.
 - A client is mailed when a session is recorded, a question is answered or their pack is closed or voided. No mail has an amount. Trainers are mailed about each question and each request to stop, up to ten of each for one pack in 24 hours. Any more are still saved and shown.

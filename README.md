@@ -4,6 +4,10 @@ A personal trainer's portal for prepaid sessions. She sets her prices, and recor
 
 Say that a session costs $60, five cost $270 and ten cost $480. Someone who stops a 10-pack after seven is charged for a 5-pack and two singles, and gets $90 back. The app moves no money.
 
+A pack can't be closed until its client has confirmed each session, or had 72 hours to question it. One that was recorded by mistake is voided, and stays on both sides' pages.
+
+Prices can be backdated over any days with no recorded purchase, since a trainer may change them at the gym first. So a purchase that's recorded late can get prices that the app never showed its client.
+
 ## Starting it
 
     ADMIN_EMAIL=you@example.com ADMIN_PASSWORD=a-long-password stet run --watch
@@ -28,23 +32,29 @@ For any prices, amount paid and number of sessions:
 For every change that the server can save:
 - A pack never has more sessions that count than its size.
 - A pack isn't closed while one of its sessions is being questioned. It's closed with exactly that refund, and then never changes.
+- A pack isn't closed with an unconfirmed session until 72 hours after that was recorded, and after the time that's saved for its client's last enabling. Sessions that an earlier build saved have no time of their own, and count as old enough.
+- A disabled client gets no new pack or session, and their pack isn't closed with a session that's unconfirmed.
+- No pack is ever erased. One is only voided while it's open and has no session that counts. It's saved with that time and its currency, and then never changes.
 - A new pack has the last price list to have started by the day it was bought, of those published since the currency last changed. If several started together, it has the last of those to be published.
-- No new prices would have replaced a sold pack's before the day it was bought. They may start on that day, and the pack keeps its own.
-- The currency only changes while there are no packs, and no earlier prices are left in use.
-- Nobody changes whose a pack is, its size, its prices or what was paid. Nobody rewrites published prices, a session's day or note, or a message.
-- Only a pack's client confirms or questions its sessions, or asks to stop. Only a trainer sets prices, records or removes a session, or adds, closes or deletes a pack, and never her own. She can only delete one that's open and has no session that counts.
+- New prices never change which list is in force on the day that a pack was bought, unless that pack is void.
+- The currency only changes while there are no packs but void ones, and no earlier prices are left in use.
+- Nobody changes whose a pack is, its size, its prices or what was paid. Nobody rewrites published prices, a session's day, note or time, or a message.
+- Only a pack's client confirms or questions its sessions, or asks to stop. Only a trainer sets prices, records or removes a session, or adds, closes or voids a pack, and never her own.
 
 For today's queries and mutations:
 - A sale is saved with the client, day, size and amount that were sent, and a price list with its offers, day and currency.
 - Recording a session adds just that one, with its day and note. Confirming, questioning, answering or removing one does so to the session that was picked, and no other changes.
 - A pack is only closed if its refund is the one that the trainer's page sent.
-- Each pack that's sent has the saved pack's sessions used, left, unconfirmed and questioned. Its refund is the one above, or once it's closed, the one that it was closed with.
+- Voiding marks the pack that was picked, and no other.
+- Enabling a disabled client saves the time. Enabling one who isn't disabled leaves it as it was.
+- Each pack that's sent has the saved pack's sessions used, left, unconfirmed and questioned. Its refund is the one above, or once it's closed, the one that it was closed with. A void pack is marked, with when it was voided and its own currency, and has no sessions left and no refund.
+- A pack is sent with the times at which its unconfirmed sessions' 72 hours end.
 - A client's list has each of their packs once, and no others. A trainer's has everyone's. A pack's list of sessions has them all.
 - A client's question is accepted if the pack is open, the session counts and their screen is up to date. Once they've written 20 messages about it, the question has to come without one.
 - A client gets the same reply or refusal whatever other people's names and packs are, and whether or not they have any. That's for the five queries and ten mutations in src/privacy.stet, where a new one has to be added by hand.
 
 ### Where the proofs stop
-- They trust Stet's store, its sign-in, its refusing a client any route that's for `Staff`, and its carrying a reply to the page. The store can still refuse a change, as when the disk is full.
+- They trust Stet's store, its clock, its sign-in and its record of who is disabled, its refusing a client any route that's for `Staff`, and its carrying a reply to the page. The store can still refuse a change, as when the disk is full.
 - They're about calls that return. No index, sum or limit in the server's own code can panic, and nor can working out a refund. That isn't proved of the page. `account.me` panics on purpose if an account has no name.
 - They cover this build's changes, and not rows that another build saved. The rules for changes are also checked on every write.
 - The privacy proof leaves out timing, mail, when a page is told to refresh, and the routes for joining, signing in and passwords. It doesn't stop a trainer from writing about one client in another's pack. A query that it doesn't list can still only look inside a pack through one function, which opens it just for its client or a trainer.
@@ -53,9 +63,11 @@ For today's queries and mutations:
 - That only a trainer can set someone else's name.
 
 ## What's only tested
-- All that the page shows: its figures, totals, receipt, chart and lists.
+- All that the page shows: its figures, totals, receipt, chart and lists, and the wait before closing.
 - The rest of each reply, such as the order of packs and sessions, an open pack's stage, notes, messages and today's prices.
-- That the mutations other than a question accept a valid request, and that deleting a pack, asking to stop and the changes to accounts do what was asked.
+- That the mutations other than a question accept a valid request, and that asking to stop and the changes to accounts do what was asked.
+- That packs from one day have the same prices. It follows from the two rules above about a new pack and new prices, but no proof joins them. It leaves aside void packs, and those that an earlier build saved.
+- The reason that's given for a refusal, such as which day is in the way of new prices.
 - Leaving out just the prices that a change of currency has retired. The proof about a new pack's prices shares that filter with the code.
 - That every route, even a new one, keeps clients apart. The generated test has a client try the trainer's routes on their own pack, and a scene in src/sessions.tests has them try someone else's.
 - The limits on dates, out-of-date screens, late requests, races, lost replies, crashes, accounts, and mail with its daily limit.
@@ -63,7 +75,7 @@ For today's queries and mutations:
 The search for a request that breaks a rule doesn't manage to withdraw an invitation or reset a password. Each has a scene of its own.
 
 ## Stet's parts
-The page uses the starter's look, data_table, dialog, toasts, menus, combobox, relative_time, avatar and icons. A pack's sessions aren't a data_table, since each can hold a conversation and a form. Nor are the receipt, closed packs and earlier prices, which are a few lines in a fixed order. There's no part for charts, so the bars are drawn with CSS.
+The page uses the starter's look, data_table, dialog, toasts, menus, combobox, relative_time, avatar and icons. A pack's sessions aren't a data_table, since each can hold a conversation and a form. Nor are the receipt, closed and void packs, and earlier prices, which are a few lines in a fixed order. There's no part for charts, so the bars are drawn with CSS.
 
 ## Putting it online
 Stet's pages are experimental, and `stet doc KNOWN.pages` lists their known bugs.
