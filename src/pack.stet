@@ -44,6 +44,10 @@ pub fn Pack.unconfirmed(self) -> Int { @sessions.count(it => it.status == :uncon
 
 // A time for each session that holds up closing, or did until then.
 pub fn Pack.wait_ends(self, enabled_at: Moment?) -> List<Moment> {
+  claim every end: Moment {
+    result.count(it => it == end) == @sessions.count(it => it.wait_end(enabled_at) == end)
+  }
+
   @sessions.filter_map(it => it.wait_end(enabled_at))
 }
 
