@@ -1,10 +1,7 @@
 # Notes
 
 ## Open questions
-Each has the answer that the app gives today.
-
-- **Can a pack be voided after its client has asked to stop?** Yes, once its sessions are removed, and it then offers no refund. The client sees that and is mailed, but can't object in the app. Such a pack could instead have to be closed, which refunds all that was paid.
-- **Can a disabled client's pack be voided?** Yes. Like any mail to a disabled account, that one isn't sent, so they only find out if they're enabled and look. Voiding could instead wait until they're enabled.
+There are none.
 
 ## Rules that always hold
 
@@ -12,8 +9,9 @@ Each has the answer that the app gives today.
 - A visitor can only sign in, join or reset a password.
 - A client sees today's prices and their own packs, and nothing about anyone else's.
 - Only a pack's client can confirm or question its sessions, or ask to stop.
+- Nobody but me confirms or questions my payments, and no other client sees them.
 - A trainer sees every client and every pack.
-- Only a trainer can set prices, record a purchase, record or remove a session, or close or void a pack.
+- Only a trainer can set prices, record a purchase, record or remove a session or a payment, or close or void a pack.
 - Nobody is the trainer of their own pack.
 
 ### Money
@@ -32,10 +30,19 @@ Each has the answer that the app gives today.
 - A pack can't be closed while one of its sessions is being questioned.
 - My pack is never closed with a session that I've neither confirmed nor had 72 hours to question.
 - While my account is disabled, I'm not sold a pack or charged a session, and no pack of mine is closed with a session that I haven't confirmed.
-- A pack is closed with exactly the refund that was due, and never changes again.
+- A pack is closed with exactly the refund that was due. Its sessions and its refund never change again.
 - Nobody can rewrite a session, or what was said about it.
 - No pack of mine is ever erased, nor what I paid or said.
 - A pack can only be voided while it's open and has no session that counts. It then offers no sessions and no refund, and never changes again.
+- It can be voided even after its client has asked to stop, or while they're disabled. Otherwise a mistaken purchase could become a debt.
+
+### Paying a refund
+- Closing a pack makes its refund owed. Nothing is owed on one that was closed before payments were tracked, and it takes no payments.
+- Each tracked refund equals its payments that aren't removed, plus what went toward packs that aren't void, plus what's still owed, which is never below zero.
+- I can question any payment that counts, at any time, even one that I've confirmed.
+- Nobody can rewrite or erase a payment, or what was said about it.
+- My refund only goes toward a new pack of mine, as part of what was paid for it. Only voiding that pack undoes this, and the amount is then owed again where it came from.
+- A repeated or out-of-date request never pays twice.
 
 ## Other rules
 - The cheapest mix may cover more sessions than were used, as when a 5-pack costs less than four singles. Each pack is refunded by itself.
@@ -46,15 +53,24 @@ Each has the answer that the app gives today.
 - Nothing can be dated in the future, and a session can't be dated before its pack was bought. The server has no time zone, so it takes any date that has begun somewhere on Earth, and shows everyone the list that starts last as today's prices.
 - There's one currency, which can't be changed while there's a pack that isn't void. Changing it retires all the earlier prices, which are then neither shown nor sold.
 - A questioned session counts until it's removed, and the page also shows the refund without it.
-- Only the side that gives way ends a question: the client by confirming the session, or the trainer by removing it. Until then it blocks closing, however old it is.
+- Only the side that gives way ends a question: the client by confirming the session, or the trainer by removing it. Until then it keeps a pack from being closed or settled, however old it is.
+- Both sides are told whose turn it is on a pack. It's the trainer's if any open question has no answer since the client last asked or wrote. Asking without a message counts, and where an earlier build didn't save whether that came before her answer, it's her turn.
+- The punch card only ticks a session that's confirmed, even once the pack is closed.
 - Names needn't be unique, and only People and the client picker show an address. Trainers speak as one, so each sees any trainer's messages as "You".
-- Each side can write up to 20 messages about one session. After that, a client's question goes without one.
-- A removed session stays on the page, struck out, and can't be brought back.
+- Each side can write up to 20 messages about one session or payment. After that, a client's question goes without one.
+- A removed session or payment stays on the page, struck out, and can't be brought back.
 - A void pack stays on both sides' pages, marked, with when it was voided, what was paid, and its sessions and messages. It adds to no total, and needs nobody's attention. It holds up no change of prices or currency, and goes on showing its own currency.
 - An invitation can't be withdrawn from someone who has a pack, even a void one. The trainer is told to disable them.
 - A late or out-of-date request never undoes a newer question or request to stop, or voids a pack whose figures or status have changed.
 - A session's 72 hours run from when it was recorded, whatever its date, and whether or not the client has asked to stop. One that was saved before the app kept that time counts as old enough.
 - While a pack waits, both sides see how many sessions hold it up, and when the wait ends. The page goes by the device's clock, and the server's decides.
 - Enabling a disabled client starts the 72 hours afresh for their unconfirmed sessions, however old. Someone who is invited and hasn't yet accepted is treated like any enabled client.
-- Asking to stop only tells the trainer. The refund is settled when she closes the pack, and she pays it outside the app.
-- A client is mailed when a session is recorded, a question is answered or their pack is closed or voided. No mail has an amount. Trainers are mailed about each question and each request to stop, up to ten of each for one pack in 24 hours. Any more are still saved and shown.
+- Asking to stop only tells the trainer. The refund is fixed when she closes the pack. She pays it outside the app, and records that.
+- A closed pack is settled when nothing is owed and no payment is questioned, even if one is unconfirmed. Until then it needs the trainer's attention, whoever's turn it is.
+- The trainer's first page has the total that's owed on closed packs, apart from the refunds on open ones. A client who has a closed pack sees their own total, and their payments that are unconfirmed or questioned.
+- A payment is above zero and at most what's still owed. Its day and note are limited like a session's, so it can be dated before the pack was closed. A disabled client can be paid.
+- A questioned payment counts until it's removed. A trainer can remove any payment, even a confirmed one, and its amount is then owed again.
+- A purchase takes nothing from a refund unless the trainer says so, and then no more than is owed or than its amount paid. That's drawn from the pack that closed earliest, and then the next. The new pack's refund starts from the whole amount paid.
+- Such a transfer can't be questioned or removed by itself. If the new pack is voided, it stays on both packs, struck out.
+- A payment, or a purchase that draws on a refund, is refused if anything has been paid, drawn or put back since the trainer's screen was drawn. She can check it and send it again.
+- A client is mailed when a session is recorded, a payment is recorded or removed, a question is answered or their pack is closed or voided. No mail has an amount. Trainers are mailed about each question and each request to stop, up to ten of each for one pack in 24 hours. Questions about its sessions and its payments share those ten. Any more are still saved and shown.
