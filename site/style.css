@@ -51,6 +51,8 @@ fieldset[name=code] { display: contents }
 .punch-card { display: grid; flex: 0 1 29rem; grid-template-columns: repeat(10, minmax(0, 1fr)); gap: clamp(0.25rem, 0.8vw, 0.5rem) }
 .punch-card span { display: grid; place-content: center; aspect-ratio: 1; border: 1.5px dashed #ffffff70; border-radius: 50%; font-size: 0.8rem; font-weight: 600; line-height: 1 }
 .punch-card .punched { border: 0; background: #d9f99d; color: #1a2e05 }
+.punch-card .pending { border: 2px solid #fde68a; color: #fde68a }
+.punch-card small { grid-column: 1 / -1; color: #fde68a }
 .punch-card .doubted { border: 0; background: #fda4af; color: #4c0519 }
 :is(h1, h2) > .stage { margin-inline-start: 0.6rem; vertical-align: middle; letter-spacing: 0 }
 

@@ -13,6 +13,8 @@ import ./stopping { closing, requesting_stop }
 
 pub fn figures(tab: BrowserTab) -> List<Text> { tab.texts(css(".standing dd")) }
 
+pub fn punches(tab: BrowserTab) -> Text { tab.texts(css(".punch-card span")).join(" ") }
+
 fn receipt(tab: BrowserTab) -> Text { tab.texts(css(".receipt div > *")).join(" | ") }
 
 test "a client sees what's left and how the refund adds up, whatever prices do later"
@@ -50,11 +52,25 @@ test "a questioned session is marked, with what it's worth" with scenarios, test
   play(() => {
     gym = open_gym()
     train(gym, 5)
+    confirm_each(gym)
     gym.ann.send(Server.sessions.question(newest(gym), "I was away."))
     tab = gym.ann.open_tab("/packs/{gym.pack_id}")
-    expect tab.texts(css(".punch-card span")).join(" ") == "✓ ✓ ✓ ✓ ? 6 7 8 9 10"
+    expect punches(tab) == "✓ ✓ ✓ ✓ ? 6 7 8 9 10"
     expect figures(tab) == ["5 of 10", "$210"]
     expect tab.is_visible("Without the 1 questioned session, the refund would be $240.")
+  })
+}
+
+test "the punch card only ticks a session once it's confirmed" with scenarios, test_tabs {
+  play(() => {
+    gym = open_gym()
+    train(gym, 4)
+    tab = gym.ann.open_tab("/packs/{gym.pack_id}")
+    expect punches(tab) == "… … … … 5 6 7 8 9 10"
+
+    gym.ann.send(Server.sessions.question(newest(gym), "I was away."))
+    tab.click("Confirm Feb 2")
+    expect punches(tab) == "✓ … … ? 5 6 7 8 9 10" and tab.is_visible("… 2 not confirmed")
   })
 }
 

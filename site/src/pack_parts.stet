@@ -58,14 +58,17 @@ pub view Standing(pack: Summary) {
 view PunchCard(pack: Summary) {
   <div class="punch-card" aria-hidden="true">
     for i in 0..pack.size {
-      if i < pack.used - pack.questioned {
+      if i < pack.used - pack.questioned - pack.unconfirmed {
         <span class="punched">"✓"</span>
+      } else if i < pack.used - pack.questioned {
+        <span class="pending">"…"</span>
       } else if i < pack.used {
         <span class="doubted">"?"</span>
       } else {
         <span>{i + 1}</span>
       }
     }
+    if pack.unconfirmed > 0 { <small>"… {pack.unconfirmed} not confirmed"</small> }
   </div>
 }
 
