@@ -9,6 +9,7 @@ import ../share/refund
 import ./account
 import ./pack_mail { Alert }
 import ./pack_rules
+import ./roles { Role }
 import ./session { Decision, Note, Session }
 
 // `prices` is a copy of the list that was in force on `day`.
@@ -41,6 +42,12 @@ pub fn Pack.left(self) -> Int {
 
 pub fn Pack.questioned(self) -> Int { @sessions.count(it => it.status == :questioned) }
 pub fn Pack.unconfirmed(self) -> Int { @sessions.count(it => it.status == :unconfirmed) }
+
+// Who should speak next, or none if no question is open.
+pub fn Pack.turn(self) -> Role? {
+  if @sessions.any(it => it.awaits_answer()) { return :trainer }
+  if @questioned() > 0 { :client } else { none }
+}
 
 // A time for each session that holds up closing, or did until then.
 pub fn Pack.wait_ends(self, enabled_at: Moment?) -> List<Moment> {

@@ -32,6 +32,7 @@ pub data Summary {
   recorded: Int,
   unconfirmed: Int,
   questioned: Int,
+  turn: Role?,  // none if no question is open
   wait_ends: List<Moment>,
   paid: Amount,
   refund: Money,
@@ -173,6 +174,7 @@ pub fn summarize(db: State, opened: Opened) -> Summary {
     recorded: pack.sessions.size,
     unconfirmed: pack.unconfirmed(),
     questioned: pack.questioned(),
+    turn: pack.turn(),
     wait_ends: pack.wait_ends(db.enabled_at.get(client_id)),
     paid: pack.purchase.paid,
     refund: pack.refund(),

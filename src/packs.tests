@@ -155,7 +155,7 @@ test "the trainer's totals, reminders and table have just the open packs"
     tab = gym.tess.open_tab("/")
     expect figures(tab) == ["5", "19", "$930"]
     expect tab.texts(css(".to-do p")) == [
-      "Cy is questioning 1 session.",
+      "Cy is questioning 1 session. It's your turn.",
       "Bo has asked to stop, for a refund of $210.",
       "Ed has no sessions left, so the pack can be closed.",
       "Di has 2 sessions left.",

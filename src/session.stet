@@ -21,6 +21,18 @@ pub data Session {
   messages: List<Message> = [],
   times_questioned: Int = 0,
   recorded_at: Moment? = none,  // Earlier builds didn't save this.
+
+  // Whether the trainer has answered since the client last asked. Nor did they save this.
+  is_answered: Bool? = none,
+}
+
+pub fn Session.awaits_answer(self) -> Bool {
+  if @status is not :questioned { return false }
+  if @is_answered is some(is_answered) { return not is_answered }
+
+  // A question that had no message may have come after the last answer.
+  @messages.last()?.author != :trainer
+    or @times_questioned > @messages.count(it => it.author == :client)
 }
 
 // When this session stops holding up its pack, or none if it doesn't have to be waited for. Its
@@ -67,10 +79,11 @@ pub spec fn Session.follows(self, was: Session, decision: Decision, at: Moment) 
   @day == was.day and @note == was.note and match decision {
     :confirm => @status == :confirmed and @messages == was.messages
     :remove => @status == :removed and @messages == was.messages
-    :question(none) => @status == :questioned and @messages == was.messages
+    :question(none) => @awaits_answer() and @messages == was.messages
     :question(some(text)) =>
-      @status == :questioned and @messages == was.messages + [Message { author: :client, text, at }]
+      @awaits_answer() and @messages == was.messages + [Message { author: :client, text, at }]
     :answer(text) => @status == :questioned
+      and not @awaits_answer()
       and @messages == was.messages + [Message { author: :trainer, text, at }]
   }
 }
@@ -94,12 +107,14 @@ fn Session.question(edit self, reason: MessageText?, at: Moment) {
   if reason is some(text) { @add_message(Message { author: :client, text, at }) }
   @status = :questioned
   @times_questioned += 1
+  @is_answered = false
 }
 
 // An answer leaves the question open, since the trainer can't overrule her client.
 fn Session.answer(edit self, text: MessageText, at: Moment) {
   if @status is not :questioned { fail calls.invalid("This session isn't being questioned.") }
   @add_message(Message { author: :trainer, text, at })
+  @is_answered = true
 }
 
 fn Session.remove(edit self) {

@@ -38,3 +38,24 @@ test "a client's question outlasts their messages, and can be reopened without o
   disputed.question(none, at)
   expect disputed.status is :questioned and disputed.messages.size == 20
 }
+
+test "a question awaits an answer until the trainer writes, and again once the client asks" {
+  var disputed = with_status(:confirmed)
+  expect not disputed.awaits_answer()
+  for _ in 0..2 {
+    disputed.question(each<MessageText?>(some("I was away."), none), at)
+    expect disputed.awaits_answer()
+    disputed.answer("You weren't.", at)
+    expect not disputed.awaits_answer()
+  }
+}
+
+test "a question that an earlier build saved awaits an answer unless it's sure to have had one" {
+  var disputed = with_status(:confirmed)
+  disputed.question("I was away.", at)
+  expect Session { ..disputed, is_answered: none }.awaits_answer()
+  disputed.answer("You weren't.", at)
+  expect not Session { ..disputed, is_answered: none }.awaits_answer()
+  disputed.question(each<MessageText?>(some("I was."), none), at)
+  expect Session { ..disputed, is_answered: none }.awaits_answer()
+}

@@ -268,3 +268,44 @@ test "a trainer's reply is still called one if the client confirms while she typ
     expect tab.value("Your reply") == "You weren't."
   })
 }
+
+// What the trainer's first page, her view of the pack and the client's two screens say of the turn.
+pub fn turns(gym: Gym) -> List<Text> {
+  address = "/packs/{gym.pack_id}"
+  tabs = [gym.tess.open_tab(address), gym.ann.open_tab(address), gym.ann.open_tab("/")]
+  gym.tess.open_tab("/").texts(css(".to-do p:first-child"))
+    + tabs.flat_map(tab => tab.texts(css(".turn")))
+}
+
+test "it's the trainer's turn until she has answered every question" with scenarios, test_tabs {
+  play(() => {
+    gym = open_gym()
+    train(gym, 2)
+    expect turns(gym).is_empty()
+    for session in with_status(gym, :unconfirmed) {
+      gym.ann.send(Server.sessions.question(Seen.of(session), "I was away."))
+    }
+
+    hers: List<Text> = [
+      "Ann is questioning 2 sessions. It's your turn.",
+      "It's your turn.",
+      "It's your trainer's turn.",
+      "It's your trainer's turn.",
+    ]
+
+    for session in with_status(gym, :questioned) {
+      expect turns(gym) == hers
+      gym.tess.send(Server.sessions.answer(Seen.of(session), "You weren't."))
+    }
+
+    expect turns(gym) == [
+      "Ann has had an answer about 2 sessions. It's Ann's turn.",
+      "It's Ann's turn.",
+      "It's your turn.",
+      "It's your turn.",
+    ]
+
+    gym.ann.send(Server.sessions.question(newest(gym), each(some("I was."), none)))
+    expect turns(gym) == hers
+  })
+}

@@ -9,7 +9,7 @@ import ../../src/people
 import ../../src/prices { CurrentPrices }
 import ./closing_wait { closing_wait }
 import ./formats { cash, session_count }
-import ./pack_parts { StageBadge, is_open }
+import ./pack_parts { StageBadge, is_open, turn_line }
 import ./sale_dialog { ClientPicker, SaleDialog }
 import ./session_dialog { SessionDialog }
 
@@ -105,13 +105,18 @@ view Reminder(pack: Summary) {
 
 fn news_of(pack: Summary, is_held_up: Bool = false) -> Text? {
   match pack.stage {
-    :questioned => "is questioning {session_count(pack.questioned)}."
+    :questioned => question_news(pack, session_count(pack.questioned))
     :stopping => "has asked to stop, for a refund of {cash(pack.refund, pack.currency)}."
     :used_up if is_held_up => "has no sessions left."
     :used_up => "has no sessions left, so the pack can be closed."
     :running_low => "has {session_count(pack.left)} left."
     :active | :closed | :void => none
   }
+}
+
+fn question_news(pack: Summary, subject: Str) -> Text {
+  verb = if pack.turn is some(:trainer) { "is questioning" } else { "has had an answer about" }
+  "{verb} {subject}. {turn_line(pack)}"
 }
 
 // allow(may-not-terminate): It's about data_table's callbacks, and ours only reads an id.

@@ -5,7 +5,7 @@ import ../../src/prices
 import ../../src/sessions
 import ./dashboard { Dashboard }
 import ./layout { Shell }
-import ./pack_parts { PackList, is_open }
+import ./pack_parts { PackList, is_open, turn_line }
 import ./session_list { SessionList }
 
 view HomeScreen() at "/" in Shell {
@@ -43,5 +43,6 @@ view SessionsToCheck(pack: Summary) {
   unsettled = recorded.filter(session => session.status is :unconfirmed | :questioned)
 
   <h3>"For you to check"</h3>
+  if pack.turn is not none { <p class="muted turn">{turn_line(pack)}</p> }
   <SessionList sessions={unsettled} pack={pack}/>
 }

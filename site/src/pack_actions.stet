@@ -9,6 +9,7 @@ import ../../src/sales
 import ../../src/stopping
 import ./closing_wait { closing_wait }
 import ./formats { cash, session_count }
+import ./pack_parts { turn_line }
 import ./session_dialog { SessionDialog }
 
 pub view TrainerActions(pack: Summary) {
@@ -106,6 +107,8 @@ pub view StoppingNotice(detail: Detail) {
         :client => "That ends when you confirm it, or your trainer removes it."
         :trainer => "That ends when {pack.client} confirms it, or you remove it."
       }
+      " "
+      <strong class="turn">{turn_line(pack)}</strong>
     </p>
   }
 }

@@ -10,6 +10,13 @@ pub fn title_of(pack: Summary) -> Text {
   if pack.size == 1 { "Single session" } else { "{pack.size}-session pack" }
 }
 
+// Who should speak next about a pack's open questions.
+pub fn turn_line(pack: Summary) -> Text {
+  turn = pack.turn else return ""
+  if turn == pack.side { return "It's your turn." }
+  if turn is :client { "It's {pack.client}'s turn." } else { "It's your trainer's turn." }
+}
+
 table look_of(stage: Stage) -> (Str, Literal) {
   :questioned  => ("Questioned", "danger")
   :stopping    => ("Asked to stop", "warning")
