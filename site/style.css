@@ -74,16 +74,16 @@ fieldset[name=code] { display: contents }
 .choices > label { width: auto; margin: 0; padding: 0.6rem 0.8rem; border: 1px solid var(--border); border-radius: var(--radius) }
 .choices > label:has(:checked) { border-color: var(--primary); background: var(--tint) }
 
-/* Sessions */
-.sessions { margin: 0; padding: 0; list-style: none }
-.session { display: grid; grid-template-columns: minmax(0, 1fr) auto; gap: 0.6rem; align-items: center; margin: 0; padding-block: 0.8rem; border-top: 1px solid var(--border); overflow-wrap: anywhere }
-.session:last-child { padding-bottom: 0 }
-.session > :is(.message, form) { grid-column: 1 / -1 }
-.session-heading { display: flex; flex-wrap: wrap; gap: 0.1rem 0.75rem }
-.session-heading > * { margin: 0 }
-.session-heading > .status { width: 100%; color: var(--muted-foreground) }
-.session.removed .session-heading p { color: var(--muted-foreground); text-decoration: line-through }
-.session-buttons { gap: 0.35rem }
+/* Sessions and payments */
+.entries { margin: 0; padding: 0; list-style: none }
+.entry { display: grid; grid-template-columns: minmax(0, 1fr) auto; gap: 0.6rem; align-items: center; margin: 0; padding-block: 0.8rem; border-top: 1px solid var(--border); overflow-wrap: anywhere }
+.entry:last-child { padding-bottom: 0 }
+.entry > :is(.message, form) { grid-column: 1 / -1 }
+.entry-heading { display: flex; flex-wrap: wrap; gap: 0.1rem 0.75rem }
+.entry-heading > * { margin: 0 }
+.entry-heading > .status { width: 100%; color: var(--muted-foreground) }
+.entry.removed .entry-heading p { color: var(--muted-foreground); text-decoration: line-through }
+.entry-buttons { gap: 0.35rem }
 .message { justify-self: start; max-width: 40rem; padding: 0.5rem 0.8rem; border-radius: 0.8rem; background: var(--muted); white-space: pre-line }
 .message.own { background: var(--tint) }
 

@@ -9,7 +9,7 @@ import ./main { play }
 import ./people { id_of, invited }
 import ./prices { publishing, trainer_with_prices }
 import ./sales { Gym, open_gym, selling }
-import ./sessions { ShownSession, newest, recording }
+import ./sessions { ShownEntry, newest, recording }
 import ./stopping { closing }
 import ./packs
 
@@ -107,7 +107,7 @@ fn with_question(tess: TestClient, client: TestClient, name: Str) -> Gym {
   gym
 }
 
-fn as_tess_sees(gym: Gym) -> Seen<ShownSession> {
+fn as_tess_sees(gym: Gym) -> Seen<ShownEntry> {
   Seen.of(gym.tess.send(Server.sessions.list(gym.pack_id))[0])
 }
 

@@ -4,7 +4,7 @@ import server/scenarios { wait }
 import ./main { play }
 import ./packs { Detail }
 import ./sales { Gym, voiding, open_gym }
-import ./sessions { ShownSession }
+import ./sessions { ShownEntry }
 import ./steps { Request, Step }
 import ./stopping { closing }
 
@@ -34,7 +34,7 @@ test "a Keep training that arrives late doesn't undo a newer request to stop"
   })
 }
 
-data Screen { detail: Detail, sessions: List<ShownSession> }
+data Screen { detail: Detail, sessions: List<ShownEntry> }
 
 fn screen_of(gym: Gym) -> Screen {
   Screen {

@@ -10,7 +10,7 @@ import ./account
 import ./pack_mail { Alert }
 import ./pack_rules
 import ./roles { Role }
-import ./session { Decision, Note, Session }
+import ./entry { Decision, Note, Entry }
 
 // `prices` is a copy of the list that was in force on `day`.
 pub data Purchase { day: time.Date, size: PackSize, paid: Amount, prices: PriceList }
@@ -23,7 +23,7 @@ pub data Voiding { at: Moment, currency: Currency }
 // A session is known by its position, so one that's removed stays in the list.
 pub data Pack {
   purchase: Purchase,
-  sessions: List<Session> = [],
+  sessions: List<Entry> = [],
   is_stop_requested: Bool = false,
   stop_changes: Int = 0,  // how often that request has been made or taken back
   closing: Closing? = none,
@@ -76,7 +76,7 @@ pub fn Pack.record(edit self, day: time.Date, note: Note, at: Moment) {
   claim succeeds
     == (pack_rules.is_open(old self) and old @used() < @purchase.size and day >= @purchase.day)
   claim if succeeds {
-    @sessions == old @sessions + [Session { day, note, recorded_at: at }]
+    @sessions == old @sessions + [Entry { day, note, recorded_at: at }]
   }
 
   claim pack_rules.is_part_of(:trainer, old self, self) and pack_rules.keeps_history(old self, self)
@@ -89,7 +89,7 @@ pub fn Pack.record(edit self, day: time.Date, note: Note, at: Moment) {
   }
 
   // allow(slow-guard): It counts one pack's sessions.
-  self = Pack { ..self, sessions: @sessions + [Session { day, note, recorded_at: at }] }
+  self = Pack { ..self, sessions: @sessions + [Entry { day, note, recorded_at: at }] }
 }
 
 pub fn Pack.decide(edit self, position: Int, decision: Decision, at: Moment) {
@@ -107,10 +107,10 @@ pub fn Pack.decide(edit self, position: Int, decision: Decision, at: Moment) {
   claim if succeeds { pack_rules.keeps_history(old self, self) }
   claim identical(self, Pack { ..old self, sessions: @sessions })
 
-  @sessions[position].apply(decision, at)
+  @sessions[position].apply(:session, decision, at)
 }
 
-spec fn differ_only_at(was: [Session], now: [Session], position: Int) -> Bool {
+spec fn differ_only_at(was: [Entry], now: [Entry], position: Int) -> Bool {
   now.size == was.size and every i in 0..was.size { i == position or now[i] == was[i] }
 }
 

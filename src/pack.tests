@@ -1,12 +1,12 @@
 import ../share/price_list { day, usual_prices }
-import ./session { Status }
+import ./entry { Status }
 
 // A 5-pack that was bought for 270, with a session in each of these states. They were recorded at
 // the epoch.
 pub fn five_pack(statuses: [Status]) -> Pack {
   Pack {
     purchase: Purchase { day: day("2027-02-01"), size: 5, paid: 270, prices: usual_prices() },
-    sessions: statuses.map(status => Session {
+    sessions: statuses.map(status => Entry {
       day: day("2027-02-02"),
       note: "",
       status,

@@ -4,7 +4,7 @@ import ../share/money { Currency }
 import ../share/refund
 import ./pack { Pack, Voiding }
 import ./roles { Role }
-import ./session { Session, Status }
+import ./entry { Entry, Status }
 
 pub fn is_open(pack: Pack) -> Bool { pack.closing is none and pack.voiding is none }
 
@@ -57,7 +57,7 @@ pub fn times_new_sessions(was: Pack, now: Pack, at: Moment) -> Bool {
   every i in was.sessions.size..now.sessions.size { now.sessions[i].recorded_at == at }
 }
 
-fn continues(was: Session, now: Session) -> Bool {
+fn continues(was: Entry, now: Entry) -> Bool {
   now.day == was.day
     and now.note == was.note
     and now.recorded_at == was.recorded_at
@@ -85,7 +85,7 @@ pub fn is_part_of(side: Role, was: Pack, now: Pack) -> Bool {
 }
 
 // Messages are only ever added, so if the other side has as many as before, none was forged.
-fn is_step_by(side: Role, was: Session, now: Session) -> Bool {
+fn is_step_by(side: Role, was: Entry, now: Entry) -> Bool {
   (now.status == was.status or may_set(side, now.status))
     and now.messages.count(it => it.author != side) == was.messages.count(it => it.author != side)
 }

@@ -10,8 +10,8 @@ import ./packs { Summary }
 import ./prices
 import ./roles { Role }
 import ./sales { Sale }
-import ./session { MessageText, Note }
-import ./sessions { ShownSession }
+import ./entry { MessageText, Note }
+import ./sessions { ShownEntry }
 import ./state { State }
 import ./stopping
 
@@ -57,10 +57,10 @@ pub type Mutation =
   | sell(Seen<List<Offer>>, Sale)
   | void(Seen<Summary>)
   | record(Text, Seen<Int>, time.Date, Note)
-  | confirm(Seen<ShownSession>)
-  | question(Seen<ShownSession>, MessageText)
-  | answer(Seen<ShownSession>, MessageText)
-  | remove(Seen<ShownSession>)
+  | confirm(Seen<ShownEntry>)
+  | question(Seen<ShownEntry>, MessageText)
+  | answer(Seen<ShownEntry>, MessageText)
+  | remove(Seen<ShownEntry>)
   | set_requested(Text, Seen<Int>, Bool)
   | close(Seen<Summary>)
 

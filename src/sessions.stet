@@ -7,17 +7,17 @@ import ./account
 import ./dates
 import ./pack_mail
 import ./roles { Role }
-import ./session { Decision, Note, Session }
+import ./entry { Decision, Note, Entry }
 import ./state { State }
 
-pub type MessageText = session.MessageText
-pub type Status = session.Status
+pub type MessageText = entry.MessageText
+pub type Status = entry.Status
 
 pub data ShownMessage { author: Role, text: Text, at: Moment }
 
-// The page sends this back with each decision, which is refused if the session has changed since.
+// The page sends this back with each decision, which is refused if the entry has changed since.
 // `times_questioned` keeps a late Confirm from undoing a newer question.
-pub data ShownSession {
+pub data ShownEntry {
   pack_id: Text,
   key position: Int,
   day: time.Date,
@@ -27,7 +27,7 @@ pub data ShownSession {
   times_questioned: Int,
 }
 
-export query list(user: User, db: State, pack_id: Text) -> List<ShownSession> {
+export query list(user: User, db: State, pack_id: Text) -> List<ShownEntry> {
   // No session is left out, since a client couldn't then question it.
   claim succeeds == access.may_see(db, user, pack_id)
   claim if succeeds {
@@ -37,7 +37,7 @@ export query list(user: User, db: State, pack_id: Text) -> List<ShownSession> {
   newest_first(pack_id, access.to_read(db, user, pack_id).pack.sessions)
 }
 
-spec fn shows_each(listed: [ShownSession], pack_id: Str, recorded: [Session]) -> Bool {
+spec fn shows_each(listed: [ShownEntry], pack_id: Str, recorded: [Entry]) -> Bool {
   listed.size == recorded.size and every position, saved in recorded {
     any it in listed {
       it.pack_id == pack_id
@@ -46,10 +46,10 @@ spec fn shows_each(listed: [ShownSession], pack_id: Str, recorded: [Session]) ->
   }
 }
 
-fn newest_first(pack_id: Str, recorded: [Session]) -> List<ShownSession> {
+fn newest_first(pack_id: Str, recorded: [Entry]) -> List<ShownEntry> {
   claim shows_each(result, pack_id, recorded)
 
-  var sessions = List<ShownSession>()
+  var sessions = List<ShownEntry>()
   for position, saved in recorded { sessions.push(shown(pack_id, position, saved)) }
   sessions.sorted_by(it => it.day).reversed()
 }
@@ -69,7 +69,7 @@ export mutation record(
   claim if succeeds {
     (old db).pack(pack_id) is some(was)
       and db.pack(pack_id) is some(now)
-      and now.sessions == was.sessions + [Session { day, note, recorded_at: old tx.now }]
+      and now.sessions == was.sessions + [Entry { day, note, recorded_at: old tx.now }]
   }
 
   var opened = access.to_change(db, user, pack_id, :trainer)
@@ -87,7 +87,7 @@ export mutation record(
   opened.save(edit db)
 }
 
-export mutation confirm(user: User, edit db: State, edit tx: Tx, seen: Seen<ShownSession>) {
+export mutation confirm(user: User, edit db: State, edit tx: Tx, seen: Seen<ShownEntry>) {
   claim if succeeds { is_decided(old db, db, seen.value, :confirm, old tx.now) }
 
   decide(edit db, edit tx, user, seen, :confirm)
@@ -97,7 +97,7 @@ export mutation question(
   user: User,
   edit db: State,
   edit tx: Tx,
-  seen: Seen<ShownSession>,
+  seen: Seen<ShownEntry>,
   text: MessageText?,
 ) {
   // The rule against closing a pack only protects a client whose question is saved.
@@ -111,8 +111,8 @@ export mutation question(
 
 // A client can question any session that counts in their open pack, from a screen that's up to
 // date. Only its message can be one too many.
-spec fn may_question(db: State, user: User, seen: Seen<ShownSession>, text: MessageText?) -> Bool {
-  ShownSession { pack_id, position, .. } = seen.value
+spec fn may_question(db: State, user: User, seen: Seen<ShownEntry>, text: MessageText?) -> Bool {
+  ShownEntry { pack_id, position, .. } = seen.value
   pack = db.pack(pack_id) else return false
   saved = pack.sessions.get(position) else return false
   db.packs.row(pack_id)?.owner == user.id
@@ -127,7 +127,7 @@ export mutation answer(
   user: User,
   edit db: State,
   edit tx: Tx,
-  seen: Seen<ShownSession>,
+  seen: Seen<ShownEntry>,
   text: MessageText,
 ) {
   claim if succeeds {
@@ -137,7 +137,7 @@ export mutation answer(
   decide(edit db, edit tx, user, seen, :answer(text))
 }
 
-export mutation remove(user: User, edit db: State, edit tx: Tx, seen: Seen<ShownSession>) {
+export mutation remove(user: User, edit db: State, edit tx: Tx, seen: Seen<ShownEntry>) {
   claim if succeeds { is_decided(old db, db, seen.value, :remove, old tx.now) }
 
   decide(edit db, edit tx, user, seen, :remove)
@@ -147,11 +147,11 @@ export mutation remove(user: User, edit db: State, edit tx: Tx, seen: Seen<Shown
 spec fn is_decided(
   before: State,
   after: State,
-  picked: ShownSession,
+  picked: ShownEntry,
   decision: Decision,
   at: Moment,
 ) -> Bool {
-  ShownSession { pack_id, position, .. } = picked
+  ShownEntry { pack_id, position, .. } = picked
   was = before.pack(pack_id) else return false
   now = after.pack(pack_id) else return false
   was.sessions.get(position) is some(undecided)
@@ -161,14 +161,14 @@ spec fn is_decided(
     and every i: Int { i == position or now.sessions.get(i) == was.sessions.get(i) }
 }
 
-fn decide(edit db: State, edit tx: Tx, user: User, seen: Seen<ShownSession>, decision: Decision) {
+fn decide(edit db: State, edit tx: Tx, user: User, seen: Seen<ShownEntry>, decision: Decision) {
   claim if succeeds {
     access.is_fair_edit(old db, db, user, seen.value.pack_id, old tx)
   }
 
   claim if succeeds { is_decided(old db, db, seen.value, decision, old tx.now) }
 
-  ShownSession { pack_id, position, .. } = seen.value
+  ShownEntry { pack_id, position, .. } = seen.value
   var opened = access.to_change(db, user, pack_id, decision.side())
   saved = opened.pack.sessions.get(position) else fail calls.not_found()
   seen.check_unchanged(shown(pack_id, position, saved))
@@ -183,8 +183,8 @@ table news_of(decision: Decision) -> pack_mail.News? {
   else         => none
 }
 
-fn shown(pack_id: Str, position: Int, saved: Session) -> ShownSession {
-  ShownSession {
+pub fn shown(pack_id: Str, position: Int, saved: Entry) -> ShownEntry {
+  ShownEntry {
     pack_id,
     position,
     day: saved.day,

@@ -20,7 +20,7 @@ pub fn train(gym: Gym, count: Int) {
   }
 }
 
-pub fn with_status(gym: Gym, status: Status) -> List<ShownSession> {
+pub fn with_status(gym: Gym, status: Status) -> List<ShownEntry> {
   gym.tess.send(Server.sessions.list(gym.pack_id)).filter(it => it.status == status)
 }
 
@@ -31,7 +31,7 @@ pub fn confirm_each(gym: Gym, status: Status = :unconfirmed) {
   }
 }
 
-pub fn newest(gym: Gym) -> Seen<ShownSession> {
+pub fn newest(gym: Gym) -> Seen<ShownEntry> {
   Seen.of(gym.ann.send(Server.sessions.list(gym.pack_id))[0])
 }
 
@@ -181,7 +181,7 @@ test "a client's first screen asks only about the sessions that aren't settled"
     gym.tess.send(Server.sessions.remove(newest(gym)))
     tab = gym.ann.open_tab("/")
     tab.click("Confirm Feb 1")
-    expect tab.texts(css(".session strong")) == ["Tue, Feb 2, 2027"]
+    expect tab.texts(css(".entry strong")) == ["Tue, Feb 2, 2027"]
   })
 }
 
@@ -193,9 +193,9 @@ test "sessions are listed by their day, and a removed one stays in the list"
     tab = gym.tess.open_tab("/packs/{gym.pack_id}")
     tab.click("Remove Feb 20")
     tab.click("Remove session")
-    expect tab.texts(css(".session strong"))
+    expect tab.texts(css(".entry strong"))
       == ["Sat, Feb 20, 2027", "Wed, Feb 10, 2027", "Fri, Feb 5, 2027"]
-    expect tab.texts(css(".session .status"))
+    expect tab.texts(css(".entry .status"))
       == ["Removed, not charged", "Not confirmed", "Not confirmed"]
     expect figures(tab) == ["8 of 10", "$360"]
   })
@@ -243,7 +243,7 @@ test "whatever has gone before, a client can question a session and keep the pac
     gym.ann.send(Server.sessions.confirm(newest(gym)))
 
     tab = gym.ann.open_tab("/packs/{gym.pack_id}")
-    tab.click(css(".session:first-child button", text: "Question"))
+    tab.click(css(".entry:first-child button", text: "Question"))
     if newest(gym).value.messages.count(it => it.author is :client) < 20 {
       tab.type("What doesn't look right?", "I didn't mean to confirm.")
       tab.click("Send")

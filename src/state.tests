@@ -3,7 +3,7 @@
 import ../share/money { Money }
 import ../share/price_list { day, offer, usual_prices }
 import ./pack { Closing, Purchase, Voiding, five_pack }
-import ./session { Message, Status }
+import ./entry { Message, Status }
 
 // Returns the name of the rule that an edit breaks, or "". It starts from the usual prices and a
 // pack of Ann's. Tess is the only trainer.

@@ -1,6 +1,6 @@
 // One pack. Its client and the trainer see the same figures, with different buttons.
 import ../../src/packs { Summary }
-import ../../src/sessions { ShownSession }
+import ../../src/sessions { ShownEntry }
 import ./closing_wait { WaitNotice }
 import ./layout { Shell }
 import ./pack_actions { ClientActions, StoppingNotice, TrainerActions }
@@ -53,7 +53,7 @@ view PackScreen(id: Text) at "/packs/{id}" in Shell {
   }
 }
 
-view Sessions(recorded: List<ShownSession>, pack: Summary) {
+view Sessions(recorded: List<ShownEntry>, pack: Summary) {
   <section class="card stack">
     <h2>"Sessions"</h2>
     if recorded.is_empty() { <p class="empty">"No sessions have been recorded."</p> }

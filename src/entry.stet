@@ -1,9 +1,12 @@
-// One session of a pack, and what its client and the trainer have said about it.
+// Something that the trainer has recorded on a pack, and what she and its client have said about
+// it.
 import calls
 import time
 import ../share/checking { hours_to_check }
 import ../share/messages { max_messages_each }
 import ./roles { Role }
+
+pub type Kind = session | payment
 
 pub type Note = Text where it.char_count() <= 120, "Keep the note to 120 characters."
 
@@ -14,7 +17,7 @@ pub data Message { author: Role, text: MessageText, at: Moment }
 
 pub type Status = unconfirmed | confirmed | questioned | removed
 
-pub data Session {
+pub data Entry {
   day: time.Date,
   note: Note,
   status: Status = :unconfirmed,
@@ -26,7 +29,7 @@ pub data Session {
   is_answered: Bool? = none,
 }
 
-pub fn Session.awaits_answer(self) -> Bool {
+pub fn Entry.awaits_answer(self) -> Bool {
   if @status is not :questioned { return false }
   if @is_answered is some(is_answered) { return not is_answered }
 
@@ -35,9 +38,9 @@ pub fn Session.awaits_answer(self) -> Bool {
     or @times_questioned > @messages.count(it => it.author == :client)
 }
 
-// When this session stops holding up its pack, or none if it doesn't have to be waited for. Its
+// When a session stops holding up its pack, or none if it doesn't have to be waited for. Its
 // hours start afresh when its client's account is enabled.
-pub fn Session.wait_end(self, enabled_at: Moment?) -> Moment? {
+pub fn Entry.wait_end(self, enabled_at: Moment?) -> Moment? {
   claim every at: Moment {
     (result is some(end) and at < end)
       == (@status == :unconfirmed
@@ -65,7 +68,7 @@ pub table Decision.side(self) -> Role {
 }
 
 // When a decision has to be taken. The limit is written out, so that it doesn't follow the code's.
-pub spec fn Session.allows(self, decision: Decision) -> Bool {
+pub spec fn Entry.allows(self, decision: Decision) -> Bool {
   match decision {
     :confirm | :remove => @status != :removed
     :question(text) =>
@@ -74,8 +77,8 @@ pub spec fn Session.allows(self, decision: Decision) -> Bool {
   }
 }
 
-// Whether this session is what `decision` has to make of `was`.
-pub spec fn Session.follows(self, was: Session, decision: Decision, at: Moment) -> Bool {
+// Whether this entry is what `decision` has to make of `was`.
+pub spec fn Entry.follows(self, was: Entry, decision: Decision, at: Moment) -> Bool {
   @day == was.day and @note == was.note and match decision {
     :confirm => @status == :confirmed and @messages == was.messages
     :remove => @status == :removed and @messages == was.messages
@@ -88,49 +91,54 @@ pub spec fn Session.follows(self, was: Session, decision: Decision, at: Moment) 
   }
 }
 
-pub fn Session.apply(edit self, decision: Decision, at: Moment) {
+pub fn Entry.apply(edit self, kind: Kind, decision: Decision, at: Moment) {
   match decision {
-    :confirm => @confirm()
-    :question(text) => @question(text, at)
-    :answer(text) => @answer(text, at)
-    :remove => @remove()
+    :confirm => @confirm(kind)
+    :question(text) => @question(kind, text, at)
+    :answer(text) => @answer(kind, text, at)
+    :remove => @remove(kind)
   }
 }
 
-fn Session.confirm(edit self) {
-  @check_not_removed()
+fn Entry.confirm(edit self, kind: Kind) {
+  @check_not_removed(kind)
   @status = :confirmed
 }
 
-fn Session.question(edit self, reason: MessageText?, at: Moment) {
-  @check_not_removed()
-  if reason is some(text) { @add_message(Message { author: :client, text, at }) }
+fn Entry.question(edit self, kind: Kind, reason: MessageText?, at: Moment) {
+  @check_not_removed(kind)
+  if reason is some(text) { @add_message(kind, Message { author: :client, text, at }) }
   @status = :questioned
   @times_questioned += 1
   @is_answered = false
 }
 
 // An answer leaves the question open, since the trainer can't overrule her client.
-fn Session.answer(edit self, text: MessageText, at: Moment) {
-  if @status is not :questioned { fail calls.invalid("This session isn't being questioned.") }
-  @add_message(Message { author: :trainer, text, at })
+fn Entry.answer(edit self, kind: Kind, text: MessageText, at: Moment) {
+  if @status is not :questioned {
+    fail calls.invalid("This {kind.name} isn't being questioned.")
+  }
+
+  @add_message(kind, Message { author: :trainer, text, at })
   @is_answered = true
 }
 
-fn Session.remove(edit self) {
-  @check_not_removed()
+fn Entry.remove(edit self, kind: Kind) {
+  @check_not_removed(kind)
   @status = :removed
 }
 
-fn Session.check_not_removed(self) {
+fn Entry.check_not_removed(self, kind: Kind) {
   if @status is :removed {
-    fail calls.invalid("This session has been removed, so it doesn't count.")
+    fail calls.invalid("This {kind.name} has been removed, so it doesn't count.")
   }
 }
 
-fn Session.add_message(edit self, take message: Message) {
+fn Entry.add_message(edit self, kind: Kind, take message: Message) {
   if @messages.count(earlier => earlier.author == message.author) >= max_messages_each {
-    fail calls.invalid("You can't write more than {max_messages_each} messages about one session.")
+    fail calls.invalid(
+      "You can't write more than {max_messages_each} messages about one {kind.name}."
+    )
   }
 
   @messages.push(message)
