@@ -54,7 +54,10 @@ fieldset[name=code] { display: contents }
 .punch-card .pending { border: 2px solid #fde68a; color: #fde68a }
 .punch-card small { grid-column: 1 / -1; color: #fde68a }
 .punch-card .doubted { border: 0; background: #fda4af; color: #4c0519 }
-:is(h1, h2) > .stage { margin-inline-start: 0.6rem; vertical-align: middle; letter-spacing: 0 }
+:is(h1, h2) > :is(.stage, .settlement) { margin-inline-start: 0.6rem; vertical-align: middle; letter-spacing: 0 }
+
+.refunds .figure { color: var(--foreground) }
+.closed-packs > li { flex-wrap: wrap }
 
 /* A pack's screen */
 .pack-columns { display: grid; grid-template-columns: minmax(0, 1fr); gap: 1rem; align-items: start }

@@ -7,6 +7,7 @@ import ../share/money { Amount, Currency, Money }
 import ../share/price_list { PackSize, PriceList }
 import ../share/refund
 import ./account
+import ./closing { Closing }
 import ./pack_mail { Alert }
 import ./pack_rules
 import ./roles { Role }
@@ -14,8 +15,6 @@ import ./entry { Decision, Note, Entry }
 
 // `prices` is a copy of the list that was in force on `day`.
 pub data Purchase { day: time.Date, size: PackSize, paid: Amount, prices: PriceList }
-
-pub data Closing { at: Moment, refund: Money }
 
 // The trainer's currency can change once her packs are all void, so each keeps its own.
 pub data Voiding { at: Moment, currency: Currency }
@@ -149,7 +148,7 @@ pub fn Pack.close(edit self, at: Moment, is_disabled: Bool, enabled_at: Moment?)
     )
   }
 
-  @closing = Closing { at, refund: @refund() }
+  @closing = Closing { at, refund: @refund(), is_tracked: true }
 }
 
 pub fn Pack.void(edit self, voiding: Voiding) {

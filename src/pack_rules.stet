@@ -2,6 +2,7 @@
 // methods, so that a mistake in one of those isn't in its rule too.
 import ../share/money { Currency }
 import ../share/refund
+import ./closing { Closing }
 import ./pack { Pack, Voiding }
 import ./roles { Role }
 import ./entry { Entry, Status }
@@ -44,7 +45,8 @@ pub fn spares_disabled(was: Pack, now: Pack) -> Bool {
 pub fn is_open_or_refunded(pack: Pack) -> Bool {
   closing = pack.closing else return true
   used = pack.sessions.count(it => it.status != :removed)
-  closing.refund == refund.due(pack.purchase.prices, pack.purchase.paid, used)
+  due = refund.due(pack.purchase.prices, pack.purchase.paid, used)
+  closing == Closing { at: closing.at, refund: due, is_tracked: true }
 }
 
 // Sessions and messages are only ever added at the end.

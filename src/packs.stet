@@ -9,6 +9,7 @@ import ../share/price_list { PackSize, PriceList }
 import ../share/refund
 import ./access { Opened }
 import ./account
+import ./closing { Settlement }
 import ./pack { Pack, Purchase }
 import ./roles { Role }
 import ./state { State }
@@ -36,6 +37,8 @@ pub data Summary {
   wait_ends: List<Moment>,
   paid: Amount,
   refund: Money,
+  settlement: Settlement?,  // none unless it's closed
+  owed: Money,
   currency: Currency,
   voided_at: Moment?,
 }
@@ -178,6 +181,8 @@ pub fn summarize(db: State, opened: Opened) -> Summary {
     wait_ends: pack.wait_ends(db.enabled_at.get(client_id)),
     paid: pack.purchase.paid,
     refund: pack.refund(),
+    settlement: pack.closing?.settlement(),
+    owed: pack.closing?.owed() else 0,
     currency: pack.voiding?.currency else db.currency,
     voided_at: pack.voiding?.at,
   }

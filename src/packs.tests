@@ -140,7 +140,7 @@ fn with_client(gym: Gym, name: Str, used: Int) -> Gym {
   theirs
 }
 
-test "the trainer's totals, reminders and table have just the open packs"
+test "the trainer's totals, reminders and table have the open packs, and apart from them what's owed"
     with scenarios, test_tabs {
   play(() => {
     gym = open_gym()
@@ -153,12 +153,13 @@ test "the trainer's totals, reminders and table have just the open packs"
     gym.tess.send(closing(flo))
 
     tab = gym.tess.open_tab("/")
-    expect figures(tab) == ["5", "19", "$930"]
+    expect figures(tab) == ["5", "19", "$930", "$210"]
     expect tab.texts(css(".to-do p")) == [
       "Cy is questioning 1 session. It's your turn.",
       "Bo has asked to stop, for a refund of $210.",
       "Ed has no sessions left, so the pack can be closed.",
       "Di has 2 sessions left.",
+      "Flo is owed $210.",
     ]
     expect column(tab, 2) == ["Active", "Asked to stop", "Questioned", "Running low", "Used up"]
     expect column(tab, 3)

@@ -244,7 +244,7 @@ pub State is saved_state.Stored {
     proved require kept_disabled
 
     kept_refund = tx.keeps_rule(
-      "a pack is closed with exactly the refund that's due",
+      "a pack is closed with exactly the refund that's due, all of which is owed",
       all_edits(before, after, (_, now) => pack_rules.is_open_or_refunded(inside(now))),
     )
     proved require kept_refund

@@ -2,7 +2,8 @@
 // would notice if a rule were weakened or removed.
 import ../share/money { Money }
 import ../share/price_list { day, offer, usual_prices }
-import ./pack { Closing, Purchase, Voiding, five_pack }
+import ./closing { Closing }
+import ./pack { Purchase, Voiding, five_pack }
 import ./entry { Message, Status }
 
 // Returns the name of the rule that an edit breaks, or "". It starts from the usual prices and a
@@ -30,8 +31,8 @@ fn may_change(user_id: Str, was: Pack, now: Pack) -> Bool {
   broken_by(user_id, was, db => db.packs.put("1", Private("ann", now))) == ""
 }
 
-fn closed(pack: Pack, refund: Money) -> Pack {
-  Pack { ..pack, closing: Closing { at: Moment.epoch(), refund } }
+fn closed(pack: Pack, refund: Money, is_tracked: Bool = true) -> Pack {
+  Pack { ..pack, closing: Closing { at: Moment.epoch(), refund, is_tracked } }
 }
 
 fn voided(pack: Pack, at: Moment = Moment.epoch(), currency: Currency = :usd) -> Pack {
@@ -176,6 +177,7 @@ test "a pack is closed with no question open and the right refund, and then neve
   expect may_change("tess", settled, closed(settled, 210))
   expect not may_change("tess", disputed, closed(disputed, 210))
   expect not may_change("tess", settled, closed(settled, each(209.99, 210.01)))
+  expect not may_change("tess", settled, closed(settled, 210, is_tracked: false))
   expect not may_change("tess", closed(settled, 210), settled)
 }
 

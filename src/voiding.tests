@@ -85,11 +85,12 @@ test "the trainer's totals, reminders and table leave out a void pack" with scen
     gym = gym_after_dispute()
     gym.tess.send(voiding(gym))
     tab = gym.tess.open_tab("/")
-    expect figures(tab) == ["0", "0", "$0"] and tab.is_visible("Every pack is closed or void.")
+    expect figures(tab) == ["0", "0", "$0", "$0"]
+      and tab.is_visible("Every pack is closed or void.")
 
     _ = gym.tess.send(selling(gym.ann_id, 5, 270))
     tab.reload()
-    expect figures(tab) == ["1", "5", "$270"]
+    expect figures(tab) == ["1", "5", "$270", "$0"]
     expect tab.texts(css("tbody .stage")) == ["Active"]
       and not tab.is_visible("Needs your attention")
   })
@@ -107,6 +108,6 @@ test "a void pack holds up no prices, and goes on showing its own currency"
     expect figures(tab) == ["5 of 5", "€270"] and tab.is_visible("Bought Feb 9, 2027 for $480")
     tab.click("10-session pack")
     expect tab.is_visible("Bought Feb 9, 2027 for $480")
-    expect figures(gym.tess.open_tab("/")) == ["1", "5", "€270"]
+    expect figures(gym.tess.open_tab("/")) == ["1", "5", "€270", "€0"]
   })
 }

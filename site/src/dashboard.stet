@@ -3,7 +3,7 @@ import avatar { Avatar }
 import icons { Icon }
 import locale
 import extra/data_table { column }
-import ../../share/money { Currency }
+import ../../share/money { Currency, Money }
 import ../../src/packs { Summary }
 import ../../src/people
 import ../../src/prices { CurrentPrices }
@@ -24,8 +24,8 @@ pub view Dashboard(packs: List<Summary>, current: CurrentPrices) {
   if packs.is_empty() {
     <FirstSteps has_prices={current.prices is not none}/>
   } else {
-    <Totals open={@open} currency={current.currency}/>
-    <ToDo open={@open}/>
+    <Totals open={@open} owed={packs.sum(pack => pack.owed)} currency={current.currency}/>
+    <ToDo packs={packs}/>
     <OpenPacks open={@open}/>
   }
 }
@@ -63,7 +63,7 @@ view FirstSteps(has_prices: Bool) {
   </section>
 }
 
-view Totals(open: List<Summary>, currency: Currency) {
+view Totals(open: List<Summary>, owed: Money, currency: Currency) {
   <div class="standing totals">
     <dl>
       <div><dt>"Open packs"</dt><dd><strong>{open.size}</strong></dd></div>
@@ -72,12 +72,13 @@ view Totals(open: List<Summary>, currency: Currency) {
         <dt>"Refunds if everyone stopped today"</dt>
         <dd><strong>{cash(open.sum(pack => pack.refund), currency)}</strong></dd>
       </div>
+      <div><dt>"Refunds you owe"</dt><dd><strong>{cash(owed, currency)}</strong></dd></div>
     </dl>
   </div>
 }
 
-view ToDo(open: List<Summary>) {
-  live waiting = open.filter(pack => news_of(pack) is not none).sorted_by(pack => Int(pack.stage))
+view ToDo(packs: List<Summary>) {
+  live waiting = packs.filter(pack => news_of(pack) is not none).sorted_by(pack => Int(pack.stage))
 
   if @waiting.is_empty() { return }
   <div class="stack">
@@ -97,7 +98,7 @@ view Reminder(pack: Summary) {
       <Avatar name={pack.client} aria-hidden="true"/>
       <div>
         <p><strong>{pack.client}</strong> " {news_of(pack, @closing.wait is not none) else ""}"</p>
-        if @closing.wait is some(wait) { <p class="muted">{wait.describe()}</p> }
+        if is_open(pack) and @closing.wait is some(wait) { <p class="muted">{wait.describe()}</p> }
       </div>
     </a>
   </li>
@@ -110,6 +111,7 @@ fn news_of(pack: Summary, is_held_up: Bool = false) -> Text? {
     :used_up if is_held_up => "has no sessions left."
     :used_up => "has no sessions left, so the pack can be closed."
     :running_low => "has {session_count(pack.left)} left."
+    :closed if pack.owed > 0 => "is owed {cash(pack.owed, pack.currency)}."
     :active | :closed | :void => none
   }
 }

@@ -4,6 +4,7 @@ import ../../src/packs { Summary }
 import ../../src/prices
 import ../../src/sessions
 import ./dashboard { Dashboard }
+import ./formats { cash }
 import ./layout { Shell }
 import ./pack_parts { PackList, is_open, turn_line }
 import ./session_list { SessionList }
@@ -23,6 +24,7 @@ view HomeScreen() at "/" in Shell {
 view MyPacks(mine: List<Summary>) {
   <title>"My packs"</title>
   <h1>"My packs"</h1>
+  <MyRefunds closed={mine.filter(pack => pack.stage is :closed)}/>
   if not mine.any(is_open) {
     <div class="empty">
       <p>"You have no open pack. When your trainer records a purchase, it will show here."</p>
@@ -34,6 +36,17 @@ view MyPacks(mine: List<Summary>) {
       if pack.unconfirmed + pack.questioned > 0 { <SessionsToCheck pack={pack}/> }
     }
   </PackList>
+}
+
+view MyRefunds(closed: List<Summary>) {
+  currency = closed.first()?.currency else return
+
+  <section class="card stack refunds">
+    <hgroup>
+      <h2>"Refunds owed to you"</h2>
+      <p class="figure">{cash(closed.sum(pack => pack.owed), currency)}</p>
+    </hgroup>
+  </section>
 }
 
 view SessionsToCheck(pack: Summary) {

@@ -1,5 +1,6 @@
 // The pieces that show a pack at a glance.
 import locale
+import ../../src/closing { Settlement }
 import ../../src/packs { Stage, Summary }
 import ./closing_wait { WaitNotice }
 import ./formats { cash }
@@ -31,6 +32,18 @@ pub view StageBadge(stage: Stage) {
   (label, tone) = look_of(stage)
 
   <span class="badge stage {tone}">{label}</span>
+}
+
+table settlement_look(settlement: Settlement) -> (Str, Literal) {
+  :untracked => ("Closed before payments were tracked", "")
+  :owed      => ("Not settled", "warning")
+  :settled   => ("Settled", "success")
+}
+
+pub view SettlementBadge(pack: Summary) {
+  (label, tone) = settlement_look(pack.settlement else return)
+
+  <span class="badge settlement {tone}">{label}</span>
 }
 
 // The two numbers that a client comes for.
@@ -107,6 +120,8 @@ pub view PackList(packs: List<Summary>, extra: view(Summary)) {
               <a href="/packs/{pack.id}">{title_of(pack)}</a>
               <small>"{purchase_line(pack)} · {pack.used} used"</small>
             </div>
+            <SettlementBadge pack={pack}/>
+            if pack.owed > 0 { <strong>"{cash(pack.owed, pack.currency)} owed"</strong> }
             <span>"{cash(pack.refund, pack.currency)} refund"</span>
           </li>
         }

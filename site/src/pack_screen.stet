@@ -5,6 +5,7 @@ import ./closing_wait { WaitNotice }
 import ./layout { Shell }
 import ./pack_actions { ClientActions, StoppingNotice, TrainerActions }
 import ./pack_parts { StageBadge, Standing, is_open, purchase_line, title_of }
+import ./payout { Payout }
 import ./receipt { Receipt }
 import ./refund_chart { RefundChart }
 import ./session_list { SessionList }
@@ -44,7 +45,10 @@ view PackScreen(id: Text) at "/packs/{id}" in Shell {
   } else {
     <Standing pack={@pack}/>
     <div class="pack-columns">
-      <Sessions recorded={@recorded} pack={@pack}/>
+      <div class="stack">
+        if @pack.stage is :closed { <Payout pack={@pack}/> }
+        <Sessions recorded={@recorded} pack={@pack}/>
+      </div>
       <div class="stack">
         <Receipt pack={@pack} prices={@detail.prices}/>
         if is_open(@pack) { <RefundChart pack={@pack} prices={@detail.prices}/> }

@@ -17,6 +17,9 @@ pub view SessionList(sessions: List<ShownEntry>, pack: Summary) {
 
 view SessionRow(session: ShownEntry, pack: Summary) {
   live decision = calls.deciding_on(session)
+
+  // allow(unchecked-edit): Its day and note never change, and a conversation is meant to move on.
+  live seen = calls.Seen.of(session)
   live date = locale.date(session.day, :month_and_day)
 
   fn remove() {
@@ -38,12 +41,9 @@ view SessionRow(session: ShownEntry, pack: Summary) {
     name={@date}
     if_removed="not charged"
     is_locked={not is_open(pack)}
-    // allow(unchecked-edit): What's being confirmed is the day and the note, which never change.
-    on.confirm={await Server.sessions.confirm(calls.Seen.of(session))}
-    // allow(unchecked-edit): A conversation is meant to move on as they watch.
-    on.question={await Server.sessions.question(calls.Seen.of(session), value)}
-    // allow(unchecked-edit): The same goes for the trainer.
-    on.answer={await Server.sessions.answer(calls.Seen.of(session), value)}
+    on.confirm={await Server.sessions.confirm(@seen)}
+    on.question={await Server.sessions.question(@seen, value)}
+    on.answer={await Server.sessions.answer(@seen, value)}
     on.remove={await remove()}
   />
 }

@@ -1,0 +1,41 @@
+// A pack that was closed before payments were tracked may already have been paid.
+import test_tabs { css }
+import server/scenarios { wait }
+import ./account { signed_in }
+import ./main { play_on }
+import ./owing { close_after, payout, reminders, totals }
+import ./sales { Gym, selling }
+import ./packs
+
+// The last build before this saved these, in a scene that did what `closed_gym` does.
+const log: [u8] = embed "old_data/state.0"
+const spare_log: [u8] = embed "old_data/state.1"
+
+fn play_with_old_pack(scene: fn(Gym)) {
+  play_on([("data/state.0", log), ("data/state.1", spare_log)], () => {
+    // Every scene numbers its requests alike, so the server has to forget that one's first.
+    wait(240h)
+    (tess, ann) = (signed_in("tess"), signed_in("ann"))
+    pack = ann.send(Server.packs.list())[0]
+    scene(Gym { tess, ann, ann_id: pack.client_id, pack_id: pack.id })
+  })
+}
+
+test "an old pack is marked and adds to no total, and a refund of zero is settled at once"
+    with scenarios, test_tabs {
+  play_with_old_pack(gym => {
+    next_id = gym.tess.send(selling(gym.ann_id, 10, 480, bought: "2027-02-10"))
+    close_after(Gym { ..gym, pack_id: next_id }, 9)
+
+    expect totals(gym) == ["$0", "$0"] and reminders(gym).is_empty()
+    expect gym.ann.open_tab("/").texts(css(".closed-packs span"))
+      == ["Settled", "$0 refund", "Closed before payments were tracked", "$300 refund"]
+    for reader in [gym.tess, gym.ann] {
+      tab = reader.open_tab("/packs/{gym.pack_id}")
+      expect payout(tab) == "Closed before payments were tracked"
+      expect tab.count(css("main button")) == 0
+      tab.visit("/packs/{next_id}")
+      expect payout(tab) == "Settled | Refund | $0 | Still owed | $0"
+    }
+  })
+}
