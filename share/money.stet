@@ -4,6 +4,7 @@ pub type Money = Decimal(2)
 
 pub type Price = Money where 0 < it <= 1_000_000, "Enter a price from 0.01 to 1,000,000."
 pub type Amount = Money where 0 <= it <= 1_000_000, "Enter an amount from 0 to 1,000,000."
+pub type Portion = Money where 0 < it <= 1_000_000, "Enter an amount from 0.01 to 1,000,000."
 
 // Each of these has two decimal places, as Money does.
 pub table Currency | code: Str | title: Str {

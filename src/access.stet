@@ -46,12 +46,9 @@ pub fn to_read(db: State, user: User, id: Str) -> Opened {
   open(db, user, id) else fail calls.not_found("That pack can't be found.")
 }
 
-// Returns a pack for a change that only `side` may make.
-pub fn to_change(db: State, user: User, id: Str, side: Role) -> Opened {
-  claim succeeds
-    == (open(db, user, id) is some(opened)
-      and opened.side == side
-      and pack_rules.is_open(opened.pack))
+// Returns a pack, at any stage, for a change that only `side` may make.
+pub fn as_side(db: State, user: User, id: Str, side: Role) -> Opened {
+  claim succeeds == (open(db, user, id) is some(opened) and opened.side == side)
   claim if succeeds { identical(open(db, user, id), some(result)) }
 
   opened = to_read(db, user, id)
@@ -59,6 +56,18 @@ pub fn to_change(db: State, user: User, id: Str, side: Role) -> Opened {
     fail calls.forbidden("Only this pack's {side.name} can do that.")
   }
 
+  opened
+}
+
+// The same, for a change that needs the pack to be open.
+pub fn to_change(db: State, user: User, id: Str, side: Role) -> Opened {
+  claim succeeds
+    == (open(db, user, id) is some(opened)
+      and opened.side == side
+      and pack_rules.is_open(opened.pack))
+  claim if succeeds { identical(open(db, user, id), some(result)) }
+
+  opened = as_side(db, user, id, side)
   opened.pack.check_open()
   opened
 }

@@ -6,6 +6,7 @@ import server/two_worlds
 import ../share/price_list { usual_offers }
 import ./account { joined, signed_in }
 import ./main { play }
+import ./payments { paying }
 import ./people { id_of, invited }
 import ./prices { publishing, trainer_with_prices }
 import ./sales { Gym, open_gym, selling }
@@ -60,6 +61,7 @@ test "no request breaks a rule or crashes" (seed: request_search.Seed) with scen
 
 const only_for_trainers: List<Text> = [
   "/_calls/packs/of_client",
+  "/_calls/payments/record",
   "/_calls/people/*",
   "/_calls/prices/history",
   "/_calls/prices/publish",
@@ -85,6 +87,7 @@ fn set_up_users(name: Str) -> Customer {
   tess.send(Server.sessions.answer(as_tess_sees(disputed), "{name} was there."))
   tess.send(Server.sessions.remove(as_tess_sees(finished)))
   tess.send(closing(finished))
+  tess.send(paying(finished, 10, note: "Cash for {name}"))
   tess.send(Server.sales.void(Seen.of(mistake)))
   tess.send(publishing(tess, usual_offers(), "2027-03-01"))
 

@@ -2,8 +2,9 @@
 import test_tabs { css }
 import server/scenarios { wait }
 import ./account { signed_in }
-import ./main { play_on }
+import ./main { play_on, refusal }
 import ./owing { close_after, payout, reminders, totals }
+import ./payments { paying }
 import ./sales { Gym, selling }
 import ./packs
 
@@ -37,5 +38,12 @@ test "an old pack is marked and adds to no total, and a refund of zero is settle
       tab.visit("/packs/{next_id}")
       expect payout(tab) == "Settled | Refund | $0 | Still owed | $0"
     }
+  })
+}
+
+test "an old pack takes no payment" with scenarios {
+  play_with_old_pack(gym => {
+    expect refusal(gym.tess, paying(gym, 100))
+      == "This pack was closed before payments were tracked, so it takes none."
   })
 }

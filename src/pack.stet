@@ -71,6 +71,23 @@ pub fn Pack.check_open(self) {
   if @voiding is not none { fail calls.invalid("This pack is void, so it can't change.") }
 }
 
+// Only a pack that has this takes payments.
+pub fn Pack.tracked_closing(self) -> Closing {
+  if @voiding is not none { fail calls.invalid("This pack is void, so it has no refund.") }
+  closed = @closing else fail calls.invalid("This pack is still open, so no refund is owed yet.")
+  if not closed.is_tracked {
+    fail calls.invalid("This pack was closed before payments were tracked, so it takes none.")
+  }
+
+  closed
+}
+
+pub fn Pack.check_bought_by(self, day: time.Date) {
+  if day < @purchase.day {
+    fail calls.invalid("That's before the pack was bought.", field: "day")
+  }
+}
+
 pub fn Pack.record(edit self, day: time.Date, note: Note, at: Moment) {
   claim succeeds
     == (pack_rules.is_open(old self) and old @used() < @purchase.size and day >= @purchase.day)
@@ -83,9 +100,7 @@ pub fn Pack.record(edit self, day: time.Date, note: Note, at: Moment) {
 
   @check_open()
   if @used() >= @purchase.size { fail calls.invalid("This pack has no sessions left.") }
-  if day < @purchase.day {
-    fail calls.invalid("That's before the pack was bought.", field: "day")
-  }
+  @check_bought_by(day)
 
   // allow(slow-guard): It counts one pack's sessions.
   self = Pack { ..self, sessions: @sessions + [Entry { day, note, recorded_at: at }] }

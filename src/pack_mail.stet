@@ -17,6 +17,7 @@ pub table News | to: Role | subject: Str {
   answered     | :client  | "Your trainer has answered your question"
   closed       | :client  | "Your pack has been closed"
   voided       | :client  | "Your pack has been voided"
+  paid         | :client  | "You have a refund payment to confirm"
   questioned   | :trainer | "A client has a question about a session"
   stopping     | :trainer | "A client has asked to stop"
 }

@@ -39,7 +39,7 @@ fn is_72_hours_past(start: Moment?, at: Moment) -> Bool {
 // Whether a change may be made while the pack's client can't sign in.
 pub fn spares_disabled(was: Pack, now: Pack) -> Bool {
   now.sessions.size == was.sessions.size
-    and (now.closing is none or now.sessions.all(it => it.status != :unconfirmed))
+    and (was.closing is not none or now.closing is none or now.sessions.all(it => it.status != :unconfirmed))
 }
 
 pub fn is_open_or_refunded(pack: Pack) -> Bool {
@@ -59,7 +59,7 @@ pub fn times_new_sessions(was: Pack, now: Pack, at: Moment) -> Bool {
   every i in was.sessions.size..now.sessions.size { now.sessions[i].recorded_at == at }
 }
 
-fn continues(was: Entry, now: Entry) -> Bool {
+pub fn continues(was: Entry, now: Entry) -> Bool {
   now.day == was.day
     and now.note == was.note
     and now.recorded_at == was.recorded_at
@@ -72,7 +72,7 @@ fn continues(was: Entry, now: Entry) -> Bool {
 pub fn is_part_of(side: Role, was: Pack, now: Pack) -> Bool {
   leaves_the_rest = match side {
     :client => now.sessions.size == was.sessions.size
-      and now.closing == was.closing
+      and (now.closing is none) == (was.closing is none)
       and now.voiding == was.voiding
     :trainer => now.is_stop_requested == was.is_stop_requested
   }
@@ -87,7 +87,7 @@ pub fn is_part_of(side: Role, was: Pack, now: Pack) -> Bool {
 }
 
 // Messages are only ever added, so if the other side has as many as before, none was forged.
-fn is_step_by(side: Role, was: Entry, now: Entry) -> Bool {
+pub fn is_step_by(side: Role, was: Entry, now: Entry) -> Bool {
   (now.status == was.status or may_set(side, now.status))
     and now.messages.count(it => it.author != side) == was.messages.count(it => it.author != side)
 }

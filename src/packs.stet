@@ -39,6 +39,7 @@ pub data Summary {
   refund: Money,
   settlement: Settlement?,  // none unless it's closed
   owed: Money,
+  movements: Int,
   currency: Currency,
   voided_at: Moment?,
 }
@@ -183,6 +184,7 @@ pub fn summarize(db: State, opened: Opened) -> Summary {
     refund: pack.refund(),
     settlement: pack.closing?.settlement(),
     owed: pack.closing?.owed() else 0,
+    movements: pack.closing?.movements() else 0,
     currency: pack.voiding?.currency else db.currency,
     voided_at: pack.voiding?.at,
   }

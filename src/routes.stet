@@ -5,6 +5,7 @@ import ./account
 import ./account_mail
 import ./pack_mail
 import ./packs
+import ./payments
 import ./people
 import ./prices
 import ./reset
@@ -24,6 +25,7 @@ pub fn config() -> http.Config {
 pub fn add(edit router: backend.Router) {
   account.add_routes(edit router)
   packs.add_routes(edit router)
+  payments.add_routes(edit router)
   people.add_routes(edit router)
   prices.add_routes(edit router)
   reset.add_routes(edit router)

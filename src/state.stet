@@ -7,6 +7,8 @@ import server/saved_state
 import server/store
 import ../share/money { Currency }
 import ../share/price_list { PriceList }
+import ./closing { Closing }
+import ./closing_rules
 import ./pack { Pack }
 import ./pack_rules
 import ./price_rules { Numbered }
@@ -207,7 +209,7 @@ pub State is saved_state.Stored {
 
     kept_questions = tx.keeps_rule(
       "a pack isn't closed while one of its sessions is being questioned",
-      all_edits(before, after, (_, now) => pack_rules.is_open_or_unquestioned(inside(now))),
+      all_open_edits(before, after, now => pack_rules.is_open_or_unquestioned(inside(now))),
     )
     proved require kept_questions
 
@@ -223,10 +225,10 @@ pub State is saved_state.Stored {
 
     kept_wait = tx.keeps_rule(
       "a pack isn't closed until each session is confirmed, or its client has had 72 hours",
-      all_edits(
+      all_open_edits(
         before,
         after,
-        (_, now) => pack_rules.is_open_or_checked(inside(now), enabled_at.get(now.owner), at),
+        now => pack_rules.is_open_or_checked(inside(now), enabled_at.get(now.owner), at),
       ),
     )
     proved require kept_wait
@@ -245,7 +247,7 @@ pub State is saved_state.Stored {
 
     kept_refund = tx.keeps_rule(
       "a pack is closed with exactly the refund that's due, all of which is owed",
-      all_edits(before, after, (_, now) => pack_rules.is_open_or_refunded(inside(now))),
+      all_open_edits(before, after, now => pack_rules.is_open_or_refunded(inside(now))),
     )
     proved require kept_refund
 
@@ -260,10 +262,26 @@ pub State is saved_state.Stored {
     proved require kept_voiding
 
     kept_closed = tx.keeps_rule(
-      "a pack that's closed or void never changes",
-      packs.all_old_rows(before.packs, was => pack_rules.is_open(inside(was))),
+      "a void pack never changes, and a closed one only in where its tracked refund has gone",
+      all_edits(before, after, (was, now) => {
+        pack_rules.is_open(inside(was)) or closing_rules.only_settles(inside(was), inside(now))
+      }),
     )
     proved require kept_closed
+
+    kept_payments = tx.keeps_rule(
+      "nobody rewrites a payment, or what was said about it",
+      all_closed_edits(before, after, (_, was, now) => closing_rules.keeps_payments(was, now)),
+    )
+    proved require kept_payments
+
+    kept_payment_sides = tx.keeps_rule(
+      "only its client confirms or questions a payment, and only a trainer records or removes one",
+      all_closed_edits(before, after, (owner, was, now) => {
+        closing_rules.is_part_of(if owner == user_id { :client } else { :trainer }, was, now)
+      }),
+    )
+    proved require kept_payment_sides
   }
 }
 
@@ -288,6 +306,20 @@ pub fn State.has_only_void_packs(self) -> Bool {
 fn all_edits(before: State, after: State, rule: fn(PackRow, PackRow) -> Bool) -> Bool {
   after.packs.all_changes(before.packs, (_, old_row, new_row) => match (old_row, new_row) {
     (some(was), some(now)) => rule(was, now)
+    else => true
+  })
+}
+
+// Tests each edited pack that was open, as it is now. One that was closed has passed already, and
+// is still paid when its client has since been disabled or enabled.
+fn all_open_edits(before: State, after: State, rule: fn(PackRow) -> Bool) -> Bool {
+  all_edits(before, after, (was, now) => not pack_rules.is_open(inside(was)) or rule(now))
+}
+
+// Tests each edited pack that was closed, by its client's id and its closing before and after.
+fn all_closed_edits(before: State, after: State, rule: fn(Str, Closing, Closing) -> Bool) -> Bool {
+  all_edits(before, after, (was, now) => match (inside(was).closing, inside(now).closing) {
+    (some(earlier), some(later)) => rule(was.owner, earlier, later)
     else => true
   })
 }

@@ -1,10 +1,10 @@
 // These tests break each rule in `State.rules` on purpose. The mutations never do, so nothing else
 // would notice if a rule were weakened or removed.
-import ../share/money { Money }
+import ../share/money { Money, Portion }
 import ../share/price_list { day, offer, usual_prices }
-import ./closing { Closing }
+import ./closing { Closing, Payment }
 import ./pack { Purchase, Voiding, five_pack }
-import ./entry { Message, Status }
+import ./entry { Entry, Message, Status }
 
 // Returns the name of the rule that an edit breaks, or "". It starts from the usual prices and a
 // pack of Ann's. Tess is the only trainer.
@@ -172,7 +172,7 @@ test "each side changes only its own part" {
   expect not may_change(user_id, was, five_pack([:questioned, :confirmed]))
 }
 
-test "a pack is closed with no question open and the right refund, and then never changes" {
+test "a pack is closed with no question open and the right refund, and is never reopened" {
   (settled, disputed) = (five_pack([:confirmed]), five_pack([:questioned]))
   expect may_change("tess", settled, closed(settled, 210))
   expect not may_change("tess", disputed, closed(disputed, 210))
@@ -276,4 +276,53 @@ test "a disabled client gets no new pack or session, and isn't held to an unconf
   after.packs.put(pack_id, Private(id, pack))
   saved_state.run_rules(before, after, edit tx)
   expect (tx.broken_rule is none) == (is_harmless or not is_disabled)
+}
+
+// A pack that was closed at 210, with a payment of 100 in each of these states.
+fn repaid(statuses: [Status], amount: Portion = 100, note: Str = "") -> Pack {
+  payments = statuses.map(status => Payment {
+    amount,
+    entry: Entry { day: day("2027-02-03"), note, status },
+  })
+
+  Pack {
+    ..five_pack([:confirmed]),
+    closing: Closing { at: Moment.epoch(), refund: 210, is_tracked: true, payments },
+  }
+}
+
+test "a closed pack's sessions and refund never change, and an old one isn't made owed" {
+  (user_id, pack) = (each("tess", "ann"), five_pack([:confirmed]))
+  for now in [
+    closed(five_pack([:removed]), 270),
+    closed(five_pack([:questioned]), 210),
+    closed(five_pack([:confirmed, :unconfirmed]), 210),
+    closed(pack, 209.99),
+    closed(pack, 210, is_tracked: false),
+    Pack { ..closed(pack, 210), is_stop_requested: true },
+    Pack { ..pack, closing: Closing { at: Moment.epoch() + 1s, refund: 210, is_tracked: true } },
+  ] {
+    expect not may_change(user_id, closed(pack, 210), now)
+  }
+
+  expect not may_change(user_id, closed(pack, 210, is_tracked: false), closed(pack, 210))
+  expect not may_change(user_id, pack, repaid([:unconfirmed]))
+}
+
+test "nobody rewrites or erases a payment, or brings one back" {
+  (user_id, was) = (each("tess", "ann"), repaid([:confirmed]))
+  for now in [repaid([]), repaid([:confirmed], amount: 99), repaid([:confirmed], note: "Cash")] {
+    expect not may_change(user_id, was, now)
+  }
+
+  expect not may_change(user_id, repaid([:removed]), was)
+}
+
+test "each side changes only its own part of a payment" {
+  (user_id, was) = (each("ann", "bo", "tess"), repaid([:unconfirmed]))
+  expect may_change(user_id, was, repaid([each(:confirmed, :questioned)])) == (user_id == "ann")
+  expect may_change(user_id, was, repaid([:removed])) == (user_id == "tess")
+  expect may_change(user_id, was, repaid([:unconfirmed, :unconfirmed])) == (user_id == "tess")
+  expect not may_change(user_id, was, repaid([:unconfirmed, :confirmed]))
+  expect not may_change(user_id, repaid([:questioned]), was)
 }
