@@ -6,7 +6,8 @@ import server/two_worlds
 import ../share/price_list { usual_offers }
 import ./account { joined, signed_in }
 import ./main { play }
-import ./payments { paying }
+import ./owing { close_after, closed_gym }
+import ./payments { last_payment, paying }
 import ./people { id_of, invited }
 import ./prices { publishing, trainer_with_prices }
 import ./sales { Gym, open_gym, selling }
@@ -23,6 +24,21 @@ test "each route keeps users apart" with scenarios {
     :shared("/_calls/account/join"),
     :shared("/_calls/reset/*"),
     :shared("/_calls/prices/current"),
+    :untested("/_calls/payments/*"),  // The next test has these.
+  ])
+}
+
+// A payment needs a pack that's closed early on, and the test above can only try the last closing.
+test "each route keeps users apart once they're owed a refund" with scenarios {
+  set_time_limit(5m)
+  access_test.run(play_with_prices, set_up_refunds, [
+    :shared("/_calls/prices/current"),
+    :untested("/_calls/account/*"),
+    :untested("/_calls/people/*"),
+    :untested("/_calls/prices/publish"),
+    :untested("/_calls/reset/*"),
+    :untested("/_calls/sessions/*"),
+    :untested("/_calls/stopping/*"),
   ])
 }
 
@@ -54,14 +70,30 @@ test "nothing that Bo reads or does tells him about Ann's pack" with scenarios {
   })
 }
 
+test "nothing that Bo reads or does tells him about Ann's payments" with scenarios {
+  set_time_limit(5m)
+  two_worlds.run(play, worlds => {
+    (gym, (bo, bo_id)) = (closed_gym(), invited("Bo"))
+    his = Gym { ..gym, ann: bo, ann_id: bo_id, pack_id: gym.tess.send(selling(bo_id, 5, 270)) }
+    close_after(his, 0)
+    gym.tess.send(paying(his, 20))
+    _ = worlds.secretly(owner: gym.ann, outsiders: [bo, anonymous()], () => {
+      gym.tess.send(paying(gym, 123, note: "By cheque"))
+      gym.ann.post_call(Server.payments.question(last_payment(gym), "It bounced."))
+    })
+  })
+}
+
 test "no request breaks a rule or crashes" (seed: request_search.Seed) with scenarios {
   set_time_limit(5m)
-  request_search.run(play_with_prices, seed, set_up_users)
+  request_search.run(play_with_prices, seed, set_up_refunds)
 }
 
 const only_for_trainers: List<Text> = [
   "/_calls/packs/of_client",
+  "/_calls/payments/answer",
   "/_calls/payments/record",
+  "/_calls/payments/remove",
   "/_calls/people/*",
   "/_calls/prices/history",
   "/_calls/prices/publish",
@@ -87,7 +119,6 @@ fn set_up_users(name: Str) -> Customer {
   tess.send(Server.sessions.answer(as_tess_sees(disputed), "{name} was there."))
   tess.send(Server.sessions.remove(as_tess_sees(finished)))
   tess.send(closing(finished))
-  tess.send(paying(finished, 10, note: "Cash for {name}"))
   tess.send(Server.sales.void(Seen.of(mistake)))
   tess.send(publishing(tess, usual_offers(), "2027-03-01"))
 
@@ -98,6 +129,24 @@ fn set_up_users(name: Str) -> Customer {
     refused: [(signed_out, "/_calls/account/me")],
     leavers: [(leaver, tess.new_call(Server.people.set_disabled(leaver_id, true)))],
   }
+}
+
+fn set_up_refunds(name: Str) -> Customer {
+  (customer, tess) = (set_up_users(name), signed_in("tess"))
+  user = customer.people[0]
+  id = id_of(tess, name)
+  gym = Gym { tess, ann: user, ann_id: id, pack_id: tess.send(selling(id, 5, 270)) }
+  tess.send(closing(gym))
+  for _ in 0..2 {
+    tess.send(paying(gym, 10, note: "A cheque for {name}"))
+    user.send(Server.payments.confirm(last_payment(gym)))
+    user.send(Server.payments.question(last_payment(gym), "It never reached {name}."))
+  }
+
+  payments = tess.send(Server.payments.list(gym.pack_id))
+  tess.send(Server.payments.answer(Seen.of(payments[0]), "{name} signed for it."))
+  tess.send(Server.payments.remove(Seen.of(payments[1])))
+  customer
 }
 
 // Sells a client a pack, and has them question its first session.

@@ -1,7 +1,7 @@
 // A closed pack's refund, and what has become of it.
 import calls
 import ../share/money { Money, Portion }
-import ./entry { Entry }
+import ./entry { Decision, Entry }
 
 // A payment is known by its position, so one that's removed stays in the list.
 pub data Payment { amount: Portion, entry: Entry }
@@ -16,14 +16,18 @@ fn cents_out(payments: [Payment]) -> i128 {
 
 pub const just_moved = "What's owed has just changed. Check it and try again."
 
-pub type Settlement = untracked | owed | settled
+pub type Settlement = untracked | questioned | owed | settled
 
 pub fn Closing.owed(self) -> Money {
   if @is_tracked { @refund - Money.units(Int(cents_out(@payments))) } else { 0 }
 }
 
+pub fn Closing.questioned(self) -> Int { @payments.count(it => it.entry.status == :questioned) }
+pub fn Closing.unconfirmed(self) -> Int { @payments.count(it => it.entry.status == :unconfirmed) }
+
 pub fn Closing.settlement(self) -> Settlement {
   if not @is_tracked { return :untracked }
+  if @questioned() > 0 { return :questioned }
   if @owed() > 0 { :owed } else { :settled }
 }
 
@@ -39,4 +43,11 @@ pub fn Closing.pay(edit self, payment: Payment) {
 
   // allow(slow-guard): It adds up one pack's payments.
   self = Closing { ..self, payments: @payments + [payment] }
+}
+
+pub fn Closing.decide(edit self, position: Int, decision: Decision, at: Moment) {
+  proved require 0 <= position < @payments.size
+
+  // allow(slow-guard): It adds up one pack's payments.
+  @payments[position].entry.apply(:payment, decision, at)
 }

@@ -45,7 +45,8 @@ pub fn Pack.unconfirmed(self) -> Int { @sessions.count(it => it.status == :uncon
 // Who should speak next, or none if no question is open.
 pub fn Pack.turn(self) -> Role? {
   if @sessions.any(it => it.awaits_answer()) { return :trainer }
-  if @questioned() > 0 { :client } else { none }
+  if @closing?.payments.any(it => it.entry.awaits_answer()) == true { return :trainer }
+  if @questioned() > 0 or @closing?.settlement() == :questioned { :client } else { none }
 }
 
 // A time for each session that holds up closing, or did until then.

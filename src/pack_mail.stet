@@ -18,7 +18,9 @@ pub table News | to: Role | subject: Str {
   closed       | :client  | "Your pack has been closed"
   voided       | :client  | "Your pack has been voided"
   paid         | :client  | "You have a refund payment to confirm"
+  unpaid       | :client  | "A refund payment has been removed"
   questioned   | :trainer | "A client has a question about a session"
+  disputed     | :trainer | "A client has a question about a payment"
   stopping     | :trainer | "A client has asked to stop"
 }
 
@@ -27,6 +29,11 @@ pub data Alert { news: News, at: Moment }
 
 // A client can take a request back and make it again, as often as they like.
 const max_daily_alerts = 10
+
+// Questions share one limit, whatever they're about.
+fn News.counts_as(self) -> News {
+  if self is :disputed { :questioned } else { self }
+}
 
 data Letter { member_id: Text, pack_id: Text, subject: Text }
 
@@ -50,7 +57,7 @@ pub fn tell(edit tx: Tx, news: News, edit opened: Opened) {
   if news.to is :trainer {
     edit alerts = opened.pack.recent_alerts
     alerts.retain(it => tx.now - it.at < 24h)
-    if alerts.count(it => it.news == news) >= max_daily_alerts { return }
+    if alerts.count(it => it.news.counts_as() == news.counts_as()) >= max_daily_alerts { return }
     alerts.push(Alert { news, at: tx.now })
   }
 

@@ -40,6 +40,8 @@ pub data Summary {
   settlement: Settlement?,  // none unless it's closed
   owed: Money,
   movements: Int,
+  unconfirmed_payments: Int,
+  questioned_payments: Int,
   currency: Currency,
   voided_at: Moment?,
 }
@@ -185,6 +187,8 @@ pub fn summarize(db: State, opened: Opened) -> Summary {
     settlement: pack.closing?.settlement(),
     owed: pack.closing?.owed() else 0,
     movements: pack.closing?.movements() else 0,
+    unconfirmed_payments: pack.closing?.unconfirmed() else 0,
+    questioned_payments: pack.closing?.questioned() else 0,
     currency: pack.voiding?.currency else db.currency,
     voided_at: pack.voiding?.at,
   }

@@ -6,11 +6,12 @@ import ../share/money { Portion }
 import ./access
 import ./closing { Payment }
 import ./dates
-import ./entry { Entry, Note }
+import ./entry { Decision, Entry, MessageText, Note }
 import ./pack_mail
 import ./sessions { ShownEntry }
 import ./state { State }
 
+// The page sends this back with each decision, which is refused if the payment has changed since.
 pub data ShownPayment { amount: Portion, entry: ShownEntry }
 
 // The latest is first.
@@ -41,6 +42,53 @@ export mutation record(
   opened.pack.closing = closed
   pack_mail.tell(edit tx, :paid, edit opened)
   opened.save(edit db)
+}
+
+export mutation confirm(user: User, edit db: State, edit tx: Tx, seen: Seen<ShownPayment>) {
+  decide(edit db, edit tx, user, seen, :confirm)
+}
+
+export mutation question(
+  user: User,
+  edit db: State,
+  edit tx: Tx,
+  seen: Seen<ShownPayment>,
+  text: MessageText?,
+) {
+  decide(edit db, edit tx, user, seen, :question(text))
+}
+
+export mutation answer(
+  user: User,
+  edit db: State,
+  edit tx: Tx,
+  seen: Seen<ShownPayment>,
+  text: MessageText,
+) {
+  decide(edit db, edit tx, user, seen, :answer(text))
+}
+
+export mutation remove(user: User, edit db: State, edit tx: Tx, seen: Seen<ShownPayment>) {
+  decide(edit db, edit tx, user, seen, :remove)
+}
+
+fn decide(edit db: State, edit tx: Tx, user: User, seen: Seen<ShownPayment>, decision: Decision) {
+  ShownEntry { pack_id, position, .. } = seen.value.entry
+  var opened = access.as_side(db, user, pack_id, decision.side())
+  var closed = opened.pack.tracked_closing()
+  saved = closed.payments.get(position) else fail calls.not_found()
+  seen.check_unchanged(shown(pack_id, position, saved))
+  closed.decide(position, decision, tx.now)
+  opened.pack.closing = closed
+  if news_of(decision) is some(news) { pack_mail.tell(edit tx, news, edit opened) }
+  opened.save(edit db)
+}
+
+table news_of(decision: Decision) -> pack_mail.News? {
+  :confirm     => none
+  :question(_) => :disputed
+  :answer(_)   => :answered
+  :remove      => :unpaid
 }
 
 fn shown(pack_id: Str, position: Int, saved: Payment) -> ShownPayment {

@@ -3,11 +3,13 @@ import test_tabs
 import server/scenarios { checkpoint, wait }
 import ../share/price_list { day }
 import ./disabling { set_disabled }
+import ./account { signed_in }
 import ./main { play, refusal }
 import ./owing { closed_gym, reminders, totals }
 import ./pack_mail { mail_to }
+import ./people { invited }
 import ./sales { Gym, open_newer_gym, voiding }
-import ./sessions { recording }
+import ./sessions { confirm_each, newest, recording }
 import ./stopping { closing }
 
 pub fn paying(
@@ -17,6 +19,10 @@ pub fn paying(
   note: Note = "",
 ) -> ExportCall<()> {
   Server.payments.record(gym.pack_id, Seen.of(gym.summary().movements), amount, day(date), note)
+}
+
+pub fn last_payment(gym: Gym) -> Seen<ShownPayment> {
+  Seen.of(gym.ann.send(Server.payments.list(gym.pack_id))[0])
 }
 
 test "a refund is paid in parts, and no more than that" with scenarios, test_tabs {
@@ -81,5 +87,127 @@ test "a session that was never confirmed holds up no payment, even to a disabled
     }
 
     expect gym.summary().owed == 220
+  })
+}
+
+test "a payment that was confirmed is questioned a month later, and removed"
+    with scenarios, test_tabs {
+  play(() => {
+    var gym = closed_gym()
+    gym.tess.send(paying(gym, 300))
+    gym.ann.send(Server.payments.confirm(last_payment(gym)))
+    wait(744h)
+    gym = Gym { ..gym, tess: signed_in("tess"), ann: signed_in("ann") }
+    since = checkpoint()
+
+    hers = "Ann is questioning 1 payment. It's your turn."
+    gym.ann.send(Server.payments.question(last_payment(gym), "It bounced."))
+    expect totals(gym) == ["$0", "$0"] and reminders(gym) == [hers]
+    expect gym.summary().settlement == :questioned
+    gym.tess.send(Server.payments.answer(last_payment(gym), "Did it?"))
+    expect reminders(gym) == ["Ann has had an answer about 1 payment. It's Ann's turn."]
+    gym.ann.send(Server.payments.question(last_payment(gym), "Yes."))
+    expect reminders(gym) == [hers]
+    gym.tess.send(Server.payments.remove(last_payment(gym)))
+    expect totals(gym) == ["$300", "$300"] and reminders(gym) == ["Ann is owed $300."]
+
+    removed = last_payment(gym)
+    expect removed.value.amount == 300 and removed.value.entry.status == :removed
+    expect removed.value.entry.messages.map(it => it.text) == ["It bounced.", "Did it?", "Yes."]
+    expect refusal(gym.ann, Server.payments.confirm(removed))
+      == "This payment has been removed, so it doesn't count."
+
+    wait(1m)
+    link = ".\n\nhttps://app.example/packs/{gym.pack_id}"
+    expect mail_to("ann", since) == [
+      "A refund payment has been removed{link}",
+      "Your trainer has answered your question{link}",
+    ]
+    expect mail_to("tess", since) == List.filled(2, "A client has a question about a payment{link}")
+  })
+}
+
+test "only its client confirms or questions a payment, and nobody pays their own pack"
+    with scenarios {
+  play(() => {
+    (gym, (bo, _)) = (closed_gym(), invited("Bo"))
+    gym.tess.send(paying(gym, 100))
+    gym.tess.send(Server.people.set_role(gym.ann_id, each(:client, :trainer)))
+    (seen, missing) = (last_payment(gym), "That pack can't be found.")
+    expect refusal(bo, Server.payments.list(gym.pack_id)) == missing
+    for call in [Server.payments.confirm(seen), Server.payments.question(seen, "Why?")] {
+      expect refusal(bo, call) == missing
+      expect refusal(gym.tess, call) == "Only this pack's client can do that."
+    }
+
+    for call in [
+      paying(gym, 1),
+      Server.payments.remove(seen),
+      Server.payments.answer(seen, "No."),
+    ] {
+      expect refusal(bo, call) == missing
+      expect refusal(gym.ann, call) == "Only this pack's trainer can do that."
+    }
+
+    expect last_payment(gym).value == seen.value and gym.summary().owed == 200
+  })
+}
+
+test "a client who was paid while disabled can question it once they're enabled" with scenarios {
+  play(() => {
+    var gym = closed_gym()
+    set_disabled(gym, true)
+    gym.tess.send(paying(gym, 100))
+    wait(720h)
+    gym.tess = signed_in("tess")
+    set_disabled(gym, false)
+    gym.ann = signed_in("ann")
+    gym.ann.send(Server.payments.question(last_payment(gym), "I never got it."))
+    expect gym.summary().settlement == :questioned and gym.summary().owed == 200
+  })
+}
+
+test "a late request neither undoes a newer question nor brings back a removed payment"
+    with scenarios {
+  play(() => {
+    gym = closed_gym()
+    first = paying(gym, 100)
+    gym.tess.send(first)
+    gym.ann.send(Server.payments.question(last_payment(gym), "Was it sent?"))
+    seen = last_payment(gym)
+    gym.ann.send(Server.payments.confirm(seen))
+    gym.ann.send(Server.payments.question(last_payment(gym), each(some("It bounced."), none)))
+    expect gym.ann.send(Server.payments.confirm(seen)) fails e and e.code == "changed_elsewhere"
+    expect gym.tess.send(Server.payments.answer(seen, "Yes.")) fails e
+      and e.code == "changed_elsewhere"
+
+    gym.tess.send(Server.payments.remove(last_payment(gym)))
+    expect gym.tess.send(first) fails e and e.code == "changed_elsewhere"
+  })
+}
+
+test "questions about a payment have a session's limits, and share its ten mails" with scenarios {
+  play(() => {
+    (gym, since) = (open_newer_gym(), checkpoint())
+    gym.tess.send(recording(gym))
+    for _ in 0..4 {
+      gym.ann.send(Server.sessions.question(newest(gym), "Was I there?"))
+    }
+
+    confirm_each(gym, :questioned)
+    gym.tess.send(closing(gym))
+    gym.tess.send(paying(gym, 100))
+    for _ in 0..20 {
+      gym.ann.send(Server.payments.question(last_payment(gym), "Where is it?"))
+    }
+
+    expect refusal(gym.ann, Server.payments.question(last_payment(gym), "Well?"))
+      == "You can't write more than 20 messages about one payment."
+
+    gym.tess.send(Server.payments.answer(last_payment(gym), "In the post."))
+    gym.ann.send(Server.payments.question(last_payment(gym), none))
+    expect gym.summary().turn == :trainer
+    wait(1m)
+    expect mail_to("tess", since).size == 10
   })
 }

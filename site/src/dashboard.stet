@@ -78,7 +78,7 @@ view Totals(open: List<Summary>, owed: Money, currency: Currency) {
 }
 
 view ToDo(packs: List<Summary>) {
-  live waiting = packs.filter(pack => news_of(pack) is not none).sorted_by(pack => Int(pack.stage))
+  live waiting = packs.filter(pack => news_of(pack) is not none).sorted_by(pack => (pack.turn is none, Int(pack.stage)))
 
   if @waiting.is_empty() { return }
   <div class="stack">
@@ -94,7 +94,7 @@ view Reminder(pack: Summary) {
   live closing = closing_wait(pack, @disabled_ids)
 
   <li>
-    <a class="card person {pack.stage.name}" href="/packs/{pack.id}">
+    <a class="card person {pack.stage.name}" class.questioned={pack.questioned_payments > 0} href="/packs/{pack.id}">
       <Avatar name={pack.client} aria-hidden="true"/>
       <div>
         <p><strong>{pack.client}</strong> " {news_of(pack, @closing.wait is not none) else ""}"</p>
@@ -111,9 +111,16 @@ fn news_of(pack: Summary, is_held_up: Bool = false) -> Text? {
     :used_up if is_held_up => "has no sessions left."
     :used_up => "has no sessions left, so the pack can be closed."
     :running_low => "has {session_count(pack.left)} left."
-    :closed if pack.owed > 0 => "is owed {cash(pack.owed, pack.currency)}."
-    :active | :closed | :void => none
+    :closed => refund_news(pack)
+    :active | :void => none
   }
+}
+
+fn refund_news(pack: Summary) -> Text? {
+  owed = "is owed {cash(pack.owed, pack.currency)}"
+  if pack.questioned_payments == 0 { return if pack.owed > 0 { "{owed}." } else { none } }
+  question = question_news(pack, pack.questioned_payments.with_noun("payment", "payments"))
+  if pack.owed > 0 { "{owed}, and {question}" } else { question }
 }
 
 fn question_news(pack: Summary, subject: Str) -> Text {

@@ -36,6 +36,7 @@ pub view StageBadge(stage: Stage) {
 
 table settlement_look(settlement: Settlement) -> (Str, Literal) {
   :untracked => ("Closed before payments were tracked", "")
+  :questioned => ("Payment questioned", "danger")
   :owed      => ("Not settled", "warning")
   :settled   => ("Settled", "success")
 }
