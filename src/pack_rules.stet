@@ -46,7 +46,7 @@ pub fn is_open_or_refunded(pack: Pack) -> Bool {
   closing = pack.closing else return true
   used = pack.sessions.count(it => it.status != :removed)
   due = refund.due(pack.purchase.prices, pack.purchase.paid, used)
-  closing == Closing { at: closing.at, refund: due, is_tracked: true }
+  closing == Closing { at: closing.at, refund: due, is_tracked: true, payments: [] }
 }
 
 // Sessions and messages are only ever added at the end.

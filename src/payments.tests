@@ -1,15 +1,16 @@
 import calls { ExportCall }
-import test_tabs
-import server/scenarios { checkpoint, wait }
+import test_tabs { css }
+import server/scenarios { becomes_true, checkpoint, wait }
 import ../share/price_list { day }
 import ./disabling { set_disabled }
 import ./account { signed_in }
 import ./main { play, refusal }
-import ./owing { closed_gym, reminders, totals }
+import ./owing { closed_gym, payout, reminders, totals }
 import ./pack_mail { mail_to }
+import ./packs { figures }
 import ./people { invited }
 import ./sales { Gym, open_newer_gym, voiding }
-import ./sessions { confirm_each, newest, recording }
+import ./sessions { confirm_each, newest, recording, turns }
 import ./stopping { closing }
 
 pub fn paying(
@@ -209,5 +210,108 @@ test "questions about a payment have a session's limits, and share its ten mails
     expect gym.summary().turn == :trainer
     wait(1m)
     expect mail_to("tess", since).size == 10
+  })
+}
+
+// ## Through the page
+
+test "a trainer records two payments, and the client checks them on their first page"
+    with scenarios, test_tabs {
+  play(() => {
+    gym = closed_gym()
+    (tess, ann) = (gym.tess.open_tab("/packs/{gym.pack_id}"), gym.ann.open_tab("/"))
+    tess.click("Record a payment")
+    tess.type("Amount", "0")
+    tess.click("Record payment")
+    expect tess.is_visible("Enter an amount from 0.01 to 1,000,000.")
+    tess.type("Amount", "100")
+    tess.type("Note (optional)", "Cash")
+    tess.click("Record payment")
+    expect payout(tess) == "Not settled | Refund | $300 | Payments | −$100 | Still owed | $200"
+
+    tess.click("Record a payment")
+    tess.type("Amount", "200")
+    tess.type("Day", "2027-02-27")
+    tess.click("Record payment")
+    expect payout(tess) == "Settled | Refund | $300 | Payments | −$300 | Still owed | $0"
+    expect figures(tess) == ["3 of 10", "$300"] and not tess.is_visible("Record a payment")
+
+    wait(5s)
+    expect ann.texts(css(".payments p"))
+      == ["$100 paid on Mar 1, 2027", "Cash", "$200 paid on Feb 27, 2027"]
+    ann.click("Confirm $100 paid on Mar 1")
+    expect ann.texts(css(".payments p")) == ["$200 paid on Feb 27, 2027"]
+    ann.click("Confirm $200 paid on Feb 27")
+    expect not ann.is_visible("Payments for you to check")
+  })
+}
+
+test "a questioned payment is talked over and removed, and stays on both pages"
+    with scenarios, test_tabs {
+  play(() => {
+    gym = closed_gym()
+    gym.tess.send(paying(gym, 300))
+    gym.ann.send(Server.payments.confirm(last_payment(gym)))
+    (tess, ann) =
+      (gym.tess.open_tab("/packs/{gym.pack_id}"), gym.ann.open_tab("/packs/{gym.pack_id}"))
+    ann.click("Question $300 paid on Mar 1")
+    ann.type("What doesn't look right?", "It bounced.")
+    ann.click("Send")
+    expect payout(ann) == "Payment questioned | Refund | $300 | Payments | −$300 | Still owed | $0"
+
+    for (tab, text, turn) in [
+      (tess, "Did it?", "It's Ann's turn."),
+      (ann, "Yes.", "It's your turn."),
+    ] {
+      wait(5s)
+      expect tab.is_visible("It's your turn.")
+      tab.click("Reply about $300 paid on Mar 1")
+      tab.type("Your reply", text)
+      tab.click("Send")
+      expect turns(gym).size == 4 and turns(gym)[1] == turn
+    }
+
+    // Her first try is stopped, since a message has come in that she may not have read.
+    for owed in [0, 300] {
+      wait(5s)
+      tess.click("Remove $300 paid on Mar 1")
+      tess.click("Remove payment")
+      expect gym.summary().owed.units == owed * 100
+    }
+
+    wait(5s)
+    for tab in [tess, ann] {
+      expect payout(tab) == "Not settled | Refund | $300 | Still owed | $300"
+      expect tab.texts(css(".payments .removed :is(p, .status)"))
+        == ["$300 paid on Mar 1, 2027", "Removed, owed again", "It bounced.", "Did it?", "Yes."]
+      expect tab.count(css(".turn, .payments button")) == 0
+    }
+  })
+}
+
+test "a payment is recorded once, whatever the network does" with scenarios, test_tabs {
+  play(() => {
+    gym = closed_gym()
+    tab = gym.tess.open_tab("/packs/{gym.pack_id}")
+    tab.click("Record a payment")
+    tab.type("Amount", "40")
+    tab.set_network(each(:lost_request(1), :lost_reply(1), :repeat(5s)))
+    tab.click("Record payment")
+    wait(45s)
+    expect gym.summary().owed == 260 and not tab.is_visible("Record payment")
+  })
+}
+
+test "a payment that comes in while the form is open isn't repeated unseen"
+    with scenarios, test_tabs {
+  play(() => {
+    gym = closed_gym()
+    tab = gym.tess.open_tab("/packs/{gym.pack_id}")
+    tab.click("Record a payment")
+    tab.type("Amount", "100")
+    gym.tess.send(paying(gym, 100))
+    expect becomes_true(15s, () => tab.has_text(css("dialog"), "$200 is still owed."))
+    tab.click("Record payment")
+    expect gym.summary().owed == 200
   })
 }

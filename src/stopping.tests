@@ -139,7 +139,8 @@ test "a client asks to stop, and the trainer closes the pack" with scenarios, te
     expect becomes_true(15s, () => ann.is_visible("Closed on Mar 4, 2027, with a refund of $150."))
     expect figures(ann) == ["6 of 10", "$150"] and ann.is_visible("Sessions used")
     expect not ann.is_visible("Refund after each session")
-    expect ann.count(css("main button")) == 0 and tess.count(css("main button")) == 0
+    expect ann.count(css("main button")) == 0
+    expect tess.texts(css("main button")) == ["Record a payment"]
   })
 }
 

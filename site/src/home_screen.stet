@@ -1,12 +1,14 @@
 // The first screen, which for a client has their own packs.
 import ../../src/account
 import ../../src/packs { Summary }
+import ../../src/payments
 import ../../src/prices
 import ../../src/sessions
 import ./dashboard { Dashboard }
 import ./formats { cash }
 import ./layout { Shell }
-import ./pack_parts { PackList, is_open, turn_line }
+import ./pack_parts { PackList, is_open, purchase_line, title_of, turn_line }
+import ./payment_list { PaymentList }
 import ./session_list { SessionList }
 
 view HomeScreen() at "/" in Shell {
@@ -46,7 +48,24 @@ view MyRefunds(closed: List<Summary>) {
       <h2>"Refunds owed to you"</h2>
       <p class="figure">{cash(closed.sum(pack => pack.owed), currency)}</p>
     </hgroup>
+    for pack in closed if pack.unconfirmed_payments + pack.questioned_payments > 0 {
+      <PaymentsToCheck pack={pack}/>
+    }
   </section>
+}
+
+view PaymentsToCheck(pack: Summary) {
+  live loaded = Server.payments.list(pack.id)
+
+  recorded = @loaded else return
+  unsettled = recorded.filter(payment => payment.entry.status is :unconfirmed | :questioned)
+
+  <hgroup>
+    <h3>"Payments for you to check"</h3>
+    <p><a href="/packs/{pack.id}">{title_of(pack)}</a> " · {purchase_line(pack)}"</p>
+  </hgroup>
+  if pack.turn is not none { <p class="muted turn">{turn_line(pack)}</p> }
+  <PaymentList payments={unsettled} pack={pack}/>
 }
 
 view SessionsToCheck(pack: Summary) {

@@ -1,4 +1,4 @@
-// What each side can do with an open pack, and the notice that says where stopping has got to.
+// What each side can do with a pack, and the notices that say where it has got to.
 import calls
 import icons { Icon }
 import locale
@@ -10,6 +10,7 @@ import ../../src/stopping
 import ./closing_wait { closing_wait }
 import ./formats { cash, session_count }
 import ./pack_parts { turn_line }
+import ./payment_dialog { PaymentDialog }
 import ./session_dialog { SessionDialog }
 
 pub view TrainerActions(pack: Summary) {
@@ -59,6 +60,18 @@ fn closing_warning(pack: Summary) -> Text {
   "{unchecked}, and can't question any afterward. {warning}"
 }
 
+pub view PaymentButton(pack: Summary) {
+  var is_recording = false
+
+  if pack.owed > 0 {
+    <button class="primary" on.click={@is_recording = true}>
+      <Icon name={icons.plus}/>
+      "Record a payment"
+    </button>
+  }
+  if @is_recording { <PaymentDialog pack={pack} on.close={@is_recording = false}/> }
+}
+
 pub view ClientActions(pack: Summary, is_stop_requested: Bool, stop_changes: Int) {
   fn set_requested(is_requested: Bool) {
     // allow(unchecked-edit): Only the client changes this, and the button says what it will do.
@@ -100,15 +113,20 @@ pub view StoppingNotice(detail: Detail) {
       }
     </p>
   }
-  if pack.questioned > 0 {
-    <p class="alert">
+}
+
+pub view QuestionNotice(pack: Summary) {
+  if pack.turn is none { return }
+  <p class="alert">
+    if pack.stage is :closed {
+      "This pack isn't settled while a payment is questioned. "
+    } else {
       "This pack can't be closed while a session is questioned. "
-      match pack.side {
-        :client => "That ends when you confirm it, or your trainer removes it."
-        :trainer => "That ends when {pack.client} confirms it, or you remove it."
-      }
-      " "
-      <strong class="turn">{turn_line(pack)}</strong>
-    </p>
-  }
+    }
+    match pack.side {
+      :client => "That ends when you confirm it, or your trainer removes it. "
+      :trainer => "That ends when {pack.client} confirms it, or you remove it. "
+    }
+    <strong class="turn">{turn_line(pack)}</strong>
+  </p>
 }

@@ -1,9 +1,10 @@
 // One pack. Its client and the trainer see the same figures, with different buttons.
 import ../../src/packs { Summary }
+import ../../src/payments
 import ../../src/sessions { ShownEntry }
 import ./closing_wait { WaitNotice }
 import ./layout { Shell }
-import ./pack_actions { ClientActions, StoppingNotice, TrainerActions }
+import ./pack_actions { ClientActions, PaymentButton, QuestionNotice, StoppingNotice, TrainerActions }
 import ./pack_parts { StageBadge, Standing, is_open, purchase_line, title_of }
 import ./payout { Payout }
 import ./receipt { Receipt }
@@ -13,6 +14,7 @@ import ./session_list { SessionList }
 view PackScreen(id: Text) at "/packs/{id}" in Shell {
   live detail = await Server.packs.detail(id)
   live recorded = await Server.sessions.list(id)
+  live paid = await Server.payments.list(id)
   live pack = @detail.summary
 
   <title>{title_of(@pack)}</title>
@@ -36,9 +38,12 @@ view PackScreen(id: Text) at "/packs/{id}" in Shell {
           stop_changes={@detail.stop_changes}
         />
       }
+    } else if @pack.side is :trainer {
+      <PaymentButton pack={@pack}/>
     }
   </header>
   <StoppingNotice detail={@detail}/>
+  <QuestionNotice pack={@pack}/>
   if is_open(@pack) { <WaitNotice pack={@pack}/> }
   if @pack.stage is :void {
     <Sessions recorded={@recorded} pack={@pack}/>
@@ -46,7 +51,7 @@ view PackScreen(id: Text) at "/packs/{id}" in Shell {
     <Standing pack={@pack}/>
     <div class="pack-columns">
       <div class="stack">
-        if @pack.stage is :closed { <Payout pack={@pack}/> }
+        if @pack.stage is :closed { <Payout pack={@pack} payments={@paid}/> }
         <Sessions recorded={@recorded} pack={@pack}/>
       </div>
       <div class="stack">

@@ -1,9 +1,14 @@
 // Where a closed pack's refund went, and what's still owed.
+import ../../share/money { Money }
 import ../../src/packs { Summary }
+import ../../src/payments { ShownPayment }
 import ./formats { cash }
 import ./pack_parts { SettlementBadge }
+import ./payment_list { PaymentList }
 
-pub view Payout(pack: Summary) {
+pub view Payout(pack: Summary, payments: List<ShownPayment>) {
+  live paid = payments.filter(it => it.entry.status != :removed).sum(it => Money(it.amount))
+
   <section class="card stack payout">
     <h2>"Paying the refund" <SettlementBadge pack={pack}/></h2>
     if pack.settlement is some(:untracked) {
@@ -11,8 +16,12 @@ pub view Payout(pack: Summary) {
     } else {
       <dl class="receipt">
         <div><dt>"Refund"</dt><dd>{cash(pack.refund, pack.currency)}</dd></div>
+        if @paid > 0 {
+          <div><dt>"Payments"</dt><dd>"−{cash(@paid, pack.currency)}"</dd></div>
+        }
         <div class="total"><dt>"Still owed"</dt><dd>{cash(pack.owed, pack.currency)}</dd></div>
       </dl>
+      if not payments.is_empty() { <PaymentList payments={payments} pack={pack}/> }
     }
   </section>
 }
