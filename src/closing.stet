@@ -16,20 +16,12 @@ fn cents_out(payments: [Payment]) -> i128 {
 
 pub const just_moved = "What's owed has just changed. Check it and try again."
 
-pub type Settlement = untracked | questioned | owed | settled
-
 pub fn Closing.owed(self) -> Money {
   if @is_tracked { @refund - Money.units(Int(cents_out(@payments))) } else { 0 }
 }
 
 pub fn Closing.questioned(self) -> Int { @payments.count(it => it.entry.status == :questioned) }
 pub fn Closing.unconfirmed(self) -> Int { @payments.count(it => it.entry.status == :unconfirmed) }
-
-pub fn Closing.settlement(self) -> Settlement {
-  if not @is_tracked { return :untracked }
-  if @questioned() > 0 { return :questioned }
-  if @owed() > 0 { :owed } else { :settled }
-}
 
 // How often money has gone out or come back. Unlike what's owed, it never returns to an old value.
 pub fn Closing.movements(self) -> Int {

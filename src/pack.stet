@@ -46,7 +46,7 @@ pub fn Pack.unconfirmed(self) -> Int { @sessions.count(it => it.status == :uncon
 pub fn Pack.turn(self) -> Role? {
   if @sessions.any(it => it.awaits_answer()) { return :trainer }
   if @closing?.payments.any(it => it.entry.awaits_answer()) == true { return :trainer }
-  if @questioned() > 0 or @closing?.settlement() == :questioned { :client } else { none }
+  if @questioned() > 0 or (@closing?.questioned() else 0) > 0 { :client } else { none }
 }
 
 // A time for each session that holds up closing, or did until then.

@@ -9,13 +9,16 @@ import ../share/price_list { PackSize, PriceList }
 import ../share/refund
 import ./access { Opened }
 import ./account
-import ./closing { Settlement }
+import ./closing { Closing }
 import ./pack { Pack, Purchase }
 import ./roles { Role }
 import ./state { State }
 
 // What matters most about a pack just now, from the most urgent down.
 pub type Stage = questioned | stopping | used_up | running_low | active | closed | void
+
+// Where a closed pack's refund has got to.
+pub type Settlement = untracked | questioned | owed | settled
 
 // `side` is the reader's part in the pack. `recorded` also counts the sessions that were removed.
 // `wait_ends` has the end of each unconfirmed session's 72 hours, even if that's past.
@@ -184,7 +187,7 @@ pub fn summarize(db: State, opened: Opened) -> Summary {
     wait_ends: pack.wait_ends(db.enabled_at.get(client_id)),
     paid: pack.purchase.paid,
     refund: pack.refund(),
-    settlement: pack.closing?.settlement(),
+    settlement: pack.closing.map(settlement_of),
     owed: pack.closing?.owed() else 0,
     movements: pack.closing?.movements() else 0,
     unconfirmed_payments: pack.closing?.unconfirmed() else 0,
@@ -201,4 +204,10 @@ fn stage_of(pack: Pack) -> Stage {
   if pack.is_stop_requested { return :stopping }
   if pack.left() == 0 { return :used_up }
   if pack.left() <= few_sessions and pack.used() > 0 { :running_low } else { :active }
+}
+
+fn settlement_of(closed: Closing) -> Settlement {
+  if not closed.is_tracked { return :untracked }
+  if closed.questioned() > 0 { return :questioned }
+  if closed.owed() > 0 { :owed } else { :settled }
 }

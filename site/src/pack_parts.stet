@@ -1,7 +1,6 @@
 // The pieces that show a pack at a glance.
 import locale
-import ../../src/closing { Settlement }
-import ../../src/packs { Stage, Summary }
+import ../../src/packs { Settlement, Stage, Summary }
 import ./closing_wait { WaitNotice }
 import ./formats { cash }
 
