@@ -25,7 +25,7 @@ pub fn keeps_payments(was: Closing, now: Closing) -> Bool {
 
 // Whether all that has changed is for `side` to change.
 pub fn is_part_of(side: Role, was: Closing, now: Closing) -> Bool {
-  every i in 0..now.payments.size {
+  (side == :trainer or now.transfers == was.transfers) and every i in 0..now.payments.size {
     if i < was.payments.size {
       pack_rules.is_step_by(side, was.payments[i].entry, now.payments[i].entry)
     } else {

@@ -6,6 +6,7 @@ import ./main { play_on, refusal }
 import ./owing { close_after, payout, reminders, totals }
 import ./payments { paying }
 import ./sales { Gym, selling }
+import ./transfers { drawing }
 import ./packs
 
 // The last build before this saved these, in a scene that did what `closed_gym` does.
@@ -41,9 +42,10 @@ test "an old pack is marked and adds to no total, and a refund of zero is settle
   })
 }
 
-test "an old pack takes no payment" with scenarios {
+test "an old pack takes no payment, and goes toward no purchase" with scenarios {
   play_with_old_pack(gym => {
     expect refusal(gym.tess, paying(gym, 100))
       == "This pack was closed before payments were tracked, so it takes none."
+    expect refusal(gym.tess, drawing(gym, 100)) == "That's more than this client is owed."
   })
 }

@@ -3,7 +3,7 @@ import calls
 import time
 import ../share/checking { hours_to_check }
 import ../share/cover { SessionCount }
-import ../share/money { Amount, Currency, Money }
+import ../share/money { Amount, Currency, Money, Portion }
 import ../share/price_list { PackSize, PriceList }
 import ../share/refund
 import ./account
@@ -14,7 +14,13 @@ import ./roles { Role }
 import ./entry { Decision, Note, Entry }
 
 // `prices` is a copy of the list that was in force on `day`.
-pub data Purchase { day: time.Date, size: PackSize, paid: Amount, prices: PriceList }
+pub data Purchase {
+  day: time.Date,
+  size: PackSize,
+  paid: Amount,
+  prices: PriceList,
+  draws: Map<Text, Portion> = Map(),  // the parts of `paid` that came from refunds, by their pack's id
+}
 
 // The trainer's currency can change once her packs are all void, so each keeps its own.
 pub data Voiding { at: Moment, currency: Currency }

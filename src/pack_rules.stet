@@ -3,7 +3,7 @@
 import ../share/money { Currency }
 import ../share/refund
 import ./closing { Closing }
-import ./pack { Pack, Voiding }
+import ./pack { Pack, Purchase, Voiding }
 import ./roles { Role }
 import ./entry { Entry, Status }
 
@@ -11,6 +11,10 @@ pub fn is_open(pack: Pack) -> Bool { pack.closing is none and pack.voiding is no
 
 pub fn is_untouched(pack: Pack) -> Bool {
   pack.sessions.is_empty() and not pack.is_stop_requested and is_open(pack)
+}
+
+pub fn draws_fit(purchase: Purchase) -> Bool {
+  purchase.draws.values().sum(it => i128(it.units)) <= purchase.paid.units
 }
 
 pub fn is_fair_if_void(pack: Pack, at: Moment, currency: Currency) -> Bool {
@@ -46,7 +50,7 @@ pub fn is_open_or_refunded(pack: Pack) -> Bool {
   closing = pack.closing else return true
   used = pack.sessions.count(it => it.status != :removed)
   due = refund.due(pack.purchase.prices, pack.purchase.paid, used)
-  closing == Closing { at: closing.at, refund: due, is_tracked: true, payments: [] }
+  closing == Closing { at: closing.at, refund: due, is_tracked: true, payments: [], transfers: Map() }
 }
 
 // Sessions and messages are only ever added at the end.

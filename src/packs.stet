@@ -68,7 +68,7 @@ const few_sessions = 2
 
 // Whether these are the figures for `pack`. This doesn't use Pack's methods, which work them out.
 spec fn Summary.is_true_of(self, pack: Pack) -> Bool {
-  Purchase { day, size, paid, prices } = pack.purchase
+  Purchase { day, size, paid, prices, .. } = pack.purchase
   (@bought, @size, @paid) == (day, size, paid)
     and @used == pack.sessions.count(it => it.status != :removed)
     and @questioned == pack.sessions.count(it => it.status == :questioned)

@@ -54,7 +54,7 @@ pub fn queries_keep_secrets(a: State, b: State, client: User, query: Query) -> P
 // Every mutation that takes the State and any User. One that takes `Staff` never runs for a client.
 pub type Mutation =
   | rename(Edit<UserName>)
-  | sell(Seen<List<Offer>>, Sale)
+  | sell(Seen<List<Offer>>, Seen<Int>, Sale)
   | void(Seen<Summary>)
   | record(Text, Seen<Int>, time.Date, Note)
   | confirm(Seen<ShownEntry>)
@@ -81,8 +81,8 @@ pub fn mutations_keep_secrets(
   proof opens_alike(a.db, b.db, client)
   match mutation {
     :rename(name) => writes_alike(edit a, edit b, it => account.rename(client, edit it.db, name))
-    :sell(offers, sale) =>
-      writes_alike(edit a, edit b, it => sales.sell(client, edit it.db, edit it.tx, offers, sale))
+    :sell(offers, seen, sale) =>
+      writes_alike(edit a, edit b, it => sales.sell(client, edit it.db, edit it.tx, offers, seen, sale))
     :void(seen) =>
       writes_alike(edit a, edit b, it => sales.void(client, edit it.db, edit it.tx, seen))
     :record(id, seen, day, note) => writes_alike(

@@ -35,7 +35,7 @@ pub fn selling(
   bought: Str = "2027-02-01",
   offers: List<Offer> = usual_offers(),
 ) -> ExportCall<Text> {
-  Server.sales.sell(Seen.of(offers), Sale { client_id, day: day(bought), size, paid })
+  Server.sales.sell(Seen.of(offers), Seen.of(0), Sale { client_id, day: day(bought), size, paid })
 }
 
 test "a pack has the prices of the day that it was bought, however late it's recorded"

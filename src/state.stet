@@ -7,7 +7,7 @@ import server/saved_state
 import server/store
 import ../share/money { Currency }
 import ../share/price_list { PriceList }
-import ./closing { Closing }
+import ./closing { Closing, Transfer }
 import ./closing_rules
 import ./pack { Pack }
 import ./pack_rules
@@ -282,6 +282,38 @@ pub State is saved_state.Stored {
       }),
     )
     proved require kept_payment_sides
+
+    kept_parts = tx.keeps_rule(
+      "no more is put toward a new pack than was paid for it",
+      packs.all_changes(before.packs, (_, was, now) => match (was, now) {
+        (none, some(row)) => pack_rules.draws_fit(inside(row).purchase)
+        else => true
+      }),
+    )
+    proved require kept_parts
+
+    kept_draws = tx.keeps_rule(
+      "what a pack draws is taken from its client's refunds, and given back if it's voided",
+      packs.all_changes(before.packs, (id, was, now) => {
+        row = now else return true
+        (was is not none and inside(row).voiding is none)
+          or inside(row).purchase.draws.all((source_id, _) => after.are_linked(source_id, id))
+      }),
+    )
+    proved require kept_draws
+
+    kept_transfers = tx.keeps_rule(
+      "a transfer is only made by selling a pack, and only struck out by voiding that",
+      packs.all_changes(before.packs, (id, was, now) => {
+        (some(earlier), some(later)) = (closing_in(was), closing_in(now)) else return true
+        earlier.transfers.all((to, _) => later.transfers.has(to))
+          and later.transfers.all((to, it) => {
+            earlier.transfers.get(to) == it
+              or (after.are_linked(id, to) and earlier.transfers.has(to) == before.packs.has(to))
+          })
+      }),
+    )
+    proved require kept_transfers
   }
 }
 
@@ -300,6 +332,16 @@ pub fn State.has_only_void_packs(self) -> Bool {
   }
 
   @packs.all().values().all(row => inside(row).voiding is not none)
+}
+
+// Whether two packs are one client's, and agree on what went from the first toward the second.
+fn State.are_linked(self, source_id: Str, pack_id: Str) -> Bool {
+  (some(source), some(row)) = (@packs.get(source_id), @packs.get(pack_id)) else return false
+  pack = inside(row)
+  amount = pack.purchase.draws.get(source_id) else return false
+  source.owner == row.owner
+    and inside(source).closing?.transfers.get(pack_id)
+      == Transfer { amount, is_void: pack.voiding is not none }
 }
 
 // Tests each pack that a change has edited, as it was and as it is now.
@@ -323,6 +365,8 @@ fn all_closed_edits(before: State, after: State, rule: fn(Str, Closing, Closing)
     else => true
   })
 }
+
+fn closing_in(row: PackRow?) -> Closing? { inside(try row).closing }
 
 // This is only for rules and claims. Everything else goes through access.stet.
 fn inside(row: PackRow) -> Pack {

@@ -24,7 +24,7 @@ pub view SaleDialog(history: PriceHistory, on.close, children: view()) {
     day = @chosen_day else fail calls.invalid("Enter the day.")
     offer = @offers.first_where(it => it.sessions == size) else fail calls.invalid("Choose a pack.")
     sale = Sale { client_id, day, size: offer.sessions, paid: paid else offer.price }
-    id = await Server.sales.sell(@decision.seen, sale)
+    id = await Server.sales.sell(@decision.seen, calls.Seen.of(0), sale)
     router.push("/packs/{id}")
   }
 

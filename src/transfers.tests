@@ -1,0 +1,126 @@
+import calls { ExportCall }
+import tasks
+import test_tabs
+import server/scenarios { kill, start }
+import ../share/price_list { PackSize, day, usual_offers }
+import ./disabling { set_disabled }
+import ./main { play, refusal }
+import ./owing { close_after, closed_gym, totals }
+import ./payments { paying }
+import ./people { invited }
+import ./sales { Gym, Sale, selling, voiding }
+import ./packs
+
+// Sells the gym's client a pack, with some of what they're owed put toward it.
+pub fn drawing(
+  gym: Gym,
+  from_refunds: Amount,
+  size: PackSize = 10,
+  paid: Amount = 480,
+) -> ExportCall<Text> {
+  movements = gym.tess.send(Server.packs.of_client(gym.ann_id)).packs.sum(it => it.movements)
+  sale = Sale { client_id: gym.ann_id, day: day("2027-02-10"), size, paid, from_refunds }
+  Server.sales.sell(Seen.of(usual_offers()), Seen.of(movements), sale)
+}
+
+fn Gym.with_pack(self, sale: ExportCall<Text>) -> Gym { Gym { ..self, pack_id: @tess.send(sale) } }
+
+fn pack_count(gym: Gym) -> Int { gym.tess.send(Server.packs.list()).size }
+
+test "a purchase draws on one refund and then the next, and voiding it gives them back"
+    with scenarios, test_tabs {
+  play(() => {
+    first = closed_gym()
+    second = first.with_pack(selling(first.ann_id, 5, 270))
+    close_after(second, 2)
+    expect totals(first) == ["$450", "$450"]
+    expect refusal(first.tess, drawing(first, 450.01)) == "That's more than this client is owed."
+    expect refusal(first.tess, drawing(first, 270.01, size: 5, paid: 270))
+      == "That's more than the amount paid."
+    expect pack_count(first) == 2 and totals(first) == ["$450", "$450"]
+
+    third = first.with_pack(drawing(first, 400))
+    expect [first, second].map(it => it.summary().owed) == [0, 50] and third.summary().refund == 480
+    first.tess.send(paying(second, 50))
+    expect [first, second].all(it => it.summary().settlement == :settled)
+
+    first.tess.send(voiding(third))
+    expect [first, second, third].map(it => it.summary().owed) == [300, 100, 0]
+    kill()
+    start([])
+    expect totals(first) == ["$400", "$400"]
+  })
+}
+
+test "the pack that closed first is drawn on first, even if it was bought and recorded last"
+    with scenarios {
+  play(() => {
+    gym = closed_gym()
+    gym.tess.send(paying(gym, 300))
+    older = gym.with_pack(selling(gym.ann_id, 5, 270, bought: "2027-02-02"))
+    newer = gym.with_pack(selling(gym.ann_id, 5, 270, bought: "2027-02-03"))
+    for pack in [newer, older] { close_after(pack, 0) }
+    _ = gym.tess.send(drawing(gym, 100))
+    expect [older, newer].map(it => it.summary().owed) == [270, 170]
+  })
+}
+
+test "of a payment and a purchase that race for a refund, exactly one is saved" with scenarios {
+  play(() => {
+    (gym, (other, _)) = (closed_gym(), invited("Una", :trainer))
+    (payment, sale) = (paying(gym, 200), drawing(gym, 200))
+    replies = simulate(only: [], () => tasks.map_index(2, i => {
+      if i == 0 { gym.tess.post_call(payment) } else { other.post_call(sale) }
+    }))
+
+    expect replies.count(reply => reply.status() == 200) == 1 and gym.summary().owed == 100
+    expect pack_count(gym) == if replies[1].status() == 200 { 2 } else { 1 }
+  })
+}
+
+test "a refund isn't drawn on twice from two screens, even once it's been given back"
+    with scenarios {
+  play(() => {
+    gym = closed_gym()
+    (from_laptop, payment) = (drawing(gym, 100), paying(gym, 100))
+    bought = gym.with_pack(drawing(gym, 100))
+    if each(true, false) { gym.tess.send(voiding(bought)) }
+    expect [refusal(gym.tess, from_laptop), refusal(gym.tess, payment)].all(
+      it => it == "What's owed has just changed. Check it and try again."
+    )
+
+    // A purchase that draws nothing doesn't depend on what's owed.
+    _ = gym.tess.send(selling(gym.ann_id, 5, 270))
+  })
+}
+
+test "a purchase draws once, even if the server crashes or its disk fails" with scenarios {
+  play(() => {
+    gym = closed_gym()
+    (same_sender, call) = (gym.tess.with_header("idempotency-key", "first"), drawing(gym, 100))
+    _ = simulate(() => same_sender.post_call(call))
+    _ = same_sender.send(call)
+    expect gym.summary().owed == 200 and pack_count(gym) == 2
+  })
+}
+
+test "a refund doesn't go toward someone else's pack" with scenarios {
+  play(() => {
+    (gym, (bo, bo_id)) = (closed_gym(), invited("Bo"))
+    expect refusal(gym.tess, drawing(Gym { ..gym, ann: bo, ann_id: bo_id }, 200))
+      == "That's more than this client is owed."
+    expect gym.summary().owed == 300
+  })
+}
+
+test "a disabled client's refund isn't drawn on, but it's given back" with scenarios {
+  play(() => {
+    gym = closed_gym()
+    bought = gym.with_pack(drawing(gym, 100))
+    set_disabled(gym, true)
+    expect refusal(gym.tess, drawing(gym, 200)).starts_with("This client's account is disabled")
+    expect gym.summary().owed == 200
+    gym.tess.send(voiding(bought))
+    expect gym.summary().owed == 300
+  })
+}
