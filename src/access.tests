@@ -13,6 +13,7 @@ import ./prices { publishing, trainer_with_prices }
 import ./sales { Gym, open_gym, selling }
 import ./sessions { ShownEntry, newest, recording }
 import ./stopping { closing }
+import ./transfers { drawing }
 import ./packs
 
 // This fails if a client can see or change what's another's, or use what's only for trainers. It
@@ -24,7 +25,8 @@ test "each route keeps users apart" with scenarios {
     :shared("/_calls/account/join"),
     :shared("/_calls/reset/*"),
     :shared("/_calls/prices/current"),
-    :untested("/_calls/payments/*"),  // The next test has these.
+    :untested("/_calls/payments/*"),  // The next test has these two.
+    :untested("/_calls/transfers/*"),
   ])
 }
 
@@ -79,6 +81,7 @@ test "nothing that Bo reads or does tells him about Ann's payments" with scenari
     gym.tess.send(paying(his, 20))
     _ = worlds.secretly(owner: gym.ann, outsiders: [bo, anonymous()], () => {
       gym.tess.send(paying(gym, 123, note: "By cheque"))
+      _ = gym.tess.send(drawing(gym, 77))
       gym.ann.post_call(Server.payments.question(last_payment(gym), "It bounced."))
     })
   })
@@ -137,6 +140,7 @@ fn set_up_refunds(name: Str) -> Customer {
   id = id_of(tess, name)
   gym = Gym { tess, ann: user, ann_id: id, pack_id: tess.send(selling(id, 5, 270)) }
   tess.send(closing(gym))
+  _ = tess.send(drawing(gym, 20))
   for _ in 0..2 {
     tess.send(paying(gym, 10, note: "A cheque for {name}"))
     user.send(Server.payments.confirm(last_payment(gym)))

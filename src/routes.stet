@@ -13,6 +13,7 @@ import ./sales
 import ./sessions
 import ./state { database }
 import ./stopping
+import ./transfers
 
 // To keep one user from filling the server, add `calls_per_tenant` (`stet doc OVERLOAD`).
 pub fn config() -> http.Config {
@@ -32,6 +33,7 @@ pub fn add(edit router: backend.Router) {
   sales.add_routes(edit router)
   sessions.add_routes(edit router)
   stopping.add_routes(edit router)
+  transfers.add_routes(edit router)
   backend.add_sign_out(edit router, database)
   router.background(() => account_mail.send_codes(database))
   router.background(() => account_mail.send_links(database))

@@ -1,10 +1,48 @@
 // Putting what a client is owed toward a new pack of theirs.
 import calls { Seen }
+import time
 import server/backend { User }
 import ../share/money { Amount, Portion }
+import ../share/price_list { PackSize }
 import ./access { Opened }
 import ./closing { Transfer }
 import ./state { State }
+
+// A transfer, with the pack at its other end.
+pub data Link {
+  key pack_id: Text,
+  size: PackSize,
+  bought: time.Date,
+  amount: Portion,
+  is_void: Bool,
+}
+
+// What went toward a pack from earlier refunds, and from its own refund toward later packs.
+pub data Links { drawn: List<Link>, sent: List<Link> }
+
+export query links(user: User, db: State, pack_id: Text) -> Links {
+  pack = access.to_read(db, user, pack_id).pack
+  is_void = pack.voiding is not none
+  transfers = pack.closing?.transfers else Map()
+  Links {
+    drawn: pack.purchase.draws.map((id, amount) => link(db, user, id, Transfer {
+      amount,
+      is_void,
+    })),
+    sent: transfers.map((id, transfer) => link(db, user, id, transfer)),
+  }
+}
+
+fn link(db: State, user: User, pack_id: Text, transfer: Transfer) -> Link {
+  other = access.to_read(db, user, pack_id).pack.purchase
+  Link {
+    pack_id,
+    size: other.size,
+    bought: other.day,
+    amount: transfer.amount,
+    is_void: transfer.is_void,
+  }
+}
 
 // How much of `amount` comes from each of a client's packs. `movements` is how many the trainer
 // knew of on all of them, so that she can't draw twice from two screens.

@@ -1,11 +1,11 @@
 import calls { ExportCall }
 import tasks
-import test_tabs
+import test_tabs { BrowserTab, css }
 import server/scenarios { kill, start }
 import ../share/price_list { PackSize, day, usual_offers }
 import ./disabling { set_disabled }
 import ./main { play, refusal }
-import ./owing { close_after, closed_gym, totals }
+import ./owing { close_after, closed_gym, payout, totals }
 import ./payments { paying }
 import ./people { invited }
 import ./sales { Gym, Sale, selling, voiding }
@@ -122,5 +122,52 @@ test "a disabled client's refund isn't drawn on, but it's given back" with scena
     expect gym.summary().owed == 200
     gym.tess.send(voiding(bought))
     expect gym.summary().owed == 300
+  })
+}
+
+// ## Through the page
+
+fn paid_from(tab: BrowserTab) -> Text { tab.texts(css(".paid-from :is(dt, dd)")).join(" | ") }
+
+test "the old and new packs link to each other, and a void one's transfers are struck out"
+    with scenarios, test_tabs {
+  play(() => {
+    first = closed_gym()
+    second = first.with_pack(selling(first.ann_id, 5, 270))
+    close_after(second, 2)
+    third = first.with_pack(drawing(first, 400))
+    first.tess.send(paying(second, 50))
+
+    tab = each(first.tess, first.ann).open_tab("/packs/{third.pack_id}")
+    (ten, five) = ("10-session pack of Feb 9, 2027", "5-session pack of Feb 1, 2027")
+    expect paid_from(tab)
+      == "Refund from {ten} | $300 | Refund from {five} | $100 | New money | $80 | Paid | $480"
+    tab.click(five)
+    toward = "Refund | $150 | Payments | −$50 | Toward 10-session pack of Feb 10, 2027"
+    expect payout(tab) == "Settled | {toward} | −$100 | Still owed | $0" and paid_from(tab) == ""
+    expect tab.count(css("del, .receipt button")) == 0
+
+    tess = first.tess.open_tab("/packs/{third.pack_id}")
+    tess.click("Void")
+    expect tess.has_text(
+      css("dialog"),
+      "The $400 that came from earlier refunds will be owed again.",
+    )
+    tess.click("Void pack")
+    tab.reload()
+    expect payout(tab)
+      == "Not settled | {toward}, owed again since voiding | −$100 | Still owed | $100"
+    expect tab.texts(css("del")) == ["−$100"]
+    tab.click("10-session pack of Feb 10, 2027")
+    expect tab.texts(css("h1 .badge")) == ["Void"] and tab.texts(css("del")) == ["$300", "$100"]
+  })
+}
+
+test "another client can't see a pack's links" with scenarios {
+  play(() => {
+    (gym, (bo, _)) = (closed_gym(), invited("Bo"))
+    for id in [gym.pack_id, gym.tess.send(drawing(gym, 100))] {
+      expect refusal(bo, Server.transfers.links(id)) == "That pack can't be found."
+    }
   })
 }

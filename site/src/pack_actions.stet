@@ -3,17 +3,19 @@ import calls
 import icons { Icon }
 import locale
 import widgets/dialog
+import ../../share/money { Money }
 import ../../src/packs { Detail, Summary }
 import ../../src/people
 import ../../src/sales
 import ../../src/stopping
+import ../../src/transfers { Link }
 import ./closing_wait { closing_wait }
 import ./formats { cash, session_count }
 import ./pack_parts { turn_line }
 import ./payment_dialog { PaymentDialog }
 import ./session_dialog { SessionDialog }
 
-pub view TrainerActions(pack: Summary) {
+pub view TrainerActions(pack: Summary, drawn: List<Link>) {
   live decision = calls.deciding_on(pack)
   live disabled_ids = Server.people.disabled_ids()
   live closing = closing_wait(pack, @disabled_ids)
@@ -27,8 +29,13 @@ pub view TrainerActions(pack: Summary) {
   }
 
   fn void() {
-    detail = "This is for a purchase that was recorded by mistake. It can't be undone. "
+    var detail = "This is for a purchase that was recorded by mistake. It can't be undone. "
       + "{pack.client} will still see the pack, marked as void, with no refund."
+    if not drawn.is_empty() {
+      amount = cash(drawn.sum(link => Money(link.amount)), pack.currency)
+      detail += " The {amount} that came from earlier refunds will be owed again."
+    }
+
     if await dialog.confirm("Void this pack?", detail, accept: "Void pack", is_destructive: true) {
       await Server.sales.void(@decision.seen)
     }

@@ -6,8 +6,10 @@ import ./formats { cash }
 
 pub fn is_open(pack: Summary) -> Bool { pack.stage is not :closed | :void }
 
-pub fn title_of(pack: Summary) -> Text {
-  if pack.size == 1 { "Single session" } else { "{pack.size}-session pack" }
+pub fn title_of(pack: Summary) -> Text { title_for(pack.size) }
+
+pub fn title_for(size: Int) -> Text {
+  if size == 1 { "Single session" } else { "{size}-session pack" }
 }
 
 // Who should speak next about a pack's open questions.

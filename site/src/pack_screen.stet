@@ -2,6 +2,7 @@
 import ../../src/packs { Summary }
 import ../../src/payments
 import ../../src/sessions { ShownEntry }
+import ../../src/transfers
 import ./closing_wait { WaitNotice }
 import ./layout { Shell }
 import ./pack_actions { ClientActions, PaymentButton, QuestionNotice, StoppingNotice, TrainerActions }
@@ -10,11 +11,13 @@ import ./payout { Payout }
 import ./receipt { Receipt }
 import ./refund_chart { RefundChart }
 import ./session_list { SessionList }
+import ./transfer_lines { PaidFrom }
 
 view PackScreen(id: Text) at "/packs/{id}" in Shell {
   live detail = await Server.packs.detail(id)
   live recorded = await Server.sessions.list(id)
   live paid = await Server.payments.list(id)
+  live links = await Server.transfers.links(id)
   live pack = @detail.summary
 
   <title>{title_of(@pack)}</title>
@@ -31,7 +34,7 @@ view PackScreen(id: Text) at "/packs/{id}" in Shell {
     </hgroup>
     if is_open(@pack) {
       match @pack.side {
-        :trainer => <TrainerActions pack={@pack}/>
+        :trainer => <TrainerActions pack={@pack} drawn={@links.drawn}/>
         :client => <ClientActions
           pack={@pack}
           is_stop_requested={@detail.is_stop_requested}
@@ -46,15 +49,17 @@ view PackScreen(id: Text) at "/packs/{id}" in Shell {
   <QuestionNotice pack={@pack}/>
   if is_open(@pack) { <WaitNotice pack={@pack}/> }
   if @pack.stage is :void {
+    <PaidFrom pack={@pack} drawn={@links.drawn}/>
     <Sessions recorded={@recorded} pack={@pack}/>
   } else {
     <Standing pack={@pack}/>
     <div class="pack-columns">
       <div class="stack">
-        if @pack.stage is :closed { <Payout pack={@pack} payments={@paid}/> }
+        if @pack.stage is :closed { <Payout pack={@pack} payments={@paid} sent={@links.sent}/> }
         <Sessions recorded={@recorded} pack={@pack}/>
       </div>
       <div class="stack">
+        <PaidFrom pack={@pack} drawn={@links.drawn}/>
         <Receipt pack={@pack} prices={@detail.prices}/>
         if is_open(@pack) { <RefundChart pack={@pack} prices={@detail.prices}/> }
       </div>

@@ -2,11 +2,13 @@
 import ../../share/money { Money }
 import ../../src/packs { Summary }
 import ../../src/payments { ShownPayment }
+import ../../src/transfers { Link }
 import ./formats { cash }
 import ./pack_parts { SettlementBadge }
 import ./payment_list { PaymentList }
+import ./transfer_lines { TransferLine }
 
-pub view Payout(pack: Summary, payments: List<ShownPayment>) {
+pub view Payout(pack: Summary, payments: List<ShownPayment>, sent: List<Link>) {
   live paid = payments.filter(it => it.entry.status != :removed).sum(it => Money(it.amount))
 
   <section class="card stack payout">
@@ -18,6 +20,9 @@ pub view Payout(pack: Summary, payments: List<ShownPayment>) {
         <div><dt>"Refund"</dt><dd>{cash(pack.refund, pack.currency)}</dd></div>
         if @paid > 0 {
           <div><dt>"Payments"</dt><dd>"−{cash(@paid, pack.currency)}"</dd></div>
+        }
+        for link in sent {
+          <TransferLine link={link} lead="Toward" sign="−" currency={pack.currency}/>
         }
         <div class="total"><dt>"Still owed"</dt><dd>{cash(pack.owed, pack.currency)}</dd></div>
       </dl>
