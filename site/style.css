@@ -76,6 +76,8 @@ fieldset[name=code] { display: contents }
 .choices { display: grid; gap: 0.4rem }
 .choices > label { width: auto; margin: 0; padding: 0.6rem 0.8rem; border: 1px solid var(--border); border-radius: var(--radius) }
 .choices > label:has(:checked) { border-color: var(--primary); background: var(--tint) }
+.from-refunds { --gap: 0.6rem; padding: 0.8rem; border-radius: var(--radius); background: var(--tint) }
+.from-refunds p { margin: 0 }
 
 /* Sessions and payments */
 .entries { margin: 0; padding: 0; list-style: none }

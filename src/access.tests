@@ -89,7 +89,7 @@ test "nothing that Bo reads or does tells him about Ann's payments" with scenari
 
 test "no request breaks a rule or crashes" (seed: request_search.Seed) with scenarios {
   set_time_limit(5m)
-  request_search.run(play_with_prices, seed, set_up_refunds)
+  request_search.run(play_with_prices, seed, set_up_transfer)
 }
 
 const only_for_trainers: List<Text> = [
@@ -140,7 +140,6 @@ fn set_up_refunds(name: Str) -> Customer {
   id = id_of(tess, name)
   gym = Gym { tess, ann: user, ann_id: id, pack_id: tess.send(selling(id, 5, 270)) }
   tess.send(closing(gym))
-  _ = tess.send(drawing(gym, 20))
   for _ in 0..2 {
     tess.send(paying(gym, 10, note: "A cheque for {name}"))
     user.send(Server.payments.confirm(last_payment(gym)))
@@ -150,6 +149,14 @@ fn set_up_refunds(name: Str) -> Customer {
   payments = tess.send(Server.payments.list(gym.pack_id))
   tess.send(Server.payments.answer(Seen.of(payments[0]), "{name} signed for it."))
   tess.send(Server.payments.remove(Seen.of(payments[1])))
+  customer
+}
+
+// This isn't part of the set-up above, since the test could then make no payment of its own.
+fn set_up_transfer(name: Str) -> Customer {
+  (customer, tess) = (set_up_refunds(name), signed_in("tess"))
+  gym = Gym { tess, ann: customer.people[0], ann_id: id_of(tess, name), pack_id: "" }
+  _ = tess.send(drawing(gym, 300))
   customer
 }
 

@@ -1,13 +1,16 @@
 import calls { ExportCall }
 import tasks
 import test_tabs { BrowserTab, css }
-import server/scenarios { kill, start }
+import server/scenarios { becomes_true, kill, start }
 import ../share/price_list { PackSize, day, usual_offers }
 import ./disabling { set_disabled }
 import ./main { play, refusal }
 import ./owing { close_after, closed_gym, payout, totals }
+import ./packs { figures, punches }
 import ./payments { paying }
 import ./people { invited }
+import ./prices { trainer_with_prices }
+import ./sessions { recording }
 import ./sales { Gym, Sale, selling, voiding }
 import ./packs
 
@@ -169,5 +172,77 @@ test "another client can't see a pack's links" with scenarios {
     for id in [gym.pack_id, gym.tess.send(drawing(gym, 100))] {
       expect refusal(bo, Server.transfers.links(id)) == "That pack can't be found."
     }
+  })
+}
+
+fn told(tab: BrowserTab) -> List<Text> { tab.texts(css(".from-refunds p")) }
+
+test "a client moves up from a 5-pack, and the trainer is told what to collect"
+    with scenarios, test_tabs {
+  play(() => {
+    (tess, (ann, ann_id)) = (trainer_with_prices(), invited("Ann"))
+    five = Gym { tess, ann, ann_id, pack_id: tess.send(selling(ann_id, 5, 270)) }
+    close_after(five, 2)
+
+    tab = tess.open_tab("/people/{ann_id}")
+    tab.click("Record a purchase")
+    tab.click("10 sessions for $480")
+    expect told(tab) == ["This client is owed $150 in refunds.", "Collect $480 in new money."]
+    tab.type("Put toward this purchase", "150")
+    expect told(tab)[1] == "Collect $330 in new money."
+    tab.click("Record purchase")
+    expect five.summary().settlement == :settled and figures(tab) == ["10 of 10", "$480"]
+    expect paid_from(tab)
+      == "Refund from 5-session pack of Feb 1, 2027 | $150 | New money | $330 | Paid | $480"
+
+    ten = Gym { ..five, pack_id: ann.send(Server.packs.list())[0].id }
+    tess.send(recording(ten, "2027-03-01"))
+    anns = ann.open_tab("/packs/{ten.pack_id}")
+    expect figures(anns) == ["9 of 10", "$420"] and punches(anns) == "… 2 3 4 5 6 7 8 9 10"
+    anns.click("Confirm Mar 1")
+    expect punches(anns) == "✓ 2 3 4 5 6 7 8 9 10"
+    close_after(ten, 0)
+    expect totals(ten) == ["$420", "$420"]
+  })
+}
+
+test "the form follows the client who is picked, and draws nothing unless it's told to"
+    with scenarios, test_tabs {
+  play(() => {
+    (gym, _) = (closed_gym(), invited("Bo"))
+    tab = gym.tess.open_tab("/")
+    tab.click("Record a purchase")
+    tab.click("5 sessions for $270")
+    tab.type("Amount paid", "250.50")
+    for name in ["Ann", "Bo", "Ann"] {
+      tab.type("Client", name)
+      tab.click("{name} ({name.lower_ascii()}@example.com)")
+      expect told(tab).is_empty() == (name == "Bo")
+    }
+
+    expect told(tab) == ["This client is owed $300 in refunds.", "Collect $250.50 in new money."]
+    tab.type("Put toward this purchase", "250.51")
+    tab.click("Record purchase")
+    expect told(tab).size == 1 and tab.is_visible("That's more than the amount paid.")
+
+    (typed, owed) = each(("", "$300"), ("250.50", "$49.50"))
+    tab.type("Put toward this purchase", typed)
+    tab.click("Record purchase")
+    expect pack_count(gym) == 2 and totals(gym) == [owed, owed]
+  })
+}
+
+test "a purchase is stopped if its refund is paid while the form is open"
+    with scenarios, test_tabs {
+  play(() => {
+    gym = closed_gym()
+    tab = gym.tess.open_tab("/people/{gym.ann_id}")
+    tab.click("Record a purchase")
+    tab.click("10 sessions for $480")
+    tab.type("Put toward this purchase", "100")
+    gym.tess.send(paying(gym, each(100, 300)))
+    expect becomes_true(15s, () => not tab.has_text(css("dialog"), "owed $300"))
+    tab.click("Record purchase")
+    expect pack_count(gym) == 1
   })
 }

@@ -28,7 +28,7 @@ view ClientScreen(id: Text) at "/people/{id}" in Shell {
   }
   <PackList packs={@client.packs}/>
   if @is_selling {
-    <SaleDialog history={@history} on.close={@is_selling = false}>
+    <SaleDialog history={@history} theirs={@client.packs} on.close={@is_selling = false}>
       <input type="hidden" name="client_id" value={id}/>
     </SaleDialog>
   }

@@ -6,7 +6,7 @@ import extra/data_table { column }
 import ../../share/money { Currency, Money }
 import ../../src/packs { Summary }
 import ../../src/people
-import ../../src/prices { CurrentPrices }
+import ../../src/prices { CurrentPrices, PriceHistory }
 import ./closing_wait { closing_wait }
 import ./formats { cash, session_count }
 import ./pack_parts { StageBadge, is_open, turn_line }
@@ -19,7 +19,7 @@ pub view Dashboard(packs: List<Summary>, current: CurrentPrices) {
   <title>"Packs"</title>
   <header>
     <h1>"Packs"</h1>
-    if current.prices is not none { <SaleButton/> }
+    if current.prices is not none { <SaleButton packs={packs}/> }
   </header>
   if packs.is_empty() {
     <FirstSteps has_prices={current.prices is not none}/>
@@ -30,7 +30,7 @@ pub view Dashboard(packs: List<Summary>, current: CurrentPrices) {
   }
 }
 
-view SaleButton() {
+view SaleButton(packs: List<Summary>) {
   live loaded = Server.prices.history()
   var is_selling = false
 
@@ -39,8 +39,17 @@ view SaleButton() {
     "Record a purchase"
   </button>
   if @is_selling and @loaded is some(history) {
-    <SaleDialog history={history} on.close={@is_selling = false}><ClientPicker/></SaleDialog>
+    <SaleToAnyone history={history} packs={packs} on.close={@is_selling = false}/>
   }
+}
+
+view SaleToAnyone(history: PriceHistory, packs: List<Summary>, on.close) {
+  var client_id: Text? = none
+  live theirs = packs.filter(pack => pack.client_id == @client_id)
+
+  <SaleDialog history={history} theirs={@theirs} on.close={on.close()}>
+    <ClientPicker on.choose={@client_id = value}/>
+  </SaleDialog>
 }
 
 view FirstSteps(has_prices: Bool) {
