@@ -88,6 +88,7 @@ view FromRefunds(owed: Money, paid: Amount?, currency: Currency) {
       autocomplete="off"
       value={edit @typed}
     />
+    <small class="muted">"This counts as part of the amount paid."</small>
     if paid is some(total) and @amount <= min(total, owed) {
       <p role="status">"Collect " <strong>{cash(total - @amount, currency)}</strong> " in new money."</p>
     }
