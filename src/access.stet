@@ -4,6 +4,7 @@ import calls
 import server/backend { Tx, User }
 import server/private_rows { Private }
 import ../share/price_list { PriceList }
+import ./closing_rules
 import ./pack { Pack }
 import ./pack_rules
 import ./roles { Role }
@@ -72,14 +73,26 @@ pub fn to_change(db: State, user: User, id: Str, side: Role) -> Opened {
   opened
 }
 
-// All that the proofs of State.rules need to know about an edit to one pack. If they get lost in a
-// long mutation, have it claim this.
+// All that the proofs of State.rules need to know about an edit to one open pack. If they get lost
+// in a long mutation, have it claim this.
 pub spec fn is_fair_edit(before: State, after: State, user: User, pack_id: Text, tx: Tx) -> Bool {
+  after.packs.differs_only_at(before.packs, pack_id)
+    and after.pack(pack_id)?.voiding is none
+    and is_fair_to_pack(before, after, user, pack_id, tx)
+}
+
+// The same, but it says nothing of other packs.
+pub spec fn is_fair_to_pack(
+  before: State,
+  after: State,
+  user: User,
+  pack_id: Text,
+  tx: Tx,
+) -> Bool {
   owner = before.packs.row(pack_id)?.owner else return false
   was = before.pack(pack_id) else return false
   now = after.pack(pack_id) else return false
   identical(after, State { ..before, packs: after.packs })
-    and after.packs.differs_only_at(before.packs, pack_id)
     and after.packs.row(pack_id)?.owner == owner
     and (owner == user.id or is_trainer(user))
     and identical(now.purchase, was.purchase)
@@ -92,6 +105,23 @@ pub spec fn is_fair_edit(before: State, after: State, user: User, pack_id: Text,
     and pack_rules.times_new_sessions(was, now, tx.now)
     and pack_rules.keeps_history(was, now)
     and pack_rules.is_part_of(if owner == user.id { :client } else { :trainer }, was, now)
+}
+
+// The same as `is_fair_edit`, for an edit to a closed pack's payments.
+pub spec fn is_fair_settling(before: State, after: State, user: User, pack_id: Text) -> Bool {
+  owner = before.packs.row(pack_id)?.owner else return false
+  (some(was), some(now)) = (before.pack(pack_id), after.pack(pack_id)) else return false
+  (some(earlier), some(later)) = (was.closing, now.closing) else return false
+  identical(after, State { ..before, packs: after.packs })
+    and after.packs.differs_only_at(before.packs, pack_id)
+    and after.packs.row(pack_id)?.owner == owner
+    and (owner == user.id or is_trainer(user))
+    and was.voiding is none
+    and earlier.is_tracked
+    and identical(now, Pack { ..was, closing: now.closing, recent_alerts: now.recent_alerts })
+    and later.differs_only_in_payments(earlier)
+    and closing_rules.keeps_payments(earlier, later)
+    and closing_rules.is_part_of(if owner == user.id { :client } else { :trainer }, earlier, later)
 }
 
 pub fn visible_packs(db: State, user: User) -> List<Opened> {

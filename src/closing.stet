@@ -1,6 +1,7 @@
 // A closed pack's refund, and what has become of it.
 import calls
 import ../share/money { Money, Portion }
+import ./closing_rules
 import ./entry { Decision, Entry }
 
 // A payment is known by its position, so one that's removed stays in the list.
@@ -25,7 +26,16 @@ fn cents_out(payments: [Payment], transfers: Map<Text, Transfer>) -> i128 {
 
 pub const just_moved = "What's owed has just changed. Check it and try again."
 
+// The claims add these up for themselves, so that they don't rely on `cents_out`.
+pub spec fn Closing.leaves_owed(self, owed: Money) -> Bool {
+  paid = @payments.sum(it => if it.entry.status != :removed { it.amount.units } else { 0 })
+  moved = @transfers.values().sum(it => if not it.is_void { it.amount.units } else { 0 })
+  owed >= 0 and if @is_tracked { @refund.units == paid + moved + owed.units } else { owed == 0 }
+}
+
 pub fn Closing.owed(self) -> Money {
+  claim @leaves_owed(result)
+
   if @is_tracked { @refund - Money.units(Int(cents_out(@payments, @transfers))) } else { 0 }
 }
 
@@ -34,11 +44,27 @@ pub fn Closing.unconfirmed(self) -> Int { @payments.count(it => it.entry.status 
 
 // How often money has gone out or come back. Unlike what's owed, it never returns to an old value.
 pub fn Closing.movements(self) -> Int {
-  came_back = @payments.count(it => it.entry.status == :removed) + @transfers.count((_, it) => it.is_void)
+  came_back =
+    @payments.count(it => it.entry.status == :removed) + @transfers.count((_, it) => it.is_void)
   @payments.size + @transfers.size + came_back
 }
 
+pub spec fn Closing.differs_only_in_payments(self, was: Closing) -> Bool {
+  (@at, @refund, @is_tracked) == (was.at, was.refund, was.is_tracked)
+    and identical(@transfers, was.transfers)
+}
+
 pub fn Closing.pay(edit self, payment: Payment) {
+  claim succeeds == (payment.amount <= old @owed())
+  claim if succeeds {
+    @differs_only_in_payments(old self) and @payments == old @payments + [payment]
+  }
+
+  claim if succeeds and payment.entry.status == :unconfirmed and payment.entry.messages.is_empty() {
+    closing_rules.keeps_payments(old self, self)
+      and closing_rules.is_part_of(:trainer, old self, self)
+  }
+
   if payment.amount > @owed() {
     fail calls.invalid("That's more than is still owed.", field: "amount")
   }
@@ -47,22 +73,59 @@ pub fn Closing.pay(edit self, payment: Payment) {
   self = Closing { ..self, payments: @payments + [payment] }
 }
 
+// Whether `decision` has taken hold on that payment, and nothing else has changed.
+pub spec fn Closing.follows(
+  self,
+  was: Closing,
+  position: Int,
+  decision: Decision,
+  at: Moment,
+) -> Bool {
+  @differs_only_in_payments(was)
+    and @payments.size == was.payments.size
+    and 0 <= position < @payments.size
+    and @payments[position].entry.follows(was.payments[position].entry, decision, at)
+    and every i in 0..@payments.size { i == position or @payments[i] == was.payments[i] }
+}
+
 pub fn Closing.decide(edit self, position: Int, decision: Decision, at: Moment) {
   proved require 0 <= position < @payments.size
+
+  claim succeeds == (old @payments)[position].entry.allows(decision)
+  claim if succeeds { @follows(old self, position, decision, at) }
+  claim if succeeds {
+    closing_rules.keeps_payments(old self, self)
+      and closing_rules.is_part_of(decision.side(), old self, self)
+  }
 
   // allow(slow-guard): It adds up one pack's payments.
   @payments[position].entry.apply(:payment, decision, at)
 }
 
+pub spec fn Closing.has_set(self, was: Closing, pack_id: Text, transfer: Transfer) -> Bool {
+  identical(self, Closing { ..was, transfers: @transfers })
+    and was.transfers.has(pack_id) == transfer.is_void
+    and every id: Text {
+      identical(
+        @transfers.get(id),
+        if id == pack_id { some(transfer) } else { was.transfers.get(id) },
+      )
+    }
+}
+
 // Adds a transfer, or strikes one out.
 pub fn Closing.set_transfer(edit self, pack_id: Text, transfer: Transfer) {
+  claim @has_set(old self, pack_id, transfer)
+
   fits = if transfer.is_void {
     @transfers.get(pack_id) == Transfer { amount: transfer.amount }
   } else {
     not @transfers.has(pack_id) and transfer.amount <= @owed()
   }
 
-  if not fits { panic("a pack draws once on what's owed, and voiding it gives just that back") }
+  if not fits {
+    panic("a pack draws once on what's owed, and voiding it gives just that back")
+  }
 
   // allow(slow-guard): It adds up one pack's payments.
   @transfers[pack_id] = transfer

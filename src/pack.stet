@@ -19,7 +19,8 @@ pub data Purchase {
   size: PackSize,
   paid: Amount,
   prices: PriceList,
-  draws: Map<Text, Portion> = Map(),  // the parts of `paid` that came from refunds, by their pack's id
+  // the parts of `paid` that came from refunds, by their pack's id
+  draws: Map<Text, Portion> = Map(),
 }
 
 // The trainer's currency can change once her packs are all void, so each keeps its own.
@@ -48,8 +49,19 @@ pub fn Pack.left(self) -> Int {
 pub fn Pack.questioned(self) -> Int { @sessions.count(it => it.status == :questioned) }
 pub fn Pack.unconfirmed(self) -> Int { @sessions.count(it => it.status == :unconfirmed) }
 
+pub spec fn Pack.has_turn(self, turn: Role?) -> Bool {
+  payments = @closing?.payments else []
+  (turn == :trainer)
+      == (@sessions.any(it => it.awaits_answer()) or payments.any(it => it.entry.awaits_answer()))
+    and (turn is none)
+      == (@sessions.all(it => it.status != :questioned)
+        and payments.all(it => it.entry.status != :questioned))
+}
+
 // Who should speak next, or none if no question is open.
 pub fn Pack.turn(self) -> Role? {
+  claim @has_turn(result)
+
   if @sessions.any(it => it.awaits_answer()) { return :trainer }
   if @closing?.payments.any(it => it.entry.awaits_answer()) == true { return :trainer }
   if @questioned() > 0 or (@closing?.questioned() else 0) > 0 { :client } else { none }
@@ -80,7 +92,13 @@ pub fn Pack.check_open(self) {
 
 // Only a pack that has this takes payments.
 pub fn Pack.tracked_closing(self) -> Closing {
-  if @voiding is not none { fail calls.invalid("This pack is void, so it has no refund.") }
+  claim succeeds == (@voiding is none and @closing?.is_tracked == true)
+  claim if succeeds { identical(@closing, some(result)) }
+
+  if @voiding is not none {
+    fail calls.invalid("This pack is void, so it has no refund.")
+  }
+
   closed = @closing else fail calls.invalid("This pack is still open, so no refund is owed yet.")
   if not closed.is_tracked {
     fail calls.invalid("This pack was closed before payments were tracked, so it takes none.")

@@ -43,14 +43,17 @@ fn is_72_hours_past(start: Moment?, at: Moment) -> Bool {
 // Whether a change may be made while the pack's client can't sign in.
 pub fn spares_disabled(was: Pack, now: Pack) -> Bool {
   now.sessions.size == was.sessions.size
-    and (was.closing is not none or now.closing is none or now.sessions.all(it => it.status != :unconfirmed))
+    and (was.closing is not none
+      or now.closing is none
+      or now.sessions.all(it => it.status != :unconfirmed))
 }
 
 pub fn is_open_or_refunded(pack: Pack) -> Bool {
   closing = pack.closing else return true
   used = pack.sessions.count(it => it.status != :removed)
   due = refund.due(pack.purchase.prices, pack.purchase.paid, used)
-  closing == Closing { at: closing.at, refund: due, is_tracked: true, payments: [], transfers: Map() }
+  closing
+    == Closing { at: closing.at, refund: due, is_tracked: true, payments: [], transfers: Map() }
 }
 
 // Sessions and messages are only ever added at the end.

@@ -73,6 +73,8 @@ spec fn Summary.is_true_of(self, pack: Pack) -> Bool {
     and @used == pack.sessions.count(it => it.status != :removed)
     and @questioned == pack.sessions.count(it => it.status == :questioned)
     and @unconfirmed == pack.sessions.count(it => it.status == :unconfirmed)
+    and @is_true_of_refund(pack.closing)
+    and pack.has_turn(@turn)
     and @voided_at == pack.voiding?.at
     and (@stage == :void) == (pack.voiding is not none)
     and if pack.voiding is not none {
@@ -82,6 +84,16 @@ spec fn Summary.is_true_of(self, pack: Pack) -> Bool {
         and (@stage == :closed) == (pack.closing is not none)
         and @refund == (pack.closing?.refund else refund.due(prices, paid, @used))
     }
+}
+
+spec fn Summary.is_true_of_refund(self, closing: Closing?) -> Bool {
+  closed = closing else return @owed == 0 and @settlement is none
+  closed.leaves_owed(@owed)
+    and @unconfirmed_payments == closed.payments.count(it => it.entry.status == :unconfirmed)
+    and @questioned_payments == closed.payments.count(it => it.entry.status == :questioned)
+    and (@settlement == :untracked) == (not closed.is_tracked)
+    and (@settlement == :settled)
+      == (closed.is_tracked and @owed == 0 and @questioned_payments == 0)
 }
 
 // Whether this describes the pack that's saved under its id.

@@ -3,10 +3,12 @@
 import calls { Edit, Seen }
 import time
 import server/backend { Tx, User }
+import ../share/money { Portion }
 import ../share/price_list { Offer }
 import ./access
 import ./account { UserName }
 import ./packs { Summary }
+import ./payments { ShownPayment }
 import ./prices
 import ./roles { Role }
 import ./sales { Sale }
@@ -14,6 +16,7 @@ import ./entry { MessageText, Note }
 import ./sessions { ShownEntry }
 import ./state { State }
 import ./stopping
+import ./transfers
 
 // Other people's names, accounts and packs may differ in any way, or be missing. This doesn't use
 // access.stet, or a mistake there would change the rule along with the code.
@@ -34,7 +37,14 @@ pub spec fn differ_only_in_secrets(a: State, b: State, client: User) -> Bool {
 }
 
 // Every query that takes the State and any User, with its arguments. Add a case for each new one.
-pub type Query = me | current_prices | pack_list | pack_detail(Text) | session_list(Text)
+pub type Query =
+  | me
+  | current_prices
+  | pack_list
+  | pack_detail(Text)
+  | session_list(Text)
+  | payment_list(Text)
+  | links(Text)
 
 pub fn queries_keep_secrets(a: State, b: State, client: User, query: Query) -> ProofOnly<Bool>
     fails nothing {
@@ -48,6 +58,8 @@ pub fn queries_keep_secrets(a: State, b: State, client: User, query: Query) -> P
     :pack_list => lists_alike(a, b, client)
     :pack_detail(id) => reads_alike(a, b, db => packs.detail(client, db, id))
     :session_list(id) => reads_alike(a, b, db => sessions.list(client, db, id))
+    :payment_list(id) => reads_alike(a, b, db => payments.list(client, db, id))
+    :links(id) => reads_alike(a, b, db => transfers.links(client, db, id))
   }
 }
 
@@ -81,8 +93,11 @@ pub fn mutations_keep_secrets(
   proof opens_alike(a.db, b.db, client)
   match mutation {
     :rename(name) => writes_alike(edit a, edit b, it => account.rename(client, edit it.db, name))
-    :sell(offers, seen, sale) =>
-      writes_alike(edit a, edit b, it => sales.sell(client, edit it.db, edit it.tx, offers, seen, sale))
+    :sell(offers, seen, sale) => writes_alike(
+      edit a,
+      edit b,
+      it => sales.sell(client, edit it.db, edit it.tx, offers, seen, sale),
+    )
     :void(seen) =>
       writes_alike(edit a, edit b, it => sales.void(client, edit it.db, edit it.tx, seen))
     :record(id, seen, day, note) => writes_alike(
@@ -111,6 +126,49 @@ pub fn mutations_keep_secrets(
     )
     :close(seen) =>
       writes_alike(edit a, edit b, it => stopping.close(client, edit it.db, edit it.tx, seen))
+  }
+}
+
+// The mutations in payments.stet. They have a proof of their own, which keeps both quick.
+pub type PaymentMutation =
+  | record(Text, Seen<Int>, Portion, time.Date, Note)
+  | confirm(Seen<ShownPayment>)
+  | question(Seen<ShownPayment>, MessageText?)
+  | answer(Seen<ShownPayment>, MessageText)
+  | remove(Seen<ShownPayment>)
+
+pub fn payments_keep_secrets(
+  edit a: Draft,
+  edit b: Draft,
+  client: User,
+  mutation: PaymentMutation,
+) -> ProofOnly<Bool> fails nothing {
+  proved require differ_only_in_secrets(a.db, b.db, client) and a.tx.now == b.tx.now
+  claim result
+  claim differ_only_in_secrets(a.db, b.db, client)
+
+  proof maps_go_by_entries()
+  proof opens_alike(a.db, b.db, client)
+  match mutation {
+    :record(id, seen, amount, day, note) => writes_alike(
+      edit a,
+      edit b,
+      it => payments.record(client, edit it.db, edit it.tx, id, seen, amount, day, note),
+    )
+    :confirm(seen) =>
+      writes_alike(edit a, edit b, it => payments.confirm(client, edit it.db, edit it.tx, seen))
+    :question(seen, text) => writes_alike(
+      edit a,
+      edit b,
+      it => payments.question(client, edit it.db, edit it.tx, seen, text),
+    )
+    :answer(seen, text) => writes_alike(
+      edit a,
+      edit b,
+      it => payments.answer(client, edit it.db, edit it.tx, seen, text),
+    )
+    :remove(seen) =>
+      writes_alike(edit a, edit b, it => payments.remove(client, edit it.db, edit it.tx, seen))
   }
 }
 

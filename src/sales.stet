@@ -12,7 +12,7 @@ import ./pack { Pack, Purchase, Voiding }
 import ./pack_mail
 import ./packs { Summary }
 import ./state { State }
-import ./transfers
+import ./transfers { Drawing }
 
 // `from_refunds` is the part of `paid` that comes out of what the client is owed.
 pub data Sale {
@@ -38,7 +38,12 @@ export mutation sell(
     db.packs.row(result)?.owner == sale.client_id
       and db.pack(result)?.purchase is some(saved)
       and (saved.day, saved.size, saved.paid) == (sale.day, sale.size, sale.paid)
+      and transfers.cents(saved.draws) == sale.from_refunds.units
       and saved.prices.offers.any(it => it.sessions == saved.size and saved.paid <= it.price)
+  }
+
+  claim if succeeds {
+    (old db).packs.row(result) is none and is_drawn(old db, db, user, result)
   }
 
   Sale { client_id, day, size, paid, from_refunds } = sale
@@ -61,23 +66,50 @@ export mutation sell(
     fail calls.invalid("That's more than the amount paid.", field: "from_refunds")
   }
 
-  draws = transfers.plan(access.packs_of(db, user, client_id), movements, from_refunds)
+  draws = transfers.plan(db, user, client_id, movements, from_refunds)
   id = tx.new_id()
-  transfers.save(edit db, user, id, draws, false)
+  Drawing { pack_id: id, client_id, draws, is_void: false }.save(edit db, user)
   db.packs.insert(id, Private(client_id, Pack(Purchase { day, size, paid, prices, draws })))
   id
 }
 
 export mutation void(user: User, edit db: State, edit tx: Tx, seen: Seen<Summary>) {
-  claim if succeeds { access.is_fair_edit(old db, db, user, seen.value.id, old tx) }
+  claim if succeeds {
+    access.is_fair_to_pack(old db, db, user, seen.value.id, old tx)
+  }
+
+  claim if succeeds { is_drawn(old db, db, user, seen.value.id) }
   claim if succeeds { db.pack(seen.value.id)?.voiding is not none }
 
   var opened = access.to_change(db, user, seen.value.id, :trainer)
   as_it_was = packs.summarize(db, opened)
   opened.pack.void(Voiding { at: tx.now, currency: db.currency })
   seen.check_unchanged(as_it_was, message: packs.just_changed)
-  transfers.save(edit db, user, opened.id, opened.pack.purchase.draws, true)
+  draws = copy opened.pack.purchase.draws
+  Drawing { pack_id: opened.id, client_id: opened.client_id, draws, is_void: true }.save(
+    edit db,
+    user,
+  )
   pack_mail.tell(edit tx, :voided, edit opened)
   opened.save(edit db)
   prove identical(db.pack(seen.value.id), some(opened.pack))
+}
+
+// Whether the only other packs that have changed are those that this one draws on, and each now has
+// its transfer, which is struck out just if this one is void.
+spec fn is_drawn(before: State, after: State, user: User, pack_id: Text) -> Bool {
+  client_id = after.packs.row(pack_id)?.owner else return false
+  pack = after.pack(pack_id) else return false
+  drawing = Drawing {
+    pack_id,
+    client_id,
+    draws: pack.purchase.draws,
+    is_void: pack.voiding is not none,
+  }
+
+  identical(after, State { ..before, packs: after.packs })
+    and not drawing.draws.has(pack_id)
+    and every id: Text {
+      id == pack_id or drawing.is_saved_on(id, before, after, user)
+    }
 }

@@ -73,6 +73,8 @@ pub fn State.prices_on(self, day: time.Date) -> PriceList? {
 // How a claim reads a saved pack. No code can call this.
 pub spec fn State.pack(self, id: Str) -> Pack? { inside(try @packs.row(id)) }
 
+pub spec fn pack_in(row: PackRow?) -> Pack? { inside(try row) }
+
 pub const database = saved_state.Database<State>.new()
 
 // Users sign in with an email address that they've shown is theirs. Their session is in a cookie.

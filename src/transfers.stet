@@ -6,7 +6,8 @@ import ../share/money { Amount, Portion }
 import ../share/price_list { PackSize }
 import ./access { Opened }
 import ./closing { Transfer }
-import ./state { State }
+import ./pack { Pack }
+import ./state { PackRow, State }
 
 // A transfer, with the pack at its other end.
 pub data Link {
@@ -46,15 +47,36 @@ fn link(db: State, user: User, pack_id: Text, transfer: Transfer) -> Link {
 
 // How much of `amount` comes from each of a client's packs. `movements` is how many the trainer
 // knew of on all of them, so that she can't draw twice from two screens.
-pub fn plan(packs: [Opened], movements: Seen<Int>, amount: Amount) -> Map<Text, Portion> {
-  var draws = Map<Text, Portion>(), left = amount
-  if amount == 0 { return draws }
-  movements.check_unchanged(
-    packs.sum(it => it.pack.closing?.movements() else 0),
-    message: closing.just_moved,
-  )
+pub fn plan(
+  db: State,
+  user: User,
+  client_id: Str,
+  movements: Seen<Int>,
+  amount: Amount,
+) -> Map<Text, Portion> {
+  claim if succeeds { cents(result) == amount.units }
 
-  for opened in packs.sorted_by(it => it.pack.closing?.at else Moment.epoch()) {
+  if amount == 0 { return Map() }
+  packs = access.packs_of(db, user, client_id)
+  known = Int.of(packs.sum(it => i128(it.pack.closing?.movements() else 0)))
+  movements.check_unchanged(known else panic("they all fit in memory"), message: closing.just_moved)
+  draw_in_turn(packs.sorted_by(it => it.pack.closing?.at else Moment.epoch()), amount)
+}
+
+pub spec fn cents(draws: Map<Text, Portion>) -> Int { draws.values().sum(it => it.units) }
+
+fn draw_in_turn(packs: [Opened], amount: Amount) -> Map<Text, Portion> {
+  proved require every j in 0..packs.size {
+    every i in 0..j { packs[i].id != packs[j].id }
+  }
+
+  claim if succeeds { cents(result) == amount.units }
+
+  var draws = Map<Text, Portion>(), left = amount
+  for at, opened in packs {
+    invariant cents(draws) + left.units == amount.units
+    invariant every i in at..packs.size { not draws.has(packs[i].id) }
+
     owed = opened.pack.closing?.owed() else continue
     part = Portion.of(min(left, owed)) else continue
     draws[opened.id] = part
@@ -68,13 +90,85 @@ pub fn plan(packs: [Opened], movements: Seen<Int>, amount: Amount) -> Map<Text, 
   draws
 }
 
-// Saves a pack's draws on the packs that they came from, when it's sold and when it's voided.
-pub fn save(edit db: State, user: User, pack_id: Text, draws: Map<Text, Portion>, is_void: Bool) {
-  for source_id, amount in draws {
-    var source = access.as_side(db, user, source_id, :trainer)
-    var closed = source.pack.tracked_closing()
-    closed.set_transfer(pack_id, Transfer { amount, is_void })
-    source.pack.closing = closed
-    source.save(edit db)
+// A pack that's being sold or voided, as the packs that it draws on need to know it.
+pub data Drawing { pack_id: Text, client_id: Text, draws: Map<Text, Portion>, is_void: Bool }
+
+// Saves each draw as a transfer, on the pack that it came from.
+pub fn Drawing.save(self, edit db: State, user: User) {
+  claim identical(db, State { ..old db, packs: db.packs })
+  claim if succeeds {
+    every id: Text { @is_saved_on(id, old db, db, user) }
   }
+
+  spec before = db
+  for source_id, amount in @draws {
+    invariant identical(db, State { ..before, packs: db.packs })
+    invariant every id: Text {
+      if _rest.has(id) {
+        identical(db.packs.row(id), before.packs.row(id))
+      } else {
+        @is_saved_on(id, before, db, user)
+      }
+    }
+
+    save_one(edit db, user, @client_id, source_id, @pack_id, Transfer { amount, is_void: @is_void })
+  }
+}
+
+pub spec fn Drawing.is_saved_on(self, id: Text, before: State, after: State, user: User) -> Bool {
+  amount = @draws.get(id) else return identical(after.packs.row(id), before.packs.row(id))
+  has_transfer(before.packs.row(id), after.packs.row(id), @client_id, @pack_id, Transfer {
+    amount,
+    is_void: @is_void,
+  })
+    and @client_id != user.id
+    and access.is_trainer(user)
+}
+
+fn save_one(
+  edit db: State,
+  user: User,
+  client_id: Str,
+  source_id: Text,
+  pack_id: Text,
+  transfer: Transfer,
+) {
+  claim identical(db, State { ..old db, packs: db.packs })
+  claim db.packs.differs_only_at(old db.packs, source_id)
+  claim if succeeds {
+    has_transfer(
+      (old db).packs.row(source_id),
+      db.packs.row(source_id),
+      client_id,
+      pack_id,
+      transfer,
+    )
+      and client_id != user.id
+      and access.is_trainer(user)
+  }
+
+  var source = access.as_side(db, user, source_id, :trainer)
+  if source.client_id != client_id { panic("a pack only draws on its own client's refunds") }
+  var closed = source.pack.tracked_closing()
+  closed.set_transfer(pack_id, transfer)
+  source.pack.closing = closed
+  source.save(edit db)
+}
+
+// Whether this transfer is all that has changed in one of a client's closed packs.
+spec fn has_transfer(
+  old_row: PackRow?,
+  new_row: PackRow?,
+  client_id: Str,
+  pack_id: Text,
+  transfer: Transfer,
+) -> Bool {
+  (some(was), some(now)) = (state.pack_in(old_row), state.pack_in(new_row)) else return false
+  (some(earlier), some(later)) = (was.closing, now.closing) else return false
+  old_row?.owner == client_id
+    and new_row?.owner == client_id
+    and was.voiding is none
+    and earlier.is_tracked
+    and identical(now, Pack { ..was, closing: now.closing })
+    and later.has_set(earlier, pack_id, transfer)
 }

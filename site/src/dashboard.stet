@@ -87,7 +87,9 @@ view Totals(open: List<Summary>, owed: Money, currency: Currency) {
 }
 
 view ToDo(packs: List<Summary>) {
-  live waiting = packs.filter(pack => news_of(pack) is not none).sorted_by(pack => (pack.turn is none, Int(pack.stage)))
+  live waiting = packs
+    .filter(pack => news_of(pack) is not none)
+    .sorted_by(pack => (pack.turn is none, Int(pack.stage)))
 
   if @waiting.is_empty() { return }
   <div class="stack">
@@ -103,7 +105,11 @@ view Reminder(pack: Summary) {
   live closing = closing_wait(pack, @disabled_ids)
 
   <li>
-    <a class="card person {pack.stage.name}" class.questioned={pack.questioned_payments > 0} href="/packs/{pack.id}">
+    <a
+      class="card person {pack.stage.name}"
+      class.questioned={pack.questioned_payments > 0}
+      href="/packs/{pack.id}"
+    >
       <Avatar name={pack.client} aria-hidden="true"/>
       <div>
         <p><strong>{pack.client}</strong> " {news_of(pack, @closing.wait is not none) else ""}"</p>
@@ -127,7 +133,10 @@ fn news_of(pack: Summary, is_held_up: Bool = false) -> Text? {
 
 fn refund_news(pack: Summary) -> Text? {
   owed = "is owed {cash(pack.owed, pack.currency)}"
-  if pack.questioned_payments == 0 { return if pack.owed > 0 { "{owed}." } else { none } }
+  if pack.questioned_payments == 0 {
+    return if pack.owed > 0 { "{owed}." } else { none }
+  }
+
   question = question_news(pack, pack.questioned_payments.with_noun("payment", "payments"))
   if pack.owed > 0 { "{owed}, and {question}" } else { question }
 }

@@ -76,7 +76,9 @@ pub view PaymentButton(pack: Summary) {
       "Record a payment"
     </button>
   }
-  if @is_recording { <PaymentDialog pack={pack} on.close={@is_recording = false}/> }
+  if @is_recording {
+    <PaymentDialog pack={pack} on.close={@is_recording = false}/>
+  }
 }
 
 pub view ClientActions(pack: Summary, is_stop_requested: Bool, stop_changes: Int) {

@@ -36,10 +36,10 @@ pub view StageBadge(stage: Stage) {
 }
 
 table settlement_look(settlement: Settlement) -> (Str, Literal) {
-  :untracked => ("Closed before payments were tracked", "")
+  :untracked  => ("Closed before payments were tracked", "")
   :questioned => ("Payment questioned", "danger")
-  :owed      => ("Not settled", "warning")
-  :settled   => ("Settled", "success")
+  :owed       => ("Not settled", "warning")
+  :settled    => ("Settled", "success")
 }
 
 pub view SettlementBadge(pack: Summary) {

@@ -5,7 +5,9 @@ import ../../src/sessions { ShownEntry }
 import ../../src/transfers
 import ./closing_wait { WaitNotice }
 import ./layout { Shell }
-import ./pack_actions { ClientActions, PaymentButton, QuestionNotice, StoppingNotice, TrainerActions }
+import ./pack_actions {
+  ClientActions, PaymentButton, QuestionNotice, StoppingNotice, TrainerActions,
+}
 import ./pack_parts { StageBadge, Standing, is_open, purchase_line, title_of }
 import ./payout { Payout }
 import ./receipt { Receipt }
@@ -55,7 +57,9 @@ view PackScreen(id: Text) at "/packs/{id}" in Shell {
     <Standing pack={@pack}/>
     <div class="pack-columns">
       <div class="stack">
-        if @pack.stage is :closed { <Payout pack={@pack} payments={@paid} sent={@links.sent}/> }
+        if @pack.stage is :closed {
+          <Payout pack={@pack} payments={@paid} sent={@links.sent}/>
+        }
         <Sessions recorded={@recorded} pack={@pack}/>
       </div>
       <div class="stack">

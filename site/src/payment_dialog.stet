@@ -24,8 +24,22 @@ pub view PaymentDialog(pack: Summary, on.close) {
       <p class="muted">
         "{cash(pack.owed, pack.currency)} is still owed. You pay it yourself, and this records it."
       </p>
-      <Field label="Amount" name="amount" inputmode="decimal" autocomplete="off" required autofocus/>
-      <Field label="Day" name="day" type="date" value="{@opened_on}" max="{@calendar.today}" required/>
+      <Field
+        label="Amount"
+        name="amount"
+        inputmode="decimal"
+        autocomplete="off"
+        required
+        autofocus
+      />
+      <Field
+        label="Day"
+        name="day"
+        type="date"
+        value="{@opened_on}"
+        max="{@calendar.today}"
+        required
+      />
       <Field label="Note (optional)" name="note" placeholder="Bank transfer" autocomplete="off"/>
       <footer>
         <button type="button" on.click={on.close()}>"Cancel"</button>

@@ -32,12 +32,20 @@ pub view SaleDialog(history: PriceHistory, theirs: List<Summary>, on.close, chil
   fn sell(client_id: Text, size: Int, paid: Amount?, from_refunds: Amount?) {
     day = @chosen_day else fail calls.invalid("Enter the day.")
     offer = @offers.first_where(it => it.sessions == size) else fail calls.invalid("Choose a pack.")
-    sale = Sale { client_id, day, size: offer.sessions, paid: paid else offer.price, from_refunds: from_refunds else 0 }
+    sale = Sale {
+      client_id,
+      day,
+      size: offer.sessions,
+      paid: paid else offer.price,
+      from_refunds: from_refunds else 0,
+    }
+
     id = await Server.sales.sell(@decision.seen, @movements.seen, sale)
     router.push("/packs/{id}")
   }
 
   <FormDialog title="Record a purchase" on.close={on.close()}>
+    // allow(unchecked-edit): It adds a pack, and none of its fields starts from a saved value.
     <form on.submit={await sell(form)}>
       children()
       <Field
@@ -52,12 +60,24 @@ pub view SaleDialog(history: PriceHistory, theirs: List<Summary>, on.close, chil
         if @offers.is_empty() { <p class="muted">"You had no prices on that day."</p> }
         for offer in @offers key offer.sessions {
           <label>
-            <input type="radio" name="size" value="{offer.sessions}" required on.change={@chosen_size = offer.sessions}/>
+            <input
+              type="radio"
+              name="size"
+              value="{offer.sessions}"
+              required
+              on.change={@chosen_size = offer.sessions}
+            />
             "{session_count(offer.sessions)} for {cash(offer.price, history.currency)}"
           </label>
         }
       </fieldset>
-      <Field label="Amount paid" name="paid" inputmode="decimal" placeholder="The full price" value={edit @typed_paid}/>
+      <Field
+        label="Amount paid"
+        name="paid"
+        inputmode="decimal"
+        placeholder="The full price"
+        value={edit @typed_paid}
+      />
       if @owed > 0 {
         <FromRefunds
           key={theirs.first()?.client_id else ""}
@@ -90,7 +110,9 @@ view FromRefunds(owed: Money, paid: Amount?, currency: Currency) {
     />
     <small class="muted">"This counts as part of the amount paid."</small>
     if paid is some(total) and @amount <= min(total, owed) {
-      <p role="status">"Collect " <strong>{cash(total - @amount, currency)}</strong> " in new money."</p>
+      <p role="status">
+        "Collect " <strong>{cash(total - @amount, currency)}</strong> " in new money."
+      </p>
     }
   </div>
 }

@@ -24,6 +24,7 @@ pub view TransferLine(link: Link, lead: Str, sign: Str = "", currency: Currency)
 
 pub view PaidFrom(pack: Summary, drawn: List<Link>) {
   if drawn.is_empty() { return }
+
   new_money = pack.paid - drawn.sum(link => Money(link.amount))
 
   <section class="card stack paid-from">
