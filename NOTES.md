@@ -1,7 +1,9 @@
 # Notes
 
 ## Open questions
-There are none.
+Each has the answer that the app gives today.
+
+- **Should a client be mailed when their refund goes toward a new pack?** They aren't, as no purchase is mailed. They see it on both packs and can't question it, but closing the new pack unused makes it all owed again.
 
 ## Rules that always hold
 
@@ -68,6 +70,7 @@ There are none.
 - Asking to stop only tells the trainer. The refund is fixed when she closes the pack. She pays it outside the app, and records that.
 - A closed pack is settled when nothing is owed and no payment is questioned, even if one is unconfirmed. Until then it needs the trainer's attention, whoever's turn it is.
 - The trainer's first page has the total that's owed on closed packs, apart from the refunds on open ones. A client who has a closed pack sees their own total, and their payments that are unconfirmed or questioned.
+- A trainer who has a pack of her own sees the same totals as any trainer, with hers in them, and checks her payments on the pack's page.
 - A payment is above zero and at most what's still owed. Its day and note are limited like a session's, so it can be dated before the pack was closed. A disabled client can be paid.
 - A questioned payment counts until it's removed. A trainer can remove any payment, even a confirmed one, and its amount is then owed again.
 - A purchase takes nothing from a refund unless the trainer says so, and then no more than is owed or than its amount paid. That's drawn from the pack that closed earliest, and then the next. The new pack's refund starts from the whole amount paid.

@@ -6,6 +6,8 @@ Say that a session costs $60, five cost $270 and ten cost $480. Someone who stop
 
 A pack can't be closed until its client has confirmed each session, or had 72 hours to question it. One that was recorded by mistake is voided, and stays on both sides' pages.
 
+A closed pack's refund is owed until the trainer has recorded paying it, or has put it toward the client's next pack. The client confirms or questions each payment. A pack that was closed before payments were tracked is marked so, and nothing is owed on it.
+
 Prices can be backdated over any days with no recorded purchase, since a trainer may change them at the gym first. So a purchase that's recorded late can get prices that the app never showed its client.
 
 ## Starting it
@@ -20,7 +22,8 @@ Open http://127.0.0.1:8081, and sign in with those as the trainer. Clients join 
 NOTES.md has the rules in plain words, and the questions that the brief left open.
 
 - share/ works out prices and refunds, for both the server and the page. Start at refund.stet.
-- src/ is the server. state.stet has the data and the rules for every write, access.stet says who may see and do what, and privacy.stet proves that no reply gives more away.
+- src/ is the server. state.stet has the data and the rules for every write, access.stet says who may see and do what, and privacy.stet proves that no reply gives more away. closing.stet has what's owed on a closed pack.
+- src/old_data/ is a small store that an earlier build saved, for the tests.
 - site/ is the page, which starts in site/src/app.stet.
 
 ## What's proved
@@ -31,31 +34,36 @@ For any prices, amount paid and number of sessions:
 
 For every change that the server can save:
 - A pack never has more sessions that count than its size.
-- A pack isn't closed while one of its sessions is being questioned. It's closed with exactly that refund, and then never changes.
+- A pack isn't closed while one of its sessions is being questioned. It's closed with exactly that refund, all of which is owed. After that, only its payments, its transfers and its count of mails change.
+- A refund's payments that aren't removed and its transfers that aren't struck out never come to more than the refund. One that isn't tracked gets none, and never becomes tracked.
+- A transfer is only made along with a new pack of the same client's, which records the same amount, and those amounts come to no more than was paid for it. Voiding that pack strikes out each of them, and nothing else does. None is erased.
 - A pack isn't closed with an unconfirmed session until 72 hours after that was recorded, and after the time that's saved for its client's last enabling. Sessions that an earlier build saved have no time of their own, and count as old enough.
 - A disabled client gets no new pack or session, and their pack isn't closed with a session that's unconfirmed.
 - No pack is ever erased. One is only voided while it's open and has no session that counts. It's saved with that time and its currency, and then never changes.
 - A new pack has the last price list to have started by the day it was bought, of those published since the currency last changed. If several started together, it has the last of those to be published.
 - New prices never change which list is in force on the day that a pack was bought, unless that pack is void.
 - The currency only changes while there are no packs but void ones, and no earlier prices are left in use.
-- Nobody changes whose a pack is, its size, its prices or what was paid. Nobody rewrites published prices, a session's day, note or time, or a message.
-- Only a pack's client confirms or questions its sessions, or asks to stop. Only a trainer sets prices, records or removes a session, or adds, closes or voids a pack, and never her own.
+- Nobody changes whose a pack is, its size, its prices or what was paid. Nobody rewrites published prices, a session's day, note or time, a payment's amount, day or note, or a message. No payment is erased, or brought back once it's removed.
+- Only a pack's client confirms or questions its sessions and payments, or asks to stop. Only a trainer sets prices, records or removes a session or a payment, or adds, closes or voids a pack, and never her own.
 
 For today's queries and mutations:
-- A sale is saved with the client, day, size and amount that were sent, and a price list with its offers, day and currency.
+- A sale is saved with the client, day, size and amount that were sent, and draws just as much from refunds as it was told to. A price list is saved with its offers, day and currency.
 - Recording a session adds just that one, with its day and note. Confirming, questioning, answering or removing one does so to the session that was picked, and no other changes.
+- The same goes for a payment, with its amount. It's only recorded if the trainer's page sent the pack's current count of payments, transfers and their reversals.
 - A pack is only closed if its refund is the one that the trainer's page sent.
-- Voiding marks the pack that was picked, and no other.
+- Voiding marks the pack that was picked. A sale or a voiding changes no other pack but those that it draws on, and only their transfers.
 - Enabling a disabled client saves the time. Enabling one who isn't disabled leaves it as it was.
 - Each pack that's sent has the saved pack's sessions used, left, unconfirmed and questioned. Its refund is the one above, or once it's closed, the one that it was closed with. A void pack is marked, with when it was voided and its own currency, and has no sessions left and no refund.
+- A closed pack is sent with what's still owed, which is never below zero. If it's tracked, its refund equals that, plus its payments that aren't removed, plus its transfers that aren't struck out. It's called settled just if it's tracked, nothing is owed and no payment is questioned. Nothing is owed on any other pack.
+- A question makes it the trainer's turn on that session or payment, and an answer the client's. A pack is sent as her turn if any of its questions is.
 - A pack is sent with the times at which its unconfirmed sessions' 72 hours end.
-- A client's list has each of their packs once, and no others. A trainer's has everyone's. A pack's list of sessions has them all.
-- A client's question is accepted if the pack is open, the session counts and their screen is up to date. Once they've written 20 messages about it, the question has to come without one.
-- A client gets the same reply or refusal whatever other people's names and packs are, and whether or not they have any. That's for the five queries and ten mutations in src/privacy.stet, where a new one has to be added by hand.
+- A client's list has each of their packs once, and no others. A trainer's has everyone's. A pack's lists of sessions and payments have them all.
+- A client's question is accepted if it's about a payment that counts, or a session that counts in an open pack, and their screen is up to date. Once they've written 20 messages about it, the question has to come without one.
+- A client gets the same reply or refusal whatever other people's names and packs are, and whether or not they have any. That's for the seven queries and fifteen mutations in src/privacy.stet, where a new one has to be added by hand.
 
 ### Where the proofs stop
 - They trust Stet's store, its clock, its sign-in and its record of who is disabled, its refusing a client any route that's for `Staff`, and its carrying a reply to the page. The store can still refuse a change, as when the disk is full.
-- They're about calls that return. No index, sum or limit in the server's own code can panic, and nor can working out a refund. That isn't proved of the page. `account.me` panics on purpose if an account has no name.
+- They're about calls that return. No index, sum or limit in the server's own code can panic, and nor can working out a refund. That isn't proved of the page. `account.me` panics on purpose if an account has no name, and so does a sale or a voiding that finds two saved packs at odds about a transfer.
 - They cover this build's changes, and not rows that another build saved. The rules for changes are also checked on every write.
 - The privacy proof leaves out timing, mail, when a page is told to refresh, and the routes for joining, signing in and passwords. It doesn't stop a trainer from writing about one client in another's pack. A query that it doesn't list can still only look inside a pack through one function, which opens it just for its client or a trainer.
 
@@ -64,18 +72,22 @@ For today's queries and mutations:
 
 ## What's only tested
 - All that the page shows: its figures, totals, receipt, chart and lists, and the wait before closing.
-- The rest of each reply, such as the order of packs and sessions, an open pack's stage, notes, messages and today's prices.
+- The rest of each reply, such as the order of packs and sessions, an open pack's stage, notes, messages, the links between packs and today's prices.
+- That a purchase draws on the pack that closed earliest, and then the next.
+- That a transfer is struck out just if its pack is void. It follows from the rule above about making and striking them out, but no proof covers a whole series of changes. A model on paper is compared with the server.
+- That a repeated or out-of-date request never pays twice. That rests on the count above never going back, and on a sale checking it.
+- Whose turn it is on a question that an earlier build saved.
 - That the mutations other than a question accept a valid request, and that asking to stop and the changes to accounts do what was asked.
 - That packs from one day have the same prices. It follows from the two rules above about a new pack and new prices, but no proof joins them. It leaves aside void packs, and those that an earlier build saved.
 - The reason that's given for a refusal, such as which day is in the way of new prices.
 - Leaving out just the prices that a change of currency has retired. The proof about a new pack's prices shares that filter with the code.
-- That every route, even a new one, keeps clients apart. The generated test has a client try the trainer's routes on their own pack, and a scene in src/sessions.tests has them try someone else's.
+- That every route, even a new one, keeps clients apart. The generated test has a client try the trainer's routes on their own pack, and a scene in src/sessions.tests has them try someone else's. It can't tell whose a pack's links are, so a scene in src/transfers.tests tries those.
 - The limits on dates, out-of-date screens, late requests, races, lost replies, crashes, accounts, and mail with its daily limit.
 
 The search for a request that breaks a rule doesn't manage to withdraw an invitation or reset a password. Each has a scene of its own.
 
 ## Stet's parts
-The page uses the starter's look, data_table, dialog, toasts, menus, combobox, relative_time, avatar and icons. A pack's sessions aren't a data_table, since each can hold a conversation and a form. Nor are the receipt, closed and void packs, and earlier prices, which are a few lines in a fixed order. There's no part for charts, so the bars are drawn with CSS.
+The page uses the starter's look, data_table, dialog, toasts, menus, combobox, relative_time, avatar and icons. A pack's sessions and payments aren't a data_table, since each can hold a conversation and a form. Nor are the receipts, closed and void packs, and earlier prices, which are a few lines in a fixed order. There's no part for charts, so the bars are drawn with CSS.
 
 ## Putting it online
 Stet's pages are experimental, and `stet doc KNOWN.pages` lists their known bugs.
