@@ -3,7 +3,7 @@
 ## Open questions
 Each has the answer that the app gives today.
 
-- **Should a client be mailed when their refund goes toward a new pack?** They aren't, as no purchase is mailed. They see it on both packs and can't question it, but closing the new pack unused makes it all owed again.
+- **When a session is moved between two clients, should either be told whose the other pack is?** They aren't, since a client sees nothing about anyone else. Each reads only that it was moved to or from "another client's pack", with no link. A trainer can follow it both ways.
 
 ## Rules that always hold
 
@@ -13,7 +13,7 @@ Each has the answer that the app gives today.
 - Only a pack's client can confirm or question its sessions, or ask to stop.
 - Nobody but me confirms or questions my payments, and no other client sees them.
 - A trainer sees every client and every pack.
-- Only a trainer can set prices, record a purchase, record or remove a session or a payment, or close or void a pack.
+- Only a trainer can set prices, record a purchase, record or remove a session or a payment, move a session, or close or void a pack.
 - Nobody is the trainer of their own pack.
 
 ### Money
@@ -38,6 +38,12 @@ Each has the answer that the app gives today.
 - A pack can only be voided while it's open and has no session that counts. It then offers no sessions and no refund, and never changes again.
 - It can be voided even after its client has asked to stop, or while they're disabled. Otherwise a mistaken purchase could become a debt.
 
+### Moving a session
+- A move changes both packs or neither, so the session counts exactly once, even if the request is repeated.
+- Where a session was moved from or to is never rewritten.
+- A session is only moved if the trainer could remove it from the one pack and record it on the other.
+- A session that's moved to my pack is unconfirmed, and I get a fresh 72 hours to question it.
+
 ### Paying a refund
 - Closing a pack makes its refund owed. Nothing is owed on one that was closed before payments were tracked, and it takes no payments.
 - Each tracked refund equals its payments that aren't removed, plus what went toward packs that aren't void, plus what's still owed, which is never below zero.
@@ -55,12 +61,16 @@ Each has the answer that the app gives today.
 - Nothing can be dated in the future, and a session can't be dated before its pack was bought. The server has no time zone, so it takes any date that has begun somewhere on Earth, and shows everyone the list that starts last as today's prices.
 - There's one currency, which can't be changed while there's a pack that isn't void. Changing it retires all the earlier prices, which are then neither shown nor sold.
 - A questioned session counts until it's removed, and the page also shows the refund without it.
-- Only the side that gives way ends a question: the client by confirming the session, or the trainer by removing it. Until then it keeps a pack from being closed or settled, however old it is.
+- Only the side that gives way ends a question: the client by confirming the session, or the trainer by removing or moving it. Until then it keeps a pack from being closed or settled, however old it is.
 - Both sides are told whose turn it is on a pack. It's the trainer's if any open question has no answer since the client last asked or wrote. Asking without a message counts, and where an earlier build didn't save whether that came before her answer, it's her turn.
 - The punch card only ticks a session that's confirmed, even once the pack is closed.
 - Names needn't be unique, and only People and the client picker show an address. Trainers speak as one, so each sees any trainer's messages as "You".
 - Each side can write up to 20 messages about one session or payment. After that, a client's question goes without one.
 - A removed session or payment stays on the page, struck out, and can't be brought back.
+- A session that counts can be moved to any other open pack, even another client's. The trainer picks from a list of their clients, sizes, days bought and sessions left, which has the same client's first and leaves out her own.
+- On the old pack a moved session is struck out, and keeps its messages. On the new one it has the same day and note, and can be moved again, even back. Each says where the other is, with a link for a reader who may see that pack.
+- The note goes with a session to another client's pack, and the trainer is told so first. A session can be moved off a disabled client's pack, but not onto one.
+- A move is refused if the session has changed since the trainer's screen was drawn. As with recording, it's also refused if a session has been added to the new pack since then, even if there's still room.
 - A void pack stays on both sides' pages, marked, with when it was voided, what was paid, and its sessions and messages. It adds to no total, and needs nobody's attention. It holds up no change of prices or currency, and goes on showing its own currency.
 - An invitation can't be withdrawn from someone who has a pack, even a void one. The trainer is told to disable them.
 - A late or out-of-date request never undoes a newer question or request to stop, or voids a pack whose figures or status have changed.
@@ -69,11 +79,11 @@ Each has the answer that the app gives today.
 - Enabling a disabled client starts the 72 hours afresh for their unconfirmed sessions, however old. Someone who is invited and hasn't yet accepted is treated like any enabled client.
 - Asking to stop only tells the trainer. The refund is fixed when she closes the pack. She pays it outside the app, and records that.
 - A closed pack is settled when nothing is owed and no payment is questioned, even if one is unconfirmed. Until then it needs the trainer's attention, whoever's turn it is.
-- The trainer's first page has the total that's owed on closed packs, apart from the refunds on open ones. A client who has a closed pack sees their own total, and their payments that are unconfirmed or questioned.
+- The trainer's first page has the total that's owed on closed packs, apart from the refunds on open ones. A client who has a closed pack sees their own total, and under one heading their payments that are unconfirmed or questioned.
 - A trainer who has a pack of her own sees the same totals as any trainer, with hers in them, and checks her payments on the pack's page.
 - A payment is above zero and at most what's still owed. Its day and note are limited like a session's, so it can be dated before the pack was closed. A disabled client can be paid.
 - A questioned payment counts until it's removed. A trainer can remove any payment, even a confirmed one, and its amount is then owed again.
 - A purchase takes nothing from a refund unless the trainer says so, and then no more than is owed or than its amount paid. That's drawn from the pack that closed earliest, and then the next. The new pack's refund starts from the whole amount paid.
 - Such a transfer can't be questioned or removed by itself. If the new pack is voided, it stays on both packs, struck out.
 - A payment, or a purchase that draws on a refund, is refused if anything has been paid, drawn or put back since the trainer's screen was drawn. She can check it and send it again.
-- A client is mailed when a session is recorded, a payment is recorded or removed, a question is answered or their pack is closed or voided. No mail has an amount. Trainers are mailed about each question and each request to stop, up to ten of each for one pack in 24 hours. Questions about its sessions and its payments share those ten. Any more are still saved and shown.
+- A client is mailed when a session is recorded, a payment is recorded or removed, a question is answered or their pack is closed or voided. A move is mailed only as a session that's recorded on the new pack. A purchase is mailed only if it draws on their refunds, once, with a link to the new pack. No mail has an amount. Trainers are mailed about each question and each request to stop, up to ten of each for one pack in 24 hours. Questions about its sessions and its payments share those ten. Any more are still saved and shown.
