@@ -19,6 +19,7 @@ pub table News | to: Role | subject: Str {
   voided       | :client  | "Your pack has been voided"
   paid         | :client  | "You have a refund payment to confirm"
   unpaid       | :client  | "A refund payment has been removed"
+  drawn        | :client  | "Money that you were owed has gone toward a new pack"
   questioned   | :trainer | "A client has a question about a session"
   disputed     | :trainer | "A client has a question about a payment"
   stopping     | :trainer | "A client has asked to stop"
@@ -64,7 +65,8 @@ pub fn tell(edit tx: Tx, news: News, edit opened: Opened) {
   queue_letters(edit tx, news, opened.id, opened.client_id)
 }
 
-fn queue_letters(edit tx: Tx, news: News, pack_id: Str, client_id: Str) {
+// This skips the daily limit, so news for the trainers has to go through `tell`.
+pub fn queue_letters(edit tx: Tx, news: News, pack_id: Str, client_id: Str) {
   recipients: List<Text> = match news.to {
     :client => [client_id]
     :trainer =>

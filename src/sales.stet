@@ -70,6 +70,7 @@ export mutation sell(
   id = tx.new_id()
   Drawing { pack_id: id, client_id, draws, is_void: false }.save(edit db, user)
   db.packs.insert(id, Private(client_id, Pack(Purchase { day, size, paid, prices, draws })))
+  if from_refunds > 0 { pack_mail.queue_letters(edit tx, :drawn, id, client_id) }
   id
 }
 

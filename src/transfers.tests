@@ -1,17 +1,18 @@
 import calls { ExportCall }
 import tasks
 import test_tabs { BrowserTab, css }
-import server/scenarios { becomes_true, kill, start }
+import server/scenarios { becomes_true, checkpoint, kill, start, wait }
 import ../share/price_list { PackSize, day, usual_offers }
 import ./disabling { set_disabled }
 import ./main { play, refusal }
 import ./owing { close_after, closed_gym, payout, totals }
+import ./pack_mail { mail_to }
 import ./packs { figures, punches }
 import ./payments { paying }
 import ./people { invited }
 import ./prices { trainer_with_prices }
 import ./sessions { recording }
-import ./sales { Gym, Sale, selling, voiding }
+import ./sales { Gym, Sale, open_newer_gym, selling, voiding }
 import ./packs
 
 // Sells the gym's client a pack, with some of what they're owed put toward it.
@@ -65,6 +66,35 @@ test "the pack that closed first is drawn on first, even if it was bought and re
     for pack in [newer, older] { close_after(pack, 0) }
     _ = gym.tess.send(drawing(gym, 100))
     expect [older, newer].map(it => it.summary().owed) == [270, 170]
+  })
+}
+
+// Ann's 5-pack has been closed at 30, and then her 10-pack at 420. Tess has paid 10 on each.
+pub fn partly_paid_packs() -> (Gym, Gym) {
+  ten = open_newer_gym()
+  five = ten.with_pack(selling(ten.ann_id, 5, 270))
+  close_after(five, 4)
+  close_after(ten, 1)
+  for pack in [five, ten] { pack.tess.send(paying(pack, 10)) }
+  (five, ten)
+}
+
+test "a purchase is mailed once if it draws on refunds, however many, and otherwise not at all"
+    with scenarios {
+  play(() => {
+    (five, ten) = partly_paid_packs()
+    wait(1m)
+    since = checkpoint()
+    bought = five.with_pack(drawing(five, 100, size: 5, paid: 270))
+    expect [five, ten].map(it => it.summary().owed) == [0, 330]
+
+    _ = five.tess.send(selling(five.ann_id, 5, 270))
+    expect refusal(five.tess, drawing(five, 331)) == "That's more than this client is owed."
+    wait(1m)
+    link = "https://app.example/packs/{bought.pack_id}"
+    expect mail_to("ann", since)
+      == ["Money that you were owed has gone toward a new pack.\n\n{link}"]
+    expect mail_to("tess", since).is_empty()
   })
 }
 
