@@ -59,7 +59,7 @@ fieldset[name=code] { display: contents }
 .refunds .figure { color: var(--foreground) }
 .closed-packs > li { flex-wrap: wrap }
 .closed-packs > li > div { flex-basis: 18rem }
-.card > .turn { margin-block: 0 }
+.card > :is(.turn, .which-pack) { margin-block: 0 }
 
 /* A pack's screen */
 .pack-columns { display: grid; grid-template-columns: minmax(0, 1fr); gap: 1rem; align-items: start }

@@ -12,6 +12,7 @@ import ./people { invited }
 import ./sales { Gym, open_newer_gym, voiding }
 import ./sessions { confirm_each, newest, recording, turns }
 import ./stopping { closing }
+import ./transfers { partly_paid_packs }
 
 pub fn paying(
   gym: Gym,
@@ -243,6 +244,21 @@ test "a trainer records two payments, and the client checks them on their first 
     expect ann.texts(css(".payments p")) == ["$200 paid on Feb 27, 2027"]
     ann.click("Confirm $200 paid on Feb 27")
     expect not ann.is_visible("Payments for you to check")
+  })
+}
+
+test "a client's first page has the payments of all their packs under one heading"
+    with scenarios, test_tabs {
+  play(() => {
+    (five, _) = partly_paid_packs()
+    tab = five.ann.open_tab("/")
+    expect tab.texts(css(".refunds :is(h3, .which-pack, .entry strong)")) == [
+      "Payments for you to check",
+      "10-session pack · Bought Feb 9, 2027 for $480",
+      "$10 paid on Mar 1, 2027",
+      "5-session pack · Bought Feb 1, 2027 for $270",
+      "$10 paid on Mar 1, 2027",
+    ]
   })
 }
 

@@ -42,15 +42,15 @@ view MyPacks(mine: List<Summary>) {
 
 view MyRefunds(closed: List<Summary>) {
   currency = closed.first()?.currency else return
+  to_check = closed.filter(pack => pack.unconfirmed_payments + pack.questioned_payments > 0)
 
   <section class="card stack refunds">
     <hgroup>
       <h2>"Refunds owed to you"</h2>
       <p class="figure">{cash(closed.sum(pack => pack.owed), currency)}</p>
     </hgroup>
-    for pack in closed if pack.unconfirmed_payments + pack.questioned_payments > 0 {
-      <PaymentsToCheck pack={pack}/>
-    }
+    if not to_check.is_empty() { <h3>"Payments for you to check"</h3> }
+    for pack in to_check { <PaymentsToCheck pack={pack}/> }
   </section>
 }
 
@@ -60,10 +60,10 @@ view PaymentsToCheck(pack: Summary) {
   recorded = @loaded else return
   unsettled = recorded.filter(payment => payment.entry.status is :unconfirmed | :questioned)
 
-  <hgroup>
-    <h3>"Payments for you to check"</h3>
-    <p><a href="/packs/{pack.id}">{title_of(pack)}</a> " · {purchase_line(pack)}"</p>
-  </hgroup>
+  <p class="muted which-pack">
+    <a href="/packs/{pack.id}">{title_of(pack)}</a>
+    " · {purchase_line(pack)}"
+  </p>
   if pack.turn is not none { <p class="muted turn">{turn_line(pack)}</p> }
   <PaymentList payments={unsettled} pack={pack}/>
 }
