@@ -6,6 +6,7 @@ import server/two_worlds
 import ../share/price_list { usual_offers }
 import ./account { joined, signed_in }
 import ./main { play }
+import ./moves { moving }
 import ./owing { close_after, closed_gym }
 import ./payments { last_payment, paying }
 import ./people { id_of, invited }
@@ -25,7 +26,8 @@ test "each route keeps users apart" with scenarios {
     :shared("/_calls/account/join"),
     :shared("/_calls/reset/*"),
     :shared("/_calls/prices/current"),
-    :untested("/_calls/payments/*"),  // The next test has these two.
+    :untested("/_calls/moves/*"),  // The next two tests have these three.
+    :untested("/_calls/payments/*"),
     :untested("/_calls/transfers/*"),
   ])
 }
@@ -36,6 +38,7 @@ test "each route keeps users apart once they're owed a refund" with scenarios {
   access_test.run(play_with_prices, set_up_refunds, [
     :shared("/_calls/prices/current"),
     :untested("/_calls/account/*"),
+    :untested("/_calls/moves/*"),
     :untested("/_calls/people/*"),
     :untested("/_calls/prices/publish"),
     :untested("/_calls/reset/*"),
@@ -44,7 +47,23 @@ test "each route keeps users apart once they're owed a refund" with scenarios {
   ])
 }
 
-// The test above lets a `:shared` route send anything. This one plays a scene twice, changing only
+// A move only works once too, so it has a set-up in which it comes last.
+test "each route keeps users apart once a session has been moved" with scenarios {
+  set_time_limit(5m)
+  access_test.run(play_with_prices, set_up_move, [
+    :untested("/_calls/account/*"),
+    :untested("/_calls/payments/*"),
+    :untested("/_calls/people/*"),
+    :untested("/_calls/prices/*"),
+    :untested("/_calls/reset/*"),
+    :untested("/_calls/sales/*"),
+    :untested("/_calls/sessions/*"),
+    :untested("/_calls/stopping/*"),
+    :untested("/_calls/transfers/*"),
+  ])
+}
+
+// The tests above let a `:shared` route send anything. This one plays a scene twice, changing only
 // a secret, and fails if any route then sends an outsider something different.
 test "only a trainer can tell what a client's email address is" with scenarios {
   set_time_limit(5m)
@@ -93,6 +112,7 @@ test "no request breaks a rule or crashes" (seed: request_search.Seed) with scen
 }
 
 const only_for_trainers: List<Text> = [
+  "/_calls/moves/move",
   "/_calls/packs/of_client",
   "/_calls/payments/answer",
   "/_calls/payments/record",
@@ -152,11 +172,23 @@ fn set_up_refunds(name: Str) -> Customer {
   customer
 }
 
-// This isn't part of the set-up above, since the test could then make no payment of its own.
+fn set_up_move(name: Str) -> Customer {
+  (user, tess) = (joined(name), signed_in("tess"))
+  send_move(tess, user, name)
+  Customer { people: [user], staff: [tess], staff_only: only_for_trainers }
+}
+
+fn send_move(tess: TestClient, client: TestClient, name: Str) {
+  (wrong, right) = (with_question(tess, client, name), with_question(tess, client, name))
+  tess.send(moving(wrong, right))
+}
+
+// This isn't part of `set_up_refunds`, since the test could then make no payment of its own.
 fn set_up_transfer(name: Str) -> Customer {
   (customer, tess) = (set_up_refunds(name), signed_in("tess"))
   gym = Gym { tess, ann: customer.people[0], ann_id: id_of(tess, name), pack_id: "" }
   _ = tess.send(drawing(gym, 300))
+  send_move(tess, gym.ann, name)
   customer
 }
 

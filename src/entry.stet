@@ -17,6 +17,9 @@ pub data Message { author: Role, text: MessageText, at: Moment }
 
 pub type Status = unconfirmed | confirmed | questioned | removed
 
+// Where a session is saved.
+pub data Place { pack_id: Text, position: Int }
+
 pub data Entry {
   day: time.Date,
   note: Note,
@@ -27,6 +30,10 @@ pub data Entry {
 
   // Whether the trainer has answered since the client last asked. Nor did they save this.
   is_answered: Bool? = none,
+
+  // A move removes a session from one pack and records it on another. Each names the other.
+  moved_from: Place? = none,
+  moved_to: Place? = none,
 }
 
 pub fn Entry.awaits_answer(self) -> Bool {

@@ -11,7 +11,7 @@ import ./closing { Closing }
 import ./pack_mail { Alert }
 import ./pack_rules
 import ./roles { Role }
-import ./entry { Decision, Note, Entry }
+import ./entry { Decision, Note, Entry, Place }
 
 // `prices` is a copy of the list that was in force on `day`.
 pub data Purchase {
@@ -113,11 +113,11 @@ pub fn Pack.check_bought_by(self, day: time.Date) {
   }
 }
 
-pub fn Pack.record(edit self, day: time.Date, note: Note, at: Moment) {
+pub fn Pack.record(edit self, day: time.Date, note: Note, at: Moment, moved_from: Place? = none) {
   claim succeeds
     == (pack_rules.is_open(old self) and old @used() < @purchase.size and day >= @purchase.day)
   claim if succeeds {
-    @sessions == old @sessions + [Entry { day, note, recorded_at: at }]
+    @sessions == old @sessions + [Entry { day, note, recorded_at: at, moved_from }]
   }
 
   claim pack_rules.is_part_of(:trainer, old self, self) and pack_rules.keeps_history(old self, self)
@@ -128,7 +128,7 @@ pub fn Pack.record(edit self, day: time.Date, note: Note, at: Moment) {
   @check_bought_by(day)
 
   // allow(slow-guard): It counts one pack's sessions.
-  self = Pack { ..self, sessions: @sessions + [Entry { day, note, recorded_at: at }] }
+  self = Pack { ..self, sessions: @sessions + [Entry { day, note, recorded_at: at, moved_from }] }
 }
 
 pub fn Pack.decide(edit self, position: Int, decision: Decision, at: Moment) {
@@ -147,6 +147,14 @@ pub fn Pack.decide(edit self, position: Int, decision: Decision, at: Moment) {
   claim identical(self, Pack { ..old self, sessions: @sessions })
 
   @sessions[position].apply(:session, decision, at)
+}
+
+// Removes a session, and notes where it has gone.
+pub fn Pack.move_out(edit self, position: Int, to: Place, at: Moment) {
+  proved require 0 <= position < @sessions.size
+
+  @decide(position, :remove, at)
+  @sessions[position].moved_to = to
 }
 
 spec fn differ_only_at(was: [Entry], now: [Entry], position: Int) -> Bool {

@@ -3,6 +3,7 @@ import server/backend
 import server/http
 import ./account
 import ./account_mail
+import ./moves
 import ./pack_mail
 import ./packs
 import ./payments
@@ -25,6 +26,7 @@ pub fn config() -> http.Config {
 // A file's add_routes serves its queries and mutations.
 pub fn add(edit router: backend.Router) {
   account.add_routes(edit router)
+  moves.add_routes(edit router)
   packs.add_routes(edit router)
   payments.add_routes(edit router)
   people.add_routes(edit router)

@@ -26,6 +26,10 @@ pub fn open_newer_gym() -> Gym {
 
 pub fn Gym.summary(self) -> Summary { @tess.send(Server.packs.detail(@pack_id)).summary }
 
+pub fn Gym.with_pack(self, sale: ExportCall<Text>) -> Gym {
+  Gym { ..self, pack_id: @tess.send(sale) }
+}
+
 pub fn voiding(gym: Gym) -> ExportCall<()> { Server.sales.void(Seen.of(gym.summary())) }
 
 pub fn selling(

@@ -2,12 +2,12 @@
 import calls { Seen }
 import time
 import server/backend { Tx, User }
-import ./access
+import ./access { Opened }
 import ./account
 import ./dates
 import ./pack_mail
 import ./roles { Role }
-import ./entry { Decision, Note, Entry }
+import ./entry { Decision, Note, Entry, Place }
 import ./state { State }
 
 pub type MessageText = entry.MessageText
@@ -73,6 +73,19 @@ export mutation record(
   }
 
   var opened = access.to_change(db, user, pack_id, :trainer)
+  add(edit tx, edit opened, recorded, day, note)
+  opened.save(edit db)
+}
+
+// All that recording a session checks and does, short of saving the pack.
+pub fn add(
+  edit tx: Tx,
+  edit opened: Opened,
+  recorded: Seen<Int>,
+  day: time.Date,
+  note: Note,
+  moved_from: Place? = none,
+) {
   if account.is_disabled(tx, opened.client_id) {
     fail account.disabled("couldn't question a session")
   }
@@ -82,9 +95,8 @@ export mutation record(
     message: "A session has just been added to this pack. Check that it isn't this one.",
   )
   dates.check_not_future(day, tx.now, "day")
-  opened.pack.record(day, note, tx.now)
+  opened.pack.record(day, note, tx.now, moved_from)
   pack_mail.tell(edit tx, :recorded, edit opened)
-  opened.save(edit db)
 }
 
 export mutation confirm(user: User, edit db: State, edit tx: Tx, seen: Seen<ShownEntry>) {

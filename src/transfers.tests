@@ -27,8 +27,6 @@ pub fn drawing(
   Server.sales.sell(Seen.of(usual_offers()), Seen.of(movements), sale)
 }
 
-fn Gym.with_pack(self, sale: ExportCall<Text>) -> Gym { Gym { ..self, pack_id: @tess.send(sale) } }
-
 fn pack_count(gym: Gym) -> Int { gym.tess.send(Server.packs.list()).size }
 
 test "a purchase draws on one refund and then the next, and voiding it gives them back"

@@ -1,0 +1,228 @@
+import calls { ExportCall }
+import tasks
+import server/scenarios { checkpoint, kill, start, wait }
+import ../share/money { Money }
+import ../share/price_list { day }
+import ./disabling { set_disabled }
+import ./main { play, refusal }
+import ./owing { close_after }
+import ./pack_mail { mail_to }
+import ./packs { Summary }
+import ./people { invited }
+import ./prices { trainer_with_prices }
+import ./sales { Gym, selling, voiding }
+import ./sessions { confirm_each, newest, recording }
+import ./stopping { closing }
+
+// Ann's 5-pack has four confirmed sessions, and her 10-pack has yesterday's, which is "Legs".
+fn two_packs() -> (Gym, Gym) {
+  (tess, (ann, ann_id)) = (trainer_with_prices(), invited("Ann"))
+  five = Gym { tess, ann, ann_id, pack_id: tess.send(selling(ann_id, 5, 270, "2027-01-30")) }
+  for _ in 0..4 { tess.send(recording(five, "2027-02-19")) }
+  confirm_each(five)
+  ten = five.with_pack(selling(ann_id, 10, 480, "2027-02-24"))
+  tess.send(recording(ten, "2027-02-28", "Legs"))
+  (five, ten)
+}
+
+// Another client's unused 5-pack.
+fn bos_pack(gym: Gym) -> Gym {
+  (bo, bo_id) = invited("Bo")
+  Gym { ..gym, ann: bo, ann_id: bo_id }.with_pack(selling(bo_id, 5, 270))
+}
+
+pub fn listed(gym: Gym) -> List<ShownEntry> { gym.tess.send(Server.sessions.list(gym.pack_id)) }
+
+// Moves one pack's newest session to the other.
+pub fn moving(from: Gym, to: Gym) -> ExportCall<()> { moving_one(listed(from)[0], to) }
+
+pub fn moving_one(session: ShownEntry, to: Gym) -> ExportCall<()> {
+  Server.moves.move(Seen.of(session), to.pack_id, Seen.of(to.summary().recorded))
+}
+
+// The sessions that are left, and the refund.
+fn standing(gym: Gym) -> (Int, Money) { (gym.summary().left, gym.summary().refund) }
+
+fn contents(packs: [Gym]) -> List<(Summary, List<ShownEntry>)> {
+  packs.map(it => (it.summary(), listed(it)))
+}
+
+test "a moved session is struck out on one pack, counts on the other, and is mailed once"
+    with scenarios {
+  play(() => {
+    (five, ten) = two_packs()
+    wait(1m)
+    since = checkpoint()
+    five.tess.send(moving(ten, five))
+    expect standing(five) == (0, 0) and standing(ten) == (10, 480)
+    expect [ten, five].map(it => newest(it).value).map(it => (it.day, it.note, it.status))
+      == [(day("2027-02-28"), "Legs", :removed), (day("2027-02-28"), "Legs", :unconfirmed)]
+
+    wait(1m)
+    expect mail_to("ann", since)
+      == ["You have a session to confirm.\n\nhttps://app.example/packs/{five.pack_id}"]
+    expect mail_to("tess", since).is_empty()
+  })
+}
+
+test "a session that was confirmed has a fresh 72 hours once it's moved" with scenarios {
+  play(() => {
+    (five, ten) = two_packs()
+    confirm_each(ten)
+    wait(96h)
+    five.tess.send(moving(ten, five))
+    expect newest(five).value.status is :unconfirmed
+    wait(71h)
+    expect refusal(five.tess, closing(five)).starts_with("This pack can't be closed yet.")
+    wait(1h)
+    five.tess.send(closing(five))
+    expect five.summary().stage is :closed and five.summary().refund == 0
+  })
+}
+
+test "a move ends a question and leaves its messages, and outlasts voiding the old pack"
+    with scenarios {
+  play(() => {
+    (five, ten) = two_packs()
+    ten.ann.send(Server.sessions.question(newest(ten), "That belongs on my old pack."))
+    five.tess.send(moving(ten, five))
+    expect [five, ten].all(it => it.summary().questioned == 0 and it.summary().turn is none)
+    expect newest(ten).value.messages.map(it => it.text) == ["That belongs on my old pack."]
+    expect newest(five).value.messages.is_empty()
+
+    ten.tess.send(voiding(ten))
+    expect standing(five) == (0, 0)
+  })
+}
+
+test "a session can be moved back, but one that's struck out can't be moved" with scenarios {
+  play(() => {
+    (five, ten) = two_packs()
+    first_move = moving(ten, five)
+    five.tess.send(first_move)
+    five.tess.send(moving(five, ten))
+    if each(true, false) {
+      kill()
+      start([])
+    }
+
+    expect five.tess.send(first_move) fails e and e.code == "changed_elsewhere"
+    for call in [moving(five, ten), moving_one(listed(ten)[1], five)] {
+      expect refusal(five.tess, call) == "This session has been removed, so it doesn't count."
+    }
+
+    expect standing(five) == (1, 30) and standing(ten) == (9, 420)
+    expect listed(ten).map(it => (it.note, it.status))
+      == [("Legs", :unconfirmed), ("Legs", :removed)]
+  })
+}
+
+// Returns the reason, once it has checked that nothing was changed or mailed.
+fn refused(sender: scenarios.TestClient, call: ExportCall<()>, packs: [Gym]) -> Text {
+  wait(1m)
+  (before, since) = (contents(packs), checkpoint())
+  reason = refusal(sender, call)
+  wait(1m)
+  expect contents(packs) == before and mail_to("ann", since).is_empty()
+  reason
+}
+
+test "a move that can't be right is refused with the reason, and changes neither pack"
+    with scenarios {
+  play(() => {
+    (five, ten) = two_packs()
+    (tess, both) = (five.tess, [five, ten])
+    expect refused(tess, moving(five, ten), both) == "That's before the pack was bought."
+    expect refused(tess, moving(ten, ten), both) == "The session is already on that pack."
+    expect refused(five.ann, moving(ten, five), both) == "Only this pack's trainer can do that."
+    expect refused(bos_pack(five).ann, moving(ten, five), both) == "That pack can't be found."
+    to_nowhere = Server.moves.move(newest(ten), "no-such-pack", Seen.of(0))
+    expect refused(tess, to_nowhere, both) == "That pack can't be found."
+
+    set_disabled(five, true)
+    expect refused(tess, moving(ten, five), both)
+      == "This client's account is disabled, so they couldn't question a session. Enable it first."
+    set_disabled(five, false)
+    tess.send(recording(five))
+    expect refused(tess, moving(ten, five), both) == "This pack has no sessions left."
+  })
+}
+
+test "a session isn't moved to or from a closed pack, or to a void one" with scenarios {
+  play(() => {
+    (five, ten) = two_packs()
+    (tess, mistake) = (five.tess, five.with_pack(selling(five.ann_id, 5, 270)))
+    tess.send(voiding(mistake))
+    expect refused(tess, moving(ten, mistake), [ten, mistake])
+      == "This pack is void, so it can't change."
+    close_after(each(five, ten), 0)
+    expect refused(tess, moving(ten, five), [five, ten])
+      == "This pack has been closed, so it can't change."
+  })
+}
+
+test "a session can leave a disabled client for another, who alone is mailed" with scenarios {
+  play(() => {
+    (_, ten) = two_packs()
+    his = bos_pack(ten)
+    set_disabled(ten, each(true, false))
+    wait(1m)
+    since = checkpoint()
+    ten.tess.send(moving(ten, his))
+    wait(1m)
+    expect standing(ten) == (10, 480) and standing(his) == (4, 210)
+    expect mail_to("ann", since).is_empty() and mail_to("bo", since).size == 1
+  })
+}
+
+test "a trainer moves no session to or from a pack of her own" with scenarios {
+  play(() => {
+    (_, ten) = two_packs()
+    his = bos_pack(ten)
+    ten.tess.send(recording(his, "2027-02-28"))
+    ten.tess.send(Server.people.set_role(his.ann_id, :trainer))
+    for call in [moving(ten, his), moving(his, ten)] {
+      expect refused(his.ann, call, [ten, his]) == "Only this pack's trainer can do that."
+    }
+  })
+}
+
+test "of a move and a session that race for one pack, exactly one is saved" with scenarios {
+  play(() => {
+    ((five, ten), (other, _)) = (two_packs(), invited("Una", :trainer))
+
+    // Where there's room for both, they may still be the same session.
+    to = each(five, five.with_pack(selling(five.ann_id, 5, 270)))
+    (move, record, used) = (moving(ten, to), recording(to), to.summary().used)
+    replies = simulate(only: [], () => tasks.map_index(2, i => {
+      if i == 0 { five.tess.post_call(move) } else { other.post_call(record) }
+    }))
+
+    expect replies.count(reply => reply.status() == 200) == 1 and to.summary().used == used + 1
+    expect ten.summary().used == if replies[0].status() == 200 { 0 } else { 1 }
+  })
+}
+
+test "of two moves that race for one session, exactly one is saved" with scenarios {
+  play(() => {
+    ((five, ten), (other, _)) = (two_packs(), invited("Una", :trainer))
+    his = bos_pack(ten)
+    racers = [(five.tess, moving(ten, five)), (other, moving(ten, his))]
+    replies = simulate(only: [], () => tasks.map_index(2, i => racers[i].0.post_call(racers[i].1)))
+    expect replies.count(reply => reply.status() == 200) == 1
+    expect [ten, five, his].map(it => it.summary().used)
+      == if replies[0].status() == 200 { [0, 5, 0] } else { [0, 4, 1] }
+  })
+}
+
+test "a move changes both packs or neither, even if the server crashes or its disk fails"
+    with scenarios {
+  play(() => {
+    (five, ten) = two_packs()
+    (same_sender, call) = (five.tess.with_header("idempotency-key", "first"), moving(ten, five))
+    _ = simulate(() => same_sender.post_call(call))
+    expect five.summary().used + ten.summary().used == 5
+    same_sender.send(call)
+    expect (five.summary().recorded, five.summary().used, ten.summary().used) == (5, 5, 0)
+  })
+}
