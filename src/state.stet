@@ -9,6 +9,7 @@ import ../share/money { Currency }
 import ../share/price_list { PriceList }
 import ./closing { Closing, Transfer }
 import ./closing_rules
+import ./entry { Entry, Place }
 import ./pack { Pack }
 import ./pack_rules
 import ./price_rules { Numbered }
@@ -316,6 +317,21 @@ pub State is saved_state.Stored {
       }),
     )
     proved require kept_transfers
+
+    kept_moves = tx.keeps_rule(
+      "a move changes both of its packs, and where a session was moved is never rewritten",
+      packs.all_changes(before.packs, (pack_id, was, now) => {
+        (earlier, later) = (sessions_in(was), sessions_in(now))
+        every position, it in later {
+          here = Place { pack_id, position }
+          (it.moved_to == earlier.get(position)?.moved_to
+              or (it.moved_to is some(to) and is_move(before, after, here, to)))
+            and (it.moved_from == earlier.get(position)?.moved_from
+              or (it.moved_from is some(from) and is_move(before, after, from, here)))
+        }
+      }),
+    )
+    proved require kept_moves
   }
 }
 
@@ -345,6 +361,26 @@ fn State.are_linked(self, source_id: Str, pack_id: Str) -> Bool {
     and inside(source).closing?.transfers.get(pack_id)
       == Transfer { amount, is_void: pack.voiding is not none }
 }
+
+// Whether a session that counted has just been struck out, and recorded afresh on another pack.
+fn is_move(before: State, after: State, from: Place, to: Place) -> Bool {
+  was = before.session_at(from) else return false
+  (some(struck), some(added)) = (after.session_at(from), after.session_at(to)) else return false
+  from.pack_id != to.pack_id
+    and was.status != :removed
+    and was.moved_to is none
+    and struck.status == :removed
+    and struck.moved_to == to
+    and before.session_at(to) is none
+    and (added.day, added.note, added.status) == (was.day, was.note, :unconfirmed)
+    and added.moved_from == from
+}
+
+fn State.session_at(self, place: Place) -> Entry? {
+  sessions_in(@packs.get(place.pack_id)).get(place.position)
+}
+
+fn sessions_in(row: PackRow?) -> List<Entry> { inside(row else return []).sessions }
 
 // Tests each pack that a change has edited, as it was and as it is now.
 fn all_edits(before: State, after: State, rule: fn(PackRow, PackRow) -> Bool) -> Bool {
