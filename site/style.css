@@ -88,7 +88,7 @@ fieldset[name=code] { display: contents }
 .entry > :is(.message, form) { grid-column: 1 / -1 }
 .entry-heading { display: flex; flex-wrap: wrap; gap: 0.1rem 0.75rem }
 .entry-heading > * { margin: 0 }
-.entry-heading > .status { width: 100%; color: var(--muted-foreground) }
+.entry-heading > :is(.status, .moved) { width: 100%; color: var(--muted-foreground) }
 .entry.removed .entry-heading p { color: var(--muted-foreground); text-decoration: line-through }
 .entry-buttons { gap: 0.35rem }
 .message { justify-self: start; max-width: 40rem; padding: 0.5rem 0.8rem; border-radius: 0.8rem; background: var(--muted); white-space: pre-line }

@@ -1,7 +1,7 @@
 import calls { Seen }
 import server/access_test { Customer }
 import server/request_search
-import server/scenarios { TestClient, anonymous }
+import server/scenarios { Reply, TestClient, anonymous }
 import server/two_worlds
 import ../share/price_list { usual_offers }
 import ./account { joined, signed_in }
@@ -104,6 +104,28 @@ test "nothing that Bo reads or does tells him about Ann's payments" with scenari
       gym.ann.post_call(Server.payments.question(last_payment(gym), "It bounced."))
     })
   })
+}
+
+test "a session that's moved to or from Bo's pack doesn't tell him whose the other is"
+    with scenarios {
+  set_time_limit(5m)
+  two_worlds.run(play, worlds => {
+    (gym, (bo, bo_id), (_, cy_id)) = (open_gym(), invited("Bo"), invited("Cy"))
+    his = gym.with_pack(selling(bo_id, 5, 270))
+    cys = gym.with_pack(selling(cy_id, 20, 777, bought: "2027-02-02"))
+    for pack in [gym, cys] { gym.tess.send(recording(pack)) }
+    _ = worlds.secretly_either(
+      owner: gym.tess,
+      outsiders: [bo, anonymous()],
+      () => there_and_back(gym, his),
+      () => there_and_back(cys, his),
+    )
+  })
+}
+
+fn there_and_back(from: Gym, to: Gym) -> Reply {
+  from.tess.send(moving(from, to))
+  from.tess.post_call(moving(to, from))
 }
 
 test "no request breaks a rule or crashes" (seed: request_search.Seed) with scenarios {

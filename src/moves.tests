@@ -1,13 +1,14 @@
 import calls { ExportCall }
 import tasks
-import server/scenarios { checkpoint, kill, start, wait }
+import test_tabs { BrowserTab, css }
+import server/scenarios { TestClient, checkpoint, kill, start, wait }
 import ../share/money { Money }
 import ../share/price_list { day }
 import ./disabling { set_disabled }
 import ./main { play, refusal }
 import ./owing { close_after }
 import ./pack_mail { mail_to }
-import ./packs { Summary }
+import ./packs { Summary, figures }
 import ./people { invited }
 import ./prices { trainer_with_prices }
 import ./sales { Gym, selling, voiding }
@@ -47,6 +48,17 @@ fn contents(packs: [Gym]) -> List<(Summary, List<ShownEntry>)> {
   packs.map(it => (it.summary(), listed(it)))
 }
 
+const legs = "Sun, Feb 28, 2027 | Legs"
+const the_five = "5-session pack of Jan 30, 2027"
+const the_ten = "10-session pack of Feb 24, 2027"
+
+// What the page says about each session.
+fn rows(tab: BrowserTab) -> List<Text> {
+  List.filled_by(tab.count(css(".entry")), i => {
+    tab.texts(css(".entry:nth-child({i + 1}) .entry-heading > *")).join(" | ")
+  })
+}
+
 test "a moved session is struck out on one pack, counts on the other, and is mailed once"
     with scenarios {
   play(() => {
@@ -81,7 +93,7 @@ test "a session that was confirmed has a fresh 72 hours once it's moved" with sc
 }
 
 test "a move ends a question and leaves its messages, and outlasts voiding the old pack"
-    with scenarios {
+    with scenarios, test_tabs {
   play(() => {
     (five, ten) = two_packs()
     ten.ann.send(Server.sessions.question(newest(ten), "That belongs on my old pack."))
@@ -92,10 +104,15 @@ test "a move ends a question and leaves its messages, and outlasts voiding the o
 
     ten.tess.send(voiding(ten))
     expect standing(five) == (0, 0)
+    tab = five.ann.open_tab("/packs/{five.pack_id}")
+    expect rows(tab)[0] == "{legs} | Not confirmed | Moved from {the_ten}"
+    tab.click(the_ten)
+    expect tab.is_visible("Void") and tab.is_visible("That belongs on my old pack.")
   })
 }
 
-test "a session can be moved back, but one that's struck out can't be moved" with scenarios {
+test "a session can be moved back, but one that's struck out can't be moved"
+    with scenarios, test_tabs {
   play(() => {
     (five, ten) = two_packs()
     first_move = moving(ten, five)
@@ -112,13 +129,17 @@ test "a session can be moved back, but one that's struck out can't be moved" wit
     }
 
     expect standing(five) == (1, 30) and standing(ten) == (9, 420)
-    expect listed(ten).map(it => (it.note, it.status))
-      == [("Legs", :unconfirmed), ("Legs", :removed)]
+    expect rows(ten.ann.open_tab("/packs/{ten.pack_id}")) == [
+      "{legs} | Not confirmed | Moved from {the_five}",
+      "{legs} | Removed, not charged here | Moved to {the_five}",
+    ]
+    expect rows(five.ann.open_tab("/packs/{five.pack_id}"))[0]
+      == "{legs} | Removed, not charged here | Moved from {the_ten} | Moved to {the_ten}"
   })
 }
 
 // Returns the reason, once it has checked that nothing was changed or mailed.
-fn refused(sender: scenarios.TestClient, call: ExportCall<()>, packs: [Gym]) -> Text {
+fn refused(sender: TestClient, call: ExportCall<()>, packs: [Gym]) -> Text {
   wait(1m)
   (before, since) = (contents(packs), checkpoint())
   reason = refusal(sender, call)
@@ -224,5 +245,45 @@ test "a move changes both packs or neither, even if the server crashes or its di
     expect five.summary().used + ten.summary().used == 5
     same_sender.send(call)
     expect (five.summary().recorded, five.summary().used, ten.summary().used) == (5, 5, 0)
+  })
+}
+
+// ## Through the page
+
+test "the two packs link to each other, and the client's first page says where it came from"
+    with scenarios, test_tabs {
+  play(() => {
+    (five, ten) = two_packs()
+    expect figures(five.tess.open_tab("/"))[2] == "$450"
+    five.tess.send(moving(ten, five))
+    expect figures(five.tess.open_tab("/"))[2] == "$480"
+
+    tab = each(five.ann, five.tess).open_tab("/packs/{ten.pack_id}")
+    expect rows(tab) == ["{legs} | Removed, not charged here | Moved to {the_five}"]
+    expect figures(tab) == ["10 of 10", "$480"] and tab.count(css(".entry.removed")) == 1
+    tab.click(the_five)
+    arrived = "{legs} | Not confirmed | Moved from {the_ten}"
+    expect rows(tab)[..2] == [arrived, "Fri, Feb 19, 2027 | Confirmed"]
+    expect figures(tab) == ["0 of 5", "$0"]
+    tab.click(the_ten)
+    expect tab.address() == "/packs/{ten.pack_id}"
+    expect rows(five.ann.open_tab("/")) == [arrived]
+  })
+}
+
+test "a move between two clients can only be followed by a trainer" with scenarios, test_tabs {
+  play(() => {
+    (_, ten) = two_packs()
+    his = bos_pack(ten)
+    ten.tess.send(moving(ten, his))
+    (anns, bos) = (ten.ann.open_tab("/packs/{ten.pack_id}"), his.ann.open_tab("/"))
+    expect rows(anns) == ["{legs} | Removed, not charged here | Moved to another client's pack"]
+    expect rows(bos) == ["{legs} | Not confirmed | Moved from another client's pack"]
+    expect [anns, bos].all(tab => tab.count(css(".entry a")) == 0)
+    expect refusal(his.ann, Server.moves.trails(ten.pack_id)) == "That pack can't be found."
+
+    tab = ten.tess.open_tab("/packs/{ten.pack_id}")
+    tab.click("Bo's 5-session pack of Feb 1, 2027")
+    expect rows(tab) == ["{legs} | Not confirmed | Moved from Ann's {the_ten}"]
   })
 }

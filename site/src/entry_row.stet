@@ -13,6 +13,7 @@ table look_of(status: Status) -> (Str, Literal) {
 }
 
 // `name` tells its buttons from those of other rows. `if_removed` says what removing it has done.
+// `details` is drawn under its status.
 pub view EntryRow(
   entry: ShownEntry,
   pack: Summary,
@@ -24,6 +25,7 @@ pub view EntryRow(
   on.question: MessageText?,
   on.answer: MessageText,
   on.remove,
+  details: view(),
 ) {
   live may_change = not is_locked and entry.status is not :removed
   var is_writing = false
@@ -46,7 +48,7 @@ pub view EntryRow(
   }
 
   <li class="entry {entry.status.name}" tabindex="-1">
-    <EntryHeading entry={entry} title={title} if_removed={if_removed}/>
+    <EntryHeading entry={entry} title={title} if_removed={if_removed}>details()</EntryHeading>
     if @may_change and not @is_writing {
       <EntryButtons
         status={entry.status}
@@ -72,7 +74,7 @@ pub view EntryRow(
   </li>
 }
 
-view EntryHeading(entry: ShownEntry, title: Str, if_removed: Str) {
+view EntryHeading(entry: ShownEntry, title: Str, if_removed: Str, children: view()) {
   (label, tone) = look_of(entry.status)
 
   <div class="entry-heading">
@@ -81,6 +83,7 @@ view EntryHeading(entry: ShownEntry, title: Str, if_removed: Str) {
     <small class="status {tone}">
       if entry.status is :removed { "{label}, {if_removed}" } else { "{label}" }
     </small>
+    children()
   </div>
 }
 

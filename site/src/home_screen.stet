@@ -1,5 +1,6 @@
 // The first screen, which for a client has their own packs.
 import ../../src/account
+import ../../src/moves
 import ../../src/packs { Summary }
 import ../../src/payments
 import ../../src/prices
@@ -70,11 +71,13 @@ view PaymentsToCheck(pack: Summary) {
 
 view SessionsToCheck(pack: Summary) {
   live loaded = Server.sessions.list(pack.id)
+  live loaded_trails = Server.moves.trails(pack.id)
 
   recorded = @loaded else return
+  trails = @loaded_trails else return
   unsettled = recorded.filter(session => session.status is :unconfirmed | :questioned)
 
   <h3>"For you to check"</h3>
   if pack.turn is not none { <p class="muted turn">{turn_line(pack)}</p> }
-  <SessionList sessions={unsettled} pack={pack}/>
+  <SessionList sessions={unsettled} trails={trails} pack={pack}/>
 }

@@ -1,5 +1,6 @@
 // The pieces that show a pack at a glance.
 import locale
+import time
 import ../../src/packs { Settlement, Stage, Summary }
 import ./closing_wait { WaitNotice }
 import ./formats { cash }
@@ -10,6 +11,11 @@ pub fn title_of(pack: Summary) -> Text { title_for(pack.size) }
 
 pub fn title_for(size: Int) -> Text {
   if size == 1 { "Single session" } else { "{size}-session pack" }
+}
+
+// How a link from another pack names one.
+pub fn dated_title(size: Int, bought: time.Date) -> Text {
+  "{title_for(size)} of {locale.date(bought)}"
 }
 
 // Who should speak next about a pack's open questions.

@@ -1,4 +1,5 @@
 // One pack. Its client and the trainer see the same figures, with different buttons.
+import ../../src/moves { Trail }
 import ../../src/packs { Summary }
 import ../../src/payments
 import ../../src/sessions { ShownEntry }
@@ -18,6 +19,7 @@ import ./transfer_lines { PaidFrom }
 view PackScreen(id: Text) at "/packs/{id}" in Shell {
   live detail = await Server.packs.detail(id)
   live recorded = await Server.sessions.list(id)
+  live trails = await Server.moves.trails(id)
   live paid = await Server.payments.list(id)
   live links = await Server.transfers.links(id)
   live pack = @detail.summary
@@ -52,7 +54,7 @@ view PackScreen(id: Text) at "/packs/{id}" in Shell {
   if is_open(@pack) { <WaitNotice pack={@pack}/> }
   if @pack.stage is :void {
     <PaidFrom pack={@pack} drawn={@links.drawn}/>
-    <Sessions recorded={@recorded} pack={@pack}/>
+    <Sessions recorded={@recorded} trails={@trails} pack={@pack}/>
   } else {
     <Standing pack={@pack}/>
     <div class="pack-columns">
@@ -60,7 +62,7 @@ view PackScreen(id: Text) at "/packs/{id}" in Shell {
         if @pack.stage is :closed {
           <Payout pack={@pack} payments={@paid} sent={@links.sent}/>
         }
-        <Sessions recorded={@recorded} pack={@pack}/>
+        <Sessions recorded={@recorded} trails={@trails} pack={@pack}/>
       </div>
       <div class="stack">
         <PaidFrom pack={@pack} drawn={@links.drawn}/>
@@ -71,10 +73,10 @@ view PackScreen(id: Text) at "/packs/{id}" in Shell {
   }
 }
 
-view Sessions(recorded: List<ShownEntry>, pack: Summary) {
+view Sessions(recorded: List<ShownEntry>, trails: List<Trail>, pack: Summary) {
   <section class="card stack">
     <h2>"Sessions"</h2>
     if recorded.is_empty() { <p class="empty">"No sessions have been recorded."</p> }
-    <SessionList sessions={recorded} pack={pack}/>
+    <SessionList sessions={recorded} trails={trails} pack={pack}/>
   </section>
 }

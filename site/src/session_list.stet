@@ -2,20 +2,21 @@
 import calls
 import locale
 import widgets/dialog
+import ../../src/moves { End, Trail }
 import ../../src/packs { Summary }
 import ../../src/sessions { ShownEntry }
 import ./entry_row { EntryRow }
-import ./pack_parts { is_open }
+import ./pack_parts { dated_title, is_open }
 
-pub view SessionList(sessions: List<ShownEntry>, pack: Summary) {
+pub view SessionList(sessions: List<ShownEntry>, trails: List<Trail>, pack: Summary) {
   <ul class="entries sessions">
     for session in sessions {
-      <SessionRow session={session} pack={pack}/>
+      <SessionRow session={session} trail={trails.get(session.position)} pack={pack}/>
     }
   </ul>
 }
 
-view SessionRow(session: ShownEntry, pack: Summary) {
+view SessionRow(session: ShownEntry, trail: Trail?, pack: Summary) {
   live decision = calls.deciding_on(session)
 
   // allow(unchecked-edit): Its day and note never change, and a conversation is meant to move on.
@@ -39,11 +40,29 @@ view SessionRow(session: ShownEntry, pack: Summary) {
     pack={pack}
     title="{locale.weekday_name(session.day.weekday(), short: true)}, {locale.date(session.day)}"
     name={@date}
-    if_removed="not charged"
+    if_removed={if trail?.to is none { "not charged" } else { "not charged here" }}
     is_locked={not is_open(pack)}
     on.confirm={await Server.sessions.confirm(@seen)}
     on.question={await Server.sessions.question(@seen, value)}
     on.answer={await Server.sessions.answer(@seen, value)}
     on.remove={await remove()}
-  />
+  >
+    view details() {
+      if trail?.from is some(end) { <MoveLine lead="Moved from" end={end}/> }
+      if trail?.to is some(end) { <MoveLine lead="Moved to" end={end}/> }
+    }
+  </EntryRow>
+}
+
+view MoveLine(lead: Str, end: End) {
+  <small class="moved">
+    "{lead} "
+    match end {
+      :hidden => "another client's pack"
+      :visible(other) => <a href="/packs/{other.id}">
+        if other.client is some(name) { "{name}'s " }
+        {dated_title(other.size, other.bought)}
+      </a>
+    }
+  </small>
 }

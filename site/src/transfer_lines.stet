@@ -1,10 +1,9 @@
 // What has gone from a refund toward a new pack, as each of the two packs shows it.
-import locale
 import ../../share/money { Currency, Money }
 import ../../src/packs { Summary }
 import ../../src/transfers { Link }
 import ./formats { cash }
-import ./pack_parts { title_for }
+import ./pack_parts { dated_title }
 
 // A line of a receipt. `lead` comes before the other pack's name, and `sign` before the amount.
 pub view TransferLine(link: Link, lead: Str, sign: Str = "", currency: Currency) {
@@ -13,7 +12,7 @@ pub view TransferLine(link: Link, lead: Str, sign: Str = "", currency: Currency)
   <div>
     <dt>
       "{lead} "
-      <a href="/packs/{link.pack_id}">"{title_for(link.size)} of {locale.date(link.bought)}"</a>
+      <a href="/packs/{link.pack_id}">{dated_title(link.size, link.bought)}</a>
       if link.is_void { ", owed again since voiding" }
     </dt>
     <dd>
