@@ -91,8 +91,16 @@ fieldset[name=code] { display: contents }
 .entry-heading > :is(.status, .moved) { width: 100%; color: var(--muted-foreground) }
 .entry.removed .entry-heading p { color: var(--muted-foreground); text-decoration: line-through }
 .entry-buttons { gap: 0.35rem }
+@media (max-width: 30rem) { .entry-buttons { justify-content: end; max-width: 9.5rem } }
 .message { justify-self: start; max-width: 40rem; padding: 0.5rem 0.8rem; border-radius: 0.8rem; background: var(--muted); white-space: pre-line }
 .message.own { background: var(--tint) }
+
+/* Moving a session */
+.move { --gap: 0.6rem }
+.move [role=listbox] { max-height: 16rem }
+.move [role=option] { padding-block: 0.4rem }
+.move [role=option] small { display: block }
+.move [aria-checked=true] { background: var(--tint); box-shadow: inset 0 0 0 1px var(--primary) }
 
 /* The refund after each session */
 .chart { display: flex; height: 7.5rem; margin-block: 0.75rem 1rem }

@@ -52,6 +52,12 @@ export mutation move(
   if to_id == pack_id { fail calls.invalid("The session is already on that pack.") }
 
   var target = access.to_change(db, user, to_id, :trainer)
+
+  // Recording checks this too, but blames a field that a move doesn't have.
+  if saved.day < target.pack.purchase.day {
+    fail calls.invalid("That pack was bought after this session.")
+  }
+
   (from, to) =
     (Place { pack_id, position }, Place { pack_id: to_id, position: target.pack.sessions.size })
   source.pack.move_out(position, to, tx.now)

@@ -1,7 +1,7 @@
 import calls { ExportCall }
 import tasks
 import test_tabs { BrowserTab, css }
-import server/scenarios { TestClient, checkpoint, kill, start, wait }
+import server/scenarios { TestClient, becomes_true, checkpoint, kill, start, wait }
 import ../share/money { Money }
 import ../share/price_list { day }
 import ./disabling { set_disabled }
@@ -153,7 +153,7 @@ test "a move that can't be right is refused with the reason, and changes neither
   play(() => {
     (five, ten) = two_packs()
     (tess, both) = (five.tess, [five, ten])
-    expect refused(tess, moving(five, ten), both) == "That's before the pack was bought."
+    expect refused(tess, moving(five, ten), both) == "That pack was bought after this session."
     expect refused(tess, moving(ten, ten), both) == "The session is already on that pack."
     expect refused(five.ann, moving(ten, five), both) == "Only this pack's trainer can do that."
     expect refused(bos_pack(five).ann, moving(ten, five), both) == "That pack can't be found."
@@ -285,5 +285,125 @@ test "a move between two clients can only be followed by a trainer" with scenari
     tab = ten.tess.open_tab("/packs/{ten.pack_id}")
     tab.click("Bo's 5-session pack of Feb 1, 2027")
     expect rows(tab) == ["{legs} | Not confirmed | Moved from Ann's {the_ten}"]
+  })
+}
+
+fn open_move_form(from: Gym) -> BrowserTab {
+  tab = from.tess.open_tab("/packs/{from.pack_id}")
+  tab.click("Move Feb 28")
+  tab
+}
+
+fn pick(tab: BrowserTab, number: Int) { tab.click(css("[role=option]:nth-of-type({number})")) }
+
+fn offered(tab: BrowserTab) -> List<Text> { tab.texts(css("[role=option]")) }
+
+test "a trainer picks from the other open packs, which start with the same client's"
+    with scenarios, test_tabs {
+  play(() => {
+    ((five, ten), (_, abe_id), (una, una_id)) =
+      (two_packs(), invited("Abe"), invited("Una", :trainer))
+    his = bos_pack(ten)
+    for id in [abe_id, una_id] { _ = ten.tess.send(selling(id, 10, 480)) }
+    ten.tess.send(closing(ten.with_pack(selling(abe_id, 1, 60))))
+    ten.tess.send(voiding(ten.with_pack(selling(abe_id, 1, 60))))
+
+    tab = open_move_form(Gym { ..ten, tess: una })
+    expect offered(tab) == [
+      "Ann · 5-session pack Bought Jan 30, 2027 · 1 session left",
+      "Abe · 10-session pack Bought Feb 1, 2027 · 10 sessions left",
+      "Bo · 5-session pack Bought Feb 1, 2027 · 5 sessions left",
+    ]
+    expect tab.is_disabled("Move session")
+    pick(tab, 1)
+    expect not tab.has_text(css("dialog"), "will see its note")
+    tab.type("Which pack should it be on?", "bo")
+    pick(tab, 1)
+    expect tab.has_text(css("dialog"), "Bo will see its note: “Legs”.")
+    tab.click("Move session")
+    expect [ten, five, his].map(it => it.summary().used) == [0, 4, 1]
+    expect tab.is_visible("Moved for Bo to confirm.")
+      and tab.count(css("dialog, .entry button")) == 0
+  })
+}
+
+test "of two packs that look alike, the one that's picked gets the session"
+    with scenarios, test_tabs {
+  play(() => {
+    (_, ten) = two_packs()
+    older = bos_pack(ten)
+    newer = older.with_pack(selling(older.ann_id, 5, 270))
+    (tab, (number, to)) = (open_move_form(ten), each((2, newer), (3, older)))
+    pick(tab, number)
+    tab.click("Move session")
+    expect to.summary().used == 1
+  })
+}
+
+test "only a trainer is offered a move, and she's told if there's nowhere to go"
+    with scenarios, test_tabs {
+  play(() => {
+    (five, ten) = two_packs()
+    close_after(five, 0)
+    expect open_move_form(ten).is_visible("There's no other open pack.")
+    expect not ten.ann.open_tab("/packs/{ten.pack_id}").is_visible("Move Feb 28")
+    expect not five.tess.open_tab("/packs/{five.pack_id}").is_visible("Move Feb 19")
+  })
+}
+
+test "the form says why a move is refused, and lets her pick again" with scenarios, test_tabs {
+  play(() => {
+    (five, ten) = two_packs()
+    _ = ten.tess.send(selling(ten.ann_id, 5, 270, "2027-03-01"))
+    five.tess.send(recording(five))
+    tab = open_move_form(ten)
+    for i, reason in [
+      "That pack was bought after this session.",
+      "This pack has no sessions left.",
+    ] {
+      pick(tab, i + 1)
+      tab.click("Move session")
+      expect tab.has_text(css("dialog"), reason)
+    }
+
+    tab.click("Cancel")
+    expect ten.summary().used == 1 and tab.count(css("dialog")) == 0
+  })
+}
+
+test "a move from a screen that's out of date is refused, and one that's resent is saved once"
+    with scenarios, test_tabs {
+  play(() => {
+    (five, ten) = two_packs()
+    (tab, from_old_screen) = (open_move_form(ten), moving(ten, five))
+    pick(tab, 1)
+    ten.ann.send(Server.sessions.question(newest(ten), "Was I there?"))
+    expect ten.tess.send(from_old_screen) fails e and e.code == "changed_elsewhere"
+    expect becomes_true(15s, () => tab.count(css(".message")) == 1)
+    tab.click("Move session")
+    expect ten.summary().used == 1
+
+    since = checkpoint()
+    tab.set_network(each(:lost_request(1), :lost_reply(1), :repeat(5s)))
+    tab.click("Move session")
+    wait(2m)
+    expect (five.summary().recorded, five.summary().used, ten.summary().used) == (5, 5, 0)
+    expect tab.count(css("dialog")) == 0 and mail_to("ann", since).size == 1
+  })
+}
+
+test "a session that's added to the chosen pack while the form is open isn't repeated unseen"
+    with scenarios, test_tabs {
+  play(() => {
+    (_, ten) = two_packs()
+    his = bos_pack(ten)
+    tab = open_move_form(ten)
+    pick(tab, 2)
+    his.tess.send(recording(his, "2027-02-28", "Legs"))
+    expect becomes_true(15s, () => tab.has_text(css("dialog"), "4 sessions left"))
+    tab.click("Move session")
+    expect his.summary().used == 1
+    tab.click("Move session")
+    expect his.summary().used == 2
   })
 }

@@ -13,7 +13,7 @@ table look_of(status: Status) -> (Str, Literal) {
 }
 
 // `name` tells its buttons from those of other rows. `if_removed` says what removing it has done.
-// `details` is drawn under its status.
+// `details` is drawn under its status, and `trainer_buttons` beside Remove.
 pub view EntryRow(
   entry: ShownEntry,
   pack: Summary,
@@ -26,6 +26,7 @@ pub view EntryRow(
   on.answer: MessageText,
   on.remove,
   details: view(),
+  trainer_buttons: view(),
 ) {
   live may_change = not is_locked and entry.status is not :removed
   var is_writing = false
@@ -58,7 +59,9 @@ pub view EntryRow(
         on.question={await question()}
         on.confirm={await on.confirm()}
         on.remove={await on.remove()}
-      />
+      >
+        trainer_buttons()
+      </EntryButtons>
     }
     for i, message in entry.messages key i {
       <MessageBubble message={message} client={pack.client} side={pack.side}/>
@@ -95,6 +98,7 @@ view EntryButtons(
   on.question,
   on.confirm,
   on.remove,
+  children: view(),
 ) {
   <div class="row entry-buttons">
     if status is :questioned {
@@ -105,6 +109,7 @@ view EntryButtons(
       </button>
     }
     if side is :trainer {
+      children()
       <button class="small ghost" aria-label="Remove {name}" on.click={await on.remove()}>
         "Remove"
       </button>

@@ -6,6 +6,7 @@ import ../../src/moves { End, Trail }
 import ../../src/packs { Summary }
 import ../../src/sessions { ShownEntry }
 import ./entry_row { EntryRow }
+import ./move_dialog { MoveDialog }
 import ./pack_parts { dated_title, is_open }
 
 pub view SessionList(sessions: List<ShownEntry>, trails: List<Trail>, pack: Summary) {
@@ -22,6 +23,7 @@ view SessionRow(session: ShownEntry, trail: Trail?, pack: Summary) {
   // allow(unchecked-edit): Its day and note never change, and a conversation is meant to move on.
   live seen = calls.Seen.of(session)
   live date = locale.date(session.day, :month_and_day)
+  var is_moving = false
 
   fn remove() {
     detail = "{pack.client} gets the session back. This can't be undone."
@@ -47,6 +49,12 @@ view SessionRow(session: ShownEntry, trail: Trail?, pack: Summary) {
     on.answer={await Server.sessions.answer(@seen, value)}
     on.remove={await remove()}
   >
+    view trainer_buttons() {
+      <button class="small ghost" aria-label="Move {@date}" on.click={@is_moving = true}>"Move"</button>
+      if @is_moving {
+        <MoveDialog seen={@decision.seen} from={pack} on.close={@is_moving = false}/>
+      }
+    }
     view details() {
       if trail?.from is some(end) { <MoveLine lead="Moved from" end={end}/> }
       if trail?.to is some(end) { <MoveLine lead="Moved to" end={end}/> }
