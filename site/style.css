@@ -59,7 +59,9 @@ fieldset[name=code] { display: contents }
 .refunds .figure { color: var(--foreground) }
 .closed-packs > li { flex-wrap: wrap }
 .closed-packs > li > div { flex-basis: 18rem }
-.card > :is(.turn, .which-pack) { margin-block: 0 }
+.card > .turn { margin-block: 0 }
+.refunds > .which-pack { max-width: none; margin-block: 0; padding-top: 0.8rem; border-top: 1px solid var(--border) }
+.refunds .entry:first-child { padding-top: 0; border-top: 0 }
 
 /* A pack's screen */
 .pack-columns { display: grid; grid-template-columns: minmax(0, 1fr); gap: 1rem; align-items: start }
@@ -91,7 +93,7 @@ fieldset[name=code] { display: contents }
 .entry-heading > :is(.status, .moved) { width: 100%; color: var(--muted-foreground) }
 .entry.removed .entry-heading p { color: var(--muted-foreground); text-decoration: line-through }
 .entry-buttons { gap: 0.35rem }
-@media (max-width: 30rem) { .entry-buttons { justify-content: end; max-width: 9.5rem } }
+@media (max-width: 30rem) { .questioned > .entry-buttons { justify-content: end; max-width: 9.5rem } }
 .message { justify-self: start; max-width: 40rem; padding: 0.5rem 0.8rem; border-radius: 0.8rem; background: var(--muted); white-space: pre-line }
 .message.own { background: var(--tint) }
 
