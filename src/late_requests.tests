@@ -46,8 +46,8 @@ fn screen_of(gym: Gym) -> Screen {
 // Whether the thing that a step decides on has changed.
 fn has_changed(step: Step, was: Screen, now: Screen) -> Bool {
   match step {
-    :record => was.sessions.size != now.sessions.size
-    :question | :answer | :confirm | :remove => not now.sessions.has(was.sessions[0])
+    :record | :move_in => was.sessions.size != now.sessions.size
+    :question | :answer | :confirm | :remove | :move_out => not now.sessions.has(was.sessions[0])
     :ask_to_stop | :keep_training => was.detail.is_stop_requested != now.detail.is_stop_requested
   }
 }
@@ -74,7 +74,7 @@ test "no request that's been overtaken changes a pack" (steps: [Step; 10]) with 
       }
 
       // The wait mustn't be what refuses a Close that's out of date.
-      if step is :record { wait(72h, jumps: 4) }
+      if step is :record | :move_in { wait(72h, jumps: 4) }
       if now.detail.summary != was.detail.summary {
         for call in endings { expect not Request { sender: gym.tess, call }.send() }
       }

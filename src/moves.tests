@@ -27,7 +27,7 @@ fn two_packs() -> (Gym, Gym) {
 }
 
 // Another client's unused 5-pack.
-fn bos_pack(gym: Gym) -> Gym {
+pub fn bos_pack(gym: Gym) -> Gym {
   (bo, bo_id) = invited("Bo")
   Gym { ..gym, ann: bo, ann_id: bo_id }.with_pack(selling(bo_id, 5, 270))
 }

@@ -1,11 +1,24 @@
 // Everything that either side can do to a pack, for the tests that draw a series of steps.
 import calls { ExportCall, Seen }
 import server/scenarios { TestClient }
-import ./sales { Gym }
-import ./sessions { recording }
+import ../share/money { Amount }
+import ../share/price_list { PackSize }
+import ./moves { listed, moving_one }
+import ./sales { Gym, selling }
+import ./sessions { ShownEntry, recording }
 import ./stopping { closing, requesting_stop }
+import ./packs
 
-pub type Step = record | question | answer | confirm | remove | ask_to_stop | keep_training
+pub type Step =
+  | record
+  | question
+  | answer
+  | confirm
+  | remove
+  | move_out
+  | move_in
+  | ask_to_stop
+  | keep_training
 
 pub data Request { sender: TestClient, call: ExportCall<()> }
 
@@ -26,11 +39,25 @@ pub fn Step.request(self, gym: Gym) -> Request? {
     :answer => (tess, Server.sessions.answer(try seen, "You weren't."))
     :confirm => (ann, Server.sessions.confirm(try seen))
     :remove => (tess, Server.sessions.remove(try seen))
+    :move_out => (tess, moving_one(try seen?.value, spare_pack(gym, 20, 840)))
+    :move_in => (tess, moving_one(misplaced_session(gym), gym))
     :ask_to_stop => (ann, requesting_stop(gym, true))
     :keep_training => (ann, requesting_stop(gym, false))
   }
 
   Request { sender, call }
+}
+
+// Another pack of the client's that has room, which is sold if they have none of that size.
+fn spare_pack(gym: Gym, size: PackSize, price: Amount) -> Gym {
+  spare = gym.ann.send(Server.packs.list()).first_where(it => it.size == size and it.left > 0)
+  Gym { ..gym, pack_id: spare?.id else gym.tess.send(selling(gym.ann_id, size, price)) }
+}
+
+fn misplaced_session(gym: Gym) -> ShownEntry {
+  spare = spare_pack(gym, 5, 270)
+  if spare.summary().used == 0 { gym.tess.send(recording(spare)) }
+  copy listed(spare)[0]
 }
 
 pub fn Step.is_accepted(self, gym: Gym) -> Bool { @request(gym)?.send() else false }

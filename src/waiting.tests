@@ -148,7 +148,7 @@ data Model { hours_left: List<Int> = [] }
 
 fn Model.play(edit self, event: Event, edit gym: Gym) {
   match event {
-    :step(step) => if step.is_accepted(gym) and step is :record { @hours_left.push(72) }
+    :step(step) => if step.is_accepted(gym) and step is :record | :move_in { @hours_left.push(72) }
     :record => @play(:step(:record), edit gym)
     :pass_an_hour => @pass(1)
     :pass_a_day => @pass(24)
