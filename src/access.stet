@@ -77,11 +77,14 @@ pub fn to_change(db: State, user: User, id: Str, side: Role) -> Opened {
 // in a long mutation, have it claim this.
 pub spec fn is_fair_edit(before: State, after: State, user: User, pack_id: Text, tx: Tx) -> Bool {
   after.packs.differs_only_at(before.packs, pack_id)
-    and after.pack(pack_id)?.voiding is none
     and is_fair_to_pack(before, after, user, pack_id, tx)
+    and before.pack(pack_id) is some(was)
+    and after.pack(pack_id) is some(now)
+    and now.voiding is none
+    and pack_rules.moves_nothing(was, now)
 }
 
-// The same, but it says nothing of other packs.
+// The same, but it says nothing of other packs, or of moves.
 pub spec fn is_fair_to_pack(
   before: State,
   after: State,

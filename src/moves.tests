@@ -125,7 +125,7 @@ test "a session can be moved back, but one that's struck out can't be moved"
 
     expect five.tess.send(first_move) fails e and e.code == "changed_elsewhere"
     for call in [moving(five, ten), moving_one(listed(ten)[1], five)] {
-      expect refusal(five.tess, call) == "This session has been removed, so it doesn't count."
+      expect refusal(five.tess, call) == "This session has already been moved."
     }
 
     expect standing(five) == (1, 30) and standing(ten) == (9, 420)
@@ -159,6 +159,11 @@ test "a move that can't be right is refused with the reason, and changes neither
     expect refused(bos_pack(five).ann, moving(ten, five), both) == "That pack can't be found."
     to_nowhere = Server.moves.move(newest(ten), "no-such-pack", Seen.of(0))
     expect refused(tess, to_nowhere, both) == "That pack can't be found."
+
+    tess.send(recording(five, "2027-02-27"))
+    tess.send(Server.sessions.remove(newest(five)))
+    expect refused(tess, moving(five, ten), both)
+      == "This session has been removed, so it doesn't count."
 
     set_disabled(five, true)
     expect refused(tess, moving(ten, five), both)

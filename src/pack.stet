@@ -144,6 +144,7 @@ pub fn Pack.decide(edit self, position: Int, decision: Decision, at: Moment) {
 
   claim if succeeds { pack_rules.is_part_of(decision.side(), old self, self) }
   claim if succeeds { pack_rules.keeps_history(old self, self) }
+  claim if succeeds { pack_rules.moves_nothing(old self, self) }
   claim identical(self, Pack { ..old self, sessions: @sessions })
 
   @sessions[position].apply(:session, decision, at)
@@ -153,8 +154,30 @@ pub fn Pack.decide(edit self, position: Int, decision: Decision, at: Moment) {
 pub fn Pack.move_out(edit self, position: Int, to: Place, at: Moment) {
   proved require 0 <= position < @sessions.size
 
+  claim if succeeds {
+    @has_moved_out(old self, position, to) and @used() == old @used() - 1
+  }
+
+  claim if succeeds {
+    pack_rules.is_part_of(:trainer, old self, self) and pack_rules.keeps_history(old self, self)
+  }
+
+  claim identical(self, Pack { ..old self, sessions: @sessions })
+
+  if @sessions[position].moved_to is not none {
+    fail calls.invalid("This session has already been moved.")
+  }
+
   @decide(position, :remove, at)
   @sessions[position].moved_to = to
+}
+
+pub spec fn Pack.has_moved_out(self, was: Pack, position: Int, to: Place) -> Bool {
+  saved = was.sessions.get(position) else return false
+  saved.status != :removed
+    and saved.moved_to is none
+    and differ_only_at(was.sessions, @sessions, position)
+    and @sessions[position] == Entry { ..saved, status: :removed, moved_to: to }
 }
 
 spec fn differ_only_at(was: [Entry], now: [Entry], position: Int) -> Bool {

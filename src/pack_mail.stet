@@ -6,6 +6,7 @@ import smtp
 import server/backend { Tx }
 import server/jobs
 import server/mail
+import ../share/money { Amount }
 import ./access { Opened }
 import ./mail_settings
 import ./pack { Pack }
@@ -65,8 +66,12 @@ pub fn tell(edit tx: Tx, news: News, edit opened: Opened) {
   queue_letters(edit tx, news, opened.id, opened.client_id)
 }
 
-// This skips the daily limit, so news for the trainers has to go through `tell`.
-pub fn queue_letters(edit tx: Tx, news: News, pack_id: Str, client_id: Str) {
+// A purchase is only news if it draws on a refund, which the client may be waiting for.
+pub fn tell_of_sale(edit tx: Tx, pack_id: Str, client_id: Str, from_refunds: Amount) {
+  if from_refunds > 0 { queue_letters(edit tx, :drawn, pack_id, client_id) }
+}
+
+fn queue_letters(edit tx: Tx, news: News, pack_id: Str, client_id: Str) {
   recipients: List<Text> = match news.to {
     :client => [client_id]
     :trainer =>

@@ -66,6 +66,17 @@ pub fn times_new_sessions(was: Pack, now: Pack, at: Moment) -> Bool {
   every i in was.sessions.size..now.sessions.size { now.sessions[i].recorded_at == at }
 }
 
+pub fn moves_nothing(was: Pack, now: Pack) -> Bool {
+  every i in 0..now.sessions.size {
+    if i < was.sessions.size {
+      now.sessions[i].moved_from == was.sessions[i].moved_from
+        and now.sessions[i].moved_to == was.sessions[i].moved_to
+    } else {
+      now.sessions[i].moved_from is none and now.sessions[i].moved_to is none
+    }
+  }
+}
+
 pub fn continues(was: Entry, now: Entry) -> Bool {
   now.day == was.day
     and now.note == was.note

@@ -7,6 +7,7 @@ import ../share/money { Portion }
 import ../share/price_list { Offer }
 import ./access
 import ./account { UserName }
+import ./moves
 import ./packs { Summary }
 import ./payments { ShownPayment }
 import ./prices
@@ -45,6 +46,7 @@ pub type Query =
   | session_list(Text)
   | payment_list(Text)
   | links(Text)
+  | trails(Text)
 
 pub fn queries_keep_secrets(a: State, b: State, client: User, query: Query) -> ProofOnly<Bool>
     fails nothing {
@@ -60,6 +62,7 @@ pub fn queries_keep_secrets(a: State, b: State, client: User, query: Query) -> P
     :session_list(id) => reads_alike(a, b, db => sessions.list(client, db, id))
     :payment_list(id) => reads_alike(a, b, db => payments.list(client, db, id))
     :links(id) => reads_alike(a, b, db => transfers.links(client, db, id))
+    :trails(id) => reads_alike(a, b, db => moves.trails(client, db, id))
   }
 }
 
@@ -73,6 +76,7 @@ pub type Mutation =
   | question(Seen<ShownEntry>, MessageText)
   | answer(Seen<ShownEntry>, MessageText)
   | remove(Seen<ShownEntry>)
+  | move(Seen<ShownEntry>, Text, Seen<Int>)
   | set_requested(Text, Seen<Int>, Bool)
   | close(Seen<Summary>)
 
@@ -119,6 +123,11 @@ pub fn mutations_keep_secrets(
     )
     :remove(seen) =>
       writes_alike(edit a, edit b, it => sessions.remove(client, edit it.db, edit it.tx, seen))
+    :move(seen, id, recorded) => writes_alike(
+      edit a,
+      edit b,
+      it => moves.move(client, edit it.db, edit it.tx, seen, id, recorded),
+    )
     :set_requested(id, seen, is_on) => writes_alike(
       edit a,
       edit b,

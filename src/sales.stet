@@ -10,7 +10,9 @@ import ./account
 import ./dates
 import ./pack { Pack, Purchase, Voiding }
 import ./pack_mail
+import ./pack_rules
 import ./packs { Summary }
+import ./price_rules
 import ./state { State }
 import ./transfers { Drawing }
 
@@ -46,6 +48,8 @@ export mutation sell(
     (old db).packs.row(result) is none and is_drawn(old db, db, user, result)
   }
 
+  claim if succeeds { is_fair_sale(old db, db, user, result, old tx) }
+
   Sale { client_id, day, size, paid, from_refunds } = sale
   access.check_may_sell(db, user, client_id)
   if account.is_disabled(tx, client_id) { fail account.disabled("couldn't see a purchase") }
@@ -68,10 +72,33 @@ export mutation sell(
 
   draws = transfers.plan(db, user, client_id, movements, from_refunds)
   id = tx.new_id()
-  Drawing { pack_id: id, client_id, draws, is_void: false }.save(edit db, user)
-  db.packs.insert(id, Private(client_id, Pack(Purchase { day, size, paid, prices, draws })))
-  if from_refunds > 0 { pack_mail.queue_letters(edit tx, :drawn, id, client_id) }
+  save_new(edit db, user, id, client_id, Purchase { day, size, paid, prices, draws })
+  pack_mail.tell_of_sale(edit tx, id, client_id, from_refunds)
   id
+}
+
+fn save_new(edit db: State, user: User, id: Text, client_id: Text, purchase: Purchase) {
+  claim if succeeds {
+    (old db).packs.row(id) is none
+      and db.packs.row(id)?.owner == client_id
+      and identical(db.pack(id), some(Pack(purchase)))
+      and is_drawn(old db, db, user, id)
+  }
+
+  Drawing { pack_id: id, client_id, draws: purchase.draws, is_void: false }.save(edit db, user)
+  db.packs.insert(id, Private(client_id, Pack(purchase)))
+}
+
+// With `is_drawn`, this is all that the proofs of State.rules need to know about a sale.
+spec fn is_fair_sale(before: State, after: State, user: User, pack_id: Text, tx: Tx) -> Bool {
+  client_id = after.packs.row(pack_id)?.owner else return false
+  pack = after.pack(pack_id) else return false
+  access.is_trainer(user)
+    and client_id != user.id
+    and tx.members.get(client_id)?.disabled != true
+    and pack_rules.is_untouched(pack)
+    and pack_rules.draws_fit(pack.purchase)
+    and price_rules.is_in_force(before.lists_in_use(), pack.purchase.day, pack.purchase.prices)
 }
 
 export mutation void(user: User, edit db: State, edit tx: Tx, seen: Seen<Summary>) {
@@ -80,7 +107,12 @@ export mutation void(user: User, edit db: State, edit tx: Tx, seen: Seen<Summary
   }
 
   claim if succeeds { is_drawn(old db, db, user, seen.value.id) }
-  claim if succeeds { db.pack(seen.value.id)?.voiding is not none }
+  claim if succeeds {
+    (old db).pack(seen.value.id) is some(was)
+      and db.pack(seen.value.id) is some(now)
+      and now.voiding is not none
+      and pack_rules.moves_nothing(was, now)
+  }
 
   var opened = access.to_change(db, user, seen.value.id, :trainer)
   as_it_was = packs.summarize(db, opened)

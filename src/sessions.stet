@@ -5,7 +5,9 @@ import server/backend { Tx, User }
 import ./access { Opened }
 import ./account
 import ./dates
+import ./pack { Pack }
 import ./pack_mail
+import ./pack_rules
 import ./roles { Role }
 import ./entry { Decision, Note, Entry, Place }
 import ./state { State }
@@ -86,6 +88,23 @@ pub fn add(
   note: Note,
   moved_from: Place? = none,
 ) {
+  spec was = old opened.pack
+  claim identical(opened, Opened {
+    ..old opened,
+    pack: Pack { ..was, sessions: opened.pack.sessions, recent_alerts: opened.pack.recent_alerts },
+  })
+
+  claim if succeeds {
+    opened.pack.sessions
+        == was.sessions + [Entry { day, note, recorded_at: old tx.now, moved_from }]
+      and opened.pack.used() == was.used() + 1
+      and (old tx).members.get(opened.client_id)?.disabled != true
+      and pack_rules.times_new_sessions(was, opened.pack, old tx.now)
+      and pack_rules.keeps_history(was, opened.pack)
+      and pack_rules.is_part_of(:trainer, was, opened.pack)
+      and (moved_from is not none or pack_rules.moves_nothing(was, opened.pack))
+  }
+
   if account.is_disabled(tx, opened.client_id) {
     fail account.disabled("couldn't question a session")
   }
@@ -187,6 +206,7 @@ fn decide(edit db: State, edit tx: Tx, user: User, seen: Seen<ShownEntry>, decis
   opened.pack.decide(position, decision, tx.now)
   if news_of(decision) is some(news) { pack_mail.tell(edit tx, news, edit opened) }
   opened.save(edit db)
+  prove identical(db.pack(pack_id), some(opened.pack))
 }
 
 table news_of(decision: Decision) -> pack_mail.News? {

@@ -320,15 +320,11 @@ pub State is saved_state.Stored {
 
     kept_moves = tx.keeps_rule(
       "a move changes both of its packs, and where a session was moved is never rewritten",
-      packs.all_changes(before.packs, (pack_id, was, now) => {
-        (earlier, later) = (sessions_in(was), sessions_in(now))
-        every position, it in later {
-          here = Place { pack_id, position }
-          (it.moved_to == earlier.get(position)?.moved_to
-              or (it.moved_to is some(to) and is_move(before, after, here, to)))
-            and (it.moved_from == earlier.get(position)?.moved_from
-              or (it.moved_from is some(from) and is_move(before, after, from, here)))
-        }
+      packs.all_changes(before.packs, (id, was, now) => {
+        (some(earlier), some(later)) = (was, now) else return true
+        not pack_rules.is_open(inside(earlier))
+          or pack_rules.moves_nothing(inside(earlier), inside(later))
+          or has_whole_moves(before, after, id)
       }),
     )
     proved require kept_moves
@@ -362,6 +358,20 @@ fn State.are_linked(self, source_id: Str, pack_id: Str) -> Bool {
       == Transfer { amount, is_void: pack.voiding is not none }
 }
 
+// Whether each of a pack's sessions says what it did about being moved, or is one end of a move.
+pub fn has_whole_moves(before: State, after: State, pack_id: Text) -> Bool {
+  (some(old_row), some(new_row)) =
+    (before.packs.get(pack_id), after.packs.get(pack_id)) else return false
+  (was, now) = (inside(old_row), inside(new_row))
+  every position in 0..now.sessions.size {
+    (here, it) = (Place { pack_id, position }, now.sessions[position])
+    (it.moved_to == was.sessions.get(position)?.moved_to
+        or (it.moved_to is some(to) and is_move(before, after, here, to)))
+      and (it.moved_from == was.sessions.get(position)?.moved_from
+        or (it.moved_from is some(from) and is_move(before, after, from, here)))
+  }
+}
+
 // Whether a session that counted has just been struck out, and recorded afresh on another pack.
 fn is_move(before: State, after: State, from: Place, to: Place) -> Bool {
   was = before.session_at(from) else return false
@@ -377,10 +387,8 @@ fn is_move(before: State, after: State, from: Place, to: Place) -> Bool {
 }
 
 fn State.session_at(self, place: Place) -> Entry? {
-  sessions_in(@packs.get(place.pack_id)).get(place.position)
+  inside(try @packs.get(place.pack_id)).sessions.get(place.position)
 }
-
-fn sessions_in(row: PackRow?) -> List<Entry> { inside(row else return []).sessions }
 
 // Tests each pack that a change has edited, as it was and as it is now.
 fn all_edits(before: State, after: State, rule: fn(PackRow, PackRow) -> Bool) -> Bool {

@@ -48,7 +48,13 @@ pub view MoveDialog(seen: Seen<ShownEntry>, from: Summary, on.close) {
       if @loaded is some(all) and choices(all, from, "").is_empty() {
         <p class="empty">"There's no other open pack."</p>
       }
-      <MoveForm key={@chosen_id else ""} seen={seen} from={from} to={@chosen} on.close={on.close()}/>
+      <MoveForm
+        key={@chosen_id else ""}
+        seen={seen}
+        from={from}
+        to={@chosen}
+        on.close={on.close()}
+      />
     </div>
   </FormDialog>
 }
@@ -77,7 +83,9 @@ view MoveForm(seen: Seen<ShownEntry>, from: Summary, to: Summary?, on.close) {
         "It will be struck out here, and {target.client} will be asked to confirm it on the "
         "{dated_title(target.size, target.bought)}."
         if target.client_id != from.client_id and not seen.value.note.is_blank() {
-          <strong class="warning">" {target.client} will see its note: “{seen.value.note}”."</strong>
+          <strong class="warning">
+            " {target.client} will see its note: “{seen.value.note}”."
+          </strong>
         }
       </p>
     }

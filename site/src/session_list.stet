@@ -50,7 +50,9 @@ view SessionRow(session: ShownEntry, trail: Trail?, pack: Summary) {
     on.remove={await remove()}
   >
     view trainer_buttons() {
-      <button class="small ghost" aria-label="Move {@date}" on.click={@is_moving = true}>"Move"</button>
+      <button class="small ghost" aria-label="Move {@date}" on.click={@is_moving = true}>
+        "Move"
+      </button>
       if @is_moving {
         <MoveDialog seen={@decision.seen} from={pack} on.close={@is_moving = false}/>
       }
