@@ -6,6 +6,8 @@ Say that a session costs $60, five cost $270 and ten cost $480. Someone who stop
 
 A pack can't be closed until its client has confirmed each session, or had 72 hours to question it. One that was recorded by mistake is voided, and stays on both sides' pages.
 
+A session that was put on the wrong pack can be moved to any other open one. It's struck out on the first and unconfirmed on the second, and each links to the other. If that's someone else's, a client is only told so.
+
 A closed pack's refund is owed until the trainer has recorded paying it, or has put it toward the client's next pack. The client confirms or questions each payment. A pack that was closed before payments were tracked is marked so, and nothing is owed on it.
 
 Prices can be backdated over any days with no recorded purchase, since a trainer may change them at the gym first. So a purchase that's recorded late can get prices that the app never showed its client.
@@ -22,7 +24,7 @@ Open http://127.0.0.1:8081, and sign in with those as the trainer. Clients join 
 NOTES.md has the rules in plain words, and the questions that the brief left open.
 
 - share/ works out prices and refunds, for both the server and the page. Start at refund.stet.
-- src/ is the server. state.stet has the data and the rules for every write, access.stet says who may see and do what, and privacy.stet proves that no reply gives more away. closing.stet has what's owed on a closed pack.
+- src/ is the server. state.stet has the data and the rules for every write, access.stet says who may see and do what, and privacy.stet proves that no reply gives more away. closing.stet has what's owed on a closed pack, and moves.stet moves a session.
 - src/old_data/ is a small store that an earlier build saved, for the tests.
 - site/ is the page, which starts in site/src/app.stet.
 
@@ -38,18 +40,21 @@ For every change that the server can save:
 - A refund's payments that aren't removed and its transfers that aren't struck out never come to more than the refund. One that isn't tracked gets none, and never becomes tracked.
 - A transfer is only made along with a new pack of the same client's, which records the same amount, and those amounts come to no more than was paid for it. Voiding that pack strikes out each of them, and nothing else does. None is erased.
 - A pack isn't closed with an unconfirmed session until 72 hours after that was recorded, and after the time that's saved for its client's last enabling. Sessions that an earlier build saved have no time of their own, and count as old enough.
+- A session is only marked as moved in the change that strikes it out and adds one to another open pack. It counted until then. The new one is unconfirmed, with the same day and note, and each names the other. Those marks are never rewritten.
 - A disabled client gets no new pack or session, and their pack isn't closed with a session that's unconfirmed.
 - No pack is ever erased. One is only voided while it's open and has no session that counts. It's saved with that time and its currency, and then never changes.
 - A new pack has the last price list to have started by the day it was bought, of those published since the currency last changed. If several started together, it has the last of those to be published.
 - New prices never change which list is in force on the day that a pack was bought, unless that pack is void.
 - The currency only changes while there are no packs but void ones, and no earlier prices are left in use.
 - Nobody changes whose a pack is, its size, its prices or what was paid. Nobody rewrites published prices, a session's day, note or time, a payment's amount, day or note, or a message. No payment is erased, or brought back once it's removed.
-- Only a pack's client confirms or questions its sessions and payments, or asks to stop. Only a trainer sets prices, records or removes a session or a payment, or adds, closes or voids a pack, and never her own.
+- Only a pack's client confirms or questions its sessions and payments, or asks to stop. Only a trainer sets prices, records or removes a session or a payment, moves a session, or adds, closes or voids a pack, and never her own.
 
 For today's queries and mutations:
 - A sale is saved with the client, day, size and amount that were sent, and draws just as much from refunds as it was told to. A price list is saved with its offers, day and currency.
 - Recording a session adds just that one, with its day and note. Confirming, questioning, answering or removing one does so to the session that was picked, and no other changes.
 - The same goes for a payment, with its amount. It's only recorded if the trainer's page sent the pack's current count of payments, transfers and their reversals.
+- A move takes the session that was picked to the pack that was picked, which records it at that time. One pack then has one fewer that counts, and the other one more. Its messages stay behind, and no other session or pack changes. One that's struck out is never moved, so a repeated request can't move it twice.
+- Each end of a move is sent with the other pack's id, size and day just if the reader may see that pack. Otherwise they're only told that there is one.
 - A pack is only closed if its refund is the one that the trainer's page sent.
 - Voiding marks the pack that was picked. A sale or a voiding changes no other pack but those that it draws on, and only their transfers.
 - Enabling a disabled client saves the time. Enabling one who isn't disabled leaves it as it was.
@@ -59,23 +64,25 @@ For today's queries and mutations:
 - A pack is sent with the times at which its unconfirmed sessions' 72 hours end.
 - A client's list has each of their packs once, and no others. A trainer's has everyone's. A pack's lists of sessions and payments have them all.
 - A client's question is accepted if it's about a payment that counts, or a session that counts in an open pack, and their screen is up to date. Once they've written 20 messages about it, the question has to come without one.
-- A client gets the same reply or refusal whatever other people's names and packs are, and whether or not they have any. That's for the seven queries and fifteen mutations in src/privacy.stet, where a new one has to be added by hand.
+- A client gets the same reply or refusal whatever other people's names and packs are, and whether or not they have any. That's for the eight queries and sixteen mutations in src/privacy.stet, where a new one has to be added by hand.
 
 ### Where the proofs stop
 - They trust Stet's store, its clock, its sign-in and its record of who is disabled, its refusing a client any route that's for `Staff`, and its carrying a reply to the page. The store can still refuse a change, as when the disk is full.
 - They're about calls that return. No index, sum or limit in the server's own code can panic, and nor can working out a refund. That isn't proved of the page. `account.me` panics on purpose if an account has no name, and so does a sale or a voiding that finds two saved packs at odds about a transfer.
 - They cover this build's changes, and not rows that another build saved. The rules for changes are also checked on every write.
-- The privacy proof leaves out timing, mail, when a page is told to refresh, and the routes for joining, signing in and passwords. It doesn't stop a trainer from writing about one client in another's pack. A query that it doesn't list can still only look inside a pack through one function, which opens it just for its client or a trainer.
+- The privacy proof leaves out timing, mail, when a page is told to refresh, and the routes for joining, signing in and passwords. It doesn't stop a trainer from writing about one client in another's pack, or moving a session there with its note. It takes a client's own packs as given, with the marks that say a session was moved. A query that it doesn't list can still only look inside a pack through one function, which opens it just for its client or a trainer.
 
 ## What's only checked at run time
 - That only a trainer can set someone else's name.
 
 ## What's only tested
 - All that the page shows: its figures, totals, receipt, chart and lists, and the wait before closing.
-- The rest of each reply, such as the order of packs and sessions, an open pack's stage, notes, messages, the links between packs and today's prices.
+- The rest of each reply, such as the order of packs and sessions, an open pack's stage, notes, messages, the links between packs that a refund joins, the client's name in a move's link, and today's prices.
 - That a purchase draws on the pack that closed earliest, and then the next.
 - That a transfer is struck out just if its pack is void. It follows from the rule above about making and striking them out, but no proof covers a whole series of changes. A model on paper is compared with the server.
 - That a repeated or out-of-date request never pays twice. That rests on the count above never going back, and on a sale checking it.
+- That a session counts once and can be followed after a whole series of moves. It follows from the rule above about each, and a model on cards is compared with the server.
+- That a move is refused if its pack was bought after the session, or if a session has just been added there.
 - Whose turn it is on a question that an earlier build saved.
 - That the mutations other than a question accept a valid request, and that asking to stop and the changes to accounts do what was asked.
 - That packs from one day have the same prices. It follows from the two rules above about a new pack and new prices, but no proof joins them. It leaves aside void packs, and those that an earlier build saved.
@@ -87,7 +94,7 @@ For today's queries and mutations:
 The search for a request that breaks a rule doesn't manage to withdraw an invitation or reset a password. Each has a scene of its own.
 
 ## Stet's parts
-The page uses the starter's look, data_table, dialog, toasts, menus, combobox, relative_time, avatar and icons. A pack's sessions and payments aren't a data_table, since each can hold a conversation and a form. Nor are the receipts, closed and void packs, and earlier prices, which are a few lines in a fixed order. There's no part for charts, so the bars are drawn with CSS.
+The page uses the starter's look, data_table, dialog, toasts, menus, combobox, relative_time, avatar and icons. The packs that a session can move to are a plain Combobox, since a SearchableSelect goes by labels, and two packs can read alike. A pack's sessions and payments aren't a data_table, since each can hold a conversation and a form. Nor are the receipts, closed and void packs, and earlier prices, which are a few lines in a fixed order. There's no part for charts, so the bars are drawn with CSS.
 
 ## Putting it online
 Stet's pages are experimental, and `stet doc KNOWN.pages` lists their known bugs.
