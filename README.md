@@ -29,65 +29,76 @@ NOTES.md has the rules in plain words, and the questions that the brief left ope
 - site/ is the page, which starts in site/src/app.stet.
 
 ## What's proved
+A session or a payment *counts* until it's removed or moved. A *transfer* is a part of a refund that went toward a new pack. A refund is *tracked* unless its pack was closed before the app kept payments.
+
 For any prices, amount paid and number of sessions:
 - The refund is the amount paid, less the cheapest mix of packs and singles that covers the sessions, or else zero. No other mix is cheaper.
 - It's never below zero or above what was paid, and another session never raises it. Nobody is charged more than for as many singles.
-- Of any two packs in a price list, the larger costs more in total and less per session. The check on a new list passes exactly those that do, if they have a single session and up to seven packs.
+- Of any two packs in a price list, the larger costs more in total and less per session. A new list passes the check on its prices just if that's so, and it has a single session and up to seven packs.
 
 For every change that the server can save:
 - A pack never has more sessions that count than its size.
-- A pack isn't closed while one of its sessions is being questioned. It's closed with exactly that refund, all of which is owed. After that, only its payments, its transfers and its count of mails change.
-- A refund's payments that aren't removed and its transfers that aren't struck out never come to more than the refund. One that isn't tracked gets none, and never becomes tracked.
-- A transfer is only made along with a new pack of the same client's, which records the same amount, and those amounts come to no more than was paid for it. Voiding that pack strikes out each of them, and nothing else does. None is erased.
-- A pack isn't closed with an unconfirmed session until 72 hours after that was recorded, and after the time that's saved for its client's last enabling. Sessions that an earlier build saved have no time of their own, and count as old enough.
-- A session is only marked as moved in the change that strikes it out and adds one to another open pack. It counted until then. The new one is unconfirmed, with the same day and note, and each names the other. Those marks are never rewritten.
+- A pack isn't closed while one of its sessions is being questioned.
+- A pack isn't closed with an unconfirmed session until 72 hours after that was recorded, and 72 hours after the time that's saved for its client's last enabling. A session that an earlier build saved with no time counts as old enough.
+- A pack is closed with exactly the refund above, all of which is owed. After that, only its payments, its transfers and its count of mails change.
+- The payments that count and the transfers that aren't struck out never come to more than their refund. A refund that isn't tracked gets neither, and never becomes tracked.
+- A transfer is only made along with a new pack for the same client, and both packs record the same amount. A pack's transfers come to no more than was paid for it. Voiding that pack strikes them out, and nothing else does.
+- A session is only marked as moved if it counted, and the same change strikes it out and adds it to another open pack. There it's unconfirmed, with the same day and note. Each end names the other, and that's never rewritten.
 - A disabled client gets no new pack or session, and their pack isn't closed with a session that's unconfirmed.
-- No pack is ever erased. One is only voided while it's open and has no session that counts. It's saved with that time and its currency, and then never changes.
-- A new pack has the last price list to have started by the day it was bought, of those published since the currency last changed. If several started together, it has the last of those to be published.
+- A pack is only voided while it's open and has no session that counts. It's saved with that time and its currency, and then never changes.
+- A new pack has the prices that were in force on the day it was bought. Those are the last to have started by then, or of several that started together, the last to be published.
 - New prices never change which list is in force on the day that a pack was bought, unless that pack is void.
 - The currency only changes while there are no packs but void ones, and no earlier prices are left in use.
-- Nobody changes whose a pack is, its size, its prices or what was paid. Nobody rewrites published prices, a session's day, note or time, a payment's amount, day or note, or a message. No payment is erased, or brought back once it's removed.
-- Only a pack's client confirms or questions its sessions and payments, or asks to stop. Only a trainer sets prices, records or removes a session or a payment, moves a session, or adds, closes or voids a pack, and never her own.
+- Nobody changes whose a pack is, its size, its prices or what was paid. Nobody rewrites published prices, a session's day, note or time, a payment's amount, day or note, or a message.
+- No pack, session, payment or transfer is erased, and a session or a payment that's removed stays removed.
+- Only a pack's client confirms or questions its sessions and payments, or asks to stop.
+- Only a trainer sets prices. Only she adds, closes or voids a pack, records or removes a session or a payment, or moves a session, and never for a pack of her own.
 
-For today's queries and mutations:
-- A sale is saved with the client, day, size and amount that were sent, and draws just as much from refunds as it was told to. A price list is saved with its offers, day and currency.
-- Recording a session adds just that one, with its day and note. Confirming, questioning, answering or removing one does so to the session that was picked, and no other changes.
-- The same goes for a payment, with its amount. It's only recorded if the trainer's page sent the pack's current count of payments, transfers and their reversals.
-- A move takes the session that was picked to the pack that was picked, which records it at that time. One pack then has one fewer that counts, and the other one more. Its messages stay behind, and no other session or pack changes. One that's struck out is never moved, so a repeated request can't move it twice.
-- Each end of a move is sent with the other pack's id, size and day just if the reader may see that pack. Otherwise they're only told that there is one.
+For each request that changes something:
+- A sale is saved with the client, day, size and amount that were sent, and takes just the amount that was asked for from refunds. A price list is saved with the prices, day and currency that were sent.
+- Recording a session or a payment adds just that one, with its day, its note and any amount. Confirming, questioning, answering or removing one changes the one that was named, and no other.
+- A payment is only recorded if the request has the pack's current count of payments, transfers and their reversals. Working out that count is only tested.
+- A move takes the session that was named to the pack that was named, where its 72 hours start again. One pack then has one fewer that counts, and the other one more. Its messages stay behind, and no other session or pack changes.
+- A session that's struck out is never moved, so a repeated request can't move it twice.
 - A pack is only closed if its refund is the one that the trainer's page sent.
-- Voiding marks the pack that was picked. A sale or a voiding changes no other pack but those that it draws on, and only their transfers.
-- Enabling a disabled client saves the time. Enabling one who isn't disabled leaves it as it was.
-- Each pack that's sent has the saved pack's sessions used, left, unconfirmed and questioned. Its refund is the one above, or once it's closed, the one that it was closed with. A void pack is marked, with when it was voided and its own currency, and has no sessions left and no refund.
-- A closed pack is sent with what's still owed, which is never below zero. If it's tracked, its refund equals that, plus its payments that aren't removed, plus its transfers that aren't struck out. It's called settled just if it's tracked, nothing is owed and no payment is questioned. Nothing is owed on any other pack.
-- A question makes it the trainer's turn on that session or payment, and an answer the client's. A pack is sent as her turn if any of its questions is.
-- A pack is sent with the times at which its unconfirmed sessions' 72 hours end.
+- Voiding marks the pack that was named. A sale or a voiding changes no other pack, except for the transfers of those that it draws on.
+- When a trainer enables a disabled client, the time is saved. Enabling one who isn't disabled leaves it as it was.
+- A client's question is accepted if it's about a payment that counts, or a session that counts in an open pack, and their page sends that back just as it's saved. Once they've written 20 messages about it, the question has to come without one.
+- A question makes it the trainer's turn on that session or payment, and an answer the client's.
+
+For what the server sends to the page:
 - A client's list has each of their packs once, and no others. A trainer's has everyone's. A pack's lists of sessions and payments have them all.
-- A client's question is accepted if it's about a payment that counts, or a session that counts in an open pack, and their screen is up to date. Once they've written 20 messages about it, the question has to come without one.
-- A client gets the same reply or refusal whatever other people's names and packs are, and whether or not they have any. That's for the eight queries and sixteen mutations in src/privacy.stet, where a new one has to be added by hand.
+- Each pack has the right number of sessions used, left, unconfirmed and questioned, and the time at which each unconfirmed session's 72 hours end. It's the trainer's turn if any of its questions is waiting for her.
+- An open pack has the refund above, and a closed one the refund that it was closed with. A void pack is marked, with its time and its own currency, and has no sessions left and no refund.
+- A tracked refund equals its payments that count, plus its transfers that aren't struck out, plus what's still owed, which is never below zero. It's called settled just if nothing is owed and no payment is questioned. Nothing is owed on any other pack.
+- A moved session comes with the other pack's id, size and day just if the reader may see that pack. Otherwise they're only told that there is one.
+- A client gets the same reply or refusal whatever other people's names and packs are, and whether or not they have any. That's for the requests in src/privacy.stet, where a new one has to be added by hand.
 
 ### Where the proofs stop
-- They trust Stet's store, its clock, its sign-in and its record of who is disabled, its refusing a client any route that's for `Staff`, and its carrying a reply to the page. The store can still refuse a change, as when the disk is full.
-- They're about calls that return. No index, sum or limit in the server's own code can panic, and nor can working out a refund. That isn't proved of the page. `account.me` panics on purpose if an account has no name, and so does a sale or a voiding that finds two saved packs at odds about a transfer.
+- They're about the server. Nothing is proved about the page, neither what it shows nor that its forms send what was picked and typed.
+- They don't say that a client agreed to a session, or saw it. A trainer can end a question by removing or moving the session, and then record it again or move it back, with a fresh 72 hours. Those run even if the mail is lost, the server is down or the client hasn't accepted their invitation.
+- They trust Stet's store, clock and sign-in, and its record of who is disabled. They trust it to keep clients off the routes for `Staff`, and to carry requests and replies. The store can still refuse a change, as when the disk is full.
+- They're about calls that return. No index, sum or limit in the server's own code can panic, and nor can working out a refund. `account.me` panics on purpose if an account has no name, and so does a sale or a voiding that finds two saved packs at odds about a transfer.
 - They cover this build's changes, and not rows that another build saved. The rules for changes are also checked on every write.
-- The privacy proof leaves out timing, mail, when a page is told to refresh, and the routes for joining, signing in and passwords. It doesn't stop a trainer from writing about one client in another's pack, or moving a session there with its note. It takes a client's own packs as given, with the marks that say a session was moved. A query that it doesn't list can still only look inside a pack through one function, which opens it just for its client or a trainer.
+- The privacy proof leaves out timing, mail, when a page is told to refresh, joining, signing in and passwords, and questioning a session without a message. A request that it doesn't list can still only look inside a pack through one function, which opens it just for its client or a trainer.
+- Whatever is in a client's own pack isn't secret from them. A trainer can write about someone else there, or move someone else's session there with its day and note.
 
 ## What's only checked at run time
 - That only a trainer can set someone else's name.
 
 ## What's only tested
-- All that the page shows: its figures, totals, receipt, chart and lists, and the wait before closing.
+- The page: its forms, figures, totals, receipt, chart and lists, and the wait before closing.
 - The rest of each reply, such as the order of packs and sessions, an open pack's stage, notes, messages, the links between packs that a refund joins, the client's name in a move's link, and today's prices.
 - That a purchase draws on the pack that closed earliest, and then the next.
 - That a transfer is struck out just if its pack is void. It follows from the rule above about making and striking them out, but no proof covers a whole series of changes. A model on paper is compared with the server.
-- That a repeated or out-of-date request never pays twice. That rests on the count above never going back, and on a sale checking it.
+- That a repeated or out-of-date request never pays twice. That rests on the count of payments, transfers and reversals going up with each, and on a sale checking it.
 - That a session counts once and can be followed after a whole series of moves. It follows from the rule above about each, and a model on cards is compared with the server.
 - That a move is refused if its pack was bought after the session, or if a session has just been added there.
 - Whose turn it is on a question that an earlier build saved.
 - That the mutations other than a question accept a valid request, and that asking to stop and the changes to accounts do what was asked.
 - That packs from one day have the same prices. It follows from the two rules above about a new pack and new prices, but no proof joins them. It leaves aside void packs, and those that an earlier build saved.
 - The reason that's given for a refusal, such as which day is in the way of new prices.
-- Leaving out just the prices that a change of currency has retired. The proof about a new pack's prices shares that filter with the code.
+- That a change of currency retires just the earlier prices. The proofs about prices leave out whichever lists the code says are retired.
 - That every route, even a new one, keeps clients apart. The generated test has a client try the trainer's routes on their own pack, and a scene in src/sessions.tests has them try someone else's. It can't tell whose a pack's links are, so a scene in src/transfers.tests tries those.
 - The limits on dates, out-of-date screens, late requests, races, lost replies, crashes, accounts, and mail with its daily limit.
 
