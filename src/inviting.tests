@@ -1,0 +1,91 @@
+// An address is one account, so a second invitation to it is only ever for the same person.
+import tasks
+import test_tabs { css }
+import server/scenarios { TestClient, anonymous, checkpoint, wait }
+import ./account { mailed_code, signed_in }
+import ./main { play, refusal }
+import ./pack_mail { mail_to }
+import ./packs { figures }
+import ./people { id_of, invited }
+import ./prices { trainer_with_prices }
+import ./reset
+import ./sales { selling }
+
+fn taken_by(name: Str) -> Text {
+  "That address is already invited as “{name}”. Someone else needs an address of their own."
+}
+
+fn names_at(tess: TestClient, email: Str) -> List<Text> {
+  tess.send(Server.people.list()).filter(it => it.email == email).map(it => it.name)
+}
+
+test "a second invitation doesn't give one client's pack to another" with scenarios, test_tabs {
+  play(() => {
+    (tess, start) = (trainer_with_prices(), checkpoint())
+    tess.send(Server.people.invite("Cy", "family@example.com"))
+    code = mailed_code("family", start)
+    _ = tess.send(selling(id_of(tess, "family"), 10, 480))
+
+    (tab, since) = (tess.open_tab("/people"), checkpoint())
+    tab.click("Invite a client")
+    tab.type("Their name", "Di")
+    tab.type("Their email", "Family@example.com")
+    tab.click("Invite")
+    wait(1m)
+    expect tess.send(Server.people.list()).map(it => it.name) == ["Trainer", "Cy"]
+    expect tess.send(Server.packs.list()).map(it => it.client) == ["Cy"]
+    expect tab.has_text(css("dialog"), taken_by("Cy"))
+    expect mail_to("family", since).is_empty() and mail_to("Family", since).is_empty()
+
+    anonymous().send(Server.reset.set_password(code, "a-password"))
+    cys = signed_in("family").open_tab("/")
+    expect cys.has_text("Your account", "Cy") and figures(cys) == ["10 of 10", "$480"]
+  })
+}
+
+test "an address takes the same name again, and another only once it's withdrawn" with scenarios {
+  play(() => {
+    (tess, start) = (signed_in("tess"), checkpoint())
+    tess.send(Server.people.invite("Cy", "family@example.com"))
+    first_code = mailed_code("family", start)
+    for name in ["Di", "cy", "Cy "] {
+      expect refusal(tess, Server.people.invite(name, "family@example.com")) == taken_by("Cy")
+    }
+
+    since = checkpoint()
+    tess.send(Server.people.invite("Cy", "family@example.com"))
+    expect mailed_code("family", since) != first_code
+    tess.send(Server.people.withdraw(id_of(tess, "family")))
+    tess.send(Server.people.invite("Di", "family@example.com"))
+    expect names_at(tess, "family@example.com") == ["Di"]
+  })
+}
+
+test "of two names that race for one address, exactly one is invited" with scenarios {
+  play(() => {
+    racers = [(signed_in("tess"), "Ed"), (invited("Una", :trainer).0, "Flo")]
+    replies = simulate(only: [], () => tasks.map_index(2, i => {
+      racers[i].0.post_call(Server.people.invite(racers[i].1, "new@example.com"))
+    }))
+
+    expect replies.count(reply => reply.status() == 200) == 1
+    expect names_at(racers[0].0, "new@example.com")
+      == [if replies[0].status() == 200 { "Ed" } else { "Flo" }]
+  })
+}
+
+test "disabling a mistyped invitation ends its link, and it still holds the address"
+    with scenarios {
+  play(() => {
+    (tess, start) = (signed_in("tess"), checkpoint())
+    tess.send(Server.people.invite("Cy", "typo@example.com"))
+    code = mailed_code("typo", start)
+    tess.send(Server.people.set_disabled(id_of(tess, "typo"), true))
+    if each(true, false) {
+      tess.send(Server.people.set_disabled(id_of(tess, "typo"), false))
+    }
+
+    expect anonymous().send(Server.reset.set_password(code, "a-password")) fails _
+    expect refusal(tess, Server.people.invite("Di", "typo@example.com")) == taken_by("Cy")
+  })
+}
