@@ -103,6 +103,16 @@ pub State is saved_state.Stored {
     only_own_name = names.all_changes(before.names, (member_id, _, _) => member_id == user_id)
     tx.guard_rule("only a trainer can set someone else's name", only_own_name or is_trainer)
 
+    kept_names = tx.keeps_rule(
+      "nobody changes someone else's name, or removes it while they have a pack",
+      names.all_changes(before.names, (id, was, now) => match (was, now) {
+        (none, _) => true
+        (_, none) => packs.count_by(it => it.client, id) == 0
+        else => now == was or id == user_id
+      }),
+    )
+    proved require kept_names
+
     kept_enabling = tx.keeps_rule(
       "only a trainer restarts a client's 72 hours, and that isn't undone while they have a pack",
       enabled_at.all_changes(before.enabled_at, (id, _, now) => {

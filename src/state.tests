@@ -44,6 +44,21 @@ test "only a trainer can set someone else's name" {
   expect not is_allowed("bo", db => db.names.put("ann", "Ann"))
 }
 
+test "not even a trainer changes someone else's name, or removes it from their pack" {
+  var before = State {}
+  for id in ["ann", "bo"] { before.names.insert(id, "As invited") }
+  before.packs.insert("1", Private("ann", five_pack([])))
+  expect broken_in(before, "ann", db => db.names.put("ann", "Di")) == ""
+  expect broken_in(before, "tess", db => db.names.remove("bo")) == ""
+
+  rule = "nobody changes someone else's name, or removes it while they have a pack"
+  for id in ["ann", "bo"] {
+    expect broken_in(before, "tess", db => db.names.put(id, "Di")) == rule
+  }
+
+  expect broken_in(before, "tess", db => db.names.remove("ann")) == rule
+}
+
 test "only a trainer publishes prices, and nobody rewrites them or their currency" {
   newer = usual_prices("2027-03-01")
   expect is_allowed("tess", db => db.price_lists.put(1, newer))
