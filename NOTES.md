@@ -15,6 +15,7 @@ Each has the answer that the app gives today.
 - A trainer sees every client and every pack.
 - Only a trainer can set prices, record a purchase, record or remove a session or a payment, move a session, or close or void a pack.
 - Nobody is the trainer of their own pack.
+- Nobody but me changes my name. Inviting someone never changes another person's name, or whose a pack is.
 
 ### Money
 - My refund is what I paid, less the cheapest mix of packs and singles that covers the sessions I've used.
@@ -72,6 +73,8 @@ Each has the answer that the app gives today.
 - The note goes with a session to another client's pack, and the trainer is told so first. A session can be moved off a disabled client's pack, but not onto one.
 - A move is refused if the session has changed since the trainer's screen was drawn. As with recording, it's also refused if a session has been added to the new pack since then, even if there's still room.
 - A void pack stays on both sides' pages, marked, with when it was voided, what was paid, and its sessions and messages. It adds to no total, and needs nobody's attention. It holds up no change of prices or currency, and goes on showing its own currency.
+- An address is one account, whatever its capitals. Inviting one that's already invited sends a new link if the name is exactly the same. Under any other name it's refused, even if that invitation has expired or is disabled, and the trainer is told who is invited there. Nothing is then mailed, and the earlier link is left as it was.
+- An address can't be corrected. Disabling a mistyped invitation ends its link, and enabling it doesn't bring that back.
 - An invitation can't be withdrawn from someone who has a pack, even a void one. The trainer is told to disable them.
 - A late or out-of-date request never undoes a newer question or request to stop, or voids a pack whose figures or status have changed.
 - A session's 72 hours run from when it was recorded, whatever its date, and whether or not the client has asked to stop. One that was saved before the app kept that time counts as old enough.

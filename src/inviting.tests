@@ -48,6 +48,7 @@ test "an address takes the same name again, and another only once it's withdrawn
     (tess, start) = (signed_in("tess"), checkpoint())
     tess.send(Server.people.invite("Cy", "family@example.com"))
     first_code = mailed_code("family", start)
+    wait(each(1m, 200h))  // A link lasts a week.
     for name in ["Di", "cy", "Cy "] {
       expect refusal(tess, Server.people.invite(name, "family@example.com")) == taken_by("Cy")
     }
@@ -58,6 +59,16 @@ test "an address takes the same name again, and another only once it's withdrawn
     tess.send(Server.people.withdraw(id_of(tess, "family")))
     tess.send(Server.people.invite("Di", "family@example.com"))
     expect names_at(tess, "family@example.com") == ["Di"]
+  })
+}
+
+test "an address is the same one in capitals, whatever its script" with scenarios {
+  play(() => {
+    tess = signed_in("tess")
+    tess.send(Server.people.invite("Cy", "zoë@example.com"))
+    reason =
+      refusal(tess, Server.people.invite("Di", each("ZOË@EXAMPLE.COM", "zoe\u{308}@example.com")))
+    expect reason == taken_by("Cy")
   })
 }
 

@@ -56,9 +56,9 @@ export query disabled_ids(_: Staff) -> List<Text> {
   database.members().list().items.filter(member => member.disabled).map(member => member.id)
 }
 
-// Adds a client, and mails them a link. Until they've used it, inviting them again sends a new one.
-// Checking the mail settings needs a port, which a transaction can't use. So this returns `After`,
-// and Invitation's `save` is the transaction.
+// Adds a client, and mails them a link. Until they've used it, inviting them again under the same
+// name sends a new one. Checking the mail settings needs a port, which a transaction can't use. So
+// this returns `After`, and Invitation's `save` is the transaction.
 export mutation invite(_: Staff, name: UserName, email: Text) -> After<Invitation, ()> {
   account_mail.check_can_send()
   After(Invitation { name, email })
@@ -68,8 +68,21 @@ data Invitation { name: UserName, email: Text }
 
 Invitation is backend.Change {
   fn save(self, staff: Staff, edit db: State, edit tx: Tx) {
+    check_address_is_theirs(db, tx, self)
     member = password_reset.invite(edit tx, @email, members.as_staff(staff), database)
-    db.names.put(member.id, @name)
+    if not db.names.has(member.id) { db.names.insert(member.id, @name) }
+  }
+}
+
+// An address is one account, so someone else who is invited there would get its packs.
+fn check_address_is_theirs(db: State, tx: Tx, invitation: Invitation) {
+  holder = tx.members.by_name(invitation.email) else return
+  name = account.name_of(db, holder.id)
+  if holder.invited and name != invitation.name {
+    fail calls.invalid(
+      "That address is already invited as “{name}”. Someone else needs an address of their own.",
+      field: "email",
+    )
   }
 }
 
