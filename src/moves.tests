@@ -293,15 +293,15 @@ test "a move between two clients can only be followed by a trainer" with scenari
   })
 }
 
-fn open_move_form(from: Gym) -> BrowserTab {
+pub fn open_move_form(from: Gym) -> BrowserTab {
   tab = from.tess.open_tab("/packs/{from.pack_id}")
   tab.click("Move Feb 28")
   tab
 }
 
-fn pick(tab: BrowserTab, number: Int) { tab.click(css("[role=option]:nth-of-type({number})")) }
+pub fn pick(tab: BrowserTab, number: Int) { tab.click(css("[role=option]:nth-of-type({number})")) }
 
-fn offered(tab: BrowserTab) -> List<Text> { tab.texts(css("[role=option]")) }
+pub fn offered(tab: BrowserTab) -> List<Text> { tab.texts(css("[role=option]")) }
 
 test "a trainer picks from the other open packs, which start with the same client's"
     with scenarios, test_tabs {

@@ -1,0 +1,66 @@
+// Names needn't be unique, so the move form tells clients apart by their addresses.
+import test_tabs { BrowserTab, css }
+import server/scenarios { anonymous, checkpoint }
+import ./account { mailed_code, signed_in }
+import ./main { play }
+import ./moves { offered, open_move_form, pick }
+import ./people { id_of }
+import ./reset
+import ./sales { Gym, open_gym, selling }
+import ./sessions { recording }
+
+// A new client's unused 5-pack. Their address is `mailbox` at example.com.
+pub fn pack_for(gym: Gym, name: Str, mailbox: Str) -> Gym {
+  since = checkpoint()
+  gym.tess.send(Server.people.invite(name, "{mailbox}@example.com"))
+  anonymous().send(Server.reset.set_password(mailed_code(mailbox, since), "a-password"))
+  id = id_of(gym.tess, mailbox)
+  Gym { ..gym, ann: signed_in(mailbox), ann_id: id }.with_pack(selling(id, 5, 270))
+}
+
+fn gym_with_note() -> Gym {
+  gym = open_gym()
+  gym.tess.send(recording(gym, "2027-02-28", "Knee rehab"))
+  gym
+}
+
+fn search(tab: BrowserTab, typed: Str) { tab.type("Which pack should it be on?", typed) }
+
+test "a session goes to the Bo whose address is picked, and Ann is sent neither address"
+    with scenarios, test_tabs {
+  play(() => {
+    gym = gym_with_note()
+    (first, second) = (pack_for(gym, "Bo", "bo"), pack_for(gym, "Bo", "bo2"))
+    tab = open_move_form(gym)
+    rest = "Bought Feb 1, 2027 · 5 sessions left"
+    expect offered(tab)
+      == ["Bo · 5-session pack bo2@example.com {rest}", "Bo · 5-session pack bo@example.com {rest}"]
+
+    search(tab, "bo2")
+    expect offered(tab) == ["Bo · 5-session pack bo2@example.com {rest}"]
+    pick(tab, 1)
+    expect tab.texts(css("dialog .warning"))
+      == ["Bo at bo2@example.com will see its note: “Knee rehab”."]
+    tab.click("Move session")
+    expect (first.summary().refund, second.summary().refund) == (270, 210)
+
+    anns = gym.ann.open_tab("/packs/{gym.pack_id}")
+    expect anns.texts(css(".moved")) == ["Moved to another client's pack"]
+    expect anns.received_text().contains("Knee rehab")
+    expect not anns.received_text().contains("@example.com")
+  })
+}
+
+test "the move form fits a phone, however long a name or an address is" with scenarios, test_tabs {
+  play(() => {
+    gym = gym_with_note()
+    _ = (pack_for(gym, "Bo", "bo"), pack_for(gym, "W".repeat(100), "w".repeat(64)))
+    tab = open_move_form(gym)
+    tab.resize(320, 800)
+    pick(tab, 2)
+    expect tab.has_text(css("dialog"), "{"w".repeat(64)}@example.com")
+    expect not tab.overflows_horizontally(
+      css("dialog, [role=listbox], [role=option], [role=status]")
+    )
+  })
+}
