@@ -64,3 +64,33 @@ test "the move form fits a phone, however long a name or an address is" with sce
     )
   })
 }
+
+// Ann is the session's own client, and anyone can name themselves after someone else's address.
+const names: List<Text> = ["Bo", "Ann", "client0@example.com"]
+
+test "whatever clients are called, the address that she reads is whose pack gets the session" (
+  drawn: [u8; 3],
+  choice: u8,
+) with scenarios, test_tabs {
+  play(() => {
+    gym = gym_with_note()
+    var packs: List<(Text, Gym)> = [("ann", gym.with_pack(selling(gym.ann_id, 5, 270)))]
+    for i, number in drawn {
+      packs.push(("client{i}", pack_for(gym, names[Int(number) % names.size], "client{i}")))
+    }
+
+    tab = open_move_form(gym)
+    expect Set.of(offered(tab)).size == packs.size
+
+    (mailbox, wanted) = copy packs[Int(choice) % packs.size]
+    address = "{mailbox}@example.com"
+    search(tab, address)
+    tab.click(css("[role=option] .address", text: address))
+    expect tab.has_text(css("dialog [role=status]"), " at {address} will be asked to confirm it")
+    expect tab.has_text(css("dialog"), " at {address} will see its note") == (mailbox != "ann")
+    tab.click("Move session")
+    for (_, pack) in packs {
+      expect pack.summary().used == if pack.pack_id == wanted.pack_id { 1 } else { 0 }
+    }
+  })
+}
