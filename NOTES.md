@@ -3,7 +3,7 @@
 ## Open questions
 Each has the answer that the app gives today.
 
-- **When a session is moved between two clients, should either be told whose the other pack is?** They aren't, since a client sees nothing about anyone else. Each reads only that it was moved to or from "another client's pack", with no link. A trainer can follow it both ways.
+- **Should Open packs, and the forms for a session and a payment, show the client's address too?** They show only the name, so a trainer who has two clients of one name can still record a session and its note on the wrong one's pack. Going by People is safe.
 
 ## Rules that always hold
 
@@ -65,13 +65,13 @@ Each has the answer that the app gives today.
 - Only the side that gives way ends a question: the client by confirming the session, or the trainer by removing or moving it. Until then it keeps a pack from being closed or settled, however old it is.
 - Both sides are told whose turn it is on a pack. It's the trainer's if any open question has no answer since the client last asked or wrote. Asking without a message counts, and where an earlier build didn't save whether that came before her answer, it's her turn.
 - The punch card only ticks a session that's confirmed, even once the pack is closed.
-- Names needn't be unique, and only People and the client picker show an address. Trainers speak as one, so each sees any trainer's messages as "You".
+- Names needn't be unique. Only a trainer is shown addresses, on People, in the client picker and in the move form. Trainers speak as one, so each sees any trainer's messages as "You".
 - Each side can write up to 20 messages about one session or payment. After that, a client's question goes without one.
 - A removed session or payment stays on the page, struck out, and can't be brought back.
-- A session that counts can be moved to any other open pack, even another client's. The trainer picks from a list of their clients, sizes, days bought and sessions left, which has the same client's first and leaves out her own.
-- On the old pack a moved session is struck out, and keeps its messages. On the new one it has the same day and note, and can be moved again, even back. Each says where the other is, with a link for a reader who may see that pack.
+- A session that counts can be moved to any other open pack, even another client's. The trainer picks from a list of their clients' names and addresses, sizes, days bought and sessions left, which has the same client's first and leaves out her own. Typing finds a row by name or address, and what she reads before moving has both.
+- On the old pack a moved session is struck out, and keeps its messages. On the new one it has the same day and note, and can be moved again, even back. Each says where the other is, with a link for a reader who may see that pack. Between two clients, neither is told whose the other pack is.
 - The note goes with a session to another client's pack, and the trainer is told so first. A session can be moved off a disabled client's pack, but not onto one.
-- A move is refused if the session has changed since the trainer's screen was drawn. As with recording, it's also refused if a session has been added to the new pack since then, even if there's still room.
+- A move is refused if the session has changed since the trainer's screen was drawn. It's also refused if a session has been added to the new pack since she picked that pack, even if there's still room.
 - A void pack stays on both sides' pages, marked, with when it was voided, what was paid, and its sessions and messages. It adds to no total, and needs nobody's attention. It holds up no change of prices or currency, and goes on showing its own currency.
 - An address is one account, whatever its capitals. Inviting one that's already invited sends a new link if the name is exactly the same. Under any other name it's refused, even if that invitation has expired or is disabled, and the trainer is told who is invited there. Nothing is then mailed, and the earlier link is left as it was.
 - An address can't be corrected. Disabling a mistyped invitation ends its link, and enabling it doesn't bring that back.

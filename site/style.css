@@ -98,10 +98,11 @@ fieldset[name=code] { display: contents }
 .message.own { background: var(--tint) }
 
 /* Moving a session */
-.move { --gap: 0.6rem }
+.move { --gap: 0.6rem; overflow-wrap: anywhere }
 .move [role=listbox] { max-height: 16rem }
-.move [role=option] { padding-block: 0.4rem }
+.move [role=option] { padding-block: 0.4rem; white-space: normal }
 .move [role=option] small { display: block }
+.move .address { color: inherit }
 .move [aria-checked=true] { background: var(--tint); box-shadow: inset 0 0 0 1px var(--primary) }
 
 /* The refund after each session */

@@ -315,16 +315,16 @@ test "a trainer picks from the other open packs, which start with the same clien
 
     tab = open_move_form(Gym { ..ten, tess: una })
     expect offered(tab) == [
-      "Ann · 5-session pack Bought Jan 30, 2027 · 1 session left",
-      "Abe · 10-session pack Bought Feb 1, 2027 · 10 sessions left",
-      "Bo · 5-session pack Bought Feb 1, 2027 · 5 sessions left",
+      "Ann · 5-session pack ann@example.com Bought Jan 30, 2027 · 1 session left",
+      "Abe · 10-session pack abe@example.com Bought Feb 1, 2027 · 10 sessions left",
+      "Bo · 5-session pack bo@example.com Bought Feb 1, 2027 · 5 sessions left",
     ]
     expect tab.is_disabled("Move session")
     pick(tab, 1)
     expect not tab.has_text(css("dialog"), "will see its note")
     tab.type("Which pack should it be on?", "bo")
     pick(tab, 1)
-    expect tab.has_text(css("dialog"), "Bo will see its note: “Legs”.")
+    expect tab.has_text(css("dialog"), "Bo at bo@example.com will see its note: “Legs”.")
     tab.click("Move session")
     expect [ten, five, his].map(it => it.summary().used) == [0, 4, 1]
     expect tab.is_visible("Moved for Bo to confirm.")

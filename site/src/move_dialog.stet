@@ -6,16 +6,22 @@ import widgets/combobox
 import widgets/toasts
 import ../../src/moves
 import ../../src/packs { Summary }
+import ../../src/people { Person }
 import ../../src/sessions { ShownEntry }
 import ./formats { session_count }
 import ./layout { FormDialog }
 import ./pack_parts { dated_title, is_open, title_of }
 
+// Names needn't be unique, so each pack goes with its client's address.
+data Choice { pack: Summary, email: Text }
+
 pub view MoveDialog(seen: Seen<ShownEntry>, from: Summary, on.close) {
-  live loaded = Server.packs.list()
+  live packs = Server.packs.list()
+  live everyone = Server.people.list()
+  live loaded = choices(@packs, @everyone, from)
   var typed = ""
   var chosen_id: Text? = none
-  live chosen = @loaded?.first_where(pack => pack.id == @chosen_id)
+  live chosen = @loaded?.first_where(it => it.pack.id == @chosen_id)
 
   <FormDialog
     title="Move the session on {locale.date(seen.value.day, :month_and_day)}"
@@ -26,26 +32,29 @@ pub view MoveDialog(seen: Seen<ShownEntry>, from: Summary, on.close) {
       <combobox.Combobox
         id="pack-search"
         text={@typed}
-        options={choices(@loaded else [], from, @typed)}
-        checked={if @chosen is some(pack) { [pack] } else { [] }}
+        options={@loaded?.filter(it => it.is_found_by(@typed)) else []}
+        checked={if @chosen is some(choice) { [choice] } else { [] }}
         mode={:always_open}
         popup_label="Open packs"
-        placeholder="Type a name"
+        placeholder="Type a name or an address"
         autofocus
         on.input={@typed = value}
-        on.pick={@chosen_id = value.id}
+        on.pick={@chosen_id = value.pack.id}
       >
-        view row(pack) {
+        view row(choice) {
+          Choice { pack, email } = choice
+
           <div>
             <strong>{pack.client}</strong>
             " · {title_of(pack)}"
+            <small class="address">{email}</small>
             <small class="muted">
               "Bought {locale.date(pack.bought)} · {session_count(pack.left)} left"
             </small>
           </div>
         }
       </combobox.Combobox>
-      if @loaded is some(all) and choices(all, from, "").is_empty() {
+      if @loaded is some(all) and all.is_empty() {
         <p class="empty">"There's no other open pack."</p>
       }
       <MoveForm
@@ -60,32 +69,37 @@ pub view MoveDialog(seen: Seen<ShownEntry>, from: Summary, on.close) {
 }
 
 // The same client's packs come first. A full one is listed too, so that she's told why it won't do.
-fn choices(all: [Summary], from: Summary, typed: Str) -> List<Summary> {
-  all
+fn choices(packs: List<Summary>?, everyone: List<Person>?, from: Summary) -> List<Choice>? {
+  emails = Map.of(try everyone, person => (person.id, person.email))
+  (try packs)
     .filter(pack => is_open(pack) and pack.side is :trainer and pack.id != from.id)
-    .filter(pack => text_search.contains(pack.client, typed))
     .sorted_by(pack => (pack.client_id != from.client_id, pack.client.lower_ascii()))
+    .filter_map(pack => Choice { pack, email: try emails.get(pack.client_id) })
 }
 
-view MoveForm(seen: Seen<ShownEntry>, from: Summary, to: Summary?, on.close) {
-  live recorded = calls.deciding_on(to?.recorded else 0)
+fn Choice.is_found_by(self, typed: Str) -> Bool {
+  text_search.contains(@pack.client, typed) or text_search.contains(@email, typed)
+}
+
+view MoveForm(seen: Seen<ShownEntry>, from: Summary, to: Choice?, on.close) {
+  live recorded = calls.deciding_on(to?.pack.recorded else 0)
 
   fn move() {
-    target = copy (to else return)
+    target = copy (to?.pack else return)
     await Server.moves.move(seen, target.id, @recorded.seen)
     toasts.show("Moved for {target.client} to confirm.", kind: :success)
     await on.close()
   }
 
   <form on.submit={await move()}>
-    if to is some(target) {
+    if to is some(Choice { pack: target, email }) {
+      client = "{target.client} at {email}"
+
       <p role="status">
-        "It will be struck out here, and {target.client} will be asked to confirm it on the "
+        "It will be struck out here, and {client} will be asked to confirm it on the "
         "{dated_title(target.size, target.bought)}."
         if target.client_id != from.client_id and not seen.value.note.is_blank() {
-          <strong class="warning">
-            " {target.client} will see its note: “{seen.value.note}”."
-          </strong>
+          <strong class="warning">" {client} will see its note: “{seen.value.note}”."</strong>
         }
       </p>
     }
