@@ -1,9 +1,12 @@
 // What a trainer is asked before she closes a pack.
+import calls { Seen }
 import test_tabs { BrowserTab, css }
 import server/scenarios { becomes_true, wait }
 import ./main { play }
+import ./moves { listed }
 import ./sales { Gym, open_gym, selling }
 import ./sessions { confirm_each, recording, train }
+import ./steps { Step }
 import ./stopping { requesting_stop }
 
 const for_good = "You pay the refund yourself, and the pack can't be reopened."
@@ -81,5 +84,34 @@ test "closing keeps its other warnings, and a pack that's used up needs none"
 
     tab.click("Close and refund")
     expect gym.summary().stage is :closed
+  })
+}
+
+test "whatever has happened to a pack, its question has all that the client would lose" (
+  steps: [Step; 6],
+  is_single: Bool,
+) with scenarios, test_tabs {
+  set_time_limit(5m)
+  play(() => {
+    (first, size) = (open_gym(), if is_single { 1 } else { 10 })
+    gym = if is_single { first.with_pack(selling(first.ann_id, 1, 60)) } else { first }
+    var has_asked = false
+    for step in steps {
+      _ = step.is_accepted(gym)
+      if step is :ask_to_stop | :keep_training { has_asked = step is :ask_to_stop }
+    }
+
+    for session in listed(gym).filter(it => it.status == :questioned) {
+      gym.ann.send(Server.sessions.confirm(Seen.of(session)))
+    }
+
+    wait(72h)
+    left = size - listed(gym).count(it => it.status != :removed)
+    words = question(ask_to_close(gym))[1]
+    expect words.contains(if left > 0 { "gives up {left} session" } else { "gives up" })
+      == (left > 0)
+    expect words.contains("hasn't asked to stop") == (left > 0 and not has_asked)
+    expect words.contains("hasn't confirmed") == listed(gym).any(it => it.status == :unconfirmed)
+    expect words.ends_with(for_good)
   })
 }

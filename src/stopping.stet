@@ -27,11 +27,18 @@ export mutation set_requested(
   opened.save(edit db)
 }
 
-// `seen` has the refund that the trainer agreed to. It's only compared, and never saved.
+// `seen` has what the trainer agreed to. It's only compared, and never saved.
 export mutation close(user: User, edit db: State, edit tx: Tx, seen: Seen<Summary>) {
   claim if succeeds { access.is_fair_edit(old db, db, user, seen.value.id, old tx) }
 
   claim if succeeds { db.pack(seen.value.id)?.closing?.refund == seen.value.refund }
+
+  // She knew how many sessions the client gives up, and whether they had asked to.
+  claim if succeeds {
+    (old db).pack(seen.value.id) is some(was)
+      and seen.value.left == was.purchase.size - was.sessions.count(it => it.status != :removed)
+      and (seen.value.stage == :stopping) == was.is_stop_requested
+  }
 
   var opened = access.to_change(db, user, seen.value.id, :trainer)
   is_disabled = account.is_disabled(tx, opened.client_id)
