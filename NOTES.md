@@ -81,6 +81,7 @@ Each has the answer that the app gives today.
 - While a pack waits, both sides see how many sessions hold it up, and when the wait ends. The page goes by the device's clock, and the server's decides.
 - Enabling a disabled client starts the 72 hours afresh for their unconfirmed sessions, however old. Someone who is invited and hasn't yet accepted is treated like any enabled client.
 - Asking to stop only tells the trainer. The refund is fixed when she closes the pack. She pays it outside the app, and records that.
+- A trainer can close a pack whose client hasn't asked to stop, since people also ask in person. If sessions are left, she's first told how many the client gives up, and if they haven't asked, that too. Closing is refused if either has changed since.
 - A closed pack is settled when nothing is owed and no payment is questioned, even if one is unconfirmed. Until then it needs the trainer's attention, whoever's turn it is.
 - The trainer's first page has the total that's owed on closed packs, apart from the refunds on open ones. A client who has a closed pack sees their own total, and under one heading their payments that are unconfirmed or questioned.
 - A trainer who has a pack of her own sees the same totals as any trainer, with hers in them, and checks her payments on the pack's page.

@@ -60,11 +60,20 @@ pub view TrainerActions(pack: Summary, drawn: List<Link>) {
   }
 }
 
+// A question would hide a request to stop from the stage, but then the pack can't be closed.
 fn closing_warning(pack: Summary) -> Text {
-  warning = "You pay the refund yourself, and the pack can't be reopened."
-  if pack.unconfirmed == 0 { return warning }
-  unchecked = "{pack.client} hasn't confirmed {session_count(pack.unconfirmed)}"
-  "{unchecked}, and can't question any afterward. {warning}"
+  var warning = ""
+  if pack.left > 0 {
+    unasked = if pack.stage is :stopping { "" } else { ", and hasn't asked to stop" }
+    warning += "{pack.client} gives up {session_count(pack.left)}{unasked}. "
+  }
+
+  if pack.unconfirmed > 0 {
+    unchecked = session_count(pack.unconfirmed)
+    warning += "{pack.client} hasn't confirmed {unchecked}, and can't question any afterward. "
+  }
+
+  warning + "You pay the refund yourself, and the pack can't be reopened."
 }
 
 pub view PaymentButton(pack: Summary) {
