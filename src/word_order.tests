@@ -6,9 +6,11 @@ import ./main { play }
 import ./moves { offered, open_move_form, pick }
 import ./namesakes { pack_for }
 import ./owing { reminders }
-import ./sales { open_gym }
-import ./sessions { recording }
-import ./stopping { closing }
+import ./payments { paying }
+import ./people { id_of }
+import ./sales { Gym, open_gym, selling }
+import ./sessions { newest, recording }
+import ./stopping { closing, requesting_stop }
 
 test "a name that's written from the right comes before its pack, which is in one piece"
     with scenarios, test_tabs {
@@ -57,5 +59,104 @@ test "a name that's changed in another tab doesn't reverse the question about it
 
     for label in ["Keep mine", "Change name"] { first.click(label) }
     expect first.has_text("Your account", "Annie")
+  })
+}
+
+// ## Any text, anywhere
+
+// One of each kind that Unicode's bidirectional algorithm treats in its own way.
+pub table Trouble   | char: Char {
+  hebrew            | 'ש'
+  arabic            | 'س'
+  arabic_digit      | '٣'
+  adlam             | '\u{1e900}'
+  right_mark        | '\u{200f}'
+  left_embedding    | '\u{202a}'
+  right_embedding   | '\u{202b}'
+  end_of_embedding  | '\u{202c}'
+  left_override     | '\u{202d}'
+  right_override    | '\u{202e}'
+  left_isolate      | '\u{2066}'
+  right_isolate     | '\u{2067}'
+  automatic_isolate | '\u{2068}'
+  end_of_isolate    | '\u{2069}'
+  new_line          | '\n'
+  new_paragraph     | '\u{2029}'
+}
+
+// This has no Latin letter, digit or dollar sign, so any on the screen is the app's own.
+pub fn troubled(troubles: [Trouble]) -> Text { "Ж" + troubles.map(it => "Ж{it.char}").join("") }
+
+// Whether each trouble is shut in an isolate, and nothing of the app's is. This follows the
+// algorithm, in which isolates nest, and all of them end with their paragraph.
+pub fn keeps_its_order(text: Str) -> Bool {
+  var depth = 0
+  for char in text.chars {
+    match char {
+      '\n' | '\u{2029}' => depth = 0
+      '\u{2066}'..='\u{2068}' => depth += 1
+      '\u{2069}' if depth > 0 => depth -= 1
+      'a'..='z' | 'A'..='Z' | '0'..='9' | '$' => if depth > 0 { return false }
+      else => if depth == 0 and Trouble.all.any(it => it.char == char) { return false }
+    }
+  }
+
+  true
+}
+
+// Clicks each target in turn, and reads the whole page before and after each.
+fn read_through(tab: BrowserTab, targets: [Str]) {
+  for step in 0..=targets.size {
+    if step > 0 { tab.click(targets[step - 1]) }
+    page = tab.texts(css("body"))[0].replace("@example.com", "")
+    expect page.contains("Ж") and keeps_its_order(page)
+  }
+}
+
+fn pack_page(gym: Gym) -> BrowserTab { gym.tess.open_tab("/packs/{gym.pack_id}") }
+
+test "no name, address, note or message reorders any screen or dialog" (troubles: [Trouble; 3])
+    with scenarios, test_tabs {
+  set_time_limit(5m)
+  play(() => {
+    (typed, first) = ("Жש" + troubled(troubles), open_gym())
+    (gym, tess) = (pack_for(first, typed, "client"), first.tess)
+
+    // Someone who is invited, at an address that's written from the right.
+    tess.send(Server.people.invite(typed, "שרה@example.com"))
+    invitee_id = id_of(tess, "שרה")
+    read_through(tess.open_tab("/people/{invitee_id}"), [])
+    other = gym.with_pack(selling(invitee_id, 5, 270))
+    read_through(pack_page(other), ["Void"])
+    tab = tess.open_tab("/people")
+    read_through(tab, ["Manage client@example.com", "Make a trainer…", "Cancel", "Invite a client"])
+    tab.type("Their name", "Di")
+    tab.type("Their email", "שרה@example.com")
+    read_through(tab, ["Invite"])
+
+    // A session that's questioned, answered and moved.
+    tess.send(recording(gym, "2027-02-28", typed))
+    gym.ann.send(Server.sessions.question(newest(gym), typed))
+    tess.send(Server.sessions.answer(newest(gym), typed))
+    gym.ann.send(requesting_stop(gym, true))
+    read_through(gym.ann.open_tab("/"), ["Sessions and refund"])
+    read_through(tess.open_tab("/"), ["Record a purchase", "Client"])
+    their_row = css("[role=option]", showing: "שרה")
+    read_through(pack_page(gym), [
+      "Remove Feb 28",
+      "Cancel",
+      "Move Feb 28",
+      their_row,
+      "Move session",
+    ])
+    read_through(pack_page(other), ["Record a session", "Record session"])
+    tess.send(Server.people.set_disabled(invitee_id, true))
+    read_through(pack_page(other), [])
+
+    // A pack that's closed, and its refund paid.
+    read_through(pack_page(gym), ["Close pack", "Close and refund", "Record a payment"])
+    tess.send(paying(gym, 20, note: typed))
+    read_through(pack_page(gym), [css(".payments button", text: "Remove")])
+    for reader in [tess, gym.ann] { read_through(reader.open_tab("/"), []) }
   })
 }
