@@ -17,6 +17,9 @@ Each has the answer that the app gives today.
 - Nobody is the trainer of their own pack.
 - Nobody but me changes my name. Inviting someone never changes another person's name, or whose a pack is.
 
+### What people type
+- Nothing that anyone types changes how the app's own words and amounts read.
+
 ### Money
 - My refund is what I paid, less the cheapest mix of packs and singles that covers the sessions I've used.
 - My refund is never below zero, and never more than I paid.
@@ -66,6 +69,7 @@ Each has the answer that the app gives today.
 - Both sides are told whose turn it is on a pack. It's the trainer's if any open question has no answer since the client last asked or wrote. Asking without a message counts, and where an earlier build didn't save whether that came before her answer, it's her turn.
 - The punch card only ticks a session that's confirmed, even once the pack is closed.
 - Names needn't be unique. Only a trainer is shown addresses, on People, in the client picker and in the move form. Trainers speak as one, so each sees any trainer's messages as "You".
+- A name, an address, a note or a message can be in any script, and reads in the direction of its first letter. It's saved as it was typed, and shown without any of Unicode's direction overrides, embeddings or isolates. Someone whose name is nothing but those sees it as "Unnamed".
 - Each side can write up to 20 messages about one session or payment. After that, a client's question goes without one.
 - A removed session or payment stays on the page, struck out, and can't be brought back.
 - A session that counts can be moved to any other open pack, even another client's. The trainer picks from a list of their clients' names and addresses, sizes, days bought and sessions left, which has the same client's first and leaves out her own. Typing finds a row by name or address, and what she reads before moving has both.

@@ -2,13 +2,14 @@
 import calls { CallError, Edit }
 import server/backend { Password, Session, Tx, User }
 import ../share/joining { anyone_may_join }
+import ../share/typed { Typed }
 import ./access
 import ./account_mail
 import ./state { database, State }
 
 pub type UserName = state.UserName
 
-pub fn name_of(db: State, user_id: Str) -> Text { db.names.get(user_id) else "" }
+pub fn name_of(db: State, user_id: Str) -> Typed { Typed(db.names.get(user_id) else "") }
 
 // Someone who has been invited isn't disabled, even before they accept.
 pub fn is_disabled(tx: Tx, user_id: Str) -> Bool { tx.members.get(user_id)?.disabled == true }
@@ -20,15 +21,18 @@ pub fn disabled(harm: Str) -> CallError {
 
 pub data Me { name: UserName, is_trainer: Bool }
 
+// The name isn't a Typed, since a form edits it. Stet's forms quote a value that has changed, so it
+// has to come without its direction controls.
 export query me(user: User, db: State) -> Me {
-  name = db.names.get(user.id) else panic("every account is given a name")
+  saved = db.names.get(user.id) else panic("every account is given a name")
+  name = UserName.of(Typed(saved).without_controls()) else "Unnamed"
   Me { name, is_trainer: access.is_trainer(user) }
 }
 
 export mutation rename(user: User, edit db: State, name: Edit<UserName>) -> UserName {
   new_name = name.over(me(user, db).name)
   db.names.put(user.id, new_name)
-  new_name
+  me(user, db).name
 }
 
 // The page calls this twice: the first call mails a code, and the second brings it. Without that, a

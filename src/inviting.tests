@@ -16,7 +16,7 @@ fn taken_by(name: Str) -> Text {
 }
 
 fn names_at(tess: TestClient, email: Str) -> List<Text> {
-  tess.send(Server.people.list()).filter(it => it.email == email).map(it => it.name)
+  tess.send(Server.people.list()).filter(it => Str(it.email) == email).map(it => Text(it.name))
 }
 
 test "a second invitation doesn't give one client's pack to another" with scenarios, test_tabs {

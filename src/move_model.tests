@@ -46,7 +46,7 @@ fn Desk.play(edit self, turn: Turn) {
   number = Int(turn.card) % @cards.size
   card = copy @cards[number]
   from = copy @trays[card.tray()].gym
-  session = listed(from).first_where(it => it.note == "{number}") else panic("it isn't listed")
+  session = listed(from).first_where(it => Str(it.note) == "{number}") else panic("it isn't listed")
   match turn.deed {
     :remove => {
       _ = from.tess.post_call(Server.sessions.remove(Seen.of(session)))

@@ -3,6 +3,7 @@ import calls { Seen }
 import time
 import server/backend { Tx, User }
 import ../share/price_list { PackSize }
+import ../share/typed { Typed }
 import ./access { Opened }
 import ./account
 import ./entry { Entry, Place }
@@ -11,7 +12,7 @@ import ./sessions { ShownEntry }
 import ./state { State }
 
 // `client` is none if the session stayed with the same one.
-pub data OtherPack { id: Text, client: Text?, size: PackSize, bought: time.Date }
+pub data OtherPack { id: Text, client: Typed?, size: PackSize, bought: time.Date }
 
 // The other end of a move. A client is told nothing about a pack that's someone else's.
 pub type End = visible(OtherPack) | hidden

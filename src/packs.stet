@@ -7,6 +7,7 @@ import ../share/cover { SessionCount }
 import ../share/money { Amount, Currency, Money }
 import ../share/price_list { PackSize, PriceList }
 import ../share/refund
+import ../share/typed { Typed }
 import ./access { Opened }
 import ./account
 import ./closing { Closing }
@@ -25,7 +26,7 @@ pub type Settlement = untracked | questioned | owed | settled
 pub data Summary {
   key id: Text,
   client_id: Text,
-  client: Text,
+  client: Typed,
   side: Role,
   stage: Stage,
   bought: time.Date,
@@ -59,7 +60,7 @@ pub data Detail {
   closed_at: Moment?,
 }
 
-pub data ClientPacks { name: Text, packs: List<Summary> }
+pub data ClientPacks { name: Typed, packs: List<Summary> }
 
 pub const just_changed = "This pack has just changed. Check it and try again."
 
@@ -134,7 +135,7 @@ export query of_client(staff: Staff, db: State, client_id: Text) -> ClientPacks 
   }
 
   ClientPacks {
-    name: db.names.get(client_id) else fail calls.not_found("That client can't be found."),
+    name: Typed(db.names.get(client_id) else fail calls.not_found("That client can't be found.")),
     packs: newest_first(summarize_each(db, access.packs_of(db, User.of_staff(staff), client_id))),
   }
 }

@@ -8,6 +8,7 @@ import fields
 import server/backend { After, Staff, Tx }
 import server/members
 import server/password_reset
+import ../share/typed { Typed }
 import ./account
 import ./account { UserName }
 import ./account_mail
@@ -29,8 +30,8 @@ pub fn add_first_trainer() {
 
 pub data Person {
   key id: Text,
-  name: Text,
-  email: Text,
+  name: Typed,
+  email: Typed,
   role: Role,
   is_invited: Bool,
   is_disabled: Bool,
@@ -43,7 +44,7 @@ export query list(staff: Staff) -> List<Person> {
   database.members().list().items.map(member => Person {
     id: member.id,
     name: account.name_of(database.state(), member.id),
-    email: member.name,
+    email: Typed(member.name),
     role: roles.with_rank(member.role),
     is_invited: member.invited,
     is_disabled: member.disabled,
@@ -78,7 +79,7 @@ Invitation is backend.Change {
 fn check_address_is_theirs(db: State, tx: Tx, invitation: Invitation) {
   holder = tx.members.by_name(invitation.email) else return
   name = account.name_of(db, holder.id)
-  if holder.invited and name != invitation.name {
+  if holder.invited and Str(name) != invitation.name {
     fail calls.invalid(
       "That address is already invited as “{name}”. Someone else needs an address of their own.",
       field: "email",

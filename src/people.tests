@@ -18,7 +18,7 @@ pub fn invited(name: Str, role: Role = :client) -> (TestClient, Text) {
 
 pub fn id_of(trainer: TestClient, name: Str) -> Text {
   everyone = trainer.send(Server.people.list())
-  copy (everyone.first_where(it => it.email == "{name.lower_ascii()}@example.com")
+  copy (everyone.first_where(it => Str(it.email) == "{name.lower_ascii()}@example.com")
     else panic("not listed")).id
 }
 

@@ -2,6 +2,7 @@
 import calls { Seen }
 import time
 import server/backend { Tx, User }
+import ../share/typed { Typed }
 import ./access { Opened }
 import ./account
 import ./dates
@@ -15,7 +16,7 @@ import ./state { State }
 pub type MessageText = entry.MessageText
 pub type Status = entry.Status
 
-pub data ShownMessage { author: Role, text: Text, at: Moment }
+pub data ShownMessage { author: Role, text: Typed, at: Moment }
 
 // The page sends this back with each decision, which is refused if the entry has changed since.
 // `times_questioned` keeps a late Confirm from undoing a newer question.
@@ -23,7 +24,7 @@ pub data ShownEntry {
   pack_id: Text,
   key position: Int,
   day: time.Date,
-  note: Text,
+  note: Typed,
   status: Status,
   messages: List<ShownMessage>,
   times_questioned: Int,
@@ -220,11 +221,11 @@ pub fn shown(pack_id: Str, position: Int, saved: Entry) -> ShownEntry {
     pack_id,
     position,
     day: saved.day,
-    note: saved.note,
+    note: Typed(saved.note),
     status: saved.status,
     messages: saved.messages.map(it => ShownMessage {
       author: it.author,
-      text: it.text,
+      text: Typed(it.text),
       at: it.at,
     }),
     times_questioned: saved.times_questioned,

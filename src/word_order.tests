@@ -2,6 +2,7 @@
 // letter or a direction control affects the rest of its paragraph, unless it's inside an isolate.
 import test_tabs { BrowserTab, css }
 import server/scenarios
+import ../share/typed { Typed }
 import ./main { play }
 import ./moves { offered, open_move_form, pick }
 import ./namesakes { pack_for }
@@ -11,6 +12,7 @@ import ./people { id_of }
 import ./sales { Gym, open_gym, selling }
 import ./sessions { newest, recording }
 import ./stopping { closing, requesting_stop }
+import ./packs
 
 test "a name that's written from the right comes before its pack, which is in one piece"
     with scenarios, test_tabs {
@@ -22,6 +24,20 @@ test "a name that's written from the right comes before its pack, which is in on
     (row, name) = (css("[role=option] > div"), css("[role=option] strong"))
     expect tab.bounding_box(name).x == tab.bounding_box(row).x
     expect offered(tab)[0].starts_with("\u{2068}שרה כהן\u{2069} · 5-session pack")
+  })
+}
+
+test "a client whose name is written from the right is found by it, and sold a pack"
+    with scenarios, test_tabs {
+  play(() => {
+    sara = pack_for(open_gym(), "שרה כהן", "sara")
+    tab = sara.tess.open_tab("/")
+    tab.click("Record a purchase")
+    tab.type("Client", "שרה כהן (sara")
+    tab.press("enter")
+    expect tab.value("Client") == "\u{2068}שרה כהן\u{2069} (sara@example.com)"
+    for label in ["1 session for $60", "Record purchase"] { tab.click(label) }
+    expect sara.ann.send(Server.packs.list()).size == 2
   })
 }
 
@@ -65,7 +81,7 @@ test "a name that's changed in another tab doesn't reverse the question about it
 // ## Any text, anywhere
 
 // One of each kind that Unicode's bidirectional algorithm treats in its own way.
-pub table Trouble   | char: Char {
+table Trouble       | char: Char {
   hebrew            | 'ש'
   arabic            | 'س'
   arabic_digit      | '٣'
@@ -85,11 +101,11 @@ pub table Trouble   | char: Char {
 }
 
 // This has no Latin letter, digit or dollar sign, so any on the screen is the app's own.
-pub fn troubled(troubles: [Trouble]) -> Text { "Ж" + troubles.map(it => "Ж{it.char}").join("") }
+fn troubled(troubles: [Trouble]) -> Text { "Ж" + troubles.map(it => "Ж{it.char}").join("") }
 
 // Whether each trouble is shut in an isolate, and nothing of the app's is. This follows the
 // algorithm, in which isolates nest, and all of them end with their paragraph.
-pub fn keeps_its_order(text: Str) -> Bool {
+fn keeps_its_order(text: Str) -> Bool {
   var depth = 0
   for char in text.chars {
     match char {
@@ -102,6 +118,13 @@ pub fn keeps_its_order(text: Str) -> Bool {
   }
 
   true
+}
+
+test "two typed texts never reach the words between or after them" (
+  first: List<Trouble>,
+  second: List<Trouble>,
+) {
+  expect keeps_its_order("For {Typed(troubled(first))} 5 of {Typed(troubled(second))} $270")
 }
 
 // Clicks each target in turn, and reads the whole page before and after each.
@@ -128,11 +151,15 @@ test "no name, address, note or message reorders any screen or dialog" (troubles
     read_through(tess.open_tab("/people/{invitee_id}"), [])
     other = gym.with_pack(selling(invitee_id, 5, 270))
     read_through(pack_page(other), ["Void"])
+
+    // The browser won't send that address from a form, so the refusal is about another.
+    tess.send(Server.people.invite(typed, "family@example.com"))
     tab = tess.open_tab("/people")
     read_through(tab, ["Manage client@example.com", "Make a trainer…", "Cancel", "Invite a client"])
     tab.type("Their name", "Di")
-    tab.type("Their email", "שרה@example.com")
+    tab.type("Their email", "family@example.com")
     read_through(tab, ["Invite"])
+    expect tab.has_text(css("dialog"), "already invited")
 
     // A session that's questioned, answered and moved.
     tess.send(recording(gym, "2027-02-28", typed))

@@ -110,7 +110,7 @@ view Reminder(pack: Summary) {
       class.questioned={pack.questioned_payments > 0}
       href="/packs/{pack.id}"
     >
-      <Avatar name={pack.client} aria-hidden="true"/>
+      <Avatar name={Str(pack.client)} aria-hidden="true"/>
       <div>
         <p><strong>{pack.client}</strong> " {news_of(pack, @closing.wait is not none) else ""}"</p>
         if is_open(pack) and @closing.wait is some(wait) { <p class="muted">{wait.describe()}</p> }
@@ -179,7 +179,7 @@ view OpenPacks(open: List<Summary>) {
 view PackCell(pack: Summary, field: Str, on.record) {
   match field {
     "client" => <a class="person row-link" href="/packs/{pack.id}">
-      <Avatar name={pack.client} aria-hidden="true"/>
+      <Avatar name={Str(pack.client)} aria-hidden="true"/>
       {pack.client}
     </a>
     "stage" => <StageBadge stage={pack.stage}/>

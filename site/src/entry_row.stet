@@ -1,6 +1,7 @@
 // A session or a payment, with its messages and what the reader can do about it.
 import widgets/relative_time { RelativeTime }
 import ../../share/messages { max_messages_each }
+import ../../share/typed { Typed }
 import ../../src/packs { Summary }
 import ../../src/roles { Role }
 import ../../src/sessions { MessageText, ShownEntry, ShownMessage, Status }
@@ -82,7 +83,7 @@ view EntryHeading(entry: ShownEntry, title: Str, if_removed: Str, children: view
 
   <div class="entry-heading">
     <p><strong>{title}</strong></p>
-    if not entry.note.is_blank() { <p>{entry.note}</p> }
+    if not Str(entry.note).is_blank() { <p>{entry.note}</p> }
     <small class="status {tone}">
       if entry.status is :removed { "{label}, {if_removed}" } else { "{label}" }
     </small>
@@ -126,13 +127,13 @@ view EntryButtons(
   </div>
 }
 
-view MessageBubble(message: ShownMessage, client: Str, side: Role) {
+view MessageBubble(message: ShownMessage, client: Typed, side: Role) {
   author = if message.author == side {
     "You"
   } else if side is :client {
     "Your trainer"
   } else {
-    client
+    "{client}"
   }
 
   <div class="message" class.own={message.author == side}>

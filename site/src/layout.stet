@@ -4,6 +4,7 @@ import icons { Icon }
 import router
 import widgets/dialog
 import widgets/toasts
+import ../../share/typed { Typed }
 import ../../src/account
 import ./sign_in { SignInAgain }
 
@@ -62,7 +63,7 @@ pub view Shell(children: view()) in Layout {
       <div class="row">
         <a class="person" href="/account" aria-label="Your account">
           <Avatar name={@me.name}/>
-          <span class="wide-only">{@me.name}</span>
+          <span class="wide-only">{Typed(@me.name)}</span>
         </a>
         <button class="ghost small" on.click={Server.sign_out("/")}>"Sign out"</button>
       </div>

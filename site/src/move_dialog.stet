@@ -4,6 +4,7 @@ import locale
 import text_search
 import widgets/combobox
 import widgets/toasts
+import ../../share/typed { Typed }
 import ../../src/moves
 import ../../src/packs { Summary }
 import ../../src/people { Person }
@@ -13,7 +14,7 @@ import ./layout { FormDialog }
 import ./pack_parts { dated_title, is_open, title_of }
 
 // Names needn't be unique, so each pack goes with its client's address.
-data Choice { pack: Summary, email: Text }
+data Choice { pack: Summary, email: Typed }
 
 pub view MoveDialog(seen: Seen<ShownEntry>, from: Summary, on.close) {
   live packs = Server.packs.list()
@@ -73,12 +74,12 @@ fn choices(packs: List<Summary>?, everyone: List<Person>?, from: Summary) -> Lis
   emails = Map.of(try everyone, person => (person.id, person.email))
   (try packs)
     .filter(pack => is_open(pack) and pack.side is :trainer and pack.id != from.id)
-    .sorted_by(pack => (pack.client_id != from.client_id, pack.client.lower_ascii()))
+    .sorted_by(pack => (pack.client_id != from.client_id, Str(pack.client).lower_ascii()))
     .filter_map(pack => Choice { pack, email: try emails.get(pack.client_id) })
 }
 
 fn Choice.is_found_by(self, typed: Str) -> Bool {
-  text_search.contains(@pack.client, typed) or text_search.contains(@email, typed)
+  text_search.contains(Str(@pack.client), typed) or text_search.contains(Str(@email), typed)
 }
 
 view MoveForm(seen: Seen<ShownEntry>, from: Summary, to: Choice?, on.close) {
@@ -98,7 +99,7 @@ view MoveForm(seen: Seen<ShownEntry>, from: Summary, to: Choice?, on.close) {
       <p role="status">
         "It will be struck out here, and {client} will be asked to confirm it on the "
         "{dated_title(target.size, target.bought)}."
-        if target.client_id != from.client_id and not seen.value.note.is_blank() {
+        if target.client_id != from.client_id and not Str(seen.value.note).is_blank() {
           <strong class="warning">" {client} will see its note: “{seen.value.note}”."</strong>
         }
       </p>

@@ -36,7 +36,7 @@ view PeopleScreen() at "/people" in Shell {
     view cell(person, field) {
       match field {
         "name" => <a class="person row-link" href="/people/{person.id}">
-          <Avatar name={person.name} aria-hidden="true"/>{person.name}
+          <Avatar name={Str(person.name)} aria-hidden="true"/>{person.name}
         </a>
         "role" => <AccountBadge person={person}/>
         "actions" => if person.may_change { <PersonMenu person={person}/> }
