@@ -1,12 +1,15 @@
 // A search in Open packs or People lists the rows that show each word, and no others.
 import test_tabs { BrowserTab, css }
-import server/scenarios
+import server/scenarios { TestClient }
+import ../share/price_list { Offer, offer }
 import ./disabling { set_disabled }
 import ./main { play }
 import ./moves { bos_pack }
-import ./people { invited }
+import ./namesakes { pack_for }
+import ./people { id_of, invited }
+import ./prices { publishing }
 import ./sales { open_gym, selling }
-import ./sessions { train }
+import ./sessions { newest, train }
 import ./stopping { requesting_stop }
 
 // Each name comes after its avatar's initial.
@@ -51,5 +54,72 @@ test "People is searched by what it shows" with scenarios, test_tabs {
     expect ["Disabled", "Client", "invited", "Trainer", "bo@"].map(typed => found(tab, typed))
       == [["Ann"], ["Bo"], ["Cy"], ["Trainer"], ["Bo"]]
     expect found(tab, "Manage").is_empty()
+  })
+}
+
+// ## Any search
+
+// Part of one of the words that are on offer.
+data Fragment { word: u16, start: u8, size: u8, is_whole: Bool, in_capitals: Bool }
+
+// What's behind the columns, what's on the buttons, and other ways to write a number.
+const unshown = "stopping used_up running_low 2027-02-01 360.00 true Session Manage 1,05 2,027 1050"
+
+fn Fragment.among(self, words: [Text]) -> Text {
+  word = words[Int(@word) % words.size]
+  start = if @is_whole { 0 } else { Int(@start) % word.size }
+  end = if @is_whole { word.size } else { start + 1 + Int(@size) % (word.size - start) }
+  if @in_capitals { word[start..end].upper_ascii() } else { Text(word[start..end]) }
+}
+
+// The text of each row's columns, without the last, which has its buttons.
+fn rows(tab: BrowserTab) -> List<Text> {
+  List.filled_by(tab.count(css("tbody .row-link")), i => {
+    tab.texts(css("tbody tr:nth-child({i + 1}) > :not(:last-child)")).join(" ")
+  })
+}
+
+// There's a pack at each stage, and an account of each kind.
+fn busy_gym() -> TestClient {
+  gym = open_gym()
+  tess = copy gym.tess
+  train(gym, 2)
+  gym.ann.send(requesting_stop(gym, true))
+  (bo, cy, di) = (bos_pack(gym), pack_for(gym, "Cy", "c.y"), pack_for(gym, "Di", "di2"))
+  for (pack, used) in [(bo, 1), (cy, 4), (di, 5)] { train(pack, used) }
+  bo.ann.send(Server.sessions.question(newest(bo), none))
+  set_disabled(di, true)
+
+  offers: List<Offer> = [offer(1, 21.05), offer(100, 1_200)]
+  tess.send(publishing(tess, offers, "2027-02-20"))
+  tess.send(Server.people.invite("Ed", "ed@example.com"))
+  _ = tess.send(selling(id_of(tess, "ed"), 1, 21.05, "2027-02-20", offers))
+  _ = tess.send(selling(id_of(tess, "ed"), 100, 1_050, "2027-02-20", offers))
+  tess
+}
+
+test "any search lists just the rows that show each of its words" (searches: [[Fragment; 2]; 10])
+    with scenarios, test_tabs {
+  set_time_limit(5m)
+  play(() => {
+    tess = busy_gym()
+    for address in ["/", "/people"] {
+      tab = tess.open_tab(address)
+      all = rows(tab)
+      words = "{all.join(" ")} {unshown}".words().list().map(it => Text(it))
+      expect all.size == 6
+
+      var tried = unshown.words().list().map(it => Text(it))
+      for [first, second] in searches {
+        tried += [first.among(words), "{first.among(words)} {second.among(words)}"]
+      }
+
+      for typed in tried {
+        tab.type("Search", typed)
+        wanted = typed.lower_ascii()
+        expect rows(tab)
+          == all.filter(row => wanted.words().list().all(it => row.lower_ascii().contains(it)))
+      }
+    }
   })
 }
