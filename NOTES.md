@@ -88,6 +88,7 @@ Each has the answer that the app gives today.
 - A trainer can close a pack whose client hasn't asked to stop, since people also ask in person. If sessions are left, she's first told how many the client gives up, and if they haven't asked, that too. Closing is refused if either has changed since.
 - A closed pack is settled when nothing is owed and no payment is questioned, even if one is unconfirmed. Until then it needs the trainer's attention, whoever's turn it is.
 - The trainer's first page has the total that's owed on closed packs, apart from the refunds on open ones. A client who has a closed pack sees their own total, and under one heading their payments that are unconfirmed or questioned.
+- A search in Open packs or People lists just the rows whose columns show each word that's typed, whole or in part, whatever its capitals or accents. Buttons and avatars don't count. A column sorts by what it stands for, so amounts and dates go in order.
 - A trainer who has a pack of her own sees the same totals as any trainer, with hers in them, and checks her payments on the pack's page.
 - A payment is above zero and at most what's still owed. Its day and note are limited like a session's, so it can be dated before the pack was closed. A disabled client can be paid.
 - A questioned payment counts until it's removed. A trainer can remove any payment, even a confirmed one, and its amount is then owed again.

@@ -2,16 +2,17 @@
 import avatar { Avatar }
 import icons { Icon }
 import locale
-import extra/data_table { column }
+import extra/data_table { Query, column }
 import ../../share/money { Currency, Money }
 import ../../src/packs { Summary }
 import ../../src/people
 import ../../src/prices { CurrentPrices, PriceHistory }
 import ./closing_wait { closing_wait }
 import ./formats { cash, session_count }
-import ./pack_parts { StageBadge, is_open, turn_line }
+import ./pack_parts { StageBadge, is_open, stage_label, turn_line }
 import ./sale_dialog { ClientPicker, SaleDialog }
 import ./session_dialog { SessionDialog }
+import ./table_search
 
 pub view Dashboard(packs: List<Summary>, current: CurrentPrices) {
   live open = packs.filter(is_open)
@@ -149,14 +150,22 @@ fn question_news(pack: Summary, subject: Str) -> Text {
 // allow(may-not-terminate): It's about data_table's callbacks, and ours only reads an id.
 view OpenPacks(open: List<Summary>) {
   live columns = [
-    column("client", "Client"),
-    column("stage", "Status", cell_class: "card-top"),
-    column("last_session", "Last session"),
-    column("left", "Sessions left"),
-    column("refund", "Refund today"),
+    column("record.client", "Client", also_shows: ["shown"]),
+    column("record.stage", "Status", cell_class: "card-top"),
+    column("record.last_session", "Last session"),
+    column("record.left", "Sessions left"),
+    column("record.refund", "Refund today"),
     data_table.actions_column("Actions", width: 130),
   ]
-  live table = data_table.table(open, pack => pack.id, @columns, default_sort: "client")
+  var query = Query {}
+  live table = data_table.table(
+    table_search.matching(open, @query, @columns, cell_text),
+    found => found.record.id,
+    @columns,
+    @query,
+    default_sort: "record.client",
+    on.query: @query = value,
+  )
   var recording_id: Text? = none
 
   <div class="stack">
@@ -165,8 +174,8 @@ view OpenPacks(open: List<Summary>) {
       <div class="end"><data_table.Search table={@table}/></div>
     </div>
     <data_table.Table table={@table} label="Open packs" empty="Every pack is closed or void.">
-      view cell(pack, field) {
-        <PackCell pack={pack} field={field} on.record={@recording_id = pack.id}/>
+      view cell(found, field) {
+        <PackCell pack={found.record} field={field} on.record={@recording_id = found.record.id}/>
       }
     </data_table.Table>
     if @table.page_count > 1 { <data_table.Footer table={@table}/> }
@@ -176,21 +185,31 @@ view OpenPacks(open: List<Summary>) {
   }
 }
 
+// What a cell shows, and so what a search finds. A button doesn't count.
+fn cell_text(pack: Summary, field: Str) -> Text {
+  match field {
+    "record.client" => "{pack.client}"
+    "record.stage" => stage_label(pack.stage)
+    "record.last_session" => pack.last_session.map(day => locale.date(day)) else "None yet"
+    "record.left" => "{pack.left} of {pack.size}"
+    "record.refund" => cash(pack.refund, pack.currency)
+    else => ""
+  }
+}
+
 view PackCell(pack: Summary, field: Str, on.record) {
   match field {
-    "client" => <a class="person row-link" href="/packs/{pack.id}">
+    "record.client" => <a class="person row-link" href="/packs/{pack.id}">
       <Avatar name={Str(pack.client)} aria-hidden="true"/>
       {pack.client}
     </a>
-    "stage" => <StageBadge stage={pack.stage}/>
-    "last_session" => "{pack.last_session.map(day => locale.date(day)) else "None yet"}"
-    "left" => "{pack.left} of {pack.size}"
-    "refund" => "{cash(pack.refund, pack.currency)}"
-    else => if pack.side is :trainer and pack.left > 0 {
+    "record.stage" => <StageBadge stage={pack.stage}/>
+    "actions" => if pack.side is :trainer and pack.left > 0 {
       <button class="small" aria-label="Record a session with {pack.client}" on.click={on.record()}>
         <Icon name={icons.plus}/>
         "Session"
       </button>
     }
+    else => "{cell_text(pack, field)}"
   }
 }

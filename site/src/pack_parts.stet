@@ -35,6 +35,8 @@ table look_of(stage: Stage) -> (Str, Literal) {
   :void        => ("Void", "")
 }
 
+pub fn stage_label(stage: Stage) -> Str { look_of(stage).0 }
+
 pub view StageBadge(stage: Stage) {
   (label, tone) = look_of(stage)
 

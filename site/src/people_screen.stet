@@ -2,22 +2,31 @@
 // page.
 import avatar { Avatar }
 import icons { Icon }
-import extra/data_table { column }
+import extra/data_table { Query, column }
 import widgets/dialog
 import widgets/menus
 import widgets/toasts
 import ../../src/people { Person }
 import ./layout { Field, FormDialog, Shell }
+import ./table_search
 
 view PeopleScreen() at "/people" in Shell {
   live everyone = await Server.people.list()
   live columns = [
-    column("name", "Name"),
-    column("email", "Email"),
-    column("role", "Account"),
+    column("record.name", "Name", also_shows: ["shown"]),
+    column("record.email", "Email"),
+    column("record.role", "Account"),
     data_table.actions_column("Actions"),
   ]
-  live table = data_table.table(@everyone, person => person.id, @columns, default_sort: "name")
+  var query = Query {}
+  live table = data_table.table(
+    table_search.matching(@everyone, @query, @columns, cell_text),
+    found => found.record.id,
+    @columns,
+    @query,
+    default_sort: "record.name",
+    on.query: @query = value,
+  )
   var is_inviting = false
 
   <title>"People"</title>
@@ -33,14 +42,16 @@ view PeopleScreen() at "/people" in Shell {
   </header>
   <data_table.Search table={@table}/>
   <data_table.Table table={@table} label="People">
-    view cell(person, field) {
+    view cell(found, field) {
+      person = found.record
+
       match field {
-        "name" => <a class="person row-link" href="/people/{person.id}">
+        "record.name" => <a class="person row-link" href="/people/{person.id}">
           <Avatar name={Str(person.name)} aria-hidden="true"/>{person.name}
         </a>
-        "role" => <AccountBadge person={person}/>
+        "record.role" => <AccountBadge person={person}/>
         "actions" => if person.may_change { <PersonMenu person={person}/> }
-        else => "{person.email}"
+        else => "{cell_text(person, field)}"
       }
     }
   </data_table.Table>
@@ -48,16 +59,26 @@ view PeopleScreen() at "/people" in Shell {
   if @is_inviting { <InviteDialog on.close={@is_inviting = false}/> }
 }
 
-view AccountBadge(person: Person) {
-  if person.is_disabled {
-    <span class="badge danger">"Disabled"</span>
-  } else if person.role is :trainer {
-    <span class="badge primary">"Trainer"</span>
-  } else if person.is_invited {
-    <span class="badge warning">"Invited"</span>
-  } else {
-    <span class="badge">"Client"</span>
+// What a cell shows, and so what a search finds. A button doesn't count.
+fn cell_text(person: Person, field: Str) -> Text {
+  match field {
+    "record.name" => "{person.name}"
+    "record.email" => "{person.email}"
+    "record.role" => account_look(person).0
+    else => ""
   }
+}
+
+fn account_look(person: Person) -> (Literal, Literal) {
+  if person.is_disabled { return ("Disabled", "danger") }
+  if person.role is :trainer { return ("Trainer", "primary") }
+  if person.is_invited { ("Invited", "warning") } else { ("Client", "") }
+}
+
+view AccountBadge(person: Person) {
+  (label, tone) = account_look(person)
+
+  <span class="badge {tone}">{label}</span>
 }
 
 view PersonMenu(person: Person) {
