@@ -25,7 +25,7 @@ pub data Me { name: UserName, is_trainer: Bool }
 // has to come without its direction controls.
 export query me(user: User, db: State) -> Me {
   saved = db.names.get(user.id) else panic("every account is given a name")
-  name = UserName.of(Typed(saved).without_controls()) else "Unnamed"
+  name: UserName = UserName.of(Typed(saved).without_controls()) else "Unnamed"
   Me { name, is_trainer: access.is_trainer(user) }
 }
 
