@@ -95,4 +95,4 @@ Each has the answer that the app gives today.
 - A purchase takes nothing from a refund unless the trainer says so, and then no more than is owed or than its amount paid. That's drawn from the pack that closed earliest, and then the next. The new pack's refund starts from the whole amount paid.
 - Such a transfer can't be questioned or removed by itself. If the new pack is voided, it stays on both packs, struck out.
 - A payment, or a purchase that draws on a refund, is refused if anything has been paid, drawn or put back since the trainer's screen was drawn. She can check it and send it again.
-- A client is mailed when a session is recorded, a payment is recorded or removed, a question is answered or their pack is closed or voided. A move is mailed only as a session that's recorded on the new pack. A purchase is mailed only if it draws on their refunds, once, with a link to the new pack. No mail has an amount. Trainers are mailed about each question and each request to stop, up to ten of each for one pack in 24 hours. Questions about its sessions and its payments share those ten. Any more are still saved and shown.
+- A client is mailed when a session is recorded, a payment is recorded or removed, a question is answered or their pack is closed or voided. A move is mailed only as a session that's recorded on the new pack. A purchase is mailed only if it draws on their refunds, once, with a link to the new pack. No mail has an amount. A disabled client isn't mailed, then or later. Trainers are mailed about each question and each request to stop, up to ten of each for one pack in 24 hours. Questions about its sessions and its payments share those ten. Any more are still saved and shown.

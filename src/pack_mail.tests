@@ -1,5 +1,8 @@
 import server/scenarios { Checkpoint, checkpoint, wait }
+import ./disabling { set_disabled }
 import ./main { play }
+import ./owing { closed_gym }
+import ./payments { paying }
 import ./people { invited }
 import ./sales { open_gym }
 import ./sessions { newest, train }
@@ -33,6 +36,24 @@ test "each side is mailed what the other does, and nobody else is" with scenario
     expect mail_to("tess", since)
       == ["A client has a question about a session{link}", "A client has asked to stop{link}"]
     expect mail_to("bo", since).is_empty()
+  })
+}
+
+test "a disabled client isn't mailed, then or later" with scenarios {
+  play(() => {
+    gym = closed_gym()
+    wait(1m)
+    set_disabled(gym, true)
+    since = checkpoint()
+    gym.tess.send(paying(gym, 100))
+    wait(1m)
+    set_disabled(gym, false)
+    wait(48h)
+    expect mail_to("ann", since).is_empty()
+
+    gym.tess.send(paying(gym, 100))
+    wait(1m)
+    expect mail_to("ann", since).size == 1
   })
 }
 
