@@ -1,16 +1,18 @@
 import calls { ExportCall }
 import tasks
 import test_tabs { BrowserTab, css }
-import server/scenarios { TestClient, becomes_true, checkpoint, kill, start, wait }
+import server/scenarios { TestClient, anonymous, becomes_true, checkpoint, kill, start, wait }
 import ../share/money { Money }
 import ../share/price_list { day }
+import ./account { mailed_code, signed_in }
 import ./disabling { set_disabled }
 import ./main { play, refusal }
 import ./owing { close_after }
 import ./pack_mail { mail_to }
 import ./packs { Summary, figures }
-import ./people { invited }
+import ./people { id_of, invited }
 import ./prices { trainer_with_prices }
+import ./reset
 import ./sales { Gym, selling, voiding }
 import ./sessions { confirm_each, newest, recording }
 import ./stopping { closing }
@@ -30,6 +32,15 @@ fn two_packs() -> (Gym, Gym) {
 pub fn bos_pack(gym: Gym) -> Gym {
   (bo, bo_id) = invited("Bo")
   Gym { ..gym, ann: bo, ann_id: bo_id }.with_pack(selling(bo_id, 5, 270))
+}
+
+// A new client's unused 5-pack. Their address is `mailbox` at example.com.
+pub fn pack_for(gym: Gym, name: Str, mailbox: Str) -> Gym {
+  since = checkpoint()
+  gym.tess.send(Server.people.invite(name, "{mailbox}@example.com"))
+  anonymous().send(Server.reset.set_password(mailed_code(mailbox, since), "a-password"))
+  id = id_of(gym.tess, mailbox)
+  Gym { ..gym, ann: signed_in(mailbox), ann_id: id }.with_pack(selling(id, 5, 270))
 }
 
 pub fn listed(gym: Gym) -> List<ShownEntry> { gym.tess.send(Server.sessions.list(gym.pack_id)) }

@@ -1,22 +1,10 @@
 // Names needn't be unique, so the move form tells clients apart by their addresses.
 import test_tabs { BrowserTab, css }
-import server/scenarios { anonymous, checkpoint }
-import ./account { mailed_code, signed_in }
+import server/scenarios
 import ./main { play }
-import ./moves { offered, open_move_form, pick }
-import ./people { id_of }
-import ./reset
+import ./moves { offered, open_move_form, pack_for, pick }
 import ./sales { Gym, open_gym, selling }
 import ./sessions { recording }
-
-// A new client's unused 5-pack. Their address is `mailbox` at example.com.
-pub fn pack_for(gym: Gym, name: Str, mailbox: Str) -> Gym {
-  since = checkpoint()
-  gym.tess.send(Server.people.invite(name, "{mailbox}@example.com"))
-  anonymous().send(Server.reset.set_password(mailed_code(mailbox, since), "a-password"))
-  id = id_of(gym.tess, mailbox)
-  Gym { ..gym, ann: signed_in(mailbox), ann_id: id }.with_pack(selling(id, 5, 270))
-}
 
 fn gym_with_note() -> Gym {
   gym = open_gym()

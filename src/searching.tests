@@ -4,8 +4,7 @@ import server/scenarios { TestClient }
 import ../share/price_list { Offer, offer }
 import ./disabling { set_disabled }
 import ./main { play }
-import ./moves { bos_pack }
-import ./namesakes { pack_for }
+import ./moves { bos_pack, pack_for }
 import ./people { id_of, invited }
 import ./prices { publishing }
 import ./sales { open_gym, selling }

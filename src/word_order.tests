@@ -4,8 +4,7 @@ import test_tabs { BrowserTab, css }
 import server/scenarios
 import ../share/typed { Typed }
 import ./main { play }
-import ./moves { offered, open_move_form, pick }
-import ./namesakes { pack_for }
+import ./moves { offered, open_move_form, pack_for, pick }
 import ./owing { reminders }
 import ./payments { paying }
 import ./people { id_of }
