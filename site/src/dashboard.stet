@@ -158,8 +158,9 @@ view OpenPacks(open: List<Summary>) {
     data_table.actions_column("Actions", width: 130),
   ]
   var query = Query {}
+  live matching = table_search.matching(open, @query, @columns, cell_text)
   live table = data_table.table(
-    table_search.matching(open, @query, @columns, cell_text),
+    @matching.rows,
     found => found.record.id,
     @columns,
     @query,

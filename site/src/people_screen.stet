@@ -19,8 +19,9 @@ view PeopleScreen() at "/people" in Shell {
     data_table.actions_column("Actions"),
   ]
   var query = Query {}
+  live matching = table_search.matching(@everyone, @query, @columns, cell_text)
   live table = data_table.table(
-    table_search.matching(@everyone, @query, @columns, cell_text),
+    @matching.rows,
     found => found.record.id,
     @columns,
     @query,

@@ -8,20 +8,22 @@ pub data Found<T> { record: T, shown: Text }
 
 pub Found<T: fields.Fields> is fields.Fields
 
-// The records whose cells show each word of the search. `cell_text` is given a column's field.
-pub fn matching<T: Copy + Owned>(
-  records: [T],
+// `rows` has the records whose cells show each word. `cell_text` is given a column's field.
+pub helper matching<T: Copy + Owned>(
+  records: List<T>,
   query: Query,
   columns: [Column],
   cell_text: fn(T, Str) -> Text,
-) -> List<Found<T>> {
-  words = query.search_words()
-  if words.is_empty() { return records.map(record => Found { record, shown: "" }) }
+) {
+  live words = query.search_words()
+  live is_searching = not @words.is_empty()
 
-  records
-    .map(record => {
-      cells = columns.map(column => cell_text(record, column.field))
-      Found { record, shown: text_search.fold(cells.join(" ")) }
-    })
-    .filter(found => words.all(word => found.shown.contains(word)))
+  // Formatting every row is slow, so it's done as a search begins, and not at each key.
+  live all = records.map(record => {
+    if not @is_searching { return Found { record, shown: "" } }
+    cells = columns.map(column => cell_text(record, column.field))
+    Found { record, shown: text_search.fold(cells.join(" ")) }
+  })
+
+  pub live rows: List<Found<T>> = @all.filter(it => @words.all(word => it.shown.contains(word)))
 }
