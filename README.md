@@ -4,7 +4,7 @@ A personal trainer's portal for prepaid sessions. She sets her prices, and recor
 
 Say that a session costs $60, five cost $270 and ten cost $480. Someone who stops a 10-pack after seven is charged for a 5-pack and two singles, and gets $90 back. The app moves no money.
 
-A pack can't be closed until its client has confirmed each session, or had 72 hours to question it. One that was recorded by mistake is voided, and stays on both sides' pages.
+A pack can't be closed until its client has confirmed each session, or had 72 hours to question it. The trainer is first told how many sessions they give up, and if they haven't asked to stop. A pack that was recorded by mistake is voided, and stays on both sides' pages.
 
 A session that was put on the wrong pack can be moved to any other open one. It's struck out on the first and unconfirmed on the second, and each links to the other. If that's someone else's, a client is only told so.
 
@@ -16,14 +16,14 @@ Prices can be backdated over any days with no recorded purchase, since a trainer
 
     ADMIN_EMAIL=you@example.com ADMIN_PASSWORD=a-long-password stet run --watch
 
-Open http://127.0.0.1:8081, and sign in with those as the trainer. Clients join there, or you invite them. Until you set up mail, each email is printed instead. The server also starts with no settings, but then it has no trainer. A trainer can make another, and they can demote or disable each other.
+Open http://127.0.0.1:8081, and sign in with those as the trainer. Clients join there, or you invite them, each at an address of their own. Until you set up mail, each email is printed instead. The server also starts with no settings, but then it has no trainer. A trainer can make another, and they can demote or disable each other.
 
-`stet prove` checks the proofs, and `stet test --scripts` runs the tests. The tests and `--watch` need Node 22.15 or later.
+`stet prove` checks the proofs, and `stet test --scripts` runs the tests. The tests and `--watch` need Node 22.15 or later, and two tests of layout need Chromium.
 
 ## Reading it
 NOTES.md has the rules in plain words, and the questions that the brief left open.
 
-- share/ works out prices and refunds, for both the server and the page. Start at refund.stet.
+- share/ works out prices and refunds, for both the server and the page. Start at refund.stet. typed.stet keeps a name or a note from reordering the words around it.
 - src/ is the server. state.stet has the data and the rules for every write, access.stet says who may see and do what, and privacy.stet proves that no reply gives more away. closing.stet has what's owed on a closed pack, and moves.stet moves a session.
 - src/old_data/ is a small store that an earlier build saved, for the tests.
 - site/ is the page, which starts in site/src/app.stet.
@@ -50,6 +50,7 @@ For every change that the server can save:
 - New prices never change which list is in force on the day that a pack was bought, unless that pack is void.
 - The currency only changes while there are no packs but void ones, and no earlier prices are left in use.
 - Nobody changes whose a pack is, its size, its prices or what was paid. Nobody rewrites published prices, a session's day, note or time, a payment's amount, day or note, or a message.
+- Nobody changes someone else's name, even by inviting their address, or removes it while they have a pack.
 - No pack, session, payment or transfer is erased, and a session or a payment that's removed stays removed.
 - Only a pack's client confirms or questions its sessions and payments, or asks to stop.
 - Only a trainer sets prices. Only she adds, closes or voids a pack, records or removes a session or a payment, or moves a session, and never for a pack of her own.
@@ -60,7 +61,7 @@ For each request that changes something:
 - A payment is only recorded if the request has the pack's current count of payments, transfers and their reversals. Working out that count is only tested.
 - A move takes the session that was named to the pack that was named, where its 72 hours start again. One pack then has one fewer that counts, and the other one more. Its messages stay behind, and no other session or pack changes.
 - A session that's struck out is never moved, so a repeated request can't move it twice.
-- A pack is only closed if its refund is the one that the trainer's page sent.
+- A pack is only closed if the trainer's page sent its right refund, its sessions left, and whether its client has asked to stop. That her question says those is only tested.
 - Voiding marks the pack that was named. A sale or a voiding changes no other pack, except for the transfers of those that it draws on.
 - When a trainer enables a disabled client, the time is saved. Enabling one who isn't disabled leaves it as it was.
 - A client's question is accepted if it's about a payment that counts, or a session that counts in an open pack, and their page sends that back just as it's saved. Once they've written 20 messages about it, the question has to come without one.
@@ -84,10 +85,13 @@ For what the server sends to the page:
 - Whatever is in a client's own pack isn't secret from them. A trainer can write about someone else there, or move someone else's session there with its day and note.
 
 ## What's only checked at run time
-- That only a trainer can set someone else's name.
+- That only a trainer can add or remove someone else's name.
 
 ## What's only tested
 - The page: its forms, figures, totals, receipt, chart and lists, and the wait before closing.
+- That the move form tells clients apart by their addresses, and that a search lists just the rows that show its words. Both are tried on generated input.
+- That nothing anyone types reorders the app's words. A tour of the screens and dialogs is read with generated names, notes and messages. Stet's own notice about unsaved typing ends by quoting it back as it was typed, so a direction control there can move the closing quotation mark.
+- That inviting an address under a second name is refused, mails nothing and leaves the first link working.
 - The rest of each reply, such as the order of packs and sessions, an open pack's stage, notes, messages, the links between packs that a refund joins, the client's name in a move's link, and today's prices.
 - That a purchase draws on the pack that closed earliest, and then the next.
 - That a transfer is struck out just if its pack is void. It follows from the rule above about making and striking them out, but no proof covers a whole series of changes. A model on paper is compared with the server.
@@ -105,7 +109,7 @@ For what the server sends to the page:
 The search for a request that breaks a rule doesn't manage to withdraw an invitation or reset a password. Each has a scene of its own.
 
 ## Stet's parts
-The page uses the starter's look, data_table, dialog, toasts, menus, combobox, relative_time, avatar and icons. The packs that a session can move to are a plain Combobox, since a SearchableSelect goes by labels, and two packs can read alike. A pack's sessions and payments aren't a data_table, since each can hold a conversation and a form. Nor are the receipts, closed and void packs, and earlier prices, which are a few lines in a fixed order. There's no part for charts, so the bars are drawn with CSS.
+The page uses the starter's look, data_table, dialog, toasts, menus, combobox, relative_time, avatar and icons. A data_table searches its records' fields, so site/src/table_search.stet first finds the rows by what their cells show. The packs that a session can move to are a plain Combobox, since a SearchableSelect goes by labels, and one client's packs can read alike. A pack's sessions and payments aren't a data_table, since each can hold a conversation and a form. Nor are the receipts, closed and void packs, and earlier prices, which are a few lines in a fixed order. There's no part for charts, so the bars are drawn with CSS.
 
 ## Putting it online
 Stet's pages are experimental, and `stet doc KNOWN.pages` lists their known bugs.
