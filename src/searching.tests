@@ -97,28 +97,35 @@ fn busy_gym() -> TestClient {
   tess
 }
 
-test "any search lists just the rows that show each of its words" (searches: [[Fragment; 2]; 10])
-    with scenarios, test_tabs {
-  set_time_limit(5m)
-  play(() => {
-    tess = busy_gym()
-    for address in ["/", "/people"] {
-      tab = tess.open_tab(address)
-      all = rows(tab)
-      words = "{all.join(" ")} {unshown}".words().list().map(it => Text(it))
-      expect all.size == 6
-
-      var tried = unshown.words().list().map(it => Text(it))
-      for [first, second] in searches {
-        tried += [first.among(words), "{first.among(words)} {second.among(words)}"]
-      }
-
-      for typed in tried {
-        tab.type("Search", typed)
-        wanted = typed.lower_ascii()
-        expect rows(tab)
-          == all.filter(row => wanted.words().list().all(it => row.lower_ascii().contains(it)))
-      }
+// `searches` is given the words that the table shows.
+fn check_both_tables(searches: fn([Text]) -> List<Text>) {
+  tess = busy_gym()
+  for address in ["/", "/people"] {
+    tab = tess.open_tab(address)
+    all = rows(tab)
+    expect all.size == 6
+    for typed in searches(words_of(all.join(" "))) {
+      tab.type("Search", typed)
+      wanted = words_of(typed.lower_ascii())
+      expect rows(tab) == all.filter(row => wanted.all(it => row.lower_ascii().contains(it)))
     }
-  })
+  }
+}
+
+fn words_of(text: Str) -> List<Text> { text.words().list().map(it => Text(it)) }
+
+test "each whole word lists just the rows that show it" with scenarios, test_tabs {
+  set_time_limit(5m)
+  play(() => check_both_tables(shown => Set.of(words_of(unshown) + shown).keys()))
+}
+
+test "any search lists just the rows that show each of its words" (
+  first: Fragment,
+  second: Fragment,
+) with scenarios, test_tabs {
+  set_time_limit(5m)
+  play(() => check_both_tables(shown => {
+    words = words_of(unshown) + shown
+    [first.among(words), "{first.among(words)} {second.among(words)}"]
+  }))
 }

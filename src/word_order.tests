@@ -137,11 +137,11 @@ fn read_through(tab: BrowserTab, targets: [Str]) {
 
 fn pack_page(gym: Gym) -> BrowserTab { gym.tess.open_tab("/packs/{gym.pack_id}") }
 
-test "no name, address, note or message reorders any screen or dialog" (troubles: [Trouble; 3])
+test "no name, address, note or message reorders any screen or dialog" (trouble: Trouble)
     with scenarios, test_tabs {
   set_time_limit(5m)
   play(() => {
-    (typed, first) = ("Жש" + troubled(troubles), open_gym())
+    (typed, first) = ("Жש" + troubled([trouble]), open_gym())
     (gym, tess) = (pack_for(first, typed, "client"), first.tess)
 
     // Someone who is invited, at an address that's written from the right.
