@@ -2,15 +2,13 @@
 
 A personal trainer's portal for prepaid sessions. She sets her prices, and records each purchase and each session. Her clients confirm or question those, and always see how many they have left and what they'd get back by stopping today, with the sum written out.
 
-Say that a session costs $60, five cost $270 and ten cost $480. Someone who stops a 10-pack after seven is charged for a 5-pack and two singles, and gets $90 back. The app moves no money.
+Say that a session costs $60, five cost $270 and ten cost $480. Someone who stops a 10-pack after seven is charged for a 5-pack and two singles, and gets $90 back.
 
 A pack can't be closed until its client has confirmed each session, or had 72 hours to question it. The trainer is first told how many sessions they give up, and if they haven't asked to stop. A pack that was recorded by mistake is voided, and stays on both sides' pages.
 
 A session that was put on the wrong pack can be moved to any other open one. It's struck out on the first and unconfirmed on the second, and each links to the other. If that's someone else's, a client is only told so.
 
 A closed pack's refund is owed until the trainer has recorded paying it, or has put it toward the client's next pack. The client confirms or questions each payment. A pack that was closed before payments were tracked is marked so, and nothing is owed on it.
-
-Prices can be backdated over any days with no recorded purchase, since a trainer may change them at the gym first. So a purchase that's recorded late can get prices that the app never showed its client.
 
 ## Starting it
 
@@ -20,8 +18,21 @@ Open http://127.0.0.1:8081, and sign in with those as the trainer. Clients join 
 
 `stet prove` checks the proofs, and `stet test --scripts` runs the tests. The tests and `--watch` need Node 22.15 or later, and two tests of layout need Chromium.
 
+## Its limits
+- The app moves no money. The trainer pays each refund herself, and records that.
+- Prices can be backdated over any days with no recorded purchase, since a trainer may change them at the gym first, or bring in old packs. So a purchase that's recorded late can get prices that the app never showed its client.
+- Prices from before a change of currency by a build older than 9a5a858 are still sold, in the new currency.
+- After 20 messages about one session or payment, a client's Reply is refused, and their question stays open.
+- A trainer can end a question by removing or moving the session, and then record it again or move it back, with a fresh 72 hours.
+- The 72 hours run even if the mail is lost, the server is down or the client hasn't accepted their invitation.
+- An unused pack can be voided after a request to stop, and its client can't question that.
+- Open packs and the session and payment forms show only a name, so reach clients who share one through People.
+- Whatever is in a client's own pack isn't secret from them. A trainer can write about someone else there, or move someone else's session there with its day and note.
+- Stet's own notice about unsaved typing quotes it back as it was typed, so a direction control there can move the closing quotation mark.
+- Stet's pages are experimental, and `stet doc KNOWN.pages` lists their known bugs.
+
 ## Reading it
-NOTES.md has the rules in plain words, and the questions that the brief left open.
+NOTES.md has the rules in plain words.
 
 - share/ works out prices and refunds, for both the server and the page. Start at refund.stet. typed.stet keeps a name or a note from reordering the words around it.
 - src/ is the server. state.stet has the data and the rules for every write, access.stet says who may see and do what, and privacy.stet proves that no reply gives more away. closing.stet has what's owed on a closed pack, and moves.stet moves a session.
@@ -77,12 +88,11 @@ For what the server sends to the page:
 
 ### Where the proofs stop
 - They're about the server. Nothing is proved about the page, neither what it shows nor that its forms send what was picked and typed.
-- They don't say that a client agreed to a session, or saw it. A trainer can end a question by removing or moving the session, and then record it again or move it back, with a fresh 72 hours. Those run even if the mail is lost, the server is down or the client hasn't accepted their invitation.
+- They don't say that a client agreed to a session, or saw it.
 - They trust Stet's store, clock and sign-in, and its record of who is disabled. They trust it to keep clients off the routes for `Staff`, and to carry requests and replies. The store can still refuse a change, as when the disk is full.
 - They're about calls that return. No index, sum or limit in the server's own code can panic, and nor can working out a refund. `account.me` panics on purpose if an account has no name, and so does a sale or a voiding that finds two saved packs at odds about a transfer.
 - They cover this build's changes, and not rows that another build saved. The rules for changes are also checked on every write.
 - The privacy proof leaves out timing, mail, when a page is told to refresh, joining, signing in and passwords, and questioning a session without a message. A request that it doesn't list can still only look inside a pack through one function, which opens it just for its client or a trainer.
-- Whatever is in a client's own pack isn't secret from them. A trainer can write about someone else there, or move someone else's session there with its day and note.
 
 ## What's only checked at run time
 - That only a trainer can add or remove someone else's name.
@@ -90,7 +100,7 @@ For what the server sends to the page:
 ## What's only tested
 - The page: its forms, figures, totals, receipt, chart and lists, and the wait before closing.
 - That the move form tells clients apart by their addresses, and that a search lists just the rows that show its words. Both are tried on generated input.
-- That nothing anyone types reorders the app's words. A tour of the screens and dialogs is read with generated names, notes and messages. Stet's own notice about unsaved typing ends by quoting it back as it was typed, so a direction control there can move the closing quotation mark.
+- That nothing anyone types reorders the app's words. A tour of the screens and dialogs is read with generated names, notes and messages.
 - That inviting an address under a second name is refused, mails nothing and leaves the first link working.
 - The rest of each reply, such as the order of packs and sessions, an open pack's stage, notes, messages, the links between packs that a refund joins, the client's name in a move's link, and today's prices.
 - That a purchase draws on the pack that closed earliest, and then the next.
@@ -112,8 +122,6 @@ The search for a request that breaks a rule doesn't manage to withdraw an invita
 The page uses the starter's look, data_table, dialog, toasts, menus, combobox, relative_time, avatar and icons. A data_table searches its records' fields, so site/src/table_search.stet first finds the rows by what their cells show. The packs that a session can move to are a plain Combobox, since a SearchableSelect goes by labels, and one client's packs can read alike. A pack's sessions and payments aren't a data_table, since each can hold a conversation and a form. Nor are the receipts, closed and void packs, and earlier prices, which are a few lines in a fixed order. There's no part for charts, so the bars are drawn with CSS.
 
 ## Putting it online
-Stet's pages are experimental, and `stet doc KNOWN.pages` lists their known bugs.
-
 For a hosting service, run `stet release --verify --target x86_64-linux-gnu` and then `stet deploy docker`, which adds a Dockerfile and out/backup. Ship everything in out/, and give it these settings. `stet doc DEPLOY BACKUPS` has the rest.
 - HOST=0.0.0.0 serves other machines, and PORT is 8080 by default. HOSTS lists the names that people call it by, separated by commas, such as notes.example.com or a router's nas.lan or nas.fritz.box. The server refuses any other, apart from an address or a local name such as localhost.
 - STET_BEHIND_PROXY=https says that a proxy in front of it handles TLS. With no proxy, as on a local network, set it to `none`. Passwords and cookies then travel unencrypted.
