@@ -82,11 +82,11 @@ test "nothing that Bo reads or does tells him about Ann's pack" with scenarios {
   set_time_limit(5m)
   two_worlds.run(play, worlds => {
     (gym, (bo, bo_id)) = (open_gym(), invited("Bo"))
-    _ = gym.tess.send(selling(bo_id, 5, 270))
-    _ = worlds.secretly(owner: gym.ann, outsiders: [bo, anonymous()], () => {
-      _ = gym.tess.send(selling(gym.ann_id, 20, 777))
-      gym.tess.send(recording(gym, note: "Knee rehab"))
-      gym.ann.post_call(Server.sessions.question(newest(gym), "I was in hospital."))
+    _ = gym.trainer.send(selling(bo_id, 5, 270))
+    _ = worlds.secretly(owner: gym.client, outsiders: [bo, anonymous()], () => {
+      _ = gym.trainer.send(selling(gym.client_id, 20, 777))
+      gym.trainer.send(recording(gym, note: "Knee rehab"))
+      gym.client.post_call(Server.sessions.question(newest(gym), "I was in hospital."))
     })
   })
 }
@@ -95,13 +95,19 @@ test "nothing that Bo reads or does tells him about Ann's payments" with scenari
   set_time_limit(5m)
   two_worlds.run(play, worlds => {
     (gym, (bo, bo_id)) = (closed_gym(), invited("Bo"))
-    his = Gym { ..gym, ann: bo, ann_id: bo_id, pack_id: gym.tess.send(selling(bo_id, 5, 270)) }
+    his = Gym {
+      ..gym,
+      client: bo,
+      client_id: bo_id,
+      pack_id: gym.trainer.send(selling(bo_id, 5, 270)),
+    }
+
     close_after(his, 0)
-    gym.tess.send(paying(his, 20))
-    _ = worlds.secretly(owner: gym.ann, outsiders: [bo, anonymous()], () => {
-      gym.tess.send(paying(gym, 123, note: "By cheque"))
-      _ = gym.tess.send(drawing(gym, 77))
-      gym.ann.post_call(Server.payments.question(last_payment(gym), "It bounced."))
+    gym.trainer.send(paying(his, 20))
+    _ = worlds.secretly(owner: gym.client, outsiders: [bo, anonymous()], () => {
+      gym.trainer.send(paying(gym, 123, note: "By cheque"))
+      _ = gym.trainer.send(drawing(gym, 77))
+      gym.client.post_call(Server.payments.question(last_payment(gym), "It bounced."))
     })
   })
 }
@@ -113,9 +119,9 @@ test "a session that's moved to or from Bo's pack doesn't tell him whose the oth
     (gym, (bo, bo_id), (_, cy_id)) = (open_gym(), invited("Bo"), invited("Cy"))
     his = gym.with_pack(selling(bo_id, 5, 270))
     cys = gym.with_pack(selling(cy_id, 20, 777, bought: "2027-02-02"))
-    for pack in [gym, cys] { gym.tess.send(recording(pack)) }
+    for pack in [gym, cys] { gym.trainer.send(recording(pack)) }
     _ = worlds.secretly_either(
-      owner: gym.tess,
+      owner: gym.trainer,
       outsiders: [bo, anonymous()],
       () => there_and_back(gym, his),
       () => there_and_back(cys, his),
@@ -124,8 +130,8 @@ test "a session that's moved to or from Bo's pack doesn't tell him whose the oth
 }
 
 fn there_and_back(from: Gym, to: Gym) -> Reply {
-  from.tess.send(moving(from, to))
-  from.tess.post_call(moving(to, from))
+  from.trainer.send(moving(from, to))
+  from.trainer.post_call(moving(to, from))
 }
 
 test "no request breaks a rule or crashes" (seed: request_search.Seed) with scenarios {
@@ -180,7 +186,7 @@ fn set_up_refunds(name: Str) -> Customer {
   (customer, tess) = (set_up_users(name), signed_in("tess"))
   user = customer.people[0]
   id = id_of(tess, name)
-  gym = Gym { tess, ann: user, ann_id: id, pack_id: tess.send(selling(id, 5, 270)) }
+  gym = Gym { trainer: tess, client: user, client_id: id, pack_id: tess.send(selling(id, 5, 270)) }
   tess.send(closing(gym))
   for _ in 0..2 {
     tess.send(paying(gym, 10, note: "A cheque for {name}"))
@@ -208,16 +214,16 @@ fn send_move(tess: TestClient, client: TestClient, name: Str) {
 // This isn't part of `set_up_refunds`, since the test could then make no payment of its own.
 fn set_up_transfer(name: Str) -> Customer {
   (customer, tess) = (set_up_refunds(name), signed_in("tess"))
-  gym = Gym { tess, ann: customer.people[0], ann_id: id_of(tess, name), pack_id: "" }
+  gym = Gym { trainer: tess, client: customer.people[0], client_id: id_of(tess, name), pack_id: "" }
   _ = tess.send(drawing(gym, 300))
-  send_move(tess, gym.ann, name)
+  send_move(tess, gym.client, name)
   customer
 }
 
 // Sells a client a pack, and has them question its first session.
 fn with_question(tess: TestClient, client: TestClient, name: Str) -> Gym {
   id = id_of(tess, name)
-  gym = Gym { tess, ann: client, ann_id: id, pack_id: tess.send(selling(id, 5, 270)) }
+  gym = Gym { trainer: tess, client, client_id: id, pack_id: tess.send(selling(id, 5, 270)) }
   tess.send(recording(gym, note: "Squats with {name}"))
   client.send(Server.sessions.confirm(newest(gym)))
   client.send(Server.sessions.question(newest(gym), "{name} was away."))
@@ -225,7 +231,7 @@ fn with_question(tess: TestClient, client: TestClient, name: Str) -> Gym {
 }
 
 fn as_tess_sees(gym: Gym) -> Seen<ShownEntry> {
-  Seen.of(gym.tess.send(Server.sessions.list(gym.pack_id))[0])
+  Seen.of(gym.trainer.send(Server.sessions.list(gym.pack_id))[0])
 }
 
 fn play_with_prices(scene: fn()) {

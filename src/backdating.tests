@@ -22,23 +22,23 @@ pub fn in_the_way(day: Str) -> Text {
 // Records Bo's 10-pack, at whatever prices the trainer is shown for Ann's day.
 fn with_bo(gym: Gym) -> Gym {
   (bo, bo_id) = invited("Bo")
-  lists = gym.tess.send(Server.prices.history()).lists
+  lists = gym.trainer.send(Server.prices.history()).lists
   offers = price_list.in_force(lists, price_list.day("2027-02-09"))?.offers else []
-  pack_id = gym.tess.send(selling(bo_id, 10, 480, bought: "2027-02-09", offers: offers))
-  Gym { tess: gym.tess, ann: bo, ann_id: bo_id, pack_id }
+  pack_id = gym.trainer.send(selling(bo_id, 10, 480, bought: "2027-02-09", offers: offers))
+  Gym { trainer: gym.trainer, client: bo, client_id: bo_id, pack_id }
 }
 
 test "two like packs from one day get the same refund" with scenarios {
   play(() => {
     ann = open_newer_gym()
-    tess = ann.tess
+    tess = ann.trainer
     for starts in ["2027-02-09", "2027-02-04"] {
       expect refusal(tess, publishing(tess, dearer(), starts)) == in_the_way("Feb 9")
     }
 
     for starts in ["2027-02-10", "2026-12-31"] { tess.send(publishing(tess, dearer(), starts)) }
     for gym in [copy ann, with_bo(ann)] {
-      for _ in 0..2 { gym.tess.send(recording(gym)) }
+      for _ in 0..2 { gym.trainer.send(recording(gym)) }
       expect gym.summary().refund == 360
     }
   })
@@ -46,7 +46,7 @@ test "two like packs from one day get the same refund" with scenarios {
 
 test "once a pack has been sold today, new prices have to wait for tomorrow" with scenarios {
   play(() => {
-    Gym { tess, ann_id, .. } = open_newer_gym()
+    Gym { trainer: tess, client_id: ann_id, .. } = open_newer_gym()
     _ = tess.send(selling(ann_id, 5, 270, bought: "2027-03-01"))
     expect refusal(tess, publishing(tess, dearer(), "2027-03-01")) == in_the_way("Mar 1")
     wait(24h)
@@ -57,7 +57,7 @@ test "once a pack has been sold today, new prices have to wait for tomorrow" wit
 test "the form names the last day that's in the way, after which the prices can start"
     with scenarios, test_tabs {
   play(() => {
-    Gym { tess, ann_id, .. } = open_newer_gym()
+    Gym { trainer: tess, client_id: ann_id, .. } = open_newer_gym()
     tess.send(publishing(tess, usual_offers(), "2027-02-25"))
     for bought in ["2027-02-20", "2027-02-25", "2027-02-15"] {
       _ = tess.send(selling(ann_id, 5, 270, bought))

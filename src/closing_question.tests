@@ -12,7 +12,7 @@ import ./stopping { requesting_stop }
 const for_good = "You pay the refund yourself, and the pack can't be reopened."
 
 fn ask_to_close(gym: Gym) -> BrowserTab {
-  tab = gym.tess.open_tab("/packs/{gym.pack_id}")
+  tab = gym.trainer.open_tab("/packs/{gym.pack_id}")
   tab.click("Close pack")
   tab
 }
@@ -22,7 +22,7 @@ fn question(tab: BrowserTab) -> List<Text> { tab.texts(css("dialog :is(h2, p)"))
 // Ann paid 240 for a 10-pack, and has confirmed four sessions.
 fn bargain() -> Gym {
   first = open_gym()
-  gym = first.with_pack(selling(first.ann_id, 10, 240))
+  gym = first.with_pack(selling(first.client_id, 10, 240))
   train(gym, 4)
   confirm_each(gym)
   gym
@@ -37,7 +37,7 @@ test "closing says what the client gives up, and whether they've asked" with sce
     tab.click("Cancel")
     expect gym.summary() == before
 
-    gym.ann.send(requesting_stop(gym, true))
+    gym.client.send(requesting_stop(gym, true))
     expect becomes_true(15s, () => tab.is_visible("Ann has asked to stop."))
     tab.click("Close pack")
     expect question(tab) == [title, "Ann gives up 6 sessions. {for_good}"]
@@ -48,12 +48,12 @@ test "a request that's taken back while the question shows keeps the pack open"
     with scenarios, test_tabs {
   play(() => {
     gym = bargain()
-    tab = gym.tess.open_tab("/packs/{gym.pack_id}")
-    gym.ann.send(requesting_stop(gym, true))
+    tab = gym.trainer.open_tab("/packs/{gym.pack_id}")
+    gym.client.send(requesting_stop(gym, true))
     wait(15s)
     if each(true, false) { tab.reload() }
     tab.click("Close pack")
-    gym.ann.send(requesting_stop(gym, false))
+    gym.client.send(requesting_stop(gym, false))
 
     // Her screen may or may not have caught up.
     wait(each(0s, 15s))
@@ -66,11 +66,11 @@ test "closing keeps its other warnings, and a pack that's used up needs none"
     with scenarios, test_tabs {
   play(() => {
     first = open_gym()
-    gym = first.with_pack(selling(first.ann_id, 5, 270))
+    gym = first.with_pack(selling(first.client_id, 5, 270))
     is_used_up = each(false, true)
     train(gym, if is_used_up { 5 } else { 3 })
     confirm_each(gym)
-    if not is_used_up { gym.tess.send(recording(gym)) }
+    if not is_used_up { gym.trainer.send(recording(gym)) }
     wait(73h)
 
     tab = ask_to_close(gym)
@@ -94,7 +94,7 @@ test "whatever has happened to a pack, its question has all that the client woul
   set_time_limit(5m)
   play(() => {
     (first, size) = (open_gym(), if is_single { 1 } else { 10 })
-    gym = if is_single { first.with_pack(selling(first.ann_id, 1, 60)) } else { first }
+    gym = if is_single { first.with_pack(selling(first.client_id, 1, 60)) } else { first }
     var has_asked = false
     for step in steps {
       _ = step.is_accepted(gym)
@@ -102,7 +102,7 @@ test "whatever has happened to a pack, its question has all that the client woul
     }
 
     for session in listed(gym).filter(it => it.status == :questioned) {
-      gym.ann.send(Server.sessions.confirm(Seen.of(session)))
+      gym.client.send(Server.sessions.confirm(Seen.of(session)))
     }
 
     wait(72h)

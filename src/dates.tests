@@ -15,7 +15,7 @@ test "each form takes the new day after midnight, and keeps the one that it had"
     with scenarios, test_tabs {
   set_time_limit(5m)
   play(() => {
-    tess = open_gym().tess
+    tess = open_gym().trainer
     wait(14h + 50m)  // A scene starts just after 09:00 on March 1.
     tabs = [tess.open_tab("/"), tess.open_tab("/"), tess.open_tab("/prices/new")]
     tabs[0].click("Record a purchase")

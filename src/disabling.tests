@@ -11,20 +11,20 @@ import ./prices { trainer_with_prices }
 import ./stopping { closing }
 
 pub fn set_disabled(gym: Gym, is_disabled: Bool) {
-  gym.tess.send(Server.people.set_disabled(gym.ann_id, is_disabled))
+  gym.trainer.send(Server.people.set_disabled(gym.client_id, is_disabled))
 }
 
 test "a disabled client isn't charged, and has 72 hours once they're enabled" with scenarios {
   play(() => {
     gym = open_newer_gym()
-    gym.tess.send(recording(gym))
+    gym.trainer.send(recording(gym))
     wait(1h)
     set_disabled(gym, true)
     wait(100h)
     reasons = [
-      refusal(gym.tess, selling(gym.ann_id, 5, 270)),
-      refusal(gym.tess, recording(gym)),
-      refusal(gym.tess, closing(gym)),
+      refusal(gym.trainer, selling(gym.client_id, 5, 270)),
+      refusal(gym.trainer, recording(gym)),
+      refusal(gym.trainer, closing(gym)),
     ]
 
     expect reasons == [
@@ -35,9 +35,9 @@ test "a disabled client isn't charged, and has 72 hours once they're enabled" wi
 
     set_disabled(gym, false)
     wait(71h)
-    expect refusal(gym.tess, closing(gym)).starts_with("This pack can't be closed yet.")
+    expect refusal(gym.trainer, closing(gym)).starts_with("This pack can't be closed yet.")
     wait(1h)
-    gym.tess.send(closing(gym))
+    gym.trainer.send(closing(gym))
     expect gym.summary().refund == 420
   })
 }
@@ -45,10 +45,10 @@ test "a disabled client isn't charged, and has 72 hours once they're enabled" wi
 test "a disabled client's pack closes at once if they'd confirmed each session" with scenarios {
   play(() => {
     gym = open_newer_gym()
-    gym.tess.send(recording(gym))
+    gym.trainer.send(recording(gym))
     confirm_each(gym)
     set_disabled(gym, true)
-    gym.tess.send(closing(gym))
+    gym.trainer.send(closing(gym))
     expect gym.summary().stage is :closed and gym.summary().refund == 420
   })
 }
@@ -58,7 +58,13 @@ test "someone who hasn't accepted their invitation is treated like any client" w
     tess = trainer_with_prices()
     tess.send(Server.people.invite("Bo", "bo@example.com"))
     bo_id = id_of(tess, "bo")
-    gym = Gym { tess, ann: anonymous(), ann_id: bo_id, pack_id: tess.send(selling(bo_id, 10, 480)) }
+    gym = Gym {
+      trainer: tess,
+      client: anonymous(),
+      client_id: bo_id,
+      pack_id: tess.send(selling(bo_id, 10, 480)),
+    }
+
     tess.send(recording(gym))
     wait(71h)
     expect refusal(tess, closing(gym)).starts_with("This pack can't be closed yet.")
@@ -70,11 +76,11 @@ test "someone who hasn't accepted their invitation is treated like any client" w
 test "an Enable that races a Close never lets an old session through unchecked" with scenarios {
   play(() => {
     gym = open_newer_gym()
-    gym.tess.send(recording(gym))
+    gym.trainer.send(recording(gym))
     set_disabled(gym, true)
     wait(100h)
-    racers = [closing(gym), Server.people.set_disabled(gym.ann_id, false)]
-    replies = simulate(only: [], () => tasks.map_index(2, i => gym.tess.post_call(racers[i])))
+    racers = [closing(gym), Server.people.set_disabled(gym.client_id, false)]
+    replies = simulate(only: [], () => tasks.map_index(2, i => gym.trainer.post_call(racers[i])))
     expect replies.map(it => it.status()) == [400, 200]
   })
 }
@@ -84,9 +90,9 @@ test "the trainer is shown no end to a disabled client's wait, and then the new 
   set_time_limit(5m)
   play(() => {
     gym = open_newer_gym()
-    for _ in 0..10 { gym.tess.send(recording(gym)) }
+    for _ in 0..10 { gym.trainer.send(recording(gym)) }
     wait(100h)
-    (tab, home) = (gym.tess.open_tab("/packs/{gym.pack_id}"), gym.tess.open_tab("/"))
+    (tab, home) = (gym.trainer.open_tab("/packs/{gym.pack_id}"), gym.trainer.open_tab("/"))
     expect tab.count(css(".wait")) == 0 and not tab.is_disabled("Close pack")
 
     set_disabled(gym, true)
@@ -103,7 +109,7 @@ test "the trainer is shown no end to a disabled client's wait, and then the new 
     }
 
     wait(72h)
-    gym.tess.send(closing(gym))
+    gym.trainer.send(closing(gym))
     for is_disabled in [true, false] {
       set_disabled(gym, is_disabled)
       wait(5s)

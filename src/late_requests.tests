@@ -12,11 +12,11 @@ test "a pack isn't voided unaware that its client has just asked for their money
     with scenarios, test_tabs {
   play(() => {
     gym = open_gym()
-    tab = gym.tess.open_tab("/packs/{gym.pack_id}")
+    tab = gym.trainer.open_tab("/packs/{gym.pack_id}")
     tab.click("Void")
     expect Step.ask_to_stop.is_accepted(gym)
     tab.click("Void pack")
-    expect gym.ann.open_tab("/").is_visible("Asked to stop")
+    expect gym.client.open_tab("/").is_visible("Asked to stop")
   })
 }
 
@@ -25,7 +25,7 @@ test "a Keep training that arrives late doesn't undo a newer request to stop"
   play(() => {
     gym = open_gym()
     expect Step.ask_to_stop.is_accepted(gym)
-    tab = gym.ann.open_tab("/packs/{gym.pack_id}")
+    tab = gym.client.open_tab("/packs/{gym.pack_id}")
     tab.set_network(:late_request(20s))
     tab.click("Keep training")
     expect Step.keep_training.is_accepted(gym) and Step.ask_to_stop.is_accepted(gym)
@@ -38,8 +38,8 @@ data Screen { detail: Detail, sessions: List<ShownEntry> }
 
 fn screen_of(gym: Gym) -> Screen {
   Screen {
-    detail: gym.ann.send(Server.packs.detail(gym.pack_id)),
-    sessions: gym.ann.send(Server.sessions.list(gym.pack_id)),
+    detail: gym.client.send(Server.packs.detail(gym.pack_id)),
+    sessions: gym.client.send(Server.sessions.list(gym.pack_id)),
   }
 }
 
@@ -76,7 +76,7 @@ test "no request that's been overtaken changes a pack" (steps: [Step; 10]) with 
       // The wait mustn't be what refuses a Close that's out of date.
       if step is :record | :move_in { wait(72h, jumps: 4) }
       if now.detail.summary != was.detail.summary {
-        for call in endings { expect not Request { sender: gym.tess, call }.send() }
+        for call in endings { expect not Request { sender: gym.trainer, call }.send() }
       }
     }
   })

@@ -37,7 +37,7 @@ fn Desk.play(edit self, turn: Turn) {
 
   if turn.deed is :record or @cards.is_empty() {
     date = ["2027-02-05", "2027-02-20"][Int(turn.card) % 2]
-    request = Request { sender: to.tess, call: recording(to, date, "{@cards.size}") }
+    request = Request { sender: to.trainer, call: recording(to, date, "{@cards.size}") }
     expect request.send() == @takes(at, date)
     if @takes(at, date) { @cards.push(Card { day: date, path: [at] }) }
     return
@@ -49,13 +49,13 @@ fn Desk.play(edit self, turn: Turn) {
   session = listed(from).first_where(it => Str(it.note) == "{number}") else panic("it isn't listed")
   match turn.deed {
     :remove => {
-      _ = from.tess.post_call(Server.sessions.remove(Seen.of(session)))
+      _ = from.trainer.post_call(Server.sessions.remove(Seen.of(session)))
       @cards[number].is_torn_up = true
     }
-    :question => _ = from.ann.post_call(Server.sessions.question(Seen.of(session), none))
+    :question => _ = from.client.post_call(Server.sessions.question(Seen.of(session), none))
     :move_again => for request in @old_moves { expect not request.send() }
     else => {
-      request = Request { sender: to.tess, call: moving_one(session, to) }
+      request = Request { sender: to.trainer, call: moving_one(session, to) }
       fits = not card.is_torn_up and at != card.tray() and @takes(at, card.day)
       expect request.send() == fits
       if fits {
@@ -82,7 +82,7 @@ fn Desk.check(self) {
   }
 
   for tray in @trays {
-    trails = tray.gym.tess.send(Server.moves.trails(tray.gym.pack_id))
+    trails = tray.gym.trainer.send(Server.moves.trails(tray.gym.pack_id))
     for it in listed(tray.gym) {
       (from, to) = (id_at(trails[it.position].from), id_at(trails[it.position].to))
       shown.push(
@@ -102,7 +102,7 @@ test "however sessions are moved, each counts once and can be followed" (turns: 
     var desk = Desk {
       trays: [
         Tray { gym, size: 10, bought: "2027-02-09" },
-        Tray { gym: gym.with_pack(selling(gym.ann_id, 1, 60)), size: 1, bought: "2027-02-01" },
+        Tray { gym: gym.with_pack(selling(gym.client_id, 1, 60)), size: 1, bought: "2027-02-01" },
         Tray { gym: bos_pack(gym), size: 5, bought: "2027-02-01" },
       ],
     }

@@ -20,7 +20,13 @@ import ./stopping { closing }
 // Ann's 5-pack has four confirmed sessions, and her 10-pack has yesterday's, which is "Legs".
 fn two_packs() -> (Gym, Gym) {
   (tess, (ann, ann_id)) = (trainer_with_prices(), invited("Ann"))
-  five = Gym { tess, ann, ann_id, pack_id: tess.send(selling(ann_id, 5, 270, "2027-01-30")) }
+  five = Gym {
+    trainer: tess,
+    client: ann,
+    client_id: ann_id,
+    pack_id: tess.send(selling(ann_id, 5, 270, "2027-01-30")),
+  }
+
   for _ in 0..4 { tess.send(recording(five, "2027-02-19")) }
   confirm_each(five)
   ten = five.with_pack(selling(ann_id, 10, 480, "2027-02-24"))
@@ -31,19 +37,19 @@ fn two_packs() -> (Gym, Gym) {
 // Another client's unused 5-pack.
 pub fn bos_pack(gym: Gym) -> Gym {
   (bo, bo_id) = invited("Bo")
-  Gym { ..gym, ann: bo, ann_id: bo_id }.with_pack(selling(bo_id, 5, 270))
+  Gym { ..gym, client: bo, client_id: bo_id }.with_pack(selling(bo_id, 5, 270))
 }
 
 // A new client's unused 5-pack. Their address is `mailbox` at example.com.
 pub fn pack_for(gym: Gym, name: Str, mailbox: Str) -> Gym {
   since = checkpoint()
-  gym.tess.send(Server.people.invite(name, "{mailbox}@example.com"))
+  gym.trainer.send(Server.people.invite(name, "{mailbox}@example.com"))
   anonymous().send(Server.reset.set_password(mailed_code(mailbox, since), "a-password"))
-  id = id_of(gym.tess, mailbox)
-  Gym { ..gym, ann: signed_in(mailbox), ann_id: id }.with_pack(selling(id, 5, 270))
+  id = id_of(gym.trainer, mailbox)
+  Gym { ..gym, client: signed_in(mailbox), client_id: id }.with_pack(selling(id, 5, 270))
 }
 
-pub fn listed(gym: Gym) -> List<ShownEntry> { gym.tess.send(Server.sessions.list(gym.pack_id)) }
+pub fn listed(gym: Gym) -> List<ShownEntry> { gym.trainer.send(Server.sessions.list(gym.pack_id)) }
 
 // Moves one pack's newest session to the other.
 pub fn moving(from: Gym, to: Gym) -> ExportCall<()> { moving_one(listed(from)[0], to) }
@@ -76,7 +82,7 @@ test "a moved session is struck out on one pack, counts on the other, and is mai
     (five, ten) = two_packs()
     wait(1m)
     since = checkpoint()
-    five.tess.send(moving(ten, five))
+    five.trainer.send(moving(ten, five))
     expect standing(five) == (0, 0) and standing(ten) == (10, 480)
     expect [ten, five].map(it => newest(it).value).map(it => (it.day, it.note, it.status))
       == [(day("2027-02-28"), "Legs", :removed), (day("2027-02-28"), "Legs", :unconfirmed)]
@@ -93,12 +99,12 @@ test "a session that was confirmed has a fresh 72 hours once it's moved" with sc
     (five, ten) = two_packs()
     confirm_each(ten)
     wait(96h)
-    five.tess.send(moving(ten, five))
+    five.trainer.send(moving(ten, five))
     expect newest(five).value.status is :unconfirmed
     wait(71h)
-    expect refusal(five.tess, closing(five)).starts_with("This pack can't be closed yet.")
+    expect refusal(five.trainer, closing(five)).starts_with("This pack can't be closed yet.")
     wait(1h)
-    five.tess.send(closing(five))
+    five.trainer.send(closing(five))
     expect five.summary().stage is :closed and five.summary().refund == 0
   })
 }
@@ -107,15 +113,15 @@ test "a move ends a question and leaves its messages, and outlasts voiding the o
     with scenarios, test_tabs {
   play(() => {
     (five, ten) = two_packs()
-    ten.ann.send(Server.sessions.question(newest(ten), "That belongs on my old pack."))
-    five.tess.send(moving(ten, five))
+    ten.client.send(Server.sessions.question(newest(ten), "That belongs on my old pack."))
+    five.trainer.send(moving(ten, five))
     expect [five, ten].all(it => it.summary().questioned == 0 and it.summary().turn is none)
     expect newest(ten).value.messages.map(it => it.text) == ["That belongs on my old pack."]
     expect newest(five).value.messages.is_empty()
 
-    ten.tess.send(voiding(ten))
+    ten.trainer.send(voiding(ten))
     expect standing(five) == (0, 0)
-    tab = five.ann.open_tab("/packs/{five.pack_id}")
+    tab = five.client.open_tab("/packs/{five.pack_id}")
     expect rows(tab)[0] == "{legs} | Not confirmed | Moved from {the_ten}"
     tab.click(the_ten)
     expect tab.is_visible("Void") and tab.is_visible("That belongs on my old pack.")
@@ -127,24 +133,24 @@ test "a session can be moved back, but one that's struck out can't be moved"
   play(() => {
     (five, ten) = two_packs()
     first_move = moving(ten, five)
-    five.tess.send(first_move)
-    five.tess.send(moving(five, ten))
+    five.trainer.send(first_move)
+    five.trainer.send(moving(five, ten))
     if each(true, false) {
       kill()
       start([])
     }
 
-    expect five.tess.send(first_move) fails e and e.code == "changed_elsewhere"
+    expect five.trainer.send(first_move) fails e and e.code == "changed_elsewhere"
     for call in [moving(five, ten), moving_one(listed(ten)[1], five)] {
-      expect refusal(five.tess, call) == "This session has already been moved."
+      expect refusal(five.trainer, call) == "This session has already been moved."
     }
 
     expect standing(five) == (1, 30) and standing(ten) == (9, 420)
-    expect rows(ten.ann.open_tab("/packs/{ten.pack_id}")) == [
+    expect rows(ten.client.open_tab("/packs/{ten.pack_id}")) == [
       "{legs} | Not confirmed | Moved from {the_five}",
       "{legs} | Removed, not charged here | Moved to {the_five}",
     ]
-    expect rows(five.ann.open_tab("/packs/{five.pack_id}"))[0]
+    expect rows(five.client.open_tab("/packs/{five.pack_id}"))[0]
       == "{legs} | Removed, not charged here | Moved from {the_ten} | Moved to {the_ten}"
   })
 }
@@ -163,11 +169,11 @@ test "a move that can't be right is refused with the reason, and changes neither
     with scenarios {
   play(() => {
     (five, ten) = two_packs()
-    (tess, both) = (five.tess, [five, ten])
+    (tess, both) = (five.trainer, [five, ten])
     expect refused(tess, moving(five, ten), both) == "That pack was bought after this session."
     expect refused(tess, moving(ten, ten), both) == "The session is already on that pack."
-    expect refused(five.ann, moving(ten, five), both) == "Only this pack's trainer can do that."
-    expect refused(bos_pack(five).ann, moving(ten, five), both) == "That pack can't be found."
+    expect refused(five.client, moving(ten, five), both) == "Only this pack's trainer can do that."
+    expect refused(bos_pack(five).client, moving(ten, five), both) == "That pack can't be found."
     to_nowhere = Server.moves.move(newest(ten), "no-such-pack", Seen.of(0))
     expect refused(tess, to_nowhere, both) == "That pack can't be found."
 
@@ -188,7 +194,7 @@ test "a move that can't be right is refused with the reason, and changes neither
 test "a session isn't moved to or from a closed pack, or to a void one" with scenarios {
   play(() => {
     (five, ten) = two_packs()
-    (tess, mistake) = (five.tess, five.with_pack(selling(five.ann_id, 5, 270)))
+    (tess, mistake) = (five.trainer, five.with_pack(selling(five.client_id, 5, 270)))
     tess.send(voiding(mistake))
     expect refused(tess, moving(ten, mistake), [ten, mistake])
       == "This pack is void, so it can't change."
@@ -205,7 +211,7 @@ test "a session can leave a disabled client for another, who alone is mailed" wi
     set_disabled(ten, each(true, false))
     wait(1m)
     since = checkpoint()
-    ten.tess.send(moving(ten, his))
+    ten.trainer.send(moving(ten, his))
     wait(1m)
     expect standing(ten) == (10, 480) and standing(his) == (4, 210)
     expect mail_to("ann", since).is_empty() and mail_to("bo", since).size == 1
@@ -216,10 +222,10 @@ test "a trainer moves no session to or from a pack of her own" with scenarios {
   play(() => {
     (_, ten) = two_packs()
     his = bos_pack(ten)
-    ten.tess.send(recording(his, "2027-02-28"))
-    ten.tess.send(Server.people.set_role(his.ann_id, :trainer))
+    ten.trainer.send(recording(his, "2027-02-28"))
+    ten.trainer.send(Server.people.set_role(his.client_id, :trainer))
     for call in [moving(ten, his), moving(his, ten)] {
-      expect refused(his.ann, call, [ten, his]) == "Only this pack's trainer can do that."
+      expect refused(his.client, call, [ten, his]) == "Only this pack's trainer can do that."
     }
   })
 }
@@ -229,10 +235,10 @@ test "of a move and a session that race for one pack, exactly one is saved" with
     ((five, ten), (other, _)) = (two_packs(), invited("Una", :trainer))
 
     // Where there's room for both, they may still be the same session.
-    to = each(five, five.with_pack(selling(five.ann_id, 5, 270)))
+    to = each(five, five.with_pack(selling(five.client_id, 5, 270)))
     (move, record, used) = (moving(ten, to), recording(to), to.summary().used)
     replies = simulate(only: [], () => tasks.map_index(2, i => {
-      if i == 0 { five.tess.post_call(move) } else { other.post_call(record) }
+      if i == 0 { five.trainer.post_call(move) } else { other.post_call(record) }
     }))
 
     expect replies.count(reply => reply.status() == 200) == 1 and to.summary().used == used + 1
@@ -244,7 +250,7 @@ test "of two moves that race for one session, exactly one is saved" with scenari
   play(() => {
     ((five, ten), (other, _)) = (two_packs(), invited("Una", :trainer))
     his = bos_pack(ten)
-    racers = [(five.tess, moving(ten, five)), (other, moving(ten, his))]
+    racers = [(five.trainer, moving(ten, five)), (other, moving(ten, his))]
     replies = simulate(only: [], () => tasks.map_index(2, i => racers[i].0.post_call(racers[i].1)))
     expect replies.count(reply => reply.status() == 200) == 1
     expect [ten, five, his].map(it => it.summary().used)
@@ -256,7 +262,7 @@ test "a move changes both packs or neither, even if the server crashes or its di
     with scenarios {
   play(() => {
     (five, ten) = two_packs()
-    (same_sender, call) = (five.tess.with_header("idempotency-key", "first"), moving(ten, five))
+    (same_sender, call) = (five.trainer.with_header("idempotency-key", "first"), moving(ten, five))
     _ = simulate(() => same_sender.post_call(call))
     expect five.summary().used + ten.summary().used == 5
     same_sender.send(call)
@@ -270,11 +276,11 @@ test "the two packs link to each other, and the client's first page says where i
     with scenarios, test_tabs {
   play(() => {
     (five, ten) = two_packs()
-    expect figures(five.tess.open_tab("/"))[2] == "$450"
-    five.tess.send(moving(ten, five))
-    expect figures(five.tess.open_tab("/"))[2] == "$480"
+    expect figures(five.trainer.open_tab("/"))[2] == "$450"
+    five.trainer.send(moving(ten, five))
+    expect figures(five.trainer.open_tab("/"))[2] == "$480"
 
-    tab = each(five.ann, five.tess).open_tab("/packs/{ten.pack_id}")
+    tab = each(five.client, five.trainer).open_tab("/packs/{ten.pack_id}")
     expect rows(tab) == ["{legs} | Removed, not charged here | Moved to {the_five}"]
     expect figures(tab) == ["10 of 10", "$480"] and tab.count(css(".entry.removed")) == 1
     tab.click(the_five)
@@ -283,7 +289,7 @@ test "the two packs link to each other, and the client's first page says where i
     expect figures(tab) == ["0 of 5", "$0"]
     tab.click(the_ten)
     expect tab.address() == "/packs/{ten.pack_id}"
-    expect rows(five.ann.open_tab("/")) == [arrived]
+    expect rows(five.client.open_tab("/")) == [arrived]
   })
 }
 
@@ -291,21 +297,21 @@ test "a move between two clients can only be followed by a trainer" with scenari
   play(() => {
     (_, ten) = two_packs()
     his = bos_pack(ten)
-    ten.tess.send(moving(ten, his))
-    (anns, bos) = (ten.ann.open_tab("/packs/{ten.pack_id}"), his.ann.open_tab("/"))
+    ten.trainer.send(moving(ten, his))
+    (anns, bos) = (ten.client.open_tab("/packs/{ten.pack_id}"), his.client.open_tab("/"))
     expect rows(anns) == ["{legs} | Removed, not charged here | Moved to another client's pack"]
     expect rows(bos) == ["{legs} | Not confirmed | Moved from another client's pack"]
     expect [anns, bos].all(tab => tab.count(css(".entry a")) == 0)
-    expect refusal(his.ann, Server.moves.trails(ten.pack_id)) == "That pack can't be found."
+    expect refusal(his.client, Server.moves.trails(ten.pack_id)) == "That pack can't be found."
 
-    tab = ten.tess.open_tab("/packs/{ten.pack_id}")
+    tab = ten.trainer.open_tab("/packs/{ten.pack_id}")
     tab.click("Bo's 5-session pack of Feb 1, 2027")
     expect rows(tab) == ["{legs} | Not confirmed | Moved from Ann's {the_ten}"]
   })
 }
 
 pub fn open_move_form(from: Gym) -> BrowserTab {
-  tab = from.tess.open_tab("/packs/{from.pack_id}")
+  tab = from.trainer.open_tab("/packs/{from.pack_id}")
   tab.click("Move Feb 28")
   tab
 }
@@ -320,11 +326,11 @@ test "a trainer picks from the other open packs, which start with the same clien
     ((five, ten), (_, abe_id), (una, una_id)) =
       (two_packs(), invited("Abe"), invited("Una", :trainer))
     his = bos_pack(ten)
-    for id in [abe_id, una_id] { _ = ten.tess.send(selling(id, 10, 480)) }
-    ten.tess.send(closing(ten.with_pack(selling(abe_id, 1, 60))))
-    ten.tess.send(voiding(ten.with_pack(selling(abe_id, 1, 60))))
+    for id in [abe_id, una_id] { _ = ten.trainer.send(selling(id, 10, 480)) }
+    ten.trainer.send(closing(ten.with_pack(selling(abe_id, 1, 60))))
+    ten.trainer.send(voiding(ten.with_pack(selling(abe_id, 1, 60))))
 
-    tab = open_move_form(Gym { ..ten, tess: una })
+    tab = open_move_form(Gym { ..ten, trainer: una })
     expect offered(tab) == [
       "Ann · 5-session pack ann@example.com Bought Jan 30, 2027 · 1 session left",
       "Abe · 10-session pack abe@example.com Bought Feb 1, 2027 · 10 sessions left",
@@ -348,7 +354,7 @@ test "of two packs that look alike, the one that's picked gets the session"
   play(() => {
     (_, ten) = two_packs()
     older = bos_pack(ten)
-    newer = older.with_pack(selling(older.ann_id, 5, 270))
+    newer = older.with_pack(selling(older.client_id, 5, 270))
     (tab, (number, to)) = (open_move_form(ten), each((2, newer), (3, older)))
     pick(tab, number)
     tab.click("Move session")
@@ -362,16 +368,16 @@ test "only a trainer is offered a move, and she's told if there's nowhere to go"
     (five, ten) = two_packs()
     close_after(five, 0)
     expect open_move_form(ten).is_visible("There's no other open pack.")
-    expect not ten.ann.open_tab("/packs/{ten.pack_id}").is_visible("Move Feb 28")
-    expect not five.tess.open_tab("/packs/{five.pack_id}").is_visible("Move Feb 19")
+    expect not ten.client.open_tab("/packs/{ten.pack_id}").is_visible("Move Feb 28")
+    expect not five.trainer.open_tab("/packs/{five.pack_id}").is_visible("Move Feb 19")
   })
 }
 
 test "the form says why a move is refused, and lets her pick again" with scenarios, test_tabs {
   play(() => {
     (five, ten) = two_packs()
-    _ = ten.tess.send(selling(ten.ann_id, 5, 270, "2027-03-01"))
-    five.tess.send(recording(five))
+    _ = ten.trainer.send(selling(ten.client_id, 5, 270, "2027-03-01"))
+    five.trainer.send(recording(five))
     tab = open_move_form(ten)
     for i, reason in [
       "That pack was bought after this session.",
@@ -393,8 +399,8 @@ test "a move from a screen that's out of date is refused, and one that's resent 
     (five, ten) = two_packs()
     (tab, from_old_screen) = (open_move_form(ten), moving(ten, five))
     pick(tab, 1)
-    ten.ann.send(Server.sessions.question(newest(ten), "Was I there?"))
-    expect ten.tess.send(from_old_screen) fails e and e.code == "changed_elsewhere"
+    ten.client.send(Server.sessions.question(newest(ten), "Was I there?"))
+    expect ten.trainer.send(from_old_screen) fails e and e.code == "changed_elsewhere"
     expect becomes_true(15s, () => tab.count(css(".message")) == 1)
     tab.click("Move session")
     expect ten.summary().used == 1
@@ -415,7 +421,7 @@ test "a session that's added to the chosen pack while the form is open isn't rep
     his = bos_pack(ten)
     tab = open_move_form(ten)
     pick(tab, 2)
-    his.tess.send(recording(his, "2027-02-28", "Legs"))
+    his.trainer.send(recording(his, "2027-02-28", "Legs"))
     expect becomes_true(15s, () => tab.has_text(css("dialog"), "4 sessions left"))
     tab.click("Move session")
     expect his.summary().used == 1

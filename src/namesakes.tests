@@ -8,7 +8,7 @@ import ./sessions { recording }
 
 fn gym_with_note() -> Gym {
   gym = open_gym()
-  gym.tess.send(recording(gym, "2027-02-28", "Knee rehab"))
+  gym.trainer.send(recording(gym, "2027-02-28", "Knee rehab"))
   gym
 }
 
@@ -32,7 +32,7 @@ test "a session goes to the Bo whose address is picked, and Ann is sent neither 
     tab.click("Move session")
     expect (first.summary().refund, second.summary().refund) == (270, 210)
 
-    anns = gym.ann.open_tab("/packs/{gym.pack_id}")
+    anns = gym.client.open_tab("/packs/{gym.pack_id}")
     expect anns.texts(css(".moved")) == ["Moved to another client's pack"]
     expect anns.received_text().contains("Knee rehab")
     expect not anns.received_text().contains("@example.com")
@@ -62,7 +62,7 @@ test "whatever clients are called, the address that she reads is whose pack gets
 ) with scenarios, test_tabs {
   play(() => {
     gym = gym_with_note()
-    var packs: List<(Text, Gym)> = [("ann", gym.with_pack(selling(gym.ann_id, 5, 270)))]
+    var packs: List<(Text, Gym)> = [("ann", gym.with_pack(selling(gym.client_id, 5, 270)))]
     for i, number in drawn {
       packs.push(("client{i}", pack_for(gym, names[Int(number) % names.size], "client{i}")))
     }

@@ -19,20 +19,20 @@ fn play_with_old_pack(scene: fn(Gym)) {
     wait(240h)
     (tess, ann) = (signed_in("tess"), signed_in("ann"))
     pack = ann.send(Server.packs.list())[0]
-    scene(Gym { tess, ann, ann_id: pack.client_id, pack_id: pack.id })
+    scene(Gym { trainer: tess, client: ann, client_id: pack.client_id, pack_id: pack.id })
   })
 }
 
 test "an old pack is marked and adds to no total, and a refund of zero is settled at once"
     with scenarios, test_tabs {
   play_with_old_pack(gym => {
-    next_id = gym.tess.send(selling(gym.ann_id, 10, 480, bought: "2027-02-10"))
+    next_id = gym.trainer.send(selling(gym.client_id, 10, 480, bought: "2027-02-10"))
     close_after(Gym { ..gym, pack_id: next_id }, 9)
 
     expect totals(gym) == ["$0", "$0"] and reminders(gym).is_empty()
-    expect gym.ann.open_tab("/").texts(css(".closed-packs span"))
+    expect gym.client.open_tab("/").texts(css(".closed-packs span"))
       == ["Settled", "$0 refund", "Closed before payments were tracked", "$300 refund"]
-    for reader in [gym.tess, gym.ann] {
+    for reader in [gym.trainer, gym.client] {
       tab = reader.open_tab("/packs/{gym.pack_id}")
       expect payout(tab) == "Closed before payments were tracked"
       expect tab.count(css("main button")) == 0
@@ -44,8 +44,8 @@ test "an old pack is marked and adds to no total, and a refund of zero is settle
 
 test "an old pack takes no payment, and goes toward no purchase" with scenarios {
   play_with_old_pack(gym => {
-    expect refusal(gym.tess, paying(gym, 100))
+    expect refusal(gym.trainer, paying(gym, 100))
       == "This pack was closed before payments were tracked, so it takes none."
-    expect refusal(gym.tess, drawing(gym, 100)) == "That's more than this client is owed."
+    expect refusal(gym.trainer, drawing(gym, 100)) == "That's more than this client is owed."
   })
 }

@@ -18,13 +18,13 @@ test "each side is mailed what the other does, and nobody else is" with scenario
     (gym, _) = (open_gym(), invited("Bo"))
     since = checkpoint()
     train(gym, 1)
-    gym.ann.send(Server.sessions.question(newest(gym), "I was away."))
-    expect gym.tess.send(closing(gym)) fails _
-    gym.tess.send(Server.sessions.answer(newest(gym), "You weren't."))
-    gym.ann.send(Server.sessions.confirm(newest(gym)))
-    for _ in 0..2 { gym.ann.send(requesting_stop(gym, true)) }
+    gym.client.send(Server.sessions.question(newest(gym), "I was away."))
+    expect gym.trainer.send(closing(gym)) fails _
+    gym.trainer.send(Server.sessions.answer(newest(gym), "You weren't."))
+    gym.client.send(Server.sessions.confirm(newest(gym)))
+    for _ in 0..2 { gym.client.send(requesting_stop(gym, true)) }
 
-    gym.tess.send(closing(gym))
+    gym.trainer.send(closing(gym))
     wait(1m)
 
     link = ".\n\nhttps://app.example/packs/{gym.pack_id}"
@@ -45,13 +45,13 @@ test "a disabled client isn't mailed, then or later" with scenarios {
     wait(1m)
     set_disabled(gym, true)
     since = checkpoint()
-    gym.tess.send(paying(gym, 100))
+    gym.trainer.send(paying(gym, 100))
     wait(1m)
     set_disabled(gym, false)
     wait(48h)
     expect mail_to("ann", since).is_empty()
 
-    gym.tess.send(paying(gym, 100))
+    gym.trainer.send(paying(gym, 100))
     wait(1m)
     expect mail_to("ann", since).size == 1
   })
@@ -61,8 +61,8 @@ test "a client who keeps changing their mind can't flood the trainer" with scena
   play(() => {
     (gym, since) = (open_gym(), checkpoint())
     for _ in 0..30 {
-      gym.ann.send(requesting_stop(gym, true))
-      gym.ann.send(requesting_stop(gym, false))
+      gym.client.send(requesting_stop(gym, true))
+      gym.client.send(requesting_stop(gym, false))
     }
 
     wait(1m)

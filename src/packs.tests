@@ -22,8 +22,8 @@ test "a client sees what's left and how the refund adds up, whatever prices do l
   play(() => {
     gym = open_gym()
     train(gym, 7)
-    gym.tess.send(publishing(gym.tess, [offer(1, 90), offer(5, 400)], "2027-02-02"))
-    tab = gym.ann.open_tab("/")
+    gym.trainer.send(publishing(gym.trainer, [offer(1, 90), offer(5, 400)], "2027-02-02"))
+    tab = gym.client.open_tab("/")
     expect figures(tab) == ["3 of 10", "$90"]
     tab.click("Sessions and refund")
     expect figures(tab) == ["3 of 10", "$90"]
@@ -37,9 +37,9 @@ test "a client sees what's left and how the refund adds up, whatever prices do l
 test "the receipt still adds up when the refund stops at zero" with scenarios, test_tabs {
   play(() => {
     var gym = open_gym()
-    gym.pack_id = gym.tess.send(selling(gym.ann_id, 10, 399.50))
+    gym.pack_id = gym.trainer.send(selling(gym.client_id, 10, 399.50))
     train(gym, 9)
-    tab = gym.ann.open_tab("/packs/{gym.pack_id}")
+    tab = gym.client.open_tab("/packs/{gym.pack_id}")
     expect figures(tab) == ["1 of 10", "$0"]
     expect tab.texts(css(".receipt dd")) == ["$399.50", "−$480", "+$80.50", "$0"]
     expect tab.is_visible(
@@ -53,8 +53,8 @@ test "a questioned session is marked, with what it's worth" with scenarios, test
     gym = open_gym()
     train(gym, 5)
     confirm_each(gym)
-    gym.ann.send(Server.sessions.question(newest(gym), "I was away."))
-    tab = gym.ann.open_tab("/packs/{gym.pack_id}")
+    gym.client.send(Server.sessions.question(newest(gym), "I was away."))
+    tab = gym.client.open_tab("/packs/{gym.pack_id}")
     expect punches(tab) == "✓ ✓ ✓ ✓ ? 6 7 8 9 10"
     expect figures(tab) == ["5 of 10", "$210"]
     expect tab.is_visible("Without the 1 questioned session, the refund would be $240.")
@@ -65,10 +65,10 @@ test "the punch card only ticks a session once it's confirmed" with scenarios, t
   play(() => {
     gym = open_gym()
     train(gym, 4)
-    tab = gym.ann.open_tab("/packs/{gym.pack_id}")
+    tab = gym.client.open_tab("/packs/{gym.pack_id}")
     expect punches(tab) == "… … … … 5 6 7 8 9 10"
 
-    gym.ann.send(Server.sessions.question(newest(gym), "I was away."))
+    gym.client.send(Server.sessions.question(newest(gym), "I was away."))
     tab.click("Confirm Feb 2")
     expect punches(tab) == "✓ … … ? 5 6 7 8 9 10" and tab.is_visible("… 2 not confirmed")
   })
@@ -80,9 +80,9 @@ test "a client's page has their open and closed packs, and nobody else's"
     (gym, (bo, _)) = (open_gym(), invited("Bo"))
     train(gym, 2)
     confirm_each(gym)
-    gym.tess.send(closing(gym))
-    _ = gym.tess.send(selling(gym.ann_id, 5, 270))
-    tab = gym.ann.open_tab("/")
+    gym.trainer.send(closing(gym))
+    _ = gym.trainer.send(selling(gym.client_id, 5, 270))
+    tab = gym.client.open_tab("/")
     expect figures(tab) == ["5 of 5", "$270"]
     expect tab.is_visible("Bought Feb 1, 2027 for $480 · 2 used") and tab.is_visible("$360 refund")
 
@@ -98,7 +98,7 @@ test "the chart has the refund after each session, and its slider reads any of t
   play(() => {
     gym = open_gym()
     train(gym, 4)
-    tab = gym.ann.open_tab("/packs/{gym.pack_id}")
+    tab = gym.client.open_tab("/packs/{gym.pack_id}")
     for used, percent in [100, 87, 75, 62, 50, 43, 31, 18, 6, 0, 0] {
       style = tab.attribute(css(".chart > :nth-child({used + 1}) .bar"), "style") else ""
       expect style.contains("height: {percent}%")
@@ -115,10 +115,10 @@ test "the largest pack at the highest price is shown correctly" with scenarios, 
   play(() => {
     var gym = open_gym()
     offers: List<Offer> = [offer(1, 10_101.02), offer(100, 1_000_000)]
-    gym.tess.send(publishing(gym.tess, offers, "2027-02-02"))
-    gym.pack_id = gym.tess.send(selling(gym.ann_id, 100, 1_000_000, "2027-02-02", offers))
-    for _ in 0..98 { gym.tess.send(recording(gym)) }
-    tab = gym.ann.open_tab("/packs/{gym.pack_id}")
+    gym.trainer.send(publishing(gym.trainer, offers, "2027-02-02"))
+    gym.pack_id = gym.trainer.send(selling(gym.client_id, 100, 1_000_000, "2027-02-02", offers))
+    for _ in 0..98 { gym.trainer.send(recording(gym)) }
+    tab = gym.client.open_tab("/packs/{gym.pack_id}")
     expect figures(tab) == ["2 of 100", "$10,100.04"]
     expect tab.texts(css(".what-if")) == ["Stopping after 99 sessions refunds $0."]
   })
@@ -130,10 +130,10 @@ test "the largest pack at the highest price is shown correctly" with scenarios, 
 fn with_client(gym: Gym, name: Str, used: Int) -> Gym {
   (client, id) = invited(name)
   theirs = Gym {
-    tess: gym.tess,
-    ann: client,
-    ann_id: id,
-    pack_id: gym.tess.send(selling(id, 5, 270)),
+    trainer: gym.trainer,
+    client,
+    client_id: id,
+    pack_id: gym.trainer.send(selling(id, 5, 270)),
   }
 
   train(theirs, used)
@@ -145,14 +145,14 @@ test "the trainer's totals, reminders and table have the open packs, and apart f
   play(() => {
     gym = open_gym()
     (bo, cy) = (with_client(gym, "Bo", 1), with_client(gym, "Cy", 2))
-    bo.ann.send(requesting_stop(bo, true))
-    cy.ann.send(Server.sessions.question(newest(cy), "I was away."))
+    bo.client.send(requesting_stop(bo, true))
+    cy.client.send(Server.sessions.question(newest(cy), "I was away."))
     _ = (with_client(gym, "Di", 3), with_client(gym, "Ed", 5))
     flo = with_client(gym, "Flo", 1)
     wait(72h)
-    gym.tess.send(closing(flo))
+    gym.trainer.send(closing(flo))
 
-    tab = gym.tess.open_tab("/")
+    tab = gym.trainer.open_tab("/")
     expect figures(tab) == ["5", "19", "$930", "$210"]
     expect tab.texts(css(".to-do p")) == [
       "Cy is questioning 1 session. It's your turn.",
@@ -182,9 +182,9 @@ test "a client's screen shows the trainer just that client's packs, newest first
   play(() => {
     gym = open_gym()
     _ = with_client(gym, "Bo", 1)
-    _ = gym.tess.send(selling(gym.ann_id, 20, 840, bought: "2027-02-20"))
-    _ = gym.tess.send(selling(gym.ann_id, 1, 60, bought: "2027-01-10"))
-    expect figures(gym.tess.open_tab("/people/{gym.ann_id}"))
+    _ = gym.trainer.send(selling(gym.client_id, 20, 840, bought: "2027-02-20"))
+    _ = gym.trainer.send(selling(gym.client_id, 1, 60, bought: "2027-01-10"))
+    expect figures(gym.trainer.open_tab("/people/{gym.client_id}"))
       == ["20 of 20", "$840", "10 of 10", "$480", "1 of 1", "$60"]
   })
 }

@@ -24,7 +24,7 @@ pub fn paying(
 }
 
 pub fn last_payment(gym: Gym) -> Seen<ShownPayment> {
-  Seen.of(gym.ann.send(Server.payments.list(gym.pack_id))[0])
+  Seen.of(gym.client.send(Server.payments.list(gym.pack_id))[0])
 }
 
 test "a refund is paid in parts, and no more than that" with scenarios, test_tabs {
@@ -32,13 +32,14 @@ test "a refund is paid in parts, and no more than that" with scenarios, test_tab
     gym = closed_gym()
     wait(1m)
     since = checkpoint()
-    gym.tess.send(paying(gym, 100))
+    gym.trainer.send(paying(gym, 100))
     expect totals(gym) == ["$200", "$200"] and reminders(gym) == ["Ann is owed $200."]
-    expect refusal(gym.tess, paying(gym, 200.01)) == "That's more than is still owed."
-    expect refusal(gym.tess, paying(gym, 1, "2027-02-08")) == "That's before the pack was bought."
-    expect refusal(gym.tess, paying(gym, 1, "2027-03-08")) == "That day hasn't come yet."
+    expect refusal(gym.trainer, paying(gym, 200.01)) == "That's more than is still owed."
+    expect refusal(gym.trainer, paying(gym, 1, "2027-02-08"))
+      == "That's before the pack was bought."
+    expect refusal(gym.trainer, paying(gym, 1, "2027-03-08")) == "That day hasn't come yet."
 
-    gym.tess.send(paying(gym, 200, "2027-02-27"))
+    gym.trainer.send(paying(gym, 200, "2027-02-27"))
     expect gym.summary().settlement == :settled and gym.summary().refund == 300
     expect totals(gym) == ["$0", "$0"] and reminders(gym).is_empty()
     wait(1m)
@@ -50,9 +51,10 @@ test "a refund is paid in parts, and no more than that" with scenarios, test_tab
 test "a pack that's open or void takes no payment" with scenarios {
   play(() => {
     gym = open_newer_gym()
-    expect refusal(gym.tess, paying(gym, 1)) == "This pack is still open, so no refund is owed yet."
-    gym.tess.send(voiding(gym))
-    expect refusal(gym.tess, paying(gym, 1)) == "This pack is void, so it has no refund."
+    expect refusal(gym.trainer, paying(gym, 1))
+      == "This pack is still open, so no refund is owed yet."
+    gym.trainer.send(voiding(gym))
+    expect refusal(gym.trainer, paying(gym, 1)) == "This pack is void, so it has no refund."
   })
 }
 
@@ -60,8 +62,9 @@ test "a payment isn't recorded twice from two screens" with scenarios {
   play(() => {
     gym = closed_gym()
     from_laptop = paying(gym, 100)
-    gym.tess.send(paying(gym, 100))
-    expect refusal(gym.tess, from_laptop) == "What's owed has just changed. Check it and try again."
+    gym.trainer.send(paying(gym, 100))
+    expect refusal(gym.trainer, from_laptop)
+      == "What's owed has just changed. Check it and try again."
     expect gym.summary().owed == 200
   })
 }
@@ -69,7 +72,7 @@ test "a payment isn't recorded twice from two screens" with scenarios {
 test "a payment is recorded once, even if the server crashes or its disk fails" with scenarios {
   play(() => {
     gym = closed_gym()
-    (same_sender, call) = (gym.tess.with_header("idempotency-key", "first"), paying(gym, 40))
+    (same_sender, call) = (gym.trainer.with_header("idempotency-key", "first"), paying(gym, 40))
     _ = simulate(() => same_sender.post_call(call))
     same_sender.send(call)
     expect gym.summary().owed == 260
@@ -80,12 +83,12 @@ test "a session that was never confirmed holds up no payment, even to a disabled
     with scenarios {
   play(() => {
     gym = open_newer_gym()
-    gym.tess.send(recording(gym))
+    gym.trainer.send(recording(gym))
     wait(72h)
-    gym.tess.send(closing(gym))
+    gym.trainer.send(closing(gym))
     for is_disabled in [true, false] {
       set_disabled(gym, is_disabled)
-      gym.tess.send(paying(gym, 100))
+      gym.trainer.send(paying(gym, 100))
     }
 
     expect gym.summary().owed == 220
@@ -96,27 +99,27 @@ test "a payment that was confirmed is questioned a month later, and removed"
     with scenarios, test_tabs {
   play(() => {
     var gym = closed_gym()
-    gym.tess.send(paying(gym, 300))
-    gym.ann.send(Server.payments.confirm(last_payment(gym)))
+    gym.trainer.send(paying(gym, 300))
+    gym.client.send(Server.payments.confirm(last_payment(gym)))
     wait(744h)
-    gym = Gym { ..gym, tess: signed_in("tess"), ann: signed_in("ann") }
+    gym = Gym { ..gym, trainer: signed_in("tess"), client: signed_in("ann") }
     since = checkpoint()
 
     hers = "Ann is questioning 1 payment. It's your turn."
-    gym.ann.send(Server.payments.question(last_payment(gym), "It bounced."))
+    gym.client.send(Server.payments.question(last_payment(gym), "It bounced."))
     expect totals(gym) == ["$0", "$0"] and reminders(gym) == [hers]
     expect gym.summary().settlement == :questioned
-    gym.tess.send(Server.payments.answer(last_payment(gym), "Did it?"))
+    gym.trainer.send(Server.payments.answer(last_payment(gym), "Did it?"))
     expect reminders(gym) == ["Ann has had an answer about 1 payment. It's Ann's turn."]
-    gym.ann.send(Server.payments.question(last_payment(gym), "Yes."))
+    gym.client.send(Server.payments.question(last_payment(gym), "Yes."))
     expect reminders(gym) == [hers]
-    gym.tess.send(Server.payments.remove(last_payment(gym)))
+    gym.trainer.send(Server.payments.remove(last_payment(gym)))
     expect totals(gym) == ["$300", "$300"] and reminders(gym) == ["Ann is owed $300."]
 
     removed = last_payment(gym)
     expect removed.value.amount == 300 and removed.value.entry.status == :removed
     expect removed.value.entry.messages.map(it => it.text) == ["It bounced.", "Did it?", "Yes."]
-    expect refusal(gym.ann, Server.payments.confirm(removed))
+    expect refusal(gym.client, Server.payments.confirm(removed))
       == "This payment has been removed, so it doesn't count."
 
     wait(1m)
@@ -133,13 +136,13 @@ test "only its client confirms or questions a payment, and nobody pays their own
     with scenarios {
   play(() => {
     (gym, (bo, _)) = (closed_gym(), invited("Bo"))
-    gym.tess.send(paying(gym, 100))
-    gym.tess.send(Server.people.set_role(gym.ann_id, each(:client, :trainer)))
+    gym.trainer.send(paying(gym, 100))
+    gym.trainer.send(Server.people.set_role(gym.client_id, each(:client, :trainer)))
     (seen, missing) = (last_payment(gym), "That pack can't be found.")
     expect refusal(bo, Server.payments.list(gym.pack_id)) == missing
     for call in [Server.payments.confirm(seen), Server.payments.question(seen, "Why?")] {
       expect refusal(bo, call) == missing
-      expect refusal(gym.tess, call) == "Only this pack's client can do that."
+      expect refusal(gym.trainer, call) == "Only this pack's client can do that."
     }
 
     for call in [
@@ -148,7 +151,7 @@ test "only its client confirms or questions a payment, and nobody pays their own
       Server.payments.answer(seen, "No."),
     ] {
       expect refusal(bo, call) == missing
-      expect refusal(gym.ann, call) == "Only this pack's trainer can do that."
+      expect refusal(gym.client, call) == "Only this pack's trainer can do that."
     }
 
     expect last_payment(gym).value == seen.value and gym.summary().owed == 200
@@ -159,12 +162,12 @@ test "a client who was paid while disabled can question it once they're enabled"
   play(() => {
     var gym = closed_gym()
     set_disabled(gym, true)
-    gym.tess.send(paying(gym, 100))
+    gym.trainer.send(paying(gym, 100))
     wait(720h)
-    gym.tess = signed_in("tess")
+    gym.trainer = signed_in("tess")
     set_disabled(gym, false)
-    gym.ann = signed_in("ann")
-    gym.ann.send(Server.payments.question(last_payment(gym), "I never got it."))
+    gym.client = signed_in("ann")
+    gym.client.send(Server.payments.question(last_payment(gym), "I never got it."))
     expect gym.summary().settlement == :questioned and gym.summary().owed == 200
   })
 }
@@ -174,40 +177,40 @@ test "a late request neither undoes a newer question nor brings back a removed p
   play(() => {
     gym = closed_gym()
     first = paying(gym, 100)
-    gym.tess.send(first)
-    gym.ann.send(Server.payments.question(last_payment(gym), "Was it sent?"))
+    gym.trainer.send(first)
+    gym.client.send(Server.payments.question(last_payment(gym), "Was it sent?"))
     seen = last_payment(gym)
-    gym.ann.send(Server.payments.confirm(seen))
-    gym.ann.send(Server.payments.question(last_payment(gym), each(some("It bounced."), none)))
-    expect gym.ann.send(Server.payments.confirm(seen)) fails e and e.code == "changed_elsewhere"
-    expect gym.tess.send(Server.payments.answer(seen, "Yes.")) fails e
+    gym.client.send(Server.payments.confirm(seen))
+    gym.client.send(Server.payments.question(last_payment(gym), each(some("It bounced."), none)))
+    expect gym.client.send(Server.payments.confirm(seen)) fails e and e.code == "changed_elsewhere"
+    expect gym.trainer.send(Server.payments.answer(seen, "Yes.")) fails e
       and e.code == "changed_elsewhere"
 
-    gym.tess.send(Server.payments.remove(last_payment(gym)))
-    expect gym.tess.send(first) fails e and e.code == "changed_elsewhere"
+    gym.trainer.send(Server.payments.remove(last_payment(gym)))
+    expect gym.trainer.send(first) fails e and e.code == "changed_elsewhere"
   })
 }
 
 test "questions about a payment have a session's limits, and share its ten mails" with scenarios {
   play(() => {
     (gym, since) = (open_newer_gym(), checkpoint())
-    gym.tess.send(recording(gym))
+    gym.trainer.send(recording(gym))
     for _ in 0..4 {
-      gym.ann.send(Server.sessions.question(newest(gym), "Was I there?"))
+      gym.client.send(Server.sessions.question(newest(gym), "Was I there?"))
     }
 
     confirm_each(gym, :questioned)
-    gym.tess.send(closing(gym))
-    gym.tess.send(paying(gym, 100))
+    gym.trainer.send(closing(gym))
+    gym.trainer.send(paying(gym, 100))
     for _ in 0..20 {
-      gym.ann.send(Server.payments.question(last_payment(gym), "Where is it?"))
+      gym.client.send(Server.payments.question(last_payment(gym), "Where is it?"))
     }
 
-    expect refusal(gym.ann, Server.payments.question(last_payment(gym), "Well?"))
+    expect refusal(gym.client, Server.payments.question(last_payment(gym), "Well?"))
       == "You can't write more than 20 messages about one payment."
 
-    gym.tess.send(Server.payments.answer(last_payment(gym), "In the post."))
-    gym.ann.send(Server.payments.question(last_payment(gym), none))
+    gym.trainer.send(Server.payments.answer(last_payment(gym), "In the post."))
+    gym.client.send(Server.payments.question(last_payment(gym), none))
     expect gym.summary().turn == :trainer
     wait(1m)
     expect mail_to("tess", since).size == 10
@@ -220,7 +223,7 @@ test "a trainer records two payments, and the client checks them on their first 
     with scenarios, test_tabs {
   play(() => {
     gym = closed_gym()
-    (tess, ann) = (gym.tess.open_tab("/packs/{gym.pack_id}"), gym.ann.open_tab("/"))
+    (tess, ann) = (gym.trainer.open_tab("/packs/{gym.pack_id}"), gym.client.open_tab("/"))
     tess.click("Record a payment")
     tess.type("Amount", "0")
     tess.click("Record payment")
@@ -251,7 +254,7 @@ test "a client's first page has the payments of all their packs under one headin
     with scenarios, test_tabs {
   play(() => {
     (five, _) = partly_paid_packs()
-    tab = five.ann.open_tab("/")
+    tab = five.client.open_tab("/")
     expect tab.texts(css(".refunds :is(h3, .which-pack, .entry strong)")) == [
       "Payments for you to check",
       "10-session pack · Bought Feb 9, 2027 for $480",
@@ -266,10 +269,10 @@ test "a questioned payment is talked over and removed, and stays on both pages"
     with scenarios, test_tabs {
   play(() => {
     gym = closed_gym()
-    gym.tess.send(paying(gym, 300))
-    gym.ann.send(Server.payments.confirm(last_payment(gym)))
+    gym.trainer.send(paying(gym, 300))
+    gym.client.send(Server.payments.confirm(last_payment(gym)))
     (tess, ann) =
-      (gym.tess.open_tab("/packs/{gym.pack_id}"), gym.ann.open_tab("/packs/{gym.pack_id}"))
+      (gym.trainer.open_tab("/packs/{gym.pack_id}"), gym.client.open_tab("/packs/{gym.pack_id}"))
     ann.click("Question $300 paid on Mar 1")
     ann.type("What doesn't look right?", "It bounced.")
     ann.click("Send")
@@ -308,7 +311,7 @@ test "a questioned payment is talked over and removed, and stays on both pages"
 test "a payment is recorded once, whatever the network does" with scenarios, test_tabs {
   play(() => {
     gym = closed_gym()
-    tab = gym.tess.open_tab("/packs/{gym.pack_id}")
+    tab = gym.trainer.open_tab("/packs/{gym.pack_id}")
     tab.click("Record a payment")
     tab.type("Amount", "40")
     tab.set_network(each(:lost_request(1), :lost_reply(1), :repeat(5s)))
@@ -322,10 +325,10 @@ test "a payment that comes in while the form is open isn't repeated unseen"
     with scenarios, test_tabs {
   play(() => {
     gym = closed_gym()
-    tab = gym.tess.open_tab("/packs/{gym.pack_id}")
+    tab = gym.trainer.open_tab("/packs/{gym.pack_id}")
     tab.click("Record a payment")
     tab.type("Amount", "100")
-    gym.tess.send(paying(gym, 100))
+    gym.trainer.send(paying(gym, 100))
     expect becomes_true(15s, () => tab.has_text(css("dialog"), "$200 is still owed."))
     tab.click("Record payment")
     expect gym.summary().owed == 200

@@ -58,13 +58,13 @@ fn Books.sell(edit self, wanted: Int) {
   }
 
   call = drawing(gym, dollars(wanted))
-  pack_id = gym.tess.send(call) catch _ {
+  pack_id = gym.trainer.send(call) catch _ {
     expect left > 0 or wanted > 480
     return
   }
 
   expect left == 0 and wanted <= 480
-  expect wanted == 0 or gym.tess.post_call(call).status() != 200
+  expect wanted == 0 or gym.trainer.post_call(call).status() != 200
   @packs.push(PaperPack { gym: Gym { ..gym, pack_id }, draws })
 }
 
@@ -87,12 +87,12 @@ fn Books.play(edit self, turn: Turn) {
       @closed_order.push(at)
     }
     :void => {
-      gym.tess.send(voiding(gym))
+      gym.trainer.send(voiding(gym))
       @packs[at].is_void = true
     }
     :pay => {
       payment = PaperPayment { dollars: max(amount, 1) }
-      request = Request { sender: gym.tess, call: paying(gym, dollars(payment.dollars)) }
+      request = Request { sender: gym.trainer, call: paying(gym, dollars(payment.dollars)) }
       fits = payment.dollars <= @owed(at)
       expect request.send() == fits and not request.send()
       if fits { @packs[at].payments.push(payment) }
@@ -100,10 +100,10 @@ fn Books.play(edit self, turn: Turn) {
     :confirm | :question | :answer | :remove => {
       seen = last_payment(gym)
       (sender, call, state) = match turn.move {
-        :confirm => (gym.ann, Server.payments.confirm(seen), Paid.counted)
-        :question => (gym.ann, Server.payments.question(seen, none), Paid.awaiting(:trainer))
-        :answer => (gym.tess, Server.payments.answer(seen, "It's sent."), Paid.awaiting(:client))
-        else => (gym.tess, Server.payments.remove(seen), Paid.struck)
+        :confirm => (gym.client, Server.payments.confirm(seen), Paid.counted)
+        :question => (gym.client, Server.payments.question(seen, none), Paid.awaiting(:trainer))
+        :answer => (gym.trainer, Server.payments.answer(seen, "It's sent."), Paid.awaiting(:client))
+        else => (gym.trainer, Server.payments.remove(seen), Paid.struck)
       }
 
       sender.send(call)
@@ -117,7 +117,7 @@ fn Books.play(edit self, turn: Turn) {
 }
 
 fn Books.check(self) {
-  listed = @packs[0].gym.ann.send(Server.packs.list())
+  listed = @packs[0].gym.client.send(Server.packs.list())
   expect listed.size == @packs.size
   for at, pack in @packs {
     shown = listed.first_where(it => it.id == pack.gym.pack_id) else panic("it isn't listed")

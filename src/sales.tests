@@ -8,26 +8,27 @@ import ./packs { Summary, figures }
 import ./people { id_of, invited }
 import ./prices { publishing, trainer_with_prices }
 
-// Tess has sold Ann a 10-pack, for 480 on February 1.
-pub data Gym { tess: TestClient, ann: TestClient, ann_id: Text, pack_id: Text }
+// A pack, with its client and a trainer.
+pub data Gym { trainer: TestClient, client: TestClient, client_id: Text, pack_id: Text }
 
+// Tess has sold Ann a 10-pack, for 480 on February 1.
 pub fn open_gym() -> Gym {
   (tess, (ann, ann_id)) = (trainer_with_prices(), invited("Ann"))
   pack_id = tess.send(selling(ann_id, 10, 480))
-  Gym { tess, ann, ann_id, pack_id }
+  Gym { trainer: tess, client: ann, client_id: ann_id, pack_id }
 }
 
 // The same, but the prices have been in force for a month, and she bought it 20 days ago.
 pub fn open_newer_gym() -> Gym {
   (tess, (ann, ann_id)) = (trainer_with_prices("2027-02-01"), invited("Ann"))
   pack_id = tess.send(selling(ann_id, 10, 480, bought: "2027-02-09"))
-  Gym { tess, ann, ann_id, pack_id }
+  Gym { trainer: tess, client: ann, client_id: ann_id, pack_id }
 }
 
-pub fn Gym.summary(self) -> Summary { @tess.send(Server.packs.detail(@pack_id)).summary }
+pub fn Gym.summary(self) -> Summary { @trainer.send(Server.packs.detail(@pack_id)).summary }
 
 pub fn Gym.with_pack(self, sale: ExportCall<Text>) -> Gym {
-  Gym { ..self, pack_id: @tess.send(sale) }
+  Gym { ..self, pack_id: @trainer.send(sale) }
 }
 
 pub fn voiding(gym: Gym) -> ExportCall<()> { Server.sales.void(Seen.of(gym.summary())) }
@@ -45,7 +46,7 @@ pub fn selling(
 test "a pack has the prices of the day that it was bought, however late it's recorded"
     with scenarios {
   play(() => {
-    Gym { tess, ann, ann_id, pack_id } = open_gym()
+    Gym { trainer: tess, client: ann, client_id: ann_id, pack_id } = open_gym()
     dearer: List<Offer> = [offer(1, 80), offer(10, 700)]
     tess.send(publishing(tess, dearer, "2027-02-15"))
     late = tess.send(selling(ann_id, 5, 270, bought: "2027-02-14"))
@@ -60,7 +61,7 @@ test "a pack has the prices of the day that it was bought, however late it's rec
 
 test "a purchase that can't be right is refused, with the reason" with scenarios {
   play(() => {
-    Gym { tess, ann, ann_id, .. } = open_gym()
+    Gym { trainer: tess, client: ann, client_id: ann_id, .. } = open_gym()
     expect refusal(tess, selling(ann_id, 7, 300)) == "That pack wasn't for sale on that day."
     expect refusal(tess, selling(ann_id, 5, 270.01)) == "That's more than the pack's price."
     expect refusal(tess, selling(ann_id, 5, 270, "2026-12-31")) == "You had no prices on that day."
@@ -73,7 +74,7 @@ test "a purchase that can't be right is refused, with the reason" with scenarios
 
 test "prices can't be backdated past a purchase, and its currency stays" with scenarios {
   play(() => {
-    tess = open_gym().tess
+    tess = open_gym().trainer
     expect refusal(tess, publishing(tess, usual_offers(), "2027-01-31")) == in_the_way("Feb 1")
     in_euros = Server.prices.publish(Seen.of(1), usual_offers(), day("2027-03-01"), :eur)
     expect refusal(tess, in_euros) == "The currency can't change now that you've sold a pack."
@@ -101,7 +102,7 @@ test "an invitation can't be withdrawn from someone who has a pack, even a void 
 test "older prices can be added later, to bring in a pack that was bought under them"
     with scenarios {
   play(() => {
-    Gym { tess, ann, ann_id, .. } = open_gym()
+    Gym { trainer: tess, client: ann, client_id: ann_id, .. } = open_gym()
     older: List<Offer> = [offer(1, 50), offer(10, 400)]
     tess.send(publishing(tess, older, "2026-06-01"))
     id = tess.send(selling(ann_id, 10, 400, bought: "2026-12-31", offers: older))
@@ -153,7 +154,7 @@ test "a price that changes while the form is open isn't charged unseen" with sce
 test "a trainer voids a pack that she recorded by mistake" with scenarios, test_tabs {
   play(() => {
     gym = open_gym()
-    tab = gym.tess.open_tab("/packs/{gym.pack_id}")
+    tab = gym.trainer.open_tab("/packs/{gym.pack_id}")
     tab.click("Void")
     tab.click("Void pack")
     expect tab.texts(css("h1 .badge")) == ["Void"]

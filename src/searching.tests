@@ -22,9 +22,9 @@ test "Open packs is searched by what it shows, and sorted by what that stands fo
   play(() => {
     gym = open_gym()
     train(gym, 2)
-    gym.ann.send(requesting_stop(gym, true))
+    gym.client.send(requesting_stop(gym, true))
     _ = bos_pack(gym)
-    tab = gym.tess.open_tab("/")
+    tab = gym.trainer.open_tab("/")
     for typed in ["Asked to stop", "asked", "8 of 10", "$360", "Feb 2, 2027"] {
       expect found(tab, typed) == ["Ann"]
     }
@@ -34,7 +34,7 @@ test "Open packs is searched by what it shows, and sorted by what that stands fo
       expect found(tab, typed).is_empty() and tab.is_visible("No results")
     }
 
-    _ = gym.tess.send(selling(invited("Cy").1, 1, 60))
+    _ = gym.trainer.send(selling(invited("Cy").1, 1, 60))
     tab.reload()
     expect found(tab, "") == ["Ann", "Bo", "Cy"]
     for order in ["$60 $270 $360", "$360 $270 $60"] {
@@ -48,8 +48,8 @@ test "People is searched by what it shows" with scenarios, test_tabs {
   play(() => {
     (gym, _) = (open_gym(), invited("Bo"))
     set_disabled(gym, true)
-    gym.tess.send(Server.people.invite("Cy", "cy@example.com"))
-    tab = gym.tess.open_tab("/people")
+    gym.trainer.send(Server.people.invite("Cy", "cy@example.com"))
+    tab = gym.trainer.open_tab("/people")
     expect ["Disabled", "Client", "invited", "Trainer", "bo@"].map(typed => found(tab, typed))
       == [["Ann"], ["Bo"], ["Cy"], ["Trainer"], ["Bo"]]
     expect found(tab, "Manage").is_empty()
@@ -81,12 +81,12 @@ fn rows(tab: BrowserTab) -> List<Text> {
 // There's a pack at each stage, and an account of each kind.
 fn busy_gym() -> TestClient {
   gym = open_gym()
-  tess = copy gym.tess
+  tess = copy gym.trainer
   train(gym, 2)
-  gym.ann.send(requesting_stop(gym, true))
+  gym.client.send(requesting_stop(gym, true))
   (bo, cy, di) = (bos_pack(gym), pack_for(gym, "Cy", "c.y"), pack_for(gym, "Di", "di2"))
   for (pack, used) in [(bo, 1), (cy, 4), (di, 5)] { train(pack, used) }
-  bo.ann.send(Server.sessions.question(newest(bo), none))
+  bo.client.send(Server.sessions.question(newest(bo), none))
   set_disabled(di, true)
 
   offers: List<Offer> = [offer(1, 21.05), offer(100, 1_200)]

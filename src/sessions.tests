@@ -16,32 +16,32 @@ pub fn recording(gym: Gym, date: Str = "2027-02-10", note: Note = "") -> ExportC
 // Records a session on each day from February 1.
 pub fn train(gym: Gym, count: Int) {
   for number in 1..=count {
-    gym.tess.send(recording(gym, "2027-02-{number.zero_pad(2)}"))
+    gym.trainer.send(recording(gym, "2027-02-{number.zero_pad(2)}"))
   }
 }
 
 pub fn with_status(gym: Gym, status: Status) -> List<ShownEntry> {
-  gym.tess.send(Server.sessions.list(gym.pack_id)).filter(it => it.status == status)
+  gym.trainer.send(Server.sessions.list(gym.pack_id)).filter(it => it.status == status)
 }
 
 // Has the client confirm each session that has this status.
 pub fn confirm_each(gym: Gym, status: Status = :unconfirmed) {
   for session in with_status(gym, status) {
-    gym.ann.send(Server.sessions.confirm(Seen.of(session)))
+    gym.client.send(Server.sessions.confirm(Seen.of(session)))
   }
 }
 
 pub fn newest(gym: Gym) -> Seen<ShownEntry> {
-  Seen.of(gym.ann.send(Server.sessions.list(gym.pack_id))[0])
+  Seen.of(gym.client.send(Server.sessions.list(gym.pack_id))[0])
 }
 
 test "a questioned session counts until the trainer removes it" with scenarios {
   play(() => {
     gym = open_gym()
     train(gym, 5)
-    gym.ann.send(Server.sessions.question(newest(gym), "I was away."))
+    gym.client.send(Server.sessions.question(newest(gym), "I was away."))
     expect gym.summary().left == 5 and gym.summary().refund == 210
-    gym.tess.send(Server.sessions.remove(newest(gym)))
+    gym.trainer.send(Server.sessions.remove(newest(gym)))
     expect gym.summary().left == 6 and gym.summary().refund == 240
     expect gym.summary().last_session == day("2027-02-04")
   })
@@ -51,12 +51,12 @@ test "each side can only do its own part, even a client who has become a trainer
   play(() => {
     gym = open_gym()
     train(gym, 1)
-    gym.ann.send(Server.sessions.question(newest(gym), "I was away."))
-    gym.tess.send(Server.people.set_role(gym.ann_id, each(:client, :trainer)))
+    gym.client.send(Server.sessions.question(newest(gym), "I was away."))
+    gym.trainer.send(Server.people.set_role(gym.client_id, each(:client, :trainer)))
 
     seen = newest(gym)
     for call in [Server.sessions.confirm(seen), Server.sessions.question(seen, "Why?")] {
-      expect refusal(gym.tess, call) == "Only this pack's client can do that."
+      expect refusal(gym.trainer, call) == "Only this pack's client can do that."
     }
 
     for call in [
@@ -64,7 +64,7 @@ test "each side can only do its own part, even a client who has become a trainer
       Server.sessions.remove(seen),
       Server.sessions.answer(seen, "No."),
     ] {
-      expect refusal(gym.ann, call) == "Only this pack's trainer can do that."
+      expect refusal(gym.client, call) == "Only this pack's trainer can do that."
     }
   })
 }
@@ -77,7 +77,7 @@ test "another client can't read or change a pack, or tell that it exists" with s
     expect missing == "That pack can't be found."
     expect refusal(bo, Server.packs.detail(gym.pack_id)) == missing
     expect refusal(bo, Server.sessions.list(gym.pack_id)) == missing
-    gym.ann.send(Server.sessions.question(newest(gym), "I was away."))
+    gym.client.send(Server.sessions.question(newest(gym), "I was away."))
     (seen, before) = (newest(gym), gym.summary())
     for call in [
       recording(gym),
@@ -94,7 +94,7 @@ test "another client can't read or change a pack, or tell that it exists" with s
 
     expect gym.summary() == before and newest(gym).value == seen.value
     expect bo.send(Server.packs.list()).is_empty()
-    expect bo.send(Server.packs.of_client(gym.ann_id)) fails e and e.kind is :forbidden
+    expect bo.send(Server.packs.of_client(gym.client_id)) fails e and e.kind is :forbidden
   })
 }
 
@@ -102,9 +102,9 @@ test "a session isn't recorded twice from two screens, or before it happens" wit
   play(() => {
     gym = open_gym()
     from_laptop = recording(gym)
-    gym.tess.send(recording(gym))
-    expect refusal(gym.tess, from_laptop).starts_with("A session has just been added")
-    expect refusal(gym.tess, recording(gym, "2027-03-02")) == "That day hasn't come yet."
+    gym.trainer.send(recording(gym))
+    expect refusal(gym.trainer, from_laptop).starts_with("A session has just been added")
+    expect refusal(gym.trainer, recording(gym, "2027-03-02")) == "That day hasn't come yet."
     expect gym.summary().used == 1
   })
 }
@@ -113,11 +113,11 @@ test "a Confirm that arrives late doesn't undo a newer question" with scenarios 
   play(() => {
     gym = open_gym()
     train(gym, 1)
-    gym.ann.send(Server.sessions.question(newest(gym), "Was I there?"))
+    gym.client.send(Server.sessions.question(newest(gym), "Was I there?"))
     confirming = Server.sessions.confirm(newest(gym))
-    gym.ann.send(confirming)
-    gym.ann.send(Server.sessions.question(newest(gym), each(some("No, I wasn't."), none)))
-    expect gym.ann.send(confirming) fails e and e.code == "changed_elsewhere"
+    gym.client.send(confirming)
+    gym.client.send(Server.sessions.question(newest(gym), each(some("No, I wasn't."), none)))
+    expect gym.client.send(confirming) fails e and e.code == "changed_elsewhere"
   })
 }
 
@@ -125,18 +125,18 @@ test "a pack can only be voided by a trainer, and while no session counts" with 
   play(() => {
     gym = open_gym()
     train(gym, 1)
-    expect refusal(gym.tess, voiding(gym)) == "This pack has been used, so close it instead."
-    gym.tess.send(Server.sessions.remove(newest(gym)))
-    expect refusal(gym.ann, voiding(gym)) == "Only this pack's trainer can do that."
-    gym.tess.send(voiding(gym))
-    expect gym.ann.send(Server.packs.list()).map(it => it.stage) == [:void]
+    expect refusal(gym.trainer, voiding(gym)) == "This pack has been used, so close it instead."
+    gym.trainer.send(Server.sessions.remove(newest(gym)))
+    expect refusal(gym.client, voiding(gym)) == "Only this pack's trainer can do that."
+    gym.trainer.send(voiding(gym))
+    expect gym.client.send(Server.packs.list()).map(it => it.stage) == [:void]
   })
 }
 
 test "a session is recorded once, even if the server crashes or its disk fails" with scenarios {
   play(() => {
     gym = open_gym()
-    (same_sender, call) = (gym.tess.with_header("idempotency-key", "first"), recording(gym))
+    (same_sender, call) = (gym.trainer.with_header("idempotency-key", "first"), recording(gym))
     _ = simulate(() => same_sender.post_call(call))
     same_sender.send(call)
     expect gym.summary().used == 1
@@ -149,7 +149,7 @@ test "a session is recorded, questioned, answered and confirmed, on two open scr
     with scenarios, test_tabs {
   play(() => {
     gym = open_gym()
-    (tess, ann) = (gym.tess.open_tab("/packs/{gym.pack_id}"), gym.ann.open_tab("/"))
+    (tess, ann) = (gym.trainer.open_tab("/packs/{gym.pack_id}"), gym.client.open_tab("/"))
     tess.click("Record a session")
     tess.type("Note (optional)", "Deadlifts")
     tess.click("Record session")
@@ -178,8 +178,8 @@ test "a client's first screen asks only about the sessions that aren't settled"
   play(() => {
     gym = open_gym()
     train(gym, 3)
-    gym.tess.send(Server.sessions.remove(newest(gym)))
-    tab = gym.ann.open_tab("/")
+    gym.trainer.send(Server.sessions.remove(newest(gym)))
+    tab = gym.client.open_tab("/")
     tab.click("Confirm Feb 1")
     expect tab.texts(css(".entry strong")) == ["Tue, Feb 2, 2027"]
   })
@@ -189,8 +189,11 @@ test "sessions are listed by their day, and a removed one stays in the list"
     with scenarios, test_tabs {
   play(() => {
     gym = open_gym()
-    for date in ["2027-02-10", "2027-02-20", "2027-02-05"] { gym.tess.send(recording(gym, date)) }
-    tab = gym.tess.open_tab("/packs/{gym.pack_id}")
+    for date in ["2027-02-10", "2027-02-20", "2027-02-05"] {
+      gym.trainer.send(recording(gym, date))
+    }
+
+    tab = gym.trainer.open_tab("/packs/{gym.pack_id}")
     tab.click("Remove Feb 20")
     tab.click("Remove session")
     expect tab.texts(css(".entry strong"))
@@ -204,7 +207,7 @@ test "sessions are listed by their day, and a removed one stays in the list"
 test "a session is recorded once, whatever the network does" with scenarios, test_tabs {
   play(() => {
     gym = open_gym()
-    tab = gym.tess.open_tab("/packs/{gym.pack_id}")
+    tab = gym.trainer.open_tab("/packs/{gym.pack_id}")
     tab.click("Record a session")
     tab.set_network(each(:lost_request(1), :lost_reply(1), :repeat(5s)))
     tab.click("Record session")
@@ -221,10 +224,10 @@ test "a client who confirms by mistake after a long dispute can question the ses
     gym = open_gym()
     train(gym, 1)
     for _ in 0..20 {
-      gym.ann.send(Server.sessions.question(newest(gym), "I was away."))
+      gym.client.send(Server.sessions.question(newest(gym), "I was away."))
     }
 
-    tab = gym.ann.open_tab("/packs/{gym.pack_id}")
+    tab = gym.client.open_tab("/packs/{gym.pack_id}")
     tab.click("Confirm Feb 1")
     tab.click("Question Feb 1")
     expect gym.summary().questioned == 1
@@ -239,10 +242,10 @@ test "whatever has gone before, a client can question a session and keep the pac
     gym = open_gym()
     train(gym, 1)
     for turn in 0..21 * steps.size { _ = steps[turn % steps.size].is_accepted(gym) }
-    if newest(gym).value.status is :removed { gym.tess.send(recording(gym)) }
-    gym.ann.send(Server.sessions.confirm(newest(gym)))
+    if newest(gym).value.status is :removed { gym.trainer.send(recording(gym)) }
+    gym.client.send(Server.sessions.confirm(newest(gym)))
 
-    tab = gym.ann.open_tab("/packs/{gym.pack_id}")
+    tab = gym.client.open_tab("/packs/{gym.pack_id}")
     tab.click(css(".entry:first-child button", text: "Question"))
     if newest(gym).value.messages.count(it => it.author is :client) < 20 {
       tab.type("What doesn't look right?", "I didn't mean to confirm.")
@@ -250,7 +253,7 @@ test "whatever has gone before, a client can question a session and keep the pac
     }
 
     expect newest(gym).value.status == :questioned
-    expect refusal(gym.tess, closing(gym)).starts_with("This pack can't be closed while")
+    expect refusal(gym.trainer, closing(gym)).starts_with("This pack can't be closed while")
   })
 }
 
@@ -259,11 +262,11 @@ test "a trainer's reply is still called one if the client confirms while she typ
   play(() => {
     gym = open_gym()
     train(gym, 1)
-    gym.ann.send(Server.sessions.question(newest(gym), "I was away."))
-    tab = gym.tess.open_tab("/packs/{gym.pack_id}")
+    gym.client.send(Server.sessions.question(newest(gym), "I was away."))
+    tab = gym.trainer.open_tab("/packs/{gym.pack_id}")
     tab.click("Reply about Feb 1")
     tab.type("Your reply", "You weren't.")
-    gym.ann.send(Server.sessions.confirm(newest(gym)))
+    gym.client.send(Server.sessions.confirm(newest(gym)))
     expect becomes_true(15s, () => tab.is_visible("Confirmed"))
     expect tab.value("Your reply") == "You weren't."
   })
@@ -272,8 +275,8 @@ test "a trainer's reply is still called one if the client confirms while she typ
 // What the trainer's first page, her view of the pack and the client's two screens say of the turn.
 pub fn turns(gym: Gym) -> List<Text> {
   address = "/packs/{gym.pack_id}"
-  tabs = [gym.tess.open_tab(address), gym.ann.open_tab(address), gym.ann.open_tab("/")]
-  gym.tess.open_tab("/").texts(css(".to-do p:first-child"))
+  tabs = [gym.trainer.open_tab(address), gym.client.open_tab(address), gym.client.open_tab("/")]
+  gym.trainer.open_tab("/").texts(css(".to-do p:first-child"))
     + tabs.flat_map(tab => tab.texts(css(".turn")))
 }
 
@@ -283,7 +286,7 @@ test "it's the trainer's turn until she has answered every question" with scenar
     train(gym, 2)
     expect turns(gym).is_empty()
     for session in with_status(gym, :unconfirmed) {
-      gym.ann.send(Server.sessions.question(Seen.of(session), "I was away."))
+      gym.client.send(Server.sessions.question(Seen.of(session), "I was away."))
     }
 
     hers: List<Text> = [
@@ -295,7 +298,7 @@ test "it's the trainer's turn until she has answered every question" with scenar
 
     for session in with_status(gym, :questioned) {
       expect turns(gym) == hers
-      gym.tess.send(Server.sessions.answer(Seen.of(session), "You weren't."))
+      gym.trainer.send(Server.sessions.answer(Seen.of(session), "You weren't."))
     }
 
     expect turns(gym) == [
@@ -305,7 +308,7 @@ test "it's the trainer's turn until she has answered every question" with scenar
       "It's your turn.",
     ]
 
-    gym.ann.send(Server.sessions.question(newest(gym), each(some("I was."), none)))
+    gym.client.send(Server.sessions.question(newest(gym), each(some("I was."), none)))
     expect turns(gym) == hers
   })
 }

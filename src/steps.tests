@@ -31,18 +31,18 @@ pub fn Request.send(self) -> Bool {
 
 // What a screen that's up to date would send. A step that needs a session takes the newest.
 pub fn Step.request(self, gym: Gym) -> Request? {
-  Gym { tess, ann, pack_id, .. } = gym
-  seen = ann.send(Server.sessions.list(pack_id)).first().map(it => Seen.of(it))
+  Gym { trainer, client, pack_id, .. } = gym
+  seen = client.send(Server.sessions.list(pack_id)).first().map(it => Seen.of(it))
   (sender, call) = match self {
-    :record => (tess, recording(gym))
-    :question => (ann, Server.sessions.question(try seen, "I was away."))
-    :answer => (tess, Server.sessions.answer(try seen, "You weren't."))
-    :confirm => (ann, Server.sessions.confirm(try seen))
-    :remove => (tess, Server.sessions.remove(try seen))
-    :move_out => (tess, moving_one(try seen?.value, spare_pack(gym, 20, 840)))
-    :move_in => (tess, moving_one(misplaced_session(gym), gym))
-    :ask_to_stop => (ann, requesting_stop(gym, true))
-    :keep_training => (ann, requesting_stop(gym, false))
+    :record => (trainer, recording(gym))
+    :question => (client, Server.sessions.question(try seen, "I was away."))
+    :answer => (trainer, Server.sessions.answer(try seen, "You weren't."))
+    :confirm => (client, Server.sessions.confirm(try seen))
+    :remove => (trainer, Server.sessions.remove(try seen))
+    :move_out => (trainer, moving_one(try seen?.value, spare_pack(gym, 20, 840)))
+    :move_in => (trainer, moving_one(misplaced_session(gym), gym))
+    :ask_to_stop => (client, requesting_stop(gym, true))
+    :keep_training => (client, requesting_stop(gym, false))
   }
 
   Request { sender, call }
@@ -50,13 +50,13 @@ pub fn Step.request(self, gym: Gym) -> Request? {
 
 // Another pack of the client's that has room, which is sold if they have none of that size.
 fn spare_pack(gym: Gym, size: PackSize, price: Amount) -> Gym {
-  spare = gym.ann.send(Server.packs.list()).first_where(it => it.size == size and it.left > 0)
-  Gym { ..gym, pack_id: spare?.id else gym.tess.send(selling(gym.ann_id, size, price)) }
+  spare = gym.client.send(Server.packs.list()).first_where(it => it.size == size and it.left > 0)
+  Gym { ..gym, pack_id: spare?.id else gym.trainer.send(selling(gym.client_id, size, price)) }
 }
 
 fn misplaced_session(gym: Gym) -> ShownEntry {
   spare = spare_pack(gym, 5, 270)
-  if spare.summary().used == 0 { gym.tess.send(recording(spare)) }
+  if spare.summary().used == 0 { gym.trainer.send(recording(spare)) }
   copy listed(spare)[0]
 }
 

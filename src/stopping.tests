@@ -10,7 +10,7 @@ import ./sessions { confirm_each, newest, recording, train }
 pub fn closing(gym: Gym) -> ExportCall<()> { Server.stopping.close(Seen.of(gym.summary())) }
 
 pub fn requesting_stop(gym: Gym, is_requested: Bool) -> ExportCall<()> {
-  seen = Seen.of(gym.ann.send(Server.packs.detail(gym.pack_id)).stop_changes)
+  seen = Seen.of(gym.client.send(Server.packs.detail(gym.pack_id)).stop_changes)
   Server.stopping.set_requested(gym.pack_id, seen, is_requested)
 }
 
@@ -20,21 +20,21 @@ test "a pack closes once its question is settled, either way" with scenarios {
     train(gym, 3)
     wait(72h)
     before_the_question = closing(gym)
-    gym.ann.send(Server.sessions.question(newest(gym), "I was away."))
-    gym.tess.send(Server.sessions.answer(newest(gym), "You weren't."))
+    gym.client.send(Server.sessions.question(newest(gym), "I was away."))
+    gym.trainer.send(Server.sessions.answer(newest(gym), "You weren't."))
     for call in [before_the_question, closing(gym)] {
-      expect refusal(gym.tess, call)
+      expect refusal(gym.trainer, call)
         == "This pack can't be closed while one of its sessions is being questioned."
     }
 
     was_there = each(true, false)
     if was_there {
-      gym.ann.send(Server.sessions.confirm(newest(gym)))
+      gym.client.send(Server.sessions.confirm(newest(gym)))
     } else {
-      gym.tess.send(Server.sessions.remove(newest(gym)))
+      gym.trainer.send(Server.sessions.remove(newest(gym)))
     }
 
-    gym.tess.send(closing(gym))
+    gym.trainer.send(closing(gym))
     expect gym.summary().stage is :closed
     expect gym.summary().refund == if was_there { 300 } else { 360 }
   })
@@ -44,16 +44,21 @@ test "a question marks the session that was picked, and the pack waits for every
     with scenarios {
   play(() => {
     gym = open_gym()
-    for date in ["2027-02-10", "2027-02-20", "2027-02-05"] { gym.tess.send(recording(gym, date)) }
-    gym.ann.send(Server.sessions.confirm(newest(gym)))
-    listing = Server.sessions.list(gym.pack_id)
-    for row in [0, 2] {
-      gym.ann.send(Server.sessions.question(Seen.of(gym.ann.send(listing)[row]), "I was away."))
+    for date in ["2027-02-10", "2027-02-20", "2027-02-05"] {
+      gym.trainer.send(recording(gym, date))
     }
 
-    expect gym.ann.send(listing).map(it => it.status) == [:questioned, :unconfirmed, :questioned]
-    gym.tess.send(Server.sessions.remove(newest(gym)))
-    expect refusal(gym.tess, closing(gym))
+    gym.client.send(Server.sessions.confirm(newest(gym)))
+    listing = Server.sessions.list(gym.pack_id)
+    for row in [0, 2] {
+      gym.client.send(
+        Server.sessions.question(Seen.of(gym.client.send(listing)[row]), "I was away.")
+      )
+    }
+
+    expect gym.client.send(listing).map(it => it.status) == [:questioned, :unconfirmed, :questioned]
+    gym.trainer.send(Server.sessions.remove(newest(gym)))
+    expect refusal(gym.trainer, closing(gym))
       == "This pack can't be closed while one of its sessions is being questioned."
   })
 }
@@ -63,13 +68,13 @@ test "a closed pack takes no changes, even after a restart" with scenarios {
     gym = open_gym()
     train(gym, 1)
     confirm_each(gym)
-    gym.tess.send(closing(gym))
+    gym.trainer.send(closing(gym))
     kill()
     start([])
 
     (seen, is_closed) = (newest(gym), "This pack has been closed, so it can't change.")
     for call in [recording(gym), closing(gym), Server.sessions.remove(seen), voiding(gym)] {
-      expect refusal(gym.tess, call) == is_closed
+      expect refusal(gym.trainer, call) == is_closed
     }
 
     for call in [
@@ -77,7 +82,7 @@ test "a closed pack takes no changes, even after a restart" with scenarios {
       Server.sessions.question(seen, "Why?"),
       requesting_stop(gym, true),
     ] {
-      expect refusal(gym.ann, call) == is_closed
+      expect refusal(gym.client, call) == is_closed
     }
 
     expect gym.summary().refund == 420
@@ -87,8 +92,9 @@ test "a closed pack takes no changes, even after a restart" with scenarios {
 test "only the client asks to stop, and only the trainer closes" with scenarios {
   play(() => {
     gym = open_gym()
-    expect refusal(gym.ann, closing(gym)) == "Only this pack's trainer can do that."
-    expect refusal(gym.tess, requesting_stop(gym, true)) == "Only this pack's client can do that."
+    expect refusal(gym.client, closing(gym)) == "Only this pack's trainer can do that."
+    expect refusal(gym.trainer, requesting_stop(gym, true))
+      == "Only this pack's client can do that."
   })
 }
 
@@ -96,12 +102,12 @@ test "a pack isn't closed with a made-up refund, or unaware of a change of mind"
   play(() => {
     gym = open_gym()
     forged = Server.stopping.close(Seen.of(Summary { ..gym.summary(), refund: 1 }))
-    expect refusal(gym.tess, forged).starts_with("This pack has just changed.")
+    expect refusal(gym.trainer, forged).starts_with("This pack has just changed.")
 
-    gym.ann.send(requesting_stop(gym, true))
+    gym.client.send(requesting_stop(gym, true))
     as_asked = closing(gym)
-    gym.ann.send(requesting_stop(gym, false))
-    expect refusal(gym.tess, as_asked).starts_with("This pack has just changed.")
+    gym.client.send(requesting_stop(gym, false))
+    expect refusal(gym.trainer, as_asked).starts_with("This pack has just changed.")
   })
 }
 
@@ -110,7 +116,10 @@ test "of a question and a closing that race, exactly one is saved" with scenario
     gym = open_gym()
     train(gym, 1)
     confirm_each(gym)
-    racers = [(gym.tess, closing(gym)), (gym.ann, Server.sessions.question(newest(gym), "Wait!"))]
+    racers = [
+      (gym.trainer, closing(gym)),
+      (gym.client, Server.sessions.question(newest(gym), "Wait!")),
+    ]
     replies = simulate(only: [], () => tasks.map_index(2, i => racers[i].0.post_call(racers[i].1)))
     expect replies.count(reply => reply.status() == 200) == 1
     expect (gym.summary().stage is :closed) == (gym.summary().questioned == 0)
@@ -124,12 +133,12 @@ test "a client asks to stop, and the trainer closes the pack" with scenarios, te
     gym = open_gym()
     train(gym, 6)
     wait(72h)
-    ann = gym.ann.open_tab("/packs/{gym.pack_id}")
+    ann = gym.client.open_tab("/packs/{gym.pack_id}")
     for label in ["Ask to stop", "Tell my trainer", "Keep training"] { ann.click(label) }
     expect gym.summary().stage is :active
     for label in ["Ask to stop", "Tell my trainer"] { ann.click(label) }
 
-    tess = gym.tess.open_tab("/packs/{gym.pack_id}")
+    tess = gym.trainer.open_tab("/packs/{gym.pack_id}")
     expect tess.is_visible("Ann has asked to stop.")
     tess.click("Close pack")
     expect tess.is_visible("Close this pack and refund $150?")
@@ -150,11 +159,11 @@ test "a question that comes while the trainer is closing the pack keeps it open"
     gym = open_gym()
     train(gym, 1)
     wait(72h)
-    tab = gym.tess.open_tab("/packs/{gym.pack_id}")
+    tab = gym.trainer.open_tab("/packs/{gym.pack_id}")
     tab.click("Close pack")
     tab.set_network(:late_request(2s))
     tab.click("Close and refund")
-    gym.ann.send(Server.sessions.question(newest(gym), "Wait!"))
+    gym.client.send(Server.sessions.question(newest(gym), "Wait!"))
     expect becomes_true(
       15s,
       () => tab.has_text(css("body"), "one of its sessions is being questioned"),

@@ -22,31 +22,31 @@ pub fn drawing(
   size: PackSize = 10,
   paid: Amount = 480,
 ) -> ExportCall<Text> {
-  movements = gym.tess.send(Server.packs.of_client(gym.ann_id)).packs.sum(it => it.movements)
-  sale = Sale { client_id: gym.ann_id, day: day("2027-02-10"), size, paid, from_refunds }
+  movements = gym.trainer.send(Server.packs.of_client(gym.client_id)).packs.sum(it => it.movements)
+  sale = Sale { client_id: gym.client_id, day: day("2027-02-10"), size, paid, from_refunds }
   Server.sales.sell(Seen.of(usual_offers()), Seen.of(movements), sale)
 }
 
-fn pack_count(gym: Gym) -> Int { gym.tess.send(Server.packs.list()).size }
+fn pack_count(gym: Gym) -> Int { gym.trainer.send(Server.packs.list()).size }
 
 test "a purchase draws on one refund and then the next, and voiding it gives them back"
     with scenarios, test_tabs {
   play(() => {
     first = closed_gym()
-    second = first.with_pack(selling(first.ann_id, 5, 270))
+    second = first.with_pack(selling(first.client_id, 5, 270))
     close_after(second, 2)
     expect totals(first) == ["$450", "$450"]
-    expect refusal(first.tess, drawing(first, 450.01)) == "That's more than this client is owed."
-    expect refusal(first.tess, drawing(first, 270.01, size: 5, paid: 270))
+    expect refusal(first.trainer, drawing(first, 450.01)) == "That's more than this client is owed."
+    expect refusal(first.trainer, drawing(first, 270.01, size: 5, paid: 270))
       == "That's more than the amount paid."
     expect pack_count(first) == 2 and totals(first) == ["$450", "$450"]
 
     third = first.with_pack(drawing(first, 400))
     expect [first, second].map(it => it.summary().owed) == [0, 50] and third.summary().refund == 480
-    first.tess.send(paying(second, 50))
+    first.trainer.send(paying(second, 50))
     expect [first, second].all(it => it.summary().settlement == :settled)
 
-    first.tess.send(voiding(third))
+    first.trainer.send(voiding(third))
     expect [first, second, third].map(it => it.summary().owed) == [300, 100, 0]
     kill()
     start([])
@@ -58,11 +58,11 @@ test "the pack that closed first is drawn on first, even if it was bought and re
     with scenarios {
   play(() => {
     gym = closed_gym()
-    gym.tess.send(paying(gym, 300))
-    older = gym.with_pack(selling(gym.ann_id, 5, 270, bought: "2027-02-02"))
-    newer = gym.with_pack(selling(gym.ann_id, 5, 270, bought: "2027-02-03"))
+    gym.trainer.send(paying(gym, 300))
+    older = gym.with_pack(selling(gym.client_id, 5, 270, bought: "2027-02-02"))
+    newer = gym.with_pack(selling(gym.client_id, 5, 270, bought: "2027-02-03"))
     for pack in [newer, older] { close_after(pack, 0) }
-    _ = gym.tess.send(drawing(gym, 100))
+    _ = gym.trainer.send(drawing(gym, 100))
     expect [older, newer].map(it => it.summary().owed) == [270, 170]
   })
 }
@@ -70,10 +70,10 @@ test "the pack that closed first is drawn on first, even if it was bought and re
 // Ann's 5-pack has been closed at 30, and then her 10-pack at 420. Tess has paid 10 on each.
 pub fn partly_paid_packs() -> (Gym, Gym) {
   ten = open_newer_gym()
-  five = ten.with_pack(selling(ten.ann_id, 5, 270))
+  five = ten.with_pack(selling(ten.client_id, 5, 270))
   close_after(five, 4)
   close_after(ten, 1)
-  for pack in [five, ten] { pack.tess.send(paying(pack, 10)) }
+  for pack in [five, ten] { pack.trainer.send(paying(pack, 10)) }
   (five, ten)
 }
 
@@ -86,8 +86,8 @@ test "a purchase is mailed once if it draws on refunds, however many, and otherw
     bought = five.with_pack(drawing(five, 100, size: 5, paid: 270))
     expect [five, ten].map(it => it.summary().owed) == [0, 330]
 
-    _ = five.tess.send(selling(five.ann_id, 5, 270))
-    expect refusal(five.tess, drawing(five, 331)) == "That's more than this client is owed."
+    _ = five.trainer.send(selling(five.client_id, 5, 270))
+    expect refusal(five.trainer, drawing(five, 331)) == "That's more than this client is owed."
     wait(1m)
     link = "https://app.example/packs/{bought.pack_id}"
     expect mail_to("ann", since)
@@ -101,7 +101,7 @@ test "of a payment and a purchase that race for a refund, exactly one is saved" 
     (gym, (other, _)) = (closed_gym(), invited("Una", :trainer))
     (payment, sale) = (paying(gym, 200), drawing(gym, 200))
     replies = simulate(only: [], () => tasks.map_index(2, i => {
-      if i == 0 { gym.tess.post_call(payment) } else { other.post_call(sale) }
+      if i == 0 { gym.trainer.post_call(payment) } else { other.post_call(sale) }
     }))
 
     expect replies.count(reply => reply.status() == 200) == 1 and gym.summary().owed == 100
@@ -115,20 +115,20 @@ test "a refund isn't drawn on twice from two screens, even once it's been given 
     gym = closed_gym()
     (from_laptop, payment) = (drawing(gym, 100), paying(gym, 100))
     bought = gym.with_pack(drawing(gym, 100))
-    if each(true, false) { gym.tess.send(voiding(bought)) }
-    expect [refusal(gym.tess, from_laptop), refusal(gym.tess, payment)].all(
+    if each(true, false) { gym.trainer.send(voiding(bought)) }
+    expect [refusal(gym.trainer, from_laptop), refusal(gym.trainer, payment)].all(
       it => it == "What's owed has just changed. Check it and try again."
     )
 
     // A purchase that draws nothing doesn't depend on what's owed.
-    _ = gym.tess.send(selling(gym.ann_id, 5, 270))
+    _ = gym.trainer.send(selling(gym.client_id, 5, 270))
   })
 }
 
 test "a purchase draws once, even if the server crashes or its disk fails" with scenarios {
   play(() => {
     gym = closed_gym()
-    (same_sender, call) = (gym.tess.with_header("idempotency-key", "first"), drawing(gym, 100))
+    (same_sender, call) = (gym.trainer.with_header("idempotency-key", "first"), drawing(gym, 100))
     _ = simulate(() => same_sender.post_call(call))
     _ = same_sender.send(call)
     expect gym.summary().owed == 200 and pack_count(gym) == 2
@@ -138,7 +138,7 @@ test "a purchase draws once, even if the server crashes or its disk fails" with 
 test "a refund doesn't go toward someone else's pack" with scenarios {
   play(() => {
     (gym, (bo, bo_id)) = (closed_gym(), invited("Bo"))
-    expect refusal(gym.tess, drawing(Gym { ..gym, ann: bo, ann_id: bo_id }, 200))
+    expect refusal(gym.trainer, drawing(Gym { ..gym, client: bo, client_id: bo_id }, 200))
       == "That's more than this client is owed."
     expect gym.summary().owed == 300
   })
@@ -149,9 +149,9 @@ test "a disabled client's refund isn't drawn on, but it's given back" with scena
     gym = closed_gym()
     bought = gym.with_pack(drawing(gym, 100))
     set_disabled(gym, true)
-    expect refusal(gym.tess, drawing(gym, 200)).starts_with("This client's account is disabled")
+    expect refusal(gym.trainer, drawing(gym, 200)).starts_with("This client's account is disabled")
     expect gym.summary().owed == 200
-    gym.tess.send(voiding(bought))
+    gym.trainer.send(voiding(bought))
     expect gym.summary().owed == 300
   })
 }
@@ -164,12 +164,12 @@ test "the old and new packs link to each other, and a void one's transfers are s
     with scenarios, test_tabs {
   play(() => {
     first = closed_gym()
-    second = first.with_pack(selling(first.ann_id, 5, 270))
+    second = first.with_pack(selling(first.client_id, 5, 270))
     close_after(second, 2)
     third = first.with_pack(drawing(first, 400))
-    first.tess.send(paying(second, 50))
+    first.trainer.send(paying(second, 50))
 
-    tab = each(first.tess, first.ann).open_tab("/packs/{third.pack_id}")
+    tab = each(first.trainer, first.client).open_tab("/packs/{third.pack_id}")
     (ten, five) = ("10-session pack of Feb 9, 2027", "5-session pack of Feb 1, 2027")
     expect paid_from(tab)
       == "Refund from {ten} | $300 | Refund from {five} | $100 | New money | $80 | Paid | $480"
@@ -178,7 +178,7 @@ test "the old and new packs link to each other, and a void one's transfers are s
     expect payout(tab) == "Settled | {toward} | −$100 | Still owed | $0" and paid_from(tab) == ""
     expect tab.count(css("del, .receipt button")) == 0
 
-    tess = first.tess.open_tab("/packs/{third.pack_id}")
+    tess = first.trainer.open_tab("/packs/{third.pack_id}")
     tess.click("Void")
     expect tess.has_text(
       css("dialog"),
@@ -197,7 +197,7 @@ test "the old and new packs link to each other, and a void one's transfers are s
 test "another client can't see a pack's links" with scenarios {
   play(() => {
     (gym, (bo, _)) = (closed_gym(), invited("Bo"))
-    for id in [gym.pack_id, gym.tess.send(drawing(gym, 100))] {
+    for id in [gym.pack_id, gym.trainer.send(drawing(gym, 100))] {
       expect refusal(bo, Server.transfers.links(id)) == "That pack can't be found."
     }
   })
@@ -209,7 +209,13 @@ test "a client moves up from a 5-pack, and the trainer is told what to collect"
     with scenarios, test_tabs {
   play(() => {
     (tess, (ann, ann_id)) = (trainer_with_prices(), invited("Ann"))
-    five = Gym { tess, ann, ann_id, pack_id: tess.send(selling(ann_id, 5, 270)) }
+    five = Gym {
+      trainer: tess,
+      client: ann,
+      client_id: ann_id,
+      pack_id: tess.send(selling(ann_id, 5, 270)),
+    }
+
     close_after(five, 2)
 
     tab = tess.open_tab("/people/{ann_id}")
@@ -238,7 +244,7 @@ test "the form follows the client who is picked, and draws nothing unless it's t
     with scenarios, test_tabs {
   play(() => {
     (gym, _) = (closed_gym(), invited("Bo"))
-    tab = gym.tess.open_tab("/")
+    tab = gym.trainer.open_tab("/")
     tab.click("Record a purchase")
     tab.click("5 sessions for $270")
     tab.type("Amount paid", "250.50")
@@ -264,11 +270,11 @@ test "a purchase is stopped if its refund is paid while the form is open"
     with scenarios, test_tabs {
   play(() => {
     gym = closed_gym()
-    tab = gym.tess.open_tab("/people/{gym.ann_id}")
+    tab = gym.trainer.open_tab("/people/{gym.client_id}")
     tab.click("Record a purchase")
     tab.click("10 sessions for $480")
     tab.type("Put toward this purchase", "100")
-    gym.tess.send(paying(gym, each(100, 300)))
+    gym.trainer.send(paying(gym, each(100, 300)))
     expect becomes_true(15s, () => not tab.has_text(css("dialog"), "owed $300"))
     tab.click("Record purchase")
     expect pack_count(gym) == 1

@@ -25,10 +25,10 @@ test "a client keeps what they paid and said, and is mailed, when their pack is 
     with scenarios {
   play(() => {
     (gym, since) = (gym_after_dispute(), checkpoint())
-    gym.tess.send(voiding(gym))
+    gym.trainer.send(voiding(gym))
     wait(1m)
-    expect gym.ann.send(Server.packs.list()).map(it => it.paid) == [480]
-    expect gym.ann.send(Server.sessions.list(gym.pack_id))[0].messages[0].text == "I was away."
+    expect gym.client.send(Server.packs.list()).map(it => it.paid) == [480]
+    expect gym.client.send(Server.sessions.list(gym.pack_id))[0].messages[0].text == "I was away."
     expect mail_to("ann", since)
       == ["Your pack has been voided.\n\nhttps://app.example/packs/{gym.pack_id}"]
   })
@@ -37,17 +37,17 @@ test "a client keeps what they paid and said, and is mailed, when their pack is 
 test "a void pack takes no changes, even after a restart, and is still private" with scenarios {
   play(() => {
     (gym, (bo, _)) = (gym_after_dispute(), invited("Bo"))
-    gym.tess.send(voiding(gym))
+    gym.trainer.send(voiding(gym))
     kill()
     start([])
 
     is_void = "This pack is void, so it can't change."
     for call in [recording(gym), closing(gym), voiding(gym)] {
-      expect refusal(gym.tess, call) == is_void
+      expect refusal(gym.trainer, call) == is_void
     }
 
     for call in [requesting_stop(gym, false), Server.sessions.question(newest(gym), "Why?")] {
-      expect refusal(gym.ann, call) == is_void
+      expect refusal(gym.client, call) == is_void
     }
 
     expect refusal(bo, Server.packs.detail(gym.pack_id)) == "That pack can't be found."
@@ -61,8 +61,8 @@ test "both sides see a void pack, with nothing on offer and nothing to do"
   play(() => {
     gym = gym_after_dispute()
     wait(24h)
-    gym.tess.send(voiding(gym))
-    for tab in [gym.ann.open_tab("/"), gym.tess.open_tab("/people/{gym.ann_id}")] {
+    gym.trainer.send(voiding(gym))
+    for tab in [gym.client.open_tab("/"), gym.trainer.open_tab("/people/{gym.client_id}")] {
       expect figures(tab).is_empty() and not tab.is_visible("Closed packs")
       expect tab.texts(css(".void-packs :is(small, span)"))
         == ["Bought Feb 9, 2027 for $480", "Voided on Mar 2, 2027"]
@@ -76,19 +76,19 @@ test "both sides see a void pack, with nothing on offer and nothing to do"
       expect figures(tab).is_empty() and tab.count(css("main :is(button, .receipt, .chart)")) == 0
     }
 
-    expect gym.ann.open_tab("/").is_visible("See the prices")
+    expect gym.client.open_tab("/").is_visible("See the prices")
   })
 }
 
 test "the trainer's totals, reminders and table leave out a void pack" with scenarios, test_tabs {
   play(() => {
     gym = gym_after_dispute()
-    gym.tess.send(voiding(gym))
-    tab = gym.tess.open_tab("/")
+    gym.trainer.send(voiding(gym))
+    tab = gym.trainer.open_tab("/")
     expect figures(tab) == ["0", "0", "$0", "$0"]
       and tab.is_visible("Every pack is closed or void.")
 
-    _ = gym.tess.send(selling(gym.ann_id, 5, 270))
+    _ = gym.trainer.send(selling(gym.client_id, 5, 270))
     tab.reload()
     expect figures(tab) == ["1", "5", "$270", "$0"]
     expect tab.texts(css("tbody .stage")) == ["Active"]
@@ -100,14 +100,14 @@ test "a void pack holds up no prices, and goes on showing its own currency"
     with scenarios, test_tabs {
   play(() => {
     gym = open_newer_gym()
-    gym.tess.send(voiding(gym))
-    gym.tess.send(Server.prices.publish(Seen.of(1), usual_offers(), day("2027-02-04"), :eur))
-    _ = gym.tess.send(selling(gym.ann_id, 5, 270, bought: "2027-02-09"))
+    gym.trainer.send(voiding(gym))
+    gym.trainer.send(Server.prices.publish(Seen.of(1), usual_offers(), day("2027-02-04"), :eur))
+    _ = gym.trainer.send(selling(gym.client_id, 5, 270, bought: "2027-02-09"))
 
-    tab = gym.ann.open_tab("/")
+    tab = gym.client.open_tab("/")
     expect figures(tab) == ["5 of 5", "€270"] and tab.is_visible("Bought Feb 9, 2027 for $480")
     tab.click("10-session pack")
     expect tab.is_visible("Bought Feb 9, 2027 for $480")
-    expect figures(gym.tess.open_tab("/")) == ["1", "5", "€270", "€0"]
+    expect figures(gym.trainer.open_tab("/")) == ["1", "5", "€270", "€0"]
   })
 }

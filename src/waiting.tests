@@ -10,7 +10,7 @@ import ./sessions { confirm_each, newest, recording, with_status }
 import ./steps { Request, Step }
 import ./stopping { closing, requesting_stop }
 
-fn is_closed(gym: Gym) -> Bool { Request { sender: gym.tess, call: closing(gym) }.send() }
+fn is_closed(gym: Gym) -> Bool { Request { sender: gym.trainer, call: closing(gym) }.send() }
 
 fn notices(tab: BrowserTab) -> List<Text> { tab.texts(css(".wait")) }
 
@@ -18,29 +18,29 @@ test "sessions that are recorded after a request to stop can be questioned"
     with scenarios, test_tabs {
   play(() => {
     gym = open_newer_gym()
-    for _ in 0..3 { gym.tess.send(recording(gym)) }
+    for _ in 0..3 { gym.trainer.send(recording(gym)) }
     confirm_each(gym)
-    gym.ann.send(requesting_stop(gym, true))
-    for _ in 0..6 { gym.tess.send(recording(gym, "2027-02-19")) }
-    expect refusal(gym.tess, closing(gym))
+    gym.client.send(requesting_stop(gym, true))
+    for _ in 0..6 { gym.trainer.send(recording(gym, "2027-02-19")) }
+    expect refusal(gym.trainer, closing(gym))
       == "This pack can't be closed yet. Its client has 72 hours to check 6 sessions."
     held = "6 sessions hold up closing until Mar 4, 2027, 9:00 AM."
-    expect notices(gym.tess.open_tab("/packs/{gym.pack_id}"))
+    expect notices(gym.trainer.open_tab("/packs/{gym.pack_id}"))
       == ["{held} That ends sooner if Ann confirms them."]
     for address in ["/", "/packs/{gym.pack_id}"] {
-      expect notices(gym.ann.open_tab(address))
+      expect notices(gym.client.open_tab(address))
         == ["{held} That gives you time to question them, and ends sooner if you confirm them."]
     }
 
     for session in with_status(gym, :unconfirmed) {
-      gym.ann.send(Server.sessions.question(Seen.of(session), "I wasn't there."))
+      gym.client.send(Server.sessions.question(Seen.of(session), "I wasn't there."))
     }
 
     for session in with_status(gym, :questioned) {
-      gym.tess.send(Server.sessions.remove(Seen.of(session)))
+      gym.trainer.send(Server.sessions.remove(Seen.of(session)))
     }
 
-    gym.tess.send(closing(gym))
+    gym.trainer.send(closing(gym))
     expect gym.summary().stage is :closed and gym.summary().refund == 300
   })
 }
@@ -49,9 +49,9 @@ test "sessions that are recorded after a request to stop can be questioned"
 fn gym_on_tuesday() -> Gym {
   gym = open_newer_gym()
   wait(1h)
-  gym.tess.send(recording(gym, "2027-03-01"))
+  gym.trainer.send(recording(gym, "2027-03-01"))
   wait(24h)
-  gym.tess.send(recording(gym, "2027-03-02"))
+  gym.trainer.send(recording(gym, "2027-03-02"))
   gym
 }
 
@@ -63,7 +63,7 @@ test "the wait ends 72 hours after the last session was recorded, even after a r
     kill()
     start([])
     wait(47h + 59m)
-    expect refusal(gym.tess, closing(gym))
+    expect refusal(gym.trainer, closing(gym))
       == "This pack can't be closed yet. Its client has 72 hours to check 1 session."
     wait(1m)
     expect is_closed(gym) and gym.summary().refund == 360
@@ -73,7 +73,7 @@ test "the wait ends 72 hours after the last session was recorded, even after a r
 test "a session that's confirmed isn't waited for" with scenarios {
   play(() => {
     gym = gym_on_tuesday()
-    gym.ann.send(Server.sessions.confirm(newest(gym)))
+    gym.client.send(Server.sessions.confirm(newest(gym)))
     confirms_both = each(true, false)
     if confirms_both {
       confirm_each(gym)
@@ -90,9 +90,9 @@ test "a session that's confirmed isn't waited for" with scenarios {
 test "a question blocks closing however old it is, and however late it came" with scenarios {
   play(() => {
     gym = open_newer_gym()
-    gym.tess.send(recording(gym))
+    gym.trainer.send(recording(gym))
     wait(80h)
-    gym.ann.send(Server.sessions.question(newest(gym), "I was away."))
+    gym.client.send(Server.sessions.question(newest(gym), "I was away."))
     expect not is_closed(gym)
     wait(168h)
     expect not is_closed(gym)
@@ -107,7 +107,7 @@ test "a page that's left open counts the sessions down, and then offers to close
   play(() => {
     gym = gym_on_tuesday()
     wait(47h + 59m)
-    tab = gym.tess.open_tab("/packs/{gym.pack_id}")
+    tab = gym.trainer.open_tab("/packs/{gym.pack_id}")
     until = "up closing until Mar 5, 2027, 10:00 AM. That ends sooner if Ann confirms"
     expect notices(tab) == ["2 sessions hold {until} them."]
     wait(1m)
@@ -124,17 +124,17 @@ test "a page that's left open counts the sessions down, and then offers to close
 test "the trainer isn't told that a pack can be closed while it waits" with scenarios, test_tabs {
   play(() => {
     gym = open_newer_gym()
-    for _ in 0..10 { gym.tess.send(recording(gym)) }
-    gym.ann.send(Server.sessions.confirm(newest(gym)))
-    tab = gym.tess.open_tab("/")
+    for _ in 0..10 { gym.trainer.send(recording(gym)) }
+    gym.client.send(Server.sessions.confirm(newest(gym)))
+    tab = gym.trainer.open_tab("/")
     held = "9 sessions hold up closing until Mar 4, 2027, 9:00 AM."
     expect tab.texts(css(".to-do p")) == ["Ann has no sessions left.", held]
 
-    gym.ann.send(requesting_stop(gym, true))
+    gym.client.send(requesting_stop(gym, true))
     wait(5s)
     expect tab.texts(css(".to-do p")) == ["Ann has asked to stop, for a refund of $0.", held]
 
-    gym.ann.send(requesting_stop(gym, false))
+    gym.client.send(requesting_stop(gym, false))
     confirm_each(gym)
     wait(5s)
     expect tab.texts(css(".to-do p")) == ["Ann has no sessions left, so the pack can be closed."]
@@ -159,10 +159,10 @@ fn Model.play(edit self, event: Event, edit gym: Gym) {
     :disable_for_a_day => {
       set_disabled(gym, true)
       @pass(24)
-      expect not Request { sender: gym.tess, call: recording(gym) }.send()
+      expect not Request { sender: gym.trainer, call: recording(gym) }.send()
       if gym.summary().unconfirmed > 0 { expect not is_closed(gym) }
       set_disabled(gym, false)
-      gym.ann = signed_in("ann")
+      gym.client = signed_in("ann")
       @hours_left.fill(72)
     }
     :enable => set_disabled(gym, false)  // She's enabled already, so this changes nothing.

@@ -17,7 +17,7 @@ test "a name that's written from the right comes before its pack, which is in on
     with scenarios, test_tabs {
   play(() => {
     gym = open_gym()
-    gym.tess.send(recording(gym, "2027-02-28"))
+    gym.trainer.send(recording(gym, "2027-02-28"))
     _ = pack_for(gym, "שרה כהן", "sara")
     tab = open_move_form(gym)
     (row, name) = (css("[role=option] > div"), css("[role=option] strong"))
@@ -30,13 +30,13 @@ test "a client whose name is written from the right is found by it, and sold a p
     with scenarios, test_tabs {
   play(() => {
     sara = pack_for(open_gym(), "שרה כהן", "sara")
-    tab = sara.tess.open_tab("/")
+    tab = sara.trainer.open_tab("/")
     tab.click("Record a purchase")
     tab.type("Client", "שרה כהן (sara")
     tab.press("enter")
     expect tab.value("Client") == "\u{2068}שרה כהן\u{2069} (sara@example.com)"
     for label in ["1 session for $60", "Record purchase"] { tab.click(label) }
-    expect sara.ann.send(Server.packs.list()).size == 2
+    expect sara.client.send(Server.packs.list()).size == 2
   })
 }
 
@@ -44,19 +44,19 @@ test "a name or a note that ends in an override doesn't reverse what follows"
     with scenarios, test_tabs {
   play(() => {
     gym = open_gym()
-    gym.tess.send(recording(gym, "2027-02-28", "Legs\u{202e}"))
+    gym.trainer.send(recording(gym, "2027-02-28", "Legs\u{202e}"))
     dis = pack_for(gym, "Di\u{202e}", "di")
     form = open_move_form(gym)
     pick(form, 1)
     expect form.texts(css("dialog .warning")) == ["Di at di@example.com will see its note: “Legs”."]
 
-    tab = gym.tess.open_tab("/packs/{dis.pack_id}")
+    tab = gym.trainer.open_tab("/packs/{dis.pack_id}")
     tab.click("Void")
     expect tab.has_text(
       css("dialog"),
       "Di will still see the pack, marked as void, with no refund.",
     )
-    gym.tess.send(closing(dis))
+    gym.trainer.send(closing(dis))
     expect reminders(gym) == ["Di is owed $270."]
   })
 }
@@ -64,7 +64,7 @@ test "a name or a note that ends in an override doesn't reverse what follows"
 test "a name that's changed in another tab doesn't reverse the question about it"
     with scenarios, test_tabs {
   play(() => {
-    ann = open_gym().ann
+    ann = open_gym().client
     (first, second) = (ann.open_tab("/account"), ann.open_tab("/account"))
     (typed, shown) = each(("Di\u{202e}", "Di"), ("\u{202e}", "Unnamed"))
     first.type("Name", "Annie")
@@ -135,14 +135,14 @@ fn read_through(tab: BrowserTab, targets: [Str]) {
   }
 }
 
-fn pack_page(gym: Gym) -> BrowserTab { gym.tess.open_tab("/packs/{gym.pack_id}") }
+fn pack_page(gym: Gym) -> BrowserTab { gym.trainer.open_tab("/packs/{gym.pack_id}") }
 
 test "no name, address, note or message reorders any screen or dialog" (trouble: Trouble)
     with scenarios, test_tabs {
   set_time_limit(5m)
   play(() => {
     (typed, first) = ("Жש" + troubled([trouble]), open_gym())
-    (gym, tess) = (pack_for(first, typed, "client"), first.tess)
+    (gym, tess) = (pack_for(first, typed, "client"), first.trainer)
 
     // Someone who is invited, at an address that's written from the right.
     tess.send(Server.people.invite(typed, "שרה@example.com"))
@@ -162,10 +162,10 @@ test "no name, address, note or message reorders any screen or dialog" (trouble:
 
     // A session that's questioned, answered and moved.
     tess.send(recording(gym, "2027-02-28", typed))
-    gym.ann.send(Server.sessions.question(newest(gym), typed))
+    gym.client.send(Server.sessions.question(newest(gym), typed))
     tess.send(Server.sessions.answer(newest(gym), typed))
-    gym.ann.send(requesting_stop(gym, true))
-    read_through(gym.ann.open_tab("/"), ["Sessions and refund"])
+    gym.client.send(requesting_stop(gym, true))
+    read_through(gym.client.open_tab("/"), ["Sessions and refund"])
     read_through(tess.open_tab("/"), ["Record a purchase", "Client"])
     their_row = css("[role=option]", showing: "שרה")
     read_through(pack_page(gym), [
@@ -183,6 +183,6 @@ test "no name, address, note or message reorders any screen or dialog" (trouble:
     read_through(pack_page(gym), ["Close pack", "Close and refund", "Record a payment"])
     tess.send(paying(gym, 20, note: typed))
     read_through(pack_page(gym), [css(".payments button", text: "Remove")])
-    for reader in [tess, gym.ann] { read_through(reader.open_tab("/"), []) }
+    for reader in [tess, gym.client] { read_through(reader.open_tab("/"), []) }
   })
 }
