@@ -1,5 +1,4 @@
-import ./money { Price }
-import ./price_list { PackSize, day, offer, usual_prices }
+import ./sample_prices { day, offer, usual_prices }
 
 fn sizes(prices: PriceList, sessions: SessionCount) -> List<Int> {
   cheapest(prices, sessions).map(it => Int(it.sessions)).sorted()

@@ -1,4 +1,4 @@
-import ./price_list { usual_prices }
+import ./sample_prices { usual_prices }
 
 test "a 10-pack's refund after each session" {
   expected: [Money] = [480, 420, 360, 300, 240, 210, 150, 90, 30, 0, 0]

@@ -3,19 +3,18 @@ import server/access_test { Customer }
 import server/request_search
 import server/scenarios { Reply, TestClient, anonymous }
 import server/two_worlds
-import ../share/price_list { usual_offers }
-import ./account { joined, signed_in }
+import ../share/sample_prices { usual_offers }
 import ./main { play }
-import ./moves { moving }
-import ./owing { close_after, closed_gym }
-import ./payments { last_payment, paying }
-import ./people { id_of, invited }
-import ./prices { publishing, trainer_with_prices }
-import ./sales { Gym, open_gym, selling }
-import ./sessions { ShownEntry, newest, recording }
-import ./stopping { closing }
-import ./transfers { drawing }
 import ./packs
+import ./payments
+import ./people
+import ./sales
+import ./sessions { ShownEntry }
+import ./testing/accounts { id_of, invited, joined, signed_in }
+import ./testing/actions { closing, drawing, moving, paying, publishing, recording, selling }
+import ./testing/gym {
+  Gym, close_after, closed_gym, last_payment, newest, open_gym, trainer_with_prices,
+}
 
 // This fails if a client can see or change what's another's, or use what's only for trainers. It
 // finds each export by itself. A client only tries a trainer's routes on their own pack here, so

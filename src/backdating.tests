@@ -3,15 +3,16 @@ import calls { Seen }
 import test_tabs { css }
 import server/scenarios { wait }
 import ../share/money { Money }
-import ../share/price_list { Offer, offer, usual_offers }
-import ./account { signed_in }
-import ./main { play, refusal }
+import ../share/price_list { Offer }
+import ../share/sample_prices { day, offer, usual_offers }
+import ./main { play }
 import ./packs
-import ./people { invited }
-import ./prices { publishing }
-import ./sales { Gym, open_newer_gym, selling }
-import ./sessions { recording }
-import ./steps { Request }
+import ./prices
+import ./sales
+import ./testing/accounts { invited, signed_in }
+import ./testing/actions { publishing, recording, selling }
+import ./testing/gym { Gym, open_newer_gym }
+import ./testing/sending { Request, refusal }
 
 fn dearer() -> List<Offer> { [offer(1, 200), offer(10, 480)] }
 
@@ -23,7 +24,7 @@ pub fn in_the_way(day: Str) -> Text {
 fn with_bo(gym: Gym) -> Gym {
   (bo, bo_id) = invited("Bo")
   lists = gym.trainer.send(Server.prices.history()).lists
-  offers = price_list.in_force(lists, price_list.day("2027-02-09"))?.offers else []
+  offers = price_list.in_force(lists, day("2027-02-09"))?.offers else []
   pack_id = gym.trainer.send(selling(bo_id, 10, 480, bought: "2027-02-09", offers: offers))
   Gym { trainer: gym.trainer, client: bo, client_id: bo_id, pack_id }
 }

@@ -3,11 +3,10 @@ import calls { Seen }
 import test_tabs { BrowserTab, css }
 import server/scenarios { becomes_true, wait }
 import ./main { play }
-import ./moves { listed }
-import ./sales { Gym, open_gym, selling }
-import ./sessions { confirm_each, recording, train }
-import ./steps { Step }
-import ./stopping { requesting_stop }
+import ./sessions
+import ./testing/actions { recording, requesting_stop, selling }
+import ./testing/gym { Gym, confirm_each, listed, open_gym, train }
+import ./testing/steps { Step }
 
 const for_good = "You pay the refund yourself, and the pack can't be reopened."
 

@@ -1,8 +1,8 @@
 import test_tabs { css }
 import server/scenarios { wait }
-import ../share/price_list { day }
+import ../share/sample_prices { day }
 import ./main { play }
-import ./sales { open_gym }
+import ./testing/gym { open_gym }
 
 test "a day is accepted from the moment that it begins in the earliest time zone" {
   begins = day("2027-03-01").start_of_day() + 10h

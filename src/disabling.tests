@@ -2,17 +2,12 @@
 import tasks
 import test_tabs { css }
 import server/scenarios { anonymous, wait }
-import ./account { signed_in }
-import ./main { play, refusal }
-import ./people { id_of }
-import ./sales { Gym, open_newer_gym, selling }
-import ./sessions { confirm_each, recording }
-import ./prices { trainer_with_prices }
-import ./stopping { closing }
-
-pub fn set_disabled(gym: Gym, is_disabled: Bool) {
-  gym.trainer.send(Server.people.set_disabled(gym.client_id, is_disabled))
-}
+import ./main { play }
+import ./people
+import ./testing/accounts { id_of, signed_in }
+import ./testing/actions { closing, recording, selling }
+import ./testing/gym { Gym, confirm_each, open_newer_gym, set_disabled, trainer_with_prices }
+import ./testing/sending { refusal }
 
 test "a disabled client isn't charged, and has 72 hours once they're enabled" with scenarios {
   play(() => {

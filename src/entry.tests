@@ -1,4 +1,4 @@
-import ../share/price_list { day }
+import ../share/sample_prices { day }
 
 const at = Moment.epoch()
 

@@ -2,14 +2,15 @@
 import tasks
 import test_tabs { css }
 import server/scenarios { TestClient, anonymous, checkpoint, wait }
-import ./account { mailed_code, signed_in }
-import ./main { play, refusal }
-import ./pack_mail { mail_to }
-import ./packs { figures }
-import ./people { id_of, invited }
-import ./prices { trainer_with_prices }
+import ./main { play }
+import ./packs
+import ./people
 import ./reset
-import ./sales { selling }
+import ./testing/accounts { id_of, invited, mailed_code, signed_in }
+import ./testing/actions { selling }
+import ./testing/gym { trainer_with_prices }
+import ./testing/screens { figures }
+import ./testing/sending { mail_to, refusal }
 
 fn taken_by(name: Str) -> Text {
   "That address is already invited as “{name}”. Someone else needs an address of their own."

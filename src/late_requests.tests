@@ -3,10 +3,11 @@ import test_tabs
 import server/scenarios { wait }
 import ./main { play }
 import ./packs { Detail }
-import ./sales { Gym, voiding, open_gym }
 import ./sessions { ShownEntry }
-import ./steps { Request, Step }
-import ./stopping { closing }
+import ./testing/actions { closing, voiding }
+import ./testing/gym { Gym, open_gym }
+import ./testing/sending { Request }
+import ./testing/steps { Step }
 
 test "a pack isn't voided unaware that its client has just asked for their money back"
     with scenarios, test_tabs {

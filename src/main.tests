@@ -1,7 +1,6 @@
 // Scenes run the real main on a simulated network, disk and clock.
-import calls { ExportCall }
-import server/scenarios { TestClient }
-import ./account { joined }  // so that stet eval has it
+import server/scenarios
+import ./testing/accounts { joined }  // so that stet eval has it
 
 // Starts the server and runs a scene. Put any settings that the server needs here, as in "LIMIT=5".
 pub fn play(scene: fn()) { play_on([], scene) }
@@ -17,10 +16,4 @@ pub fn play_on(files: [(Str, [u8])], scene: fn()) {
   ]
 
   scenarios.run(main, settings: settings, files: files, scene)
-}
-
-// Sends a call that should be refused, and returns what the person is told.
-pub fn refusal<T: Owned>(sender: TestClient, call: ExportCall<T>) -> Text {
-  _ = sender.send(call) catch error { return error.message }
-  "It wasn't refused."
 }

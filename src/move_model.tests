@@ -1,12 +1,13 @@
 // Compares the server with a trainer who keeps each session on a card, and shifts it between packs.
 import calls { Seen }
 import server/scenarios { kill, start }
-import ../share/price_list { day }
+import ../share/sample_prices { day }
 import ./main { play }
-import ./moves { End, bos_pack, listed, moving_one }
-import ./sales { Gym, open_newer_gym, selling }
-import ./sessions { recording }
-import ./steps { Request }
+import ./moves { End }
+import ./sessions
+import ./testing/actions { moving_one, recording, selling }
+import ./testing/gym { Gym, bos_pack, listed, open_newer_gym }
+import ./testing/sending { Request }
 
 type Deed = record | move | move_again | remove | question | restart
 

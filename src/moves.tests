@@ -1,21 +1,19 @@
 import calls { ExportCall }
 import tasks
 import test_tabs { BrowserTab, css }
-import server/scenarios { TestClient, anonymous, becomes_true, checkpoint, kill, start, wait }
+import server/scenarios { TestClient, becomes_true, checkpoint, kill, start, wait }
 import ../share/money { Money }
-import ../share/price_list { day }
-import ./account { mailed_code, signed_in }
-import ./disabling { set_disabled }
-import ./main { play, refusal }
-import ./owing { close_after }
-import ./pack_mail { mail_to }
-import ./packs { Summary, figures }
-import ./people { id_of, invited }
-import ./prices { trainer_with_prices }
-import ./reset
-import ./sales { Gym, selling, voiding }
-import ./sessions { confirm_each, newest, recording }
-import ./stopping { closing }
+import ../share/sample_prices { day }
+import ./main { play }
+import ./packs { Summary }
+import ./people
+import ./testing/accounts { invited }
+import ./testing/actions { closing, moving, moving_one, recording, selling, voiding }
+import ./testing/gym {
+  Gym, bos_pack, close_after, confirm_each, listed, newest, set_disabled, trainer_with_prices,
+}
+import ./testing/screens { figures, offered, open_move_form, pick }
+import ./testing/sending { mail_to, refusal }
 
 // Ann's 5-pack has four confirmed sessions, and her 10-pack has yesterday's, which is "Legs".
 fn two_packs() -> (Gym, Gym) {
@@ -32,30 +30,6 @@ fn two_packs() -> (Gym, Gym) {
   ten = five.with_pack(selling(ann_id, 10, 480, "2027-02-24"))
   tess.send(recording(ten, "2027-02-28", "Legs"))
   (five, ten)
-}
-
-// Another client's unused 5-pack.
-pub fn bos_pack(gym: Gym) -> Gym {
-  (bo, bo_id) = invited("Bo")
-  Gym { ..gym, client: bo, client_id: bo_id }.with_pack(selling(bo_id, 5, 270))
-}
-
-// A new client's unused 5-pack. Their address is `mailbox` at example.com.
-pub fn pack_for(gym: Gym, name: Str, mailbox: Str) -> Gym {
-  since = checkpoint()
-  gym.trainer.send(Server.people.invite(name, "{mailbox}@example.com"))
-  anonymous().send(Server.reset.set_password(mailed_code(mailbox, since), "a-password"))
-  id = id_of(gym.trainer, mailbox)
-  Gym { ..gym, client: signed_in(mailbox), client_id: id }.with_pack(selling(id, 5, 270))
-}
-
-pub fn listed(gym: Gym) -> List<ShownEntry> { gym.trainer.send(Server.sessions.list(gym.pack_id)) }
-
-// Moves one pack's newest session to the other.
-pub fn moving(from: Gym, to: Gym) -> ExportCall<()> { moving_one(listed(from)[0], to) }
-
-pub fn moving_one(session: ShownEntry, to: Gym) -> ExportCall<()> {
-  Server.moves.move(Seen.of(session), to.pack_id, Seen.of(to.summary().recorded))
 }
 
 // The sessions that are left, and the refund.
@@ -309,16 +283,6 @@ test "a move between two clients can only be followed by a trainer" with scenari
     expect rows(tab) == ["{legs} | Not confirmed | Moved from Ann's {the_ten}"]
   })
 }
-
-pub fn open_move_form(from: Gym) -> BrowserTab {
-  tab = from.trainer.open_tab("/packs/{from.pack_id}")
-  tab.click("Move Feb 28")
-  tab
-}
-
-pub fn pick(tab: BrowserTab, number: Int) { tab.click(css("[role=option]:nth-of-type({number})")) }
-
-pub fn offered(tab: BrowserTab) -> List<Text> { tab.texts(css("[role=option]")) }
 
 test "a trainer picks from the other open packs, which start with the same client's"
     with scenarios, test_tabs {

@@ -2,9 +2,9 @@
 import test_tabs { BrowserTab, css }
 import server/scenarios
 import ./main { play }
-import ./moves { offered, open_move_form, pack_for, pick }
-import ./sales { Gym, open_gym, selling }
-import ./sessions { recording }
+import ./testing/actions { recording, selling }
+import ./testing/gym { Gym, open_gym, pack_for }
+import ./testing/screens { offered, open_move_form, pick }
 
 fn gym_with_note() -> Gym {
   gym = open_gym()

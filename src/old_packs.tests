@@ -1,13 +1,13 @@
 // A pack that was closed before payments were tracked may already have been paid.
 import test_tabs { css }
 import server/scenarios { wait }
-import ./account { signed_in }
-import ./main { play_on, refusal }
-import ./owing { close_after, payout, reminders, totals }
-import ./payments { paying }
-import ./sales { Gym, selling }
-import ./transfers { drawing }
+import ./main { play_on }
 import ./packs
+import ./testing/accounts { signed_in }
+import ./testing/actions { drawing, paying, selling }
+import ./testing/gym { Gym, close_after }
+import ./testing/screens { payout, reminders, totals }
+import ./testing/sending { refusal }
 
 // The last build before this saved these, in a scene that did what `closed_gym` does.
 const log: [u8] = embed "old_data/state.0"

@@ -1,19 +1,5 @@
-import ../share/price_list { day, usual_prices }
-import ./entry { Status }
-
-// A 5-pack that was bought for 270, with a session in each of these states. They were recorded at
-// the epoch.
-pub fn five_pack(statuses: [Status]) -> Pack {
-  Pack {
-    purchase: Purchase { day: day("2027-02-01"), size: 5, paid: 270, prices: usual_prices() },
-    sessions: statuses.map(status => Entry {
-      day: day("2027-02-02"),
-      note: "",
-      status,
-      recorded_at: Moment.epoch(),
-    }),
-  }
-}
+import ../share/sample_prices { day }
+import ./testing/saved_packs { five_pack }
 
 test "every session counts toward the refund, unless it's been removed" {
   pack = five_pack([:unconfirmed, :confirmed, :questioned, :removed])

@@ -1,17 +1,11 @@
-import server/scenarios { Checkpoint, checkpoint, wait }
-import ./disabling { set_disabled }
+import server/scenarios { checkpoint, wait }
 import ./main { play }
-import ./owing { closed_gym }
-import ./payments { paying }
-import ./people { invited }
-import ./sales { open_gym }
-import ./sessions { newest, train }
-import ./steps { Step }
-import ./stopping { closing, requesting_stop }
-
-pub fn mail_to(name: Str, since: Checkpoint) -> List<Text> {
-  since.outgoing_calls("MAIL {name}@example.com").map(call => Text(call.body.trim())).sorted()
-}
+import ./sessions
+import ./testing/accounts { invited }
+import ./testing/actions { closing, paying, requesting_stop }
+import ./testing/gym { closed_gym, newest, open_gym, set_disabled, train }
+import ./testing/sending { mail_to }
+import ./testing/steps { Step }
 
 test "each side is mailed what the other does, and nobody else is" with scenarios {
   play(() => {

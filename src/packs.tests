@@ -2,18 +2,14 @@
 // single, 270 for five, 480 for ten and 840 for twenty.
 import test_tabs { BrowserTab, css }
 import server/scenarios { wait }
-import ../share/price_list { Offer, offer }
-import ./account { signed_in }
+import ../share/price_list { Offer }
+import ../share/sample_prices { offer }
 import ./main { play }
-import ./people { invited }
-import ./prices { publishing }
-import ./sales { Gym, open_gym, selling }
-import ./sessions { confirm_each, newest, recording, train }
-import ./stopping { closing, requesting_stop }
-
-pub fn figures(tab: BrowserTab) -> List<Text> { tab.texts(css(".standing dd")) }
-
-pub fn punches(tab: BrowserTab) -> Text { tab.texts(css(".punch-card span")).join(" ") }
+import ./sessions
+import ./testing/accounts { invited, signed_in }
+import ./testing/actions { closing, publishing, recording, requesting_stop, selling }
+import ./testing/gym { Gym, confirm_each, newest, open_gym, train }
+import ./testing/screens { figures, punches }
 
 fn receipt(tab: BrowserTab) -> Text { tab.texts(css(".receipt div > *")).join(" | ") }
 

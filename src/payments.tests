@@ -1,31 +1,15 @@
-import calls { ExportCall }
 import test_tabs { css }
 import server/scenarios { becomes_true, checkpoint, wait }
-import ../share/price_list { day }
-import ./disabling { set_disabled }
-import ./account { signed_in }
-import ./main { play, refusal }
-import ./owing { closed_gym, payout, reminders, totals }
-import ./pack_mail { mail_to }
-import ./packs { figures }
-import ./people { invited }
-import ./sales { Gym, open_newer_gym, voiding }
-import ./sessions { confirm_each, newest, recording, turns }
-import ./stopping { closing }
-import ./transfers { partly_paid_packs }
-
-pub fn paying(
-  gym: Gym,
-  amount: Portion,
-  date: Str = "2027-03-01",
-  note: Note = "",
-) -> ExportCall<()> {
-  Server.payments.record(gym.pack_id, Seen.of(gym.summary().movements), amount, day(date), note)
+import ./main { play }
+import ./people
+import ./testing/accounts { invited, signed_in }
+import ./testing/actions { closing, paying, recording, voiding }
+import ./testing/gym {
+  Gym, closed_gym, confirm_each, last_payment, newest, open_newer_gym, partly_paid_packs,
+  set_disabled,
 }
-
-pub fn last_payment(gym: Gym) -> Seen<ShownPayment> {
-  Seen.of(gym.client.send(Server.payments.list(gym.pack_id))[0])
-}
+import ./testing/screens { figures, payout, reminders, totals, turns }
+import ./testing/sending { mail_to, refusal }
 
 test "a refund is paid in parts, and no more than that" with scenarios, test_tabs {
   play(() => {

@@ -1,26 +1,8 @@
-import test_tabs { open_tab }
-import server/scenarios { TestClient, anonymous, checkpoint }
-import ./account { mailed_code, signed_in }
+import test_tabs
+import server/scenarios { anonymous, checkpoint }
 import ./main { play }
-import ./people
 import ./reset
-import ./roles { Role }
-
-// Returns someone whom Tess has invited, and their account's id.
-pub fn invited(name: Str, role: Role = :client) -> (TestClient, Text) {
-  (tess, since) = (signed_in("tess"), checkpoint())
-  tess.send(Server.people.invite(name, "{name.lower_ascii()}@example.com"))
-  anonymous().send(Server.reset.set_password(mailed_code(name, since), "a-password"))
-  id = id_of(tess, name)
-  if role is :trainer { tess.send(Server.people.set_role(id, role)) }
-  (signed_in(name), id)
-}
-
-pub fn id_of(trainer: TestClient, name: Str) -> Text {
-  everyone = trainer.send(Server.people.list())
-  copy (everyone.first_where(it => Str(it.email) == "{name.lower_ascii()}@example.com")
-    else panic("not listed")).id
-}
+import ./testing/accounts { id_of, invited, mailed_code, signed_in }
 
 test "a trainer invites someone, promotes them, demotes them, and disables them"
     with scenarios, test_tabs {

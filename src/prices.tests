@@ -1,23 +1,12 @@
 import test_tabs { css }
-import server/scenarios { TestClient, wait }
+import server/scenarios { wait }
 import ../share/money { Money }
-import ../share/price_list { day, offer, usual_offers }
-import ./account { joined, signed_in }
-import ./main { play, refusal }
-import ./people { invited }
-import ./sales { selling }
-
-pub fn publishing(trainer: TestClient, offers: List<Offer>, starts: Str) -> calls.ExportCall<()> {
-  list_count = trainer.send(Server.prices.history()).published
-  Server.prices.publish(Seen.of(list_count), offers, day(starts), :usd)
-}
-
-// Signs Tess in, and has her publish the usual prices.
-pub fn trainer_with_prices(starts: Str = "2027-01-01") -> TestClient {
-  tess = signed_in("tess")
-  tess.send(publishing(tess, usual_offers(), starts))
-  tess
-}
+import ../share/sample_prices { day, offer }
+import ./main { play }
+import ./testing/accounts { invited, joined, signed_in }
+import ./testing/actions { publishing, selling }
+import ./testing/gym { trainer_with_prices }
+import ./testing/sending { refusal }
 
 test "a trainer publishes her first prices, and a client sees them" with scenarios, test_tabs {
   play(() => {

@@ -2,13 +2,12 @@
 import server/scenarios { kill, start }
 import ../share/money { Money }
 import ./main { play }
-import ./owing { close_after }
 import ./packs
-import ./payments { last_payment, paying }
+import ./payments
 import ./roles { Role }
-import ./sales { Gym, open_newer_gym, voiding }
-import ./steps { Request }
-import ./transfers { drawing }
+import ./testing/actions { drawing, paying, voiding }
+import ./testing/gym { Gym, close_after, last_payment, open_newer_gym }
+import ./testing/sending { Request }
 
 type Move = sell | close | void | pay | confirm | question | answer | remove | restart
 

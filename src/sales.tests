@@ -1,47 +1,15 @@
-import calls { ExportCall }
 import test_tabs { BrowserTab, css }
 import server/scenarios { TestClient, becomes_true }
-import ../share/price_list { day, offer, usual_offers }
+import ../share/sample_prices { day, offer, usual_offers }
 import ./backdating { in_the_way }
-import ./main { play, refusal }
-import ./packs { Summary, figures }
-import ./people { id_of, invited }
-import ./prices { publishing, trainer_with_prices }
-
-// A pack, with its client and a trainer.
-pub data Gym { trainer: TestClient, client: TestClient, client_id: Text, pack_id: Text }
-
-// Tess has sold Ann a 10-pack, for 480 on February 1.
-pub fn open_gym() -> Gym {
-  (tess, (ann, ann_id)) = (trainer_with_prices(), invited("Ann"))
-  pack_id = tess.send(selling(ann_id, 10, 480))
-  Gym { trainer: tess, client: ann, client_id: ann_id, pack_id }
-}
-
-// The same, but the prices have been in force for a month, and she bought it 20 days ago.
-pub fn open_newer_gym() -> Gym {
-  (tess, (ann, ann_id)) = (trainer_with_prices("2027-02-01"), invited("Ann"))
-  pack_id = tess.send(selling(ann_id, 10, 480, bought: "2027-02-09"))
-  Gym { trainer: tess, client: ann, client_id: ann_id, pack_id }
-}
-
-pub fn Gym.summary(self) -> Summary { @trainer.send(Server.packs.detail(@pack_id)).summary }
-
-pub fn Gym.with_pack(self, sale: ExportCall<Text>) -> Gym {
-  Gym { ..self, pack_id: @trainer.send(sale) }
-}
-
-pub fn voiding(gym: Gym) -> ExportCall<()> { Server.sales.void(Seen.of(gym.summary())) }
-
-pub fn selling(
-  client_id: Str,
-  size: PackSize,
-  paid: Amount,
-  bought: Str = "2027-02-01",
-  offers: List<Offer> = usual_offers(),
-) -> ExportCall<Text> {
-  Server.sales.sell(Seen.of(offers), Seen.of(0), Sale { client_id, day: day(bought), size, paid })
-}
+import ./main { play }
+import ./people
+import ./prices
+import ./testing/accounts { id_of, invited }
+import ./testing/actions { publishing, selling }
+import ./testing/gym { Gym, open_gym, trainer_with_prices }
+import ./testing/screens { figures }
+import ./testing/sending { refusal }
 
 test "a pack has the prices of the day that it was bought, however late it's recorded"
     with scenarios {

@@ -1,15 +1,14 @@
 // A search in Open packs or People lists the rows that show each word, and no others.
 import test_tabs { BrowserTab, css }
 import server/scenarios { TestClient }
-import ../share/price_list { Offer, offer }
-import ./disabling { set_disabled }
+import ../share/price_list { Offer }
+import ../share/sample_prices { offer }
 import ./main { play }
-import ./moves { bos_pack, pack_for }
-import ./people { id_of, invited }
-import ./prices { publishing }
-import ./sales { open_gym, selling }
-import ./sessions { newest, train }
-import ./stopping { requesting_stop }
+import ./people
+import ./sessions
+import ./testing/accounts { id_of, invited }
+import ./testing/actions { publishing, requesting_stop, selling }
+import ./testing/gym { bos_pack, newest, open_gym, pack_for, set_disabled, train }
 
 // Each name comes after its avatar's initial.
 fn found(tab: BrowserTab, typed: Str) -> List<Text> {

@@ -1,39 +1,16 @@
-import calls { ExportCall }
 import test_tabs { css }
 import server/scenarios { becomes_true, wait }
-import ../share/price_list { day }
-import ./main { play, refusal }
-import ./people { invited }
-import ./sales { Gym, voiding, open_gym }
-import ./packs { figures }
-import ./steps { Step }
-import ./stopping { closing, requesting_stop }
-
-pub fn recording(gym: Gym, date: Str = "2027-02-10", note: Note = "") -> ExportCall<()> {
-  Server.sessions.record(gym.pack_id, Seen.of(gym.summary().recorded), day(date), note)
-}
-
-// Records a session on each day from February 1.
-pub fn train(gym: Gym, count: Int) {
-  for number in 1..=count {
-    gym.trainer.send(recording(gym, "2027-02-{number.zero_pad(2)}"))
-  }
-}
-
-pub fn with_status(gym: Gym, status: Status) -> List<ShownEntry> {
-  gym.trainer.send(Server.sessions.list(gym.pack_id)).filter(it => it.status == status)
-}
-
-// Has the client confirm each session that has this status.
-pub fn confirm_each(gym: Gym, status: Status = :unconfirmed) {
-  for session in with_status(gym, status) {
-    gym.client.send(Server.sessions.confirm(Seen.of(session)))
-  }
-}
-
-pub fn newest(gym: Gym) -> Seen<ShownEntry> {
-  Seen.of(gym.client.send(Server.sessions.list(gym.pack_id))[0])
-}
+import ../share/sample_prices { day }
+import ./main { play }
+import ./packs
+import ./people
+import ./stopping
+import ./testing/accounts { invited }
+import ./testing/actions { closing, recording, requesting_stop, voiding }
+import ./testing/gym { newest, open_gym, train, with_status }
+import ./testing/screens { figures, turns }
+import ./testing/sending { refusal }
+import ./testing/steps { Step }
 
 test "a questioned session counts until the trainer removes it" with scenarios {
   play(() => {
@@ -270,14 +247,6 @@ test "a trainer's reply is still called one if the client confirms while she typ
     expect becomes_true(15s, () => tab.is_visible("Confirmed"))
     expect tab.value("Your reply") == "You weren't."
   })
-}
-
-// What the trainer's first page, her view of the pack and the client's two screens say of the turn.
-pub fn turns(gym: Gym) -> List<Text> {
-  address = "/packs/{gym.pack_id}"
-  tabs = [gym.trainer.open_tab(address), gym.client.open_tab(address), gym.client.open_tab("/")]
-  gym.trainer.open_tab("/").texts(css(".to-do p:first-child"))
-    + tabs.flat_map(tab => tab.texts(css(".turn")))
 }
 
 test "it's the trainer's turn until she has answered every question" with scenarios, test_tabs {

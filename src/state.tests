@@ -1,10 +1,11 @@
 // These tests break each rule in `State.rules` on purpose. The mutations never do, so nothing else
 // would notice if a rule were weakened or removed.
 import ../share/money { Amount, Money, Portion }
-import ../share/price_list { day, offer, usual_prices }
+import ../share/sample_prices { day, offer, usual_prices }
 import ./closing { Closing, Payment, Transfer }
-import ./pack { Purchase, Voiding, five_pack }
 import ./entry { Message, Status }
+import ./pack { Purchase, Voiding }
+import ./testing/saved_packs { five_pack }
 
 // Returns the name of the rule that an edit breaks, or "". It starts from the usual prices and a
 // pack of Ann's. Tess is the only trainer.

@@ -1,18 +1,12 @@
-import calls { ExportCall }
 import tasks
 import test_tabs { css }
 import server/scenarios { becomes_true, kill, start, wait }
-import ./main { play, refusal }
-import ./packs { figures }
-import ./sales { Gym, voiding, open_gym }
-import ./sessions { confirm_each, newest, recording, train }
-
-pub fn closing(gym: Gym) -> ExportCall<()> { Server.stopping.close(Seen.of(gym.summary())) }
-
-pub fn requesting_stop(gym: Gym, is_requested: Bool) -> ExportCall<()> {
-  seen = Seen.of(gym.client.send(Server.packs.detail(gym.pack_id)).stop_changes)
-  Server.stopping.set_requested(gym.pack_id, seen, is_requested)
-}
+import ./main { play }
+import ./sessions
+import ./testing/actions { closing, recording, requesting_stop, voiding }
+import ./testing/gym { confirm_each, newest, open_gym, train }
+import ./testing/screens { figures }
+import ./testing/sending { refusal }
 
 test "a pack closes once its question is settled, either way" with scenarios {
   play(() => {

@@ -1,31 +1,15 @@
-import calls { ExportCall }
 import tasks
 import test_tabs { BrowserTab, css }
 import server/scenarios { becomes_true, checkpoint, kill, start, wait }
-import ../share/price_list { PackSize, day, usual_offers }
-import ./disabling { set_disabled }
-import ./main { play, refusal }
-import ./owing { close_after, closed_gym, payout, totals }
-import ./pack_mail { mail_to }
-import ./packs { figures, punches }
-import ./payments { paying }
-import ./people { invited }
-import ./prices { trainer_with_prices }
-import ./sessions { recording }
-import ./sales { Gym, Sale, open_newer_gym, selling, voiding }
+import ./main { play }
 import ./packs
-
-// Sells the gym's client a pack, with some of what they're owed put toward it.
-pub fn drawing(
-  gym: Gym,
-  from_refunds: Amount,
-  size: PackSize = 10,
-  paid: Amount = 480,
-) -> ExportCall<Text> {
-  movements = gym.trainer.send(Server.packs.of_client(gym.client_id)).packs.sum(it => it.movements)
-  sale = Sale { client_id: gym.client_id, day: day("2027-02-10"), size, paid, from_refunds }
-  Server.sales.sell(Seen.of(usual_offers()), Seen.of(movements), sale)
+import ./testing/accounts { invited }
+import ./testing/actions { drawing, paying, recording, selling, voiding }
+import ./testing/gym {
+  Gym, close_after, closed_gym, partly_paid_packs, set_disabled, trainer_with_prices,
 }
+import ./testing/screens { figures, payout, punches, totals }
+import ./testing/sending { mail_to, refusal }
 
 fn pack_count(gym: Gym) -> Int { gym.trainer.send(Server.packs.list()).size }
 
@@ -65,16 +49,6 @@ test "the pack that closed first is drawn on first, even if it was bought and re
     _ = gym.trainer.send(drawing(gym, 100))
     expect [older, newer].map(it => it.summary().owed) == [270, 170]
   })
-}
-
-// Ann's 5-pack has been closed at 30, and then her 10-pack at 420. Tess has paid 10 on each.
-pub fn partly_paid_packs() -> (Gym, Gym) {
-  ten = open_newer_gym()
-  five = ten.with_pack(selling(ten.client_id, 5, 270))
-  close_after(five, 4)
-  close_after(ten, 1)
-  for pack in [five, ten] { pack.trainer.send(paying(pack, 10)) }
-  (five, ten)
 }
 
 test "a purchase is mailed once if it draws on refunds, however many, and otherwise not at all"

@@ -2,16 +2,17 @@
 import calls { Seen }
 import test_tabs { css }
 import server/scenarios { checkpoint, kill, start, wait }
-import ../share/price_list { day, usual_offers }
-import ./main { play, refusal }
-import ./pack_mail { mail_to }
-import ./sales { Gym, voiding, open_newer_gym, selling }
-import ./people { invited }
-import ./stopping { closing, requesting_stop }
-import ./steps { Step }
-import ./packs { figures }
-import ./sessions { newest, recording }
+import ../share/sample_prices { day, usual_offers }
+import ./main { play }
+import ./packs
 import ./prices
+import ./sessions
+import ./testing/accounts { invited }
+import ./testing/actions { closing, recording, requesting_stop, selling, voiding }
+import ./testing/gym { Gym, newest, open_newer_gym }
+import ./testing/screens { figures }
+import ./testing/sending { mail_to, refusal }
+import ./testing/steps { Step }
 
 // Ann has questioned her only session and asked to stop, and Tess has removed the session.
 fn gym_after_dispute() -> Gym {

@@ -2,13 +2,13 @@
 import calls { Seen }
 import test_tabs { BrowserTab, css }
 import server/scenarios { kill, start, wait }
-import ./account { signed_in }
-import ./disabling { set_disabled }
-import ./main { play, refusal }
-import ./sales { Gym, open_newer_gym }
-import ./sessions { confirm_each, newest, recording, with_status }
-import ./steps { Request, Step }
-import ./stopping { closing, requesting_stop }
+import ./main { play }
+import ./sessions
+import ./testing/accounts { signed_in }
+import ./testing/actions { closing, recording, requesting_stop }
+import ./testing/gym { Gym, confirm_each, newest, open_newer_gym, set_disabled, with_status }
+import ./testing/sending { Request, refusal }
+import ./testing/steps { Step }
 
 fn is_closed(gym: Gym) -> Bool { Request { sender: gym.trainer, call: closing(gym) }.send() }
 

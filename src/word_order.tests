@@ -4,14 +4,13 @@ import test_tabs { BrowserTab, css }
 import server/scenarios
 import ../share/typed { Typed }
 import ./main { play }
-import ./moves { offered, open_move_form, pack_for, pick }
-import ./owing { reminders }
-import ./payments { paying }
-import ./people { id_of }
-import ./sales { Gym, open_gym, selling }
-import ./sessions { newest, recording }
-import ./stopping { closing, requesting_stop }
 import ./packs
+import ./people
+import ./sessions
+import ./testing/accounts { id_of }
+import ./testing/actions { closing, paying, recording, requesting_stop, selling }
+import ./testing/gym { Gym, newest, open_gym, pack_for }
+import ./testing/screens { offered, open_move_form, pick, reminders }
 
 test "a name that's written from the right comes before its pack, which is in one piece"
     with scenarios, test_tabs {

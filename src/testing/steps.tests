@@ -1,13 +1,12 @@
 // Everything that either side can do to a pack, for the tests that draw a series of steps.
-import calls { ExportCall, Seen }
-import server/scenarios { TestClient }
-import ../share/money { Amount }
-import ../share/price_list { PackSize }
-import ./moves { listed, moving_one }
-import ./sales { Gym, selling }
-import ./sessions { ShownEntry, recording }
-import ./stopping { closing, requesting_stop }
-import ./packs
+import calls { Seen }
+import ../../share/money { Amount }
+import ../../share/price_list { PackSize }
+import ../packs
+import ../sessions { ShownEntry }
+import ./actions { moving_one, recording, requesting_stop, selling }
+import ./gym { Gym, listed }
+import ./sending { Request }
 
 pub type Step =
   | record
@@ -19,15 +18,6 @@ pub type Step =
   | move_in
   | ask_to_stop
   | keep_training
-
-pub data Request { sender: TestClient, call: ExportCall<()> }
-
-// Returns whether it was accepted. A refusal has to be a deliberate one.
-pub fn Request.send(self) -> Bool {
-  status = @sender.post_call(@call).status()
-  expect status < 500
-  status == 200
-}
 
 // What a screen that's up to date would send. A step that needs a session takes the newest.
 pub fn Step.request(self, gym: Gym) -> Request? {
