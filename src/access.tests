@@ -13,7 +13,7 @@ import ./sessions { ShownEntry }
 import ./testing/accounts { id_of, invited, joined, signed_in }
 import ./testing/actions { closing, drawing, moving, paying, publishing, recording, selling }
 import ./testing/gym {
-  Gym, close_after, closed_gym, last_payment, newest, open_gym, trainer_with_prices,
+  Gym, close_after, closed_gym, last_payment, new_client, newest, open_gym, trainer_with_prices,
 }
 
 // This fails if a client can see or change what's another's, or use what's only for trainers. It
@@ -80,8 +80,8 @@ test "only a trainer can tell what a client's email address is" with scenarios {
 test "nothing that Bo reads or does tells him about Ann's pack" with scenarios {
   set_time_limit(5m)
   two_worlds.run(play, worlds => {
-    (gym, (bo, bo_id)) = (open_gym(), invited("Bo"))
-    _ = gym.trainer.send(selling(bo_id, 5, 270))
+    gym = open_gym()
+    bo = new_client(gym.trainer, "Bo").client
     _ = worlds.secretly(owner: gym.client, outsiders: [bo, anonymous()], () => {
       _ = gym.trainer.send(selling(gym.client_id, 20, 777))
       gym.trainer.send(recording(gym, note: "Knee rehab"))
@@ -93,17 +93,11 @@ test "nothing that Bo reads or does tells him about Ann's pack" with scenarios {
 test "nothing that Bo reads or does tells him about Ann's payments" with scenarios {
   set_time_limit(5m)
   two_worlds.run(play, worlds => {
-    (gym, (bo, bo_id)) = (closed_gym(), invited("Bo"))
-    his = Gym {
-      ..gym,
-      client: bo,
-      client_id: bo_id,
-      pack_id: gym.trainer.send(selling(bo_id, 5, 270)),
-    }
-
+    gym = closed_gym()
+    his = new_client(gym.trainer, "Bo")
     close_after(his, 0)
     gym.trainer.send(paying(his, 20))
-    _ = worlds.secretly(owner: gym.client, outsiders: [bo, anonymous()], () => {
+    _ = worlds.secretly(owner: gym.client, outsiders: [his.client, anonymous()], () => {
       gym.trainer.send(paying(gym, 123, note: "By cheque"))
       _ = gym.trainer.send(drawing(gym, 77))
       gym.client.post_call(Server.payments.question(last_payment(gym), "It bounced."))
@@ -115,13 +109,13 @@ test "a session that's moved to or from Bo's pack doesn't tell him whose the oth
     with scenarios {
   set_time_limit(5m)
   two_worlds.run(play, worlds => {
-    (gym, (bo, bo_id), (_, cy_id)) = (open_gym(), invited("Bo"), invited("Cy"))
-    his = gym.with_pack(selling(bo_id, 5, 270))
-    cys = gym.with_pack(selling(cy_id, 20, 777, bought: "2027-02-02"))
+    gym = open_gym()
+    his = new_client(gym.trainer, "Bo")
+    cys = new_client(gym.trainer, "Cy", 20, 777, bought: "2027-02-02")
     for pack in [gym, cys] { gym.trainer.send(recording(pack)) }
     _ = worlds.secretly_either(
       owner: gym.trainer,
-      outsiders: [bo, anonymous()],
+      outsiders: [his.client, anonymous()],
       () => there_and_back(gym, his),
       () => there_and_back(cys, his),
     )
@@ -184,8 +178,7 @@ fn set_up_users(name: Str) -> Customer {
 fn set_up_refunds(name: Str) -> Customer {
   (customer, tess) = (set_up_users(name), signed_in("tess"))
   user = customer.people[0]
-  id = id_of(tess, name)
-  gym = Gym { trainer: tess, client: user, client_id: id, pack_id: tess.send(selling(id, 5, 270)) }
+  gym = Gym(tess, user, id_of(tess, name))
   tess.send(closing(gym))
   for _ in 0..2 {
     tess.send(paying(gym, 10, note: "A cheque for {name}"))
@@ -221,8 +214,7 @@ fn set_up_transfer(name: Str) -> Customer {
 
 // Sells a client a pack, and has them question its first session.
 fn with_question(tess: TestClient, client: TestClient, name: Str) -> Gym {
-  id = id_of(tess, name)
-  gym = Gym { trainer: tess, client, client_id: id, pack_id: tess.send(selling(id, 5, 270)) }
+  gym = Gym(tess, client, id_of(tess, name))
   tess.send(recording(gym, note: "Squats with {name}"))
   client.send(Server.sessions.confirm(newest(gym)))
   client.send(Server.sessions.question(newest(gym), "{name} was away."))

@@ -11,22 +11,13 @@ import ./prices
 import ./sales
 import ./testing/accounts { invited, signed_in }
 import ./testing/actions { publishing, recording, selling }
-import ./testing/gym { Gym, open_newer_gym }
+import ./testing/gym { Gym, new_client, open_newer_gym }
 import ./testing/sending { Request, refusal }
 
 fn dearer() -> List<Offer> { [offer(1, 200), offer(10, 480)] }
 
 pub fn in_the_way(day: Str) -> Text {
   "These prices would be in force on {day}, 2027, when a pack was bought. They can start after that day."
-}
-
-// Records Bo's 10-pack, at whatever prices the trainer is shown for Ann's day.
-fn with_bo(gym: Gym) -> Gym {
-  (bo, bo_id) = invited("Bo")
-  lists = gym.trainer.send(Server.prices.history()).lists
-  offers = price_list.in_force(lists, day("2027-02-09"))?.offers else []
-  pack_id = gym.trainer.send(selling(bo_id, 10, 480, bought: "2027-02-09", offers: offers))
-  Gym { trainer: gym.trainer, client: bo, client_id: bo_id, pack_id }
 }
 
 test "two like packs from one day get the same refund" with scenarios {
@@ -38,7 +29,11 @@ test "two like packs from one day get the same refund" with scenarios {
     }
 
     for starts in ["2027-02-10", "2026-12-31"] { tess.send(publishing(tess, dearer(), starts)) }
-    for gym in [copy ann, with_bo(ann)] {
+
+    // Bo's pack is recorded at whatever prices the trainer is now shown for Ann's day.
+    lists = tess.send(Server.prices.history()).lists
+    offers = price_list.in_force(lists, day("2027-02-09"))?.offers else []
+    for gym in [copy ann, new_client(tess, "Bo", 10, 480, "2027-02-09", offers)] {
       for _ in 0..2 { gym.trainer.send(recording(gym)) }
       expect gym.summary().refund == 360
     }

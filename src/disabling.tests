@@ -52,14 +52,7 @@ test "someone who hasn't accepted their invitation is treated like any client" w
   play(() => {
     tess = trainer_with_prices()
     tess.send(Server.people.invite("Bo", "bo@example.com"))
-    bo_id = id_of(tess, "bo")
-    gym = Gym {
-      trainer: tess,
-      client: anonymous(),
-      client_id: bo_id,
-      pack_id: tess.send(selling(bo_id, 10, 480)),
-    }
-
+    gym = Gym(tess, anonymous(), id_of(tess, "bo"), 10, 480)
     tess.send(recording(gym))
     wait(71h)
     expect refusal(tess, closing(gym)).starts_with("This pack can't be closed yet.")

@@ -6,7 +6,7 @@ import ./main { play }
 import ./moves { End }
 import ./sessions
 import ./testing/actions { moving_one, recording, selling }
-import ./testing/gym { Gym, bos_pack, listed, open_newer_gym }
+import ./testing/gym { Gym, listed, new_client, open_newer_gym }
 import ./testing/sending { Request }
 
 type Deed = record | move | move_again | remove | question | restart
@@ -104,7 +104,7 @@ test "however sessions are moved, each counts once and can be followed" (turns: 
       trays: [
         Tray { gym, size: 10, bought: "2027-02-09" },
         Tray { gym: gym.with_pack(selling(gym.client_id, 1, 60)), size: 1, bought: "2027-02-01" },
-        Tray { gym: bos_pack(gym), size: 5, bought: "2027-02-01" },
+        Tray { gym: new_client(gym.trainer, "Bo"), size: 5, bought: "2027-02-01" },
       ],
     }
 

@@ -10,24 +10,18 @@ import ./people
 import ./testing/accounts { invited }
 import ./testing/actions { closing, moving, moving_one, recording, selling, voiding }
 import ./testing/gym {
-  Gym, bos_pack, close_after, confirm_each, listed, newest, set_disabled, trainer_with_prices,
+  Gym, close_after, confirm_each, listed, new_client, newest, set_disabled, trainer_with_prices,
 }
 import ./testing/screens { figures, offered, open_move_form, pick }
 import ./testing/sending { mail_to, refusal }
 
 // Ann's 5-pack has four confirmed sessions, and her 10-pack has yesterday's, which is "Legs".
 fn two_packs() -> (Gym, Gym) {
-  (tess, (ann, ann_id)) = (trainer_with_prices(), invited("Ann"))
-  five = Gym {
-    trainer: tess,
-    client: ann,
-    client_id: ann_id,
-    pack_id: tess.send(selling(ann_id, 5, 270, "2027-01-30")),
-  }
-
+  tess = trainer_with_prices()
+  five = new_client(tess, "Ann", bought: "2027-01-30")
   for _ in 0..4 { tess.send(recording(five, "2027-02-19")) }
   confirm_each(five)
-  ten = five.with_pack(selling(ann_id, 10, 480, "2027-02-24"))
+  ten = five.with_pack(selling(five.client_id, 10, 480, "2027-02-24"))
   tess.send(recording(ten, "2027-02-28", "Legs"))
   (five, ten)
 }
@@ -147,7 +141,8 @@ test "a move that can't be right is refused with the reason, and changes neither
     expect refused(tess, moving(five, ten), both) == "That pack was bought after this session."
     expect refused(tess, moving(ten, ten), both) == "The session is already on that pack."
     expect refused(five.client, moving(ten, five), both) == "Only this pack's trainer can do that."
-    expect refused(bos_pack(five).client, moving(ten, five), both) == "That pack can't be found."
+    expect refused(new_client(five.trainer, "Bo").client, moving(ten, five), both)
+      == "That pack can't be found."
     to_nowhere = Server.moves.move(newest(ten), "no-such-pack", Seen.of(0))
     expect refused(tess, to_nowhere, both) == "That pack can't be found."
 
@@ -181,7 +176,7 @@ test "a session isn't moved to or from a closed pack, or to a void one" with sce
 test "a session can leave a disabled client for another, who alone is mailed" with scenarios {
   play(() => {
     (_, ten) = two_packs()
-    his = bos_pack(ten)
+    his = new_client(ten.trainer, "Bo")
     set_disabled(ten, each(true, false))
     wait(1m)
     since = checkpoint()
@@ -195,7 +190,7 @@ test "a session can leave a disabled client for another, who alone is mailed" wi
 test "a trainer moves no session to or from a pack of her own" with scenarios {
   play(() => {
     (_, ten) = two_packs()
-    his = bos_pack(ten)
+    his = new_client(ten.trainer, "Bo")
     ten.trainer.send(recording(his, "2027-02-28"))
     ten.trainer.send(Server.people.set_role(his.client_id, :trainer))
     for call in [moving(ten, his), moving(his, ten)] {
@@ -223,7 +218,7 @@ test "of a move and a session that race for one pack, exactly one is saved" with
 test "of two moves that race for one session, exactly one is saved" with scenarios {
   play(() => {
     ((five, ten), (other, _)) = (two_packs(), invited("Una", :trainer))
-    his = bos_pack(ten)
+    his = new_client(ten.trainer, "Bo")
     racers = [(five.trainer, moving(ten, five)), (other, moving(ten, his))]
     replies = simulate(only: [], () => tasks.map_index(2, i => racers[i].0.post_call(racers[i].1)))
     expect replies.count(reply => reply.status() == 200) == 1
@@ -270,7 +265,7 @@ test "the two packs link to each other, and the client's first page says where i
 test "a move between two clients can only be followed by a trainer" with scenarios, test_tabs {
   play(() => {
     (_, ten) = two_packs()
-    his = bos_pack(ten)
+    his = new_client(ten.trainer, "Bo")
     ten.trainer.send(moving(ten, his))
     (anns, bos) = (ten.client.open_tab("/packs/{ten.pack_id}"), his.client.open_tab("/"))
     expect rows(anns) == ["{legs} | Removed, not charged here | Moved to another client's pack"]
@@ -289,7 +284,7 @@ test "a trainer picks from the other open packs, which start with the same clien
   play(() => {
     ((five, ten), (_, abe_id), (una, una_id)) =
       (two_packs(), invited("Abe"), invited("Una", :trainer))
-    his = bos_pack(ten)
+    his = new_client(ten.trainer, "Bo")
     for id in [abe_id, una_id] { _ = ten.trainer.send(selling(id, 10, 480)) }
     ten.trainer.send(closing(ten.with_pack(selling(abe_id, 1, 60))))
     ten.trainer.send(voiding(ten.with_pack(selling(abe_id, 1, 60))))
@@ -317,7 +312,7 @@ test "of two packs that look alike, the one that's picked gets the session"
     with scenarios, test_tabs {
   play(() => {
     (_, ten) = two_packs()
-    older = bos_pack(ten)
+    older = new_client(ten.trainer, "Bo")
     newer = older.with_pack(selling(older.client_id, 5, 270))
     (tab, (number, to)) = (open_move_form(ten), each((2, newer), (3, older)))
     pick(tab, number)
@@ -382,7 +377,7 @@ test "a session that's added to the chosen pack while the form is open isn't rep
     with scenarios, test_tabs {
   play(() => {
     (_, ten) = two_packs()
-    his = bos_pack(ten)
+    his = new_client(ten.trainer, "Bo")
     tab = open_move_form(ten)
     pick(tab, 2)
     his.trainer.send(recording(his, "2027-02-28", "Legs"))

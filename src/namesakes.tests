@@ -3,7 +3,7 @@ import test_tabs { BrowserTab, css }
 import server/scenarios
 import ./main { play }
 import ./testing/actions { recording, selling }
-import ./testing/gym { Gym, open_gym, pack_for }
+import ./testing/gym { Gym, new_client, open_gym }
 import ./testing/screens { offered, open_move_form, pick }
 
 fn gym_with_note() -> Gym {
@@ -18,7 +18,7 @@ test "a session goes to the Bo whose address is picked, and Ann is sent neither 
     with scenarios, test_tabs {
   play(() => {
     gym = gym_with_note()
-    (first, second) = (pack_for(gym, "Bo", "bo"), pack_for(gym, "Bo", "bo2"))
+    (first, second) = (new_client(gym.trainer, "Bo"), new_client(gym.trainer, "Bo", mailbox: "bo2"))
     tab = open_move_form(gym)
     rest = "Bought Feb 1, 2027 · 5 sessions left"
     expect offered(tab)
@@ -42,7 +42,10 @@ test "a session goes to the Bo whose address is picked, and Ann is sent neither 
 test "the move form fits a phone, however long a name or an address is" with scenarios, test_tabs {
   play(() => {
     gym = gym_with_note()
-    _ = (pack_for(gym, "Bo", "bo"), pack_for(gym, "W".repeat(100), "w".repeat(64)))
+    _ = (
+      new_client(gym.trainer, "Bo"),
+      new_client(gym.trainer, "W".repeat(100), mailbox: "w".repeat(64)),
+    )
     tab = open_move_form(gym)
     tab.resize(320, 800)
     pick(tab, 2)
@@ -64,7 +67,8 @@ test "whatever clients are called, the address that she reads is whose pack gets
     gym = gym_with_note()
     var packs: List<(Text, Gym)> = [("ann", gym.with_pack(selling(gym.client_id, 5, 270)))]
     for i, number in drawn {
-      packs.push(("client{i}", pack_for(gym, names[Int(number) % names.size], "client{i}")))
+      name = names[Int(number) % names.size]
+      packs.push(("client{i}", new_client(gym.trainer, name, mailbox: "client{i}")))
     }
 
     tab = open_move_form(gym)

@@ -26,8 +26,8 @@ fn play_with_old_pack(scene: fn(Gym)) {
 test "an old pack is marked and adds to no total, and a refund of zero is settled at once"
     with scenarios, test_tabs {
   play_with_old_pack(gym => {
-    next_id = gym.trainer.send(selling(gym.client_id, 10, 480, bought: "2027-02-10"))
-    close_after(Gym { ..gym, pack_id: next_id }, 9)
+    next = gym.with_pack(selling(gym.client_id, 10, 480, bought: "2027-02-10"))
+    close_after(next, 9)
 
     expect totals(gym) == ["$0", "$0"] and reminders(gym).is_empty()
     expect gym.client.open_tab("/").texts(css(".closed-packs span"))
@@ -36,7 +36,7 @@ test "an old pack is marked and adds to no total, and a refund of zero is settle
       tab = reader.open_tab("/packs/{gym.pack_id}")
       expect payout(tab) == "Closed before payments were tracked"
       expect tab.count(css("main button")) == 0
-      tab.visit("/packs/{next_id}")
+      tab.visit("/packs/{next.pack_id}")
       expect payout(tab) == "Settled | Refund | $0 | Still owed | $0"
     }
   })

@@ -8,7 +8,7 @@ import ./main { play }
 import ./sessions
 import ./testing/accounts { invited, signed_in }
 import ./testing/actions { closing, publishing, recording, requesting_stop, selling }
-import ./testing/gym { Gym, confirm_each, newest, open_gym, train }
+import ./testing/gym { confirm_each, new_client, newest, open_gym, train }
 import ./testing/screens { figures, punches }
 
 fn receipt(tab: BrowserTab) -> Text { tab.texts(css(".receipt div > *")).join(" | ") }
@@ -122,33 +122,19 @@ test "the largest pack at the highest price is shown correctly" with scenarios, 
 
 // ## The trainer's screens
 
-// Invites another client, sells them a 5-pack and records some of its sessions.
-fn with_client(gym: Gym, name: Str, used: Int) -> Gym {
-  (client, id) = invited(name)
-  theirs = Gym {
-    trainer: gym.trainer,
-    client,
-    client_id: id,
-    pack_id: gym.trainer.send(selling(id, 5, 270)),
-  }
-
-  train(theirs, used)
-  theirs
-}
-
 test "the trainer's totals, reminders and table have the open packs, and apart from them what's owed"
     with scenarios, test_tabs {
   play(() => {
-    gym = open_gym()
-    (bo, cy) = (with_client(gym, "Bo", 1), with_client(gym, "Cy", 2))
+    tess = open_gym().trainer
+    (bo, cy, di) = (new_client(tess, "Bo"), new_client(tess, "Cy"), new_client(tess, "Di"))
+    (ed, flo) = (new_client(tess, "Ed"), new_client(tess, "Flo"))
+    for (pack, used) in [(bo, 1), (cy, 2), (di, 3), (ed, 5), (flo, 1)] { train(pack, used) }
     bo.client.send(requesting_stop(bo, true))
     cy.client.send(Server.sessions.question(newest(cy), "I was away."))
-    _ = (with_client(gym, "Di", 3), with_client(gym, "Ed", 5))
-    flo = with_client(gym, "Flo", 1)
     wait(72h)
-    gym.trainer.send(closing(flo))
+    tess.send(closing(flo))
 
-    tab = gym.trainer.open_tab("/")
+    tab = tess.open_tab("/")
     expect figures(tab) == ["5", "19", "$930", "$210"]
     expect tab.texts(css(".to-do p")) == [
       "Cy is questioning 1 session. It's your turn.",
@@ -177,7 +163,7 @@ test "a client's screen shows the trainer just that client's packs, newest first
     with scenarios, test_tabs {
   play(() => {
     gym = open_gym()
-    _ = with_client(gym, "Bo", 1)
+    train(new_client(gym.trainer, "Bo"), 1)
     _ = gym.trainer.send(selling(gym.client_id, 20, 840, bought: "2027-02-20"))
     _ = gym.trainer.send(selling(gym.client_id, 1, 60, bought: "2027-01-10"))
     expect figures(gym.trainer.open_tab("/people/{gym.client_id}"))

@@ -8,7 +8,7 @@ import ./people
 import ./sessions
 import ./testing/accounts { id_of, invited }
 import ./testing/actions { publishing, requesting_stop, selling }
-import ./testing/gym { bos_pack, newest, open_gym, pack_for, set_disabled, train }
+import ./testing/gym { new_client, newest, open_gym, set_disabled, train }
 
 // Each name comes after its avatar's initial.
 fn found(tab: BrowserTab, typed: Str) -> List<Text> {
@@ -22,7 +22,7 @@ test "Open packs is searched by what it shows, and sorted by what that stands fo
     gym = open_gym()
     train(gym, 2)
     gym.client.send(requesting_stop(gym, true))
-    _ = bos_pack(gym)
+    _ = new_client(gym.trainer, "Bo")
     tab = gym.trainer.open_tab("/")
     for typed in ["Asked to stop", "asked", "8 of 10", "$360", "Feb 2, 2027"] {
       expect found(tab, typed) == ["Ann"]
@@ -33,7 +33,7 @@ test "Open packs is searched by what it shows, and sorted by what that stands fo
       expect found(tab, typed).is_empty() and tab.is_visible("No results")
     }
 
-    _ = gym.trainer.send(selling(invited("Cy").1, 1, 60))
+    _ = new_client(gym.trainer, "Cy", 1, 60)
     tab.reload()
     expect found(tab, "") == ["Ann", "Bo", "Cy"]
     for order in ["$60 $270 $360", "$360 $270 $60"] {
@@ -83,7 +83,11 @@ fn busy_gym() -> TestClient {
   tess = copy gym.trainer
   train(gym, 2)
   gym.client.send(requesting_stop(gym, true))
-  (bo, cy, di) = (bos_pack(gym), pack_for(gym, "Cy", "c.y"), pack_for(gym, "Di", "di2"))
+  (bo, cy, di) = (
+    new_client(tess, "Bo"),
+    new_client(tess, "Cy", mailbox: "c.y"),
+    new_client(tess, "Di", mailbox: "di2"),
+  )
   for (pack, used) in [(bo, 1), (cy, 4), (di, 5)] { train(pack, used) }
   bo.client.send(Server.sessions.question(newest(bo), none))
   set_disabled(di, true)

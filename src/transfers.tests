@@ -6,7 +6,7 @@ import ./packs
 import ./testing/accounts { invited }
 import ./testing/actions { drawing, paying, recording, selling, voiding }
 import ./testing/gym {
-  Gym, close_after, closed_gym, partly_paid_packs, set_disabled, trainer_with_prices,
+  Gym, close_after, closed_gym, new_client, partly_paid_packs, set_disabled, trainer_with_prices,
 }
 import ./testing/screens { figures, payout, punches, totals }
 import ./testing/sending { mail_to, refusal }
@@ -182,14 +182,8 @@ fn told(tab: BrowserTab) -> List<Text> { tab.texts(css(".from-refunds p")) }
 test "a client moves up from a 5-pack, and the trainer is told what to collect"
     with scenarios, test_tabs {
   play(() => {
-    (tess, (ann, ann_id)) = (trainer_with_prices(), invited("Ann"))
-    five = Gym {
-      trainer: tess,
-      client: ann,
-      client_id: ann_id,
-      pack_id: tess.send(selling(ann_id, 5, 270)),
-    }
-
+    five = new_client(trainer_with_prices(), "Ann")
+    Gym { trainer: tess, client: ann, client_id: ann_id, .. } = five
     close_after(five, 2)
 
     tab = tess.open_tab("/people/{ann_id}")

@@ -9,7 +9,7 @@ import ./people
 import ./sessions
 import ./testing/accounts { id_of }
 import ./testing/actions { closing, paying, recording, requesting_stop, selling }
-import ./testing/gym { Gym, newest, open_gym, pack_for }
+import ./testing/gym { Gym, new_client, newest, open_gym }
 import ./testing/screens { offered, open_move_form, pick, reminders }
 
 test "a name that's written from the right comes before its pack, which is in one piece"
@@ -17,7 +17,7 @@ test "a name that's written from the right comes before its pack, which is in on
   play(() => {
     gym = open_gym()
     gym.trainer.send(recording(gym, "2027-02-28"))
-    _ = pack_for(gym, "שרה כהן", "sara")
+    _ = new_client(gym.trainer, "שרה כהן", mailbox: "sara")
     tab = open_move_form(gym)
     (row, name) = (css("[role=option] > div"), css("[role=option] strong"))
     expect tab.bounding_box(name).x == tab.bounding_box(row).x
@@ -28,7 +28,7 @@ test "a name that's written from the right comes before its pack, which is in on
 test "a client whose name is written from the right is found by it, and sold a pack"
     with scenarios, test_tabs {
   play(() => {
-    sara = pack_for(open_gym(), "שרה כהן", "sara")
+    sara = new_client(open_gym().trainer, "שרה כהן", mailbox: "sara")
     tab = sara.trainer.open_tab("/")
     tab.click("Record a purchase")
     tab.type("Client", "שרה כהן (sara")
@@ -44,7 +44,7 @@ test "a name or a note that ends in an override doesn't reverse what follows"
   play(() => {
     gym = open_gym()
     gym.trainer.send(recording(gym, "2027-02-28", "Legs\u{202e}"))
-    dis = pack_for(gym, "Di\u{202e}", "di")
+    dis = new_client(gym.trainer, "Di\u{202e}", mailbox: "di")
     form = open_move_form(gym)
     pick(form, 1)
     expect form.texts(css("dialog .warning")) == ["Di at di@example.com will see its note: “Legs”."]
@@ -141,7 +141,7 @@ test "no name, address, note or message reorders any screen or dialog" (trouble:
   set_time_limit(5m)
   play(() => {
     (typed, first) = ("Жש" + troubled([trouble]), open_gym())
-    (gym, tess) = (pack_for(first, typed, "client"), first.trainer)
+    (gym, tess) = (new_client(first.trainer, typed, mailbox: "client"), first.trainer)
 
     // Someone who is invited, at an address that's written from the right.
     tess.send(Server.people.invite(typed, "שרה@example.com"))

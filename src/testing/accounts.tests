@@ -37,14 +37,15 @@ pub fn signed_in(name: Str) -> TestClient {
   as_user(name).with_login(anonymous().post_call(signing_in))
 }
 
-// Returns someone whom Tess has invited, and their account's id.
-pub fn invited(name: Str, role: Role = :client) -> (TestClient, Text) {
-  (tess, since) = (signed_in("tess"), checkpoint())
-  tess.send(Server.people.invite(name, "{name.lower_ascii()}@example.com"))
-  anonymous().send(Server.reset.set_password(mailed_code(name, since), "a-password"))
-  id = id_of(tess, name)
+// Returns someone whom Tess has invited, and their account's id. Their address is `mailbox` at
+// example.com, or else their name.
+pub fn invited(name: Str, role: Role = :client, mailbox: Str? = none) -> (TestClient, Text) {
+  (tess, since, login) = (signed_in("tess"), checkpoint(), mailbox else name)
+  tess.send(Server.people.invite(name, "{login.lower_ascii()}@example.com"))
+  anonymous().send(Server.reset.set_password(mailed_code(login, since), "a-password"))
+  id = id_of(tess, login)
   if role is :trainer { tess.send(Server.people.set_role(id, role)) }
-  (signed_in(name), id)
+  (signed_in(login), id)
 }
 
 pub fn id_of(trainer: TestClient, name: Str) -> Text {

@@ -1,18 +1,54 @@
 // The packs that scenes start from, and ways to read and use them.
 import calls { ExportCall, Seen }
-import server/scenarios { TestClient, anonymous, checkpoint }
+import server/scenarios { TestClient }
+import ../../share/money { Amount }
+import ../../share/price_list { Offer, PackSize }
 import ../../share/sample_prices { usual_offers }
 import ../entry { Status }
 import ../packs { Summary }
 import ../payments { ShownPayment }
 import ../people
-import ../reset
 import ../sessions { ShownEntry }
-import ./accounts { id_of, invited, mailed_code, signed_in }
+import ./accounts { invited, signed_in }
 import ./actions { closing, paying, publishing, recording, selling }
 
 // A pack, with its client and a trainer.
 pub data Gym { trainer: TestClient, client: TestClient, client_id: Text, pack_id: Text }
+
+// Sells a pack to someone who has an account.
+pub fn Gym.new(
+  trainer: TestClient,
+  client: TestClient,
+  client_id: Text,
+  size: PackSize = 5,
+  paid: Amount = 270,
+  bought: Str = "2027-02-01",
+  offers: List<Offer> = usual_offers(),
+) -> Gym {
+  pack_id = trainer.send(selling(client_id, size, paid, bought, offers))
+  Gym { trainer, client, client_id, pack_id }
+}
+
+// Invites someone, and sells them a pack.
+pub fn new_client(
+  trainer: TestClient,
+  name: Str,
+  size: PackSize = 5,
+  paid: Amount = 270,
+  bought: Str = "2027-02-01",
+  offers: List<Offer> = usual_offers(),
+  mailbox: Str? = none,
+) -> Gym {
+  (client, client_id) = invited(name, mailbox: mailbox)
+  Gym(trainer, client, client_id, size, paid, bought, offers)
+}
+
+// The same two people, with another pack.
+pub fn Gym.with_pack(self, sale: ExportCall<Text>) -> Gym {
+  Gym { ..self, pack_id: @trainer.send(sale) }
+}
+
+// ## Where scenes start
 
 // Signs Tess in, and has her publish the usual prices.
 pub fn trainer_with_prices(starts: Str = "2027-01-01") -> TestClient {
@@ -22,17 +58,11 @@ pub fn trainer_with_prices(starts: Str = "2027-01-01") -> TestClient {
 }
 
 // Tess has sold Ann a 10-pack, for 480 on February 1.
-pub fn open_gym() -> Gym {
-  (tess, (ann, ann_id)) = (trainer_with_prices(), invited("Ann"))
-  pack_id = tess.send(selling(ann_id, 10, 480))
-  Gym { trainer: tess, client: ann, client_id: ann_id, pack_id }
-}
+pub fn open_gym() -> Gym { new_client(trainer_with_prices(), "Ann", 10, 480) }
 
 // The same, but the prices have been in force for a month, and she bought it 20 days ago.
 pub fn open_newer_gym() -> Gym {
-  (tess, (ann, ann_id)) = (trainer_with_prices("2027-02-01"), invited("Ann"))
-  pack_id = tess.send(selling(ann_id, 10, 480, bought: "2027-02-09"))
-  Gym { trainer: tess, client: ann, client_id: ann_id, pack_id }
+  new_client(trainer_with_prices("2027-02-01"), "Ann", 10, 480, bought: "2027-02-09")
 }
 
 // Ann's 10-pack has been closed after three sessions, at 300.
@@ -52,25 +82,6 @@ pub fn partly_paid_packs() -> (Gym, Gym) {
   (five, ten)
 }
 
-pub fn Gym.with_pack(self, sale: ExportCall<Text>) -> Gym {
-  Gym { ..self, pack_id: @trainer.send(sale) }
-}
-
-// Another client's unused 5-pack.
-pub fn bos_pack(gym: Gym) -> Gym {
-  (bo, bo_id) = invited("Bo")
-  Gym { ..gym, client: bo, client_id: bo_id }.with_pack(selling(bo_id, 5, 270))
-}
-
-// A new client's unused 5-pack. Their address is `mailbox` at example.com.
-pub fn pack_for(gym: Gym, name: Str, mailbox: Str) -> Gym {
-  since = checkpoint()
-  gym.trainer.send(Server.people.invite(name, "{mailbox}@example.com"))
-  anonymous().send(Server.reset.set_password(mailed_code(mailbox, since), "a-password"))
-  id = id_of(gym.trainer, mailbox)
-  Gym { ..gym, client: signed_in(mailbox), client_id: id }.with_pack(selling(id, 5, 270))
-}
-
 // ## Reading a pack
 
 pub fn Gym.summary(self) -> Summary { @trainer.send(Server.packs.detail(@pack_id)).summary }
@@ -78,7 +89,7 @@ pub fn Gym.summary(self) -> Summary { @trainer.send(Server.packs.detail(@pack_id
 pub fn listed(gym: Gym) -> List<ShownEntry> { gym.trainer.send(Server.sessions.list(gym.pack_id)) }
 
 pub fn with_status(gym: Gym, status: Status) -> List<ShownEntry> {
-  gym.trainer.send(Server.sessions.list(gym.pack_id)).filter(it => it.status == status)
+  listed(gym).filter(it => it.status == status)
 }
 
 pub fn newest(gym: Gym) -> Seen<ShownEntry> {
