@@ -1,5 +1,4 @@
 // A client who can't sign in can't object, so they aren't charged.
-import tasks
 import test_tabs { css }
 import server/scenarios { anonymous, wait }
 import ./main { play }
@@ -7,7 +6,7 @@ import ./people
 import ./testing/accounts { id_of, signed_in }
 import ./testing/actions { closing, recording, selling }
 import ./testing/gym { Gym, confirm_each, open_newer_gym, set_disabled, trainer_with_prices }
-import ./testing/sending { refusal }
+import ./testing/sending { race, refusal }
 
 test "a disabled client isn't charged, and has 72 hours once they're enabled" with scenarios {
   play(() => {
@@ -67,9 +66,8 @@ test "an Enable that races a Close never lets an old session through unchecked" 
     gym.trainer.send(recording(gym))
     set_disabled(gym, true)
     wait(100h)
-    racers = [closing(gym), Server.people.set_disabled(gym.client_id, false)]
-    replies = simulate(only: [], () => tasks.map_index(2, i => gym.trainer.post_call(racers[i])))
-    expect replies.map(it => it.status()) == [400, 200]
+    enabling = Server.people.set_disabled(gym.client_id, false)
+    expect race((gym.trainer, closing(gym)), (gym.trainer, enabling)) == [400, 200]
   })
 }
 

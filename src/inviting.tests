@@ -1,5 +1,4 @@
 // An address is one account, so a second invitation to it is only ever for the same person.
-import tasks
 import test_tabs { css }
 import server/scenarios { TestClient, anonymous, checkpoint, wait }
 import ./main { play }
@@ -10,7 +9,7 @@ import ./testing/accounts { id_of, invited, mailed_code, signed_in }
 import ./testing/actions { selling }
 import ./testing/gym { trainer_with_prices }
 import ./testing/screens { figures }
-import ./testing/sending { mail_to, refusal }
+import ./testing/sending { mail_to, race, refusal }
 
 fn taken_by(name: Str) -> Text {
   "That address is already invited as “{name}”. Someone else needs an address of their own."
@@ -75,14 +74,14 @@ test "an address is the same one in capitals, whatever its script" with scenario
 
 test "of two names that race for one address, exactly one is invited" with scenarios {
   play(() => {
-    racers = [(signed_in("tess"), "Ed"), (invited("Una", :trainer).0, "Flo")]
-    replies = simulate(only: [], () => tasks.map_index(2, i => {
-      racers[i].0.post_call(Server.people.invite(racers[i].1, "new@example.com"))
-    }))
+    (tess, (una, _)) = (signed_in("tess"), invited("Una", :trainer))
+    statuses = race(
+      (tess, Server.people.invite("Ed", "new@example.com")),
+      (una, Server.people.invite("Flo", "new@example.com")),
+    )
 
-    expect replies.count(reply => reply.status() == 200) == 1
-    expect names_at(racers[0].0, "new@example.com")
-      == [if replies[0].status() == 200 { "Ed" } else { "Flo" }]
+    expect statuses.count(it => it == 200) == 1
+    expect names_at(tess, "new@example.com") == [if statuses[0] == 200 { "Ed" } else { "Flo" }]
   })
 }
 

@@ -1,5 +1,4 @@
 import calls { ExportCall }
-import tasks
 import test_tabs { BrowserTab, css }
 import server/scenarios { TestClient, becomes_true, checkpoint, kill, start, wait }
 import ../share/money { Money }
@@ -13,7 +12,7 @@ import ./testing/gym {
   Gym, close_after, confirm_each, listed, new_client, newest, set_disabled, trainer_with_prices,
 }
 import ./testing/screens { figures, offered, open_move_form, pick }
-import ./testing/sending { mail_to, refusal }
+import ./testing/sending { mail_to, race, refusal }
 
 // Ann's 5-pack has four confirmed sessions, and her 10-pack has yesterday's, which is "Legs".
 fn two_packs() -> (Gym, Gym) {
@@ -206,12 +205,9 @@ test "of a move and a session that race for one pack, exactly one is saved" with
     // Where there's room for both, they may still be the same session.
     to = each(five, five.with_pack(selling(five.client_id, 5, 270)))
     (move, record, used) = (moving(ten, to), recording(to), to.summary().used)
-    replies = simulate(only: [], () => tasks.map_index(2, i => {
-      if i == 0 { five.trainer.post_call(move) } else { other.post_call(record) }
-    }))
-
-    expect replies.count(reply => reply.status() == 200) == 1 and to.summary().used == used + 1
-    expect ten.summary().used == if replies[0].status() == 200 { 0 } else { 1 }
+    statuses = race((five.trainer, move), (other, record))
+    expect statuses.count(it => it == 200) == 1 and to.summary().used == used + 1
+    expect ten.summary().used == if statuses[0] == 200 { 0 } else { 1 }
   })
 }
 
@@ -219,11 +215,10 @@ test "of two moves that race for one session, exactly one is saved" with scenari
   play(() => {
     ((five, ten), (other, _)) = (two_packs(), invited("Una", :trainer))
     his = new_client(ten.trainer, "Bo")
-    racers = [(five.trainer, moving(ten, five)), (other, moving(ten, his))]
-    replies = simulate(only: [], () => tasks.map_index(2, i => racers[i].0.post_call(racers[i].1)))
-    expect replies.count(reply => reply.status() == 200) == 1
+    statuses = race((five.trainer, moving(ten, five)), (other, moving(ten, his)))
+    expect statuses.count(it => it == 200) == 1
     expect [ten, five, his].map(it => it.summary().used)
-      == if replies[0].status() == 200 { [0, 5, 0] } else { [0, 4, 1] }
+      == if statuses[0] == 200 { [0, 5, 0] } else { [0, 4, 1] }
   })
 }
 

@@ -1,4 +1,3 @@
-import tasks
 import test_tabs { css }
 import server/scenarios { becomes_true, kill, start, wait }
 import ./main { play }
@@ -6,7 +5,7 @@ import ./sessions
 import ./testing/actions { closing, recording, requesting_stop, voiding }
 import ./testing/gym { confirm_each, newest, open_gym, train }
 import ./testing/screens { figures }
-import ./testing/sending { refusal }
+import ./testing/sending { race, refusal }
 
 test "a pack closes once its question is settled, either way" with scenarios {
   play(() => {
@@ -110,12 +109,9 @@ test "of a question and a closing that race, exactly one is saved" with scenario
     gym = open_gym()
     train(gym, 1)
     confirm_each(gym)
-    racers = [
-      (gym.trainer, closing(gym)),
-      (gym.client, Server.sessions.question(newest(gym), "Wait!")),
-    ]
-    replies = simulate(only: [], () => tasks.map_index(2, i => racers[i].0.post_call(racers[i].1)))
-    expect replies.count(reply => reply.status() == 200) == 1
+    question = Server.sessions.question(newest(gym), "Wait!")
+    statuses = race((gym.trainer, closing(gym)), (gym.client, question))
+    expect statuses.count(it => it == 200) == 1
     expect (gym.summary().stage is :closed) == (gym.summary().questioned == 0)
   })
 }

@@ -1,4 +1,3 @@
-import tasks
 import test_tabs { BrowserTab, css }
 import server/scenarios { becomes_true, checkpoint, kill, start, wait }
 import ./main { play }
@@ -9,7 +8,7 @@ import ./testing/gym {
   Gym, close_after, closed_gym, new_client, partly_paid_packs, set_disabled, trainer_with_prices,
 }
 import ./testing/screens { figures, payout, punches, totals }
-import ./testing/sending { mail_to, refusal }
+import ./testing/sending { mail_to, race, refusal }
 
 fn pack_count(gym: Gym) -> Int { gym.trainer.send(Server.packs.list()).size }
 
@@ -73,13 +72,9 @@ test "a purchase is mailed once if it draws on refunds, however many, and otherw
 test "of a payment and a purchase that race for a refund, exactly one is saved" with scenarios {
   play(() => {
     (gym, (other, _)) = (closed_gym(), invited("Una", :trainer))
-    (payment, sale) = (paying(gym, 200), drawing(gym, 200))
-    replies = simulate(only: [], () => tasks.map_index(2, i => {
-      if i == 0 { gym.trainer.post_call(payment) } else { other.post_call(sale) }
-    }))
-
-    expect replies.count(reply => reply.status() == 200) == 1 and gym.summary().owed == 100
-    expect pack_count(gym) == if replies[1].status() == 200 { 2 } else { 1 }
+    statuses = race((gym.trainer, paying(gym, 200)), (other, drawing(gym, 200)))
+    expect statuses.count(it => it == 200) == 1 and gym.summary().owed == 100
+    expect pack_count(gym) == if statuses[1] == 200 { 2 } else { 1 }
   })
 }
 
