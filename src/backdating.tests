@@ -11,12 +11,12 @@ import ./prices
 import ./sales
 import ./testing/accounts { invited, signed_in }
 import ./testing/actions { publishing, recording, selling }
-import ./testing/gym { Gym, new_client, open_newer_gym }
+import ./testing/gym { Gym, new_client, open_gym, open_newer_gym }
 import ./testing/sending { Request, refusal }
 
 fn dearer() -> List<Offer> { [offer(1, 200), offer(10, 480)] }
 
-pub fn in_the_way(day: Str) -> Text {
+fn in_the_way(day: Str) -> Text {
   "These prices would be in force on {day}, 2027, when a pack was bought. They can start after that day."
 }
 
@@ -37,6 +37,28 @@ test "two like packs from one day get the same refund" with scenarios {
       for _ in 0..2 { gym.trainer.send(recording(gym)) }
       expect gym.summary().refund == 360
     }
+  })
+}
+
+test "prices can't be backdated past a purchase, and its currency stays" with scenarios {
+  play(() => {
+    tess = open_gym().trainer
+    expect refusal(tess, publishing(tess, usual_offers(), "2027-01-31")) == in_the_way("Feb 1")
+    in_euros = Server.prices.publish(Seen.of(1), usual_offers(), day("2027-03-01"), :eur)
+    expect refusal(tess, in_euros) == "The currency can't change now that you've sold a pack."
+  })
+}
+
+test "older prices can be added later, to bring in a pack that was bought under them"
+    with scenarios {
+  play(() => {
+    Gym { trainer: tess, client: ann, client_id: ann_id, .. } = open_gym()
+    older: List<Offer> = [offer(1, 50), offer(10, 400)]
+    tess.send(publishing(tess, older, "2026-06-01"))
+    id = tess.send(selling(ann_id, 10, 400, bought: "2026-12-31", offers: older))
+    expect ann.send(Server.packs.detail(id)).prices.offers == older
+    expect ann.send(Server.prices.current()).prices?.offers == usual_offers()
+    _ = tess.send(selling(ann_id, 10, 480, bought: "2027-01-01"))
   })
 }
 

@@ -1,10 +1,12 @@
 // An address is one account, so a second invitation to it is only ever for the same person.
+import calls { Seen }
 import test_tabs { css }
 import server/scenarios { TestClient, anonymous, checkpoint, wait }
 import ./main { play }
 import ./packs
 import ./people
 import ./reset
+import ./sales
 import ./testing/accounts { id_of, invited, mailed_code, signed_in }
 import ./testing/actions { selling }
 import ./testing/gym { trainer_with_prices }
@@ -59,6 +61,24 @@ test "an address takes the same name again, and another only once it's withdrawn
     tess.send(Server.people.withdraw(id_of(tess, "family")))
     tess.send(Server.people.invite("Di", "family@example.com"))
     expect names_at(tess, "family@example.com") == ["Di"]
+  })
+}
+
+test "an invitation can't be withdrawn from someone who has a pack, even a void one"
+    with scenarios {
+  play(() => {
+    tess = trainer_with_prices()
+    tess.send(Server.people.invite("Bo", "bo@example.com"))
+    bo_id = id_of(tess, "bo")
+    pack_id = tess.send(selling(bo_id, 5, 270))
+    has_pack = "They have a pack on record, so disable their account instead."
+    expect refusal(tess, Server.people.withdraw(bo_id)) == has_pack
+    tess.send(Server.sales.void(Seen.of(tess.send(Server.packs.detail(pack_id)).summary)))
+    expect refusal(tess, Server.people.withdraw(bo_id)) == has_pack
+
+    tess.send(Server.people.invite("Cy", "cy@example.com"))
+    tess.send(Server.people.withdraw(id_of(tess, "cy")))
+    expect not tess.send(Server.people.list()).any(it => it.name == "Cy")
   })
 }
 

@@ -1,10 +1,7 @@
 import test_tabs { BrowserTab, css }
 import server/scenarios { TestClient, becomes_true }
-import ../share/sample_prices { day, offer, usual_offers }
-import ./backdating { in_the_way }
+import ../share/sample_prices { offer, usual_offers }
 import ./main { play }
-import ./people
-import ./prices
 import ./testing/accounts { id_of, invited }
 import ./testing/actions { publishing, selling }
 import ./testing/gym { Gym, open_gym, trainer_with_prices }
@@ -37,46 +34,6 @@ test "a purchase that can't be right is refused, with the reason" with scenarios
     expect refusal(tess, selling("nobody", 5, 270)) == "That client no longer has an account."
     expect refusal(tess, selling(id_of(tess, "tess"), 5, 0)) == "You can't sell a pack to yourself."
     expect refusal(ann, selling(ann_id, 5, 0)) == "Only a trainer can record a purchase."
-  })
-}
-
-test "prices can't be backdated past a purchase, and its currency stays" with scenarios {
-  play(() => {
-    tess = open_gym().trainer
-    expect refusal(tess, publishing(tess, usual_offers(), "2027-01-31")) == in_the_way("Feb 1")
-    in_euros = Server.prices.publish(Seen.of(1), usual_offers(), day("2027-03-01"), :eur)
-    expect refusal(tess, in_euros) == "The currency can't change now that you've sold a pack."
-  })
-}
-
-test "an invitation can't be withdrawn from someone who has a pack, even a void one"
-    with scenarios {
-  play(() => {
-    tess = trainer_with_prices()
-    tess.send(Server.people.invite("Bo", "bo@example.com"))
-    bo_id = id_of(tess, "bo")
-    pack_id = tess.send(selling(bo_id, 5, 270))
-    has_pack = "They have a pack on record, so disable their account instead."
-    expect refusal(tess, Server.people.withdraw(bo_id)) == has_pack
-    tess.send(Server.sales.void(Seen.of(tess.send(Server.packs.detail(pack_id)).summary)))
-    expect refusal(tess, Server.people.withdraw(bo_id)) == has_pack
-
-    tess.send(Server.people.invite("Cy", "cy@example.com"))
-    tess.send(Server.people.withdraw(id_of(tess, "cy")))
-    expect not tess.send(Server.people.list()).any(it => it.name == "Cy")
-  })
-}
-
-test "older prices can be added later, to bring in a pack that was bought under them"
-    with scenarios {
-  play(() => {
-    Gym { trainer: tess, client: ann, client_id: ann_id, .. } = open_gym()
-    older: List<Offer> = [offer(1, 50), offer(10, 400)]
-    tess.send(publishing(tess, older, "2026-06-01"))
-    id = tess.send(selling(ann_id, 10, 400, bought: "2026-12-31", offers: older))
-    expect ann.send(Server.packs.detail(id)).prices.offers == older
-    expect ann.send(Server.prices.current()).prices?.offers == usual_offers()
-    _ = tess.send(selling(ann_id, 10, 480, bought: "2027-01-01"))
   })
 }
 
@@ -116,16 +73,6 @@ test "a price that changes while the form is open isn't charged unseen" with sce
     expect tess.send(Server.packs.list()).is_empty()
     tab.click("Record purchase")
     expect figures(tab) == ["10 of 10", "$700"]
-  })
-}
-
-test "a trainer voids a pack that she recorded by mistake" with scenarios, test_tabs {
-  play(() => {
-    gym = open_gym()
-    tab = gym.trainer.open_tab("/packs/{gym.pack_id}")
-    tab.click("Void")
-    tab.click("Void pack")
-    expect tab.texts(css("h1 .badge")) == ["Void"]
   })
 }
 

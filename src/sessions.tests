@@ -98,18 +98,6 @@ test "a Confirm that arrives late doesn't undo a newer question" with scenarios 
   })
 }
 
-test "a pack can only be voided by a trainer, and while no session counts" with scenarios {
-  play(() => {
-    gym = open_gym()
-    train(gym, 1)
-    expect refusal(gym.trainer, voiding(gym)) == "This pack has been used, so close it instead."
-    gym.trainer.send(Server.sessions.remove(newest(gym)))
-    expect refusal(gym.client, voiding(gym)) == "Only this pack's trainer can do that."
-    gym.trainer.send(voiding(gym))
-    expect gym.client.send(Server.packs.list()).map(it => it.stage) == [:void]
-  })
-}
-
 test "a session is recorded once, even if the server crashes or its disk fails" with scenarios {
   play(() => {
     gym = open_gym()

@@ -9,7 +9,7 @@ import ./prices
 import ./sessions
 import ./testing/accounts { invited }
 import ./testing/actions { closing, recording, requesting_stop, selling, voiding }
-import ./testing/gym { Gym, newest, open_newer_gym }
+import ./testing/gym { Gym, newest, open_gym, open_newer_gym, train }
 import ./testing/screens { figures }
 import ./testing/sending { mail_to, refusal }
 import ./testing/steps { Step }
@@ -20,6 +20,18 @@ fn gym_after_dispute() -> Gym {
   for step in [Step.record, :question, :ask_to_stop, :remove] { expect step.is_accepted(gym) }
   wait(1m)
   gym
+}
+
+test "a pack can only be voided by a trainer, and while no session counts" with scenarios {
+  play(() => {
+    gym = open_gym()
+    train(gym, 1)
+    expect refusal(gym.trainer, voiding(gym)) == "This pack has been used, so close it instead."
+    gym.trainer.send(Server.sessions.remove(newest(gym)))
+    expect refusal(gym.client, voiding(gym)) == "Only this pack's trainer can do that."
+    gym.trainer.send(voiding(gym))
+    expect gym.client.send(Server.packs.list()).map(it => it.stage) == [:void]
+  })
 }
 
 test "a client keeps what they paid and said, and is mailed, when their pack is voided"
@@ -54,6 +66,16 @@ test "a void pack takes no changes, even after a restart, and is still private" 
     expect refusal(bo, Server.packs.detail(gym.pack_id)) == "That pack can't be found."
     expect refusal(bo, Server.sessions.list(gym.pack_id)) == "That pack can't be found."
     expect bo.send(Server.packs.list()).is_empty()
+  })
+}
+
+test "a trainer voids a pack that she recorded by mistake" with scenarios, test_tabs {
+  play(() => {
+    gym = open_gym()
+    tab = gym.trainer.open_tab("/packs/{gym.pack_id}")
+    tab.click("Void")
+    tab.click("Void pack")
+    expect tab.texts(css("h1 .badge")) == ["Void"]
   })
 }
 
