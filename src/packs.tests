@@ -1,15 +1,17 @@
 // These read back what the page shows of a pack. The answers were worked out by hand, from 60 for a
 // single, 270 for five, 480 for ten and 840 for twenty.
 import test_tabs { BrowserTab, css }
-import server/scenarios { wait }
+import server/scenarios { checkpoint, wait }
 import ../share/price_list { Offer }
 import ../share/sample_prices { offer }
 import ./main { play }
+import ./people
 import ./sessions
 import ./testing/accounts { invited, signed_in }
 import ./testing/actions { closing, publishing, recording, requesting_stop, selling }
-import ./testing/gym { confirm_each, new_client, newest, open_gym, train }
+import ./testing/gym { confirm_each, new_client, newest, open_gym, train, trainer_with_prices }
 import ./testing/screens { figures, punches }
+import ./testing/sending { mail_to }
 
 fn receipt(tab: BrowserTab) -> Text { tab.texts(css(".receipt div > *")).join(" | ") }
 
@@ -120,6 +122,20 @@ test "the largest pack at the highest price is shown correctly" with scenarios, 
   })
 }
 
+test "a single session is active until it's used, and never running low" with scenarios, test_tabs {
+  play(() => {
+    gym = new_client(trainer_with_prices(), "Ann", 1, 60)
+    (home, anns) = (gym.trainer.open_tab("/"), gym.client.open_tab("/packs/{gym.pack_id}"))
+    expect [home, anns].all(tab => tab.texts(css(".stage")) == ["Active"])
+    expect not home.is_visible("Needs your attention") and anns.is_visible("Ask to stop")
+
+    train(gym, 1)
+    wait(5s)
+    expect [home, anns].all(tab => tab.texts(css(".stage")) == ["Used up"])
+    expect not anns.is_visible("Ask to stop")
+  })
+}
+
 // ## The trainer's screens
 
 test "the trainer's totals, reminders and table have the open packs, and apart from them what's owed"
@@ -152,6 +168,29 @@ test "the trainer's totals, reminders and table have the open packs, and apart f
     tab.click("Record a session with Di")
     tab.click("Record session")
     expect column(tab, 5) == ["$480", "$210", "$150", "$30", "$0"]
+  })
+}
+
+test "a client who is made a trainer has her pack in her totals, and is still only its client"
+    with scenarios, test_tabs {
+  play(() => {
+    hers = open_gym()
+    his = new_client(hers.trainer, "Bo")
+    train(hers, 1)
+    hers.trainer.send(Server.people.set_role(hers.client_id, :trainer))
+
+    tab = hers.client.open_tab("/")
+    expect figures(tab) == ["2", "14", "$690", "$0"]
+    expect tab.is_visible("Record a session with Bo") and tab.count(css("tbody button")) == 1
+    tab.visit("/packs/{hers.pack_id}")
+    expect tab.texts(css("main button")) == ["Ask to stop", "Question", "Confirm"]
+
+    wait(1m)
+    since = checkpoint()
+    his.client.send(requesting_stop(his, true))
+    wait(1m)
+    mail = "A client has asked to stop.\n\nhttps://app.example/packs/{his.pack_id}"
+    expect mail_to("tess", since) == [mail] and mail_to("ann", since) == [mail]
   })
 }
 

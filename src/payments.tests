@@ -116,6 +116,22 @@ test "a payment that was confirmed is questioned a month later, and removed"
   })
 }
 
+test "the trainer's reminder has what's still owed, and then the question about a payment"
+    with scenarios, test_tabs {
+  play(() => {
+    gym = closed_gym()
+    gym.trainer.send(paying(gym, 100))
+    gym.client.send(Server.payments.question(last_payment(gym), "It bounced."))
+    expect reminders(gym) == ["Ann is owed $200, and is questioning 1 payment. It's your turn."]
+    expect totals(gym) == ["$200", "$200"]
+
+    gym.trainer.send(Server.payments.answer(last_payment(gym), "Did it?"))
+    expect reminders(gym)
+      == ["Ann is owed $200, and has had an answer about 1 payment. It's Ann's turn."]
+    expect totals(gym) == ["$200", "$200"]
+  })
+}
+
 test "only its client confirms or questions a payment, and nobody pays their own pack"
     with scenarios {
   play(() => {
@@ -289,6 +305,25 @@ test "a questioned payment is talked over and removed, and stays on both pages"
         == ["$300 paid on Mar 1, 2027", "Removed, owed again", "It bounced.", "Did it?", "Yes."]
       expect tab.count(css(".turn, .payments button")) == 0
     }
+  })
+}
+
+test "the payment form starts on its last day, and takes a note of up to 120 letters"
+    with scenarios, test_tabs {
+  play(() => {
+    gym = closed_gym()
+    tab = gym.trainer.open_tab("/packs/{gym.pack_id}")
+    tab.click("Record a payment")
+    expect tab.has_text(css("dialog"), "$300 is still owed.") and tab.is_focused("Amount")
+    expect tab.value("Day") == "2027-03-01" and tab.attribute("Day", "max") == "2027-03-01"
+    tab.type("Amount", "100")
+    tab.type("Note (optional)", "é".repeat(121))
+    tab.click("Record payment")
+    expect tab.is_visible("Keep the note to 120 characters.") and gym.summary().owed == 300
+
+    tab.type("Note (optional)", "é".repeat(120))
+    tab.click("Record payment")
+    expect gym.summary().owed == 200 and Str(last_payment(gym).value.entry.note) == "é".repeat(120)
   })
 }
 

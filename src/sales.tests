@@ -2,10 +2,11 @@ import test_tabs { BrowserTab, css }
 import server/scenarios { TestClient, becomes_true }
 import ../share/sample_prices { offer, usual_offers }
 import ./main { play }
+import ./people
 import ./testing/accounts { id_of, invited }
 import ./testing/actions { publishing, selling }
-import ./testing/gym { Gym, open_gym, trainer_with_prices }
-import ./testing/screens { figures }
+import ./testing/gym { Gym, open_gym, set_disabled, trainer_with_prices }
+import ./testing/screens { figures, offered }
 import ./testing/sending { refusal }
 
 test "a pack has the prices of the day that it was bought, however late it's recorded"
@@ -87,5 +88,17 @@ test "a trainer records a purchase from her first screen, by picking the client"
     tab.click("5 sessions for $270")
     tab.click("Record purchase")
     expect figures(bo.open_tab("/")) == ["5 of 5", "$270"]
+  })
+}
+
+test "the picker offers a client who is only invited, and no trainer or disabled client"
+    with scenarios, test_tabs {
+  play(() => {
+    (gym, _, _) = (open_gym(), invited("Bo"), invited("Una", :trainer))
+    set_disabled(gym, true)
+    gym.trainer.send(Server.people.invite("Cy", "cy@example.com"))
+    tab = gym.trainer.open_tab("/")
+    for label in ["Record a purchase", "Client"] { tab.click(label) }
+    expect offered(tab) == ["Bo (bo@example.com)", "Cy (cy@example.com)"]
   })
 }

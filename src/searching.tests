@@ -7,8 +7,8 @@ import ./main { play }
 import ./people
 import ./sessions
 import ./testing/accounts { id_of, invited }
-import ./testing/actions { publishing, requesting_stop, selling }
-import ./testing/gym { new_client, newest, open_gym, set_disabled, train }
+import ./testing/actions { publishing, recording, requesting_stop, selling }
+import ./testing/gym { new_client, newest, open_gym, set_disabled, train, trainer_with_prices }
 
 // Each name comes after its avatar's initial.
 fn found(tab: BrowserTab, typed: Str) -> List<Text> {
@@ -52,6 +52,27 @@ test "People is searched by what it shows" with scenarios, test_tabs {
     expect ["Disabled", "Client", "invited", "Trainer", "bo@"].map(typed => found(tab, typed))
       == [["Ann"], ["Bo"], ["Cy"], ["Trainer"], ["Bo"]]
     expect found(tab, "Manage").is_empty()
+  })
+}
+
+test "days sort in their order, and a name is found without its accent" with scenarios, test_tabs {
+  play(() => {
+    tess = trainer_with_prices()
+    for (name, mailbox, date) in [
+      ("Ann", "ann", "2027-02-10"),
+      ("Bo", "bo", "2027-03-01"),
+      ("Zoë", "z", "2027-02-02"),
+    ] {
+      tess.send(recording(new_client(tess, name, mailbox: mailbox), date))
+    }
+
+    tab = tess.open_tab("/")
+    for order in ["Zoë Ann Bo", "Bo Ann Zoë"] {
+      tab.click("Last session")
+      expect found(tab, "").join(" ") == order
+    }
+
+    expect found(tab, "ZOE") == ["Zoë"] and found(tess.open_tab("/people"), "ZOE") == ["Zoë"]
   })
 }
 

@@ -138,6 +138,43 @@ test "a session is recorded, questioned, answered and confirmed, on two open scr
   })
 }
 
+test "the session form says where the pack stands, and takes a note of up to 120 letters"
+    with scenarios, test_tabs {
+  play(() => {
+    gym = open_gym()
+    gym.trainer.send(recording(gym, "2027-02-10"))
+    tab = gym.trainer.open_tab("/packs/{gym.pack_id}")
+    tab.click("Record a session")
+    expect tab.is_visible("This pack has 9 sessions left. The last was on Feb 10.")
+    expect tab.is_focused("Note (optional)")
+    tab.type("Note (optional)", "é".repeat(121))
+    tab.click("Record session")
+    expect tab.is_visible("Keep the note to 120 characters.") and gym.summary().recorded == 1
+
+    tab.type("Note (optional)", "é".repeat(120))
+    tab.click("Record session")
+    expect gym.summary().used == 2 and Str(newest(gym).value.note) == "é".repeat(120)
+  })
+}
+
+test "a question takes a message of up to 500 letters" with scenarios, test_tabs {
+  play(() => {
+    gym = open_gym()
+    train(gym, 1)
+    tab = gym.client.open_tab("/")
+    tab.click("Question Feb 1")
+    tab.type("What doesn't look right?", "é".repeat(501))
+    tab.click("Send")
+    expect tab.is_visible("Write a message of up to 500 characters.")
+    expect newest(gym).value.status == :unconfirmed
+
+    tab.type("What doesn't look right?", "é".repeat(500))
+    tab.click("Send")
+    expect newest(gym).value.status == :questioned
+    expect newest(gym).value.messages.map(it => Text(it.text)) == ["é".repeat(500)]
+  })
+}
+
 test "a client's first screen asks only about the sessions that aren't settled"
     with scenarios, test_tabs {
   play(() => {

@@ -25,6 +25,9 @@ pub fn turns(gym: Gym) -> List<Text> {
     + tabs.flat_map(tab => tab.texts(css(".turn")))
 }
 
+// The rows that a combobox lists.
+pub fn offered(tab: BrowserTab) -> List<Text> { tab.texts(css("[role=option]")) }
+
 // ## The move form
 
 pub fn open_move_form(from: Gym) -> BrowserTab {
@@ -34,5 +37,3 @@ pub fn open_move_form(from: Gym) -> BrowserTab {
 }
 
 pub fn pick(tab: BrowserTab, number: Int) { tab.click(css("[role=option]:nth-of-type({number})")) }
-
-pub fn offered(tab: BrowserTab) -> List<Text> { tab.texts(css("[role=option]")) }
