@@ -4,7 +4,7 @@ import calls
 import server/backend { Tx, User }
 import server/private_rows { Private }
 import ../share/price_list { PriceList }
-import ./closing_rules
+import ./payout_rules
 import ./pack { Pack }
 import ./pack_rules
 import ./roles { Role }
@@ -114,17 +114,17 @@ pub spec fn is_fair_to_pack(
 pub spec fn is_fair_settling(before: State, after: State, user: User, pack_id: Text) -> Bool {
   owner = before.packs.row(pack_id)?.owner else return false
   (some(was), some(now)) = (before.pack(pack_id), after.pack(pack_id)) else return false
-  (some(earlier), some(later)) = (was.closing, now.closing) else return false
+  (some(earlier), some(later)) = (was.payout, now.payout) else return false
   identical(after, State { ..before, packs: after.packs })
     and after.packs.differs_only_at(before.packs, pack_id)
     and after.packs.row(pack_id)?.owner == owner
     and (owner == user.id or is_trainer(user))
     and was.voiding is none
     and earlier.is_tracked
-    and identical(now, Pack { ..was, closing: now.closing, recent_alerts: now.recent_alerts })
+    and identical(now, Pack { ..was, payout: now.payout, recent_alerts: now.recent_alerts })
     and later.differs_only_in_payments(earlier)
-    and closing_rules.keeps_payments(earlier, later)
-    and closing_rules.is_part_of(if owner == user.id { :client } else { :trainer }, earlier, later)
+    and payout_rules.keeps_payments(earlier, later)
+    and payout_rules.is_part_of(if owner == user.id { :client } else { :trainer }, earlier, later)
 }
 
 pub fn visible_packs(db: State, user: User) -> List<Opened> {

@@ -1,13 +1,14 @@
 // A pack that a client has bought, and what can happen to it. access.stet says who may do each.
 import calls
 import time
+import server/store
 import ../share/checking { hours_to_check }
 import ../share/cover { SessionCount }
 import ../share/money { Amount, Currency, Money, Portion }
 import ../share/price_list { PackSize, PriceList }
 import ../share/refund
 import ./account
-import ./closing { Closing }
+import ./payout { Payout }
 import ./pack_mail { Alert }
 import ./pack_rules
 import ./roles { Role }
@@ -31,11 +32,14 @@ pub data Pack {
   purchase: Purchase,
   sessions: List<Entry> = [],
   is_stop_requested: Bool = false,
-  stop_changes: Int = 0,  // how often that request has been made or taken back
-  closing: Closing? = none,
+  stop_changes: Int = 0,   // how often that request has been made or taken back
+  payout: Payout? = none,  // A pack is closed once it has this.
   recent_alerts: List<Alert> = [],
   voiding: Voiding? = none,
 } where sessions.count(it => it.status != :removed) <= purchase.size
+
+// The field is saved under the name that it first had.
+pub Pack is store.Row { payout as "closing" }
 
 // A pack that has just been sold.
 pub fn Pack.new(purchase: Purchase) -> Pack { Pack { purchase } }
@@ -50,7 +54,7 @@ pub fn Pack.questioned(self) -> Int { @sessions.count(it => it.status == :questi
 pub fn Pack.unconfirmed(self) -> Int { @sessions.count(it => it.status == :unconfirmed) }
 
 pub spec fn Pack.has_turn(self, turn: Role?) -> Bool {
-  payments = @closing?.payments else []
+  payments = @payout?.payments else []
   (turn == :trainer)
       == (@sessions.any(it => it.awaits_answer()) or payments.any(it => it.entry.awaits_answer()))
     and (turn is none)
@@ -63,8 +67,8 @@ pub fn Pack.turn(self) -> Role? {
   claim @has_turn(result)
 
   if @sessions.any(it => it.awaits_answer()) { return :trainer }
-  if @closing?.payments.any(it => it.entry.awaits_answer()) == true { return :trainer }
-  if @questioned() > 0 or (@closing?.questioned() else 0) > 0 { :client } else { none }
+  if @payout?.payments.any(it => it.entry.awaits_answer()) == true { return :trainer }
+  if @questioned() > 0 or (@payout?.questioned() else 0) > 0 { :client } else { none }
 }
 
 // A time for each session that holds up closing, or did until then.
@@ -79,11 +83,11 @@ pub fn Pack.wait_ends(self, enabled_at: Moment?) -> List<Moment> {
 // What the client would get back today, or did get when the pack was closed.
 pub fn Pack.refund(self) -> Money {
   if @voiding is not none { return 0 }
-  @closing?.refund else refund.due(@purchase.prices, @purchase.paid, @used())
+  @payout?.refund else refund.due(@purchase.prices, @purchase.paid, @used())
 }
 
 pub fn Pack.check_open(self) {
-  if @closing is not none {
+  if @payout is not none {
     fail calls.invalid("This pack has been closed, so it can't change.")
   }
 
@@ -91,15 +95,15 @@ pub fn Pack.check_open(self) {
 }
 
 // Only a pack that has this takes payments.
-pub fn Pack.tracked_closing(self) -> Closing {
-  claim succeeds == (@voiding is none and @closing?.is_tracked == true)
-  claim if succeeds { identical(@closing, some(result)) }
+pub fn Pack.tracked_payout(self) -> Payout {
+  claim succeeds == (@voiding is none and @payout?.is_tracked == true)
+  claim if succeeds { identical(@payout, some(result)) }
 
   if @voiding is not none {
     fail calls.invalid("This pack is void, so it has no refund.")
   }
 
-  closed = @closing else fail calls.invalid("This pack is still open, so no refund is owed yet.")
+  closed = @payout else fail calls.invalid("This pack is still open, so no refund is owed yet.")
   if not closed.is_tracked {
     fail calls.invalid("This pack was closed before payments were tracked, so it takes none.")
   }
@@ -198,11 +202,9 @@ pub fn Pack.close(edit self, at: Moment, is_disabled: Bool, enabled_at: Moment?)
     })
 
   claim pack_rules.is_part_of(:trainer, old self, self)
-  claim if succeeds {
-    @closing is not none and pack_rules.is_open_or_refunded(self)
-  }
+  claim if succeeds { @payout is not none and pack_rules.is_open_or_refunded(self) }
 
-  claim identical(self, Pack { ..old self, closing: @closing })
+  claim identical(self, Pack { ..old self, payout: @payout })
 
   @check_open()
   if @sessions.any(it => it.status == :questioned) {
@@ -219,7 +221,7 @@ pub fn Pack.close(edit self, at: Moment, is_disabled: Bool, enabled_at: Moment?)
     )
   }
 
-  @closing = Closing { at, refund: @refund(), is_tracked: true }
+  @payout = Payout { at, refund: @refund(), is_tracked: true }
 }
 
 pub fn Pack.void(edit self, voiding: Voiding) {

@@ -24,7 +24,7 @@ test "closing fixes the refund, and happens once" {
   at = Moment.epoch() + 72h
   expect pack.close(at - 1ms, false, none) fails _
   pack.close(at, false, none)
-  expect pack.closing == Closing { at, refund: 150, is_tracked: true }
+  expect pack.payout == Payout { at, refund: 150, is_tracked: true }
   expect pack.close(at, false, none) fails _
 }
 

@@ -6,6 +6,7 @@ import smtp
 import server/backend { Tx }
 import server/jobs
 import server/mail
+import server/store
 import ../share/money { Amount }
 import ./access { Opened }
 import ./mail_settings
@@ -13,17 +14,26 @@ import ./pack { Pack }
 import ./roles { Role }
 import ./state { database }
 
-pub table News | to: Role | subject: Str {
-  recorded     | :client  | "You have a session to confirm"
-  answered     | :client  | "Your trainer has answered your question"
-  closed       | :client  | "Your pack has been closed"
-  voided       | :client  | "Your pack has been voided"
-  paid         | :client  | "You have a refund payment to confirm"
-  unpaid       | :client  | "A refund payment has been removed"
-  drawn        | :client  | "Money that you were owed has gone toward a new pack"
-  questioned   | :trainer | "A client has a question about a session"
-  disputed     | :trainer | "A client has a question about a payment"
-  stopping     | :trainer | "A client has asked to stop"
+pub table News       | to: Role | subject: Str {
+  session_recorded   | :client  | "You have a session to confirm"
+  answered           | :client  | "Your trainer has answered your question"
+  closed             | :client  | "Your pack has been closed"
+  voided             | :client  | "Your pack has been voided"
+  payment_recorded   | :client  | "You have a refund payment to confirm"
+  payment_removed    | :client  | "A refund payment has been removed"
+  drawn              | :client  | "Money that you were owed has gone toward a new pack"
+  session_questioned | :trainer | "A client has a question about a session"
+  payment_questioned | :trainer | "A client has a question about a payment"
+  stopping           | :trainer | "A client has asked to stop"
+}
+
+// Packs save some news, under the names that it first had.
+pub News is store.Row {
+  session_recorded as "recorded"
+  payment_recorded as "paid"
+  payment_removed as "unpaid"
+  session_questioned as "questioned"
+  payment_questioned as "disputed"
 }
 
 // A mail that the trainers were sent about a pack.
@@ -34,7 +44,7 @@ const max_daily_alerts = 10
 
 // Questions share one limit, whatever they're about.
 fn News.counts_as(self) -> News {
-  if self is :disputed { :questioned } else { self }
+  if self is :payment_questioned { :session_questioned } else { self }
 }
 
 data Letter { member_id: Text, pack_id: Text, subject: Text }

@@ -2,12 +2,12 @@
 // methods, so that a mistake in one of those isn't in its rule too.
 import ../share/money { Currency }
 import ../share/refund
-import ./closing { Closing }
+import ./payout { Payout }
 import ./pack { Pack, Purchase, Voiding }
 import ./roles { Role }
 import ./entry { Entry, Status }
 
-pub fn is_open(pack: Pack) -> Bool { pack.closing is none and pack.voiding is none }
+pub fn is_open(pack: Pack) -> Bool { pack.payout is none and pack.voiding is none }
 
 pub fn is_untouched(pack: Pack) -> Bool {
   pack.sessions.is_empty() and not pack.is_stop_requested and is_open(pack)
@@ -20,17 +20,17 @@ pub fn draws_fit(purchase: Purchase) -> Bool {
 pub fn is_fair_if_void(pack: Pack, at: Moment, currency: Currency) -> Bool {
   voiding = pack.voiding else return true
   voiding == Voiding { at, currency }
-    and pack.closing is none
+    and pack.payout is none
     and pack.sessions.all(it => it.status == :removed)
 }
 
 pub fn is_open_or_unquestioned(pack: Pack) -> Bool {
-  pack.closing is none or pack.sessions.all(it => it.status != :questioned)
+  pack.payout is none or pack.sessions.all(it => it.status != :questioned)
 }
 
 // The hours are written out, so that they don't follow the code's.
 pub fn is_open_or_checked(pack: Pack, enabled_at: Moment?, at: Moment) -> Bool {
-  pack.closing is none or pack.sessions.all(it => {
+  pack.payout is none or pack.sessions.all(it => {
     it.status != :unconfirmed
       or (is_72_hours_past(it.recorded_at, at) and is_72_hours_past(enabled_at, at))
   })
@@ -43,17 +43,16 @@ fn is_72_hours_past(start: Moment?, at: Moment) -> Bool {
 // Whether a change may be made while the pack's client can't sign in.
 pub fn spares_disabled(was: Pack, now: Pack) -> Bool {
   now.sessions.size == was.sessions.size
-    and (was.closing is not none
-      or now.closing is none
+    and (was.payout is not none
+      or now.payout is none
       or now.sessions.all(it => it.status != :unconfirmed))
 }
 
 pub fn is_open_or_refunded(pack: Pack) -> Bool {
-  closing = pack.closing else return true
+  payout = pack.payout else return true
   used = pack.sessions.count(it => it.status != :removed)
   due = refund.due(pack.purchase.prices, pack.purchase.paid, used)
-  closing
-    == Closing { at: closing.at, refund: due, is_tracked: true, payments: [], transfers: Map() }
+  payout == Payout { at: payout.at, refund: due, is_tracked: true, payments: [], transfers: Map() }
 }
 
 // Sessions and messages are only ever added at the end.
@@ -90,7 +89,7 @@ pub fn continues(was: Entry, now: Entry) -> Bool {
 pub fn is_part_of(side: Role, was: Pack, now: Pack) -> Bool {
   leaves_the_rest = match side {
     :client => now.sessions.size == was.sessions.size
-      and (now.closing is none) == (was.closing is none)
+      and (now.payout is none) == (was.payout is none)
       and now.voiding == was.voiding
     :trainer => now.is_stop_requested == was.is_stop_requested
   }

@@ -10,7 +10,7 @@ import ../share/refund
 import ../share/typed { Typed }
 import ./access { Opened }
 import ./account
-import ./closing { Closing }
+import ./payout { Payout }
 import ./pack { Pack, Purchase }
 import ./roles { Role }
 import ./state { State }
@@ -74,7 +74,7 @@ spec fn Summary.is_true_of(self, pack: Pack) -> Bool {
     and @used == pack.sessions.count(it => it.status != :removed)
     and @questioned == pack.sessions.count(it => it.status == :questioned)
     and @unconfirmed == pack.sessions.count(it => it.status == :unconfirmed)
-    and @is_true_of_refund(pack.closing)
+    and @is_true_of_refund(pack.payout)
     and pack.has_turn(@turn)
     and @voided_at == pack.voiding?.at
     and (@stage == :void) == (pack.voiding is not none)
@@ -82,13 +82,13 @@ spec fn Summary.is_true_of(self, pack: Pack) -> Bool {
       @left == 0 and @refund == 0
     } else {
       @left == size - @used
-        and (@stage == :closed) == (pack.closing is not none)
-        and @refund == (pack.closing?.refund else refund.due(prices, paid, @used))
+        and (@stage == :closed) == (pack.payout is not none)
+        and @refund == (pack.payout?.refund else refund.due(prices, paid, @used))
     }
 }
 
-spec fn Summary.is_true_of_refund(self, closing: Closing?) -> Bool {
-  closed = closing else return @owed == 0 and @settlement is none
+spec fn Summary.is_true_of_refund(self, payout: Payout?) -> Bool {
+  closed = payout else return @owed == 0 and @settlement is none
   closed.leaves_owed(@owed)
     and @unconfirmed_payments == closed.payments.count(it => it.entry.status == :unconfirmed)
     and @questioned_payments == closed.payments.count(it => it.entry.status == :questioned)
@@ -151,7 +151,7 @@ export query detail(user: User, db: State, id: Text) -> Detail {
     prices: opened.pack.purchase.prices,
     is_stop_requested: opened.pack.is_stop_requested,
     stop_changes: opened.pack.stop_changes,
-    closed_at: opened.pack.closing?.at,
+    closed_at: opened.pack.payout?.at,
   }
 }
 
@@ -200,11 +200,11 @@ pub fn summarize(db: State, opened: Opened) -> Summary {
     wait_ends: pack.wait_ends(db.enabled_at.get(client_id)),
     paid: pack.purchase.paid,
     refund: pack.refund(),
-    settlement: pack.closing.map(settlement_of),
-    owed: pack.closing?.owed() else 0,
-    movements: pack.closing?.movements() else 0,
-    unconfirmed_payments: pack.closing?.unconfirmed() else 0,
-    questioned_payments: pack.closing?.questioned() else 0,
+    settlement: pack.payout.map(settlement_of),
+    owed: pack.payout?.owed() else 0,
+    movements: pack.payout?.movements() else 0,
+    unconfirmed_payments: pack.payout?.unconfirmed() else 0,
+    questioned_payments: pack.payout?.questioned() else 0,
     currency: pack.voiding?.currency else db.currency,
     voided_at: pack.voiding?.at,
   }
@@ -212,14 +212,14 @@ pub fn summarize(db: State, opened: Opened) -> Summary {
 
 fn stage_of(pack: Pack) -> Stage {
   if pack.voiding is not none { return :void }
-  if pack.closing is not none { return :closed }
+  if pack.payout is not none { return :closed }
   if pack.questioned() > 0 { return :questioned }
   if pack.is_stop_requested { return :stopping }
   if pack.left() == 0 { return :used_up }
   if pack.left() <= few_sessions and pack.used() > 0 { :running_low } else { :active }
 }
 
-fn settlement_of(closed: Closing) -> Settlement {
+fn settlement_of(closed: Payout) -> Settlement {
   if not closed.is_tracked { return :untracked }
   if closed.questioned() > 0 { return :questioned }
   if closed.owed() > 0 { :owed } else { :settled }

@@ -4,7 +4,7 @@ import time
 import server/backend { Tx, User }
 import ../share/money { Portion }
 import ./access { Opened }
-import ./closing { Closing, Payment }
+import ./payout { Payout, Payment }
 import ./dates
 import ./entry { Decision, Entry, MessageText, Note }
 import ./pack { Pack }
@@ -19,10 +19,10 @@ export query list(user: User, db: State, pack_id: Text) -> List<ShownPayment> {
   // No payment is left out, since a client couldn't then question it.
   claim succeeds == access.may_see(db, user, pack_id)
   claim if succeeds {
-    db.pack(pack_id) is some(pack) and shows_each(result, pack_id, pack.closing?.payments else [])
+    db.pack(pack_id) is some(pack) and shows_each(result, pack_id, pack.payout?.payments else [])
   }
 
-  latest_first(pack_id, access.to_read(db, user, pack_id).pack.closing?.payments else [])
+  latest_first(pack_id, access.to_read(db, user, pack_id).pack.payout?.payments else [])
 }
 
 spec fn shows_each(listed: [ShownPayment], pack_id: Str, recorded: [Payment]) -> Bool {
@@ -56,20 +56,20 @@ export mutation record(
 ) {
   claim if succeeds { access.is_fair_settling(old db, db, user, pack_id) }
   claim if succeeds {
-    (old db).pack(pack_id)?.closing is some(was)
-      and db.pack(pack_id)?.closing is some(now)
+    (old db).pack(pack_id)?.payout is some(was)
+      and db.pack(pack_id)?.payout is some(now)
       and movements.value == was.movements()
       and now.payments
         == was.payments + [Payment { amount, entry: Entry { day, note, recorded_at: old tx.now } }]
   }
 
   opened = access.as_side(db, user, pack_id, :trainer)
-  var closed = opened.pack.tracked_closing()
-  movements.check_unchanged(closed.movements(), message: closing.just_moved)
+  var closed = opened.pack.tracked_payout()
+  movements.check_unchanged(closed.movements(), message: payout.just_moved)
   dates.check_not_future(day, tx.now, "day")
   opened.pack.check_bought_by(day)
   closed.pay(Payment { amount, entry: Entry { day, note, recorded_at: tx.now } })
-  save(edit db, edit tx, opened, closed, :paid)
+  save(edit db, edit tx, opened, closed, :payment_recorded)
 }
 
 export mutation confirm(user: User, edit db: State, edit tx: Tx, seen: Seen<ShownPayment>) {
@@ -98,7 +98,7 @@ export mutation question(
 spec fn may_question(db: State, user: User, seen: Seen<ShownPayment>, text: MessageText?) -> Bool {
   ShownEntry { pack_id, position, .. } = seen.value.entry
   pack = db.pack(pack_id) else return false
-  closed = pack.closing else return false
+  closed = pack.payout else return false
   saved = closed.payments.get(position) else return false
   db.packs.row(pack_id)?.owner == user.id
     and pack.voiding is none
@@ -137,8 +137,8 @@ spec fn is_decided(
   at: Moment,
 ) -> Bool {
   ShownEntry { pack_id, position, .. } = picked.entry
-  before.pack(pack_id)?.closing is some(was)
-    and after.pack(pack_id)?.closing is some(now)
+  before.pack(pack_id)?.payout is some(was)
+    and after.pack(pack_id)?.payout is some(now)
     and now.follows(was, position, decision, at)
     and after.packs.differs_only_at(before.packs, pack_id)
 }
@@ -152,33 +152,30 @@ fn decide(edit db: State, edit tx: Tx, user: User, seen: Seen<ShownPayment>, dec
 
   ShownEntry { pack_id, position, .. } = seen.value.entry
   opened = access.as_side(db, user, pack_id, decision.side())
-  var closed = opened.pack.tracked_closing()
+  var closed = opened.pack.tracked_payout()
   saved = closed.payments.get(position) else fail calls.not_found()
   seen.check_unchanged(shown(pack_id, position, saved))
   closed.decide(position, decision, tx.now)
   save(edit db, edit tx, opened, closed, news_of(decision))
 }
 
-fn save(edit db: State, edit tx: Tx, take opened: Opened, closed: Closing, news: News?) {
+fn save(edit db: State, edit tx: Tx, take opened: Opened, closed: Payout, news: News?) {
   claim identical(db, State { ..old db, packs: db.packs })
   claim db.packs.differs_only_at(old db.packs, old opened.id)
   claim db.packs.row(old opened.id)?.owner == old opened.client_id
-  claim db.pack(old opened.id) is some(now) and identical(now, Pack {
-    ..old opened.pack,
-    closing: closed,
-    recent_alerts: now.recent_alerts,
-  })
+  claim db.pack(old opened.id) is some(now)
+    and identical(now, Pack { ..old opened.pack, payout: closed, recent_alerts: now.recent_alerts })
 
-  opened.pack.closing = closed
+  opened.pack.payout = closed
   if news is some(it) { pack_mail.tell(edit tx, it, edit opened) }
   opened.save(edit db)
 }
 
 table news_of(decision: Decision) -> News? {
   :confirm     => none
-  :question(_) => :disputed
+  :question(_) => :payment_questioned
   :answer(_)   => :answered
-  :remove      => :unpaid
+  :remove      => :payment_removed
 }
 
 fn shown(pack_id: Str, position: Int, saved: Payment) -> ShownPayment {

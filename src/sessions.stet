@@ -116,7 +116,7 @@ pub fn add(
   )
   dates.check_not_future(day, tx.now, "day")
   opened.pack.record(day, note, tx.now, moved_from)
-  pack_mail.tell(edit tx, :recorded, edit opened)
+  pack_mail.tell(edit tx, :session_recorded, edit opened)
 }
 
 export mutation confirm(user: User, edit db: State, edit tx: Tx, seen: Seen<ShownEntry>) {
@@ -148,7 +148,7 @@ spec fn may_question(db: State, user: User, seen: Seen<ShownEntry>, text: Messag
   pack = db.pack(pack_id) else return false
   saved = pack.sessions.get(position) else return false
   db.packs.row(pack_id)?.owner == user.id
-    and pack.closing is none
+    and pack.payout is none
     and pack.voiding is none
     and saved.status != :removed
     and (text is none or saved.messages.count(it => it.author == :client) < 20)
@@ -211,7 +211,7 @@ fn decide(edit db: State, edit tx: Tx, user: User, seen: Seen<ShownEntry>, decis
 }
 
 table news_of(decision: Decision) -> pack_mail.News? {
-  :question(_) => :questioned
+  :question(_) => :session_questioned
   :answer(_)   => :answered
   else         => none
 }

@@ -7,8 +7,8 @@ import server/saved_state
 import server/store
 import ../share/money { Currency }
 import ../share/price_list { PriceList }
-import ./closing { Closing, Transfer }
-import ./closing_rules
+import ./payout { Payout, Transfer }
+import ./payout_rules
 import ./entry { Entry, Place }
 import ./pack { Pack }
 import ./pack_rules
@@ -277,21 +277,21 @@ pub State is saved_state.Stored {
     kept_closed = tx.keeps_rule(
       "a void pack never changes, and a closed one only in where its tracked refund has gone",
       all_edits(before, after, (was, now) => {
-        pack_rules.is_open(inside(was)) or closing_rules.only_settles(inside(was), inside(now))
+        pack_rules.is_open(inside(was)) or payout_rules.only_settles(inside(was), inside(now))
       }),
     )
     proved require kept_closed
 
     kept_payments = tx.keeps_rule(
       "nobody rewrites a payment, or what was said about it",
-      all_closed_edits(before, after, (_, was, now) => closing_rules.keeps_payments(was, now)),
+      all_closed_edits(before, after, (_, was, now) => payout_rules.keeps_payments(was, now)),
     )
     proved require kept_payments
 
     kept_payment_sides = tx.keeps_rule(
       "only its client confirms or questions a payment, and only a trainer records or removes one",
       all_closed_edits(before, after, (owner, was, now) => {
-        closing_rules.is_part_of(if owner == user_id { :client } else { :trainer }, was, now)
+        payout_rules.is_part_of(if owner == user_id { :client } else { :trainer }, was, now)
       }),
     )
     proved require kept_payment_sides
@@ -318,7 +318,7 @@ pub State is saved_state.Stored {
     kept_transfers = tx.keeps_rule(
       "a transfer is only made by selling a pack, and only struck out by voiding that",
       packs.all_changes(before.packs, (id, was, now) => {
-        (some(earlier), some(later)) = (closing_in(was), closing_in(now)) else return true
+        (some(earlier), some(later)) = (payout_in(was), payout_in(now)) else return true
         earlier.transfers.all((to, _) => later.transfers.has(to))
           and later.transfers.all((to, it) => {
             earlier.transfers.get(to) == it
@@ -364,7 +364,7 @@ fn State.are_linked(self, source_id: Str, pack_id: Str) -> Bool {
   pack = inside(row)
   amount = pack.purchase.draws.get(source_id) else return false
   source.owner == row.owner
-    and inside(source).closing?.transfers.get(pack_id)
+    and inside(source).payout?.transfers.get(pack_id)
       == Transfer { amount, is_void: pack.voiding is not none }
 }
 
@@ -414,15 +414,15 @@ fn all_open_edits(before: State, after: State, rule: fn(PackRow) -> Bool) -> Boo
   all_edits(before, after, (was, now) => not pack_rules.is_open(inside(was)) or rule(now))
 }
 
-// Tests each edited pack that was closed, by its client's id and its closing before and after.
-fn all_closed_edits(before: State, after: State, rule: fn(Str, Closing, Closing) -> Bool) -> Bool {
-  all_edits(before, after, (was, now) => match (inside(was).closing, inside(now).closing) {
+// Tests each edited pack that was closed, by its client's id and its payout before and after.
+fn all_closed_edits(before: State, after: State, rule: fn(Str, Payout, Payout) -> Bool) -> Bool {
+  all_edits(before, after, (was, now) => match (inside(was).payout, inside(now).payout) {
     (some(earlier), some(later)) => rule(was.owner, earlier, later)
     else => true
   })
 }
 
-fn closing_in(row: PackRow?) -> Closing? { inside(try row).closing }
+fn payout_in(row: PackRow?) -> Payout? { inside(try row).payout }
 
 // This is only for rules and claims. Everything else goes through access.stet.
 fn inside(row: PackRow) -> Pack {

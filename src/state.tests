@@ -2,7 +2,7 @@
 // would notice if a rule were weakened or removed.
 import ../share/money { Amount, Money, Portion }
 import ../share/sample_prices { day, offer, usual_prices }
-import ./closing { Closing, Payment, Transfer }
+import ./payout { Payout, Payment, Transfer }
 import ./entry { Message, Status }
 import ./pack { Purchase, Voiding }
 import ./testing/saved_packs { five_pack }
@@ -33,7 +33,7 @@ fn may_change(user_id: Str, was: Pack, now: Pack) -> Bool {
 }
 
 fn closed(pack: Pack, refund: Money, is_tracked: Bool = true) -> Pack {
-  Pack { ..pack, closing: Closing { at: Moment.epoch(), refund, is_tracked } }
+  Pack { ..pack, payout: Payout { at: Moment.epoch(), refund, is_tracked } }
 }
 
 fn voided(pack: Pack, at: Moment = Moment.epoch(), currency: Currency = :usd) -> Pack {
@@ -303,7 +303,7 @@ fn repaid(statuses: [Status], amount: Portion = 100, note: Str = "") -> Pack {
 
   Pack {
     ..five_pack([:confirmed]),
-    closing: Closing { at: Moment.epoch(), refund: 210, is_tracked: true, payments },
+    payout: Payout { at: Moment.epoch(), refund: 210, is_tracked: true, payments },
   }
 }
 
@@ -316,7 +316,7 @@ test "a closed pack's sessions and refund never change, and an old one isn't mad
     closed(pack, 209.99),
     closed(pack, 210, is_tracked: false),
     Pack { ..closed(pack, 210), is_stop_requested: true },
-    Pack { ..pack, closing: Closing { at: Moment.epoch() + 1s, refund: 210, is_tracked: true } },
+    Pack { ..pack, payout: Payout { at: Moment.epoch() + 1s, refund: 210, is_tracked: true } },
   ] {
     expect not may_change(user_id, closed(pack, 210), now)
   }
@@ -348,7 +348,7 @@ fn drawn_on(transfer: Transfer) -> Pack {
   transfers = Map<Text, Transfer>.of_pairs([("2", transfer)])
   Pack {
     ..five_pack([:confirmed]),
-    closing: Closing { at: Moment.epoch(), refund: 210, is_tracked: true, transfers },
+    payout: Payout { at: Moment.epoch(), refund: 210, is_tracked: true, transfers },
   }
 }
 

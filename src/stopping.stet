@@ -31,7 +31,7 @@ export mutation set_requested(
 export mutation close(user: User, edit db: State, edit tx: Tx, seen: Seen<Summary>) {
   claim if succeeds { access.is_fair_edit(old db, db, user, seen.value.id, old tx) }
 
-  claim if succeeds { db.pack(seen.value.id)?.closing?.refund == seen.value.refund }
+  claim if succeeds { db.pack(seen.value.id)?.payout?.refund == seen.value.refund }
 
   // She knew how many sessions the client gives up, and whether they had asked to.
   claim if succeeds {

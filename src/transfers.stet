@@ -5,7 +5,7 @@ import server/backend { User }
 import ../share/money { Amount, Portion }
 import ../share/price_list { PackSize }
 import ./access { Opened }
-import ./closing { Transfer }
+import ./payout { Transfer }
 import ./pack { Pack }
 import ./state { PackRow, State }
 
@@ -24,7 +24,7 @@ pub data Links { drawn: List<Link>, sent: List<Link> }
 export query links(user: User, db: State, pack_id: Text) -> Links {
   pack = access.to_read(db, user, pack_id).pack
   is_void = pack.voiding is not none
-  transfers = pack.closing?.transfers else Map()
+  transfers = pack.payout?.transfers else Map()
   Links {
     drawn: pack.purchase.draws.map((id, amount) => link(db, user, id, Transfer {
       amount,
@@ -58,9 +58,9 @@ pub fn plan(
 
   if amount == 0 { return Map() }
   packs = access.packs_of(db, user, client_id)
-  known = Int.of(packs.sum(it => i128(it.pack.closing?.movements() else 0)))
-  movements.check_unchanged(known else panic("they all fit in memory"), message: closing.just_moved)
-  draw_in_turn(packs.sorted_by(it => it.pack.closing?.at else Moment.epoch()), amount)
+  known = Int.of(packs.sum(it => i128(it.pack.payout?.movements() else 0)))
+  movements.check_unchanged(known else panic("they all fit in memory"), message: payout.just_moved)
+  draw_in_turn(packs.sorted_by(it => it.pack.payout?.at else Moment.epoch()), amount)
 }
 
 pub spec fn cents(draws: Map<Text, Portion>) -> Int { draws.values().sum(it => it.units) }
@@ -77,7 +77,7 @@ fn draw_in_turn(packs: [Opened], amount: Amount) -> Map<Text, Portion> {
     invariant cents(draws) + left.units == amount.units
     invariant every i in at..packs.size { not draws.has(packs[i].id) }
 
-    owed = opened.pack.closing?.owed() else continue
+    owed = opened.pack.payout?.owed() else continue
     part = Portion.of(min(left, owed)) else continue
     draws[opened.id] = part
     left -= part
@@ -149,9 +149,9 @@ fn save_one(
 
   var source = access.as_side(db, user, source_id, :trainer)
   if source.client_id != client_id { panic("a pack only draws on its own client's refunds") }
-  var closed = source.pack.tracked_closing()
+  var closed = source.pack.tracked_payout()
   closed.set_transfer(pack_id, transfer)
-  source.pack.closing = closed
+  source.pack.payout = closed
   source.save(edit db)
 }
 
@@ -164,11 +164,11 @@ spec fn has_transfer(
   transfer: Transfer,
 ) -> Bool {
   (some(was), some(now)) = (state.pack_in(old_row), state.pack_in(new_row)) else return false
-  (some(earlier), some(later)) = (was.closing, now.closing) else return false
+  (some(earlier), some(later)) = (was.payout, now.payout) else return false
   old_row?.owner == client_id
     and new_row?.owner == client_id
     and was.voiding is none
     and earlier.is_tracked
-    and identical(now, Pack { ..was, closing: now.closing })
+    and identical(now, Pack { ..was, payout: now.payout })
     and later.has_set(earlier, pack_id, transfer)
 }
