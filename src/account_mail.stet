@@ -29,7 +29,7 @@ fn send_code(mailer: Mailer, address: smtp.Address, code: Str) {
     sender: smtp.Mailbox { name: "", address: mailer.sender },
     to: [smtp.Mailbox { name: "", address }],
     subject: "Your code to join",
-    text: "{code}\n\nEnter that code within an hour. {closing}",
+    text: "{code}\n\nEnter that code within an hour. {last_line}",
   }
 
   with mail.Transport = mailer.relay { jobs.require_sent(mail.try_send("", message)) }
@@ -57,7 +57,7 @@ pub fn send_links<D: members.Database>(database: D) {
 // A browser doesn't send what follows the # to any server, so the code stays out of access logs.
 fn link_text(site_url: Href, code: Str, limit: Str) -> Text {
   link: Href = "{site_url}/reset#{code}"
-  "{link}\n\nTo choose a password, open that link within {limit}. {closing}"
+  "{link}\n\nTo choose a password, open that link within {limit}. {last_line}"
 }
 
-const closing = "If you didn't expect this email, ignore it.\n"
+const last_line = "If you didn't expect this email, ignore it.\n"

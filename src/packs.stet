@@ -1,6 +1,7 @@
 // Packs as the page shows them.
 import calls
 import fields
+import json { Json }
 import time
 import server/backend { Staff, User }
 import ../share/cover { SessionCount }
@@ -43,7 +44,7 @@ pub data Summary {
   refund: Money,
   settlement: Settlement?,  // none unless it's closed
   owed: Money,
-  movements: Int,
+  payout_changes: Int,  // how often money has gone out of its refund, or come back
   unconfirmed_payments: Int,
   questioned_payments: Int,
   currency: Currency,
@@ -51,6 +52,9 @@ pub data Summary {
 }
 
 pub Summary is fields.Fields
+
+// The field is sent under the name that it first had.
+pub Summary is Json { payout_changes as "movements" }
 
 pub data Detail {
   summary: Summary,
@@ -202,7 +206,7 @@ pub fn summarize(db: State, opened: Opened) -> Summary {
     refund: pack.refund(),
     settlement: pack.payout.map(settlement_of),
     owed: pack.payout?.owed() else 0,
-    movements: pack.payout?.movements() else 0,
+    payout_changes: pack.payout?.changes() else 0,
     unconfirmed_payments: pack.payout?.unconfirmed() else 0,
     questioned_payments: pack.payout?.questioned() else 0,
     currency: pack.voiding?.currency else db.currency,

@@ -43,7 +43,8 @@ fn latest_first(pack_id: Str, recorded: [Payment]) -> List<ShownPayment> {
   payments.sorted_by(it => it.entry.day).reversed()
 }
 
-// `movements` is how many the trainer knew of, so that she can't pay twice from two screens.
+// `movements` is the request's name for the `payout_changes` that the trainer knew of. It keeps her
+// from paying twice from two screens.
 export mutation record(
   user: User,
   edit db: State,
@@ -58,14 +59,14 @@ export mutation record(
   claim if succeeds {
     (old db).pack(pack_id)?.payout is some(was)
       and db.pack(pack_id)?.payout is some(now)
-      and movements.value == was.movements()
+      and movements.value == was.changes()
       and now.payments
         == was.payments + [Payment { amount, entry: Entry { day, note, recorded_at: old tx.now } }]
   }
 
   opened = access.as_side(db, user, pack_id, :trainer)
   var closed = opened.pack.tracked_payout()
-  movements.check_unchanged(closed.movements(), message: payout.just_moved)
+  movements.check_unchanged(closed.changes(), message: payout.just_changed)
   dates.check_not_future(day, tx.now, "day")
   opened.pack.check_bought_by(day)
   closed.pay(Payment { amount, entry: Entry { day, note, recorded_at: tx.now } })

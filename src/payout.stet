@@ -25,13 +25,14 @@ fn cents_out(payments: [Payment], transfers: Map<Text, Transfer>) -> i128 {
     + transfers.values().sum(it => if it.is_void { 0 } else { i128(it.amount.units) })
 }
 
-pub const just_moved = "What's owed has just changed. Check it and try again."
+pub const just_changed = "What's owed has just changed. Check it and try again."
 
 // The claims add these up for themselves, so that they don't rely on `cents_out`.
 pub spec fn Payout.leaves_owed(self, owed: Money) -> Bool {
   paid = @payments.sum(it => if it.entry.status != :removed { it.amount.units } else { 0 })
-  moved = @transfers.values().sum(it => if not it.is_void { it.amount.units } else { 0 })
-  owed >= 0 and if @is_tracked { @refund.units == paid + moved + owed.units } else { owed == 0 }
+  transferred = @transfers.values().sum(it => if not it.is_void { it.amount.units } else { 0 })
+  owed >= 0
+    and if @is_tracked { @refund.units == paid + transferred + owed.units } else { owed == 0 }
 }
 
 pub fn Payout.owed(self) -> Money {
@@ -44,7 +45,7 @@ pub fn Payout.questioned(self) -> Int { @payments.count(it => it.entry.status ==
 pub fn Payout.unconfirmed(self) -> Int { @payments.count(it => it.entry.status == :unconfirmed) }
 
 // How often money has gone out or come back. Unlike what's owed, it never returns to an old value.
-pub fn Payout.movements(self) -> Int {
+pub fn Payout.changes(self) -> Int {
   came_back =
     @payments.count(it => it.entry.status == :removed) + @transfers.count((_, it) => it.is_void)
   @payments.size + @transfers.size + came_back

@@ -9,10 +9,10 @@ import ./testing/actions { drawing, paying, voiding }
 import ./testing/gym { Gym, close_after, last_payment, open_newer_gym }
 import ./testing/sending { Request }
 
-type Move = sell | close | void | pay | confirm | question | answer | remove | restart
+type Deed = sell | close | void | pay | confirm | question | answer | remove | restart
 
-// `pick` chooses among the packs that the move suits.
-data Turn { move: Move, pick: u8, size: u8 }
+// `pick` chooses among the packs that the deed suits.
+data Turn { deed: Deed, pick: u8, size: u8 }
 
 type Paid = counted | awaiting(Role) | struck
 data PaperPayment { dollars: Int, state: Paid = :counted }
@@ -29,15 +29,15 @@ type Books { packs: List<PaperPack>, closed_order: List<Int> = [] }
 
 fn Books.owed(self, at: Int) -> Int {
   paid = @packs[at].payments.filter(it => it.state != :struck).sum(it => it.dollars)
-  moved = @packs
+  transferred = @packs
     .filter(it => not it.is_void)
     .sum(pack => { pack.draws.filter(it => it.0 == at).sum(it => it.1) })
 
-  (@packs[at].refund else 0) - paid - moved
+  (@packs[at].refund else 0) - paid - transferred
 }
 
-fn PaperPack.suits(self, move: Move) -> Bool {
-  match move {
+fn PaperPack.suits(self, deed: Deed) -> Bool {
+  match deed {
     :sell | :restart => true
     :close | :void => @refund is none and not @is_void
     :pay => @refund is not none
@@ -70,14 +70,14 @@ fn Books.sell(edit self, wanted: Int) {
 fn Books.play(edit self, turn: Turn) {
   var suited = List<Int>()
   for at, pack in @packs {
-    if pack.suits(turn.move) { suited.push(at) }
+    if pack.suits(turn.deed) { suited.push(at) }
   }
 
   if suited.is_empty() { return }
   at = suited[Int(turn.pick) % suited.size]
   gym = copy @packs[at].gym
   amount = [0, 30, 100, 120, 300, 480, 481][Int(turn.size) % 7]
-  match turn.move {
+  match turn.deed {
     :sell => @sell(amount)
     :close => {
       sessions = Int(turn.size) % 4
@@ -98,7 +98,7 @@ fn Books.play(edit self, turn: Turn) {
     }
     :confirm | :question | :answer | :remove => {
       seen = last_payment(gym)
-      (sender, call, state) = match turn.move {
+      (sender, call, state) = match turn.deed {
         :confirm => (gym.client, Server.payments.confirm(seen), Paid.counted)
         :question => (gym.client, Server.payments.question(seen, none), Paid.awaiting(:trainer))
         :answer => (gym.trainer, Server.payments.answer(seen, "It's sent."), Paid.awaiting(:client))

@@ -25,8 +25,8 @@ pub data Sale {
   from_refunds: Amount = 0,
 }
 
-// `offers` is what the trainer was shown for that day, and `movements` is for `transfers.plan`.
-// This returns the new pack's id.
+// `offers` is what the trainer was shown for that day, and `movements` is the request's name for
+// the `payout_changes` that `transfers.plan` takes. This returns the new pack's id.
 export mutation sell(
   user: User,
   edit db: State,

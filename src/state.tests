@@ -189,12 +189,12 @@ test "each side changes only its own part" {
 }
 
 test "a pack is closed with no question open and the right refund, and is never reopened" {
-  (settled, disputed) = (five_pack([:confirmed]), five_pack([:questioned]))
-  expect may_change("tess", settled, closed(settled, 210))
+  (confirmed, disputed) = (five_pack([:confirmed]), five_pack([:questioned]))
+  expect may_change("tess", confirmed, closed(confirmed, 210))
   expect not may_change("tess", disputed, closed(disputed, 210))
-  expect not may_change("tess", settled, closed(settled, each(209.99, 210.01)))
-  expect not may_change("tess", settled, closed(settled, 210, is_tracked: false))
-  expect not may_change("tess", closed(settled, 210), settled)
+  expect not may_change("tess", confirmed, closed(confirmed, each(209.99, 210.01)))
+  expect not may_change("tess", confirmed, closed(confirmed, 210, is_tracked: false))
+  expect not may_change("tess", closed(confirmed, 210), confirmed)
 }
 
 test "a session is saved with the time that it was recorded, which never changes" {
@@ -361,24 +361,24 @@ fn drawing(amount: Portion, paid: Amount = 270) -> Pack {
 }
 
 test "a refund only goes toward a new pack of its client's, and both packs say so" {
-  (unpaid, drawn) = (repaid([]), drawn_on(Transfer { amount: 100 }))
+  (undrawn, drawn) = (repaid([]), drawn_on(Transfer { amount: 100 }))
   (source, owner, pack, is_fair) = each(
     (drawn, "ann", drawing(100), true),
     (drawn, "bo", drawing(100), false),
     (drawn, "ann", drawing(100, paid: 99.99), false),
     (drawn, "ann", drawing(101), false),
     (drawn, "ann", five_pack([]), false),
-    (unpaid, "ann", drawing(100), false),
+    (undrawn, "ann", drawing(100), false),
     (drawn_on(Transfer { amount: 100, is_void: true }), "ann", drawing(100), false),
   )
 
-  broken = broken_by("tess", unpaid, db => {
+  broken = broken_by("tess", undrawn, db => {
     db.packs.put("1", Private("ann", source))
     db.packs.put("2", Private(owner, pack))
   })
 
   expect (broken == "") == is_fair
-  expect not may_change(each("tess", "ann"), unpaid, drawn)
+  expect not may_change(each("tess", "ann"), undrawn, drawn)
 }
 
 test "a transfer is struck out when its pack is voided, and in no other way" {

@@ -45,21 +45,24 @@ fn link(db: State, user: User, pack_id: Text, transfer: Transfer) -> Link {
   }
 }
 
-// How much of `amount` comes from each of a client's packs. `movements` is how many the trainer
-// knew of on all of them, so that she can't draw twice from two screens.
+// How much of `amount` comes from each of a client's packs. `payout_changes` is how many the
+// trainer knew of on all of them, so that she can't draw twice from two screens.
 pub fn plan(
   db: State,
   user: User,
   client_id: Str,
-  movements: Seen<Int>,
+  payout_changes: Seen<Int>,
   amount: Amount,
 ) -> Map<Text, Portion> {
   claim if succeeds { cents(result) == amount.units }
 
   if amount == 0 { return Map() }
   packs = access.packs_of(db, user, client_id)
-  known = Int.of(packs.sum(it => i128(it.pack.payout?.movements() else 0)))
-  movements.check_unchanged(known else panic("they all fit in memory"), message: payout.just_moved)
+  known = Int.of(packs.sum(it => i128(it.pack.payout?.changes() else 0)))
+  payout_changes.check_unchanged(
+    known else panic("they all fit in memory"),
+    message: payout.just_changed,
+  )
   draw_in_turn(packs.sorted_by(it => it.pack.payout?.at else Moment.epoch()), amount)
 }
 

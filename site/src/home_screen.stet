@@ -59,14 +59,14 @@ view PaymentsToCheck(pack: Summary) {
   live loaded = Server.payments.list(pack.id)
 
   recorded = @loaded else return
-  unsettled = recorded.filter(payment => payment.entry.status is :unconfirmed | :questioned)
+  to_check = recorded.filter(payment => payment.entry.status is :unconfirmed | :questioned)
 
   <p class="muted which-pack">
     <a href="/packs/{pack.id}">{title_of(pack)}</a>
     " · {purchase_line(pack)}"
   </p>
   if pack.turn is not none { <p class="muted turn">{turn_line(pack)}</p> }
-  <PaymentList payments={unsettled} pack={pack}/>
+  <PaymentList payments={to_check} pack={pack}/>
 }
 
 view SessionsToCheck(pack: Summary) {
@@ -75,9 +75,9 @@ view SessionsToCheck(pack: Summary) {
 
   recorded = @loaded else return
   trails = @loaded_trails else return
-  unsettled = recorded.filter(session => session.status is :unconfirmed | :questioned)
+  to_check = recorded.filter(session => session.status is :unconfirmed | :questioned)
 
   <h3>"For you to check"</h3>
   if pack.turn is not none { <p class="muted turn">{turn_line(pack)}</p> }
-  <SessionList sessions={unsettled} trails={trails} pack={pack}/>
+  <SessionList sessions={to_check} trails={trails} pack={pack}/>
 }

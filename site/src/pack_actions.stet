@@ -112,7 +112,8 @@ pub view ClientActions(pack: Summary, is_stop_requested: Bool, stop_changes: Int
   }
 }
 
-pub view StoppingNotice(detail: Detail) {
+// Says that a pack is void or closed, or that its client has asked to stop.
+pub view EndingNotice(detail: Detail) {
   pack = detail.summary
 
   if pack.voided_at is some(at) {

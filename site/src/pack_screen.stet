@@ -6,9 +6,7 @@ import ../../src/sessions { ShownEntry }
 import ../../src/transfers
 import ./closing_wait { WaitNotice }
 import ./layout { Shell }
-import ./pack_actions {
-  ClientActions, PaymentButton, QuestionNotice, StoppingNotice, TrainerActions,
-}
+import ./pack_actions { ClientActions, EndingNotice, PaymentButton, QuestionNotice, TrainerActions }
 import ./pack_parts { StageBadge, Standing, is_open, purchase_line, title_of }
 import ./payout { Payout }
 import ./receipt { Receipt }
@@ -49,7 +47,7 @@ view PackScreen(id: Text) at "/packs/{id}" in Shell {
       <PaymentButton pack={@pack}/>
     }
   </header>
-  <StoppingNotice detail={@detail}/>
+  <EndingNotice detail={@detail}/>
   <QuestionNotice pack={@pack}/>
   if is_open(@pack) { <WaitNotice pack={@pack}/> }
   if @pack.stage is :void {

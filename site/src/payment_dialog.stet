@@ -8,7 +8,7 @@ import ./formats { cash }
 import ./layout { Field, FormDialog }
 
 pub view PaymentDialog(pack: Summary, on.close) {
-  live decision = calls.deciding_on(pack.movements)
+  live decision = calls.deciding_on(pack.payout_changes)
   live calendar = calendar_day()
   var opened_on = @calendar.today
 

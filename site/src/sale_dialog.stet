@@ -22,7 +22,7 @@ pub view SaleDialog(history: PriceHistory, theirs: List<Summary>, on.close, chil
   live offers = offers_on(history, @chosen_day)
   live decision = calls.deciding_on(@offers)
   live owed = theirs.sum(pack => pack.owed)
-  live movements = calls.deciding_on(theirs.sum(pack => pack.movements))
+  live payout_changes = calls.deciding_on(theirs.sum(pack => pack.payout_changes))
 
   // These follow the form's fields, to work out what to collect.
   var chosen_size = 0
@@ -40,7 +40,7 @@ pub view SaleDialog(history: PriceHistory, theirs: List<Summary>, on.close, chil
       from_refunds: from_refunds else 0,
     }
 
-    id = await Server.sales.sell(@decision.seen, @movements.seen, sale)
+    id = await Server.sales.sell(@decision.seen, @payout_changes.seen, sale)
     router.push("/packs/{id}")
   }
 

@@ -36,9 +36,10 @@ pub fn drawing(
   size: PackSize = 10,
   paid: Amount = 480,
 ) -> ExportCall<Text> {
-  movements = gym.trainer.send(Server.packs.of_client(gym.client_id)).packs.sum(it => it.movements)
+  payout_changes =
+    gym.trainer.send(Server.packs.of_client(gym.client_id)).packs.sum(it => it.payout_changes)
   sale = Sale { client_id: gym.client_id, day: day("2027-02-10"), size, paid, from_refunds }
-  Server.sales.sell(Seen.of(usual_offers()), Seen.of(movements), sale)
+  Server.sales.sell(Seen.of(usual_offers()), Seen.of(payout_changes), sale)
 }
 
 pub fn voiding(gym: Gym) -> ExportCall<()> { Server.sales.void(Seen.of(gym.summary())) }
@@ -67,5 +68,11 @@ pub fn paying(
   date: Str = "2027-03-01",
   note: Note = "",
 ) -> ExportCall<()> {
-  Server.payments.record(gym.pack_id, Seen.of(gym.summary().movements), amount, day(date), note)
+  Server.payments.record(
+    gym.pack_id,
+    Seen.of(gym.summary().payout_changes),
+    amount,
+    day(date),
+    note,
+  )
 }
