@@ -7,13 +7,14 @@ import ../share/price_list { PriceList }
 import ./payout_rules
 import ./pack { Pack }
 import ./pack_rules
+import ./price_lookup
 import ./roles { Role }
 import ./state { State }
 
 pub fn is_trainer(user: User) -> Bool { user.role >= Role.trainer.rank() }
 
 // Everyone who is signed in may see today's prices.
-pub fn current_prices(db: State, _user: User) -> PriceList? { db.price_history().last() }
+pub fn current_prices(db: State, _user: User) -> PriceList? { price_lookup.history(db).last() }
 
 // A pack that the user may see. `side` is their part in it, and a trainer who has a pack of her own
 // is only its client.

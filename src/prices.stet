@@ -7,6 +7,7 @@ import ../share/money { Currency }
 import ../share/price_list { Offer, PriceList, max_offers }
 import ./access
 import ./dates
+import ./price_lookup
 import ./price_rules { Numbered }
 import ./state { State }
 
@@ -22,7 +23,7 @@ export query current(user: User, db: State) -> CurrentPrices {
 
 export query history(_: Staff, db: State) -> PriceHistory {
   PriceHistory {
-    lists: db.price_history(),
+    lists: price_lookup.history(db),
     published: db.price_lists.size(),
     currency: db.currency,
   }
@@ -78,7 +79,7 @@ fn check_offers(by_size: [Offer]) {
 fn check_keeps_history(db: State, user: User, starts: time.Date, currency: Currency) {
   claim succeeds
     == (access.is_trainer(user)
-      and db.keeps_sold_prices(db.lists_in_use(), starts)
+      and db.keeps_sold_prices(price_lookup.lists_in_use(db), starts)
       and (currency == db.currency or db.has_only_void_packs()))
 
   // Anyone else would be checked against only their own packs.
@@ -91,7 +92,7 @@ fn check_keeps_history(db: State, user: User, starts: time.Date, currency: Curre
     fail calls.invalid("The currency can't change now that you've sold a pack.", field: "currency")
   }
 
-  last = last_in_the_way(db.lists_in_use(), starts, sale_days) else return
+  last = last_in_the_way(price_lookup.lists_in_use(db), starts, sale_days) else return
   shown = zone.format("%b %-d, %Y", last.start_of_day())
   fail calls.invalid(
     "These prices would be in force on {shown}, when a pack was bought. They can start after that day.",

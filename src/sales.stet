@@ -12,6 +12,7 @@ import ./pack { Pack, Purchase, Voiding }
 import ./pack_mail
 import ./pack_rules
 import ./packs { Summary }
+import ./price_lookup
 import ./price_rules
 import ./state { State }
 import ./transfers { Drawing }
@@ -54,7 +55,8 @@ export mutation sell(
   access.check_may_sell(db, user, client_id)
   if account.is_disabled(tx, client_id) { fail account.disabled("couldn't see a purchase") }
   dates.check_not_future(day, tx.now, "day")
-  prices = db.prices_on(day) else fail calls.invalid("You had no prices on that day.", field: "day")
+  prices = price_lookup.prices_on(db, day)
+    else fail calls.invalid("You had no prices on that day.", field: "day")
   offers.check_unchanged(
     prices.offers,
     message: "The prices have changed. Check them and try again.",
@@ -98,7 +100,11 @@ spec fn is_fair_sale(before: State, after: State, user: User, pack_id: Text, tx:
     and tx.members.get(client_id)?.disabled != true
     and pack_rules.is_untouched(pack)
     and pack_rules.draws_fit(pack.purchase)
-    and price_rules.is_in_force(before.lists_in_use(), pack.purchase.day, pack.purchase.prices)
+    and price_rules.is_in_force(
+      price_lookup.lists_in_use(before),
+      pack.purchase.day,
+      pack.purchase.prices,
+    )
 }
 
 export mutation void(user: User, edit db: State, edit tx: Tx, seen: Seen<Summary>) {

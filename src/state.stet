@@ -12,6 +12,7 @@ import ./payout_rules
 import ./entry { Entry, Place }
 import ./pack { Pack }
 import ./pack_rules
+import ./price_lookup
 import ./price_rules { Numbered }
 import ./roles { Role }
 
@@ -44,32 +45,6 @@ pub type State {
 }
 
 pub State is store.Tables
-
-// The lists that are shown, and at which a pack can be sold.
-pub fn State.lists_in_use(self) -> List<Numbered> {
-  @price_lists.all().to_list().filter(((number, _)) => number >= @retired_lists)
-}
-
-// Of two lists that start on one day, the newer comes last.
-pub fn State.price_history(self) -> List<PriceList> { @numbered_history().map(it => it.1) }
-
-fn State.numbered_history(self) -> List<Numbered> {
-  claim is_permutation(result, @lists_in_use())
-  claim every j in 0..result.size {
-    every i in 0..j { not price_rules.is_newer(result[i], result[j]) }
-  }
-
-  @lists_in_use().sorted_by(((number, prices)) => (prices.starts, number))
-}
-
-pub fn State.prices_on(self, day: time.Date) -> PriceList? {
-  spec published = @lists_in_use()
-  claim (result is none) == every (_, prices) in published { prices.starts > day }
-  claim if result is some(prices) { price_rules.is_in_force(published, day, prices) }
-
-  proof price_rules.sorting_finds_them(published, @numbered_history(), @price_history(), day)
-  price_list.in_force(@price_history(), day)
-}
 
 // How a claim reads a saved pack. No code can call this.
 pub spec fn State.pack(self, id: Str) -> Pack? { inside(try @packs.row(id)) }
@@ -150,7 +125,8 @@ pub State is saved_state.Stored {
     kept_list_currency = tx.keeps_rule(
       "prices are only used in the currency that they were published in",
       currency == before.currency
-        or after.lists_in_use().all(((number, _)) => number >= before.price_lists.size()),
+        or price_lookup.lists_in_use(after)
+          .all(((number, _)) => number >= before.price_lists.size()),
     )
     proved require kept_list_currency
 
@@ -170,7 +146,7 @@ pub State is saved_state.Stored {
     )
     proved require kept_sales
 
-    published = before.lists_in_use()
+    published = price_lookup.lists_in_use(before)
     kept_day_prices = tx.keeps_rule(
       "a new pack has the prices that were in force on the day it was bought",
       packs.all_new_values(

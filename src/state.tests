@@ -109,7 +109,7 @@ test "a pack gets one list and can have no other, whatever order they were publi
 
   (bought, in_force) =
     each(("2027-01-31", 3), ("2027-02-01", 2), ("2027-02-28", 2), ("2999-01-01", 1))
-  expect before.prices_on(day(bought)) == before.price_lists.get(in_force)
+  expect price_lookup.prices_on(before, day(bought)) == before.price_lists.get(in_force)
   for (number, prices) in before.price_lists.all().to_list() {
     sold = Pack(Purchase { day: day(bought), size: 1, paid: 60, prices })
     expect (broken_in(before, "tess", db => db.packs.put("1", Private("ann", sold))) == "")
