@@ -35,7 +35,7 @@ Open http://127.0.0.1:8081, and sign in with those as the trainer. Clients join 
 NOTES.md has the rules in plain words.
 
 - share/ works out prices and refunds, for both the server and the page. Start at refund.stet. typed.stet keeps a name or a note from reordering the words around it.
-- src/ is the server. state.stet has the data and the rules for every write, access.stet says who may see and do what, and privacy.stet proves that no reply gives more away. payout.stet has what's owed on a closed pack, and moves.stet moves a session.
+- src/ is the server. state.stet has the data, rules/ has the rules for every write, access.stet says who may see and do what, and privacy.stet proves that no reply gives more away. payout.stet has what's owed on a closed pack, and moves.stet moves a session.
 - src/old_data/ is a small store that an earlier build saved, for the tests.
 - site/ is the page, which starts in site/src/app.stet.
 

@@ -4,11 +4,14 @@ import calls
 import server/backend { Tx, User }
 import server/private_rows { Private }
 import ../share/price_list { PriceList }
-import ./payout_rules
 import ./pack { Pack }
-import ./pack_rules
 import ./price_lookup
 import ./roles { Role }
+import ./rules/account_rules
+import ./rules/closing_rules
+import ./rules/move_rules
+import ./rules/pack_rules
+import ./rules/payout_rules
 import ./state { State }
 
 pub fn is_trainer(user: User) -> Bool { user.role >= Role.trainer.rank() }
@@ -82,7 +85,7 @@ pub spec fn is_fair_edit(before: State, after: State, user: User, pack_id: Text,
     and before.pack(pack_id) is some(was)
     and after.pack(pack_id) is some(now)
     and now.voiding is none
-    and pack_rules.moves_nothing(was, now)
+    and move_rules.moves_nothing(was, now)
 }
 
 // The same, but it says nothing of other packs, or of moves.
@@ -101,11 +104,11 @@ pub spec fn is_fair_to_pack(
     and (owner == user.id or is_trainer(user))
     and identical(now.purchase, was.purchase)
     and pack_rules.is_open(was)
-    and pack_rules.is_fair_if_void(now, tx.now, before.currency)
-    and pack_rules.is_open_or_unquestioned(now)
-    and pack_rules.is_open_or_checked(now, before.enabled_at.row(owner), tx.now)
-    and pack_rules.is_open_or_refunded(now)
-    and (tx.members.get(owner)?.disabled != true or pack_rules.spares_disabled(was, now))
+    and closing_rules.is_fair_if_void(now, tx.now, before.currency)
+    and closing_rules.is_open_or_unquestioned(now)
+    and closing_rules.is_open_or_checked(now, before.enabled_at.row(owner), tx.now)
+    and closing_rules.is_open_or_refunded(now)
+    and (tx.members.get(owner)?.disabled != true or account_rules.spares_disabled(was, now))
     and pack_rules.times_new_sessions(was, now, tx.now)
     and pack_rules.keeps_history(was, now)
     and pack_rules.is_part_of(if owner == user.id { :client } else { :trainer }, was, now)

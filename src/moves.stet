@@ -7,7 +7,7 @@ import ../share/typed { Typed }
 import ./access { Opened }
 import ./account
 import ./entry { Entry, Place }
-import ./pack_rules
+import ./rules/pack_rules
 import ./sessions { ShownEntry }
 import ./state { State }
 

@@ -10,9 +10,11 @@ import ../share/refund
 import ./account
 import ./payout { Payout }
 import ./pack_mail { Alert }
-import ./pack_rules
 import ./roles { Role }
 import ./entry { Decision, Note, Entry, Place }
+import ./rules/closing_rules
+import ./rules/move_rules
+import ./rules/pack_rules
 
 // `prices` is a copy of the list that was in force on `day`.
 pub data Purchase {
@@ -148,7 +150,7 @@ pub fn Pack.decide(edit self, position: Int, decision: Decision, at: Moment) {
 
   claim if succeeds { pack_rules.is_part_of(decision.side(), old self, self) }
   claim if succeeds { pack_rules.keeps_history(old self, self) }
-  claim if succeeds { pack_rules.moves_nothing(old self, self) }
+  claim if succeeds { move_rules.moves_nothing(old self, self) }
   claim identical(self, Pack { ..old self, sessions: @sessions })
 
   @sessions[position].apply(:session, decision, at)
@@ -202,7 +204,9 @@ pub fn Pack.close(edit self, at: Moment, is_disabled: Bool, enabled_at: Moment?)
     })
 
   claim pack_rules.is_part_of(:trainer, old self, self)
-  claim if succeeds { @payout is not none and pack_rules.is_open_or_refunded(self) }
+  claim if succeeds {
+    @payout is not none and closing_rules.is_open_or_refunded(self)
+  }
 
   claim identical(self, Pack { ..old self, payout: @payout })
 
@@ -229,7 +233,7 @@ pub fn Pack.void(edit self, voiding: Voiding) {
     == (pack_rules.is_open(old self) and every it in old @sessions { it.status == :removed })
   claim pack_rules.is_part_of(:trainer, old self, self) and pack_rules.keeps_history(old self, self)
   claim if succeeds {
-    pack_rules.is_fair_if_void(self, voiding.at, voiding.currency)
+    closing_rules.is_fair_if_void(self, voiding.at, voiding.currency)
   }
 
   claim if succeeds { identical(self, Pack { ..old self, voiding }) }

@@ -1,8 +1,8 @@
 // A closed pack's refund, and what has become of it.
 import calls
 import ../share/money { Money, Portion }
-import ./payout_rules
 import ./entry { Decision, Entry }
+import ./rules/payout_rules
 
 // A payment is known by its position, so one that's removed stays in the list.
 pub data Payment { amount: Portion, entry: Entry }

@@ -1,7 +1,7 @@
 // Finding the prices that have been published.
 import time
 import ../share/price_list { PriceList }
-import ./price_rules { Numbered }
+import ./rules/price_rules { Numbered }
 import ./state { State }
 
 // The lists that are shown, and at which a pack can be sold.

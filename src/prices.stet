@@ -8,7 +8,7 @@ import ../share/price_list { Offer, PriceList, max_offers }
 import ./access
 import ./dates
 import ./price_lookup
-import ./price_rules { Numbered }
+import ./rules/price_rules { Numbered }
 import ./state { State }
 
 // `prices` is none until the trainer has published some.
@@ -79,8 +79,8 @@ fn check_offers(by_size: [Offer]) {
 fn check_keeps_history(db: State, user: User, starts: time.Date, currency: Currency) {
   claim succeeds
     == (access.is_trainer(user)
-      and db.keeps_sold_prices(price_lookup.lists_in_use(db), starts)
-      and (currency == db.currency or db.has_only_void_packs()))
+      and price_rules.keeps_sold_prices(db, price_lookup.lists_in_use(db), starts)
+      and (currency == db.currency or price_rules.has_only_void_packs(db)))
 
   // Anyone else would be checked against only their own packs.
   if not access.is_trainer(user) { fail calls.forbidden("Only a trainer can set prices.") }

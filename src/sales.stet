@@ -10,10 +10,12 @@ import ./account
 import ./dates
 import ./pack { Pack, Purchase, Voiding }
 import ./pack_mail
-import ./pack_rules
 import ./packs { Summary }
 import ./price_lookup
-import ./price_rules
+import ./rules/move_rules
+import ./rules/pack_rules
+import ./rules/price_rules
+import ./rules/transfer_rules
 import ./state { State }
 import ./transfers { Drawing }
 
@@ -99,7 +101,7 @@ spec fn is_fair_sale(before: State, after: State, user: User, pack_id: Text, tx:
     and client_id != user.id
     and tx.members.get(client_id)?.disabled != true
     and pack_rules.is_untouched(pack)
-    and pack_rules.draws_fit(pack.purchase)
+    and transfer_rules.draws_fit(pack.purchase)
     and price_rules.is_in_force(
       price_lookup.lists_in_use(before),
       pack.purchase.day,
@@ -117,7 +119,7 @@ export mutation void(user: User, edit db: State, edit tx: Tx, seen: Seen<Summary
     (old db).pack(seen.value.id) is some(was)
       and db.pack(seen.value.id) is some(now)
       and now.voiding is not none
-      and pack_rules.moves_nothing(was, now)
+      and move_rules.moves_nothing(was, now)
   }
 
   var opened = access.to_change(db, user, seen.value.id, :trainer)

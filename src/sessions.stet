@@ -8,9 +8,10 @@ import ./account
 import ./dates
 import ./pack { Pack }
 import ./pack_mail
-import ./pack_rules
 import ./roles { Role }
 import ./entry { Decision, Note, Entry, Place }
+import ./rules/move_rules
+import ./rules/pack_rules
 import ./state { State }
 
 pub type MessageText = entry.MessageText
@@ -103,7 +104,7 @@ pub fn add(
       and pack_rules.times_new_sessions(was, opened.pack, old tx.now)
       and pack_rules.keeps_history(was, opened.pack)
       and pack_rules.is_part_of(:trainer, was, opened.pack)
-      and (moved_from is not none or pack_rules.moves_nothing(was, opened.pack))
+      and (moved_from is not none or move_rules.moves_nothing(was, opened.pack))
   }
 
   if account.is_disabled(tx, opened.client_id) {

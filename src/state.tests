@@ -3,7 +3,8 @@
 import ../share/money { Amount, Money, Portion }
 import ../share/sample_prices { day, offer, usual_prices }
 import ./payout { Payout, Payment, Transfer }
-import ./entry { Message, Status }
+import ./entry { Entry, Message, Place, Status }
+import ./price_lookup
 import ./pack { Purchase, Voiding }
 import ./testing/saved_packs { five_pack }
 

@@ -7,6 +7,7 @@ import ../share/price_list { PackSize }
 import ./access { Opened }
 import ./payout { Transfer }
 import ./pack { Pack }
+import ./rules/changes
 import ./state { PackRow, State }
 
 // A transfer, with the pack at its other end.
@@ -166,7 +167,7 @@ spec fn has_transfer(
   pack_id: Text,
   transfer: Transfer,
 ) -> Bool {
-  (some(was), some(now)) = (state.pack_in(old_row), state.pack_in(new_row)) else return false
+  (some(was), some(now)) = (changes.pack_in(old_row), changes.pack_in(new_row)) else return false
   (some(earlier), some(later)) = (was.payout, now.payout) else return false
   old_row?.owner == client_id
     and new_row?.owner == client_id
