@@ -9,7 +9,8 @@ import ./packs
 import ./payments
 import ./people
 import ./sales
-import ./sessions { ShownEntry }
+import ./sessions
+import ./shown_entry { ShownEntry }
 import ./testing/accounts { id_of, invited, joined, signed_in }
 import ./testing/actions { closing, drawing, moving, paying, publishing, recording, selling }
 import ./testing/gym {

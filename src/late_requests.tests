@@ -3,7 +3,8 @@ import test_tabs
 import server/scenarios { wait }
 import ./main { play }
 import ./packs { Detail }
-import ./sessions { ShownEntry }
+import ./sessions
+import ./shown_entry { ShownEntry }
 import ./testing/actions { closing, voiding }
 import ./testing/gym { Gym, open_gym }
 import ./testing/sending { Request }

@@ -8,7 +8,8 @@ import ./access { Opened }
 import ./account
 import ./entry { Entry, Place }
 import ./rules/pack_rules
-import ./sessions { ShownEntry }
+import ./sessions
+import ./shown_entry { ShownEntry }
 import ./state { State }
 
 // `client` is none if the session stayed with the same one.
@@ -83,7 +84,7 @@ export mutation move(
   ShownEntry { pack_id, position, .. } = seen.value
   var source = access.to_change(db, user, pack_id, :trainer)
   saved = source.pack.sessions.get(position) else fail calls.not_found()
-  seen.check_unchanged(sessions.shown(pack_id, position, saved))
+  seen.check_unchanged(ShownEntry(pack_id, position, saved))
   if to_id == pack_id { fail calls.invalid("The session is already on that pack.") }
 
   var target = access.to_change(db, user, to_id, :trainer)

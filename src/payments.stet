@@ -9,7 +9,7 @@ import ./dates
 import ./entry { Decision, Entry, MessageText, Note }
 import ./pack { Pack }
 import ./pack_mail { News }
-import ./sessions { ShownEntry }
+import ./shown_entry { ShownEntry }
 import ./state { State }
 
 // The page sends this back with each decision, which is refused if the payment has changed since.
@@ -22,7 +22,7 @@ export query list(user: User, db: State, pack_id: Text) -> List<ShownPayment> {
     db.pack(pack_id) is some(pack) and shows_each(result, pack_id, pack.payout?.payments else [])
   }
 
-  latest_first(pack_id, access.to_read(db, user, pack_id).pack.payout?.payments else [])
+  show_each(pack_id, access.to_read(db, user, pack_id).pack.payout?.payments else [])
 }
 
 spec fn shows_each(listed: [ShownPayment], pack_id: Str, recorded: [Payment]) -> Bool {
@@ -35,12 +35,12 @@ spec fn shows_each(listed: [ShownPayment], pack_id: Str, recorded: [Payment]) ->
   }
 }
 
-fn latest_first(pack_id: Str, recorded: [Payment]) -> List<ShownPayment> {
+fn show_each(pack_id: Str, recorded: [Payment]) -> List<ShownPayment> {
   claim shows_each(result, pack_id, recorded)
 
   var payments = List<ShownPayment>()
   for position, saved in recorded { payments.push(shown(pack_id, position, saved)) }
-  payments.sorted_by(it => it.entry.day).reversed()
+  shown_entry.newest_first(payments, it => it.entry.day)
 }
 
 // `movements` is the request's name for the `payout_changes` that the trainer knew of. It keeps her
@@ -180,5 +180,5 @@ table news_of(decision: Decision) -> News? {
 }
 
 fn shown(pack_id: Str, position: Int, saved: Payment) -> ShownPayment {
-  ShownPayment { amount: saved.amount, entry: sessions.shown(pack_id, position, saved.entry) }
+  ShownPayment { amount: saved.amount, entry: ShownEntry(pack_id, position, saved.entry) }
 }

@@ -2,6 +2,7 @@ import test_tabs { css }
 import server/scenarios { becomes_true, checkpoint, wait }
 import ./main { play }
 import ./people
+import ./sessions
 import ./testing/accounts { invited, signed_in }
 import ./testing/actions { closing, paying, recording, voiding }
 import ./testing/gym {

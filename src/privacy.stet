@@ -14,7 +14,8 @@ import ./prices
 import ./roles { Role }
 import ./sales { Sale }
 import ./entry { MessageText, Note }
-import ./sessions { ShownEntry }
+import ./sessions
+import ./shown_entry { ShownEntry }
 import ./state { State }
 import ./stopping
 import ./transfers

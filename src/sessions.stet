@@ -2,34 +2,16 @@
 import calls { Seen }
 import time
 import server/backend { Tx, User }
-import ../share/typed { Typed }
 import ./access { Opened }
 import ./account
 import ./dates
 import ./pack { Pack }
 import ./pack_mail
-import ./roles { Role }
-import ./entry { Decision, Note, Entry, Place }
+import ./entry { Decision, Entry, MessageText, Note, Place }
 import ./rules/move_rules
 import ./rules/pack_rules
+import ./shown_entry { ShownEntry }
 import ./state { State }
-
-pub type MessageText = entry.MessageText
-pub type Status = entry.Status
-
-pub data ShownMessage { author: Role, text: Typed, at: Moment }
-
-// The page sends this back with each decision, which is refused if the entry has changed since.
-// `times_questioned` keeps a late Confirm from undoing a newer question.
-pub data ShownEntry {
-  pack_id: Text,
-  key position: Int,
-  day: time.Date,
-  note: Typed,
-  status: Status,
-  messages: List<ShownMessage>,
-  times_questioned: Int,
-}
 
 export query list(user: User, db: State, pack_id: Text) -> List<ShownEntry> {
   // No session is left out, since a client couldn't then question it.
@@ -38,7 +20,7 @@ export query list(user: User, db: State, pack_id: Text) -> List<ShownEntry> {
     db.pack(pack_id) is some(pack) and shows_each(result, pack_id, pack.sessions)
   }
 
-  newest_first(pack_id, access.to_read(db, user, pack_id).pack.sessions)
+  show_each(pack_id, access.to_read(db, user, pack_id).pack.sessions)
 }
 
 spec fn shows_each(listed: [ShownEntry], pack_id: Str, recorded: [Entry]) -> Bool {
@@ -50,12 +32,12 @@ spec fn shows_each(listed: [ShownEntry], pack_id: Str, recorded: [Entry]) -> Boo
   }
 }
 
-fn newest_first(pack_id: Str, recorded: [Entry]) -> List<ShownEntry> {
+fn show_each(pack_id: Str, recorded: [Entry]) -> List<ShownEntry> {
   claim shows_each(result, pack_id, recorded)
 
   var sessions = List<ShownEntry>()
-  for position, saved in recorded { sessions.push(shown(pack_id, position, saved)) }
-  sessions.sorted_by(it => it.day).reversed()
+  for position, saved in recorded { sessions.push(ShownEntry(pack_id, position, saved)) }
+  shown_entry.newest_first(sessions, it => it.day)
 }
 
 // `recorded` is how many sessions the trainer knew of. It keeps her from recording one on her
@@ -153,7 +135,7 @@ spec fn may_question(db: State, user: User, seen: Seen<ShownEntry>, text: Messag
     and pack.voiding is none
     and saved.status != :removed
     and (text is none or saved.messages.count(it => it.author == :client) < 20)
-    and identical(seen, Seen.of(shown(pack_id, position, saved)))
+    and identical(seen, Seen.of(ShownEntry(pack_id, position, saved)))
 }
 
 export mutation answer(
@@ -204,7 +186,7 @@ fn decide(edit db: State, edit tx: Tx, user: User, seen: Seen<ShownEntry>, decis
   ShownEntry { pack_id, position, .. } = seen.value
   var opened = access.to_change(db, user, pack_id, decision.side())
   saved = opened.pack.sessions.get(position) else fail calls.not_found()
-  seen.check_unchanged(shown(pack_id, position, saved))
+  seen.check_unchanged(ShownEntry(pack_id, position, saved))
   opened.pack.decide(position, decision, tx.now)
   if news_of(decision) is some(news) { pack_mail.tell(edit tx, news, edit opened) }
   opened.save(edit db)
@@ -215,20 +197,4 @@ table news_of(decision: Decision) -> pack_mail.News? {
   :question(_) => :session_questioned
   :answer(_)   => :answered
   else         => none
-}
-
-pub fn shown(pack_id: Str, position: Int, saved: Entry) -> ShownEntry {
-  ShownEntry {
-    pack_id,
-    position,
-    day: saved.day,
-    note: Typed(saved.note),
-    status: saved.status,
-    messages: saved.messages.map(it => ShownMessage {
-      author: it.author,
-      text: Typed(it.text),
-      at: it.at,
-    }),
-    times_questioned: saved.times_questioned,
-  }
 }

@@ -2,9 +2,10 @@
 import widgets/relative_time { RelativeTime }
 import ../../share/messages { max_messages_each }
 import ../../share/typed { Typed }
+import ../../src/entry { MessageText, Status }
 import ../../src/packs { Summary }
 import ../../src/roles { Role }
-import ../../src/sessions { MessageText, ShownEntry, ShownMessage, Status }
+import ../../src/shown_entry { ShownEntry, ShownMessage }
 
 table look_of(status: Status) -> (Str, Literal) {
   :unconfirmed => ("Not confirmed", "warning")

@@ -8,7 +8,7 @@ import ../../share/typed { Typed }
 import ../../src/moves
 import ../../src/packs { Summary }
 import ../../src/people { Person }
-import ../../src/sessions { ShownEntry }
+import ../../src/shown_entry { ShownEntry }
 import ./formats { session_count }
 import ./layout { FormDialog }
 import ./pack_parts { dated_title, is_open, title_of }

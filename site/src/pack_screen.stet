@@ -2,7 +2,8 @@
 import ../../src/moves { Trail }
 import ../../src/packs { Summary }
 import ../../src/payments
-import ../../src/sessions { ShownEntry }
+import ../../src/sessions
+import ../../src/shown_entry { ShownEntry }
 import ../../src/transfers
 import ./closing_wait { WaitNotice }
 import ./layout { Shell }

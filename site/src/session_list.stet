@@ -4,7 +4,8 @@ import locale
 import widgets/dialog
 import ../../src/moves { End, Trail }
 import ../../src/packs { Summary }
-import ../../src/sessions { ShownEntry }
+import ../../src/sessions
+import ../../src/shown_entry { ShownEntry }
 import ./entry_row { EntryRow }
 import ./move_dialog { MoveDialog }
 import ./pack_parts { dated_title, is_open }

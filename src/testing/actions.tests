@@ -10,7 +10,8 @@ import ../packs
 import ../payments
 import ../prices
 import ../sales { Sale }
-import ../sessions { ShownEntry }
+import ../sessions
+import ../shown_entry { ShownEntry }
 import ../stopping
 import ./gym { Gym, listed }
 

@@ -8,7 +8,8 @@ import ../entry { Status }
 import ../packs { Summary }
 import ../payments { ShownPayment }
 import ../people
-import ../sessions { ShownEntry }
+import ../sessions
+import ../shown_entry { ShownEntry }
 import ./accounts { invited, signed_in }
 import ./actions { closing, paying, publishing, recording, selling }
 

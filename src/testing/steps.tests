@@ -3,7 +3,8 @@ import calls { Seen }
 import ../../share/money { Amount }
 import ../../share/price_list { PackSize }
 import ../packs
-import ../sessions { ShownEntry }
+import ../sessions
+import ../shown_entry { ShownEntry }
 import ./actions { moving_one, recording, requesting_stop, selling }
 import ./gym { Gym, listed }
 import ./sending { Request }
