@@ -3,14 +3,12 @@ import calls
 import widgets/toasts
 import ../../src/packs { Summary }
 import ../../src/payments
-import ./calendar_day { calendar_day }
+import ./entry_fields { EntryFields }
 import ./formats { cash }
 import ./layout { Field, FormDialog }
 
 pub view PaymentDialog(pack: Summary, on.close) {
   live decision = calls.deciding_on(pack.payout_changes)
-  live calendar = calendar_day()
-  var opened_on = @calendar.today
 
   <FormDialog title="Record a payment to {pack.client}" on.close={on.close()}>
     <form
@@ -32,19 +30,7 @@ pub view PaymentDialog(pack: Summary, on.close) {
         required
         autofocus
       />
-      <Field
-        label="Day"
-        name="day"
-        type="date"
-        value="{@opened_on}"
-        max="{@calendar.today}"
-        required
-      />
-      <Field label="Note (optional)" name="note" placeholder="Bank transfer" autocomplete="off"/>
-      <footer>
-        <button type="button" on.click={on.close()}>"Cancel"</button>
-        <button class="primary">"Record payment"</button>
-      </footer>
+      <EntryFields note_example="Bank transfer" save_label="Record payment" on.cancel={on.close()}/>
     </form>
   </FormDialog>
 }

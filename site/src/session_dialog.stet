@@ -4,14 +4,12 @@ import locale
 import widgets/toasts
 import ../../src/packs { Summary }
 import ../../src/sessions
-import ./calendar_day { calendar_day }
+import ./entry_fields { EntryFields }
 import ./formats { session_count }
-import ./layout { Field, FormDialog }
+import ./layout { FormDialog }
 
 pub view SessionDialog(pack: Summary, on.close) {
   live decision = calls.deciding_on(pack.recorded)
-  live calendar = calendar_day()
-  var opened_on = @calendar.today
 
   <FormDialog title="Record a session with {pack.client}" on.close={on.close()}>
     <form
@@ -22,35 +20,25 @@ pub view SessionDialog(pack: Summary, on.close) {
         await on.close()
       }
     >
-      <p class="muted">
-        "This pack has {session_count(pack.left)} left."
-        if pack.last_session is some(last) {
-          if last == @calendar.today {
-            <strong class="warning">" You've already recorded one today."</strong>
-          } else {
-            " The last was on {locale.date(last, :month_and_day)}."
-          }
+      <EntryFields
+        note_example="Legs and core"
+        save_label="Record session"
+        starts_at_note={true}
+        on.cancel={on.close()}
+      >
+        view lead(today) {
+          <p class="muted">
+            "This pack has {session_count(pack.left)} left."
+            if pack.last_session is some(last) {
+              if last == today {
+                <strong class="warning">" You've already recorded one today."</strong>
+              } else {
+                " The last was on {locale.date(last, :month_and_day)}."
+              }
+            }
+          </p>
         }
-      </p>
-      <Field
-        label="Day"
-        name="day"
-        type="date"
-        value="{@opened_on}"
-        max="{@calendar.today}"
-        required
-      />
-      <Field
-        label="Note (optional)"
-        name="note"
-        placeholder="Legs and core"
-        autocomplete="off"
-        autofocus
-      />
-      <footer>
-        <button type="button" on.click={on.close()}>"Cancel"</button>
-        <button class="primary">"Record session"</button>
-      </footer>
+      </EntryFields>
     </form>
   </FormDialog>
 }
