@@ -119,7 +119,7 @@ For what the server sends to the page:
 The search for a request that breaks a rule doesn't manage to withdraw an invitation or reset a password. Each has a scene of its own.
 
 ## Stet's parts
-The page uses the starter's look, data_table, dialog, toasts, menus, combobox, relative_time, avatar and icons. A data_table searches its records' fields, so site/src/table_search.stet first finds the rows by what their cells show. The packs that a session can move to are a plain Combobox, since a SearchableSelect goes by labels, and one client's packs can read alike. A pack's sessions and payments aren't a data_table, since each can hold a conversation and a form. Nor are the receipts, closed and void packs, and earlier prices, which are a few lines in a fixed order. There's no part for charts, so the bars are drawn with CSS.
+The page uses the starter's look, data_table, dialog, toasts, menus, combobox, relative_time, avatar and icons. A data_table searches its records' fields, so site/src/searchable_table.stet first finds the rows by what their cells show. The packs that a session can move to are a plain Combobox, since a SearchableSelect goes by labels, and one client's packs can read alike. A pack's sessions and payments aren't a data_table, since each can hold a conversation and a form. Nor are the receipts, closed and void packs, and earlier prices, which are a few lines in a fixed order. There's no part for charts, so the bars are drawn with CSS.
 
 ## Putting it online
 For a hosting service, run `stet release --verify --target x86_64-linux-gnu` and then `stet deploy docker`, which adds a Dockerfile and out/backup. Ship everything in out/, and give it these settings. `stet doc DEPLOY BACKUPS` has the rest.

@@ -2,7 +2,6 @@
 import avatar { Avatar }
 import icons { Icon }
 import locale
-import extra/data_table { Query, column }
 import ../../share/money { Currency, Money }
 import ../../src/packs { Summary }
 import ../../src/people
@@ -11,8 +10,8 @@ import ./closing_wait { closing_wait }
 import ./formats { cash, session_count }
 import ./pack_parts { StageBadge, is_open, stage_label, turn_line }
 import ./sale_dialog { ClientPicker, SaleDialog }
+import ./searchable_table { Column, SearchableTable }
 import ./session_dialog { SessionDialog }
-import ./table_search
 
 pub view Dashboard(packs: List<Summary>, current: CurrentPrices) {
   live open = packs.filter(is_open)
@@ -147,70 +146,67 @@ fn question_news(pack: Summary, subject: Str) -> Text {
   "{verb} {subject}. {turn_line(pack)}"
 }
 
-// allow(may-not-terminate): It's about data_table's callbacks, and ours only reads an id.
+type PackField = client | stage | last_session | left | refund
+
 view OpenPacks(open: List<Summary>) {
-  live columns = [
-    column("record.client", "Client", also_shows: ["shown"]),
-    column("record.stage", "Status", cell_class: "card-top"),
-    column("record.last_session", "Last session"),
-    column("record.left", "Sessions left"),
-    column("record.refund", "Refund today"),
-    data_table.actions_column("Actions", width: 130),
+  live columns: List<Column<PackField>> = [
+    Column { field: :client, label: "Client" },
+    Column { field: :stage, label: "Status", cell_class: "card-top" },
+    Column { field: :last_session, label: "Last session" },
+    Column { field: :left, label: "Sessions left" },
+    Column { field: :refund, label: "Refund today" },
   ]
-  var query = Query {}
-  live matching = table_search.matching(open, @query, @columns, cell_text)
-  live table = data_table.table(
-    @matching.rows,
-    found => found.record.id,
-    @columns,
-    @query,
-    default_sort: "record.client",
-    on.query: @query = value,
-  )
   var recording_id: Text? = none
 
   <div class="stack">
-    <div class="row">
-      <h2>"Open packs"</h2>
-      <div class="end"><data_table.Search table={@table}/></div>
-    </div>
-    <data_table.Table table={@table} label="Open packs" empty="Every pack is closed or void.">
-      view cell(found, field) {
-        <PackCell pack={found.record} field={field} on.record={@recording_id = found.record.id}/>
+    <SearchableTable
+      records={open}
+      id_of={pack => pack.id}
+      columns={@columns}
+      cell_text={cell_text}
+      label="Open packs"
+      heading="Open packs"
+      empty="Every pack is closed or void."
+      actions_width={130}
+    >
+      view cell(pack, field) { <PackCell pack={pack} field={field}/> }
+      view actions(pack) {
+        <SessionButton pack={pack} on.click={@recording_id = pack.id}/>
       }
-    </data_table.Table>
-    if @table.page_count > 1 { <data_table.Footer table={@table}/> }
+    </SearchableTable>
   </div>
   if open.first_where(pack => pack.id == @recording_id) is some(pack) {
     <SessionDialog pack={pack} on.close={@recording_id = none}/>
   }
 }
 
-// What a cell shows, and so what a search finds. A button doesn't count.
-fn cell_text(pack: Summary, field: Str) -> Text {
+// What a cell shows, and so what a search finds.
+fn cell_text(pack: Summary, field: PackField) -> Text {
   match field {
-    "record.client" => "{pack.client}"
-    "record.stage" => stage_label(pack.stage)
-    "record.last_session" => pack.last_session.map(day => locale.date(day)) else "None yet"
-    "record.left" => "{pack.left} of {pack.size}"
-    "record.refund" => cash(pack.refund, pack.currency)
-    else => ""
+    :client => "{pack.client}"
+    :stage => stage_label(pack.stage)
+    :last_session => pack.last_session.map(day => locale.date(day)) else "None yet"
+    :left => "{pack.left} of {pack.size}"
+    :refund => cash(pack.refund, pack.currency)
   }
 }
 
-view PackCell(pack: Summary, field: Str, on.record) {
+view PackCell(pack: Summary, field: PackField) {
   match field {
-    "record.client" => <a class="person row-link" href="/packs/{pack.id}">
+    :client => <a class="person row-link" href="/packs/{pack.id}">
       <Avatar name={Str(pack.client)} aria-hidden="true"/>
       {pack.client}
     </a>
-    "record.stage" => <StageBadge stage={pack.stage}/>
-    "actions" => if pack.side is :trainer and pack.left > 0 {
-      <button class="small" aria-label="Record a session with {pack.client}" on.click={on.record()}>
-        <Icon name={icons.plus}/>
-        "Session"
-      </button>
-    }
+    :stage => <StageBadge stage={pack.stage}/>
     else => "{cell_text(pack, field)}"
+  }
+}
+
+view SessionButton(pack: Summary, on.click) {
+  if pack.side is :trainer and pack.left > 0 {
+    <button class="small" aria-label="Record a session with {pack.client}" on.click={on.click()}>
+      <Icon name={icons.plus}/>
+      "Session"
+    </button>
   }
 }

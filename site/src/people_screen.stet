@@ -2,32 +2,22 @@
 // page.
 import avatar { Avatar }
 import icons { Icon }
-import extra/data_table { Query, column }
 import widgets/dialog
 import widgets/menus
 import widgets/toasts
 import ../../src/people { Person }
 import ./layout { Field, FormDialog, Shell }
-import ./table_search
+import ./searchable_table { Column, SearchableTable }
+
+type PersonField = name | email | role
 
 view PeopleScreen() at "/people" in Shell {
   live everyone = await Server.people.list()
-  live columns = [
-    column("record.name", "Name", also_shows: ["shown"]),
-    column("record.email", "Email"),
-    column("record.role", "Account"),
-    data_table.actions_column("Actions"),
+  live columns: List<Column<PersonField>> = [
+    Column { field: :name, label: "Name" },
+    Column { field: :email, label: "Email" },
+    Column { field: :role, label: "Account" },
   ]
-  var query = Query {}
-  live matching = table_search.matching(@everyone, @query, @columns, cell_text)
-  live table = data_table.table(
-    @matching.rows,
-    found => found.record.id,
-    @columns,
-    @query,
-    default_sort: "record.name",
-    on.query: @query = value,
-  )
   var is_inviting = false
 
   <title>"People"</title>
@@ -41,32 +31,35 @@ view PeopleScreen() at "/people" in Shell {
       "Invite a client"
     </button>
   </header>
-  <data_table.Search table={@table}/>
-  <data_table.Table table={@table} label="People">
-    view cell(found, field) {
-      person = found.record
-
+  <SearchableTable
+    records={@everyone}
+    id_of={person => person.id}
+    columns={@columns}
+    cell_text={cell_text}
+    label="People"
+  >
+    view cell(person, field) {
       match field {
-        "record.name" => <a class="person row-link" href="/people/{person.id}">
+        :name => <a class="person row-link" href="/people/{person.id}">
           <Avatar name={Str(person.name)} aria-hidden="true"/>{person.name}
         </a>
-        "record.role" => <AccountBadge person={person}/>
-        "actions" => if person.may_change { <PersonMenu person={person}/> }
-        else => "{cell_text(person, field)}"
+        :email => "{cell_text(person, field)}"
+        :role => <AccountBadge person={person}/>
       }
     }
-  </data_table.Table>
-  if @table.page_count > 1 { <data_table.Footer table={@table}/> }
+    view actions(person) {
+      if person.may_change { <PersonMenu person={person}/> }
+    }
+  </SearchableTable>
   if @is_inviting { <InviteDialog on.close={@is_inviting = false}/> }
 }
 
-// What a cell shows, and so what a search finds. A button doesn't count.
-fn cell_text(person: Person, field: Str) -> Text {
+// What a cell shows, and so what a search finds.
+fn cell_text(person: Person, field: PersonField) -> Text {
   match field {
-    "record.name" => "{person.name}"
-    "record.email" => "{person.email}"
-    "record.role" => account_look(person).0
-    else => ""
+    :name => "{person.name}"
+    :email => "{person.email}"
+    :role => account_look(person).0
   }
 }
 
