@@ -9,16 +9,11 @@ import ./formats { session_count }
 pub data Wait { sessions: Int, ends: Moment? }
 
 // This goes by the reader's clock, so that the server needn't keep sending every pack again.
-// Only a trainer has `disabled_ids`.
-pub helper closing_wait(pack: Summary, disabled_ids: List<Text>?) {
+helper running_hours(pack: Summary) {
   var now = Clock.now()
   live ends = pack.wait_ends.filter(end => end > @now)
 
-  pub live wait: Wait? = if pack.unconfirmed > 0 and disabled_ids?.has(pack.client_id) == true {
-    Wait { sessions: pack.unconfirmed, ends: none }
-  } else {
-    @ends.max().map(last => Wait { sessions: @ends.size, ends: last })
-  }
+  pub live wait: Wait? = @ends.max().map(last => Wait { sessions: @ends.size, ends: last })
 
   // A timer stands still while a laptop sleeps, so this looks at least once a minute.
   task follow_clock {
@@ -29,6 +24,18 @@ pub helper closing_wait(pack: Summary, disabled_ids: List<Text>?) {
       next = @ends.min() else return
       await sleep(min(next - @now, 1m))
     }
+  }
+}
+
+// Only a trainer can ask who is disabled, so a client's page doesn't use this.
+pub helper hours_for_trainer(pack: Summary) {
+  live disabled_ids = Server.people.disabled_ids()
+  live hours = running_hours(pack)
+
+  pub live wait: Wait? = if pack.unconfirmed > 0 and @disabled_ids?.has(pack.client_id) == true {
+    Wait { sessions: pack.unconfirmed, ends: none }
+  } else {
+    @hours.wait
   }
 }
 
@@ -51,9 +58,9 @@ pub view WaitNotice(pack: Summary) {
 }
 
 view ClientNotice(pack: Summary) {
-  live closing = closing_wait(pack, none)
+  live hours = running_hours(pack)
 
-  wait = @closing.wait else return
+  wait = @hours.wait else return
   them = wait.pronoun()
 
   <p class="alert wait">
@@ -63,10 +70,9 @@ view ClientNotice(pack: Summary) {
 }
 
 view TrainerNotice(pack: Summary) {
-  live disabled_ids = Server.people.disabled_ids()
-  live closing = closing_wait(pack, @disabled_ids)
+  live hours = hours_for_trainer(pack)
 
-  wait = @closing.wait else return
+  wait = @hours.wait else return
 
   <p class="alert wait">
     "{wait.describe()} "

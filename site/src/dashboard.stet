@@ -4,9 +4,8 @@ import icons { Icon }
 import locale
 import ../../share/money { Currency, Money }
 import ../../src/packs { Summary }
-import ../../src/people
 import ../../src/prices { CurrentPrices, PriceHistory }
-import ./closing_wait { closing_wait }
+import ./closing_wait { hours_for_trainer }
 import ./formats { cash, session_count }
 import ./pack_parts { StageBadge, is_open, stage_label, turn_line }
 import ./sale_dialog { ClientPicker, SaleDialog }
@@ -101,8 +100,7 @@ view ToDo(packs: List<Summary>) {
 }
 
 view Reminder(pack: Summary) {
-  live disabled_ids = Server.people.disabled_ids()
-  live closing = closing_wait(pack, @disabled_ids)
+  live hours = hours_for_trainer(pack)
 
   <li>
     <a
@@ -112,8 +110,8 @@ view Reminder(pack: Summary) {
     >
       <Avatar name={Str(pack.client)} aria-hidden="true"/>
       <div>
-        <p><strong>{pack.client}</strong> " {news_of(pack, @closing.wait is not none) else ""}"</p>
-        if is_open(pack) and @closing.wait is some(wait) { <p class="muted">{wait.describe()}</p> }
+        <p><strong>{pack.client}</strong> " {news_of(pack, @hours.wait is not none) else ""}"</p>
+        if is_open(pack) and @hours.wait is some(wait) { <p class="muted">{wait.describe()}</p> }
       </div>
     </a>
   </li>

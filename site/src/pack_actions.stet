@@ -5,11 +5,10 @@ import locale
 import widgets/dialog
 import ../../share/money { Money }
 import ../../src/packs { Detail, Summary }
-import ../../src/people
 import ../../src/sales
 import ../../src/stopping
 import ../../src/transfers { Link }
-import ./closing_wait { closing_wait }
+import ./closing_wait { hours_for_trainer }
 import ./formats { cash, session_count }
 import ./pack_parts { turn_line }
 import ./payment_dialog { PaymentDialog }
@@ -17,8 +16,7 @@ import ./session_dialog { SessionDialog }
 
 pub view TrainerActions(pack: Summary, drawn: List<Link>) {
   live decision = calls.deciding_on(pack)
-  live disabled_ids = Server.people.disabled_ids()
-  live closing = closing_wait(pack, @disabled_ids)
+  live hours = hours_for_trainer(pack)
   var is_recording = false
 
   fn close() {
@@ -45,7 +43,7 @@ pub view TrainerActions(pack: Summary, drawn: List<Link>) {
     if pack.used == 0 {
       <button class="ghost" on.click={await void()}>"Void"</button>
     }
-    <button disabled={pack.questioned > 0 or @closing.wait is not none} on.click={await close()}>
+    <button disabled={pack.questioned > 0 or @hours.wait is not none} on.click={await close()}>
       "Close pack"
     </button>
     if pack.left > 0 {
