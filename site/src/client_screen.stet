@@ -3,7 +3,7 @@ import icons { Icon }
 import ../../src/packs
 import ../../src/prices
 import ./layout { Shell }
-import ./pack_parts { PackList }
+import ./pack_list { PackList }
 import ./sale_dialog { SaleDialog }
 
 view ClientScreen(id: Text) at "/people/{id}" in Shell {

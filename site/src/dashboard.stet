@@ -7,7 +7,8 @@ import ../../src/packs { Summary }
 import ../../src/prices { CurrentPrices, PriceHistory }
 import ./closing_wait { hours_for_trainer }
 import ./formats { cash, session_count }
-import ./pack_parts { StageBadge, is_open, stage_label, turn_line }
+import ./pack_status { StageBadge, is_open, stage_label }
+import ./pack_wording { turn_line }
 import ./sale_dialog { ClientPicker, SaleDialog }
 import ./searchable_table { Column, SearchableTable }
 import ./session_dialog { SessionDialog }

@@ -8,7 +8,9 @@ import ../../src/sessions
 import ./dashboard { Dashboard }
 import ./formats { cash }
 import ./layout { Shell }
-import ./pack_parts { PackList, is_open, purchase_line, title_of, turn_line }
+import ./pack_list { PackList }
+import ./pack_status { is_open }
+import ./pack_wording { purchase_line, title_of, turn_line }
 import ./payment_list { PaymentList }
 import ./session_list { SessionList }
 

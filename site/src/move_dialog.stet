@@ -11,7 +11,8 @@ import ../../src/people { Person }
 import ../../src/shown_entry { ShownEntry }
 import ./formats { session_count }
 import ./layout { FormDialog }
-import ./pack_parts { dated_title, is_open, title_of }
+import ./pack_status { is_open }
+import ./pack_wording { dated_title, title_of }
 
 // Names needn't be unique, so each pack goes with its client's address.
 data Choice { pack: Summary, email: Typed }

@@ -10,7 +10,7 @@ import ../../src/stopping
 import ../../src/transfers { Link }
 import ./closing_wait { hours_for_trainer }
 import ./formats { cash, session_count }
-import ./pack_parts { turn_line }
+import ./pack_wording { turn_line }
 import ./payment_dialog { PaymentDialog }
 import ./session_dialog { SessionDialog }
 

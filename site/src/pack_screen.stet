@@ -8,11 +8,13 @@ import ../../src/transfers
 import ./closing_wait { WaitNotice }
 import ./layout { Shell }
 import ./pack_actions { ClientActions, EndingNotice, PaymentButton, QuestionNotice, TrainerActions }
-import ./pack_parts { StageBadge, Standing, is_open, purchase_line, title_of }
+import ./pack_status { StageBadge, is_open }
+import ./pack_wording { purchase_line, title_of }
 import ./payout { Payout }
 import ./receipt { Receipt }
 import ./refund_chart { RefundChart }
 import ./session_list { SessionList }
+import ./standing { Standing }
 import ./transfer_lines { PaidFrom }
 
 view PackScreen(id: Text) at "/packs/{id}" in Shell {

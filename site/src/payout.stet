@@ -4,7 +4,7 @@ import ../../src/packs { Summary }
 import ../../src/payments { ShownPayment }
 import ../../src/transfers { Link }
 import ./formats { cash }
-import ./pack_parts { SettlementBadge }
+import ./pack_status { SettlementBadge }
 import ./payment_list { PaymentList }
 import ./transfer_lines { TransferLine }
 

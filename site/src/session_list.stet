@@ -8,7 +8,8 @@ import ../../src/sessions
 import ../../src/shown_entry { ShownEntry }
 import ./entry_row { EntryRow }
 import ./move_dialog { MoveDialog }
-import ./pack_parts { dated_title, is_open }
+import ./pack_status { is_open }
+import ./pack_wording { dated_title }
 
 pub view SessionList(sessions: List<ShownEntry>, trails: List<Trail>, pack: Summary) {
   <ul class="entries sessions">

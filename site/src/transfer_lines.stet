@@ -3,7 +3,7 @@ import ../../share/money { Currency, Money }
 import ../../src/packs { Summary }
 import ../../src/transfers { Link }
 import ./formats { cash }
-import ./pack_parts { dated_title }
+import ./pack_wording { dated_title }
 
 // A line of a receipt. `lead` comes before the other pack's name, and `sign` before the amount.
 pub view TransferLine(link: Link, lead: Str, sign: Str = "", currency: Currency) {
