@@ -61,12 +61,22 @@ pub view SearchableTable<T: fields.Fields + Copy + Owned, F: Shown + Copy + Owne
     <data_table.Search table={@table}/>
   }
   <data_table.Table table={@table} label={label} empty={empty}>
-    view cell(found, path) {
-      if @fields_by_path.get(path) is some(field) {
-        cell(found.record, field)
-      } else {
-        actions(found.record)
-      }
+    // Table would use a `cell` twice, which an optimized build refuses for one that calls our
+    // caller's markup. So this draws the body, just as Table does.
+    view body() {
+      <data_table.Rows table={@table}>
+        view row(index, row) {
+          <data_table.TableRow table={@table} index={index} row={row}>
+            view cell(found, path) {
+              if @fields_by_path.get(path) is some(field) {
+                cell(found.record, field)
+              } else {
+                actions(found.record)
+              }
+            }
+          </data_table.TableRow>
+        }
+      </data_table.Rows>
     }
   </data_table.Table>
   if @table.page_count > 1 { <data_table.Footer table={@table}/> }
