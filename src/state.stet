@@ -77,6 +77,10 @@ pub State is saved_state.Stored {
     State { names: _, enabled_at: _, price_lists: _, currency: _, retired_lists: _, packs: _ } =
       after
 
+    // A function only passes its callees' `proved require` lines on to its own callers, and so to
+    // each mutation, if it has one itself.
+    proved require true
+
     account_rules.apply(before, after, edit tx)
     price_rules.apply(before, after, edit tx)
     pack_rules.apply(before, after, edit tx)
