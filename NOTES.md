@@ -8,7 +8,7 @@
 - Only a pack's client can confirm or question its sessions and payments, or ask to stop.
 - Only a trainer can set prices, record a purchase, record or remove a session or a payment, move a session, or close or void a pack. Nobody is the trainer of their own pack.
 - Nobody but me changes my name. Inviting someone never changes another person's name, or whose a pack is.
-- While my account is disabled, I'm not sold a pack or charged a session, and no pack of mine is closed with a session that I haven't confirmed.
+- While my account is disabled, I'm not sold a pack or charged a session, and no pack of mine is closed with a session that I haven't confirmed. An unused one can still be voided.
 - Nothing that anyone types changes how the app's own words and amounts read.
 
 ### Prices and refunds
@@ -29,7 +29,7 @@
 - My pack is never closed with a session that I've neither confirmed nor had 72 hours to question.
 - A pack is closed with exactly the refund that was due. Its sessions and its refund never change again.
 - A pack can only be voided while it's open and has no session that counts. It then offers no sessions and no refund, and never changes again.
-- It can be voided even after its client has asked to stop, or while they're disabled. Otherwise a mistaken purchase could become a debt.
+- It can be voided even after its client has asked to stop. Otherwise a mistaken purchase could become a debt.
 
 ### Moving a session
 - A move changes both packs or neither, so the session counts exactly once, even if the request is repeated.

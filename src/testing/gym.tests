@@ -87,6 +87,7 @@ pub fn partly_paid_packs() -> (Gym, Gym) {
 
 pub fn Gym.summary(self) -> Summary { @trainer.send(Server.packs.detail(@pack_id)).summary }
 
+// Its sessions, newest first.
 pub fn listed(gym: Gym) -> List<ShownEntry> { gym.trainer.send(Server.sessions.list(gym.pack_id)) }
 
 pub fn with_status(gym: Gym, status: Status) -> List<ShownEntry> {
@@ -117,6 +118,7 @@ pub fn confirm_each(gym: Gym, status: Status = :unconfirmed) {
   }
 }
 
+// Records that many sessions, has the client confirm them, and closes the pack.
 pub fn close_after(gym: Gym, sessions: Int) {
   for _ in 0..sessions { gym.trainer.send(recording(gym)) }
   confirm_each(gym)

@@ -2,6 +2,7 @@
 import test_tabs { BrowserTab, css }
 import ./gym { Gym }
 
+// The large numbers: a pack's sessions and refund, or the trainer's totals.
 pub fn figures(tab: BrowserTab) -> List<Text> { tab.texts(css(".standing dd")) }
 
 pub fn punches(tab: BrowserTab) -> Text { tab.texts(css(".punch-card span")).join(" ") }

@@ -1,4 +1,7 @@
 // Sending a call, and finding what came of it.
+//
+// `Server.FILE.NAME(…)` makes the call that the page would. A client's `send` sends it and returns
+// the result, or fails as it would on the page. `post_call` returns the whole reply.
 import calls { ExportCall }
 import tasks
 import server/scenarios { Checkpoint, TestClient }
