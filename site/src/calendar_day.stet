@@ -2,6 +2,8 @@
 import locale
 import time
 
+// The warning names every helper on the page, and is reported at this one, which is the first.
+// allow(may-not-terminate): It's about data_table's callbacks, and ours only reads an id.
 pub helper calendar_day() {
   var latest = read_clock()
   pub live today: time.Date = @latest
